@@ -1,0 +1,32 @@
+// Pixels in memory. Each is four bytes: red, green and blue, premultiplied by the fourth, alpha.
+
+import ./rect { Extent, Rect }
+
+pub const channels = 4
+
+// An opaque color.
+pub data Color { red: u8, green: u8, blue: u8 }
+
+pub fn Color.rgba(self) -> [u8; channels] { [@red, @green, @blue, 255] }
+
+// The rows run from top to bottom, with no padding.
+pub data Image { width: Extent, height: Extent, bytes: List<u8> }
+  where bytes.size == width * height * channels
+
+pub fn Image.filled(width: Extent, height: Extent, pixel: [u8; channels]) -> Image {
+  Image { width, height, bytes: pixel.repeat(width * height) }
+}
+
+pub fn Image.bounds(self) -> Rect { Rect { left: 0, top: 0, right: @width, bottom: @height } }
+
+// Returns the bytes of the pixels left..right in row y.
+pub fn Image.row(self, y: Extent, left: Extent, right: Extent) -> [u8] {
+  require y < @height, left <= right <= @width
+
+  @bytes[(y * @width + left) * channels..(y * @width + right) * channels]
+}
+
+// Returns where a pixel starts in a buffer that holds the pixels of `frame`.
+pub fn offset(frame: Rect, x: Extent, y: Extent) -> Int {
+  ((y - frame.top) * frame.width() + (x - frame.left)) * channels
+}

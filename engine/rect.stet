@@ -1,0 +1,57 @@
+// Rectangles of whole pixels.
+
+// The furthest that anything reaches from the canvas's corner, in pixels. A stroke is walked dab by
+// dab even where it's off the canvas, so without this, one wild sample could stall a call for days.
+pub const max_distance = 1_000_000
+
+// A canvas's width or height, or the position of an edge between two of its pixels.
+pub type Extent = Int where 0 <= it <= max_distance
+
+// The pixels in columns left..right and rows top..bottom. Row 0 is at the top.
+pub data Rect { left: Extent, top: Extent, right: Extent, bottom: Extent }
+  where left <= right and top <= bottom
+
+pub fn Rect.empty() -> Rect { Rect { left: 0, top: 0, right: 0, bottom: 0 } }
+
+pub fn Rect.width(self) -> Extent { @right - @left }
+
+pub fn Rect.height(self) -> Extent { @bottom - @top }
+
+pub fn Rect.is_empty(self) -> Bool { @left == @right or @top == @bottom }
+
+pub fn Rect.has(self, x: Int, y: Int) -> Bool { @left <= x < @right and @top <= y < @bottom }
+
+// Returns the smallest rectangle that has the pixels of both.
+pub fn Rect.union(self, other: Rect) -> Rect {
+  claim every x: Int {
+    every y: Int {
+      if @has(x, y) or other.has(x, y) { result.has(x, y) }
+    }
+  }
+
+  if other.is_empty() { return self }
+  if @is_empty() { return other }
+  Rect {
+    left: min(@left, other.left),
+    top: min(@top, other.top),
+    right: max(@right, other.right),
+    bottom: max(@bottom, other.bottom),
+  }
+}
+
+// Returns the pixels that are in both.
+pub fn Rect.intersection(self, other: Rect) -> Rect {
+  claim every x: Int {
+    every y: Int { result.has(x, y) == (@has(x, y) and other.has(x, y)) }
+  }
+
+  @clip(other.left, other.top, other.right, other.bottom)
+}
+
+// Returns the part that's inside the given edges, which may be anywhere.
+pub fn Rect.clip(self, left: Int, top: Int, right: Int, bottom: Int) -> Rect {
+  (new_left, new_right) = (max(@left, left), min(@right, right))
+  (new_top, new_bottom) = (max(@top, top), min(@bottom, bottom))
+  if new_left >= new_right or new_top >= new_bottom { return Rect.empty() }
+  Rect { left: new_left, top: new_top, right: new_right, bottom: new_bottom }
+}

@@ -1,0 +1,39 @@
+import ../brush { Canvas, Color, Rect }
+
+// Three pixels by two, whose bytes count up from 0.
+fn numbered() -> Canvas {
+  Canvas.from_premultiplied(3, 2, List.filled_by(24, i => u8(i)))
+}
+
+const right_column = Rect { left: 2, top: 0, right: 3, bottom: 2 }
+
+test "a new canvas is transparent, or has its background" {
+  clear = Canvas.new(2, 1)
+  expect clear.read(clear.bounds()) == [0, 0, 0, 0, 0, 0, 0, 0]
+  tinted = Canvas.new(1, 2, Color { red: 1, green: 2, blue: 3 })
+  expect tinted.read(tinted.bounds()) == [1, 2, 3, 255, 1, 2, 3, 255]
+}
+
+test "an area is read row by row" {
+  expect numbered().read(right_column) == [8, 9, 10, 11, 20, 21, 22, 23]
+  expect numbered().read(Rect.empty()) == []
+}
+
+test "a refresh writes its area and nothing else" {
+  var screen = List.filled(24, u8(99))
+  numbered().refresh(right_column, edit screen)
+  expect screen == List.filled_by(24, i => if i % 12 >= 8 { u8(i) } else { 99 })
+}
+
+test "a buffer of the wrong size is refused" {
+  var short = List.filled(23, u8(0))
+  expect Canvas.from_premultiplied(3, 2, short) fails :wrong_buffer_size
+  expect numbered().refresh(right_column, edit short) fails :wrong_buffer_size
+}
+
+test "an area outside the canvas is refused" {
+  area = each(Rect { ..right_column, right: 4 }, Rect { ..right_column, bottom: 3 })
+  var screen = List.filled(24, u8(0))
+  expect numbered().read(area) fails :outside_canvas
+  expect numbered().refresh(area, edit screen) fails :outside_canvas
+}
