@@ -4,10 +4,18 @@ pub module
 
 import ./engine/image { Image, channels }
 import ./engine/rect
+import ./engine/sample
+import ./engine/settings
 
+pub type Brush = settings.Brush
 pub type Color = image.Color
+pub type Diameter = settings.Diameter
 pub type Extent = rect.Extent
+pub type Fraction = settings.Fraction
 pub type Rect = rect.Rect
+pub type Sample = sample.Sample
+pub type SampleError = sample.SampleError
+pub type Spacing = settings.Spacing
 
 // Why a buffer or an area was refused.
 pub type PixelError = wrong_buffer_size | outside_canvas

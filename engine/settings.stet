@@ -1,0 +1,23 @@
+// A brush's settings, and how they respond to the pen.
+
+import ./rect { max_distance }
+
+pub type Fraction = F64 where 0.0 <= it <= 1.0
+pub type Diameter = F64 where 0.0 < it <= F64(max_distance)
+pub type Spacing = F64 where 0.0 < it <= F64(max_distance)
+
+pub data Brush {
+  // A dab's diameter in pixels, at full pressure.
+  size: Diameter,
+  // The distance between dabs, as a multiple of their diameter.
+  spacing: Spacing = 0.1,
+  // How much of the size is lost as the pressure falls to 0.
+  pressure_size: Fraction = 1.0,
+}
+
+pub fn diameter(brush: Brush, pressure: F64) -> F64 {
+  brush.size * response(brush.pressure_size, pressure)
+}
+
+// Spacing relies on this being a straight line.
+fn response(sensitivity: Fraction, pressure: F64) -> F64 { 1.0 - sensitivity * (1.0 - pressure) }
