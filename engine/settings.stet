@@ -11,12 +11,22 @@ pub data Brush {
   size: Diameter,
   // The distance between dabs, as a multiple of their diameter.
   spacing: Spacing = 0.1,
+  // How much of a dab's radius is solid. The rest fades out.
+  hardness: Fraction = 0.5,
+  // How much paint one dab lays down.
+  flow: Fraction = 1.0,
   // How much of the size is lost as the pressure falls to 0.
   pressure_size: Fraction = 1.0,
+  // How much of the flow is lost as the pressure falls to 0.
+  pressure_flow: Fraction = 0.0,
 }
 
 pub fn diameter(brush: Brush, pressure: F64) -> F64 {
   brush.size * response(brush.pressure_size, pressure)
+}
+
+pub fn flow(brush: Brush, pressure: F64) -> F64 {
+  brush.flow * response(brush.pressure_flow, pressure)
 }
 
 // Spacing relies on this being a straight line.

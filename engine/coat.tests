@@ -1,0 +1,73 @@
+import ./rect { Rect }
+import ./sample { Sample }
+import ./settings { Brush }
+
+const canvas = Rect { left: 0, top: 0, right: 100_000, bottom: 100_000 }
+
+fn stamped(brush: Brush, pens: [Sample]) -> Coat {
+  var coat = Coat.new()
+  for pen in pens { coat.stamp(Dab(brush, pen, canvas)) }
+  coat
+}
+
+// How fully a pixel is covered, from 0 to 1.
+fn Coat.at(self, x: Int, y: Int) -> F64 {
+  coverage = @tiles.get(Tile { left: x.round_down(side), top: y.round_down(side) }) else return 0.0
+  F64(coverage[y % side * side + x % side]) / F64(whole)
+}
+
+// Returns the total paint around (64, 64), where four tiles meet, and its center of mass.
+fn Coat.weigh(self) -> (F64, F64, F64) {
+  var total = 0.0, across = 0.0, down = 0.0
+  for y in 50..80 {
+    for x in 50..80 {
+      total += @at(x, y)
+      across += @at(x, y) * (F64(x) + 0.5)
+      down += @at(x, y) * (F64(y) + 0.5)
+    }
+  }
+
+  (total, across / total, down / total)
+}
+
+// Sampling a disc at the pixels' centers moves its center of mass by up to 0.024 at these sizes.
+test "a hard dab has a disc's area, and is centered on the pen even between pixels" {
+  (x, y) = (64.0 + F64(each(0..8)) / 8.0, each(63.5, 63.8))
+  size = each(4.0, 10.0)
+  (total, center_x, center_y) = stamped(Brush { size, hardness: 1.0 }, [Sample(x, y)]).weigh()
+  expect total.is_near(0.7854 * size * size, 0.8)
+  expect center_x.is_near(x, 0.025) and center_y.is_near(y, 0.025)
+}
+
+test "a dab of half a pixel leaves about a quarter of a pixel's paint, wherever it falls" {
+  pen = Sample(each(64.0, 64.25, 64.5), each(64.0, 64.5))
+  (total, _, _) = stamped(Brush { size: 0.5 }, [pen]).weigh()
+  expect 0.24 <= total <= 0.3
+}
+
+test "a soft dab fades all the way from its center" {
+  coat = stamped(Brush { size: 39.0, hardness: 0.0 }, [Sample(64.5, 64.5)])
+  expect coat.at(64, 64) == F64(whole - 1) / F64(whole)
+  expect coat.at(74, 64).is_near(0.5, 0.001) and coat.at(84, 64) == 0.0
+}
+
+test "each dab covers its flow's share of what's left" {
+  coat = stamped(Brush { size: 9.0, flow: 0.5 }, List.filled(3, Sample(64.5, 64.5)))
+  expect coat.at(64, 64).is_near(0.875, 0.001)
+}
+
+test "dabs that are each too faint to see still add up" {
+  coat = stamped(Brush { size: 9.0, flow: 0.001 }, List.filled(693, Sample(64.5, 64.5)))
+  expect coat.at(64, 64).is_near(0.5, 0.005)
+}
+
+test "pressure can thin the flow without changing the size" {
+  brush = Brush { size: 20.0, hardness: 1.0, pressure_size: 0.0, pressure_flow: 0.8 }
+  expect stamped(brush, [Sample(64.5, 64.5, 0.25)]).at(72, 64).is_near(0.4, 0.001)
+}
+
+test "only the tiles that were reached take memory" {
+  expect stamped(Brush { size: 8.0 }, [Sample(9.0, 9.0), Sample(99_000.0, 99_000.0)]).tiles.size
+    == 2
+  expect stamped(Brush { size: 8.0 }, [Sample(-50.0, 9.0)]).tiles.size == 0
+}

@@ -1,0 +1,122 @@
+// The shape of one dab: a disc that's solid in the middle, and fades smoothly to its rim.
+
+import ./rect { Rect }
+import ./sample { Sample }
+import ./settings { Brush, diameter, flow }
+import ./share { Share, whole }
+import ./tiles { Offset, Tile, Window, side }
+
+// How many pixels of a row are worked out side by side.
+pub const lanes = 16
+
+// The first column of such a block of pixels, in its tile.
+pub type Block = Int where 0 <= it <= side - lanes
+
+// A smaller dab could fall between the pixels' centers, so it's drawn at this size, but fainter.
+const min_radius = 0.5
+
+pub data Dab {
+  x: F64,
+  y: F64,
+  // The distance at which it has faded to nothing.
+  reach: F64,
+  // The width of the band in which it fades.
+  fade: F64,
+  // How much of what's left uncovered it covers, where it's solid.
+  flow: F64,
+  // The pixels of the canvas that it can change.
+  area: Rect,
+}
+
+pub fn Dab.new(brush: Brush, pen: Sample, canvas: Rect) -> Dab {
+  true_radius = diameter(brush, pen.pressure) / 2.0
+  radius = max(true_radius, min_radius)
+  faintness = (true_radius / radius) * (true_radius / radius)
+
+  // Even the hardest dab fades over one pixel, which lets it sit between pixels.
+  reach = radius + 0.5
+  solid = max(brush.hardness * radius - 0.5, 0.0)
+
+  (left, right) = pixels_within(pen.x, reach)
+  (top, bottom) = pixels_within(pen.y, reach)
+  Dab {
+    x: pen.x,
+    y: pen.y,
+    reach,
+    fade: reach - solid,
+    flow: flow(brush, pen.pressure) * faintness,
+    area: canvas.clip(left, top, right, bottom),
+  }
+}
+
+// Returns the range of pixels whose centers are less than `reach` from `center`.
+fn pixels_within(center: F64, reach: F64) -> (Int, Int) {
+  first = (center - reach + 0.5).floor().to_int() else panic("samples and sizes are bounded")
+  end = (center + reach - 0.5).ceil().to_int() else panic("samples and sizes are bounded")
+  (first, end)
+}
+
+// Whether the dab may reach a tile. A wide one misses the tiles at the corners of its area.
+pub fn Dab.may_reach(self, tile: Tile) -> Bool {
+  across = F64(tile.left + side / 2) - @x
+  down = F64(tile.top + side / 2) - @y
+  limit = @reach + F64(side) * 0.71  // This is just over half of a tile's diagonal.
+  across * across + down * down < limit * limit
+}
+
+// A dab as one tile sees it. Measuring from the tile keeps an F32 precise enough anywhere on a
+// large canvas.
+pub data Footprint { x: F32, y: F32, reach: F32, steepness: F32, easing: F32 }
+
+pub fn Dab.footprint(self, tile: Tile) -> Footprint {
+  Footprint {
+    x: F32(@x - F64(tile.left) - 0.5),
+    y: F32(@y - F64(tile.top) - 0.5),
+    reach: F32(@reach),
+    steepness: F32(1.0 / @fade),
+    // A wide fade is eased at both ends, so that it shows no rings. One of a single pixel has to be
+    // straight, or it would pull the dab toward the pixel grid.
+    easing: F32(1.0 - 1.0 / @fade),
+  }
+}
+
+// Returns how strong the dab is at each pixel of a block, from 0 to 1.
+pub inline fn Footprint.strengths(self, block: Block, row: Offset) -> [F32; lanes] {
+  var strengths = [F32(0); lanes]
+  down = F32(row) - @y
+  for k in 0..lanes {
+    across = F32(i32(block) + i32(k)) - @x
+    inside = ((@reach - (across * across + down * down).sqrt()) * @steepness).clamp(0.0, 1.0)
+
+    // This is a mix of `inside` and its smoothstep.
+    strengths[k] = inside * (1.0 - @easing + inside * (3.0 * @easing - 2.0 * @easing * inside))
+  }
+
+  strengths
+}
+
+// Returns a multiplier for each pixel of a block, which turns a strength of 1 into `amount` of a
+// whole share. It's 0 outside the window, so that a block which sticks out changes nothing there.
+pub inline fn scales(amount: F64, window: Window, block: Block) -> [F32; lanes] {
+  var scales = [F32(0); lanes]
+  scale = F32(amount * F64(whole))
+  for k in 0..lanes {
+    column = i32(block) + i32(k)
+    scales[k] = if (column >= i32(window.left)) & (column < i32(window.right)) {
+      scale
+    } else {
+      0.0
+    }
+  }
+
+  scales
+}
+
+pub inline fn shares(strengths: [F32; lanes], scales: [F32; lanes]) -> [Share; lanes] {
+  var shares: [Share; lanes] = [0; lanes]
+  for k in 0..lanes {
+    shares[k] = i16((strengths[k] * scales[k] + 0.5).to_int_clamped(0, whole))
+  }
+
+  shares
+}

@@ -1,0 +1,17 @@
+// The fixed-point numbers in which paint builds up. They have seven more bits than a pixel's byte,
+// so that faint dabs add up, and are narrow enough for sixteen to fit in a vector.
+
+pub const whole = 32_767
+
+// A part of something, from none of it to the whole.
+pub type Share = i16 where it >= 0
+
+// Moves a share of the way from one value to another. This is written in the form of the
+// processor's rounding multiply, so that it takes one instruction. A whole share can stop one unit
+// short, which is too little to show in a pixel.
+pub inline fn approach(from: Share, to: Share, share: Share) -> Share {
+  claim min(from, to) <= result <= max(from, to)
+  claim if share == 0 { result == from }
+
+  from + i16((i32(to - from) * i32(share) + 16_384) >> 15)
+}
