@@ -6,6 +6,7 @@ import ./engine/image { Image, channels }
 import ./engine/rect
 import ./engine/sample
 import ./engine/settings
+import ./engine/stroke { Stroke }
 
 pub type Brush = settings.Brush
 pub type Color = image.Color
@@ -29,8 +30,22 @@ PixelError is Shown {
   }
 }
 
+// A canvas has one stroke at a time, from `begin` until `finish` or `cancel`.
+pub type StrokeError = no_stroke | already_painting
+
+StrokeError is Shown {
+  fn text(self) -> Text {
+    match self {
+      :no_stroke => "no stroke has begun"
+      :already_painting => "the last stroke hasn't been finished or canceled"
+    }
+  }
+}
+
 // A picture to paint on. Its pixels go in and out as rows of premultiplied RGBA bytes.
-pub type Canvas { picture: Image }
+//
+// The current stroke is kept apart from the picture until it's finished. Reading shows both.
+pub type Canvas { picture: Image, stroke: Stroke? = none }
 
 // Makes a canvas of one color, or a transparent one.
 pub fn Canvas.new(width: Extent, height: Extent, background: Color? = none) -> Canvas {
@@ -45,6 +60,33 @@ pub fn Canvas.from_premultiplied(width: Extent, height: Extent, take bytes: List
 }
 
 pub fn Canvas.bounds(self) -> Rect { @picture.bounds() }
+
+pub fn Canvas.is_painting(self) -> Bool { @stroke is not none }
+
+// Starts a stroke. Nothing is painted until its first sample is added.
+pub fn Canvas.begin(edit self, brush: Brush) fails StrokeError {
+  if @is_painting() { fail :already_painting }
+  @stroke = Stroke.new(brush)
+}
+
+// Continues the stroke, and returns the area that changed, which may be empty.
+pub fn Canvas.add(edit self, samples: [Sample]) -> Rect fails StrokeError {
+  edit current = @stroke else fail :no_stroke
+  current.add(@picture, samples)
+}
+
+// Makes the stroke a part of the picture.
+pub fn Canvas.finish(edit self) fails StrokeError {
+  current = @stroke.take() else fail :no_stroke
+  frame = @bounds()
+  current.lay(current.area, edit @picture.bytes[..], frame)
+}
+
+// Throws the stroke away, and returns the area that changed back.
+pub fn Canvas.cancel(edit self) -> Rect fails StrokeError {
+  current = @stroke.take() else fail :no_stroke
+  current.area
+}
 
 // Returns the pixels of an area, row by row.
 pub fn Canvas.read(self, area: Rect) -> List<u8> fails PixelError {
@@ -72,4 +114,6 @@ fn Canvas.draw(self, area: Rect, edit out: [u8], frame: Rect) {
     at = image.offset(frame, area.left, y)
     out[at..at + row.size].copy_from(row)
   }
+
+  if @stroke is some(current) { current.lay(area, edit out, frame) }
 }

@@ -1,5 +1,6 @@
 // A brush's settings, and how they respond to the pen.
 
+import ./image { Color }
 import ./rect { max_distance }
 
 pub type Fraction = F64 where 0.0 <= it <= 1.0
@@ -9,6 +10,9 @@ pub type Spacing = F64 where 0.0 < it <= F64(max_distance)
 pub data Brush {
   // A dab's diameter in pixels, at full pressure.
   size: Diameter,
+  color: Color = Color { red: 0, green: 0, blue: 0 },
+  // The ceiling for a whole stroke, in 255ths like a pixel's alpha.
+  opacity: u8 = 255,
   // The distance between dabs, as a multiple of their diameter.
   spacing: Spacing = 0.1,
   // How much of a dab's radius is solid. The rest fades out.

@@ -15,6 +15,9 @@ pub data Tile { left: Extent, top: Extent }
 pub data Window { left: Offset, top: Offset, right: Offset, bottom: Offset }
 
 // Returns the part of an area that's in this tile.
+pub fn Tile.clip(self, area: Rect) -> Rect { area.clip(@left, @top, @left + side, @top + side) }
+
+// Returns the same part, measured from the tile's corner.
 pub fn Tile.window(self, area: Rect) -> Window {
   Window {
     left: (area.left - @left).clamp(0, side),
