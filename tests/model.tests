@@ -1,0 +1,116 @@
+// A plain painter to compare the engine with. It works in F64 on the whole picture, with no tiles,
+// vectors or fixed point, and calls nothing of the engine's.
+
+import ../brush { Brush, Sample }
+import ./helpers { pixels }
+import ./scenes { Scene, height, width }
+
+data Pen { x: F64, y: F64, pressure: F64 }
+
+fn lerp(from: F64, to: F64, part: F64) -> F64 { from + (to - from) * part }
+
+fn pen_at(from: Sample, to: Sample, part: F64) -> Pen {
+  Pen {
+    x: lerp(from.x, to.x, part),
+    y: lerp(from.y, to.y, part),
+    pressure: lerp(from.pressure, to.pressure, part),
+  }
+}
+
+fn size_at(brush: Brush, pen: Pen) -> F64 {
+  brush.size * lerp(1.0 - brush.pressure_size, 1.0, pen.pressure)
+}
+
+fn is_due(brush: Brush, pen: Pen, since_dab: F64) -> Bool {
+  since_dab >= max(brush.spacing * size_at(brush, pen), 0.25)
+}
+
+// Finds each dab by bisection, where the engine solves for it.
+fn dabs(brush: Brush, samples: [Sample]) -> List<Pen> {
+  var found: List<Pen> = [pen_at(samples[0], samples[0], 0.0)], since_dab = 0.0
+  for i in 1..samples.size {
+    (from, to) = (samples[i - 1], samples[i])
+    length = (to.x - from.x).hypot(to.y - from.y)
+    var done = 0.0
+    while is_due(brush, pen_at(from, to, 1.0), since_dab + (1.0 - done) * length) {
+      var early = done, late = 1.0
+      for _ in 0..50 {
+        middle = (early + late) / 2.0
+        if is_due(brush, pen_at(from, to, middle), since_dab + (middle - done) * length) {
+          late = middle
+        } else {
+          early = middle
+        }
+      }
+
+      found.push(pen_at(from, to, late))
+      (done, since_dab) = (late, 0.0)
+    }
+
+    since_dab += (1.0 - done) * length
+  }
+
+  found
+}
+
+// How strong a dab is at a pixel, before its flow.
+fn strength(brush: Brush, pen: Pen, x: Int, y: Int) -> F64 {
+  size = size_at(brush, pen)
+  radius = max(size, 1.0) / 2.0
+  (inner, outer) = (max(radius * brush.hardness - 0.5, 0.0), radius + 0.5)
+  (across, down) = (F64(x) + 0.5 - pen.x, F64(y) + 0.5 - pen.y)
+  distance = (across * across + down * down).sqrt()
+  straight = ((outer - distance) / (outer - inner)).clamp(0.0, 1.0)
+  smooth = straight * straight * (3.0 - 2.0 * straight)
+  lerp(smooth, straight, 1.0 / (outer - inner)) * min(size * size, 1.0)
+}
+
+// Paints straight onto the picture at full opacity, and then fades the result by the opacity.
+// Returns its bytes, unrounded, and how many dabs reached each pixel.
+fn painted(scene: Scene) -> (List<F64>, List<Int>) {
+  brush = scene.brush
+  color = [F64(brush.color.red), F64(brush.color.green), F64(brush.color.blue), 255.0]
+  var wet = scene.picture.map(byte => F64(byte)), touches = List.filled(width * height, 0)
+  for pen in dabs(brush, scene.samples) {
+    flow = brush.flow * lerp(1.0 - brush.pressure_flow, 1.0, pen.pressure)
+    for y in near(pen.y, brush, height) {
+      for x in near(pen.x, brush, width) {
+        amount = strength(brush, pen, x, y)
+        if amount == 0.0 { continue }
+        touches[y * width + x] += 1
+        for channel in 0..4 {
+          at = (y * width + x) * 4 + channel
+          wet[at] = lerp(wet[at], color[channel], amount * flow)
+        }
+      }
+    }
+  }
+
+  for i, edit byte in wet {
+    byte = lerp(F64(scene.picture[i]), byte, F64(brush.opacity) / 255.0)
+  }
+
+  (wet, touches)
+}
+
+// The columns or rows that are worth looking at, with plenty to spare.
+fn near(center: F64, brush: Brush, count: Int) -> List<Int> {
+  List.filled_by(count, i => i).filter(i => (F64(i) - center).abs() < brush.size + 3.0)
+}
+
+// The engine rounds to a byte twice, by up to half a level each time. Each dab also rounds twice,
+// by up to half of 1/128 of a level. A pixel that no dab reached has to be exactly as it was.
+fn tolerance(touches: Int) -> F64 {
+  if touches == 0 { 0.0 } else { 1.01 + F64(touches) / 128.0 }
+}
+
+test "the engine paints what the plain painter does" (seed: u64) {
+  scene = Scene(seed)
+  var canvas = scene.start()
+  _ = canvas.add(scene.samples)
+  canvas.finish()
+  (expected, touches) = painted(scene)
+  for i, byte in pixels(canvas) {
+    expect F64(byte).is_near(expected[i], tolerance(touches[i / 4]))
+  }
+}
