@@ -17,6 +17,7 @@ pub type Rect = rect.Rect
 pub type Sample = sample.Sample
 pub type SampleError = sample.SampleError
 pub type Spacing = settings.Spacing
+pub type Stretch = settings.Stretch
 
 // Why a buffer or an area was refused.
 pub type PixelError = wrong_buffer_size | outside_canvas

@@ -66,6 +66,16 @@ test "pressure can thin the flow without changing the size" {
   expect stamped(brush, [Sample(64.5, 64.5, 0.25)]).at(72, 64).is_near(0.4, 0.001)
 }
 
+test "a leaning pen stretches the dab along itself, and not across" {
+  brush = Brush { size: 20.0, hardness: 1.0, tilt_stretch: 2.0 }
+  sideways = Sample(64.0, 64.0, tilt_x: each(45.0, -45.0))
+  expect Dab(brush, sideways, canvas).area == Rect { left: 43, top: 54, right: 85, bottom: 74 }
+
+  diagonal = stamped(brush, [Sample(64.5, 64.5, tilt_x: 90.0, tilt_y: -90.0)])
+  expect diagonal.at(84, 44) > 0.99 and diagonal.at(44, 84) > 0.99 and diagonal.at(87, 41) == 0.0
+  expect diagonal.at(70, 70) > 0.99 and diagonal.at(72, 72) == 0.0
+}
+
 test "only the tiles that were reached take memory" {
   expect stamped(Brush { size: 8.0 }, [Sample(9.0, 9.0), Sample(99_000.0, 99_000.0)]).tiles.size
     == 2

@@ -1,7 +1,8 @@
-// The shape of one dab: a disc that's solid in the middle, and fades smoothly to its rim.
+// The shape of one dab: a disc that's solid in the middle, and fades smoothly to its rim. A
+// leaning pen stretches it into an ellipse.
 
 import ./rect { Rect }
-import ./sample { Sample }
+import ./sample { Sample, max_tilt }
 import ./settings { Brush, diameter, flow }
 import ./share { Share, whole }
 import ./tiles { Offset, Tile, Window, side }
@@ -15,17 +16,34 @@ pub type Block = Int where 0 <= it <= side - lanes
 // A smaller dab could fall between the pixels' centers, so it's drawn at this size, but fainter.
 const min_radius = 0.5
 
-pub data Dab {
-  x: F64,
-  y: F64,
-  // The distance at which it has faded to nothing.
+// The direction in which a dab is stretched, as a unit vector, and how many times longer that
+// makes it.
+data Lean { x: F64, y: F64, stretch: F64 }
+
+fn Lean.new(brush: Brush, pen: Sample) -> Lean {
+  degrees = pen.tilt_x.hypot(pen.tilt_y)
+  stretch = 1.0 + brush.tilt_stretch * min(degrees / max_tilt, 1.0)
+  if stretch == 1.0 { return Lean { x: 1.0, y: 0.0, stretch } }
+  Lean { x: pen.tilt_x / degrees, y: pen.tilt_y / degrees, stretch }
+}
+
+// Takes a step on the canvas to coordinates in which the dab is round. No step gets longer.
+fn Lean.unstretch(self, across: F64, down: F64) -> (F64, F64) {
+  ((across * @x + down * @y) / @stretch, down * @x - across * @y)
+}
+
+pub type Dab {
+  pub readonly x: F64,
+  pub readonly y: F64,
+  lean: Lean,
+  // The distance at which it has faded to nothing, before it's stretched.
   reach: F64,
   // The width of the band in which it fades.
   fade: F64,
   // How much of what's left uncovered it covers, where it's solid.
-  flow: F64,
+  pub readonly flow: F64,
   // The pixels of the canvas that it can change.
-  area: Rect,
+  pub readonly area: Rect,
 }
 
 pub fn Dab.new(brush: Brush, pen: Sample, canvas: Rect) -> Dab {
@@ -37,11 +55,13 @@ pub fn Dab.new(brush: Brush, pen: Sample, canvas: Rect) -> Dab {
   reach = radius + 0.5
   solid = max(brush.hardness * radius - 0.5, 0.0)
 
-  (left, right) = pixels_within(pen.x, reach)
-  (top, bottom) = pixels_within(pen.y, reach)
+  lean = Lean(brush, pen)
+  (left, right) = pixels_within(pen.x, reach * (lean.x * lean.stretch).hypot(lean.y))
+  (top, bottom) = pixels_within(pen.y, reach * (lean.y * lean.stretch).hypot(lean.x))
   Dab {
     x: pen.x,
     y: pen.y,
+    lean,
     reach,
     fade: reach - solid,
     flow: flow(brush, pen.pressure) * faintness,
@@ -58,20 +78,32 @@ fn pixels_within(center: F64, reach: F64) -> (Int, Int) {
 
 // Whether the dab may reach a tile. A wide one misses the tiles at the corners of its area.
 pub fn Dab.may_reach(self, tile: Tile) -> Bool {
-  across = F64(tile.left + side / 2) - @x
-  down = F64(tile.top + side / 2) - @y
+  (u, v) = @lean.unstretch(F64(tile.left + side / 2) - @x, F64(tile.top + side / 2) - @y)
   limit = @reach + F64(side) * 0.71  // This is just over half of a tile's diagonal.
-  across * across + down * down < limit * limit
+  u * u + v * v < limit * limit
 }
 
 // A dab as one tile sees it. Measuring from the tile keeps an F32 precise enough anywhere on a
 // large canvas.
-pub data Footprint { x: F32, y: F32, reach: F32, steepness: F32, easing: F32 }
+pub type Footprint {
+  // Where the tile's first pixel is, in the coordinates in which the dab is round.
+  first: Vector,
+  per_column: Vector,
+  per_row: Vector,
+  reach: F32,
+  steepness: F32,
+  easing: F32,
+}
+
+data Vector { u: F32, v: F32 }
+
+fn vector(pair: (F64, F64)) -> Vector { Vector { u: F32(pair.0), v: F32(pair.1) } }
 
 pub fn Dab.footprint(self, tile: Tile) -> Footprint {
   Footprint {
-    x: F32(@x - F64(tile.left) - 0.5),
-    y: F32(@y - F64(tile.top) - 0.5),
+    first: vector(@lean.unstretch(F64(tile.left) + 0.5 - @x, F64(tile.top) + 0.5 - @y)),
+    per_column: vector(@lean.unstretch(1.0, 0.0)),
+    per_row: vector(@lean.unstretch(0.0, 1.0)),
     reach: F32(@reach),
     steepness: F32(1.0 / @fade),
     // A wide fade is eased at both ends, so that it shows no rings. One of a single pixel has to be
@@ -83,10 +115,11 @@ pub fn Dab.footprint(self, tile: Tile) -> Footprint {
 // Returns how strong the dab is at each pixel of a block, from 0 to 1.
 pub inline fn Footprint.strengths(self, block: Block, row: Offset) -> [F32; lanes] {
   var strengths = [F32(0); lanes]
-  down = F32(row) - @y
   for k in 0..lanes {
-    across = F32(i32(block) + i32(k)) - @x
-    inside = ((@reach - (across * across + down * down).sqrt()) * @steepness).clamp(0.0, 1.0)
+    column = F32(i32(block) + i32(k))
+    u = @first.u + column * @per_column.u + F32(row) * @per_row.u
+    v = @first.v + column * @per_column.v + F32(row) * @per_row.v
+    inside = ((@reach - (u * u + v * v).sqrt()) * @steepness).clamp(0.0, 1.0)
 
     // This is a mix of `inside` and its smoothstep.
     strengths[k] = inside * (1.0 - @easing + inside * (3.0 * @easing - 2.0 * @easing * inside))

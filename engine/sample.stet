@@ -4,23 +4,41 @@ import ./rect { max_distance }
 
 // The pen at one moment. Positions are in pixels, and the center of the top left pixel is at
 // (0.5, 0.5). A bad reading is refused as its sample is made, so it can't spoil a whole batch.
-pub type Sample { pub readonly x: F64, pub readonly y: F64, pub readonly pressure: F64 }
+pub type Sample {
+  pub readonly x: F64,
+  pub readonly y: F64,
+  pub readonly pressure: F64,
+  // How many degrees the pen leans to the right and down, as in a browser's pointer events.
+  pub readonly tilt_x: F64,
+  pub readonly tilt_y: F64,
+}
 
-pub type SampleError = bad_position | bad_pressure
+// The tilt of a pen that's lying down.
+pub const max_tilt = 90.0
+
+pub type SampleError = bad_position | bad_pressure | bad_tilt
 
 SampleError is Shown {
   fn text(self) -> Text {
     match self {
       :bad_position => "a position must be within {max_distance} pixels of the origin on each axis"
       :bad_pressure => "pressure must be from 0 to 1"
+      :bad_tilt => "tilt must be from -{max_tilt} to {max_tilt} degrees"
     }
   }
 }
 
-pub fn Sample.new(x: F64, y: F64, pressure: F64 = 1.0) -> Sample fails SampleError {
+pub fn Sample.new(
+  x: F64,
+  y: F64,
+  pressure: F64 = 1.0,
+  tilt_x: F64 = 0.0,
+  tilt_y: F64 = 0.0,
+) -> Sample fails SampleError {
   if not (x.abs() <= F64(max_distance) and y.abs() <= F64(max_distance)) { fail :bad_position }
   if not (0.0 <= pressure <= 1.0) { fail :bad_pressure }
-  Sample { x, y, pressure }
+  if not (tilt_x.abs() <= max_tilt and tilt_y.abs() <= max_tilt) { fail :bad_tilt }
+  Sample { x, y, pressure, tilt_x, tilt_y }
 }
 
 pub fn distance(from: Sample, to: Sample) -> F64 {
@@ -34,5 +52,7 @@ pub fn between(from: Sample, to: Sample, fraction: F64) -> Sample {
     x: from.x + (to.x - from.x) * fraction,
     y: from.y + (to.y - from.y) * fraction,
     pressure: from.pressure + (to.pressure - from.pressure) * fraction,
+    tilt_x: from.tilt_x + (to.tilt_x - from.tilt_x) * fraction,
+    tilt_y: from.tilt_y + (to.tilt_y - from.tilt_y) * fraction,
   }
 }

@@ -6,6 +6,7 @@ import ./rect { max_distance }
 pub type Fraction = F64 where 0.0 <= it <= 1.0
 pub type Diameter = F64 where 0.0 < it <= F64(max_distance)
 pub type Spacing = F64 where 0.0 < it <= F64(max_distance)
+pub type Stretch = F64 where 0.0 <= it <= F64(max_distance)
 
 pub data Brush {
   // A dab's diameter in pixels, at full pressure.
@@ -23,6 +24,8 @@ pub data Brush {
   pressure_size: Fraction = 1.0,
   // How much of the flow is lost as the pressure falls to 0.
   pressure_flow: Fraction = 0.0,
+  // How many diameters longer a dab gets, along the pen, as the pen leans from upright to flat.
+  tilt_stretch: Stretch = 0.0,
 }
 
 pub fn diameter(brush: Brush, pressure: F64) -> F64 {

@@ -5,7 +5,7 @@ import ../brush { Brush, Sample }
 import ./helpers { pixels }
 import ./scenes { Scene, height, width }
 
-data Pen { x: F64, y: F64, pressure: F64 }
+data Pen { x: F64, y: F64, pressure: F64, tilt_x: F64, tilt_y: F64 }
 
 fn lerp(from: F64, to: F64, part: F64) -> F64 { from + (to - from) * part }
 
@@ -14,6 +14,8 @@ fn pen_at(from: Sample, to: Sample, part: F64) -> Pen {
     x: lerp(from.x, to.x, part),
     y: lerp(from.y, to.y, part),
     pressure: lerp(from.pressure, to.pressure, part),
+    tilt_x: lerp(from.tilt_x, to.tilt_x, part),
+    tilt_y: lerp(from.tilt_y, to.tilt_y, part),
   }
 }
 
@@ -59,7 +61,9 @@ fn strength(brush: Brush, pen: Pen, x: Int, y: Int) -> F64 {
   radius = max(size, 1.0) / 2.0
   (inner, outer) = (max(radius * brush.hardness - 0.5, 0.0), radius + 0.5)
   (across, down) = (F64(x) + 0.5 - pen.x, F64(y) + 0.5 - pen.y)
-  distance = (across * across + down * down).sqrt()
+  angle = down.atan2(across) - pen.tilt_y.atan2(pen.tilt_x)
+  stretch = 1.0 + brush.tilt_stretch * min(pen.tilt_x.hypot(pen.tilt_y), 90.0) / 90.0
+  distance = across.hypot(down) * (angle.cos() / stretch).hypot(angle.sin())
   straight = ((outer - distance) / (outer - inner)).clamp(0.0, 1.0)
   smooth = straight * straight * (3.0 - 2.0 * straight)
   lerp(smooth, straight, 1.0 / (outer - inner)) * min(size * size, 1.0)
@@ -95,7 +99,9 @@ fn painted(scene: Scene) -> (List<F64>, List<Int>) {
 
 // The columns or rows that are worth looking at, with plenty to spare.
 fn near(center: F64, brush: Brush, count: Int) -> List<Int> {
-  List.filled_by(count, i => i).filter(i => (F64(i) - center).abs() < brush.size + 3.0)
+  List
+    .filled_by(count, i => i)
+    .filter(i => (F64(i) - center).abs() < (brush.size / 2.0 + 3.0) * (1.0 + brush.tilt_stretch))
 }
 
 // The engine rounds to a byte twice, by up to half a level each time. Each dab also rounds twice,

@@ -42,6 +42,7 @@ fn any_brush(edit rng: Rng) -> Brush {
     flow: any_fraction(edit rng),
     pressure_size: any_fraction(edit rng),
     pressure_flow: any_fraction(edit rng),
+    tilt_stretch: 3.0 * any_fraction(edit rng),
   }
 }
 
@@ -54,10 +55,14 @@ fn any_path(edit rng: Rng) -> List<Sample> {
       y = rng.float() * F64(height + 40) - 20.0
     }
 
-    samples.push(Sample(x, y, any_fraction(edit rng)))
+    samples.push(Sample(x, y, any_fraction(edit rng), any_tilt(edit rng), any_tilt(edit rng)))
   }
 
   samples
+}
+
+fn any_tilt(edit rng: Rng) -> F64 {
+  if rng.below(4) == 0 { 0.0 } else { 180.0 * any_fraction(edit rng) - 90.0 }
 }
 
 // These two often give the ends of their ranges.
