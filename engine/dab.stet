@@ -1,6 +1,7 @@
 // The shape of one dab: a disc that's solid in the middle, and fades smoothly to its rim. A
 // leaning pen stretches it into an ellipse.
 
+import ./paper { Contact }
 import ./rect { Rect }
 import ./sample { Sample, max_tilt }
 import ./settings { Brush, diameter, flow }
@@ -40,6 +41,7 @@ pub type Dab {
   reach: F64,
   // The width of the band in which it fades.
   fade: F64,
+  contact: Contact,
   // How much of what's left uncovered it covers, where it's solid.
   pub readonly flow: F64,
   // The pixels of the canvas that it can change.
@@ -64,6 +66,7 @@ pub fn Dab.new(brush: Brush, pen: Sample, canvas: Rect) -> Dab {
     lean,
     reach,
     fade: reach - solid,
+    contact: Contact(brush.grain, pen.pressure),
     flow: flow(brush, pen.pressure) * faintness,
     area: canvas.clip(left, top, right, bottom),
   }
@@ -93,7 +96,9 @@ pub type Footprint {
   reach: F32,
   steepness: F32,
   easing: F32,
-}
+  contact: Contact,
+  depths: [u8],
+} where depths.size == paper.span
 
 data Vector { u: F32, v: F32 }
 
@@ -109,11 +114,15 @@ pub fn Dab.footprint(self, tile: Tile) -> Footprint {
     // A wide fade is eased at both ends, so that it shows no rings. One of a single pixel has to be
     // straight, or it would pull the dab toward the pixel grid.
     easing: F32(1.0 - 1.0 / @fade),
+    contact: @contact,
+    depths: paper.depths_under(tile),
   }
 }
 
 // Returns how strong the dab is at each pixel of a block, from 0 to 1.
 pub inline fn Footprint.strengths(self, block: Block, row: Offset) -> [F32; lanes] {
+  require row < side
+
   var strengths = [F32(0); lanes]
   for k in 0..lanes {
     column = F32(i32(block) + i32(k))
@@ -122,7 +131,8 @@ pub inline fn Footprint.strengths(self, block: Block, row: Offset) -> [F32; lane
     inside = ((@reach - (u * u + v * v).sqrt()) * @steepness).clamp(0.0, 1.0)
 
     // This is a mix of `inside` and its smoothstep.
-    strengths[k] = inside * (1.0 - @easing + inside * (3.0 * @easing - 2.0 * @easing * inside))
+    eased = inside * (1.0 - @easing + inside * (3.0 * @easing - 2.0 * @easing * inside))
+    strengths[k] = eased * @contact.at(@depths[row * paper.period + block + k])
   }
 
   strengths

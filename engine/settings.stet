@@ -20,6 +20,8 @@ pub data Brush {
   hardness: Fraction = 0.5,
   // How much paint one dab lays down.
   flow: Fraction = 1.0,
+  // How much the paper's texture shows. Pressing harder pushes paint further into its hollows.
+  grain: Fraction = 0.0,
   // How much of the size is lost as the pressure falls to 0.
   pressure_size: Fraction = 1.0,
   // How much of the flow is lost as the pressure falls to 0.

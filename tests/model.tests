@@ -1,7 +1,9 @@
 // A plain painter to compare the engine with. It works in F64 on the whole picture, with no tiles,
-// vectors or fixed point, and calls nothing of the engine's.
+// vectors or fixed point, and takes nothing from the engine but the paper's texture.
 
 import ../brush { Brush, Sample }
+import ../engine/paper
+import ../engine/tiles { Tile }
 import ./helpers { pixels }
 import ./scenes { Scene, height, width }
 
@@ -69,6 +71,14 @@ fn strength(brush: Brush, pen: Pen, x: Int, y: Int) -> F64 {
   lerp(smooth, straight, 1.0 / (outer - inner)) * min(size * size, 1.0)
 }
 
+// How well a dab meets the paper at a pixel.
+fn contact(brush: Brush, pen: Pen, x: Int, y: Int) -> F64 {
+  depths = paper.depths_under(Tile { left: x - x % 64, top: y - y % 64 })
+  depth = F64(depths[y % 64 * 256 + x % 64]) / 255.0
+  pressed_to = 0.1 + 0.6 * pen.pressure
+  (1.0 - 5.0 * brush.grain * (depth - pressed_to)).clamp(0.0, 1.0)
+}
+
 // Paints straight onto the picture at full opacity, and then fades the result by the opacity.
 // Returns its bytes, unrounded, and how many dabs reached each pixel.
 fn painted(scene: Scene) -> (List<F64>, List<Int>) {
@@ -79,7 +89,7 @@ fn painted(scene: Scene) -> (List<F64>, List<Int>) {
     flow = brush.flow * lerp(1.0 - brush.pressure_flow, 1.0, pen.pressure)
     for y in near(pen.y, brush, height) {
       for x in near(pen.x, brush, width) {
-        amount = strength(brush, pen, x, y)
+        amount = strength(brush, pen, x, y) * contact(brush, pen, x, y)
         if amount == 0.0 { continue }
         touches[y * width + x] += 1
         for channel in 0..4 {

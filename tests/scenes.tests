@@ -40,6 +40,7 @@ fn any_brush(edit rng: Rng) -> Brush {
     spacing: 0.06 * (rng.float() * 4.5).exp2(),
     hardness: any_fraction(edit rng),
     flow: any_fraction(edit rng),
+    grain: any_fraction(edit rng),
     pressure_size: any_fraction(edit rng),
     pressure_flow: any_fraction(edit rng),
     tilt_stretch: 3.0 * any_fraction(edit rng),

@@ -1,0 +1,62 @@
+// The paper's grain. It's fixed to the canvas, so going over a spot again finds the same hollows.
+
+import ./tiles { Tile, side }
+
+// The texture repeats after this many pixels. It's a multiple of a tile's side, so that no tile
+// straddles a repeat.
+pub const period = 256
+
+// How deep the paper is at each pixel, from 0 on a peak to 255 in a hollow.
+const depths: List<u8> = List.filled_by(period * period, i => depth(i % period, i / period))
+
+// How far a tile's last depth is from its first, and one more.
+pub const span = (side - 1) * period + side
+
+// Returns the depths from a tile's first pixel on. Its rows are `period` apart.
+pub fn depths_under(tile: Tile) -> [u8] {
+  claim result.size == span
+
+  start = tile.top % period * period + tile.left % period
+  depths[start..start + span]
+}
+
+// Says how well a dab meets the paper, which falls in a straight line with the depth.
+pub type Contact { on_peaks: F32, loss_per_depth: F32 }
+
+// With full grain, a light touch only catches the peaks, and a firm one misses only the deepest
+// hollows. With none, the contact is 1 everywhere.
+pub fn Contact.new(grain: F64, pressure: F64) -> Contact {
+  Contact {
+    on_peaks: F32(1.0 + grain * (0.5 + 3.0 * pressure)),
+    loss_per_depth: F32(grain * 5.0 / 255.0),
+  }
+}
+
+pub inline fn Contact.at(self, depth: u8) -> F32 {
+  (@on_peaks - @loss_per_depth * F32(depth)).clamp(0.0, 1.0)
+}
+
+// Adds up noise of three sizes, and spreads the sum so that peaks and hollows are common.
+fn depth(x: Int, y: Int) -> u8 {
+  // The layers are shifted, since their grids would show if they lined up.
+  sum = 3 * noise(x, y, 1) + 4 * noise(x, y, 2) + 3 * noise(x + 1, y + 3, 4)
+  u8((128 + (sum - 1275) / 6).clamp(0, 255))
+}
+
+// Blends between random bytes that are `cell` pixels apart.
+fn noise(x: Int, y: Int, cell: Int) -> Int {
+  (across, down) = (x % cell, y % cell)
+  (left, top) = (x - across, y - down)
+  (right, bottom) = (left + cell, top + cell)
+  upper = scatter(left, top, cell) * (cell - across) + scatter(right, top, cell) * across
+  lower = scatter(left, bottom, cell) * (cell - across) + scatter(right, bottom, cell) * across
+  (upper * (cell - down) + lower * down) / (cell * cell)
+}
+
+// Hashes a point of a layer to a byte.
+fn scatter(x: Int, y: Int, layer: Int) -> Int {
+  var hash = u32((layer * period + y % period) * period + x % period) *% 0x9e37_79b1
+  hash = (hash ^ (hash >> 15)) *% 0x85eb_ca6b
+  hash = (hash ^ (hash >> 13)) *% 0xc2b2_ae35
+  Int(hash >> 24)
+}
