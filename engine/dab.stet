@@ -4,7 +4,7 @@
 import ./paper { Contact }
 import ./rect { Rect }
 import ./sample { Sample, max_tilt }
-import ./settings { Brush, diameter, flow }
+import ./settings { Brush, diameter, flow, smudge }
 import ./share { Share, whole }
 import ./tiles { Offset, Tile, Window, side }
 
@@ -34,8 +34,8 @@ fn Lean.unstretch(self, across: F64, down: F64) -> (F64, F64) {
 }
 
 pub type Dab {
-  pub readonly x: F64,
-  pub readonly y: F64,
+  x: F64,
+  y: F64,
   lean: Lean,
   // The distance at which it has faded to nothing, before it's stretched.
   reach: F64,
@@ -44,6 +44,8 @@ pub type Dab {
   contact: Contact,
   // How much of what's left uncovered it covers, where it's solid.
   pub readonly flow: F64,
+  // How much of the paint there it replaces with what it drags along.
+  pub readonly smudge: F64,
   // The pixels of the canvas that it can change.
   pub readonly area: Rect,
 }
@@ -68,16 +70,21 @@ pub fn Dab.new(brush: Brush, pen: Sample, canvas: Rect) -> Dab {
     fade: reach - solid,
     contact: Contact(brush.grain, pen.pressure),
     flow: flow(brush, pen.pressure) * faintness,
+    smudge: smudge(brush, pen.pressure) * faintness,
     area: canvas.clip(left, top, right, bottom),
   }
 }
 
 // Returns the range of pixels whose centers are less than `reach` from `center`.
 fn pixels_within(center: F64, reach: F64) -> (Int, Int) {
-  first = (center - reach + 0.5).floor().to_int() else panic("samples and sizes are bounded")
-  end = (center + reach - 0.5).ceil().to_int() else panic("samples and sizes are bounded")
-  (first, end)
+  (floor(center - reach + 0.5), -floor(0.5 - center - reach))
 }
+
+fn floor(position: F64) -> Int {
+  position.floor().to_int() else panic("samples and brushes have bounded numbers")
+}
+
+pub fn Dab.center_pixel(self) -> (Int, Int) { (floor(@x), floor(@y)) }
 
 // Whether the dab may reach a tile. A wide one misses the tiles at the corners of its area.
 pub fn Dab.may_reach(self, tile: Tile) -> Bool {

@@ -22,9 +22,11 @@ pub data Brush {
   flow: Fraction = 1.0,
   // How much the paper's texture shows. Pressing harder pushes paint further into its hollows.
   grain: Fraction = 0.0,
+  // How strongly a dab drags along what was under the last one. With no flow, it only smudges.
+  smudge: Fraction = 0.0,
   // How much of the size is lost as the pressure falls to 0.
   pressure_size: Fraction = 1.0,
-  // How much of the flow is lost as the pressure falls to 0.
+  // How much of the flow and the smudge is lost as the pressure falls to 0.
   pressure_flow: Fraction = 0.0,
   // How many diameters longer a dab gets, along the pen, as the pen leans from upright to flat.
   tilt_stretch: Stretch = 0.0,
@@ -36,6 +38,10 @@ pub fn diameter(brush: Brush, pressure: F64) -> F64 {
 
 pub fn flow(brush: Brush, pressure: F64) -> F64 {
   brush.flow * response(brush.pressure_flow, pressure)
+}
+
+pub fn smudge(brush: Brush, pressure: F64) -> F64 {
+  brush.smudge * response(brush.pressure_flow, pressure)
 }
 
 // Spacing relies on this being a straight line.

@@ -15,3 +15,10 @@ pub inline fn approach(from: Share, to: Share, share: Share) -> Share {
 
   from + i16((i32(to - from) * i32(share) + 16_384) >> 15)
 }
+
+// One channel of a pixel, in 128ths of a byte's steps.
+pub type Level = i16 where 0 <= it <= 255 * 128
+
+pub inline fn to_level(byte: u8) -> Level { i16(byte) * 128 }
+
+pub inline fn to_byte(level: Level) -> u8 { u8((level + 64) >> 7) }

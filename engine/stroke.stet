@@ -7,17 +7,22 @@ import ./rect { Rect }
 import ./sample { Sample }
 import ./settings { Brush }
 import ./spacing { Spacer }
+import ./wet { Wet }
+
+// A stroke that doesn't smudge needs only a quarter of the memory, and is quicker to stamp.
+type Paint = coat(Coat) | wet(Wet)
 
 pub type Stroke {
   brush: Brush,
   spacer: Spacer,
-  coat: Coat,
+  paint: Paint,
   // All that its dabs have reached.
   pub readonly area: Rect,
 }
 
 pub fn Stroke.new(brush: Brush) -> Stroke {
-  Stroke { brush, spacer: Spacer.new(), coat: Coat.new(), area: Rect.empty() }
+  paint: Paint = if brush.smudge > 0.0 { :wet(Wet.new()) } else { :coat(Coat.new()) }
+  Stroke { brush, spacer: Spacer.new(), paint, area: Rect.empty() }
 }
 
 // Stamps the dabs that the samples lead to, and returns the area that those reach.
@@ -26,7 +31,11 @@ pub fn Stroke.add(edit self, picture: Image, samples: [Sample]) -> Rect {
   for sample in samples {
     @spacer.move_to(@brush, sample, pen => {
       dab = Dab(@brush, pen, picture.bounds())
-      @coat.stamp(dab)
+      match edit @paint {
+        :coat(coat) => coat.stamp(dab)
+        :wet(wet) => wet.stamp(picture, dab, @brush.color)
+      }
+
       changed = changed.union(dab.area)
     })
   }
@@ -37,5 +46,8 @@ pub fn Stroke.add(edit self, picture: Image, samples: [Sample]) -> Rect {
 
 // Lays the stroke over an area of `out`, which holds the pixels of `frame`.
 pub fn Stroke.lay(self, area: Rect, edit out: [u8], frame: Rect) {
-  @coat.lay(@brush.color, @brush.opacity, area, edit out, frame)
+  match @paint {
+    :coat(coat) => coat.lay(@brush.color, @brush.opacity, area, edit out, frame)
+    :wet(wet) => wet.lay(@brush.opacity, area, edit out, frame)
+  }
 }

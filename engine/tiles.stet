@@ -28,10 +28,17 @@ pub fn Tile.window(self, area: Rect) -> Window {
 }
 
 // Visits each tile that has some of an area.
-pub fn each_tile(area: Rect, visit: fn(Tile)) {
+pub fn each_tile(area: Rect, visit: fn(Tile)) { each_tile_from(area, false, false, visit) }
+
+// Does that row by row, starting from a corner of your choice.
+pub fn each_tile_from(area: Rect, from_right: Bool, from_bottom: Bool, visit: fn(Tile)) {
   if area.is_empty() { return }
-  for row in area.top / side..area.bottom.ceil_div(side) {
-    for column in area.left / side..area.right.ceil_div(side) {
+  (left, right) = (area.left / side, (area.right - 1) / side)
+  (top, bottom) = (area.top / side, (area.bottom - 1) / side)
+  for down in 0..=bottom - top {
+    row = if from_bottom { bottom - down } else { top + down }
+    for across in 0..=right - left {
+      column = if from_right { right - across } else { left + across }
       visit(Tile { left: column * side, top: row * side })
     }
   }

@@ -80,21 +80,32 @@ fn contact(brush: Brush, pen: Pen, x: Int, y: Int) -> F64 {
 }
 
 // Paints straight onto the picture at full opacity, and then fades the result by the opacity.
-// Returns its bytes, unrounded, and how many dabs reached each pixel.
+// Returns its bytes, unrounded, and how many times each pixel's paint was mixed.
 fn painted(scene: Scene) -> (List<F64>, List<Int>) {
   brush = scene.brush
   color = [F64(brush.color.red), F64(brush.color.green), F64(brush.color.blue), 255.0]
   var wet = scene.picture.map(byte => F64(byte)), touches = List.filled(width * height, 0)
-  for pen in dabs(brush, scene.samples) {
-    flow = brush.flow * lerp(1.0 - brush.pressure_flow, 1.0, pen.pressure)
+  pens = dabs(brush, scene.samples)
+  for i, pen in pens {
+    force = lerp(1.0 - brush.pressure_flow, 1.0, pen.pressure)
+    last = pens[max(i - 1, 0)]
+    (before, touches_before) = (copy wet, copy touches)
     for y in near(pen.y, brush, height) {
       for x in near(pen.x, brush, width) {
-        amount = strength(brush, pen, x, y) * contact(brush, pen, x, y)
+        amount = strength(brush, pen, x, y) * contact(brush, pen, x, y) * force
         if amount == 0.0 { continue }
-        touches[y * width + x] += 1
+
+        // This is the pixel that was at the same place under the last dab.
+        (from_x, from_y) = (x - whole(pen.x) + whole(last.x), y - whole(pen.y) + whole(last.y))
+        is_dragged = brush.smudge > 0.0 and 0 <= from_x < width and 0 <= from_y < height
+        here = y * width + x
+        from = if is_dragged { from_y * width + from_x } else { here }
+
+        touches[here] = max(touches[here], touches_before[from]) + if is_dragged { 2 } else { 1 }
         for channel in 0..4 {
-          at = (y * width + x) * 4 + channel
-          wet[at] = lerp(wet[at], color[channel], amount * flow)
+          smudged =
+            lerp(before[here * 4 + channel], before[from * 4 + channel], amount * brush.smudge)
+          wet[here * 4 + channel] = lerp(smudged, color[channel], amount * brush.flow)
         }
       }
     }
@@ -107,6 +118,8 @@ fn painted(scene: Scene) -> (List<F64>, List<Int>) {
   (wet, touches)
 }
 
+fn whole(position: F64) -> Int { position.floor().to_int() else panic("scenes are small") }
+
 // The columns or rows that are worth looking at, with plenty to spare.
 fn near(center: F64, brush: Brush, count: Int) -> List<Int> {
   List
@@ -114,8 +127,9 @@ fn near(center: F64, brush: Brush, count: Int) -> List<Int> {
     .filter(i => (F64(i) - center).abs() < (brush.size / 2.0 + 3.0) * (1.0 + brush.tilt_stretch))
 }
 
-// The engine rounds to a byte twice, by up to half a level each time. Each dab also rounds twice,
-// by up to half of 1/128 of a level. A pixel that no dab reached has to be exactly as it was.
+// The engine rounds to a byte twice, by up to half a level each time. Each mixing also rounds
+// twice, by up to half of 1/128 of a level. A pixel that no dab reached has to be exactly as it
+// was.
 fn tolerance(touches: Int) -> F64 {
   if touches == 0 { 0.0 } else { 1.01 + F64(touches) / 128.0 }
 }

@@ -41,6 +41,7 @@ fn any_brush(edit rng: Rng) -> Brush {
     hardness: any_fraction(edit rng),
     flow: any_fraction(edit rng),
     grain: any_fraction(edit rng),
+    smudge: if rng.below(2) == 0 { 0.0 } else { any_fraction(edit rng) },
     pressure_size: any_fraction(edit rng),
     pressure_flow: any_fraction(edit rng),
     tilt_stretch: 3.0 * any_fraction(edit rng),
