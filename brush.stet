@@ -76,11 +76,14 @@ pub fn Canvas.add(edit self, samples: [Sample]) -> Rect fails StrokeError {
   current.add(@picture, samples)
 }
 
-// Makes the stroke a part of the picture.
-pub fn Canvas.finish(edit self) fails StrokeError {
-  current = @stroke.take() else fail :no_stroke
+// Makes the stroke a part of the picture, and returns the area that changed. That's empty unless
+// the stroke was a tap, which gets its last dab now.
+pub fn Canvas.finish(edit self) -> Rect fails StrokeError {
+  var current = @stroke.take() else fail :no_stroke
+  changed = current.lift(@picture)
   frame = @bounds()
   current.lay(current.area, edit @picture.bytes[..], frame)
+  changed
 }
 
 // Throws the stroke away, and returns the area that changed back.

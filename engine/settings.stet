@@ -44,5 +44,9 @@ pub fn smudge(brush: Brush, pressure: F64) -> F64 {
   brush.smudge * response(brush.pressure_flow, pressure)
 }
 
+pub fn feels_pressure(brush: Brush) -> Bool {
+  brush.pressure_size > 0.0 or brush.pressure_flow > 0.0 or brush.grain > 0.0
+}
+
 // Spacing relies on this being a straight line.
 fn response(sensitivity: Fraction, pressure: F64) -> F64 { 1.0 - sensitivity * (1.0 - pressure) }

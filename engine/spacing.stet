@@ -5,14 +5,21 @@
 // shrinks quickly leaves no hole behind its last large dab.
 
 import ./sample { Sample, between, distance }
-import ./settings { Brush, diameter }
+import ./settings { Brush, diameter, feels_pressure }
 
 // Dabs are never closer than this many pixels, or a brush that shrinks to nothing would need
 // endlessly many.
 pub const min_gap = 0.25
 
 // This is all that's carried from one sample to the next, so it can't matter where a call ends.
-pub type Spacer { pen: Sample? = none, since_dab: F64 = 0.0 }
+pub type Spacer {
+  pen: Sample? = none,
+  since_dab: F64 = 0.0,
+  traveled: F64 = 0.0,
+  // The sample with the most pressure, if that's more than the pen landed with.
+  firmest: Sample? = none,
+  most_pressure: F64 = 0.0,
+}
 
 pub fn Spacer.new() -> Spacer { Spacer {} }
 
@@ -20,8 +27,15 @@ pub fn Spacer.new() -> Spacer { Spacer {} }
 pub fn Spacer.move_to(edit self, brush: Brush, target: Sample, stamp: fn(Sample)) {
   var pen = @pen else {
     @pen = target
+    @most_pressure = target.pressure
     stamp(target)
     return
+  }
+
+  @traveled += distance(pen, target)
+  if target.pressure > @most_pressure {
+    @firmest = target
+    @most_pressure = target.pressure
   }
 
   while next_dab(brush, pen, target, @since_dab) is some(fraction) {
@@ -34,7 +48,15 @@ pub fn Spacer.move_to(edit self, brush: Brush, target: Sample, stamp: fn(Sample)
   @pen = target
 }
 
-pub fn gap(brush: Brush, pen: Sample) -> F64 { brush.spacing * diameter(brush, pen.pressure) }
+// A pen lands lightly and then presses, so a tap that's too short for a second dab would leave only
+// a speck. If the stroke was such a tap, this returns the dab that it's owed as the pen lifts.
+pub fn Spacer.tap(self, brush: Brush) -> Sample? {
+  firmest = try @firmest
+  is_short = @traveled < min(gap(brush, firmest), diameter(brush, firmest.pressure) / 2.0)
+  if is_short and feels_pressure(brush) { firmest } else { none }
+}
+
+fn gap(brush: Brush, pen: Sample) -> F64 { brush.spacing * diameter(brush, pen.pressure) }
 
 // Returns how far from one sample to the next a dab is due, as a fraction, if one is.
 fn next_dab(brush: Brush, from: Sample, to: Sample, since_dab: F64) -> F64? {

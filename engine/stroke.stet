@@ -30,18 +30,30 @@ pub fn Stroke.add(edit self, picture: Image, samples: [Sample]) -> Rect {
   var changed = Rect.empty()
   for sample in samples {
     @spacer.move_to(@brush, sample, pen => {
-      dab = Dab(@brush, pen, picture.bounds())
-      match edit @paint {
-        :coat(coat) => coat.stamp(dab)
-        :wet(wet) => wet.stamp(picture, dab, @brush.color)
-      }
-
-      changed = changed.union(dab.area)
+      changed = changed.union(@paint.stamp(picture, @brush, pen))
     })
   }
 
   @area = @area.union(changed)
   changed
+}
+
+// Stamps the dab that's due as the pen lifts, if any, and returns the area that it reaches.
+pub fn Stroke.lift(edit self, picture: Image) -> Rect {
+  pen = @spacer.tap(@brush) else return Rect.empty()
+  changed = @paint.stamp(picture, @brush, pen)
+  @area = @area.union(changed)
+  changed
+}
+
+fn Paint.stamp(edit self, picture: Image, brush: Brush, pen: Sample) -> Rect {
+  dab = Dab(brush, pen, picture.bounds())
+  match edit self {
+    :coat(coat) => coat.stamp(dab)
+    :wet(wet) => wet.stamp(picture, dab, brush.color)
+  }
+
+  dab.area
 }
 
 // Lays the stroke over an area of `out`, which holds the pixels of `frame`.

@@ -12,5 +12,5 @@ pub fn pixel(canvas: Canvas, x: Int, y: Int) -> List<u8> {
 pub fn paint(edit canvas: Canvas, brush: Brush, samples: [Sample]) {
   canvas.begin(brush)
   _ = canvas.add(samples)
-  canvas.finish()
+  _ = canvas.finish()
 }

@@ -31,10 +31,11 @@ fn is_due(brush: Brush, pen: Pen, since_dab: F64) -> Bool {
 
 // Finds each dab by bisection, where the engine solves for it.
 fn dabs(brush: Brush, samples: [Sample]) -> List<Pen> {
-  var found: List<Pen> = [pen_at(samples[0], samples[0], 0.0)], since_dab = 0.0
+  var found: List<Pen> = [pen_at(samples[0], samples[0], 0.0)], since_dab = 0.0, path = 0.0
   for i in 1..samples.size {
     (from, to) = (samples[i - 1], samples[i])
     length = (to.x - from.x).hypot(to.y - from.y)
+    path += length
     var done = 0.0
     while is_due(brush, pen_at(from, to, 1.0), since_dab + (1.0 - done) * length) {
       var early = done, late = 1.0
@@ -54,6 +55,12 @@ fn dabs(brush: Brush, samples: [Sample]) -> List<Pen> {
     since_dab += (1.0 - done) * length
   }
 
+  // A tap gets one more, at the first of its firmest samples.
+  peak = samples.min_by(sample => -sample.pressure) else panic("a scene has samples")
+  firmest = pen_at(peak, peak, 0.0)
+  is_tap = path < size_at(brush, firmest) * min(brush.spacing, 0.5)
+  matters = brush.pressure_size + brush.pressure_flow + brush.grain > 0.0
+  if is_tap and matters and peak.pressure > samples[0].pressure { found.push(firmest) }
   found
 }
 
@@ -138,7 +145,7 @@ test "the engine paints what the plain painter does" (seed: u64) {
   scene = Scene(seed)
   var canvas = scene.start()
   _ = canvas.add(scene.samples)
-  canvas.finish()
+  _ = canvas.finish()
   (expected, touches) = painted(scene)
   for i, byte in pixels(canvas) {
     expect F64(byte).is_near(expected[i], tolerance(touches[i / 4]))

@@ -18,8 +18,8 @@ test "a stroke has the same pixels however its samples are grouped" (seed: u64, 
   for sample in scene.samples[at..] { changed = changed.union(in_groups.add([sample])) }
 
   expect pixels(in_groups) == pixels(at_once) and changed == all_changed
-  at_once.finish()
-  in_groups.finish()
+  _ = at_once.finish()
+  _ = in_groups.finish()
   expect pixels(in_groups) == pixels(at_once)
 }
 
@@ -27,7 +27,7 @@ test "scrubbing never moves a pixel by more than the stroke's opacity" (seed: u6
   scene = Scene(seed)
   var canvas = scene.start()
   _ = canvas.add(scene.samples.repeat(4))
-  canvas.finish()
+  _ = canvas.finish()
   for i, byte in pixels(canvas) {
     under = Int(scene.picture[i])
     furthest = max(under, 255 - under)
@@ -57,13 +57,8 @@ test "a screen that redraws only what's returned is never stale" (seed: u64, is_
     expect screen == pixels(canvas)
   }
 
-  if is_kept {
-    canvas.finish()
-  } else {
-    changed = canvas.cancel()
-    canvas.refresh(changed, edit screen)
-  }
-
+  changed = if is_kept { canvas.finish() } else { canvas.cancel() }
+  canvas.refresh(changed, edit screen)
   expect screen == pixels(canvas)
 }
 

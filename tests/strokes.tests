@@ -13,7 +13,7 @@ test "a stroke shows as it's painted, and stays when it's finished" {
   _ = canvas.add([Sample(20.0, 20.0), Sample(80.0, 20.0)])
   expect pixel(canvas, 70, 20) == [255, 0, 0, 255] and pixel(canvas, 70, 26) == [255, 255, 255, 255]
   shown = pixels(canvas)
-  canvas.finish()
+  expect canvas.finish().is_empty()
   expect pixels(canvas) == shown and not canvas.is_painting()
 }
 
@@ -41,6 +41,31 @@ test "a stroke may start far off the canvas, and cross it" {
   expect canvas.add([Sample(-20_000.0, 20.5)]).is_empty()
   expect canvas.add([Sample(20_000.0, 20.5)]) == Rect { left: 0, top: 15, right: 100, bottom: 26 }
   expect pixel(canvas, 0, 20) == [0, 0, 0, 255] and pixel(canvas, 99, 20) == [0, 0, 0, 255]
+}
+
+fn tap(slide: F64) -> List<Sample> {
+  [Sample(50.5, 20.5, 0.02), Sample(50.5 + slide, 20.5, 0.8), Sample(50.5 + slide, 20.5, 0.0)]
+}
+
+test "a tap leaves a dot for its firmest pressure" {
+  var canvas = Canvas.new(100, 40)
+  canvas.begin(Brush { ..half_red, hardness: 1.0 })
+  _ = canvas.add(tap(each(0.0, 1.0)))
+  expect pixel(canvas, 57, 20) == [0, 0, 0, 0]
+  expect canvas.finish().width() == 17 and pixel(canvas, 57, 20) == [128, 0, 0, 128]
+}
+
+test "there's no extra dab if the pen slid, or if the brush ignores pressure" {
+  (brush, slide) = each(
+    (half_red, 2.0),
+    (Brush { ..half_red, spacing: 3.0 }, 9.0),
+    (Brush { ..half_red, pressure_size: 0.0 }, 0.0),
+  )
+
+  var canvas = Canvas.new(100, 40)
+  canvas.begin(brush)
+  _ = canvas.add(tap(slide))
+  expect canvas.finish().is_empty()
 }
 
 test "calls out of order are refused, and leave the stroke alone" {
