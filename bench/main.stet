@@ -1,0 +1,50 @@
+// Times two seconds of fast scribbling on a 4K canvas, with brushes of several sizes. The pen
+// reports 240 times a second, and the screen is redrawn 60 times, so a frame has 16.7 ms.
+
+import ../brush { Brush, Canvas, Color, Sample }
+
+const width = 3840
+const height = 2160
+const samples_per_frame = 4
+
+// The pen moves at about 4,000 pixels a second.
+fn scribble() -> List<Sample> {
+  List.filled_by(480, i => {
+    time = F64(i) / 240.0
+    Sample(1920.0 + 1400.0 * (time * 3.0).sin(), 1080.0 + 600.0 * (time * 7.0).sin())
+  })
+}
+
+fn milliseconds(time: Duration) -> Text {
+  (time.float_seconds() * 1000.0).to_fixed(2).pad_start(10)
+}
+
+fn time_stroke(name: Str, brush: Brush, edit canvas: Canvas, edit screen: [u8]) {
+  samples = scribble()
+  var total = 0s, worst = 0s
+  canvas.begin(brush)
+  for batch in samples.chunks(samples_per_frame) {
+    start = Clock.monotonic()
+    changed = canvas.add(batch)
+    canvas.refresh(changed, edit screen)
+    frame = Clock.monotonic() - start
+    total += frame
+    worst = max(worst, frame)
+  }
+
+  lifted = Clock.monotonic()
+  _ = canvas.finish()
+  times = [total / (samples.size / samples_per_frame), worst, Clock.monotonic() - lifted]
+  Console.print("{name.pad_end(14)}{times.map(time => milliseconds(time)).join("")}")
+}
+
+fn main() {
+  var canvas = Canvas.new(width, height, Color { red: 255, green: 255, blue: 255 })
+  var screen = canvas.read(canvas.bounds())
+  Console.print("ms             per frame     worst    finish")
+  for size in [4.0, 64.0, 256.0, 1000.0, 2000.0] {
+    paint = Brush { size, spacing: 0.05, flow: 0.3, grain: 0.5 }
+    time_stroke("paint {size}", paint, edit canvas, edit screen)
+    time_stroke("smudge {size}", Brush { ..paint, smudge: 0.8 }, edit canvas, edit screen)
+  }
+}
