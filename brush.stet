@@ -64,14 +64,26 @@ pub fn Canvas.bounds(self) -> Rect { @picture.bounds() }
 
 pub fn Canvas.is_painting(self) -> Bool { @stroke is not none }
 
+// Whether two canvases are the same, apart from a stroke that's in progress.
+pub spec fn Canvas.has_picture_of(self, other: Canvas) -> Bool {
+  identical(@picture, other.picture)
+}
+
 // Starts a stroke. Nothing is painted until its first sample is added.
 pub fn Canvas.begin(edit self, brush: Brush) fails StrokeError {
+  claim fails == (old self).is_painting()
+  claim @is_painting() and @has_picture_of(old self)
+  claim if fails { identical(self, old self) }
+
   if @is_painting() { fail :already_painting }
   @stroke = Stroke.new(brush)
 }
 
 // Continues the stroke, and returns the area that changed, which may be empty.
 pub fn Canvas.add(edit self, samples: [Sample]) -> Rect fails StrokeError {
+  claim succeeds == (old self).is_painting()
+  claim @is_painting() == (old self).is_painting() and @has_picture_of(old self)
+
   edit current = @stroke else fail :no_stroke
   current.add(@picture, samples)
 }
@@ -79,6 +91,9 @@ pub fn Canvas.add(edit self, samples: [Sample]) -> Rect fails StrokeError {
 // Makes the stroke a part of the picture, and returns the area that changed. That's empty unless
 // the stroke was a tap, which gets its last dab now.
 pub fn Canvas.finish(edit self) -> Rect fails StrokeError {
+  claim succeeds == (old self).is_painting() and not @is_painting()
+  claim if fails { identical(self, old self) }
+
   var current = @stroke.take() else fail :no_stroke
   changed = current.lift(@picture)
   frame = @bounds()
@@ -88,6 +103,9 @@ pub fn Canvas.finish(edit self) -> Rect fails StrokeError {
 
 // Throws the stroke away, and returns the area that changed back.
 pub fn Canvas.cancel(edit self) -> Rect fails StrokeError {
+  claim succeeds == (old self).is_painting()
+  claim not @is_painting() and @has_picture_of(old self)
+
   current = @stroke.take() else fail :no_stroke
   current.area
 }

@@ -1,12 +1,16 @@
 // Lays a stroke's paint over the picture. Every byte that a stroke changes goes through here, once,
 // however many dabs reached it.
 
-import ./share { Share }
+import ./share { Share, whole }
 
 // Moves a byte `weight` 255ths of the way to `paint`.
 pub inline fn mix(under: u8, paint: u8, weight: u8) -> u8 {
   // It's the nearest byte to the exact answer.
   claim -127 <= 255 * result - (255 * under + (paint - under) * weight) <= 127
+
+  // So no byte moves by more than the weight, or past the paint.
+  claim -Int(weight) <= result - under <= weight
+  claim min(under, paint) <= result <= max(under, paint)
 
   u8((u16(under) * u16(255 - weight) + u16(paint) * u16(weight) + 127) / 255)
 }
@@ -15,12 +19,15 @@ pub inline fn mix(under: u8, paint: u8, weight: u8) -> u8 {
 pub inline fn weight(coverage: Share, opacity: u8) -> u8 {
   claim result <= opacity
   claim if coverage == 0 { result == 0 }
+  claim if coverage >= whole - 1 { result == opacity }
 
   u8((i32(coverage) * i32(opacity) + 16_384) >> 15)
 }
 
 pub inline fn mix_row(edit row: [u8], paint: [u8], weights: [u8]) {
   require paint.size == row.size, weights.size == row.size
+
+  claim every i in 0..row.size { row[i] == mix((old row)[i], paint[i], weights[i]) }
 
   for i in 0..row.size { row[i] = mix(row[i], paint[i], weights[i]) }
 }
