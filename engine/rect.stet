@@ -39,17 +39,14 @@ pub fn Rect.union(self, other: Rect) -> Rect {
   }
 }
 
-// Returns the pixels that are in both.
-pub fn Rect.intersection(self, other: Rect) -> Rect {
-  claim every x: Int {
-    every y: Int { result.has(x, y) == (@has(x, y) and other.has(x, y)) }
-  }
-
-  @clip(other.left, other.top, other.right, other.bottom)
-}
-
 // Returns the part that's inside the given edges, which may be anywhere.
 pub fn Rect.clip(self, left: Int, top: Int, right: Int, bottom: Int) -> Rect {
+  claim every x: Int {
+    every y: Int {
+      result.has(x, y) == (@has(x, y) and left <= x < right and top <= y < bottom)
+    }
+  }
+
   (new_left, new_right) = (max(@left, left), min(@right, right))
   (new_top, new_bottom) = (max(@top, top), min(@bottom, bottom))
   if new_left >= new_right or new_top >= new_bottom { return Rect.empty() }

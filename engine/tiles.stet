@@ -9,7 +9,7 @@ pub const tile_pixels = side * side
 pub type Offset = Int where 0 <= it <= side
 
 // A tile is known by its top left pixel.
-pub data Tile { left: Extent, top: Extent }
+pub data Tile { left: Extent, top: Extent } where left % side == 0 and top % side == 0
 
 // A rectangle that's measured from a tile's corner.
 pub data Window { left: Offset, top: Offset, right: Offset, bottom: Offset }
