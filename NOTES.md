@@ -4,7 +4,11 @@
 - **Does the opacity ceiling cover smudging?** Taken as yes: a smudge at half opacity moves a pixel
   at most halfway to what was dragged onto it.
 - **Which size is "the current brush size" while the pressure changes?** Taken as the size of the
-  dab that's about to be stamped.
+  dab that's about to be stamped. Tilt doesn't change the spacing.
+- **Should a tap paint, when dabs are spaced by distance?** Taken as yes. If a stroke is shorter
+  than both the gap and the radius at its firmest sample, and that's firmer than its first,
+  `finish` stamps one more dab there. It's an exception to rule 4, and doesn't apply to a brush
+  that ignores pressure.
 
 ## Rules that must always hold
 1. My stroke has the same pixels however its samples were grouped into calls.
@@ -13,3 +17,20 @@
 4. Dabs are evenly spaced for the brush's current size, however fast or slowly I move the pen.
 5. If I redraw only the rectangle that each call returns, my screen is never stale.
 6. A wide brush keeps up with my hand, and a stroke takes memory only where it has been.
+
+## Other rules
+- The path runs straight from each sample to the next, with no smoothing. The first sample always
+  gets a dab. The last doesn't, unless one is due there.
+- Dabs are at least a quarter of a pixel apart, whatever the spacing.
+- A dab that's less than a pixel wide is drawn a pixel wide, and fainter in proportion to its area.
+- Tilt stretches a dab's soft edge too, so even a hard nib has softer tips than sides.
+- A returned rectangle is the box around the call's dabs, cut to the canvas. It can include pixels
+  that stayed the same.
+- The pen may leave the canvas and come back, and the spacing carries on while it's away.
+- Paint builds up in 128ths of a byte's steps, so a flow below 0.004 can stop a few steps short of the
+  opacity, and one far below that stops sooner.
+- Colors are mixed as they're stored, with no gamma correction. Loaded pixels are taken to be
+  premultiplied, and aren't checked.
+- There's one paper. It's fixed to the canvas, repeats every 256 pixels, and affects smudging too.
+- Smudging moves paint by whole pixels, includes the stroke's own paint, drags transparency like any
+  color, and brings nothing in from outside the canvas.
