@@ -10,6 +10,7 @@ pub fn paint_then_cancel(edit canvas: Canvas, brush: Brush, batches: [List<Sampl
 
   canvas.begin(brush)
   for batch in batches {
+    // Samples only ever go into the stroke, and the picture under it stays as it was.
     invariant canvas.is_painting() and canvas.has_picture_of(old canvas)
 
     _ = canvas.add(batch)
