@@ -37,7 +37,7 @@ pub inline fn Contact.at(self, depth: u8) -> F32 {
 }
 
 // Adds up noise of three sizes, and spreads the sum so that peaks and hollows are common.
-fn depth(x: Int, y: Int) -> u8 {
+pub fn depth(x: Int, y: Int) -> u8 {
   // The layers are shifted, since their grids would show if they lined up.
   sum = 3 * noise(x, y, 1) + 4 * noise(x, y, 2) + 3 * noise(x + 1, y + 3, 4)
   u8((128 + (sum - 1275) / 6).clamp(0, 255))

@@ -11,7 +11,11 @@ pub data Scene { picture: List<u8>, brush: Brush, samples: List<Sample> }
 
 pub fn Scene.new(seed: u64) -> Scene {
   var rng = random.new(seed)
-  Scene { picture: any_picture(edit rng), brush: any_brush(edit rng), samples: any_path(edit rng) }
+  Scene {
+    picture: any_picture(edit rng, width * height),
+    brush: any_brush(edit rng),
+    samples: any_path(edit rng),
+  }
 }
 
 // Returns the scene's canvas, with its stroke begun.
@@ -21,9 +25,9 @@ pub fn Scene.start(self) -> Canvas {
   canvas
 }
 
-fn any_picture(edit rng: Rng) -> List<u8> {
+pub fn any_picture(edit rng: Rng, pixel_count: Int) -> List<u8> {
   var bytes = List<u8>()
-  for _ in 0..width * height {
+  for _ in 0..pixel_count {
     alpha = any_byte(edit rng)
     for _ in 0..3 { bytes.push(min(alpha, any_byte(edit rng))) }
     bytes.push(alpha)

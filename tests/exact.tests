@@ -1,0 +1,79 @@
+// Compares the engine with the plain one, byte for byte.
+
+import random { Rng }
+import ../brush { Brush, Canvas, Color, Sample }
+import ./helpers { pixels }
+import ./plain { PlainStroke }
+import ./scenes { Scene, any_picture, height, width }
+
+const teal = Color { red: 10, green: 150, blue: 170 }
+
+fn noisy(across: Int, down: Int, is_opaque: Bool) -> Canvas {
+  var rng = random.new(1)
+  var bytes = any_picture(edit rng, across * down)
+  if is_opaque {
+    for at in 3..bytes.size by 4 { bytes[at] = 255 }
+  }
+
+  Canvas.from_premultiplied(across, down, bytes)
+}
+
+fn expect_plain_stroke(edit canvas: Canvas, brush: Brush, samples: [Sample]) {
+  var screen = pixels(canvas)
+  var plain = PlainStroke(screen, canvas.bounds(), brush)
+  canvas.begin(brush)
+  for batch in samples.chunks(4) {
+    changed = canvas.add(batch)
+    expect changed == plain.add(batch)
+    canvas.refresh(changed, edit screen)
+  }
+
+  expect screen == plain.pixels()
+  expect canvas.finish() == plain.lift()
+  expect pixels(canvas) == plain.pixels()
+}
+
+test "a random stroke is exactly the plain one" (seed: u64, is_opaque: Bool) {
+  scene = Scene(seed)
+  var canvas = noisy(width, height, is_opaque)
+  expect_plain_stroke(edit canvas, scene.brush, scene.samples)
+}
+
+test "so is one on a canvas of any small size" (seed: u64, across: u8, down: u8, is_opaque: Bool) {
+  scene = Scene(seed)
+  var canvas = noisy(across % 70, down % 20, is_opaque)
+  samples = scene.samples.map(s => Sample(s.x / 3.0, s.y / 4.0, s.pressure, s.tilt_x, s.tilt_y))
+  expect_plain_stroke(edit canvas, scene.brush, samples)
+}
+
+// A curve that crosses itself, with changing pressure and tilt.
+fn curve(count: Int) -> List<Sample> {
+  List.filled_by(count, i => {
+    turn = F64(i) / 3.0
+    (x, y) = (70.0 + 60.0 * turn.sin(), 45.0 + 30.0 * (2.0 * turn).sin())
+    Sample(x, y, 0.65 + 0.35 * turn.cos(), 50.0 * turn.cos(), 40.0 * turn.sin())
+  })
+}
+
+test "so are a painter's strokes" {
+  brush = each(
+    Brush { size: 3.0, spacing: 0.05, hardness: 0.9 },
+    Brush { size: 12.0, flow: 0.4, grain: 0.8, tilt_stretch: 1.0 },
+    Brush { size: 60.0, hardness: 0.8, opacity: 200 },
+    Brush { size: 300.0, spacing: 0.05, hardness: 0.1, flow: 0.7, grain: 0.3, opacity: 60 },
+    Brush { size: 50.0, flow: 0.0, smudge: 0.8, hardness: 0.9 },
+    Brush { size: 150.0, flow: 0.1, smudge: 0.6, grain: 0.5, tilt_stretch: 0.5, opacity: 180 },
+  )
+
+  var canvas = noisy(width, height, true)
+  expect_plain_stroke(edit canvas, Brush { ..brush, color: teal }, curve(14))
+}
+
+// F32s are coarsest here, so this is where a shortcut would misjudge which pixels are inside.
+test "so is the hard rim of the largest dab" {
+  (smudge, tilt_stretch) = (each(0.0, 0.5), each(0.0, 0.001))
+  brush = Brush { size: 1e6, color: teal, hardness: 1.0, flow: 0.9, smudge, tilt_stretch }
+  (x, y) = each((-499_950.3, 30.0), (300_040.1, 400_040.7))
+  var canvas = noisy(width, height, false)
+  expect_plain_stroke(edit canvas, brush, [Sample(x, y, 1.0, 0.8, -0.6)])
+}

@@ -1,0 +1,135 @@
+// The engine as it was before it was tuned, a pixel at a time and with nothing skipped. The real
+// one has to give exactly these bytes and rectangles. It shares only the spacer, the brush's
+// response to pressure and the paper's texture with it.
+
+import ../brush { Brush, Rect, Sample }
+import ../engine/paper
+import ../engine/settings { diameter, flow, smudge }
+import ../engine/spacing { Spacer }
+
+const depths: List<u8> = List.filled_by(256 * 256, i => paper.depth(i % 256, i / 256))
+
+data Dab { pen: Sample, lean_x: F64, lean_y: F64, stretch: F64, reach: F64, fade: F64 }
+
+fn Dab.new(brush: Brush, pen: Sample) -> Dab {
+  radius = max(diameter(brush, pen.pressure) / 2.0, 0.5)
+  degrees = pen.tilt_x.hypot(pen.tilt_y)
+  stretch = 1.0 + brush.tilt_stretch * min(degrees / 90.0, 1.0)
+  (lean_x, lean_y) = if stretch == 1.0 {
+    (1.0, 0.0)
+  } else {
+    (pen.tilt_x / degrees, pen.tilt_y / degrees)
+  }
+
+  reach = radius + 0.5
+  Dab { pen, lean_x, lean_y, stretch, reach, fade: reach - max(brush.hardness * radius - 0.5, 0.0) }
+}
+
+fn floor(position: F64) -> Int {
+  position.floor().to_int() else panic("positions are bounded")
+}
+
+fn Dab.area(self, canvas: Rect) -> Rect {
+  across = @reach * (@lean_x * @stretch).hypot(@lean_y)
+  down = @reach * (@lean_y * @stretch).hypot(@lean_x)
+  (left, right) = (floor(@pen.x - across + 0.5), -floor(0.5 - @pen.x - across))
+  canvas.clip(left, floor(@pen.y - down + 0.5), right, -floor(0.5 - @pen.y - down))
+}
+
+fn Dab.unstretch(self, across: F64, down: F64) -> (F32, F32) {
+  (F32((across * @lean_x + down * @lean_y) / @stretch), F32(down * @lean_x - across * @lean_y))
+}
+
+// Pixels are measured from the corner of their square of 64 by 64, which decides how F32s round.
+fn Dab.strength(self, grain: F64, x: Int, y: Int) -> F32 {
+  first = @unstretch(F64(x - x % 64) + 0.5 - @pen.x, F64(y - y % 64) + 0.5 - @pen.y)
+  (per_column, per_row) = (@unstretch(1.0, 0.0), @unstretch(0.0, 1.0))
+  u = first.0 + F32(x % 64) * per_column.0 + F32(y % 64) * per_row.0
+  v = first.1 + F32(x % 64) * per_column.1 + F32(y % 64) * per_row.1
+  inside = ((F32(@reach) - (u * u + v * v).sqrt()) * F32(1.0 / @fade)).clamp(0.0, 1.0)
+  easing = F32(1.0 - 1.0 / @fade)
+  eased = inside * (1.0 - easing + inside * (3.0 * easing - 2.0 * easing * inside))
+
+  on_peaks = F32(1.0 + grain * (0.5 + 3.0 * @pen.pressure))
+  loss = F32(grain * 5.0 / 255.0) * F32(depths[y % 256 * 256 + x % 256])
+  eased * (on_peaks - loss).clamp(0.0, 1.0)
+}
+
+fn share(strength: F32, amount: F64) -> Int {
+  (strength * F32(amount * 32_767.0) + 0.5).to_int_clamped(0, 32_767)
+}
+
+fn approach(from: Int, to: Int, part: Int) -> Int { from + (((to - from) * part + 16_384) >> 15) }
+
+// A stroke on a picture. It shows its `levels` if it smudges, and otherwise its `coverage`.
+pub type PlainStroke {
+  picture: List<u8>,
+  bounds: Rect,
+  brush: Brush,
+  coverage: List<Int>,
+  levels: List<Int>,
+  spacer: Spacer = Spacer.new(),
+  last_pen: Sample? = none,
+}
+
+pub fn PlainStroke.new(picture: [u8], bounds: Rect, brush: Brush) -> PlainStroke {
+  coverage = List.filled(picture.size / 4, 0)
+  PlainStroke { picture, bounds, brush, coverage, levels: picture.map(byte => Int(byte) * 128) }
+}
+
+pub fn PlainStroke.add(edit self, samples: [Sample]) -> Rect {
+  var pens = List<Sample>(), changed = Rect.empty()
+  for sample in samples { @spacer.move_to(@brush, sample, pen => pens.push(pen)) }
+  for pen in pens { changed = changed.union(@stamp(pen)) }
+  changed
+}
+
+pub fn PlainStroke.lift(edit self) -> Rect {
+  if @spacer.tap(@brush) is some(pen) { @stamp(pen) } else { Rect.empty() }
+}
+
+fn PlainStroke.stamp(edit self, pen: Sample) -> Rect {
+  dab = Dab(@brush, pen)
+  area = dab.area(@bounds)
+  true_radius = diameter(@brush, pen.pressure) / 2.0
+  ratio = true_radius / max(true_radius, 0.5)
+  last = @last_pen else pen
+  (across, down) = (floor(pen.x) - floor(last.x), floor(pen.y) - floor(last.y))
+  @last_pen = pen
+
+  color = @brush.color.rgba()
+  var changes = List<(Int, Int)>()
+  for y in area.top..area.bottom {
+    for x in area.left..area.right {
+      strength = dab.strength(@brush.grain, x, y)
+      added = share(strength, flow(@brush, pen.pressure) * (ratio * ratio))
+      here = y * @bounds.width() + x
+      @coverage[here] = approach(@coverage[here], 32_767, added)
+      if @brush.smudge == 0.0 { continue }
+
+      pulled = share(strength, smudge(@brush, pen.pressure) * (ratio * ratio))
+      is_dragged = @bounds.has(x - across, y - down)
+      from = if is_dragged { here - down * @bounds.width() - across } else { here }
+      for channel in 0..4 {
+        smudged = approach(@levels[here * 4 + channel], @levels[from * 4 + channel], pulled)
+        changes.push((here * 4 + channel, approach(smudged, Int(color[channel]) * 128, added)))
+      }
+    }
+  }
+
+  for (at, level) in changes { @levels[at] = level }
+  area
+}
+
+pub fn PlainStroke.pixels(self) -> List<u8> {
+  color = @brush.color.rgba()
+  List.filled_by(@picture.size, i => {
+    (paint, weight) = if @brush.smudge > 0.0 {
+      ((@levels[i] + 64) >> 7, Int(@brush.opacity))
+    } else {
+      (Int(color[i % 4]), (@coverage[i / 4] * @brush.opacity + 16_384) >> 15)
+    }
+
+    u8((@picture[i] * (255 - weight) + paint * weight + 127) / 255)
+  })
+}
