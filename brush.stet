@@ -96,8 +96,7 @@ pub fn Canvas.finish(edit self) -> Rect fails StrokeError {
 
   var current = @stroke.take() else fail :no_stroke
   changed = current.lift(@picture)
-  frame = @bounds()
-  current.lay(current.area, edit @picture.bytes[..], frame)
+  current.merge(edit @picture)
   changed
 }
 
@@ -131,11 +130,10 @@ fn Canvas.check_inside(self, area: Rect) fails PixelError {
 
 // Writes an area's pixels into `out`, which holds the pixels of `frame`.
 fn Canvas.draw(self, area: Rect, edit out: [u8], frame: Rect) {
-  for y in area.top..area.bottom {
-    row = @picture.row(y, area.left, area.right)
-    at = image.offset(frame, area.left, y)
-    out[at..at + row.size].copy_from(row)
+  if area.is_empty() { return }
+  if @stroke is some(current) {
+    current.draw(@picture, area, edit out, frame)
+  } else {
+    @picture.draw(area, edit out, frame)
   }
-
-  if @stroke is some(current) { current.lay(area, edit out, frame) }
 }

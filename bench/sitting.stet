@@ -1,8 +1,9 @@
 // Times a painter's sitting on a 4K canvas that already holds a picture. The pen reports 240 times
 // a second, its samples are added four at a time, and every rectangle that's returned is redrawn.
 //
-// Its argument is the number of sittings. The times go to standard error, and a checksum of the
-// rectangles and the screen to standard output, so that two builds can be compared.
+// Its arguments are the number of sittings, and perhaps the one kind of stroke to paint. The times
+// go to standard error, and a checksum of the rectangles and the screen to standard output, so that
+// two builds can be compared.
 
 import io
 import math { tau }
@@ -121,12 +122,14 @@ fn milliseconds(time: Duration) -> Text {
 }
 
 fn main() {
-  sittings = Env.args().first()?.to_int() else 2
+  args = Env.args()
+  sittings = args.first()?.to_int() else 2
   var canvas = picture(), rng = random.new(1), checksum = Checksum {}
   var screen = canvas.read(canvas.bounds())
   var times = Kind.all.map(_ => Times {})
   for _ in 0..sittings {
     for gesture in any_sitting(edit rng) {
+      if args.get(1) is some(only) and only != gesture.kind.name { continue }
       samples = gesture.path()
       canvas.begin(gesture.brush)
       for batch in samples.chunks(samples_per_frame) {
@@ -148,6 +151,7 @@ fn main() {
   io.print_error("ms         a sitting     a frame worst frame")
   for kind in Kind.all {
     Times { total, frames, worst } = times[Int(kind)]
+    if frames == 0 { continue }
     columns = [total / sittings, total / frames, worst].map(time => milliseconds(time))
     io.print_error("{kind.name.pad_end(8)}{columns.join("")}")
   }

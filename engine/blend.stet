@@ -1,6 +1,7 @@
 // Lays a stroke's paint over the picture. Every byte that a stroke changes goes through here, once,
 // however many dabs reached it.
 
+import ./pixels { Pixels }
 import ./share { Share, whole }
 
 // Moves a byte `weight` 255ths of the way to `paint`.
@@ -21,7 +22,22 @@ pub inline fn weight(coverage: Share, opacity: u8) -> u8 {
   claim if coverage == 0 { result == 0 }
   claim if coverage >= whole - 1 { result == opacity }
 
-  u8((i32(coverage) * i32(opacity) + 16_384) >> 15)
+  u8(i16((i32(coverage) * i32(i16(opacity)) + 16_384) >> 15))
+}
+
+// Returns the least coverage whose weight is the whole opacity.
+pub fn full_coverage(opacity: u8) -> Share {
+  tested claim every coverage in 0..=whole {
+    (weight(i16(coverage), opacity) == opacity) == (coverage >= result)
+  }
+
+  if opacity == 0 { 0 } else { i16(32_768 - 16_384 / Int(opacity)) }
+}
+
+pub inline fn mix_pixels(under: Pixels, paint: Pixels, weights: Pixels) -> Pixels {
+  var mixed = under
+  for k in 0..mixed.size { mixed[k] = mix(under[k], paint[k], weights[k]) }
+  mixed
 }
 
 pub inline fn mix_row(edit row: [u8], paint: [u8], weights: [u8]) {

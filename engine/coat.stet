@@ -1,74 +1,289 @@
 // The paint of a stroke in one color. For each pixel, it keeps how fully the dabs have covered it.
+//
+// It's cut into bands of rows, which different cores can stamp, and those into patches, which only
+// take memory once they're reached. A patch is 16 by 4 blocks of 4 by 4 pixels. A block fills a
+// vector, and wastes fewer lanes around a small dab than a row of 16 would.
 
-import ./blend { mix_row, weight }
-import ./dab { Dab, Footprint, lanes, scales, shares }
-import ./image { Color, channels, offset }
-import ./rect { Rect }
+import hint
+import masks
+import ./bands { band_height, pixels_for_threads }
+import ./blend { mix_pixels, weight }
+import ./dab { Corner, Dab, Floats, Footprint, lanes, share_of }
+import ./image { Color, Image, channels }
+import ./paper
+import ./pixels { Part, Pixels, group }
+import ./rect { Extent, Rect, max_distance }
 import ./share { Share, approach, whole }
-import ./tiles { Tile, Window, each_tile, side, tile_pixels }
+import ./sparse { Sparse }
+import ./tiles { side }
 
-type Coverage = List<Share> where it.size == tile_pixels
+const patch_pixels = side * band_height
 
-// Only the tiles that a dab has reached take any memory.
-pub type Coat { tiles: Map<Tile, Coverage> }
+// A set of a patch's blocks, with a bit for each, row by row.
+type Blocks = u64
 
-pub fn Coat.new() -> Coat { Coat { tiles: Map() } }
+const all_blocks: Blocks = ~u64(0)
 
-pub fn Coat.stamp(edit self, dab: Dab) {
-  each_tile(dab.area, tile => {
-    if not dab.may_reach(tile) { return }
-    edit coverage = @tiles.get_or_insert_by(tile, () => List.filled(tile_pixels, Share(0)))
-    cover(edit coverage, dab.footprint(tile), tile.window(dab.area), dab.flow)
-  })
+// The leftmost block of each row.
+const first_column: Blocks = 0x0001_0001_0001_0001
+
+type Patch {
+  // This is block by block, and empty until a dab reaches it.
+  coverage: List<Share> = [],
+  reached: Blocks = 0,
+  // Every pixel of these has the stroke's full opacity, so further dabs can't change how they look.
+  full: Blocks = 0,
 }
 
-simd fn cover(edit coverage: [Share], footprint: Footprint, window: Window, flow: F64) {
-  require coverage.size == tile_pixels
+const blank = Patch {}
 
-  for number in window.left / lanes..window.right.ceil_div(lanes) {
-    block = number * lanes
-    flows = scales(flow, window, block)
-    for row in window.top..window.bottom {
-      added = shares(footprint.strengths(block, row), flows)
-      at = row * side + block
-      for k in 0..lanes {
-        coverage[at + k] = approach(coverage[at + k], whole, added[k])
+type Band = Sparse<Patch>
+
+pub type Coat { color: Color, opacity: u8, bands: Sparse<Band> = Sparse {} }
+
+pub fn Coat.new(color: Color, opacity: u8) -> Coat { Coat { color, opacity } }
+
+// Stamps dabs in order. `area` is the box around them.
+pub fn Coat.stamp(edit self, dabs: [Dab], area: Rect) {
+  if area.is_empty() { return }
+  (first, end) = (area.top / band_height, area.bottom.ceil_div(band_height))
+  @bands.include(first, end, Sparse {})
+  enough = blend.full_coverage(@opacity)
+  edit bands = @bands.range(first, end)
+  if dabs.sum(dab => dab.area.width() * dab.area.height()) < 2 * pixels_for_threads {
+    for k, edit band in bands {
+      stamp_band(edit band, (first + k) * band_height, dabs, enough)
+    }
+  } else {
+    bands.parallel_each((k, edit band) => {
+      stamp_band(edit band, (first + k) * band_height, dabs, enough)
+    })
+  }
+}
+
+fn stamp_band(edit band: Band, top: Extent, dabs: [Dab], enough: Share) {
+  var left: Extent = max_distance, right: Extent = 0, start: Size = dabs.size, end: Size = 0
+  for i, dab in dabs {
+    if dab.area.bottom > top and dab.area.top < top + band_height {
+      (left, right) = (min(left, dab.area.left), max(right, dab.area.right))
+      (start, end) = (min(start, i), i + 1)
+    }
+  }
+
+  if end == 0 { return }
+  (first, last) = (left / side, right.ceil_div(side))
+  band.include(first, last, blank)
+  for k, edit patch in band.range(first, last) {
+    patch.stamp((first + k) * side, top, dabs[start..end], enough)
+  }
+}
+
+inline fn Patch.stamp(edit self, left: Extent, top: Extent, dabs: [Dab], enough: Share) {
+  if @full == all_blocks { return }
+  done = @stamp_in_place(left, top, dabs, enough)
+  if done < dabs.size {
+    @coverage = List.filled(patch_pixels, Share(0))
+    _ = @stamp_in_place(left, top, dabs[done..], enough)
+  }
+}
+
+// Returns the blocks of the patch at `left` and `top` that have some of an area, which overlaps it.
+inline fn blocks_in(area: Rect, left: Extent, top: Extent) -> Blocks {
+  (before, after) = ((area.left - left).clamp(0, 63), (left + side - area.right).clamp(0, 63))
+  (above, below) = ((area.top - top).clamp(0, 15), (top + band_height - area.bottom).clamp(0, 15))
+  columns = (u64(0xffff) << (before / 4)) & (u64(0xffff) >> (after / 4))
+  (columns * first_column) & (all_blocks <<% (above / 4 * 16)) & (all_blocks >> (below / 4 * 16))
+}
+
+// Returns the blocks that a dab may reach, and those in which it's certainly solid.
+inline fn classify(dab: Dab, footprint: Footprint, top: Extent) -> (Blocks, Blocks) {
+  // No pixel is further than this from its block's center.
+  corner = F32(2.13)
+  (outer, inner) = (dab.outer + corner, max(dab.inner - corner, 0.0))
+  var near: Blocks = 0, solid: Blocks = 0
+  for down in 0..4 {
+    var squares: Floats = [0.0; lanes]
+    row = F32(top % side + down * 4) + 1.5
+    for k in 0..lanes { squares[k] = footprint.square_at(F32(i32(k) * 4) + 1.5, row) }
+    near |= u64(masks.bitmask_x16(k => squares[k] < outer * outer)) << (down * 16)
+    solid |= u64(masks.bitmask_x16(k => squares[k] < inner * inner)) << (down * 16)
+  }
+
+  (near, solid)
+}
+
+inline fn each_block(blocks: Blocks, visit: fn(masks.Lane64)) {
+  var left = blocks
+  while left != 0 {
+    visit(left.trailing_zeros())
+    left &= left - 1
+  }
+}
+
+// Each lane's column in its tile, for each column of blocks, and the same for rows.
+const lane_columns: List<F32> = List.filled_by(16 * lanes, i => F32(i / lanes * 4 + i % 4))
+const lane_rows: List<F32> = List.filled_by(16 * lanes, i => F32(i / 4))
+
+// Returns how many of the dabs it stamped. It stops at one that needs the coverage to be allocated,
+// since a call here would push the vectors out of their registers.
+simd fn Patch.stamp_in_place(
+  edit self,
+  left: Extent,
+  top: Extent,
+  dabs: [Dab],
+  enough: Share,
+) -> Size {
+  depths = paper.block_depths(left, top)
+  rows = lane_rows[top % side / band_height * 4 * band_height..][..4 * band_height]
+  corner = Corner(left, top)
+  for i, dab in dabs {
+    area = dab.area
+    if area.right <= left or area.left >= left + side { continue }
+    if area.bottom <= top or area.top >= top + band_height { continue }
+    var blocks = blocks_in(area, left, top) & ~@full, solid: Blocks = 0, open: Blocks = 0
+    footprint = dab.footprint(corner)
+    if dab.outer > 8.0 {
+      (near, inside) = classify(dab, footprint, top)
+      blocks &= near
+      solid = blocks & inside
+    }
+
+    if blocks == 0 { continue }
+    if @coverage.size != patch_pixels { return i }
+    edit coverage = @coverage[..]
+    (falloff, contact, flow) = (dab.falloff, dab.contact, dab.flow)
+    each_block(solid, block => {
+      core: Floats = [falloff.core; lanes]
+      open |= cover(edit coverage, block, core, contact, depths, flow, enough)
+    })
+
+    if dab.is_round() and not dab.may_spill {
+      each_block(blocks & ~solid, block => {
+        (x, y) = (block % 16 * lanes, block / 16 * lanes)
+        var strengths: Floats = [0.0; lanes]
+        for k in 0..lanes {
+          strengths[k] = falloff.at(footprint.round_square_at(lane_columns[x + k], rows[y + k]))
+        }
+
+        open |= cover(edit coverage, block, strengths, contact, depths, flow, enough)
+      })
+    } else {
+      may_spill = dab.may_spill
+      each_block(blocks & ~solid, block => {
+        (x, y) = (block % 16 * lanes, block / 16 * lanes)
+        var strengths: Floats = [0.0; lanes]
+        for k in 0..lanes {
+          strengths[k] = falloff.at(footprint.square_at(lane_columns[x + k], rows[y + k]))
+        }
+
+        if may_spill {
+          hint.cold_path()
+          trim(edit strengths, dab.area, left + x / 4, top + y / 4)
+        }
+
+        open |= cover(edit coverage, block, strengths, contact, depths, flow, enough)
+      })
+    }
+
+    @reached |= blocks
+    @full |= blocks & ~open
+  }
+
+  dabs.size
+}
+
+// Clears the lanes of the block at `x` and `y` that are outside an area.
+inline fn trim(edit strengths: Floats, area: Rect, x: Int, y: Int) {
+  (left, right) = (i32(area.left - x), i32(area.right - x))
+  (top, bottom) = (i32(area.top - y), i32(area.bottom - y))
+  for k in 0..lanes {
+    (column, row) = (i32(k % 4), i32(k / 4))
+    is_inside = (column >= left) & (column < right) & (row >= top) & (row < bottom)
+    strengths[k] = if is_inside { strengths[k] } else { 0.0 }
+  }
+}
+
+// Adds paint to a block, and returns its bit if it isn't full yet.
+inline fn cover(
+  edit coverage: [Share],
+  block: masks.Lane64,
+  take strengths: Floats,
+  contact: paper.Contact,
+  depths: [F32],
+  flow: F32,
+  enough: Share,
+) -> Blocks {
+  require coverage.size == patch_pixels, depths.size == patch_pixels
+
+  at = block * lanes
+  if contact.has_grain {
+    for k in 0..lanes { strengths[k] *= contact.at(depths[at + k]) }
+  }
+
+  var shares: [Share; lanes] = [0; lanes]
+  for k in 0..lanes { shares[k] = share_of(strengths[k], flow) }
+  for k in 0..lanes { shares[k] = approach(coverage[at + k], whole, shares[k]) }
+  for k in 0..lanes { coverage[at + k] = shares[k] }
+  u64(masks.bitmask_x16(k => shares[k] < enough) != 0) << block
+}
+
+// Calls `visit` with the position of each group of pixels in a part of one band, and with the
+// weight of the paint on each of its bytes. Calls `skip` instead where there's no paint.
+inline fn Coat.each_group(self, part: Rect, visit: fn(Size, Size, Bool, Pixels)) {
+  var first: Size = 0, patches: [Patch] = []
+  if @bands.get(part.top / band_height) is some(band) {
+    first = band.first
+    patches = band.items
+  }
+
+  opacity = @opacity
+  for down in part.top / 4..(part.bottom + 3) / 4 {
+    for across in part.left / group..(part.right + group - 1) / group {
+      block = down % 4 * 16 + across % 4 * 4
+      var weights = [opacity; 4 * group], has_paint = false
+      if patches.get(across / 4 - first) is some(patch) and (patch.reached >> block) & 15 != 0 {
+        has_paint = true
+        if (patch.full >> block) & 15 != 15 {
+          coverage = patch.coverage[block * lanes..][..4 * group]
+          for k in 0..4 * group { weights[k] = weight(coverage[k], opacity) }
+        }
+      }
+
+      for row in 0..4 {
+        y = down * 4 + row
+        if part.top <= y < part.bottom {
+          var spread: Pixels = [0; group * channels]
+          for k in 0..spread.size { spread[k] = weights[k / 16 * 16 + row * 4 + k / 4 % 4] }
+          visit(across * group, y, has_paint, spread)
+        }
       }
     }
   }
 }
 
-// Lays the coat over an area of `out`, which holds the pixels of `frame`.
-pub fn Coat.lay(self, color: Color, opacity: u8, area: Rect, edit out: [u8], frame: Rect) {
-  rgba = color.rgba()
-  var paint = [u8(0); side * channels]
-  for i in 0..paint.size { paint[i] = rgba[i % channels] }
-
-  each_tile(area, tile => {
-    coverage = @tiles.get(tile) else return
-    lay_tile(coverage, paint, opacity, tile.clip(area), edit out, frame)
+// Writes a part of one band into `rows`, with the coat over the picture. `rows` has the columns of
+// `frame`, and starts at the part's top.
+pub simd fn Coat.draw(self, picture: Image, part: Rect, edit rows: [u8], frame: Rect) {
+  paint = pixels.all_of(@color.rgba())
+  stride = frame.width() * channels
+  @each_group(part, (x, y, has_paint, weights) => {
+    at = (y - part.top) * stride + (x - frame.left) * channels
+    picture.prefetch(x, y + 4)
+    rows.prefetch(at + 4 * stride)
+    var shown = picture.load(x, y)
+    if has_paint { shown = mix_pixels(shown, paint, weights) }
+    pixels.store(edit rows, at, shown, Part(x, part.left, part.right))
   })
 }
 
-simd fn lay_tile(
-  coverage: [Share],
-  paint: [u8],
-  opacity: u8,
-  part: Rect,
-  edit out: [u8],
-  frame: Rect,
-) {
-  require coverage.size == tile_pixels, paint.size == side * channels
-
-  (skipped, size) = (part.left % side * channels, part.width() * channels)
-  var weights = [u8(0); side * channels]
-  for y in part.top..part.bottom {
-    row = coverage[y % side * side..][..side]
-    for x in 0..side {
-      weights.store_le32(x * channels, u32(weight(row[x], opacity)) * 0x0101_0101)
+// Lays a part of one band into the picture's own rows, which start at the part's top.
+pub simd fn Coat.merge(self, part: Rect, edit rows: [u8], width: Extent) {
+  paint = pixels.all_of(@color.rgba())
+  @each_group(part, (x, y, has_paint, weights) => {
+    if has_paint {
+      at = ((y - part.top) * width + x) * channels
+      mixed = mix_pixels(pixels.load(rows, at), paint, weights)
+      pixels.store(edit rows, at, mixed, Part(x, part.left, part.right))
     }
-
-    at = offset(frame, part.left, y)
-    mix_row(edit out[at..at + size], paint[..size], weights[skipped..skipped + size])
-  }
+  })
 }

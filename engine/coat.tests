@@ -5,15 +5,26 @@ import ./settings { Brush }
 const canvas = Rect { left: 0, top: 0, right: 100_000, bottom: 100_000 }
 
 fn stamped(brush: Brush, pens: [Sample]) -> Coat {
-  var coat = Coat.new()
-  for pen in pens { coat.stamp(Dab(brush, pen, canvas)) }
+  var coat = Coat.new(brush.color, brush.opacity)
+  for pen in pens {
+    dab = Dab(brush, pen, canvas)
+    coat.stamp([dab], dab.area)
+  }
+
   coat
 }
 
 // How fully a pixel is covered, from 0 to 1.
-fn Coat.at(self, x: Int, y: Int) -> F64 {
-  coverage = @tiles.get(Tile { left: x.round_down(side), top: y.round_down(side) }) else return 0.0
-  F64(coverage[y % side * side + x % side]) / F64(whole)
+fn Coat.at(self, x: Size, y: Size) -> F64 {
+  band = @bands.get(y / band_height) else return 0.0
+  patch = band.get(x / side) else return 0.0
+  if patch.coverage.is_empty() { return 0.0 }
+  block = y % band_height / 4 * 16 + x % side / 4
+  F64(patch.coverage[block * lanes + y % 4 * 4 + x % 4]) / F64(whole)
+}
+
+fn Coat.patch_count(self) -> Int {
+  @bands.items.sum(band => band.items.count(patch => not patch.coverage.is_empty()))
 }
 
 // Returns the total paint around (64, 64), where four tiles meet, and its center of mass.
@@ -76,8 +87,8 @@ test "a leaning pen stretches the dab along itself, and not across" {
   expect diagonal.at(70, 70) > 0.99 and diagonal.at(72, 72) == 0.0
 }
 
-test "only the tiles that were reached take memory" {
-  expect stamped(Brush { size: 8.0 }, [Sample(9.0, 9.0), Sample(99_000.0, 99_000.0)]).tiles.size
+test "only the patches that were reached take memory" {
+  expect stamped(Brush { size: 8.0 }, [Sample(9.0, 9.0), Sample(99_000.0, 99_000.0)]).patch_count()
     == 2
-  expect stamped(Brush { size: 8.0 }, [Sample(-50.0, 9.0)]).tiles.size == 0
+  expect stamped(Brush { size: 8.0 }, [Sample(-50.0, 9.0)]).patch_count() == 0
 }

@@ -1,8 +1,9 @@
 // The shape of one dab: a disc that's solid in the middle, and fades smoothly to its rim. A
 // leaning pen stretches it into an ellipse.
 
+import hint
 import ./paper { Contact }
-import ./rect { Rect }
+import ./rect { Rect, max_distance }
 import ./sample { Sample, max_tilt }
 import ./settings { Brush, diameter, flow, smudge }
 import ./share { Share, whole }
@@ -10,6 +11,8 @@ import ./tiles { Offset, Tile, Window, side }
 
 // How many pixels of a row are worked out side by side.
 pub const lanes = 16
+
+pub type Floats = [F32; lanes]
 
 // The first column of such a block of pixels, in its tile.
 pub type Block = Int where 0 <= it <= side - lanes
@@ -21,10 +24,13 @@ const min_radius = 0.5
 // makes it.
 data Lean { x: F64, y: F64, stretch: F64 }
 
+const upright = Lean { x: 1.0, y: 0.0, stretch: 1.0 }
+
 fn Lean.new(brush: Brush, pen: Sample) -> Lean {
+  if brush.tilt_stretch == 0.0 { return upright }
   degrees = pen.tilt_x.hypot(pen.tilt_y)
   stretch = 1.0 + brush.tilt_stretch * min(degrees / max_tilt, 1.0)
-  if stretch == 1.0 { return Lean { x: 1.0, y: 0.0, stretch } }
+  if stretch == 1.0 { return upright }
   Lean { x: pen.tilt_x / degrees, y: pen.tilt_y / degrees, stretch }
 }
 
@@ -33,51 +39,142 @@ fn Lean.unstretch(self, across: F64, down: F64) -> (F64, F64) {
   ((across * @x + down * @y) / @stretch, down * @x - across * @y)
 }
 
+// Returns the width and height of a dab that's 1 across.
+fn Lean.extents(self) -> (F64, F64) { ((@x * @stretch).hypot(@y), (@y * @stretch).hypot(@x)) }
+
+// This is much quicker, and may differ in the last bits.
+inline fn Lean.rough_extents(self) -> (F64, F64) {
+  (across, down) = (@x * @stretch, @y * @stretch)
+  ((across * across + @y * @y).sqrt(), (down * down + @x * @x).sqrt())
+}
+
+// How a dab's strength falls with the distance from its center, before it's stretched.
+pub type Falloff {
+  // The distance at which it has faded to nothing.
+  reach: F32,
+  steepness: F32,
+  // The curve is a cubic, with these coefficients.
+  linear: F32,
+  square: F32,
+  cube: F32,
+  // Its strength where it's solid, which is 1 but for rounding.
+  pub readonly core: F32,
+}
+
+// `fade` is the width of the band in which it fades.
+fn Falloff.new(reach: F64, fade: F64) -> Falloff {
+  // A wide fade is eased at both ends, so that it shows no rings. One of a single pixel has to be
+  // straight, or it would pull the dab toward the pixel grid.
+  easing = F32(1.0 - 1.0 / fade)
+  (linear, square, cube) = (1.0 - easing, 3.0 * easing, 2.0 * easing)
+  core = linear + (square - cube)
+  Falloff { reach: F32(reach), steepness: F32(1.0 / fade), linear, square, cube, core }
+}
+
+// Returns the strength, from 0 to 1, for the square of a distance.
+pub inline fn Falloff.at(self, square: F32) -> F32 {
+  inside = ((@reach - square.sqrt()) * @steepness).clamp(0.0, 1.0)
+
+  // This is a mix of `inside` and its smoothstep.
+  inside * (@linear + inside * (@square - @cube * inside))
+}
+
 pub type Dab {
   x: F64,
   y: F64,
   lean: Lean,
-  // The distance at which it has faded to nothing, before it's stretched.
-  reach: F64,
-  // The width of the band in which it fades.
-  fade: F64,
-  contact: Contact,
-  // How much of what's left uncovered it covers, where it's solid.
-  pub readonly flow: F64,
+  per_column: Vector,
+  per_row: Vector,
+  pub readonly falloff: Falloff,
+  // However F32s round, it's solid within `inner` of its center, and nothing beyond `outer`.
+  pub readonly inner: F32,
+  pub readonly outer: F32,
+  pub readonly contact: Contact,
+  // How much of what's left uncovered it covers, where it's solid, out of a whole share.
+  pub readonly flow: F32,
   // How much of the paint there it replaces with what it drags along.
-  pub readonly smudge: F64,
+  pub readonly smudge: F32,
   // The pixels of the canvas that it can change.
   pub readonly area: Rect,
+  // Whether its rim is so near a row or column of pixels that rounding could put paint outside its
+  // area. That's rare, and other dabs needn't be trimmed.
+  pub readonly may_spill: Bool,
 }
 
-pub fn Dab.new(brush: Brush, pen: Sample, canvas: Rect) -> Dab {
+pub inline fn Dab.new(brush: Brush, pen: Sample, canvas: Rect) -> Dab {
   true_radius = diameter(brush, pen.pressure) / 2.0
   radius = max(true_radius, min_radius)
-  faintness = (true_radius / radius) * (true_radius / radius)
+  ratio = min(true_radius / min_radius, 1.0)
+  faintness = ratio * ratio
 
   // Even the hardest dab fades over one pixel, which lets it sit between pixels.
   reach = radius + 0.5
   solid = max(brush.hardness * radius - 0.5, 0.0)
 
+  // A distance goes through about ten roundings, each by at most 6e-8 of a number that's no larger
+  // than the reach and a tile's diagonal.
+  margin = (reach + 2.0 * F64(side)) * 2e-6
+
   lean = Lean(brush, pen)
-  (left, right) = pixels_within(pen.x, reach * (lean.x * lean.stretch).hypot(lean.y))
-  (top, bottom) = pixels_within(pen.y, reach * (lean.y * lean.stretch).hypot(lean.x))
+  var wide = 1.0, tall = 1.0
+  var per_column = Vector { u: 1.0, v: 0.0 }, per_row = Vector { u: 0.0, v: 1.0 }
+  if lean.stretch != 1.0 {
+    (wide, tall) = lean.rough_extents()
+    (per_column, per_row) = (vector(lean.unstretch(1.0, 0.0)), vector(lean.unstretch(0.0, 1.0)))
+  }
+
+  // Rough extents give the same pixels as exact ones, unless an edge is a close call.
+  var edges = edges_around(pen, reach * wide, reach * tall)
+  may_spill = is_close_call(edges, margin * lean.stretch)
+  if may_spill {
+    hint.cold_path()
+    (wide, tall) = lean.extents()
+    edges = edges_around(pen, reach * wide, reach * tall)
+  }
+
   Dab {
     x: pen.x,
     y: pen.y,
     lean,
-    reach,
-    fade: reach - solid,
+    per_column,
+    per_row,
+    falloff: Falloff(reach, reach - solid),
+    inner: F32(solid - margin),
+    outer: F32(reach + margin),
     contact: Contact(brush.grain, pen.pressure),
-    flow: flow(brush, pen.pressure) * faintness,
-    smudge: smudge(brush, pen.pressure) * faintness,
-    area: canvas.clip(left, top, right, bottom),
+    flow: F32(flow(brush, pen.pressure) * faintness * F64(whole)),
+    smudge: F32(smudge(brush, pen.pressure) * faintness * F64(whole)),
+    area: pixels_within(edges, canvas),
+    may_spill,
   }
 }
 
-// Returns the range of pixels whose centers are less than `reach` from `center`.
-fn pixels_within(center: F64, reach: F64) -> (Int, Int) {
-  (floor(center - reach + 0.5), -floor(0.5 - center - reach))
+pub fn Dab.is_round(self) -> Bool { @lean.stretch == 1.0 }
+
+// Numbers whose floors are the left, the top, minus the right and minus the bottom of an area.
+type Edges = [F64; 4]
+
+// The area has the pixels whose centers are less than `across` and `down` from the pen.
+inline fn edges_around(pen: Sample, across: F64, down: F64) -> Edges {
+  [pen.x - across + 0.5, pen.y - down + 0.5, 0.5 - pen.x - across, 0.5 - pen.y - down]
+}
+
+inline fn is_close_call(edges: Edges, margin: F64) -> Bool {
+  var found: u64 = 0
+  for k in 0..4 {
+    found |= if (edges[k] - edges[k].round_half_even()).abs() <= margin { u64(1) << k } else { 0 }
+  }
+
+  found != 0
+}
+
+inline fn pixels_within(edges: Edges, canvas: Rect) -> Rect {
+  var floors = [i32(0); 4]
+  for k in 0..4 {
+    floors[k] = i32(edges[k].floor().to_int_clamped(-max_distance, max_distance))
+  }
+
+  canvas.clip(floors[0], floors[1], -Int(floors[2]), -Int(floors[3]))
 }
 
 fn floor(position: F64) -> Int {
@@ -89,7 +186,7 @@ pub fn Dab.center_pixel(self) -> (Int, Int) { (floor(@x), floor(@y)) }
 // Whether the dab may reach a tile. A wide one misses the tiles at the corners of its area.
 pub fn Dab.may_reach(self, tile: Tile) -> Bool {
   (u, v) = @lean.unstretch(F64(tile.left + side / 2) - @x, F64(tile.top + side / 2) - @y)
-  limit = @reach + F64(side) * 0.71  // This is just over half of a tile's diagonal.
+  limit = F64(@outer) + F64(side) * 0.71  // This is just over half of a tile's diagonal.
   u * u + v * v < limit * limit
 }
 
@@ -100,46 +197,51 @@ pub type Footprint {
   first: Vector,
   per_column: Vector,
   per_row: Vector,
-  reach: F32,
-  steepness: F32,
-  easing: F32,
-  contact: Contact,
-  depths: [u8],
-} where depths.size == paper.span
+}
 
 data Vector { u: F32, v: F32 }
 
 fn vector(pair: (F64, F64)) -> Vector { Vector { u: F32(pair.0), v: F32(pair.1) } }
 
-pub fn Dab.footprint(self, tile: Tile) -> Footprint {
-  Footprint {
-    first: vector(@lean.unstretch(F64(tile.left) + 0.5 - @x, F64(tile.top) + 0.5 - @y)),
-    per_column: vector(@lean.unstretch(1.0, 0.0)),
-    per_row: vector(@lean.unstretch(0.0, 1.0)),
-    reach: F32(@reach),
-    steepness: F32(1.0 / @fade),
-    // A wide fade is eased at both ends, so that it shows no rings. One of a single pixel has to be
-    // straight, or it would pull the dab toward the pixel grid.
-    easing: F32(1.0 - 1.0 / @fade),
-    contact: @contact,
-    depths: paper.depths_under(tile),
-  }
+// The center of a tile's first pixel.
+pub type Corner { x: F64, y: F64 }
+
+// Returns the corner of the tile that has a pixel.
+pub inline fn Corner.new(x: Size, y: Size) -> Corner {
+  Corner { x: F64(x - x % side) + 0.5, y: F64(y - y % side) + 0.5 }
+}
+
+pub inline fn Dab.footprint(self, corner: Corner) -> Footprint {
+  step = (corner.x - @x, corner.y - @y)
+  first = vector(if @is_round() { step } else { @lean.unstretch(step.0, step.1) })
+  Footprint { first, per_column: @per_column, per_row: @per_row }
+}
+
+// Returns the square of the distance from the dab's center to a point of the tile.
+pub inline fn Footprint.square_at(self, column: F32, row: F32) -> F32 {
+  u = @first.u + column * @per_column.u + row * @per_row.u
+  v = @first.v + column * @per_column.v + row * @per_row.v
+  u * u + v * v
+}
+
+// Gives the same answer in fewer steps, if the dab is round.
+pub inline fn Footprint.round_square_at(self, column: F32, row: F32) -> F32 {
+  (u, v) = (@first.u + column, @first.v + row)
+  u * u + v * v
+}
+
+// Returns the share that a dab's flow or smudge comes to, where it has some strength.
+pub inline fn share_of(strength: F32, amount: F32) -> Share {
+  i16((strength * amount + 0.5).to_int_clamped(0, whole))
 }
 
 // Returns how strong the dab is at each pixel of a block, from 0 to 1.
-pub inline fn Footprint.strengths(self, block: Block, row: Offset) -> [F32; lanes] {
-  require row < side
-
+pub inline fn Dab.strengths(self, tile: Tile, block: Block, row: Offset) -> Floats {
+  (footprint, depths) = (@footprint(Corner(tile.left, tile.top)), paper.depths_under(tile))
   var strengths = [F32(0); lanes]
   for k in 0..lanes {
-    column = F32(i32(block) + i32(k))
-    u = @first.u + column * @per_column.u + F32(row) * @per_row.u
-    v = @first.v + column * @per_column.v + F32(row) * @per_row.v
-    inside = ((@reach - (u * u + v * v).sqrt()) * @steepness).clamp(0.0, 1.0)
-
-    // This is a mix of `inside` and its smoothstep.
-    eased = inside * (1.0 - @easing + inside * (3.0 * @easing - 2.0 * @easing * inside))
-    strengths[k] = eased * @contact.at(@depths[row * paper.period + block + k])
+    strength = @falloff.at(footprint.square_at(F32(i32(block) + i32(k)), F32(row)))
+    strengths[k] = strength * @contact.at(F32(depths[row * paper.period + block + k]))
   }
 
   strengths
@@ -147,9 +249,8 @@ pub inline fn Footprint.strengths(self, block: Block, row: Offset) -> [F32; lane
 
 // Returns a multiplier for each pixel of a block, which turns a strength of 1 into `amount` of a
 // whole share. It's 0 outside the window, so that a block which sticks out changes nothing there.
-pub inline fn scales(amount: F64, window: Window, block: Block) -> [F32; lanes] {
+pub inline fn scales(scale: F32, window: Window, block: Block) -> [F32; lanes] {
   var scales = [F32(0); lanes]
-  scale = F32(amount * F64(whole))
   for k in 0..lanes {
     column = i32(block) + i32(k)
     scales[k] = if (column >= i32(window.left)) & (column < i32(window.right)) {

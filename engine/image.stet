@@ -1,5 +1,6 @@
 // Pixels in memory. Each is four bytes: red, green and blue, premultiplied by the fourth, alpha.
 
+import ./pixels { Pixels }
 import ./rect { Extent, Rect }
 
 pub const channels = 4
@@ -24,6 +25,24 @@ pub fn Image.row(self, y: Extent, left: Extent, right: Extent) -> [u8] {
   require y < @height, left <= right <= @width
 
   @bytes[(y * @width + left) * channels..(y * @width + right) * channels]
+}
+
+// Returns the group of pixels from `x` on. Any that are past the end of the row mean nothing.
+pub inline fn Image.load(self, x: Size, y: Size) -> Pixels {
+  pixels.load(@bytes, (y * @width + x) * channels)
+}
+
+pub inline fn Image.prefetch(self, x: Size, y: Size) {
+  @bytes.prefetch((y * @width + x) * channels)
+}
+
+// Writes an area into `out`, which holds the pixels of `frame`.
+pub fn Image.draw(self, area: Rect, edit out: [u8], frame: Rect) {
+  for y in area.top..area.bottom {
+    row = @row(y, area.left, area.right)
+    at = offset(frame, area.left, y)
+    out[at..at + row.size].copy_from(row)
+  }
 }
 
 // Returns where a pixel starts in a buffer that holds the pixels of `frame`.

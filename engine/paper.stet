@@ -1,5 +1,6 @@
 // The paper's grain. It's fixed to the canvas, so going over a spot again finds the same hollows.
 
+import ./bands { band_height }
 import ./tiles { Tile, side }
 
 // The texture repeats after this many pixels. It's a multiple of a tile's side, so that no tile
@@ -20,8 +21,22 @@ pub fn depths_under(tile: Tile) -> [u8] {
   depths[start..start + span]
 }
 
+// The same depths in the order that a coat keeps its pixels: by patch, and then by block.
+const blocked: List<F32> = List.filled_by(period * period, i => {
+  (patch, block, pixel) = (i / 1024, i / 16 % 64, i % 16)
+  x = patch % 4 * side + block % 16 * 4 + pixel % 4
+  y = patch / 4 * band_height + block / 16 * 4 + pixel / 4
+  F32(depths[y * period + x])
+})
+
+// Returns the depths under the patch that has a pixel.
+pub inline fn block_depths(x: Size, y: Size) -> [F32] {
+  start = (y % period / band_height * 4 + x % period / side) * 1024
+  blocked[start..start + 1024]
+}
+
 // Says how well a dab meets the paper, which falls in a straight line with the depth.
-pub type Contact { on_peaks: F32, loss_per_depth: F32 }
+pub type Contact { on_peaks: F32, loss_per_depth: F32, pub readonly has_grain: Bool }
 
 // With full grain, a light touch only catches the peaks, and a firm one misses only the deepest
 // hollows. With none, the contact is 1 everywhere.
@@ -29,11 +44,14 @@ pub fn Contact.new(grain: F64, pressure: F64) -> Contact {
   Contact {
     on_peaks: F32(1.0 + grain * (0.5 + 3.0 * pressure)),
     loss_per_depth: F32(grain * 5.0 / 255.0),
+    has_grain: grain > 0.0,
   }
 }
 
-pub inline fn Contact.at(self, depth: u8) -> F32 {
-  (@on_peaks - @loss_per_depth * F32(depth)).clamp(0.0, 1.0)
+// This is at most 1. It's negative in a hollow that the dab misses, where `share_of` then gives 0.
+pub inline fn Contact.at(self, depth: F32) -> F32 {
+  contact = @on_peaks - @loss_per_depth * depth
+  if contact < 1.0 { contact } else { 1.0 }
 }
 
 // Adds up noise of three sizes, and spreads the sum so that peaks and hollows are common.

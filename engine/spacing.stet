@@ -24,7 +24,7 @@ pub type Spacer {
 pub fn Spacer.new() -> Spacer { Spacer {} }
 
 // Moves the pen to a sample, and calls `stamp` with the pen's state at each dab on the way.
-pub fn Spacer.move_to(edit self, brush: Brush, target: Sample, stamp: fn(Sample)) {
+pub inline fn Spacer.move_to(edit self, brush: Brush, target: Sample, stamp: fn(Sample)) {
   var pen = @pen else {
     @pen = target
     @most_pressure = target.pressure

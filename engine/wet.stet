@@ -51,7 +51,8 @@ pub fn Wet.stamp(edit self, picture: Image, dab: Dab, color: Color) {
     smear(
       edit levels,
       @carried,
-      dab.footprint(tile),
+      dab,
+      tile,
       Amount { window: tile.window(dragged), share: dab.smudge },
       Amount { window: tile.window(dab.area), share: dab.flow },
       color,
@@ -102,13 +103,14 @@ fn copy_levels(from: [Level], piece: Window, edit to: [Level], column: Int, row:
 }
 
 // How strongly a dab does something, and where in the tile.
-data Amount { window: Window, share: F64 }
+data Amount { window: Window, share: F32 }
 
 // The drag's window is inside the flow's.
 simd fn smear(
   edit levels: [Level],
   carried: [Level],
-  footprint: Footprint,
+  dab: Dab,
+  tile: Tile,
   drag: Amount,
   flow: Amount,
   color: Color,
@@ -121,7 +123,7 @@ simd fn smear(
     drags = scales(drag.share, drag.window, block)
     flows = scales(flow.share, flow.window, block)
     for row in flow.window.top..flow.window.bottom {
-      strengths = footprint.strengths(block, row)
+      strengths = dab.strengths(tile, block, row)
       pulled = shares(
         strengths,
         if drag.window.top <= row < drag.window.bottom { drags } else { [0.0; lanes] },

@@ -1,0 +1,31 @@
+// A list that only has the items from the first that was needed to the last, such as the rows that
+// a stroke has reached. Finding one is a subtraction, where a Map would hash.
+
+import hint
+
+pub data Sparse<Item: Owned> { first: Size = 0, items: List<Item> = [] }
+
+pub inline fn Sparse.get(self, number: Size) -> edit Item? { @items.get(number - @first) }
+
+// Returns the items start..end, which have to be there.
+pub inline fn Sparse.range(self, start: Size, end: Size) -> edit [Item] {
+  @items[start - @first..end - @first]
+}
+
+// Makes sure that the items start..end are there. New ones are blank.
+pub inline fn Sparse.include<Item: Owned + Copy>(edit self, start: Size, end: Size, blank: Item) {
+  if start < @first or end > @first + @items.size { @grow(start, end, blank) }
+}
+
+fn Sparse.grow<Item: Owned + Copy>(edit self, start: Size, end: Size, blank: Item) {
+  hint.no_inline()
+  if @items.is_empty() { @first = start }
+  if start < @first {
+    // Growing by half at once keeps a stroke that heads toward 0 from moving every item each time.
+    first = max(min(start, @first - @items.size / 2), 0)
+    @items.replace_range(0, 0, List.filled(@first - first, blank))
+    @first = first
+  }
+
+  @items.grow_to(end - @first, blank)
+}
