@@ -2,6 +2,7 @@
 
 pub module
 
+import ./engine/bands { each_band }
 import ./engine/image { Image, channels }
 import ./engine/rect
 import ./engine/sample
@@ -57,7 +58,7 @@ pub fn Canvas.new(width: Extent, height: Extent, background: Color? = none) -> C
 pub fn Canvas.from_premultiplied(width: Extent, height: Extent, take bytes: List<u8>) -> Canvas
     fails PixelError {
   if bytes.size != width * height * channels { fail :wrong_buffer_size }
-  Canvas { picture: Image { width, height, bytes } }
+  Canvas { picture: Image.of(width, height, bytes) }
 }
 
 pub fn Canvas.bounds(self) -> Rect { @picture.bounds() }
@@ -76,7 +77,7 @@ pub fn Canvas.begin(edit self, brush: Brush) fails StrokeError {
   claim if fails { identical(self, old self) }
 
   if @is_painting() { fail :already_painting }
-  @stroke = Stroke.new(brush)
+  @stroke = Stroke.new(@picture, brush)
 }
 
 // Continues the stroke, and returns the area that changed, which may be empty.
@@ -131,9 +132,12 @@ fn Canvas.check_inside(self, area: Rect) fails PixelError {
 // Writes an area's pixels into `out`, which holds the pixels of `frame`.
 fn Canvas.draw(self, area: Rect, edit out: [u8], frame: Rect) {
   if area.is_empty() { return }
-  if @stroke is some(current) {
-    current.draw(@picture, area, edit out, frame)
-  } else {
-    @picture.draw(area, edit out, frame)
-  }
+  stride = frame.width() * channels
+  each_band(area, edit out[(area.top - frame.top) * stride..], stride, (part, edit rows) => {
+    if @stroke is some(current) {
+      current.draw(@picture, part, edit rows, frame)
+    } else {
+      @picture.draw(part, edit rows, frame)
+    }
+  })
 }

@@ -35,15 +35,9 @@ pub fn full_coverage(opacity: u8) -> Share {
 }
 
 pub inline fn mix_pixels(under: Pixels, paint: Pixels, weights: Pixels) -> Pixels {
+  tested claim every k in 0..result.size { result[k] == mix(under[k], paint[k], weights[k]) }
+
   var mixed = under
   for k in 0..mixed.size { mixed[k] = mix(under[k], paint[k], weights[k]) }
   mixed
-}
-
-pub inline fn mix_row(edit row: [u8], paint: [u8], weights: [u8]) {
-  require paint.size == row.size, weights.size == row.size
-
-  claim every i in 0..row.size { row[i] == mix((old row)[i], paint[i], weights[i]) }
-
-  for i in 0..row.size { row[i] = mix(row[i], paint[i], weights[i]) }
 }

@@ -3,19 +3,16 @@
 
 import hint
 import ./paper { Contact }
-import ./rect { Rect, max_distance }
+import ./rect { Extent, Rect, max_distance }
 import ./sample { Sample, max_tilt }
 import ./settings { Brush, diameter, flow, smudge }
 import ./share { Share, whole }
-import ./tiles { Offset, Tile, Window, side }
+import ./tiles { side }
 
 // How many pixels of a row are worked out side by side.
 pub const lanes = 16
 
 pub type Floats = [F32; lanes]
-
-// The first column of such a block of pixels, in its tile.
-pub type Block = Int where 0 <= it <= side - lanes
 
 // A smaller dab could fall between the pixels' centers, so it's drawn at this size, but fainter.
 const min_radius = 0.5
@@ -183,11 +180,53 @@ fn floor(position: F64) -> Int {
 
 pub fn Dab.center_pixel(self) -> (Int, Int) { (floor(@x), floor(@y)) }
 
-// Whether the dab may reach a tile. A wide one misses the tiles at the corners of its area.
-pub fn Dab.may_reach(self, tile: Tile) -> Bool {
-  (u, v) = @lean.unstretch(F64(tile.left + side / 2) - @x, F64(tile.top + side / 2) - @y)
-  limit = F64(@outer) + F64(side) * 0.71  // This is just over half of a tile's diagonal.
-  u * u + v * v < limit * limit
+// The columns of row `y` that a dab may reach, and those in which it's certainly solid.
+pub data Chord { y: Extent, left: Extent, right: Extent, solid_left: Extent, solid_right: Extent }
+
+// What's the same for all of a dab's chords.
+pub type Chords {
+  x: F64,
+  y: F64,
+  // How far a chord's middle moves for each row.
+  slant: F64,
+  // In the coordinates in which the dab is round, how far apart the rows are, and how many columns
+  // there are to a unit of distance.
+  row_distance: F64,
+  columns_per_unit: F64,
+  inner: F64,
+  outer: F64,
+  area: Rect,
+}
+
+pub fn Dab.chords(self) -> Chords {
+  (column, row) = (@lean.unstretch(1.0, 0.0), @lean.unstretch(0.0, 1.0))
+  square = column.0 * column.0 + column.1 * column.1
+  Chords {
+    x: @x,
+    y: @y,
+    slant: -(column.0 * row.0 + column.1 * row.1) / square,
+    row_distance: 1.0 / (@lean.stretch * square.sqrt()),
+    columns_per_unit: 1.0 / square.sqrt(),
+    inner: F64(@inner),
+    outer: F64(@outer),
+    area: @area,
+  }
+}
+
+pub inline fn Chords.at(self, y: Extent) -> Chord {
+  down = F64(y) + 0.5 - @y
+  (left, right) = @columns_within(@outer, down)
+  (solid_left, solid_right) = @columns_within(@inner, down)
+  Chord { y, left, right, solid_left, solid_right }
+}
+
+inline fn Chords.columns_within(self, radius: F64, down: F64) -> (Extent, Extent) {
+  distance = (down * @row_distance).abs()
+  if distance >= radius { return (0, 0) }
+  middle = @x + down * @slant + 0.5
+  half = ((radius - distance) * (radius + distance)).sqrt() * @columns_per_unit
+  left = (middle - half).to_int_clamped(@area.left, @area.right)
+  (left, (middle + half).to_int_clamped(@area.left, @area.right))
 }
 
 // A dab as one tile sees it. Measuring from the tile keeps an F32 precise enough anywhere on a
@@ -233,41 +272,4 @@ pub inline fn Footprint.round_square_at(self, column: F32, row: F32) -> F32 {
 // Returns the share that a dab's flow or smudge comes to, where it has some strength.
 pub inline fn share_of(strength: F32, amount: F32) -> Share {
   i16((strength * amount + 0.5).to_int_clamped(0, whole))
-}
-
-// Returns how strong the dab is at each pixel of a block, from 0 to 1.
-pub inline fn Dab.strengths(self, tile: Tile, block: Block, row: Offset) -> Floats {
-  (footprint, depths) = (@footprint(Corner(tile.left, tile.top)), paper.depths_under(tile))
-  var strengths = [F32(0); lanes]
-  for k in 0..lanes {
-    strength = @falloff.at(footprint.square_at(F32(i32(block) + i32(k)), F32(row)))
-    strengths[k] = strength * @contact.at(F32(depths[row * paper.period + block + k]))
-  }
-
-  strengths
-}
-
-// Returns a multiplier for each pixel of a block, which turns a strength of 1 into `amount` of a
-// whole share. It's 0 outside the window, so that a block which sticks out changes nothing there.
-pub inline fn scales(scale: F32, window: Window, block: Block) -> [F32; lanes] {
-  var scales = [F32(0); lanes]
-  for k in 0..lanes {
-    column = i32(block) + i32(k)
-    scales[k] = if (column >= i32(window.left)) & (column < i32(window.right)) {
-      scale
-    } else {
-      0.0
-    }
-  }
-
-  scales
-}
-
-pub inline fn shares(strengths: [F32; lanes], scales: [F32; lanes]) -> [Share; lanes] {
-  var shares: [Share; lanes] = [0; lanes]
-  for k in 0..lanes {
-    shares[k] = i16((strengths[k] * scales[k] + 0.5).to_int_clamped(0, whole))
-  }
-
-  shares
 }

@@ -1,24 +1,20 @@
 // The paper's grain. It's fixed to the canvas, so going over a spot again finds the same hollows.
 
 import ./bands { band_height }
-import ./tiles { Tile, side }
+import ./tiles { side }
 
 // The texture repeats after this many pixels. It's a multiple of a tile's side, so that no tile
 // straddles a repeat.
 pub const period = 256
 
-// How deep the paper is at each pixel, from 0 on a peak to 255 in a hollow.
-const depths: List<u8> = List.filled_by(period * period, i => depth(i % period, i / period))
+// How deep the paper is at each pixel, from 0 on a peak to 255 in a hollow. Keeping them as floats
+// saves converting them for every dab.
+const depths: List<F32> = List.filled_by(period * period, i => F32(depth(i % period, i / period)))
 
-// How far a tile's last depth is from its first, and one more.
-pub const span = (side - 1) * period + side
+pub inline fn row_depths(y: Size) -> [F32] {
+  claim result.size == period
 
-// Returns the depths from a tile's first pixel on. Its rows are `period` apart.
-pub fn depths_under(tile: Tile) -> [u8] {
-  claim result.size == span
-
-  start = tile.top % period * period + tile.left % period
-  depths[start..start + span]
+  depths[y % period * period..][..period]
 }
 
 // The same depths in the order that a coat keeps its pixels: by patch, and then by block.
@@ -26,7 +22,7 @@ const blocked: List<F32> = List.filled_by(period * period, i => {
   (patch, block, pixel) = (i / 1024, i / 16 % 64, i % 16)
   x = patch % 4 * side + block % 16 * 4 + pixel % 4
   y = patch / 4 * band_height + block / 16 * 4 + pixel / 4
-  F32(depths[y * period + x])
+  depths[y * period + x]
 })
 
 // Returns the depths under the patch that has a pixel.

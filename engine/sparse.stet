@@ -5,7 +5,7 @@ import hint
 
 pub data Sparse<Item: Owned> { first: Size = 0, items: List<Item> = [] }
 
-pub inline fn Sparse.get(self, number: Size) -> edit Item? { @items.get(number - @first) }
+pub inline fn Sparse.get(self, number: Int) -> edit Item? { @items.get(number - @first) }
 
 // Returns the items start..end, which have to be there.
 pub inline fn Sparse.range(self, start: Size, end: Size) -> edit [Item] {

@@ -10,8 +10,8 @@ import ./settings { Brush }
 import ./spacing { Spacer }
 import ./wet { Wet }
 
-// A stroke that doesn't smudge needs only a quarter of the memory, and is quicker to stamp.
-type Paint = coat(Coat) | wet(Wet)
+// A stroke that doesn't smudge needs far less memory, and is quicker to stamp.
+type Paint = coat(Coat) | opaque_wet(Wet<3>) | wet(Wet<4>)
 
 // Dabs are stamped in batches, which stay in the cache if they're no longer than this.
 const batch_size = 256
@@ -26,11 +26,13 @@ pub type Stroke {
   pub readonly area: Rect,
 }
 
-pub fn Stroke.new(brush: Brush) -> Stroke {
-  paint: Paint = if brush.smudge > 0.0 {
-    :wet(Wet.new())
-  } else {
+pub fn Stroke.new(picture: Image, brush: Brush) -> Stroke {
+  paint: Paint = if brush.smudge == 0.0 {
     :coat(Coat.new(brush.color, brush.opacity))
+  } else if picture.is_opaque {
+    :opaque_wet(Wet.new(brush.color, brush.opacity))
+  } else {
+    :wet(Wet.new(brush.color, brush.opacity))
   }
 
   Stroke { brush, spacer: Spacer.new(), paint, area: Rect.empty() }
@@ -43,13 +45,13 @@ pub simd fn Stroke.add(edit self, picture: Image, samples: [Sample]) -> Rect {
     @spacer.move_to(@brush, sample, pen => {
       @waiting.push(Dab(@brush, pen, picture.bounds()))
       if @waiting.size == batch_size {
-        changed = changed.union(@paint.stamp(picture, @brush, @waiting))
+        changed = changed.union(@paint.stamp(picture, @waiting))
         @waiting.clear()
       }
     })
   }
 
-  changed = changed.union(@paint.stamp(picture, @brush, @waiting))
+  changed = changed.union(@paint.stamp(picture, @waiting))
   @waiting.clear()
   @area = @area.union(changed)
   changed
@@ -58,52 +60,42 @@ pub simd fn Stroke.add(edit self, picture: Image, samples: [Sample]) -> Rect {
 // Stamps the dab that's due as the pen lifts, if any, and returns the area that it reaches.
 pub fn Stroke.lift(edit self, picture: Image) -> Rect {
   pen = @spacer.tap(@brush) else return Rect.empty()
-  changed = @paint.stamp(picture, @brush, [Dab(@brush, pen, picture.bounds())])
+  changed = @paint.stamp(picture, [Dab(@brush, pen, picture.bounds())])
   @area = @area.union(changed)
   changed
 }
 
-fn Paint.stamp(edit self, picture: Image, brush: Brush, dabs: [Dab]) -> Rect {
+fn Paint.stamp(edit self, picture: Image, dabs: [Dab]) -> Rect {
   var area = Rect.empty()
   for dab in dabs { area = area.union(dab.area) }
   match edit self {
     :coat(coat) => coat.stamp(dabs, area)
-    :wet(wet) => {
-      for dab in dabs { wet.stamp(picture, dab, brush.color) }
-    }
+    :opaque_wet(wet) => wet.stamp(picture, dabs)
+    :wet(wet) => wet.stamp(picture, dabs)
   }
 
   area
 }
 
-// Writes an area into `out`, which holds the pixels of `frame`, with the stroke over the picture.
-pub fn Stroke.draw(self, picture: Image, area: Rect, edit out: [u8], frame: Rect) {
-  stride = frame.width() * channels
+// Writes a part of one band into `rows`, with the stroke over the picture. `rows` has the columns
+// of `frame`, and starts at the part's top.
+pub fn Stroke.draw(self, picture: Image, part: Rect, edit rows: [u8], frame: Rect) {
   match @paint {
-    :coat(coat) => each_band(
-      area,
-      edit out[(area.top - frame.top) * stride..],
-      stride,
-      (part, edit rows) => { coat.draw(picture, part, edit rows, frame) },
-    )
-    :wet(wet) => {
-      picture.draw(area, edit out, frame)
-      wet.lay(@brush.opacity, area, edit out, frame)
-    }
+    :coat(coat) => coat.draw(picture, part, edit rows, frame)
+    :opaque_wet(wet) => wet.draw(picture, part, edit rows, frame)
+    :wet(wet) => wet.draw(picture, part, edit rows, frame)
   }
 }
 
 // Makes the stroke a part of the picture.
 pub fn Stroke.merge(self, edit picture: Image) {
-  frame = picture.bounds()
-  stride = frame.width() * channels
-  match @paint {
-    :coat(coat) => each_band(
-      @area,
-      edit picture.bytes[@area.top * stride..],
-      stride,
-      (part, edit rows) => { coat.merge(part, edit rows, frame.width()) },
-    )
-    :wet(wet) => wet.lay(@brush.opacity, @area, edit picture.bytes[..], frame)
-  }
+  width = picture.width
+  stride = width * channels
+  each_band(@area, edit picture.bytes[@area.top * stride..], stride, (part, edit rows) => {
+    match @paint {
+      :coat(coat) => coat.merge(part, edit rows, width)
+      :opaque_wet(wet) => wet.merge(part, edit rows, width)
+      :wet(wet) => wet.merge(part, edit rows, width)
+    }
+  })
 }

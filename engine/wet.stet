@@ -3,169 +3,184 @@
 //
 // Each dab drags along what was under the one before it, and then lays down its own paint.
 
-import ./blend { mix_row }
-import ./dab { Dab, Footprint, lanes, scales, shares }
-import ./image { Color, Image, channels, offset }
-import ./rect { Rect }
-import ./share { Level, approach, to_byte, to_level }
-import ./tiles { Tile, Window, each_tile, each_tile_from, side, tile_pixels }
+import parallel
+import ./bands { pixels_for_threads }
+import ./blend { mix_pixels }
+import ./dab { Dab }
+import ./image { Color, Image, channels }
+import ./pixels { Part, Pixels }
+import ./rect { Extent, Rect }
+import ./share { Level }
+import ./smear { Row, Smear }
+import ./sparse { Sparse }
 
-// A tile's pixels. Each row has all of its reds, then its greens, and so on, to suit vectors.
-type Levels = List<Level> where it.size == tile_pixels * channels
-
-fn blank_levels() -> Levels { List.filled(tile_pixels * channels, Level(0)) }
-
-inline fn index(row: Int, channel: Int, column: Int) -> Int {
-  (row * channels + channel) * side + column
-}
-
-pub type Wet {
-  tiles: Map<Tile, Levels>,
+// It keeps `planes` channels of each pixel. Over an opaque picture, alpha needn't be one of them.
+pub type Wet<planes> {
+  color: Color,
+  opacity: u8,
+  rows: Sparse<Row<planes>> = Sparse {},
   // The pixel that the last dab was centered in.
-  last_center: (Int, Int)?,
-  // Scratch space for what's about to be dragged onto one tile.
-  carried: Levels,
+  last_center: (Int, Int)? = none,
+  // Scratch space for what's about to be dragged onto one row.
+  carried: List<Level> = [],
 }
 
-pub fn Wet.new() -> Wet {
-  Wet { tiles: Map(), last_center: none, carried: blank_levels() }
+pub fn Wet.new<planes>(color: Color, opacity: u8) -> Wet<planes> { Wet { color, opacity } }
+
+// A row that's been taken out to be smeared.
+data Line<planes> { y: Extent, row: Row<planes> }
+
+// A large dab is cut into about this many jobs, for the cores to share.
+const job_count = 32
+
+pub fn Wet.stamp<planes>(edit self, picture: Image, dabs: [Dab]) {
+  for dab in dabs { @stamp_one(picture, dab) }
 }
 
-pub fn Wet.stamp(edit self, picture: Image, dab: Dab, color: Color) {
+fn Wet.stamp_one<planes>(edit self, picture: Image, dab: Dab) {
   // Paint moves by whole pixels, since resampling it at every dab would blur it. Taking the step
   // between two rounded centers keeps it from drifting away from the pen.
   (x, y) = dab.center_pixel()
   (last_x, last_y) = @last_center else (x, y)
-  (across, down) = (x - last_x, y - last_y)
   @last_center = (x, y)
+  area = dab.area
+  if area.is_empty() { return }
 
-  // Nothing is dragged in from outside the canvas.
-  dragged = dab.area.clip(across, down, picture.width + across, picture.height + down)
+  smear = Smear(dab, @color, x - last_x, y - last_y, picture.bounds())
+  is_small = area.width() * area.height() < pixels_for_threads
+  job_size = area.height().ceil_div(if is_small { 1 } else { job_count })
+  var lines = List<Line<planes>>()
+  bounds = @take_lines(area, smear.down, job_size, edit lines)
+  if is_small {
+    smear_lines(smear, picture, edit lines, @rows, edit @carried)
+  } else {
+    parallel.parts(edit lines, bounds, (_, edit job) => {
+      var carried = List<Level>()
+      smear_lines(smear, picture, edit job, @rows, edit carried)
+    })
+  }
 
-  // Going against the pen's direction means that a tile is only changed after the tiles that take
-  // paint from it. So every pixel is dragged from how things were before this dab.
-  each_tile_from(dab.area, across > 0, down > 0, tile => {
-    if not dab.may_reach(tile) { return }
-    @pick_up(picture, tile, tile.clip(dragged), across, down)
-    edit levels = @tiles.get_or_insert_by(tile, () => copy_of(picture, tile))
-    smear(
-      edit levels,
-      @carried,
-      dab,
-      tile,
-      Amount { window: tile.window(dragged), share: dab.smudge },
-      Amount { window: tile.window(dab.area), share: dab.flow },
-      color,
-    )
-  })
+  for line in take lines { @rows.items[line.y - @rows.first] = line.row }
 }
 
-// Fills `carried` with what lands on a part of a tile when the paint moves `across` and `down`.
-fn Wet.pick_up(edit self, picture: Image, tile: Tile, part: Rect, across: Int, down: Int) {
-  origin = picture.bounds()
-    .clip(part.left - across, part.top - down, part.right - across, part.bottom - down)
-  each_tile(origin, source => {
-    piece = source.clip(origin)
-    (column, row) = (piece.left + across - tile.left, piece.top + down - tile.top)
-    if @tiles.get(source) is some(levels) {
-      copy_levels(levels, source.window(piece), edit @carried, column, row)
-    } else {
-      load(picture, piece, edit @carried, column, row)
-    }
-  })
-}
+// Moves an area's rows into `lines`, and returns where to cut those into jobs.
+//
+// A row takes paint from the one `down` above it, so the rows fall into chains that have nothing to
+// do with each other. Each chain is listed against the pen's direction, so that a row only changes
+// after its paint has been picked up. Where a cut breaks a chain, a copy of the row after the cut
+// stays behind for the job before it to read.
+fn Wet.take_lines<planes>(
+  edit self,
+  area: Rect,
+  down: Int,
+  job_size: Size,
+  edit lines: List<Line<planes>>,
+) -> List<Int> {
+  @rows.include(area.top, area.bottom, Row.new())
+  edit rows = @rows.range(area.top, area.bottom)
+  step = if down == 0 { rows.size } else { min(down.abs(), rows.size) }
+  var bounds: List<Int> = [0], job_start: Size = 0
+  lines.reserve(rows.size)
+  for chain in 0..step {
+    for place in chain..rows.size by step {
+      at = if down > 0 { rows.size - 1 - place } else { place }
+      starts_chain = place == chain
+      starts_job = lines.size - job_start >= if starts_chain { job_size } else { 2 * job_size }
+      if starts_job {
+        job_start = lines.size
+        bounds.push(job_start)
+      }
 
-fn copy_of(picture: Image, tile: Tile) -> Levels {
-  var levels = blank_levels()
-  load(picture, tile.clip(picture.bounds()), edit levels, 0, 0)
-  levels
-}
-
-// Copies a piece of the picture into a tile's levels, with its corner at `column` and `row`.
-simd fn load(picture: Image, piece: Rect, edit levels: [Level], column: Int, row: Int) {
-  for y in piece.top..piece.bottom {
-    bytes = picture.row(y, piece.left, piece.right)
-    for channel in 0..channels {
-      edit out = levels[index(row + y - piece.top, channel, column)..][..piece.width()]
-      for x in 0..out.size { out[x] = to_level(bytes[x * channels + channel]) }
+      row = replace(edit rows[at], Row.new())
+      if starts_job and not starts_chain { rows[at] = copy row }
+      lines.push(Line { y: area.top + at, row })
     }
   }
+
+  bounds.push(lines.size)
+  bounds
 }
 
-fn copy_levels(from: [Level], piece: Window, edit to: [Level], column: Int, row: Int) {
-  width = piece.right - piece.left
-  for y in piece.top..piece.bottom {
-    for channel in 0..channels {
-      run = from[index(y, channel, piece.left)..][..width]
-      to[index(row + y - piece.top, channel, column)..][..width].copy_from(run)
-    }
-  }
-}
-
-// How strongly a dab does something, and where in the tile.
-data Amount { window: Window, share: F32 }
-
-// The drag's window is inside the flow's.
-simd fn smear(
-  edit levels: [Level],
-  carried: [Level],
-  dab: Dab,
-  tile: Tile,
-  drag: Amount,
-  flow: Amount,
-  color: Color,
+fn smear_lines<planes>(
+  smear: Smear,
+  picture: Image,
+  edit lines: [Line<planes>],
+  others: Sparse<Row<planes>>,
+  edit carried: List<Level>,
 ) {
-  require levels.size == tile_pixels * channels, carried.size == levels.size
-
-  rgba = color.rgba()
-  for number in flow.window.left / lanes..flow.window.right.ceil_div(lanes) {
-    block = number * lanes
-    drags = scales(drag.share, drag.window, block)
-    flows = scales(flow.share, flow.window, block)
-    for row in flow.window.top..flow.window.bottom {
-      strengths = dab.strengths(tile, block, row)
-      pulled = shares(
-        strengths,
-        if drag.window.top <= row < drag.window.bottom { drags } else { [0.0; lanes] },
-      )
-      added = shares(strengths, flows)
-      for channel in 0..channels {
-        at = index(row, channel, block)
-        for k in 0..lanes {
-          smudged = approach(levels[at + k], carried[at + k], pulled[k])
-          levels[at + k] = approach(smudged, to_level(rgba[channel]), added[k])
-        }
+  untouched = Row<planes>.new()
+  for i in 0..lines.size {
+    lines.edit_item(i, (edit _, edit line, edit later) => {
+      source = find_row(line.y - smear.down, later, others) else untouched
+      upcoming = if later.is_empty() {
+        untouched
+      } else {
+        find_row(later[0].y - smear.down, later, others) else untouched
       }
-    }
+
+      chord = smear.chord(line.y)
+      if smear.down == 0 {
+        smear.pick_up(picture, line.row, chord, edit carried)
+      } else {
+        smear.pick_up(picture, source, chord, edit carried)
+      }
+
+      smear.put_down(picture, edit line.row, chord, carried, upcoming)
+    })
   }
 }
 
-// Lays the paint over an area of `out`, which holds the pixels of `frame`.
-pub fn Wet.lay(self, opacity: u8, area: Rect, edit out: [u8], frame: Rect) {
-  each_tile(area, tile => {
-    levels = @tiles.get(tile) else return
-    lay_tile(levels, opacity, tile.clip(area), edit out, frame)
-  })
+// Finds a row that's about to be read. If it's in this job, it's one of the next two.
+inline fn find_row<planes>(
+  y: Int,
+  later: [Line<planes>],
+  others: Sparse<Row<planes>>,
+) -> read Row<planes>? {
+  if later.size > 0 and later[0].y == y { return later[0].row }
+  if later.size > 1 and later[1].y == y { return later[1].row }
+  others.get(y)
 }
 
-simd fn lay_tile(levels: [Level], opacity: u8, part: Rect, edit out: [u8], frame: Rect) {
-  require levels.size == tile_pixels * channels
-
-  (skipped, size) = (part.left % side * channels, part.width() * channels)
-  weights = [opacity; side * channels]
-  var paint = [u8(0); side * channels]
+// Writes a part of one band into `rows`, with the paint over the picture. `rows` has the columns of
+// `frame`, and starts at the part's top.
+pub simd fn Wet.draw<planes>(self, picture: Image, part: Rect, edit rows: [u8], frame: Rect) {
+  opacity = @opacity
+  weights = pixels.all_of([opacity; channels])
+  stride = frame.width() * channels
+  untouched = Row<planes>.new()
   for y in part.top..part.bottom {
-    row = levels[index(y % side, 0, 0)..][..side * channels]
-    for x in 0..side {
-      var pixel: u32 = 0
-      for channel in 0..channels {
-        pixel |= u32(to_byte(row[channel * side + x])) << (8 * channel)
+    row = @rows.get(y) else untouched
+    row.each_group(
+      part.left,
+      part.right,
+      @rows.get(y + 1) else untouched,
+      (x, has_paint, paint) => {
+        at = (y - part.top) * stride + (x - frame.left) * channels
+        rows.prefetch(at + stride)
+        var shown = paint
+        if not has_paint or opacity < 255 {
+          picture.prefetch(x, y + 1)
+          shown = picture.load(x, y)
+          if has_paint { shown = mix_pixels(shown, paint, weights) }
+        }
+
+        pixels.store(edit rows, at, shown, Part(x, part.left, part.right))
+      },
+    )
+  }
+}
+
+// Lays a part of one band into the picture's own rows, which start at the part's top.
+pub simd fn Wet.merge<planes>(self, part: Rect, edit rows: [u8], width: Extent) {
+  weights = pixels.all_of([@opacity; channels])
+  for y in part.top..part.bottom {
+    row = @rows.get(y) else continue
+    row.each_group(part.left, part.right, @rows.get(y + 1) else row, (x, has_paint, paint) => {
+      if has_paint {
+        at = ((y - part.top) * width + x) * channels
+        mixed = mix_pixels(pixels.load(rows, at), paint, weights)
+        pixels.store(edit rows, at, mixed, Part(x, part.left, part.right))
       }
-
-      paint.store_le32(x * channels, pixel)
-    }
-
-    at = offset(frame, part.left, y)
-    mix_row(edit out[at..at + size], paint[skipped..skipped + size], weights[..size])
+    })
   }
 }

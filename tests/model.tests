@@ -3,7 +3,6 @@
 
 import ../brush { Brush, Sample }
 import ../engine/paper
-import ../engine/tiles { Tile }
 import ./helpers { pixels }
 import ./scenes { Scene, height, width }
 
@@ -80,8 +79,7 @@ fn strength(brush: Brush, pen: Pen, x: Int, y: Int) -> F64 {
 
 // How well a dab meets the paper at a pixel.
 fn contact(brush: Brush, pen: Pen, x: Int, y: Int) -> F64 {
-  depths = paper.depths_under(Tile { left: x - x % 64, top: y - y % 64 })
-  depth = F64(depths[y % 64 * 256 + x % 64]) / 255.0
+  depth = F64(paper.row_depths(y)[x % 256]) / 255.0
   pressed_to = 0.1 + 0.6 * pen.pressure
   (1.0 - 5.0 * brush.grain * (depth - pressed_to)).clamp(0.0, 1.0)
 }
