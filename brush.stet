@@ -131,9 +131,7 @@ fn Canvas.check_inside(self, area: Rect) fails PixelError {
 
 // Writes an area's pixels into `out`, which holds the pixels of `frame`.
 fn Canvas.draw(self, area: Rect, edit out: [u8], frame: Rect) {
-  if area.is_empty() { return }
-  stride = frame.width() * channels
-  each_band(area, edit out[(area.top - frame.top) * stride..], stride, (part, edit rows) => {
+  each_band(area, edit out, frame.top, frame.width() * channels, (part, edit rows) => {
     if @stroke is some(current) {
       current.draw(@picture, part, edit rows, frame)
     } else {

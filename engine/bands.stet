@@ -1,31 +1,33 @@
 // Shares out the rows of an area among the cores, in bands.
 
-import parallel
-import ./rect { Rect }
+import ./rect { Extent, Rect }
 
-pub const band_height = 16
+// Handing work to other threads takes a microsecond or two, which fewer pixels don't repay.
+pub const pixels_for_threads = 1_000
 
-// Handing work to other threads takes a few microseconds, which fewer pixels don't repay.
-pub const pixels_for_threads = 16_000
+const rows_per_pass = 8
 
-// Calls `visit` with each band's part of an area, and the whole rows of `out` that it lies in.
-// `out` starts with the area's top row, and has `stride` bytes for each.
-pub inline fn each_band(area: Rect, edit out: [u8], stride: Size, visit: pure fn(Rect, edit [u8])) {
-  first = area.top / band_height
-  count = area.bottom.ceil_div(band_height) - first
+// Calls `visit` with each band's part of an area, and the whole rows of `out` from that part's top
+// on. `out` starts at row `top`, and has `stride` bytes for each.
+pub inline fn each_band(
+  area: Rect,
+  edit out: [u8],
+  top: Extent,
+  stride: Size,
+  visit: pure fn(Rect, edit [u8]),
+) {
+  if area.is_empty() { return }
   if area.width() * area.height() < pixels_for_threads {
-    for k in 0..count {
-      part = in_band(area, first + k)
-      visit(part, edit out[(part.top - area.top) * stride..(part.bottom - area.top) * stride])
-    }
-  } else {
-    bounds = List.filled_by(count + 1, k => (edge(area, first + k) - area.top) * stride)
-    parallel.parts(edit out, bounds, (k, edit rows) => visit(in_band(area, first + k), edit rows))
+    visit(area, edit out[(area.top - top) * stride..])
+    return
   }
-}
 
-fn edge(area: Rect, band: Int) -> Int { (band * band_height).clamp(area.top, area.bottom) }
-
-fn in_band(area: Rect, band: Int) -> Rect {
-  Rect { ..area, top: edge(area, band), bottom: edge(area, band + 1) }
+  // Where it can, it keeps from cutting through a coat's blocks.
+  start = max(area.top.round_down(rows_per_pass), top)
+  edit rows = out[(start - top) * stride..(area.bottom - top) * stride]
+  rows.parallel_chunks(rows_per_pass * stride, (at, edit band) => {
+    y = start + at / stride
+    part = Rect { ..area, top: max(y, area.top), bottom: min(y + rows_per_pass, area.bottom) }
+    visit(part, edit band[(part.top - y) * stride..])
+  })
 }

@@ -6,7 +6,7 @@
 
 import hint
 import masks
-import ./bands { band_height, pixels_for_threads }
+import ./bands { pixels_for_threads }
 import ./blend { mix_pixels, weight }
 import ./dab { Corner, Dab, Floats, Footprint, lanes, share_of }
 import ./image { Color, Image, channels }
@@ -15,7 +15,7 @@ import ./pixels { Part, Pixels, group }
 import ./rect { Extent, Rect, max_distance }
 import ./share { Share, approach, whole }
 import ./sparse { Sparse }
-import ./tiles { side }
+import ./tiles { band_height, side }
 
 const patch_pixels = side * band_height
 
@@ -50,7 +50,7 @@ pub fn Coat.stamp(edit self, dabs: [Dab], area: Rect) {
   @bands.include(first, end, Sparse {})
   enough = blend.full_coverage(@opacity)
   edit bands = @bands.range(first, end)
-  if dabs.sum(dab => dab.area.width() * dab.area.height()) < 2 * pixels_for_threads {
+  if dabs.sum(dab => dab.area.width() * dab.area.height()) < 4 * pixels_for_threads {
     for k, edit band in bands {
       stamp_band(edit band, (first + k) * band_height, dabs, enough)
     }
@@ -230,14 +230,14 @@ inline fn cover(
 // Calls `visit` with the position of each group of pixels in a part of one band, and with the
 // weight of the paint on each of its bytes. Calls `skip` instead where there's no paint.
 inline fn Coat.each_group(self, part: Rect, visit: fn(Size, Size, Bool, Pixels)) {
-  var first: Size = 0, patches: [Patch] = []
-  if @bands.get(part.top / band_height) is some(band) {
-    first = band.first
-    patches = band.items
-  }
-
   opacity = @opacity
   for down in part.top / 4..(part.bottom + 3) / 4 {
+    var first: Size = 0, patches: [Patch] = []
+    if @bands.get(down * 4 / band_height) is some(band) {
+      first = band.first
+      patches = band.items
+    }
+
     for across in part.left / group..(part.right + group - 1) / group {
       block = down % 4 * 16 + across % 4 * 4
       var weights = [opacity; 4 * group], has_paint = false

@@ -1,7 +1,6 @@
 // The paper's grain. It's fixed to the canvas, so going over a spot again finds the same hollows.
 
-import ./bands { band_height }
-import ./tiles { side }
+import ./tiles { band_height, side }
 
 // The texture repeats after this many pixels. It's a multiple of a tile's side, so that no tile
 // straddles a repeat.

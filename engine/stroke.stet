@@ -90,8 +90,7 @@ pub fn Stroke.draw(self, picture: Image, part: Rect, edit rows: [u8], frame: Rec
 // Makes the stroke a part of the picture.
 pub fn Stroke.merge(self, edit picture: Image) {
   width = picture.width
-  stride = width * channels
-  each_band(@area, edit picture.bytes[@area.top * stride..], stride, (part, edit rows) => {
+  each_band(@area, edit picture.bytes[..], 0, width * channels, (part, edit rows) => {
     match @paint {
       :coat(coat) => coat.merge(part, edit rows, width)
       :opaque_wet(wet) => wet.merge(part, edit rows, width)

@@ -3,3 +3,6 @@
 // A dab measures each pixel from the corner of its tile, so changing this would change how some
 // pixels round.
 pub const side = 64
+
+// A coat cuts its tiles into bands of this many rows.
+pub const band_height = 16

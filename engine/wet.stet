@@ -3,7 +3,6 @@
 //
 // Each dab drags along what was under the one before it, and then lays down its own paint.
 
-import parallel
 import ./bands { pixels_for_threads }
 import ./blend { mix_pixels }
 import ./dab { Dab }
@@ -21,8 +20,6 @@ pub type Wet<planes> {
   rows: Sparse<Row<planes>> = Sparse {},
   // The pixel that the last dab was centered in.
   last_center: (Int, Int)? = none,
-  // Scratch space for what's about to be dragged onto one row.
-  carried: List<Level> = [],
 }
 
 pub fn Wet.new<planes>(color: Color, opacity: u8) -> Wet<planes> { Wet { color, opacity } }
@@ -47,58 +44,48 @@ fn Wet.stamp_one<planes>(edit self, picture: Image, dab: Dab) {
   if area.is_empty() { return }
 
   smear = Smear(dab, @color, x - last_x, y - last_y, picture.bounds())
-  is_small = area.width() * area.height() < pixels_for_threads
+  is_small = area.width() * area.height() < 16 * pixels_for_threads
   job_size = area.height().ceil_div(if is_small { 1 } else { job_count })
-  var lines = List<Line<planes>>()
-  bounds = @take_lines(area, smear.down, job_size, edit lines)
-  if is_small {
-    smear_lines(smear, picture, edit lines, @rows, edit @carried)
-  } else {
-    parallel.parts(edit lines, bounds, (_, edit job) => {
-      var carried = List<Level>()
-      smear_lines(smear, picture, edit job, @rows, edit carried)
-    })
+  var jobs = @take_jobs(area, smear.down, job_size)
+  jobs.parallel_each((_, edit job) => smear_lines(smear, picture, edit job, @rows))
+  for job in take jobs {
+    for line in take job { @rows.items[line.y - @rows.first] = line.row }
   }
-
-  for line in take lines { @rows.items[line.y - @rows.first] = line.row }
 }
 
-// Moves an area's rows into `lines`, and returns where to cut those into jobs.
+// Moves an area's rows out into jobs.
 //
 // A row takes paint from the one `down` above it, so the rows fall into chains that have nothing to
 // do with each other. Each chain is listed against the pen's direction, so that a row only changes
 // after its paint has been picked up. Where a cut breaks a chain, a copy of the row after the cut
 // stays behind for the job before it to read.
-fn Wet.take_lines<planes>(
+fn Wet.take_jobs<planes>(
   edit self,
   area: Rect,
   down: Int,
   job_size: Size,
-  edit lines: List<Line<planes>>,
-) -> List<Int> {
+) -> List<List<Line<planes>>> {
   @rows.include(area.top, area.bottom, Row.new())
   edit rows = @rows.range(area.top, area.bottom)
   step = if down == 0 { rows.size } else { min(down.abs(), rows.size) }
-  var bounds: List<Int> = [0], job_start: Size = 0
-  lines.reserve(rows.size)
+  var jobs = List<List<Line<planes>>>(), job = List<Line<planes>>()
   for chain in 0..step {
     for place in chain..rows.size by step {
       at = if down > 0 { rows.size - 1 - place } else { place }
+      row = replace(edit rows[at], Row.new())
       starts_chain = place == chain
-      starts_job = lines.size - job_start >= if starts_chain { job_size } else { 2 * job_size }
-      if starts_job {
-        job_start = lines.size
-        bounds.push(job_start)
+      if job.size >= if starts_chain { job_size } else { 2 * job_size } {
+        jobs.push(job.take())
+        if not starts_chain { rows[at] = copy row }
       }
 
-      row = replace(edit rows[at], Row.new())
-      if starts_job and not starts_chain { rows[at] = copy row }
-      lines.push(Line { y: area.top + at, row })
+      if job.is_empty() { job.reserve(2 * job_size) }
+      job.push(Line { y: area.top + at, row })
     }
   }
 
-  bounds.push(lines.size)
-  bounds
+  jobs.push(job)
+  jobs
 }
 
 fn smear_lines<planes>(
@@ -106,8 +93,8 @@ fn smear_lines<planes>(
   picture: Image,
   edit lines: [Line<planes>],
   others: Sparse<Row<planes>>,
-  edit carried: List<Level>,
 ) {
+  var carried = List<Level>()
   untouched = Row<planes>.new()
   for i in 0..lines.size {
     lines.edit_item(i, (edit _, edit line, edit later) => {
