@@ -58,7 +58,7 @@ pub fn Canvas.new(width: Extent, height: Extent, background: Color? = none) -> C
 pub fn Canvas.from_premultiplied(width: Extent, height: Extent, take bytes: List<u8>) -> Canvas
     fails PixelError {
   if bytes.size != width * height * channels { fail :wrong_buffer_size }
-  Canvas { picture: Image.of(width, height, bytes) }
+  Canvas { picture: Image.from_rgba(width, height, bytes) }
 }
 
 pub fn Canvas.bounds(self) -> Rect { @picture.bounds() }
@@ -121,7 +121,7 @@ pub fn Canvas.read(self, area: Rect) -> List<u8> fails PixelError {
 // Brings an area of `screen` up to date, where `screen` is a buffer of the whole canvas's size.
 pub fn Canvas.refresh(self, area: Rect, edit screen: [u8]) fails PixelError {
   @check_inside(area)
-  if screen.size != @picture.bytes.size { fail :wrong_buffer_size }
+  if screen.size != @picture.width * @picture.height * channels { fail :wrong_buffer_size }
   @draw(area, edit screen, @bounds())
 }
 

@@ -1,7 +1,7 @@
 // Lays a stroke's paint over the picture. Every byte that a stroke changes goes through here, once,
 // however many dabs reached it.
 
-import ./pixels { Pixels }
+import ./pixels { Pixels, group }
 import ./share { Share, whole }
 
 // Moves a byte `weight` 255ths of the way to `paint`.
@@ -34,10 +34,29 @@ pub fn full_coverage(opacity: u8) -> Share {
   if opacity == 0 { 0 } else { i16(32_768 - 16_384 / Int(opacity)) }
 }
 
-pub inline fn mix_pixels(under: Pixels, paint: Pixels, weights: Pixels) -> Pixels {
-  tested claim every k in 0..result.size { result[k] == mix(under[k], paint[k], weights[k]) }
+pub type WideByte = u16 where it <= 255
 
-  var mixed = under
-  for k in 0..mixed.size { mixed[k] = mix(under[k], paint[k], weights[k]) }
+// Gives `mix`'s answer in the lanes of 16 bits that a vector works in, with a multiply for its
+// division.
+inline fn mix_wide(under: WideByte, paint: WideByte, weight: WideByte) -> u16 {
+  tested claim result == mix(u8(under), u8(paint), u8(weight))
+
+  sum = under * (255 - weight) + paint * weight + 128
+  u16((u32(sum) * 257) >> 16)
+}
+
+// Each pixel's weight, twice.
+pub type Weights = [WideByte; 2 * group]
+
+// Mixes each of a group's bytes. Taking the even bytes and then the odd ones needs no shuffles.
+pub inline fn mix_pixels(under: Pixels, paint: Pixels, weights: Weights) -> Pixels {
+  var mixed = pixels.blank
+  for k in 0..weights.size {
+    (below, above) = (under.load_le16(2 * k), paint.load_le16(2 * k))
+    even = mix_wide(below & 255, above & 255, weights[k])
+    odd = mix_wide(below >> 8, above >> 8, weights[k])
+    mixed.store_le16(2 * k, even | (odd <<% 8))
+  }
+
   mixed
 }

@@ -7,11 +7,11 @@
 import hint
 import masks
 import ./bands { pixels_for_threads }
-import ./blend { mix_pixels, weight }
+import ./blend { Weights, mix_pixels, weight }
 import ./dab { Corner, Dab, Floats, Footprint, lanes, share_of }
 import ./image { Color, Image, channels }
 import ./paper
-import ./pixels { Part, Pixels, group }
+import ./pixels { group }
 import ./rect { Extent, Rect, max_distance }
 import ./share { Share, approach, whole }
 import ./sparse { Sparse }
@@ -227,63 +227,105 @@ inline fn cover(
   u64(masks.bitmask_x16(k => shares[k] < enough) != 0) << block
 }
 
-// Calls `visit` with the position of each group of pixels in a part of one band, and with the
-// weight of the paint on each of its bytes. Calls `skip` instead where there's no paint.
-inline fn Coat.each_group(self, part: Rect, visit: fn(Size, Size, Bool, Pixels)) {
-  opacity = @opacity
-  for down in part.top / 4..(part.bottom + 3) / 4 {
-    var first: Size = 0, patches: [Patch] = []
-    if @bands.get(down * 4 / band_height) is some(band) {
-      first = band.first
-      patches = band.items
-    }
+// The weights of a strip, which is four blocks side by side, and so four groups of pixels.
+type Strip = [u8; 4 * group]
 
+// Whether the strip that starts with a block has any paint.
+inline fn Patch.has_strip(self, block: masks.Lane64) -> Bool { (@reached >> block) & 15 != 0 }
+
+inline fn Patch.strip(self, block: masks.Lane64, opacity: u8) -> Strip {
+  var weights: Strip = [0; 4 * group]
+  if (@full >> block) & 15 == 15 {
+    weights = [opacity; 4 * group]
+  } else if @has_strip(block) {
+    coverage = @coverage[block * lanes..block * lanes + weights.size]
+    for k in 0..weights.size { weights[k] = weight(coverage[k], opacity) }
+  }
+
+  weights
+}
+
+inline fn row_of(strip: Strip, row: Int) -> Weights {
+  var spread = pixels.blank, weights: Weights = [0; 2 * group]
+  for k in 0..spread.size { spread[k] = strip[k / 16 * 16 + row * 4 + k / 4 % 4] }
+  for k in 0..weights.size { weights[k] = spread.load_le16(2 * k) >> 8 }
+  weights
+}
+
+const no_band: Band = Sparse {}
+
+// Writes a part of the picture into `rows`, with the coat over it. `rows` has the columns of
+// `frame`, and starts at the part's top. `depth` is the picture's.
+pub simd fn Coat.draw<depth>(self, picture: Image, part: Rect, edit rows: [u8], frame: Rect) {
+  (paint, opacity) = (pixels.all_of(@color.rgba()), @opacity)
+  (stride, picture_stride) = (frame.width() * channels, picture.width * depth)
+  for down in part.top / 4..(part.bottom + 3) / 4 {
+    y = down * 4
+    band = @bands.get(y / band_height) else no_band
+    has_all_rows = part.top <= y and y + 4 <= part.bottom
     for across in part.left / group..(part.right + group - 1) / group {
-      block = down % 4 * 16 + across % 4 * 4
-      var weights = [opacity; 4 * group], has_paint = false
-      if patches.get(across / 4 - first) is some(patch) and (patch.reached >> block) & 15 != 0 {
-        has_paint = true
-        if (patch.full >> block) & 15 != 15 {
-          coverage = patch.coverage[block * lanes..][..4 * group]
-          for k in 0..4 * group { weights[k] = weight(coverage[k], opacity) }
-        }
+      x = across * group
+      (from, to) =
+        (y * picture_stride + x * depth, (y - part.top) * stride + (x - frame.left) * channels)
+      for row in 4..8 {
+        picture.bytes.prefetch(from + row * picture_stride)
+        rows.prefetch(to + row * stride)
       }
 
-      for row in 0..4 {
-        y = down * 4 + row
-        if part.top <= y < part.bottom {
-          var spread: Pixels = [0; group * channels]
-          for k in 0..spread.size { spread[k] = weights[k / 16 * 16 + row * 4 + k / 4 % 4] }
-          visit(across * group, y, has_paint, spread)
+      block = down % 4 * 16 + across % 4 * 4
+      var strip: Strip = [0; 4 * group], has_paint = false
+      if band.get(across / 4) is some(patch) and patch.has_strip(block) {
+        (strip, has_paint) = (patch.strip(block, opacity), true)
+      }
+
+      if has_all_rows and part.left <= x and x + group <= part.right {
+        for row in 0..4 {
+          var shown = pixels.load<depth>(picture.bytes, from + row * picture_stride)
+          if has_paint { shown = mix_pixels(shown, paint, row_of(strip, row)) }
+          pixels.store_whole<channels>(edit rows, to + row * stride, shown)
+        }
+      } else {
+        for row in 0..4 {
+          if part.top <= y + row < part.bottom {
+            under = pixels.load<depth>(picture.bytes, from + row * picture_stride)
+            shown = mix_pixels(under, paint, row_of(strip, row))
+            pixels.store<channels>(
+              edit rows,
+              to + row * stride,
+              shown,
+              part.left - x,
+              part.right - x,
+            )
+          }
         }
       }
     }
   }
 }
 
-// Writes a part of one band into `rows`, with the coat over the picture. `rows` has the columns of
-// `frame`, and starts at the part's top.
-pub simd fn Coat.draw(self, picture: Image, part: Rect, edit rows: [u8], frame: Rect) {
-  paint = pixels.all_of(@color.rgba())
-  stride = frame.width() * channels
-  @each_group(part, (x, y, has_paint, weights) => {
-    at = (y - part.top) * stride + (x - frame.left) * channels
-    picture.prefetch(x, y + 4)
-    rows.prefetch(at + 4 * stride)
-    var shown = picture.load(x, y)
-    if has_paint { shown = mix_pixels(shown, paint, weights) }
-    pixels.store(edit rows, at, shown, Part(x, part.left, part.right))
-  })
-}
-
-// Lays a part of one band into the picture's own rows, which start at the part's top.
-pub simd fn Coat.merge(self, part: Rect, edit rows: [u8], width: Extent) {
-  paint = pixels.all_of(@color.rgba())
-  @each_group(part, (x, y, has_paint, weights) => {
-    if has_paint {
-      at = ((y - part.top) * width + x) * channels
-      mixed = mix_pixels(pixels.load(rows, at), paint, weights)
-      pixels.store(edit rows, at, mixed, Part(x, part.left, part.right))
+// Lays the coat's paint in a part's rows into those of the picture, which start at the part's top.
+pub simd fn Coat.merge<depth>(self, part: Rect, edit rows: [u8], width: Extent) {
+  (paint, opacity) = (pixels.all_of(@color.rgba()), @opacity)
+  stride = width * depth
+  for down in part.top / 4..(part.bottom + 3) / 4 {
+    y = down * 4
+    band = @bands.get(y / band_height) else continue
+    for k, patch in band.items {
+      for across in 0..side / group {
+        block = down % 4 * 16 + across * 4
+        if not patch.has_strip(block) { continue }
+        x: Extent = (band.first + k) * side + across * group
+        at = (y - part.top) * stride + x * depth
+        for row in 4..8 { rows.prefetch(at + row * stride) }
+        strip = patch.strip(block, opacity)
+        for row in 0..4 {
+          if part.top <= y + row < part.bottom {
+            mixed =
+              mix_pixels(pixels.load<depth>(rows, at + row * stride), paint, row_of(strip, row))
+            pixels.store<depth>(edit rows, at + row * stride, mixed, 0, width - x)
+          }
+        }
+      }
     }
-  })
+  }
 }

@@ -1,4 +1,5 @@
-// Moves pixels between buffers and vectors, sixteen at a time.
+// Moves pixels between buffers and vectors, sixteen at a time. A buffer has `depth` bytes for each
+// pixel, which is 4, or 3 if they're all opaque.
 
 import hint
 import ./image { channels }
@@ -8,54 +9,85 @@ pub const group = 16
 // A group of neighbors in a row, as RGBA bytes.
 pub type Pixels = [u8; group * channels]
 
-// The pixels start..end of a group.
-pub data Part { start: i32, end: i32 }
-
-// Returns the part of the group at column `x` that's in the columns left..right.
-pub inline fn Part.new(x: Int, left: Int, right: Int) -> Part {
-  Part { start: i32((left - x).clamp(0, group)), end: i32((right - x).clamp(0, group)) }
-}
+pub const blank: Pixels = [0; group * channels]
 
 pub inline fn all_of(pixel: [u8; channels]) -> Pixels {
-  var pixels: Pixels = [0; group * channels]
+  var pixels = blank
   word = pixel.load_le32(0)
   for k in 0..group { pixels.store_le32(k * channels, word) }
   pixels
 }
 
-// A group can stick out of its buffer, and then has zeros for the bytes that aren't there.
-pub inline fn load(bytes: [u8], at: Size) -> Pixels {
-  var pixels: Pixels = [0; group * channels]
-  if at + pixels.size <= bytes.size {
-    for k in 0..pixels.size { pixels[k] = bytes[at + k] }
-  } else {
-    hint.cold_path()
-    var last: Pixels = [0; group * channels]
-    for k in 0..bytes.size - at { last[k] = bytes[at + k] }
-    for k in 0..pixels.size { pixels[k] = last[k] }
+// Reads a group. Whatever the depth, there has to be a whole vector's worth of bytes.
+pub inline fn load_whole<depth>(bytes: [u8], at: Int) -> Pixels {
+  require 0 <= at <= bytes.size - group * channels
+
+  var stored = blank, pixels = blank
+  for k in 0..stored.size { stored[k] = bytes[at + k] }
+  if depth == channels { return stored }
+  for k in 0..pixels.size { pixels[k] = stored[k / channels * depth + k % channels] }
+  for k in 0..pixels.size {
+    pixels[k] |= if k % channels == 3 { 255 } else { 0 }
   }
 
   pixels
 }
 
-// Writes a part of a group whose first pixel belongs at `at`. Only the part has to be in the
-// buffer.
-pub inline fn store(edit bytes: [u8], at: Int, pixels: Pixels, part: Part) {
-  if at < 0 or at > bytes.size - pixels.size {
-    hint.cold_path()
-    var last: Pixels = [0; group * channels]
-    for k in 0..pixels.size { last[k] = pixels[k] }
-    for k in part.start * channels..part.end * channels { bytes[at + k] = last[k] }
-  } else if part.end -% part.start == group {
+// Reads a group that may stick out of the buffer's end. The pixels that aren't there mean nothing.
+pub inline fn load<depth>(bytes: [u8], at: Size) -> Pixels {
+  if at <= bytes.size - group * channels { return load_whole<depth>(bytes, at) }
+  hint.cold_path()
+  var last = blank
+  for k in 0..bytes.size - at { last[k] = bytes[at + k] }
+  load_whole<depth>(last, 0)
+}
+
+// Returns a group's bytes as a buffer has them, followed by any that are spare.
+inline fn packed<depth>(pixels: Pixels) -> Pixels {
+  var stored = blank
+  for k in 0..stored.size {
+    stored[k] = pixels[(k / depth * channels + k % depth) % stored.size]
+  }
+
+  stored
+}
+
+pub inline fn store_whole<depth>(edit bytes: [u8], at: Int, pixels: Pixels) {
+  require 0 <= at <= bytes.size - group * depth
+
+  if depth == channels {
     for k in 0..pixels.size { bytes[at + k] = pixels[k] }
   } else {
-    var words = [u32(0); group]
-    for k in 0..group { words[k] = bytes.load_le32(at + k * channels) }
-    for k in 0..group {
-      word = pixels.load_le32(k * channels)
-      words[k] = if (i32(k) >= part.start) & (i32(k) < part.end) { word } else { words[k] }
+    // No vector has 48 bytes.
+    stored = packed<depth>(pixels)
+    for k in 0..32 { bytes[at + k] = stored[k] }
+    for k in 0..16 { bytes[at + 32 + k] = stored[32 + k] }
+  }
+}
+
+// Writes those pixels of a group whose numbers are in start..end. Its first pixel belongs at `at`,
+// but only the ones that are written have to be in the buffer.
+pub inline fn store<depth>(edit bytes: [u8], at: Int, pixels: Pixels, start: Int, end: Int) {
+  if start <= 0 and end >= group {
+    store_whole<depth>(edit bytes, at, pixels)
+    return
+  }
+
+  (from, to) = (u8(start.clamp(0, group) * depth), u8(end.clamp(0, group) * depth))
+  stored = packed<depth>(pixels)
+  if 0 <= at <= bytes.size - stored.size {
+    var merged = blank
+    for k in 0..merged.size { merged[k] = bytes[at + k] }
+    for k in 0..merged.size {
+      merged[k] = if (u8(k) >= from) & (u8(k) < to) { stored[k] } else { merged[k] }
     }
 
-    for k in 0..group { bytes.store_le32(at + k * channels, words[k]) }
+    for k in 0..merged.size { bytes[at + k] = merged[k] }
+  } else {
+    // Indexing a copy lets `stored` stay in a register.
+    hint.cold_path()
+    var spilled = blank
+    for k in 0..spilled.size { spilled[k] = stored[k] }
+    for k in from..to { bytes[at + k] = spilled[k] }
   }
 }

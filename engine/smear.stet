@@ -14,28 +14,28 @@ import ./tiles { side }
 const run = 32
 
 // One row of a tile. It has all of its reds, then its greens, and so on, to suit vectors.
-type Cell<planes> { levels: [Level; side * planes] }
+pub type Cell<planes> { levels: [Level; side * planes] }
 
 // Where it has no cell, it's the same as the picture.
 pub type Row<planes> { cells: Sparse<Box<Cell<planes>>?> }
 
 pub fn Row.new<planes>() -> Row<planes> { Row { cells: Sparse {} } }
 
-inline fn Row.prefetch<planes>(self, number: Int) {
+pub inline fn Row.prefetch<planes>(self, number: Int) {
   if @cells.get(number) is some(some(cell)) {
     for k in 0..planes * side / run { cell.levels.prefetch(k * run) }
   }
 }
 
 // Copies one row of a tile from the picture, to planes that are `stride` apart.
-simd fn load<planes>(picture: Image, x: Size, y: Size, edit levels: [Level], stride: Size) {
-  for part in 0..side / group {
-    loaded = picture.load(x + part * group, y)
-    for plane in 0..planes {
+simd fn load<planes>(picture: Image, x: Extent, y: Extent, edit levels: [Level], stride: Size) {
+  groups = picture.tile_row<planes>(x, y)
+  for plane in 0..planes {
+    edit out = levels[plane * stride..plane * stride + side]
+    for part in 0..4 {
       var bytes = [u8(0); group]
-      for k in 0..group { bytes[k] = loaded[k * channels + plane] }
-      edit out = levels[plane * stride + part * group..][..group]
-      for k in 0..group { out[k] = to_level(bytes[k]) }
+      for k in 0..group { bytes[k] = groups[part][k * channels + plane] }
+      for k in 0..group { out[part * group + k] = to_level(bytes[k]) }
     }
   }
 }
@@ -115,6 +115,7 @@ pub fn Smear.put_down<planes>(
   edit cells = row.cells.range(first, first + count)
   for i, edit slot in cells {
     if slot is none {
+      picture.prefetch_tile_row<planes>((first + i) * side, chord.y - @down)
       var cell = Box.of(Cell<planes> { levels: [0; side * planes] })
       load<planes>(picture, (first + i) * side, chord.y, edit cell.levels[..], side)
       slot = cell
@@ -221,42 +222,32 @@ inline fn trim(edit strengths: [F32; run], x: Int, area: Rect) {
   }
 }
 
-// Calls `visit` with the column of each group of pixels that has some of left..right, whether the
-// row has paint there, and that paint. `upcoming` will be visited next.
-pub inline fn Row.each_group<planes>(
-  self,
-  left: Extent,
-  right: Extent,
-  upcoming: Row<planes>,
-  visit: fn(Size, Bool, Pixels),
-) {
-  for number in left / run..(right + run - 1) / run {
-    if number % 2 == 0 { upcoming.prefetch(number / 2) }
+pub inline fn Row.cell<planes>(self, number: Int) -> read Cell<planes>? {
+  if @cells.get(number) is some(some(cell)) { cell.value } else { none }
+}
 
-    // These are red with green, and then blue with alpha.
-    var pairs = [[u16(0); run]; 2], has_paint = false
-    if @cells.get(number / 2) is some(some(cell)) {
-      has_paint = true
-      at = number % 2 * run
-      for k in 0..run {
-        (red, green) = (to_byte(cell.levels[at + k]), to_byte(cell.levels[side + at + k]))
-        pairs[0][k] = u16(red) | (u16(green) << 8)
-      }
-
-      for k in 0..run {
-        alpha = if planes == channels { to_byte(cell.levels[3 * side + at + k]) } else { 255 }
-        pairs[1][k] = u16(to_byte(cell.levels[2 * side + at + k])) | (u16(alpha) << 8)
-      }
+// Rounds a cell's levels to its four groups of pixels.
+pub inline fn Cell.groups<planes>(self) -> [Pixels; side / group] {
+  var groups = [pixels.blank; side / group]
+  for half in 0..side / run {
+    at = half * run
+    var pairs = [u16(0); 2 * run]
+    for k in 0..run {
+      (red, green) = (to_byte(@levels[at + k]), to_byte(@levels[side + at + k]))
+      pairs[k] = u16(red) | (u16(green) << 8)
     }
 
-    for half in 0..run / group {
-      x = number * run + half * group
-      if x + group > left and x < right {
-        var woven = [u16(0); run], paint: Pixels = [0; group * channels]
-        for k in 0..run { woven[k] = pairs[k % 2][half * group + k / 2] }
-        for k in 0..run { paint.store_le16(2 * k, woven[k]) }
-        visit(x, has_paint, paint)
-      }
+    for k in 0..run {
+      alpha = if planes == channels { to_byte(@levels[3 * side + at + k]) } else { 255 }
+      pairs[run + k] = u16(to_byte(@levels[2 * side + at + k])) | (u16(alpha) << 8)
+    }
+
+    for part in 0..2 {
+      var woven = [u16(0); run]
+      for k in 0..run { woven[k] = pairs[k % 2 * run + part * group + k / 2] }
+      for k in 0..run { groups[2 * half + part].store_le16(2 * k, woven[k]) }
     }
   }
+
+  groups
 }

@@ -3,7 +3,7 @@
 import ./bands { each_band }
 import ./coat { Coat }
 import ./dab { Dab }
-import ./image { Image, channels }
+import ./image { Image }
 import ./rect { Rect }
 import ./sample { Sample }
 import ./settings { Brush }
@@ -29,7 +29,7 @@ pub type Stroke {
 pub fn Stroke.new(picture: Image, brush: Brush) -> Stroke {
   paint: Paint = if brush.smudge == 0.0 {
     :coat(Coat.new(brush.color, brush.opacity))
-  } else if picture.is_opaque {
+  } else if picture.depth == 3 {
     :opaque_wet(Wet.new(brush.color, brush.opacity))
   } else {
     :wet(Wet.new(brush.color, brush.opacity))
@@ -81,7 +81,8 @@ fn Paint.stamp(edit self, picture: Image, dabs: [Dab]) -> Rect {
 // of `frame`, and starts at the part's top.
 pub fn Stroke.draw(self, picture: Image, part: Rect, edit rows: [u8], frame: Rect) {
   match @paint {
-    :coat(coat) => coat.draw(picture, part, edit rows, frame)
+    :coat(coat) if picture.depth == 3 => coat.draw<3>(picture, part, edit rows, frame)
+    :coat(coat) => coat.draw<4>(picture, part, edit rows, frame)
     :opaque_wet(wet) => wet.draw(picture, part, edit rows, frame)
     :wet(wet) => wet.draw(picture, part, edit rows, frame)
   }
@@ -89,10 +90,11 @@ pub fn Stroke.draw(self, picture: Image, part: Rect, edit rows: [u8], frame: Rec
 
 // Makes the stroke a part of the picture.
 pub fn Stroke.merge(self, edit picture: Image) {
-  width = picture.width
-  each_band(@area, edit picture.bytes[..], 0, width * channels, (part, edit rows) => {
+  (width, depth) = (picture.width, picture.depth)
+  each_band(@area, edit picture.bytes[..], 0, width * depth, (part, edit rows) => {
     match @paint {
-      :coat(coat) => coat.merge(part, edit rows, width)
+      :coat(coat) if depth == 3 => coat.merge<3>(part, edit rows, width)
+      :coat(coat) => coat.merge<4>(part, edit rows, width)
       :opaque_wet(wet) => wet.merge(part, edit rows, width)
       :wet(wet) => wet.merge(part, edit rows, width)
     }

@@ -4,14 +4,15 @@
 // Each dab drags along what was under the one before it, and then lays down its own paint.
 
 import ./bands { pixels_for_threads }
-import ./blend { mix_pixels }
+import ./blend { Weights, mix_pixels }
 import ./dab { Dab }
 import ./image { Color, Image, channels }
-import ./pixels { Part, Pixels }
+import ./pixels { group }
 import ./rect { Extent, Rect }
 import ./share { Level }
 import ./smear { Row, Smear }
 import ./sparse { Sparse }
+import ./tiles { side }
 
 // It keeps `planes` channels of each pixel. Over an opaque picture, alpha needn't be one of them.
 pub type Wet<planes> {
@@ -128,46 +129,65 @@ inline fn find_row<planes>(
   others.get(y)
 }
 
-// Writes a part of one band into `rows`, with the paint over the picture. `rows` has the columns of
+// Writes a part of the picture into `rows`, with the paint over it. `rows` has the columns of
 // `frame`, and starts at the part's top.
 pub simd fn Wet.draw<planes>(self, picture: Image, part: Rect, edit rows: [u8], frame: Rect) {
   opacity = @opacity
-  weights = pixels.all_of([opacity; channels])
+  weights: Weights = [opacity; 2 * group]
   stride = frame.width() * channels
   untouched = Row<planes>.new()
   for y in part.top..part.bottom {
     row = @rows.get(y) else untouched
-    row.each_group(
-      part.left,
-      part.right,
-      @rows.get(y + 1) else untouched,
-      (x, has_paint, paint) => {
-        at = (y - part.top) * stride + (x - frame.left) * channels
-        rows.prefetch(at + stride)
-        var shown = paint
-        if not has_paint or opacity < 255 {
-          picture.prefetch(x, y + 1)
-          shown = picture.load(x, y)
-          if has_paint { shown = mix_pixels(shown, paint, weights) }
-        }
+    upcoming = @rows.get(y + 1) else untouched
+    for number in part.left / side..(part.right + side - 1) / side {
+      x = number * side
+      at = (y - part.top) * stride + (x - frame.left) * channels
+      upcoming.prefetch(number)
+      for k in 0..4 { rows.prefetch(at + stride + k * 64) }
 
-        pixels.store(edit rows, at, shown, Part(x, part.left, part.right))
-      },
-    )
+      var shown = [pixels.blank; 4], has_paint = false
+      if row.cell(number) is some(cell) { (shown, has_paint) = (cell.groups(), true) }
+      if not has_paint or opacity < 255 {
+        picture.prefetch_tile_row<planes>(x, y + 1)
+        under = picture.tile_row<planes>(x, y)
+        for k in 0..4 {
+          shown[k] = if has_paint { mix_pixels(under[k], shown[k], weights) } else { under[k] }
+        }
+      }
+
+      if part.left <= x and x + side <= part.right {
+        edit out = rows[at..at + side * channels]
+        for k in 0..4 {
+          pixels.store_whole<channels>(edit out, k * group * channels, shown[k])
+        }
+      } else {
+        for k in 0..4 {
+          (start, end) = (part.left - x - k * group, part.right - x - k * group)
+          if start < group and end > 0 {
+            pixels.store<channels>(edit rows, at + k * group * channels, shown[k], start, end)
+          }
+        }
+      }
+    }
   }
 }
 
-// Lays a part of one band into the picture's own rows, which start at the part's top.
+// Lays the paint in a part's rows into those of the picture, which start at the part's top.
 pub simd fn Wet.merge<planes>(self, part: Rect, edit rows: [u8], width: Extent) {
-  weights = pixels.all_of([@opacity; channels])
+  weights: Weights = [@opacity; 2 * group]
   for y in part.top..part.bottom {
     row = @rows.get(y) else continue
-    row.each_group(part.left, part.right, @rows.get(y + 1) else row, (x, has_paint, paint) => {
-      if has_paint {
-        at = ((y - part.top) * width + x) * channels
-        mixed = mix_pixels(pixels.load(rows, at), paint, weights)
-        pixels.store(edit rows, at, mixed, Part(x, part.left, part.right))
+    upcoming = @rows.get(y + 1) else row
+    for number in part.left / side..(part.right + side - 1) / side {
+      upcoming.prefetch(number)
+      cell = row.cell(number) else continue
+      paint = cell.groups()
+      for k in 0..4 {
+        x = number * side + k * group
+        at = ((y - part.top) * width + x) * planes
+        mixed = mix_pixels(pixels.load<planes>(rows, at), paint[k], weights)
+        pixels.store<planes>(edit rows, at, mixed, 0, width - x)
       }
-    })
+    }
   }
 }
