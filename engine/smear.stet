@@ -45,8 +45,8 @@ pub type Smear {
   dab: Dab,
   chords: Chords,
   color: Color,
-  across: Int,
-  pub readonly down: Int,
+  across: i32,
+  pub readonly down: i32,
   // The part of the dab's area that paint is dragged onto. None comes from outside the canvas.
   dragged: Rect,
 }
@@ -58,7 +58,7 @@ pub fn Smear.new(dab: Dab, color: Color, across: Int, down: Int, canvas: Rect) -
     dab.area.clip(across, down, canvas.right + across, canvas.bottom + down)
   }
 
-  Smear { dab, chords: dab.chords(), color, across, down, dragged }
+  Smear { dab, chords: dab.chords(), color, across: i32(across), down: i32(down), dragged }
 }
 
 pub inline fn Smear.chord(self, y: Extent) -> Chord { @chords.at(y) }
@@ -81,11 +81,11 @@ pub simd fn Smear.pick_up<planes>(
   edit carried: List<Level>,
 ) {
   (first, count) = cells_of(chord)
-  if count == 0 or not @drags_onto(chord.y) { return }
   stride = (count + 1) * side
   if carried.size < stride * planes { carried.grow_to((@dab.area.width() + 3 * side) * planes, 0) }
 
-  start = first + (-@across).floor_div(side)
+  if count == 0 or not @drags_onto(chord.y) { return }
+  start = first + (-Int(@across)).floor_div(side)
   for i in 0..count + 1 {
     if source.cells.get(start + i) is some(some(cell)) {
       for plane in 0..planes {
@@ -137,8 +137,9 @@ simd fn Smear.smear_cells<planes>(
   (falloff, contact, flow, smudge) = (@dab.falloff, @dab.contact, @dab.flow, @dab.smudge)
   (is_round, is_dragging, is_loaded) = (@dab.is_round(), @drags_onto(chord.y), flow > 0.0)
   (first, stride) = (chord.left / side, (cells.size + 1) * side)
-  (behind, skipped) = ((-@across).floor_div(side), (-@across).floor_mod(side))
+  (behind, skipped) = ((-Int(@across)).floor_div(side), (-Int(@across)).floor_mod(side))
   rgba = @color.rgba()
+  brought = carried[..planes * stride]
   depths = paper.row_depths(chord.y)
   row = F32(chord.y % side)
   for i, edit slot in cells {
@@ -184,9 +185,9 @@ simd fn Smear.smear_cells<planes>(
         if x < @dragged.left or x + run > @dragged.right { trim(edit pulls, x, @dragged) }
         pulled = shares(pulls, smudge)
         for plane in 0..planes {
-          brought = carried[plane * stride + i * side + skipped + column..][..run]
+          at = plane * stride + i * side + skipped + column
           for k in 0..run {
-            levels[plane][k] = approach(levels[plane][k], brought[k], pulled[k])
+            levels[plane][k] = approach(levels[plane][k], brought[at + k], pulled[k])
           }
         }
       }

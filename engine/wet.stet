@@ -14,11 +14,18 @@ import ./smear { Row, Smear }
 import ./sparse { Sparse }
 import ./tiles { side }
 
+// Every dab moves its rows to the cores and back, so each is boxed to make that cheap.
+type Rows<planes> = Sparse<Box<Row<planes>>?>
+
+inline fn row_at<planes>(rows: Rows<planes>, y: Int) -> read Row<planes>? {
+  if rows.get(y) is some(some(row)) { row.value } else { none }
+}
+
 // It keeps `planes` channels of each pixel. Over an opaque picture, alpha needn't be one of them.
 pub type Wet<planes> {
   color: Color,
   opacity: u8,
-  rows: Sparse<Row<planes>> = Sparse {},
+  rows: Rows<planes> = Sparse {},
   // The pixel that the last dab was centered in.
   last_center: (Int, Int)? = none,
 }
@@ -26,7 +33,7 @@ pub type Wet<planes> {
 pub fn Wet.new<planes>(color: Color, opacity: u8) -> Wet<planes> { Wet { color, opacity } }
 
 // A row that's been taken out to be smeared.
-data Line<planes> { y: Extent, row: Row<planes> }
+data Line<planes> { y: Extent, row: Box<Row<planes>> }
 
 // A large dab is cut into about this many jobs, for the cores to share.
 const job_count = 32
@@ -66,14 +73,14 @@ fn Wet.take_jobs<planes>(
   down: Int,
   job_size: Size,
 ) -> List<List<Line<planes>>> {
-  @rows.include(area.top, area.bottom, Row.new())
+  @rows.include(area.top, area.bottom, none)
   edit rows = @rows.range(area.top, area.bottom)
   step = if down == 0 { rows.size } else { min(down.abs(), rows.size) }
   var jobs = List<List<Line<planes>>>(), job = List<Line<planes>>()
   for chain in 0..step {
     for place in chain..rows.size by step {
       at = if down > 0 { rows.size - 1 - place } else { place }
-      row = replace(edit rows[at], Row.new())
+      row = rows[at].take() else Box.of(Row<planes>.new())
       starts_chain = place == chain
       if job.size >= if starts_chain { job_size } else { 2 * job_size } {
         jobs.push(job.take())
@@ -93,7 +100,7 @@ fn smear_lines<planes>(
   smear: Smear,
   picture: Image,
   edit lines: [Line<planes>],
-  others: Sparse<Row<planes>>,
+  others: Rows<planes>,
 ) {
   var carried = List<Level>()
   untouched = Row<planes>.new()
@@ -108,12 +115,12 @@ fn smear_lines<planes>(
 
       chord = smear.chord(line.y)
       if smear.down == 0 {
-        smear.pick_up(picture, line.row, chord, edit carried)
+        smear.pick_up(picture, line.row.value, chord, edit carried)
       } else {
         smear.pick_up(picture, source, chord, edit carried)
       }
 
-      smear.put_down(picture, edit line.row, chord, carried, upcoming)
+      smear.put_down(picture, edit line.row.value, chord, carried, upcoming)
     })
   }
 }
@@ -122,11 +129,11 @@ fn smear_lines<planes>(
 inline fn find_row<planes>(
   y: Int,
   later: [Line<planes>],
-  others: Sparse<Row<planes>>,
+  others: Rows<planes>,
 ) -> read Row<planes>? {
-  if later.size > 0 and later[0].y == y { return later[0].row }
-  if later.size > 1 and later[1].y == y { return later[1].row }
-  others.get(y)
+  if later.size > 0 and later[0].y == y { return later[0].row.value }
+  if later.size > 1 and later[1].y == y { return later[1].row.value }
+  row_at(others, y)
 }
 
 // Writes a part of the picture into `rows`, with the paint over it. `rows` has the columns of
@@ -137,8 +144,8 @@ pub simd fn Wet.draw<planes>(self, picture: Image, part: Rect, edit rows: [u8], 
   stride = frame.width() * channels
   untouched = Row<planes>.new()
   for y in part.top..part.bottom {
-    row = @rows.get(y) else untouched
-    upcoming = @rows.get(y + 1) else untouched
+    row = row_at(@rows, y) else untouched
+    upcoming = row_at(@rows, y + 1) else untouched
     for number in part.left / side..(part.right + side - 1) / side {
       x = number * side
       at = (y - part.top) * stride + (x - frame.left) * channels
@@ -176,8 +183,8 @@ pub simd fn Wet.draw<planes>(self, picture: Image, part: Rect, edit rows: [u8], 
 pub simd fn Wet.merge<planes>(self, part: Rect, edit rows: [u8], width: Extent) {
   weights: Weights = [@opacity; 2 * group]
   for y in part.top..part.bottom {
-    row = @rows.get(y) else continue
-    upcoming = @rows.get(y + 1) else row
+    row = row_at(@rows, y) else continue
+    upcoming = row_at(@rows, y + 1) else row
     for number in part.left / side..(part.right + side - 1) / side {
       upcoming.prefetch(number)
       cell = row.cell(number) else continue
