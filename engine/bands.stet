@@ -3,7 +3,7 @@
 import ./rect { Extent, Rect }
 
 // Handing work to other threads takes a microsecond or two, which fewer pixels don't repay.
-pub const pixels_for_threads = 1_000
+pub const pixels_for_threads = 8_000
 
 const rows_per_pass = 8
 

@@ -15,14 +15,12 @@ import ./pixels { group }
 import ./rect { Extent, Rect, max_distance }
 import ./share { Share, approach, whole }
 import ./sparse { Sparse }
-import ./tiles { band_height, side }
-
-const patch_pixels = side * band_height
+import ./tiles { band_height, patch_pixels, side }
 
 // A set of a patch's blocks, with a bit for each, row by row.
 type Blocks = u64
 
-const all_blocks: Blocks = ~u64(0)
+const all_blocks: Blocks = ~u64(0) >> (64 - patch_pixels / lanes)
 
 // The leftmost block of each row.
 const first_column: Blocks = 0x0001_0001_0001_0001
@@ -90,7 +88,10 @@ inline fn Patch.stamp(edit self, left: Extent, top: Extent, dabs: [Dab], enough:
 // Returns the blocks of the patch at `left` and `top` that have some of an area, which overlaps it.
 inline fn blocks_in(area: Rect, left: Extent, top: Extent) -> Blocks {
   (before, after) = ((area.left - left).clamp(0, 63), (left + side - area.right).clamp(0, 63))
-  (above, below) = ((area.top - top).clamp(0, 15), (top + band_height - area.bottom).clamp(0, 15))
+  (above, below) = (
+    (area.top - top).clamp(0, band_height - 1),
+    (top + band_height - area.bottom).clamp(0, band_height - 1),
+  )
   columns = (u64(0xffff) << (before / 4)) & (u64(0xffff) >> (after / 4))
   (columns * first_column) & (all_blocks <<% (above / 4 * 16)) & (all_blocks >> (below / 4 * 16))
 }
@@ -101,7 +102,7 @@ inline fn classify(dab: Dab, footprint: Footprint, top: Extent) -> (Blocks, Bloc
   corner = F32(2.13)
   (outer, inner) = (dab.outer + corner, max(dab.inner - corner, 0.0))
   var near: Blocks = 0, solid: Blocks = 0
-  for down in 0..4 {
+  for down in 0..band_height / 4 {
     var squares: Floats = [0.0; lanes]
     row = F32(top % side + down * 4) + 1.5
     for k in 0..lanes { squares[k] = footprint.square_at(F32(i32(k) * 4) + 1.5, row) }
@@ -136,11 +137,12 @@ simd fn Patch.stamp_in_place(
   depths = paper.block_depths(left, top)
   rows = lane_rows[top % side / band_height * 4 * band_height..][..4 * band_height]
   corner = Corner(left, top)
+  var unchecked: Blocks = 0
   for i, dab in dabs {
     area = dab.area
     if area.right <= left or area.left >= left + side { continue }
     if area.bottom <= top or area.top >= top + band_height { continue }
-    var blocks = blocks_in(area, left, top) & ~@full, solid: Blocks = 0, open: Blocks = 0
+    var blocks = blocks_in(area, left, top) & ~@full, solid: Blocks = 0
     footprint = dab.footprint(corner)
     if dab.outer > 8.0 {
       (near, inside) = classify(dab, footprint, top)
@@ -154,42 +156,101 @@ simd fn Patch.stamp_in_place(
     (falloff, contact, flow) = (dab.falloff, dab.contact, dab.flow)
     each_block(solid, block => {
       core: Floats = [falloff.core; lanes]
-      open |= cover(edit coverage, block, core, contact, depths, flow, enough)
+      cover(edit coverage, block, core, contact, depths, flow)
     })
 
+    fading = blocks & ~solid
     if dab.is_round() and not dab.may_spill {
-      each_block(blocks & ~solid, block => {
-        (x, y) = (block % 16 * lanes, block / 16 * lanes)
-        var strengths: Floats = [0.0; lanes]
-        for k in 0..lanes {
-          strengths[k] = falloff.at(footprint.round_square_at(lane_columns[x + k], rows[y + k]))
-        }
-
-        open |= cover(edit coverage, block, strengths, contact, depths, flow, enough)
-      })
+      each_distance(
+        fading,
+        rows,
+        (column, row) => footprint.round_square_at(column, row),
+        (block, distances) => cover(
+          edit coverage,
+          block,
+          strengths_at(falloff, distances),
+          contact,
+          depths,
+          flow,
+        ),
+      )
     } else {
       may_spill = dab.may_spill
-      each_block(blocks & ~solid, block => {
-        (x, y) = (block % 16 * lanes, block / 16 * lanes)
-        var strengths: Floats = [0.0; lanes]
-        for k in 0..lanes {
-          strengths[k] = falloff.at(footprint.square_at(lane_columns[x + k], rows[y + k]))
-        }
+      each_distance(
+        fading,
+        rows,
+        (column, row) => footprint.square_at(column, row),
+        (block, distances) => {
+          var strengths = strengths_at(falloff, distances)
+          if may_spill {
+            hint.cold_path()
+            trim(edit strengths, dab.area, left + block % 16 * 4, top + block / 16 * 4)
+          }
 
-        if may_spill {
-          hint.cold_path()
-          trim(edit strengths, dab.area, left + x / 4, top + y / 4)
-        }
-
-        open |= cover(edit coverage, block, strengths, contact, depths, flow, enough)
-      })
+          cover(edit coverage, block, strengths, contact, depths, flow)
+        },
+      )
     }
 
     @reached |= blocks
-    @full |= blocks & ~open
+    unchecked |= blocks
+    if i % 4 == 3 and dab.outer > 8.0 {
+      @full |= full_among(coverage, blocks, enough)
+      unchecked &= ~blocks
+    }
   }
 
+  if unchecked != 0 { @full |= full_among(@coverage, unchecked, enough) }
   dabs.size
+}
+
+inline fn full_among(coverage: [Share], blocks: Blocks, enough: Share) -> Blocks {
+  require coverage.size == patch_pixels
+
+  var full: Blocks = 0
+  each_block(blocks, block => {
+    full |= u64(masks.bitmask_x16(k => coverage[block * lanes + k] < enough) == 0) << block
+  })
+
+  full
+}
+
+// Visits blocks with each pixel's distance from a dab's center. A square root takes long, so each
+// block's is started before the last block is visited.
+inline fn each_distance(
+  blocks: Blocks,
+  rows: [F32],
+  square_at: fn(F32, F32) -> F32,
+  visit: fn(masks.Lane64, Floats),
+) {
+  require rows.size == 4 * band_height
+
+  if blocks == 0 { return }
+  var left = blocks, block: masks.Lane64 = blocks.trailing_zeros()
+  var distances = distances_in(block, rows, square_at)
+  while left != 0 {
+    left &= left - 1
+    next = left.trailing_zeros() % (patch_pixels / lanes)  // After the last block, any will do.
+    upcoming = distances_in(next, rows, square_at)
+    visit(block, distances)
+    (block, distances) = (next, upcoming)
+  }
+}
+
+inline fn distances_in(block: masks.Lane64, rows: [F32], square_at: fn(F32, F32) -> F32) -> Floats {
+  (x, y) = (block % 16 * lanes, block / 16 * lanes)
+  var distances: Floats = [0.0; lanes]
+  for k in 0..lanes {
+    distances[k] = square_at(lane_columns[x + k], rows[y + k]).sqrt()
+  }
+
+  distances
+}
+
+inline fn strengths_at(falloff: dab.Falloff, distances: Floats) -> Floats {
+  var strengths: Floats = [0.0; lanes]
+  for k in 0..lanes { strengths[k] = falloff.at(distances[k]) }
+  strengths
 }
 
 // Clears the lanes of the block at `x` and `y` that are outside an area.
@@ -203,7 +264,7 @@ inline fn trim(edit strengths: Floats, area: Rect, x: Int, y: Int) {
   }
 }
 
-// Adds paint to a block, and returns its bit if it isn't full yet.
+// Adds paint to a block.
 inline fn cover(
   edit coverage: [Share],
   block: masks.Lane64,
@@ -211,8 +272,7 @@ inline fn cover(
   contact: paper.Contact,
   depths: [F32],
   flow: F32,
-  enough: Share,
-) -> Blocks {
+) {
   require coverage.size == patch_pixels, depths.size == patch_pixels
 
   at = block * lanes
@@ -224,7 +284,6 @@ inline fn cover(
   for k in 0..lanes { shares[k] = share_of(strengths[k], flow) }
   for k in 0..lanes { shares[k] = approach(coverage[at + k], whole, shares[k]) }
   for k in 0..lanes { coverage[at + k] = shares[k] }
-  u64(masks.bitmask_x16(k => shares[k] < enough) != 0) << block
 }
 
 // The weights of a strip, which is four blocks side by side, and so four groups of pixels.
@@ -272,7 +331,7 @@ pub simd fn Coat.draw<depth>(self, picture: Image, part: Rect, edit rows: [u8], 
         rows.prefetch(to + row * stride)
       }
 
-      block = down % 4 * 16 + across % 4 * 4
+      block = down % (band_height / 4) * 16 + across % 4 * 4
       var strip: Strip = [0; 4 * group], has_paint = false
       if band.get(across / 4) is some(patch) and patch.has_strip(block) {
         (strip, has_paint) = (patch.strip(block, opacity), true)
@@ -312,7 +371,7 @@ pub simd fn Coat.merge<depth>(self, part: Rect, edit rows: [u8], width: Extent) 
     band = @bands.get(y / band_height) else continue
     for k, patch in band.items {
       for across in 0..side / group {
-        block = down % 4 * 16 + across * 4
+        block = down % (band_height / 4) * 16 + across * 4
         if not patch.has_strip(block) { continue }
         x: Extent = (band.first + k) * side + across * group
         at = (y - part.top) * stride + x * depth

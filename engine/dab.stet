@@ -68,9 +68,9 @@ fn Falloff.new(reach: F64, fade: F64) -> Falloff {
   Falloff { reach: F32(reach), steepness: F32(1.0 / fade), linear, square, cube, core }
 }
 
-// Returns the strength, from 0 to 1, for the square of a distance.
-pub inline fn Falloff.at(self, square: F32) -> F32 {
-  inside = ((@reach - square.sqrt()) * @steepness).clamp(0.0, 1.0)
+// Returns the strength, from 0 to 1, at a distance.
+pub inline fn Falloff.at(self, distance: F32) -> F32 {
+  inside = ((@reach - distance) * @steepness).clamp(0.0, 1.0)
 
   // This is a mix of `inside` and its smoothstep.
   inside * (@linear + inside * (@square - @cube * inside))

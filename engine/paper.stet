@@ -1,6 +1,6 @@
 // The paper's grain. It's fixed to the canvas, so going over a spot again finds the same hollows.
 
-import ./tiles { band_height, side }
+import ./tiles { band_height, patch_pixels, side }
 
 // The texture repeats after this many pixels. It's a multiple of a tile's side, so that no tile
 // straddles a repeat.
@@ -18,7 +18,7 @@ pub inline fn row_depths(y: Size) -> [F32] {
 
 // The same depths in the order that a coat keeps its pixels: by patch, and then by block.
 const blocked: List<F32> = List.filled_by(period * period, i => {
-  (patch, block, pixel) = (i / 1024, i / 16 % 64, i % 16)
+  (patch, block, pixel) = (i / patch_pixels, i % patch_pixels / 16, i % 16)
   x = patch % 4 * side + block % 16 * 4 + pixel % 4
   y = patch / 4 * band_height + block / 16 * 4 + pixel / 4
   depths[y * period + x]
@@ -26,8 +26,8 @@ const blocked: List<F32> = List.filled_by(period * period, i => {
 
 // Returns the depths under the patch that has a pixel.
 pub inline fn block_depths(x: Size, y: Size) -> [F32] {
-  start = (y % period / band_height * 4 + x % period / side) * 1024
-  blocked[start..start + 1024]
+  start = (y % period / band_height * 4 + x % period / side) * patch_pixels
+  blocked[start..start + patch_pixels]
 }
 
 // Says how well a dab meets the paper, which falls in a straight line with the depth.

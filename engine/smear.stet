@@ -162,7 +162,7 @@ simd fn Smear.smear_cells<planes>(
           }
         }
 
-        for k in 0..run { strengths[k] = falloff.at(strengths[k]) }
+        for k in 0..run { strengths[k] = falloff.at(strengths[k].sqrt()) }
       }
 
       if contact.has_grain {

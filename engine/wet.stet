@@ -52,7 +52,7 @@ fn Wet.stamp_one<planes>(edit self, picture: Image, dab: Dab) {
   if area.is_empty() { return }
 
   smear = Smear(dab, @color, x - last_x, y - last_y, picture.bounds())
-  is_small = area.width() * area.height() < 16 * pixels_for_threads
+  is_small = area.width() * area.height() < 2 * pixels_for_threads
   job_size = area.height().ceil_div(if is_small { 1 } else { job_count })
   var jobs = @take_jobs(area, smear.down, job_size)
   jobs.parallel_each((_, edit job) => smear_lines(smear, picture, edit job, @rows))
