@@ -40,6 +40,26 @@ simd fn load<planes>(picture: Image, x: Extent, y: Extent, edit levels: [Level],
   }
 }
 
+// Gives row `y` the cells first..end. Row `next` is likely to lack the same ones.
+inline fn Row.make_cells<planes>(
+  edit self,
+  picture: Image,
+  y: Extent,
+  first: Size,
+  end: Size,
+  next: Int,
+) {
+  @cells.include(first, end, none)
+  for i, edit slot in @cells.range(first, end) {
+    if slot is none {
+      picture.prefetch_tile_row<planes>((first + i) * side, next)
+      var cell = Box.of(Cell<planes> { levels: [0; side * planes] })
+      load<planes>(picture, (first + i) * side, y, edit cell.levels[..], side)
+      slot = cell
+    }
+  }
+}
+
 // A dab, and how far it drags the paint.
 pub type Smear {
   dab: Dab,
@@ -61,89 +81,88 @@ pub fn Smear.new(dab: Dab, color: Color, across: Int, down: Int, canvas: Rect) -
   Smear { dab, chords: dab.chords(), color, across: i32(across), down: i32(down), dragged }
 }
 
-pub inline fn Smear.chord(self, y: Extent) -> Chord { @chords.at(y) }
+// Smears row `y` with paint from `source`, the row that's `down` above it. If `down` is 0, the
+// paint comes from the row itself. `upcoming` will be the next source, and `carried` is scratch
+// space.
+pub simd fn Smear.apply<planes>(
+  self,
+  picture: Image,
+  y: Extent,
+  edit row: Row<planes>,
+  source: Row<planes>,
+  upcoming: Row<planes>,
+  edit carried: List<Level>,
+) {
+  chord = @chords.at(y)
+  if chord.left >= chord.right { return }
+  (first, end) = (chord.left / side, chord.right.ceil_div(side))
+  row.make_cells(picture, y, first, end, y - @down)
+
+  // What lands on these cells comes from one more than that.
+  size = (end - first + 1) * side * planes
+  if carried.size < size { carried.grow_to((@dab.area.width() + 3 * side) * planes, 0) }
+  if @drags_onto(y) {
+    if @down == 0 {
+      @pick_up(picture, row, chord, edit carried[..size])
+    } else {
+      @pick_up(picture, source, chord, edit carried[..size])
+    }
+  }
+
+  @put_down(edit row.cells.range(first, end), chord, carried[..size], upcoming)
+}
 
 inline fn Smear.drags_onto(self, y: Extent) -> Bool { @dragged.top <= y < @dragged.bottom }
 
-// Returns the first cell that a chord is in, and how many it's in.
-inline fn cells_of(chord: Chord) -> (Size, Size) {
-  first = chord.left / side
-  (first, if chord.left < chord.right { (chord.right + side - 1) / side - first } else { 0 })
-}
-
-// Fills `carried` with the cells of `source` that land on a chord's cells, which is one more than
-// those. Each plane is in one piece there, so that it can be read from any column.
-pub simd fn Smear.pick_up<planes>(
+// Fills `carried` with the cells of `source` that land on a chord. Each plane is in one piece
+// there, so that it can be read from any column.
+inline fn Smear.pick_up<planes>(
   self,
   picture: Image,
   source: Row<planes>,
   chord: Chord,
-  edit carried: List<Level>,
+  edit carried: [Level],
 ) {
-  (first, count) = cells_of(chord)
-  stride = (count + 1) * side
-  if carried.size < stride * planes { carried.grow_to((@dab.area.width() + 3 * side) * planes, 0) }
-
-  if count == 0 or not @drags_onto(chord.y) { return }
-  start = first + (-Int(@across)).floor_div(side)
-  for i in 0..count + 1 {
-    if source.cells.get(start + i) is some(some(cell)) {
+  stride = carried.size / planes
+  start = chord.left / side + (-Int(@across)).floor_div(side)
+  (left, right) = (max(chord.left - @across, 0), min(chord.right - @across, picture.width))
+  for number in left / side..right.ceil_div(side) {
+    at = (number - start) * side
+    if source.cell(number) is some(cell) {
       for plane in 0..planes {
-        edit out = carried[plane * stride + i * side..][..side]
+        edit out = carried[plane * stride + at..plane * stride + at + side]
         var levels: [Level; side] = [0; side]
         for k in 0..side { levels[k] = cell.levels[plane * side + k] }
         for k in 0..side { out[k] = levels[k] }
       }
-    } else if 0 <= (start + i) * side < picture.width {
-      load<planes>(picture, (start + i) * side, chord.y - @down, edit carried[i * side..], stride)
+    } else {
+      load<planes>(picture, number * side, chord.y - @down, edit carried[at..], stride)
     }
   }
-}
-
-// Smears a chord of a row with what was picked up for it. `upcoming` will be picked up from next.
-pub fn Smear.put_down<planes>(
-  self,
-  picture: Image,
-  edit row: Row<planes>,
-  chord: Chord,
-  carried: [Level],
-  upcoming: Row<planes>,
-) {
-  (first, count) = cells_of(chord)
-  if count == 0 { return }
-  row.cells.include(first, first + count, none)
-  edit cells = row.cells.range(first, first + count)
-  for i, edit slot in cells {
-    if slot is none {
-      picture.prefetch_tile_row<planes>((first + i) * side, chord.y - @down)
-      var cell = Box.of(Cell<planes> { levels: [0; side * planes] })
-      load<planes>(picture, (first + i) * side, chord.y, edit cell.levels[..], side)
-      slot = cell
-    }
-  }
-
-  @smear_cells(edit cells, chord, carried, upcoming)
 }
 
 const tile_columns: List<F32> = List.filled_by(side, i => F32(i))
 
-simd fn Smear.smear_cells<planes>(
+// Smears a chord's cells with what was picked up for it. Beyond the chord, `carried` may have
+// anything, since the dab has no strength there.
+simd fn Smear.put_down<planes>(
   self,
   edit cells: [Box<Cell<planes>>?],
   chord: Chord,
   carried: [Level],
   upcoming: Row<planes>,
 ) {
+  require carried.size == (cells.size + 1) * side * planes
+
   (falloff, contact, flow, smudge) = (@dab.falloff, @dab.contact, @dab.flow, @dab.smudge)
   (is_round, is_dragging, is_loaded) = (@dab.is_round(), @drags_onto(chord.y), flow > 0.0)
   (first, stride) = (chord.left / side, (cells.size + 1) * side)
   (behind, skipped) = ((-Int(@across)).floor_div(side), (-Int(@across)).floor_mod(side))
   rgba = @color.rgba()
-  brought = carried[..planes * stride]
   depths = paper.row_depths(chord.y)
   row = F32(chord.y % side)
   for i, edit slot in cells {
-    edit cell = slot else panic("put_down has made the cells")
+    edit cell = slot else panic("apply has made the cells")
     upcoming.prefetch(first + i + behind)
     footprint = @dab.footprint(Corner((first + i) * side, chord.y))
     for half in 0..side / run {
@@ -187,7 +206,7 @@ simd fn Smear.smear_cells<planes>(
         for plane in 0..planes {
           at = plane * stride + i * side + skipped + column
           for k in 0..run {
-            levels[plane][k] = approach(levels[plane][k], brought[at + k], pulled[k])
+            levels[plane][k] = approach(levels[plane][k], carried[at + k], pulled[k])
           }
         }
       }

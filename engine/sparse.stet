@@ -7,7 +7,10 @@ pub data Sparse<Item: Owned> { first: Size = 0, items: List<Item> = [] }
 
 pub inline fn Sparse.get(self, number: Int) -> edit Item? { @items.get(number - @first) }
 
-// Returns the items start..end, which have to be there.
+// These two are for items that have been included.
+
+pub inline fn Sparse.at(self, number: Size) -> edit Item { @items[number - @first] }
+
 pub inline fn Sparse.range(self, start: Size, end: Size) -> edit [Item] {
   @items[start - @first..end - @first]
 }

@@ -28,6 +28,8 @@ pub type Wet<planes> {
   rows: Rows<planes> = Sparse {},
   // The pixel that the last dab was centered in.
   last_center: (Int, Int)? = none,
+  // Scratch space for what a small dab is about to drag onto one row.
+  carried: List<Level> = [],
 }
 
 pub fn Wet.new<planes>(color: Color, opacity: u8) -> Wet<planes> { Wet { color, opacity } }
@@ -52,43 +54,61 @@ fn Wet.stamp_one<planes>(edit self, picture: Image, dab: Dab) {
   if area.is_empty() { return }
 
   smear = Smear(dab, @color, x - last_x, y - last_y, picture.bounds())
-  is_small = area.width() * area.height() < 2 * pixels_for_threads
-  job_size = area.height().ceil_div(if is_small { 1 } else { job_count })
-  var jobs = @take_jobs(area, smear.down, job_size)
+  @rows.include(area.top, area.bottom, none)
+  if area.width() * area.height() < 2 * pixels_for_threads {
+    @smear_in_turn(smear, picture, area)
+  } else {
+    @smear_in_parallel(smear, picture, area)
+  }
+}
+
+// Going against the pen's direction means that a row only changes after its paint has been picked
+// up. So every pixel is dragged from how things were before this dab.
+fn Wet.smear_in_turn<planes>(edit self, smear: Smear, picture: Image, area: Rect) {
+  untouched = Row<planes>.new()
+  for place in 0..area.height() {
+    y = if smear.down > 0 { area.bottom - 1 - place } else { area.top + place }
+    var line = @take_line(y)
+    source = row_at(@rows, y - smear.down) else untouched
+    smear.apply(picture, y, edit line.row.value, source, untouched, edit @carried)
+    @put_back(line)
+  }
+}
+
+inline fn Wet.take_line<planes>(edit self, y: Extent) -> Line<planes> {
+  Line { y, row: @rows.at(y).take() else Box.of(Row<planes>.new()) }
+}
+
+inline fn Wet.put_back<planes>(edit self, take line: Line<planes>) { @rows.at(line.y) = line.row }
+
+fn Wet.smear_in_parallel<planes>(edit self, smear: Smear, picture: Image, area: Rect) {
+  var jobs = @take_jobs(area, smear.down)
   jobs.parallel_each((_, edit job) => smear_lines(smear, picture, edit job, @rows))
   for job in take jobs {
-    for line in take job { @rows.items[line.y - @rows.first] = line.row }
+    for line in take job { @put_back(line) }
   }
 }
 
 // Moves an area's rows out into jobs.
 //
 // A row takes paint from the one `down` above it, so the rows fall into chains that have nothing to
-// do with each other. Each chain is listed against the pen's direction, so that a row only changes
-// after its paint has been picked up. Where a cut breaks a chain, a copy of the row after the cut
-// stays behind for the job before it to read.
-fn Wet.take_jobs<planes>(
-  edit self,
-  area: Rect,
-  down: Int,
-  job_size: Size,
-) -> List<List<Line<planes>>> {
-  @rows.include(area.top, area.bottom, none)
-  edit rows = @rows.range(area.top, area.bottom)
-  step = if down == 0 { rows.size } else { min(down.abs(), rows.size) }
+// do with each other. Each chain is listed against the pen's direction. Where a long one has to be
+// cut, a copy of the row after the cut stays behind for the job before it to read.
+fn Wet.take_jobs<planes>(edit self, area: Rect, down: Int) -> List<List<Line<planes>>> {
+  job_size = area.height().ceil_div(job_count)
+  step = if down == 0 { area.height() } else { min(down.abs(), area.height()) }
   var jobs = List<List<Line<planes>>>(), job = List<Line<planes>>()
   for chain in 0..step {
-    for place in chain..rows.size by step {
-      at = if down > 0 { rows.size - 1 - place } else { place }
-      row = rows[at].take() else Box.of(Row<planes>.new())
+    for place in chain..area.height() by step {
+      line = @take_line(if down > 0 { area.bottom - 1 - place } else { area.top + place })
       starts_chain = place == chain
       if job.size >= if starts_chain { job_size } else { 2 * job_size } {
         jobs.push(job.take())
-        if not starts_chain { rows[at] = copy row }
+        if not starts_chain { @put_back(copy line) }
       }
 
       if job.is_empty() { job.reserve(2 * job_size) }
-      job.push(Line { y: area.top + at, row })
+      job.push(line)
     }
   }
 
@@ -113,14 +133,7 @@ fn smear_lines<planes>(
         find_row(later[0].y - smear.down, later, others) else untouched
       }
 
-      chord = smear.chord(line.y)
-      if smear.down == 0 {
-        smear.pick_up(picture, line.row.value, chord, edit carried)
-      } else {
-        smear.pick_up(picture, source, chord, edit carried)
-      }
-
-      smear.put_down(picture, edit line.row.value, chord, carried, upcoming)
+      smear.apply(picture, line.y, edit line.row.value, source, upcoming, edit carried)
     })
   }
 }
@@ -191,6 +204,7 @@ pub simd fn Wet.merge<planes>(self, part: Rect, edit rows: [u8], width: Extent) 
       paint = cell.groups()
       for k in 0..4 {
         x = number * side + k * group
+        if x >= width { break }
         at = ((y - part.top) * width + x) * planes
         mixed = mix_pixels(pixels.load<planes>(rows, at), paint[k], weights)
         pixels.store<planes>(edit rows, at, mixed, 0, width - x)

@@ -37,3 +37,12 @@ test "an area outside the canvas is refused" {
   expect numbered().read(area) fails :outside_canvas
   expect numbered().refresh(area, edit screen) fails :outside_canvas
 }
+
+// An opaque picture is kept without its alphas, which mustn't show.
+test "a picture reads back as it was given, if it's opaque or one pixel short of that" {
+  (count, is_opaque) = (each(1..70), each(true, false))
+  var bytes = List.filled_by(count * 4, i => if i % 4 == 3 { 255 } else { u8(i % 251) })
+  if not is_opaque { bytes[bytes.size - 1] = 254 }
+  canvas = Canvas.from_premultiplied(count, 1, bytes)
+  expect canvas.read(canvas.bounds()) == bytes
+}

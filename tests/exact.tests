@@ -77,3 +77,25 @@ test "so is the hard rim of the largest dab" {
   var canvas = noisy(width, height, false)
   expect_plain_stroke(edit canvas, brush, [Sample(x, y, 1.0, 0.8, -0.6)])
 }
+
+// A dab this large is cut into jobs. A short step down cuts its chains, and a long one has many.
+test "so is a wide smudge, whichever way it moves" {
+  (across, down) = each((9, 0), (-70, 0), (3, 1), (0, -1), (-5, 7), (64, -40))
+  brush = Brush { size: 170.0, color: teal, flow: 0.1, smudge: 0.9, hardness: 0.7 }
+  spacing = F64(across).hypot(F64(down)) / brush.size
+  end = Sample(70.5 + 1.1 * F64(across), 70.5 + 1.1 * F64(down))
+  var canvas = noisy(200, 190, down > 0)
+  expect_plain_stroke(edit canvas, Brush { ..brush, spacing }, [Sample(70.5, 70.5), end])
+}
+
+// Its rim is just short of a line of pixel centers, and rounding to F32 can take it past them.
+test "so is a dab whose rim is a close call" {
+  size = 60_000.0 + 0.0013 * F64(each(0..8))
+  brush = Brush { size, color: teal, hardness: 1.0, smudge: each(0.0, 0.5), spacing: 1e-6 }
+  near = 9.4999 - (size / 2.0 + 0.5)
+  is_above = each(false, true)
+  samples =
+    [3.0, 9.0].map(along => if is_above { Sample(along, near) } else { Sample(near, along) })
+  var canvas = noisy(16, 16, true)
+  expect_plain_stroke(edit canvas, brush, samples)
+}
