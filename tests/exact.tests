@@ -88,14 +88,17 @@ test "so is a wide smudge, whichever way it moves" {
   expect_plain_stroke(edit canvas, Brush { ..brush, spacing }, [Sample(70.5, 70.5), end])
 }
 
-// Its rim is just short of a line of pixel centers, and rounding to F32 can take it past them.
+// Its tip is just short of a line of pixel centers, and rounding to F32 can take it past them.
 test "so is a dab whose rim is a close call" {
-  size = 60_000.0 + 0.0013 * F64(each(0..8))
-  brush = Brush { size, color: teal, hardness: 1.0, smudge: each(0.0, 0.5), spacing: 1e-6 }
-  near = 9.4999 - (size / 2.0 + 0.5)
-  is_above = each(false, true)
-  samples =
-    [3.0, 9.0].map(along => if is_above { Sample(along, near) } else { Sample(near, along) })
+  size = 900_000.0 + 0.017 * F64(each(0..4))
+  smudge = each(0.0, 0.5)
+  brush = Brush { size, color: teal, hardness: 1.0, smudge, spacing: 1e-6, tilt_stretch: 0.3 }
+  far = F64(each(5..9)) + 0.4999 - 1.3 * (size / 2.0 + 0.5)
+  samples = each(
+    [Sample(far, 3.0, tilt_x: 90.0), Sample(far, 9.0, tilt_x: 90.0)],
+    [Sample(3.0, far, tilt_y: 90.0), Sample(9.0, far, tilt_y: 90.0)],
+  )
+
   var canvas = noisy(16, 16, true)
   expect_plain_stroke(edit canvas, brush, samples)
 }
