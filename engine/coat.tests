@@ -1,6 +1,7 @@
 import ./rect { Rect }
 import ./sample { Sample }
 import ./settings { Brush }
+import ./share { whole }
 
 const canvas = Rect { left: 0, top: 0, right: 100_000, bottom: 100_000 }
 
@@ -20,7 +21,7 @@ fn Coat.at(self, x: Size, y: Size) -> F64 {
   patch = band.get(x / side) else return 0.0
   if patch.coverage.is_empty() { return 0.0 }
   block = y % band_height / 4 * 16 + x % side / 4
-  F64(patch.coverage[block * lanes + y % 4 * 4 + x % 4]) / F64(whole)
+  F64(patch.coverage[block * 16 + y % 4 * 4 + x % 4]) / F64(whole)
 }
 
 fn Coat.patch_count(self) -> Int {
