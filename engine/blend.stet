@@ -4,7 +4,7 @@
 import ./pixels { Pixels, group }
 import ./share { Share, whole }
 
-// Moves a byte `weight` 255ths of the way to `paint`.
+// Moves a byte `weight` 255ths of the way to `paint`. `mix_pixels` is proved to do just this.
 pub inline fn mix(under: u8, paint: u8, weight: u8) -> u8 {
   // It's the nearest byte to the exact answer.
   claim -127 <= 255 * result - (255 * under + (paint - under) * weight) <= 127
@@ -27,7 +27,7 @@ pub inline fn weight(coverage: Share, opacity: u8) -> u8 {
 
 // Returns the least coverage whose weight is the whole opacity.
 pub fn full_coverage(opacity: u8) -> Share {
-  tested claim every coverage in 0..=whole {
+  claim every coverage in 0..=whole {
     (weight(i16(coverage), opacity) == opacity) == (coverage >= result)
   }
 
@@ -39,7 +39,7 @@ pub type WideByte = u16 where it <= 255
 // Gives `mix`'s answer in the lanes of 16 bits that a vector works in, with a multiply for its
 // division.
 inline fn mix_wide(under: WideByte, paint: WideByte, weight: WideByte) -> u16 {
-  tested claim result == mix(u8(under), u8(paint), u8(weight))
+  claim result == mix(u8(under), u8(paint), u8(weight))
 
   sum = under * (255 - weight) + paint * weight + 128
   u16((u32(sum) * 257) >> 16)
@@ -50,6 +50,8 @@ pub type Weights = [WideByte; 2 * group]
 
 // Mixes each of a group's bytes. Taking the even bytes and then the odd ones needs no shuffles.
 pub inline fn mix_pixels(under: Pixels, paint: Pixels, weights: Weights) -> Pixels {
+  claim every k in 0..result.size { result[k] == mix(under[k], paint[k], u8(weights[k / 2])) }
+
   var mixed = pixels.blank
   for k in 0..weights.size {
     (below, above) = (under.load_le16(2 * k), paint.load_le16(2 * k))
