@@ -1,7 +1,6 @@
 // The shape of one dab: a disc that's solid in the middle, and fades smoothly to its rim. A
 // leaning pen stretches it into an ellipse.
 
-import hint
 import ./paper { Contact }
 import ./rect { Extent, Rect, max_distance }
 import ./sample { Sample, max_tilt }
@@ -9,7 +8,7 @@ import ./settings { Brush, diameter, flow, smudge }
 import ./share { Share, whole }
 import ./tiles { side }
 
-// How many pixels of a row are worked out side by side.
+// How many pixels are worked out side by side.
 pub const lanes = 16
 
 pub type Floats = [F32; lanes]
@@ -124,7 +123,6 @@ pub inline fn Dab.new(brush: Brush, pen: Sample, canvas: Rect) -> Dab {
   var edges = edges_around(pen, reach * wide, reach * tall)
   may_spill = is_close_call(edges, margin * lean.stretch)
   if may_spill {
-    hint.cold_path()
     (wide, tall) = lean.extents()
     edges = edges_around(pen, reach * wide, reach * tall)
   }
@@ -165,6 +163,7 @@ inline fn is_close_call(edges: Edges, margin: F64) -> Bool {
   found != 0
 }
 
+// No canvas reaches past `max_distance`, so clamping to that is a part of clipping.
 inline fn pixels_within(edges: Edges, canvas: Rect) -> Rect {
   var floors = [i32(0); 4]
   for k in 0..4 {

@@ -1,6 +1,5 @@
 // Pixels in memory. Each is red, green and blue, premultiplied by a fourth byte, alpha.
 
-import hint
 import ./pixels { Pixels, group }
 import ./rect { Extent, Rect }
 import ./tiles { side }
@@ -69,7 +68,6 @@ pub inline fn Image.tile_row<n>(self, x: Extent, y: Extent) -> [Pixels; 4] {
   if at + side * channels <= @bytes.size {
     for k in 0..4 { groups[k] = pixels.load_whole<n>(@bytes, at + k * group * n) }
   } else {
-    hint.cold_path()
     var last = [u8(0); side * channels]
     for k in 0..@bytes.size - at { last[k] = @bytes[at + k] }
     for k in 0..4 { groups[k] = pixels.load_whole<n>(last, k * group * n) }

@@ -1,7 +1,6 @@
 // A piece of a coat that's 16 by 4 blocks, each of 4 by 4 pixels. A block fills a vector, and
 // wastes fewer lanes around a small dab than a row of 16 would.
 
-import hint
 import masks { Lane64 }
 import ./blend { Weights, weight }
 import ./dab { Corner, Dab, Falloff, Floats, Footprint, lanes, share_of }
@@ -124,7 +123,6 @@ simd fn Patch.stamp_in_place(
       each_fading(fading, rows, footprint, false, falloff, (block, strengths) => {
         var kept = strengths
         if may_spill {
-          hint.cold_path()
           trim(edit kept, dab.area, left + block % 16 * 4, top + block / 16 * 4)
         }
 

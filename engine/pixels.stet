@@ -1,7 +1,6 @@
 // Moves pixels between buffers and vectors, sixteen at a time. A buffer has `depth` bytes for each
 // pixel, which is 4, or 3 if they're all opaque.
 
-import hint
 import ./image { channels }
 
 pub const group = 16
@@ -36,7 +35,6 @@ pub inline fn load_whole<depth>(bytes: [u8], at: Int) -> Pixels {
 // Reads a group that may stick out of the buffer's end. The pixels that aren't there mean nothing.
 pub inline fn load<depth>(bytes: [u8], at: Size) -> Pixels {
   if at <= bytes.size - group * channels { return load_whole<depth>(bytes, at) }
-  hint.cold_path()
   var last = blank
   for k in 0..bytes.size - at { last[k] = bytes[at + k] }
   load_whole<depth>(last, 0)
@@ -85,7 +83,6 @@ pub inline fn store<depth>(edit bytes: [u8], at: Int, pixels: Pixels, start: Int
     for k in 0..merged.size { bytes[at + k] = merged[k] }
   } else {
     // Indexing a copy lets `stored` stay in a register.
-    hint.cold_path()
     var spilled = blank
     for k in 0..spilled.size { spilled[k] = stored[k] }
     for k in from..to { bytes[at + k] = spilled[k] }

@@ -1,6 +1,5 @@
 // One row of wet paint, and what a smudging dab does to it.
 
-import hint
 import ./dab { Chord, Chords, Corner, Dab, share_of }
 import ./image { Color, Image, channels }
 import ./paper
@@ -189,10 +188,7 @@ simd fn Smear.put_down<planes>(
         for k in 0..run { strengths[k] *= contact.at(depths[at + k]) }
       }
 
-      if @dab.may_spill {
-        hint.cold_path()
-        trim(edit strengths, x, @dab.area)
-      }
+      if @dab.may_spill { trim(edit strengths, x, @dab.area) }
 
       var levels: [[Level; run]; planes] = [[0; run]; planes]
       for plane in 0..planes {

@@ -1,8 +1,6 @@
 // A list that only has the items from the first that was needed to the last, such as the rows that
 // a stroke has reached. Finding one is a subtraction, where a Map would hash.
 
-import hint
-
 pub data Sparse<Item: Owned> { first: Size = 0, items: List<Item> = [] }
 
 pub inline fn Sparse.get(self, number: Int) -> edit Item? { @items.get(number - @first) }
@@ -21,7 +19,6 @@ pub inline fn Sparse.include<Item: Owned + Copy>(edit self, start: Size, end: Si
 }
 
 fn Sparse.grow<Item: Owned + Copy>(edit self, start: Size, end: Size, blank: Item) {
-  hint.no_inline()
   if @items.is_empty() { @first = start }
   if start < @first {
     // Growing by half at once keeps a stroke that heads toward 0 from moving every item each time.
