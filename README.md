@@ -62,17 +62,29 @@ A setting that's out of range panics, so check a user's input first, with `Fract
 `Diameter.of(x)`, `Spacing.of(x)` or `Stretch.of(x)`. Positions and sizes go up to a million pixels.
 
 ## Speed
-bench/main.stet scribbles at about 4,000 pixels a second on a 4K canvas, with grain and a spacing of
-0.05. These are the average milliseconds that it takes to stamp and redraw a frame, of the 16.7 that
-there are at 60 Hz, on one core of a Xeon server with AVX-512. With AVX2 they're up to a third more.
+bench/sitting.stet paints 2,240 mixed strokes on a 4K picture, which is 13 minutes with the pen down,
+and redraws what changed 60 times for each second of that. These are the seconds that it takes on a
+Xeon server with AVX-512. With AVX2 they're about a fifth more.
 
-| Brush size | 64 | 256 | 1000 | 2000 |
-|-|-|-|-|-|
-| Paint | 0.1 | 0.3 | 1.5 | 2.9 |
-| Smudge | 0.2 | 0.7 | 3.5 | 6.0 |
+| Strokes | Width in pixels | Four cores | One core |
+|-|-|-|-|
+| 2,000 lines | 2 to 24 | 0.7 | 0.7 |
+| 200 broad strokes | 60 to 300 | 0.6 | 1.1 |
+| 20 washes | 1,000 to 2,000 | 0.6 | 2.3 |
+| 20 smudges | 100 to 2,000 | 1.2 | 3.4 |
+| All | | 3.2 | 7.6 |
 
-A canvas takes 4 bytes a pixel. A stroke takes 2 more, or 8 if it smudges, but only in the tiles of
-64 by 64 pixels that are near its dabs.
+bench/main.stet times single frames. With a 2,000-pixel brush on four cores, one averages 0.7 ms, or
+1.3 if it smudges, of the 16.7 that there are at 60 Hz. Finishing such a smudge takes about 13 ms.
+
+A call with enough to do shares it among the cores, and `STET_CORES` or your program's
+`cores.at_most` limits those. The benchmarks don't wait between frames. A real program's threads
+would fall asleep there, so expect frames of under 0.1 ms to take their time for one core.
+
+A canvas takes 4 bytes a pixel, or 3 if it starts out opaque. A stroke takes 2 more, but only in the
+patches of 64 by 16 pixels that it has reached. A smudge takes twice what the canvas does, in runs of
+64 pixels. Each also has an index that spans the gaps between the places that it has been, at about
+2% of what paint there would take.
 
 ## What's proved and what's tested
 Proved, for calls that return:
@@ -82,6 +94,8 @@ Proved, for calls that return:
 - However much paint has built up on a pixel, its weight is at most the stroke's opacity, and
   blending moves a byte by at most its weight. That each pixel is blended just once, with the right
   weight, is only tested.
+- Once a pixel has the coverage at which the engine stops stamping it, more couldn't change its
+  weight. That only such pixels, and those that a dab misses, are skipped is only tested.
 
 Only tested, on random brushes, paths and pictures:
 - A stroke has the same pixels however its samples are grouped into calls.
@@ -89,5 +103,7 @@ Only tested, on random brushes, paths and pictures:
 - Each gap between dabs fits the brush's size there.
 - Redrawing just the returned rectangles keeps a screen up to date.
 - The pixels match those of a plain floating-point painter, apart from rounding.
+- They're exactly those of a plain engine that skips nothing (tests/plain.tests), and so are the
+  rectangles. test/sitting.sh checks a whole sitting, on one core and on four.
 
-Some indexes into tiles and rows are checked at run time, and not proved. Speed is only measured.
+Some indexes into patches and rows are checked at run time, and not proved. Speed is only measured.
