@@ -10,12 +10,7 @@ const teal = Color { red: 10, green: 150, blue: 170 }
 
 fn noisy(across: Int, down: Int, is_opaque: Bool) -> Canvas {
   var rng = random.new(1)
-  var bytes = any_picture(edit rng, across * down)
-  if is_opaque {
-    for at in 3..bytes.size by 4 { bytes[at] = 255 }
-  }
-
-  Canvas.from_premultiplied(across, down, bytes)
+  Canvas.from_premultiplied(across, down, any_picture(edit rng, across * down, is_opaque))
 }
 
 fn expect_plain_stroke(edit canvas: Canvas, brush: Brush, samples: [Sample]) {

@@ -18,21 +18,37 @@ test "a stroke has the same pixels however its samples are grouped" (seed: u64, 
   for sample in scene.samples[at..] { changed = changed.union(in_groups.add([sample])) }
 
   expect pixels(in_groups) == pixels(at_once) and changed == all_changed
-  _ = at_once.finish()
-  _ = in_groups.finish()
+  expect in_groups.finish() == at_once.finish()
   expect pixels(in_groups) == pixels(at_once)
 }
 
-test "scrubbing never moves a pixel by more than the stroke's opacity" (seed: u64) {
+// Checks that no byte has gone further than the opacity's share of the way to its paint. That's the
+// brush's color, unless it smudges, when it may be whatever is in that channel of the picture.
+fn expect_under_ceiling(scene: Scene, shown: [u8]) {
+  for channel, color in scene.brush.color.rgba() {
+    var darkest = Int(color), lightest = Int(color)
+    if scene.brush.smudge > 0.0 {
+      for at in channel..shown.size by 4 {
+        (darkest, lightest) = (min(darkest, scene.picture[at]), max(lightest, scene.picture[at]))
+      }
+    }
+
+    for at in channel..shown.size by 4 {
+      under = Int(scene.picture[at])
+      least = min(darkest - under, 0) * scene.brush.opacity - 127
+      most = max(lightest - under, 0) * scene.brush.opacity + 127
+      expect least <= 255 * (shown[at] - under) <= most
+    }
+  }
+}
+
+test "scrubbing only moves a pixel toward the paint, and never past the opacity" (seed: u64) {
   scene = Scene(seed)
   var canvas = scene.start()
   _ = canvas.add(scene.samples.repeat(4))
+  expect_under_ceiling(scene, pixels(canvas))
   _ = canvas.finish()
-  for i, byte in pixels(canvas) {
-    under = Int(scene.picture[i])
-    furthest = max(under, 255 - under)
-    expect 255 * (byte - under).abs() <= furthest * scene.brush.opacity + 127
-  }
+  expect_under_ceiling(scene, pixels(canvas))
 }
 
 test "canceling restores the canvas, and leaves nothing behind for the next stroke" (seed: u64) {

@@ -1,5 +1,6 @@
 // Random strokes on random pictures, for the tests that have to hold for any of them.
 
+import math { tau }
 import random { Rng }
 import ../brush { Brush, Canvas, Color, Fraction, Sample }
 
@@ -11,8 +12,9 @@ pub data Scene { picture: List<u8>, brush: Brush, samples: List<Sample> }
 
 pub fn Scene.new(seed: u64) -> Scene {
   var rng = random.new(seed)
+  is_opaque = rng.below(2) == 0
   Scene {
-    picture: any_picture(edit rng, width * height),
+    picture: any_picture(edit rng, width * height, is_opaque),
     brush: any_brush(edit rng),
     samples: any_path(edit rng),
   }
@@ -25,10 +27,10 @@ pub fn Scene.start(self) -> Canvas {
   canvas
 }
 
-pub fn any_picture(edit rng: Rng, pixel_count: Int) -> List<u8> {
+pub fn any_picture(edit rng: Rng, pixel_count: Int, is_opaque: Bool) -> List<u8> {
   var bytes = List<u8>()
   for _ in 0..pixel_count {
-    alpha = any_byte(edit rng)
+    alpha = if is_opaque { 255 } else { any_byte(edit rng) }
     for _ in 0..3 { bytes.push(min(alpha, any_byte(edit rng))) }
     bytes.push(alpha)
   }
@@ -52,8 +54,16 @@ fn any_brush(edit rng: Rng) -> Brush {
   }
 }
 
-// The pen wanders on and off the canvas, and sometimes stays where it was.
 fn any_path(edit rng: Rng) -> List<Sample> {
+  match rng.below(4) {
+    0 => any_slow_stroke(edit rng)
+    1 => any_tap(edit rng)
+    else => any_leaps(edit rng)
+  }
+}
+
+// The pen leaps on and off the canvas, and sometimes stays where it was.
+fn any_leaps(edit rng: Rng) -> List<Sample> {
   var samples = List<Sample>(), x = 0.0, y = 0.0
   for i in 0..1 + rng.below(7) {
     if i == 0 or rng.below(5) > 0 {
@@ -62,6 +72,36 @@ fn any_path(edit rng: Rng) -> List<Sample> {
     }
 
     samples.push(Sample(x, y, any_fraction(edit rng), any_tilt(edit rng), any_tilt(edit rng)))
+  }
+
+  samples
+}
+
+// The pen creeps along a curve, so that it often takes several samples to reach the next dab.
+fn any_slow_stroke(edit rng: Rng) -> List<Sample> {
+  var x = rng.float() * F64(width), y = rng.float() * F64(height)
+  var heading = rng.float() * tau, pressure = rng.float()
+  (step, tilt_x, tilt_y) =
+    (0.05 * (rng.float() * 6.0).exp2(), any_tilt(edit rng), any_tilt(edit rng))
+  var samples = List<Sample>()
+  for _ in 0..8 + rng.below(32) {
+    samples.push(Sample(x, y, pressure, tilt_x, tilt_y))
+    heading += rng.float() - 0.5
+    (x, y) = (x + step * heading.cos(), y + step * heading.sin())
+    pressure = (pressure + 0.3 * (rng.float() - 0.5)).clamp(0.0, 1.0)
+  }
+
+  samples
+}
+
+// The pen lands lightly, presses and lifts. It drifts a little, and sometimes too far for a tap.
+fn any_tap(edit rng: Rng) -> List<Sample> {
+  var x = rng.float() * F64(width), y = rng.float() * F64(height)
+  (drift, firmest) = (0.02 * (rng.float() * 7.0).exp2(), any_fraction(edit rng))
+  var samples = List<Sample>()
+  for part in [0.1, 0.6, 1.0, 0.8, 0.0] {
+    samples.push(Sample(x, y, part * firmest, any_tilt(edit rng), any_tilt(edit rng)))
+    (x, y) = (x + drift * (rng.float() - 0.5), y + drift * (rng.float() - 0.5))
   }
 
   samples
@@ -76,3 +116,17 @@ fn any_tilt(edit rng: Rng) -> F64 {
 fn any_byte(edit rng: Rng) -> u8 { u8((rng.below(340) - 25).clamp(0, 255)) }
 
 fn any_fraction(edit rng: Rng) -> Fraction { (rng.float() * 1.3 - 0.1).clamp(0.0, 1.0) }
+
+test "the scenes have opaque pictures, slow strokes and taps that drift" {
+  var opaque = 0, slow = 0, taps = 0
+  for seed in 0..40 {
+    scene = Scene(u64(seed))
+    var canvas = scene.start(), idle = 0
+    for sample in scene.samples { idle += Int(canvas.add([sample]).is_empty()) }
+    opaque += Int(scene.picture.chunks(4).all(pixel => pixel[3] == 255))
+    slow += Int(idle >= 8)
+    taps += Int(not canvas.finish().is_empty() and scene.samples[0].x != scene.samples[1].x)
+  }
+
+  expect 10 <= opaque <= 30 and slow >= 3 and taps >= 3
+}
