@@ -1,0 +1,118 @@
+// Random strokes on random pictures, for the tests that have to hold for any of them.
+
+import math { tau }
+import random { Rng }
+import ../brush { Brush, Canvas, Color, Fraction, Sample }
+
+// This is three tiles by two, and neither side is a whole number of blocks.
+pub const width = 141
+pub const height = 75
+
+pub data Scene { picture: List<u8>, brush: Brush, samples: List<Sample> }
+
+pub fn Scene.new(seed: u64) -> Scene {
+  var rng = random.new(seed)
+  is_opaque = rng.below(2) == 0
+  Scene {
+    picture: any_picture(edit rng, width * height, is_opaque),
+    brush: any_brush(edit rng),
+    samples: any_path(edit rng),
+  }
+}
+
+// Returns the scene's canvas, with its stroke begun.
+pub fn Scene.start(self) -> Canvas {
+  var canvas = Canvas.from_premultiplied(width, height, @picture)
+  canvas.begin(@brush)
+  canvas
+}
+
+pub fn any_picture(edit rng: Rng, pixel_count: Int, is_opaque: Bool) -> List<u8> {
+  var bytes = List<u8>()
+  for _ in 0..pixel_count {
+    alpha = if is_opaque { 255 } else { any_byte(edit rng) }
+    for _ in 0..3 { bytes.push(min(alpha, any_byte(edit rng))) }
+    bytes.push(alpha)
+  }
+
+  bytes
+}
+
+fn any_brush(edit rng: Rng) -> Brush {
+  Brush {
+    size: 0.5 * (rng.float() * 9.0).exp2(),
+    color: Color { red: any_byte(edit rng), green: any_byte(edit rng), blue: any_byte(edit rng) },
+    opacity: any_byte(edit rng),
+    spacing: 0.06 * (rng.float() * 4.5).exp2(),
+    hardness: any_fraction(edit rng),
+    flow: any_fraction(edit rng),
+    grain: any_fraction(edit rng),
+    smudge: if rng.below(2) == 0 { 0.0 } else { any_fraction(edit rng) },
+    pressure_size: any_fraction(edit rng),
+    pressure_flow: any_fraction(edit rng),
+    tilt_stretch: 3.0 * any_fraction(edit rng),
+  }
+}
+
+fn any_path(edit rng: Rng) -> List<Sample> {
+  match rng.below(4) {
+    0 => any_slow_stroke(edit rng)
+    1 => any_tap(edit rng)
+    else => any_leaps(edit rng)
+  }
+}
+
+// The pen leaps on and off the canvas, and sometimes stays where it was.
+fn any_leaps(edit rng: Rng) -> List<Sample> {
+  var samples = List<Sample>(), x = 0.0, y = 0.0
+  for i in 0..1 + rng.below(7) {
+    if i == 0 or rng.below(5) > 0 {
+      x = rng.float() * F64(width + 40) - 20.0
+      y = rng.float() * F64(height + 40) - 20.0
+    }
+
+    samples.push(Sample(x, y, any_fraction(edit rng), any_tilt(edit rng), any_tilt(edit rng)))
+  }
+
+  samples
+}
+
+// The pen creeps along a curve, so that it often takes several samples to reach the next dab.
+fn any_slow_stroke(edit rng: Rng) -> List<Sample> {
+  var x = rng.float() * F64(width), y = rng.float() * F64(height)
+  var heading = rng.float() * tau, pressure = rng.float()
+  (step, tilt_x, tilt_y) =
+    (0.05 * (rng.float() * 6.0).exp2(), any_tilt(edit rng), any_tilt(edit rng))
+  var samples = List<Sample>()
+  for _ in 0..8 + rng.below(32) {
+    samples.push(Sample(x, y, pressure, tilt_x, tilt_y))
+    heading += rng.float() - 0.5
+    (x, y) = (x + step * heading.cos(), y + step * heading.sin())
+    pressure = (pressure + 0.3 * (rng.float() - 0.5)).clamp(0.0, 1.0)
+  }
+
+  samples
+}
+
+// The pen lands lightly, presses and lifts. It drifts a little, and sometimes too far for a tap.
+fn any_tap(edit rng: Rng) -> List<Sample> {
+  var x = rng.float() * F64(width), y = rng.float() * F64(height)
+  (drift, firmest) = (0.02 * (rng.float() * 7.0).exp2(), any_fraction(edit rng))
+  var samples = List<Sample>()
+  for part in [0.1, 0.6, 1.0, 0.8, 0.0] {
+    samples.push(Sample(x, y, part * firmest, any_tilt(edit rng), any_tilt(edit rng)))
+    (x, y) = (x + drift * (rng.float() - 0.5), y + drift * (rng.float() - 0.5))
+  }
+
+  samples
+}
+
+fn any_tilt(edit rng: Rng) -> F64 {
+  if rng.below(4) == 0 { 0.0 } else { 180.0 * any_fraction(edit rng) - 90.0 }
+}
+
+// These two often give the ends of their ranges.
+
+fn any_byte(edit rng: Rng) -> u8 { u8((rng.below(340) - 25).clamp(0, 255)) }
+
+fn any_fraction(edit rng: Rng) -> Fraction { (rng.float() * 1.3 - 0.1).clamp(0.0, 1.0) }
