@@ -61,9 +61,12 @@ fn gap(brush: Brush, pen: Sample) -> F64 { brush.spacing * diameter(brush, pen.p
 // Returns how far from one sample to the next a dab is due, as a fraction, if one is.
 fn next_dab(brush: Brush, from: Sample, to: Sample, since_dab: F64) -> F64? {
   at_end = since_dab + distance(from, to)
-  spaced = try reaches_zero(since_dab - gap(brush, from), at_end - gap(brush, to))
   apart = try reaches_zero(since_dab - min_gap, at_end - min_gap)
-  max(spaced, apart)
+  (start, end) = (since_dab - gap(brush, from), at_end - gap(brush, to))
+  if reaches_zero(start, end) is some(spaced) { return max(spaced, apart) }
+
+  // A tiny brush that swells can be due a dab on the way, though none is due by the end.
+  if start >= 0.0 and start + (end - start) * apart >= 0.0 { apart } else { none }
 }
 
 // For a number that changes steadily from `start` to `end`, returns the fraction of the way from

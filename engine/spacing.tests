@@ -1,3 +1,5 @@
+import random
+
 fn dabs(brush: Brush, samples: [Sample]) -> List<Sample> {
   var spacer = Spacer.new(), found = List<Sample>()
   for sample in samples { spacer.move_to(brush, sample, dab => found.push(dab)) }
@@ -66,4 +68,32 @@ test "each gap fits its dab's size, and no stretch is left without one" (
 
     expect last_dab is some(last) and x - last <= max(wanted * pressure, 0.25) + 1e-9
   }
+}
+
+// Its gap starts under the least, and ends up longer than the path.
+test "a fast pen doesn't skip the dab that's due just before its brush swells" {
+  brush = Brush { size: 100.0, spacing: 0.11 }
+  start = [Sample(0.0, 0.0, 0.0), Sample(0.2, 0.0, 0.01)]
+  steps = each(1, 1000)
+  rest = List
+    .filled_by(steps, i => F64(i + 1) / F64(steps))
+    .map(part => Sample(0.2 + 10.0 * part, 0.0, 0.01 + 0.99 * part))
+  expect are_at(dabs(brush, start + rest), [(0.0, 0.0), (0.25, 0.0)])
+}
+
+// Two dabs are at least a quarter of a pixel apart, so one that's missing moves all that follow.
+test "more samples along the same path give the same dabs" (seed: u64) {
+  var rng = random.new(seed), x = 0.0
+  brush = Brush { size: 1.0 + 200.0 * rng.float(), spacing: 0.01 + 0.3 * rng.float() }
+  fast = List.filled_by(30, _ => {
+    x += 0.01 + 20.0 * rng.float().powi(4)
+    Sample(x, 0.0, rng.float().powi(6))
+  })
+
+  var slow: List<Sample> = [fast[0]]
+  for i in 1..fast.size {
+    for step in 1..=50 { slow.push(between(fast[i - 1], fast[i], F64(step) / 50.0)) }
+  }
+
+  expect are_at(dabs(brush, slow), dabs(brush, fast).map(dab => (dab.x, dab.y)))
 }

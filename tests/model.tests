@@ -36,8 +36,15 @@ fn dabs(brush: Brush, samples: [Sample]) -> List<Pen> {
     length = (to.x - from.x).hypot(to.y - from.y)
     path += length
     var done = 0.0
-    while is_due(brush, pen_at(from, to, 1.0), since_dab + (1.0 - done) * length) {
-      var early = done, late = 1.0
+    loop {
+      // If a dab is due anywhere, it's due just after the least gap, or else at the end.
+      to_go = max(0.25 + 1e-9 - since_dab, 0.0)
+      soonest = if to_go < (1.0 - done) * length { done + to_go / length } else { 1.0 }
+      var early = done
+      var late = [soonest, 1.0].first_where(part => {
+        is_due(brush, pen_at(from, to, part), since_dab + (part - done) * length)
+      }) else break
+
       for _ in 0..50 {
         middle = (early + late) / 2.0
         if is_due(brush, pen_at(from, to, middle), since_dab + (middle - done) * length) {
