@@ -12,6 +12,9 @@ pub type Sample {
   pub readonly tilt_x: F64,
   pub readonly tilt_y: F64,
 }
+  claim @x.abs() <= max_position and @y.abs() <= max_position and 0.0 <= @pressure <= 1.0
+
+const max_position = F64(max_distance)
 
 // The tilt of a pen that's lying down.
 pub const max_tilt = 90.0
@@ -35,23 +38,38 @@ pub fn Sample.new(
   tilt_x: F64 = 0.0,
   tilt_y: F64 = 0.0,
 ) -> Sample fails SampleError {
-  if not (x.abs() <= F64(max_distance) and y.abs() <= F64(max_distance)) { fail :bad_position }
+  if not (x.abs() <= max_position and y.abs() <= max_position) { fail :bad_position }
   if not (0.0 <= pressure <= 1.0) { fail :bad_pressure }
   if not (tilt_x.abs() <= max_tilt and tilt_y.abs() <= max_tilt) { fail :bad_tilt }
   Sample { x, y, pressure, tilt_x, tilt_y }
 }
 
 pub fn distance(from: Sample, to: Sample) -> F64 {
+  claim 0.0 <= result <= 3e6 and result <= taxi_distance(from, to) + 1e-8
+
   (across, down) = (to.x - from.x, to.y - from.y)
   (across * across + down * down).sqrt()
 }
 
+// The distance along one axis and then the other, which is easier to reason about.
+pub spec fn taxi_distance(from: Sample, to: Sample) -> F64 {
+  (to.x - from.x).abs() + (to.y - from.y).abs()
+}
+
 // Returns the pen as it was a fraction of the way from one sample to the next.
 pub fn between(from: Sample, to: Sample, fraction: F64) -> Sample {
+  proved require 0.0 <= fraction <= 1.0
+
+  claim (result.x - (from.x + (to.x - from.x) * fraction)).abs() <= 1e-8
+  claim (result.y - (from.y + (to.y - from.y) * fraction)).abs() <= 1e-8
+  claim (result.pressure - (from.pressure + (to.pressure - from.pressure) * fraction)).abs()
+    <= 1e-14
+
+  // The clamps only take back a rounding that went past the end of a range.
   Sample {
-    x: from.x + (to.x - from.x) * fraction,
-    y: from.y + (to.y - from.y) * fraction,
-    pressure: from.pressure + (to.pressure - from.pressure) * fraction,
+    x: (from.x + (to.x - from.x) * fraction).clamp(-max_position, max_position),
+    y: (from.y + (to.y - from.y) * fraction).clamp(-max_position, max_position),
+    pressure: (from.pressure + (to.pressure - from.pressure) * fraction).clamp(0.0, 1.0),
     tilt_x: from.tilt_x + (to.tilt_x - from.tilt_x) * fraction,
     tilt_y: from.tilt_y + (to.tilt_y - from.tilt_y) * fraction,
   }

@@ -4,7 +4,9 @@
 // since the last dab reaches the spacing for the brush's size at that very point. So a brush that
 // shrinks quickly leaves no hole behind its last large dab.
 
-import ./sample { Sample, between, distance }
+part proofs/spacing
+
+import ./sample { Sample, between, distance, taxi_distance }
 import ./settings { Brush, diameter, feels_pressure }
 
 // Dabs are never closer than this many pixels, or a brush that shrinks to nothing would need
@@ -13,57 +15,123 @@ pub const min_gap = 0.25
 
 // This is all that's carried from one sample to the next, so it can't matter where a call ends.
 pub type Spacer {
+  pub readonly brush: Brush,
+  // Where it has got to, and the last sample that it reached.
   pen: Sample? = none,
+  last_sample: Sample? = none,
   since_dab: F64 = 0.0,
   traveled: F64 = 0.0,
   // The sample with the most pressure, if that's more than the pen landed with.
   firmest: Sample? = none,
   most_pressure: F64 = 0.0,
 }
+  // No dab is ever overdue.
+  claim 0.0 <= @since_dab <= 2e12
+  claim if @pen is some(pen) { @since_dab < max(gap(@brush, pen), min_gap) }
 
-pub fn Spacer.new() -> Spacer { Spacer {} }
+pub fn Spacer.new(brush: Brush) -> Spacer { Spacer { brush } }
 
-// Moves the pen to a sample, and calls `stamp` with the pen's state at each dab on the way.
-pub inline fn Spacer.move_to(edit self, brush: Brush, target: Sample, stamp: fn(Sample)) {
-  var pen = @pen else {
-    @pen = target
-    @most_pressure = target.pressure
-    stamp(target)
-    return
+// Moves toward a sample, and stops at the first dab on the way. Returns the pen's state there, or
+// none once it has reached the sample.
+pub inline fn Spacer.step_toward(edit self, target: Sample) -> Sample? {
+  // A dab is on the way to the sample, one gap along the path from the last dab.
+  claim if old @pen is some(pen) and result is some(dab) {
+    is_on_the_way(pen, dab, target) and fits(@brush, dab, old @since_dab + distance(pen, dab))
   }
 
-  @traveled += distance(pen, target)
-  if target.pressure > @most_pressure {
-    @firmest = target
-    @most_pressure = target.pressure
+  // The pen only gets to the sample if no dab is due there.
+  claim if old @pen is some(pen) and result is none {
+    @since_dab == old @since_dab + distance(pen, target)
+      and @since_dab <= wanted_gap(@brush, target) + slack(@brush)
   }
 
-  while next_dab(brush, pen, target, @since_dab) is some(fraction) {
-    pen = between(pen, target, fraction)
-    @since_dab = 0.0
-    stamp(pen)
+  claim if old @pen is none { identical(result, some(target)) }
+  claim if result is not none { @since_dab == 0.0 }
+  claim identical(@pen, some(result else target)) and identical(@brush, old @brush)
+  claim if result is not none { @steps_left(target) < (old self).steps_left(target) }
+
+  pen = @pen else {
+    (@pen, @since_dab, @most_pressure) = (target, 0.0, target.pressure)
+    return target
   }
 
-  @since_dab += distance(pen, target)
-  @pen = target
+  length = distance(pen, target)
+  if next_dab(@since_dab, length, gap(@brush, pen), gap(@brush, target)) is some(fraction) {
+    proof gets_closer(pen, target, @since_dab, fraction)
+    proof splits_the_distance(pen, target, fraction)
+    proof dab_fits(@brush, pen, target, @since_dab, fraction)
+    dab = between(pen, target, fraction)
+    (@pen, @since_dab) = (dab, 0.0)
+    return dab
+  }
+
+  proof arrival_fits(@brush, target, @since_dab + length)
+  if target.pressure > @most_pressure { (@firmest, @most_pressure) = (target, target.pressure) }
+  if @last_sample is some(last) { @traveled += distance(last, target) }
+  @since_dab += length
+  (@pen, @last_sample) = (target, target)
+  none
+}
+
+// The gap before a dab, as the README gives it.
+spec fn wanted_gap(brush: Brush, dab: Sample) -> F64 {
+  max(brush.spacing * brush.size * (1.0 - brush.pressure_size * (1.0 - dab.pressure)), 0.25)
+}
+
+// What rounding may add to a gap or take from it, in pixels.
+spec fn slack(brush: Brush) -> F64 { 1e-5 + 1e-11 * (brush.spacing * brush.size) }
+
+spec fn fits(brush: Brush, dab: Sample, length: F64) -> Bool {
+  opaque
+  (length - wanted_gap(brush, dab)).abs() <= slack(brush)
+}
+
+spec fn is_on_the_way(from: Sample, pen: Sample, to: Sample) -> Bool {
+  opaque
+  distance(from, pen) + distance(pen, to) <= distance(from, to) + 1e-5
+}
+
+// There are fewer dabs than this on the way to a sample. Only the first can be nearer than
+// `min_gap`.
+pub spec fn Spacer.steps_left(self, target: Sample) -> Int {
+  claim result >= 0
+
+  pen = @pen else return 2 * most_eighths
+  eighths(pen, target) + if @since_dab == 0.0 { 0 } else { most_eighths }
 }
 
 // A pen lands lightly and then presses, so a tap that's too short for a second dab would leave only
 // a speck. If the stroke was such a tap, this returns the dab that it's owed as the pen lifts.
-pub fn Spacer.tap(self, brush: Brush) -> Sample? {
+pub fn Spacer.tap(self) -> Sample? {
   firmest = try @firmest
-  is_short = @traveled < min(gap(brush, firmest), diameter(brush, firmest.pressure) / 2.0)
-  if is_short and feels_pressure(brush) { firmest } else { none }
+  is_short = @traveled < min(gap(@brush, firmest), diameter(@brush, firmest.pressure) / 2.0)
+  if is_short and feels_pressure(@brush) { firmest } else { none }
 }
 
-fn gap(brush: Brush, pen: Sample) -> F64 { brush.spacing * diameter(brush, pen.pressure) }
+fn gap(brush: Brush, pen: Sample) -> F64 {
+  claim 0.0 <= result <= 1.1e12
 
-// Returns how far from one sample to the next a dab is due, as a fraction, if one is.
-fn next_dab(brush: Brush, from: Sample, to: Sample, since_dab: F64) -> F64? {
-  at_end = since_dab + distance(from, to)
+  brush.spacing * diameter(brush, pen.pressure)
+}
+
+// Returns how far along a line a dab is due, as a fraction, if one is. The brush asks for
+// `first_gap` at the line's start, and `last_gap` at its end.
+fn next_dab(since_dab: F64, length: F64, first_gap: F64, last_gap: F64) -> F64? {
+  proved require is_in_range(since_dab, length, first_gap, last_gap)
+
+  claim if result is some(part) { is_due_at(since_dab, length, first_gap, last_gap, part) }
+  claim if result is none { since_dab + length < max(last_gap, min_gap) }
+
+  at_end = since_dab + length
   apart = try reaches_zero(since_dab - min_gap, at_end - min_gap)
-  (start, end) = (since_dab - gap(brush, from), at_end - gap(brush, to))
-  if reaches_zero(start, end) is some(spaced) { return max(spaced, apart) }
+  (start, end) = (since_dab - first_gap, at_end - last_gap)
+  proof is_far_enough(since_dab, length, apart)
+  if reaches_zero(start, end) is some(spaced) {
+    proof due_at_the_later(since_dab, length, first_gap, last_gap, spaced, apart)
+    return max(spaced, apart)
+  }
+
+  proof due_when_apart(since_dab, length, first_gap, last_gap, apart)
 
   // A tiny brush that swells can be due a dab on the way, though none is due by the end.
   if start >= 0.0 and start + (end - start) * apart >= 0.0 { apart } else { none }
@@ -72,5 +140,11 @@ fn next_dab(brush: Brush, from: Sample, to: Sample, since_dab: F64) -> F64? {
 // For a number that changes steadily from `start` to `end`, returns the fraction of the way from
 // which it's no longer negative, or none if it ends negative.
 fn reaches_zero(start: F64, end: F64) -> F64? {
+  proved require start.abs() <= 1e13, end.abs() <= 1e13
+
+  claim (result is none) == (end < 0.0)
+  claim if result is some(part) { 0.0 <= part <= 1.0 and (start < 0.0 or part == 0.0) }
+  claim if result is some(part) and start < 0.0 { is_zero_at(start, end, part) }
+
   if end < 0.0 { none } else if start >= 0.0 { 0.0 } else { start / (start - end) }
 }

@@ -1,8 +1,11 @@
 import random
 
 fn dabs(brush: Brush, samples: [Sample]) -> List<Sample> {
-  var spacer = Spacer.new(), found = List<Sample>()
-  for sample in samples { spacer.move_to(brush, sample, dab => found.push(dab)) }
+  var spacer = Spacer.new(brush), found = List<Sample>()
+  for sample in samples {
+    while spacer.step_toward(sample) is some(dab) { found.push(dab) }
+  }
+
   found
 }
 
@@ -52,13 +55,11 @@ test "each gap fits its dab's size, and no stretch is left without one" (
 ) {
   brush = Brush { size: F64(size) + 0.5, spacing: (F64(spacing) + 1.0) / 128.0 }
   wanted = (F64(size) + 0.5) * (F64(spacing) + 1.0) / 128.0
-  var spacer = Spacer.new(), x = 0.0, last_dab: F64? = none
+  var spacer = Spacer.new(brush), x = 0.0, last_dab: F64? = none
   for (step, force) in moves {
     x += F64(step) / 8.0
     pressure = F64(force) / 255.0
-    var found = List<Sample>()
-    spacer.move_to(brush, Sample(x, 0.0, pressure), dab => found.push(dab))
-    for dab in found {
+    while spacer.step_toward(Sample(x, 0.0, pressure)) is some(dab) {
       if last_dab is some(before) {
         expect (dab.x - before).is_near(max(wanted * dab.pressure, 0.25), 1e-9)
       }

@@ -35,20 +35,22 @@ pub fn Stroke.new(picture: Image, brush: Brush) -> Stroke {
     :wet(Wet.new(brush.color, brush.opacity))
   }
 
-  Stroke { brush, spacer: Spacer.new(), paint, area: Rect.empty() }
+  Stroke { brush, spacer: Spacer.new(brush), paint, area: Rect.empty() }
 }
 
 // Stamps the dabs that the samples lead to, and returns the area that those reach.
 pub simd fn Stroke.add(edit self, picture: Image, samples: [Sample]) -> Rect {
   var changed = Rect.empty()
   for sample in samples {
-    @spacer.move_to(@brush, sample, pen => {
+    while @spacer.step_toward(sample) is some(pen) {
+      decreases @spacer.steps_left(sample)
+
       @waiting.push(Dab(@brush, pen, picture.bounds()))
       if @waiting.size == batch_size {
         changed = changed.union(@paint.stamp(picture, @waiting))
         @waiting.clear()
       }
-    })
+    }
   }
 
   changed = changed.union(@paint.stamp(picture, @waiting))
@@ -59,7 +61,7 @@ pub simd fn Stroke.add(edit self, picture: Image, samples: [Sample]) -> Rect {
 
 // Stamps the dab that's due as the pen lifts, if any, and returns the area that it reaches.
 pub fn Stroke.lift(edit self, picture: Image) -> Rect {
-  pen = @spacer.tap(@brush) else return Rect.empty()
+  pen = @spacer.tap() else return Rect.empty()
   changed = @paint.stamp(picture, [Dab(@brush, pen, picture.bounds())])
   @area = @area.union(changed)
   changed

@@ -68,24 +68,28 @@ pub type PlainStroke {
   brush: Brush,
   coverage: List<Int>,
   levels: List<Int>,
-  spacer: Spacer = Spacer.new(),
+  spacer: Spacer,
   last_pen: Sample? = none,
 }
 
 pub fn PlainStroke.new(picture: [u8], bounds: Rect, brush: Brush) -> PlainStroke {
   coverage = List.filled(picture.size / 4, 0)
-  PlainStroke { picture, bounds, brush, coverage, levels: picture.map(byte => Int(byte) * 128) }
+  levels = picture.map(byte => Int(byte) * 128)
+  PlainStroke { picture, bounds, brush, coverage, levels, spacer: Spacer.new(brush) }
 }
 
 pub fn PlainStroke.add(edit self, samples: [Sample]) -> Rect {
   var pens = List<Sample>(), changed = Rect.empty()
-  for sample in samples { @spacer.move_to(@brush, sample, pen => pens.push(pen)) }
+  for sample in samples {
+    while @spacer.step_toward(sample) is some(pen) { pens.push(pen) }
+  }
+
   for pen in pens { changed = changed.union(@stamp(pen)) }
   changed
 }
 
 pub fn PlainStroke.lift(edit self) -> Rect {
-  if @spacer.tap(@brush) is some(pen) { @stamp(pen) } else { Rect.empty() }
+  if @spacer.tap() is some(pen) { @stamp(pen) } else { Rect.empty() }
 }
 
 fn PlainStroke.stamp(edit self, pen: Sample) -> Rect {
