@@ -1,6 +1,8 @@
 // The shape of one dab: a disc that's solid in the middle, and fades smoothly to its rim. A
 // leaning pen stretches it into an ellipse.
 
+part proofs/dab
+
 import ./paper { Contact }
 import ./rect { Extent, Rect, max_distance }
 import ./sample { Sample, max_tilt }
@@ -18,7 +20,13 @@ const min_radius = 0.5
 
 // The direction in which a dab is stretched, as a unit vector, and how many times longer that
 // makes it.
-data Lean { x: F64, y: F64, stretch: F64 }
+type Lean { x: F64, y: F64, stretch: F64 }
+  claim is_unit(@x, @y) and 1.0 <= @stretch <= 1.1e6
+  claim if @stretch == 1.0 { @x == 1.0 and @y == 0.0 }
+
+inline fn is_unit(x: F64, y: F64) -> Bool {
+  x.abs() <= 1.001 and y.abs() <= 1.001 and (x * x + y * y - 1.0).abs() <= 1e-13
+}
 
 const upright = Lean { x: 1.0, y: 0.0, stretch: 1.0 }
 
@@ -27,7 +35,11 @@ fn Lean.new(brush: Brush, pen: Sample) -> Lean {
   degrees = pen.tilt_x.hypot(pen.tilt_y)
   stretch = 1.0 + brush.tilt_stretch * min(degrees / max_tilt, 1.0)
   if stretch == 1.0 { return upright }
-  Lean { x: pen.tilt_x / degrees, y: pen.tilt_y / degrees, stretch }
+  (x, y) = (pen.tilt_x / degrees, pen.tilt_y / degrees)
+
+  // The prover can't follow `hypot`, so this tests what the proofs need of it.
+  if not (is_unit(x, y) and 1.0 < stretch <= 1.1e6) { panic("hypot gives a vector's length") }
+  Lean { x, y, stretch }
 }
 
 // Takes a step on the canvas to coordinates in which the dab is round. No step gets longer.
@@ -56,23 +68,32 @@ pub type Falloff {
   // Its strength where it's solid, which is 1 but for rounding.
   pub readonly core: F32,
 }
+  claim 0.9 <= @reach <= 6e5 and 1e-6 <= @steepness <= 1.1
+  claim @linear.abs() <= 4.0 and @square.abs() <= 4.0 and @cube.abs() <= 4.0
+  claim identical(@core, eased(1.0, @linear, @square, @cube))
 
 // `fade` is the width of the band in which it fades.
 fn Falloff.new(reach: F64, fade: F64) -> Falloff {
+  proved require 0.99 <= reach <= 5.1e5, 0.99 <= fade <= 5.2e5
+
+  claim identical(result.reach, F32(reach)) and identical(result.steepness, F32(1.0 / fade))
+
   // A wide fade is eased at both ends, so that it shows no rings. One of a single pixel has to be
   // straight, or it would pull the dab toward the pixel grid.
   easing = F32(1.0 - 1.0 / fade)
   (linear, square, cube) = (1.0 - easing, 3.0 * easing, 2.0 * easing)
-  core = linear + (square - cube)
+  core = eased(1.0, linear, square, cube)
   Falloff { reach: F32(reach), steepness: F32(1.0 / fade), linear, square, cube, core }
 }
 
 // Returns the strength, from 0 to 1, at a distance.
 pub inline fn Falloff.at(self, distance: F32) -> F32 {
-  inside = ((@reach - distance) * @steepness).clamp(0.0, 1.0)
+  eased(((@reach - distance) * @steepness).clamp(0.0, 1.0), @linear, @square, @cube)
+}
 
-  // This is a mix of `inside` and its smoothstep.
-  inside * (@linear + inside * (@square - @cube * inside))
+// This is a mix of `inside` and its smoothstep.
+inline fn eased(inside: F32, linear: F32, square: F32, cube: F32) -> F32 {
+  inside * (linear + inside * (square - cube * inside))
 }
 
 pub type Dab {
@@ -96,8 +117,12 @@ pub type Dab {
   // area. That's rare, and other dabs needn't be trimmed.
   pub readonly may_spill: Bool,
 }
+  claim @x.abs() <= 1e6 and @y.abs() <= 1e6 and 0.0 <= @flow <= 4e4 and 0.0 <= @smudge <= 4e4
+  claim are_steps_of(@lean, @per_column, @per_row) and has_margins(@falloff, @inner, @outer)
 
 pub inline fn Dab.new(brush: Brush, pen: Sample, canvas: Rect) -> Dab {
+  claim result.keeps_to_its_area(canvas) and result.area.is_inside(canvas)
+
   true_radius = diameter(brush, pen.pressure) / 2.0
   radius = max(true_radius, min_radius)
   ratio = min(true_radius / min_radius, 1.0)
@@ -106,28 +131,13 @@ pub inline fn Dab.new(brush: Brush, pen: Sample, canvas: Rect) -> Dab {
   // Even the hardest dab fades over one pixel, which lets it sit between pixels.
   reach = radius + 0.5
   solid = max(brush.hardness * radius - 0.5, 0.0)
-
-  // A distance goes through about ten roundings, each by at most 6e-8 of a number that's no larger
-  // than the reach and a tile's diagonal.
-  margin = (reach + 2.0 * F64(side)) * 2e-6
+  margin = margin_for(reach)
+  proof margins_are_enough(radius, brush.hardness)
 
   lean = Lean(brush, pen)
-  var wide = 1.0, tall = 1.0
-  var per_column = Vector { u: 1.0, v: 0.0 }, per_row = Vector { u: 0.0, v: 1.0 }
-  if lean.stretch != 1.0 {
-    (wide, tall) = lean.rough_extents()
-    (per_column, per_row) = (vector(lean.unstretch(1.0, 0.0)), vector(lean.unstretch(0.0, 1.0)))
-  }
-
-  // Rough extents give the same pixels as exact ones, unless an edge is a close call.
-  var edges = edges_around(pen, reach * wide, reach * tall)
-  may_spill = is_close_call(edges, margin * lean.stretch)
-  if may_spill {
-    (wide, tall) = lean.extents()
-    edges = edges_around(pen, reach * wide, reach * tall)
-  }
-
-  Dab {
+  (per_column, per_row) = lean.steps()
+  (area, may_spill) = area_around(pen, lean, reach, canvas)
+  dab = Dab {
     x: pen.x,
     y: pen.y,
     lean,
@@ -139,9 +149,47 @@ pub inline fn Dab.new(brush: Brush, pen: Sample, canvas: Rect) -> Dab {
     contact: Contact(brush.grain, pen.pressure),
     flow: F32(flow(brush, pen.pressure) * faintness * F64(whole)),
     smudge: F32(smudge(brush, pen.pressure) * faintness * F64(whole)),
-    area: pixels_within(edges, canvas),
+    area,
     may_spill,
   }
+
+  proof nothing_spills(dab, pen, reach, canvas)
+  dab
+}
+
+// A distance goes through about ten roundings, each by at most 6e-8 of a number that's no larger
+// than the reach and a tile's diagonal.
+inline fn margin_for(reach: F64) -> F64 { (reach + 2.0 * F64(side)) * 2e-6 }
+
+// Returns where a step of one column goes, and one of a row, once the dab is round.
+inline fn Lean.steps(self) -> (Vector, Vector) {
+  claim are_steps_of(self, result.0, result.1)
+
+  if @stretch == 1.0 {
+    return (Vector { u: 1.0, v: 0.0 }, Vector { u: 0.0, v: 1.0 })
+  }
+
+  (vector(@unstretch(1.0, 0.0)), vector(@unstretch(0.0, 1.0)))
+}
+
+// Returns a dab's area, and whether it may spill.
+inline fn area_around(pen: Sample, lean: Lean, reach: F64, canvas: Rect) -> (Rect, Bool) {
+  proved require 0.99 <= reach <= 5.1e5
+
+  claim result.0.is_inside(canvas)
+  claim result.1 or is_all_beyond(canvas, result.0, pen.x, pen.y, lean, reach)
+
+  // Rough extents give the same pixels as exact ones, unless an edge is a close call.
+  var (wide, tall) = if lean.stretch == 1.0 { (1.0, 1.0) } else { lean.rough_extents() }
+  var edges = edges_around(pen, reach * wide, reach * tall)
+  may_spill = is_close_call(edges, margin_for(reach) * lean.stretch)
+  proof box_is_enough(pen, lean, reach, wide, tall, canvas)
+  if may_spill {
+    (wide, tall) = lean.extents()
+    edges = edges_around(pen, reach * wide, reach * tall)
+  }
+
+  (pixels_within(edges, canvas), may_spill)
 }
 
 pub fn Dab.is_round(self) -> Bool { @lean.stretch == 1.0 }
@@ -155,9 +203,12 @@ inline fn edges_around(pen: Sample, across: F64, down: F64) -> Edges {
 }
 
 inline fn is_close_call(edges: Edges, margin: F64) -> Bool {
+  claim result or every k in 0..4 { not (edges[k] - edges[k].floor() <= margin) }
+
   var found: u64 = 0
   for k in 0..4 {
-    found |= if (edges[k] - edges[k].round_half_even()).abs() <= margin { u64(1) << k } else { 0 }
+    past = edges[k] - edges[k].floor()
+    found |= if (past <= margin) | (1.0 - past <= margin) { u64(1) << k } else { 0 }
   }
 
   found != 0
@@ -165,19 +216,22 @@ inline fn is_close_call(edges: Edges, margin: F64) -> Bool {
 
 // No canvas reaches past `max_distance`, so clamping to that is a part of clipping.
 inline fn pixels_within(edges: Edges, canvas: Rect) -> Rect {
+  claim result
+    == canvas.clip(edge_of(edges[0]), edge_of(edges[1]), -edge_of(edges[2]), -edge_of(edges[3]))
+
   var floors = [i32(0); 4]
-  for k in 0..4 {
-    floors[k] = i32(edges[k].floor().to_int_clamped(-max_distance, max_distance))
-  }
+  for k in 0..4 { floors[k] = i32(edge_of(edges[k])) }
 
   canvas.clip(floors[0], floors[1], -Int(floors[2]), -Int(floors[3]))
 }
 
-fn floor(position: F64) -> Int {
-  position.floor().to_int() else panic("samples and brushes have bounded numbers")
+pub type Position = Int where -max_distance <= it <= max_distance
+
+inline fn edge_of(position: F64) -> Position {
+  position.floor().to_int_clamped(-max_distance, max_distance)
 }
 
-pub fn Dab.center_pixel(self) -> (Int, Int) { (floor(@x), floor(@y)) }
+pub fn Dab.center_pixel(self) -> (Position, Position) { (edge_of(@x), edge_of(@y)) }
 
 // The columns of row `y` that a dab may reach, and those in which it's certainly solid.
 pub data Chord { y: Extent, left: Extent, right: Extent, solid_left: Extent, solid_right: Extent }
@@ -271,4 +325,69 @@ pub inline fn Footprint.round_square_at(self, column: F32, row: F32) -> F32 {
 // Returns the share that a dab's flow or smudge comes to, where it has some strength.
 pub inline fn share_of(strength: F32, amount: F32) -> Share {
   i16((strength * amount + 0.5).to_int_clamped(0, whole))
+}
+
+// What a dab does to a pixel, worked out for that pixel alone and with no shortcuts.
+
+pub spec fn Dab.strength_at(self, x: Extent, y: Extent) -> F32 {
+  opaque
+
+  (footprint, column, row) = (@footprint(Corner(x, y)), F32(x % side), F32(y % side))
+  square = if @is_round() and not @may_spill {
+    footprint.round_square_at(column, row)
+  } else {
+    footprint.square_at(column, row)
+  }
+
+  @falloff.at(square.sqrt())
+}
+
+// Returns the share of paint that it lays down at some strength.
+pub spec fn Dab.share_for(self, strength: F32, x: Extent, y: Extent) -> Share {
+  opaque
+
+  if not @contact.has_grain { return share_of(strength, @flow) }
+  share_of(strength * @contact.at(paper.depth_at(x, y)), @flow)
+}
+
+pub spec fn Dab.misses(self, x: Extent, y: Extent) -> Bool {
+  opaque
+
+  @share_for(@strength_at(x, y), x, y) == 0
+}
+
+// Whether it leaves the rest of the canvas alone without being trimmed, or else says that it may
+// not.
+pub spec fn Dab.keeps_to_its_area(self, canvas: Rect) -> Bool {
+  opaque
+
+  @may_spill or every x: Extent {
+    every y: Extent {
+      if canvas.has(x, y) and not @area.has(x, y) { @misses(x, y) }
+    }
+  }
+}
+
+// No pixel is further than this from the center of its block of 4 by 4.
+const block_radius = F32(2.13)
+
+// Returns the squares of two distances from its center. It misses a block whose center isn't within
+// the first, and is solid all over one whose center is within the second.
+pub inline fn Dab.block_limits(self) -> (F32, F32) {
+  (outer, inner) = (@outer + block_radius, max(@inner - block_radius, 0.0))
+  (outer * outer, inner * inner)
+}
+
+pub spec fn Dab.square_to_block(self, x: Extent, y: Extent) -> F32 {
+  @footprint(Corner(x, y)).square_at(F32(x % side / 4 * 4) + 1.5, F32(y % side / 4 * 4) + 1.5)
+}
+
+pub proof fn block_limits_hold(dab: Dab, x: Extent, y: Extent) {
+  claim dab.square_to_block(x, y) < dab.block_limits().0 or dab.misses(x, y)
+  claim if dab.square_to_block(x, y) < dab.block_limits().1 {
+    identical(dab.strength_at(x, y), dab.falloff.core)
+  }
+
+  strength_follows_distance(dab, x, y)
+  block_follows_distance(dab, x, y)
 }

@@ -10,6 +10,14 @@ pub const period = 256
 // saves converting them for every dab.
 const depths: List<F32> = List.filled_by(period * period, i => F32(depth(i % period, i / period)))
 
+pub spec fn depth_at(x: Size, y: Size) -> F32 {
+  opaque
+
+  claim 0.0 <= result <= 256.0
+
+  depths[y % period * period + x % period]
+}
+
 pub inline fn row_depths(y: Size) -> [F32] {
   claim result.size == period
 
@@ -32,10 +40,13 @@ pub inline fn block_depths(x: Size, y: Size) -> [F32] {
 
 // Says how well a dab meets the paper, which falls in a straight line with the depth.
 pub type Contact { on_peaks: F32, loss_per_depth: F32, pub readonly has_grain: Bool }
+  claim 0.5 <= @on_peaks <= 5.0 and 0.0 <= @loss_per_depth <= 0.02
 
 // With full grain, a light touch only catches the peaks, and a firm one misses only the deepest
 // hollows. With none, the contact is 1 everywhere.
 pub fn Contact.new(grain: F64, pressure: F64) -> Contact {
+  proved require 0.0 <= grain <= 1.0, 0.0 <= pressure <= 1.0
+
   Contact {
     on_peaks: F32(1.0 + grain * (0.5 + 3.0 * pressure)),
     loss_per_depth: F32(grain * 5.0 / 255.0),
@@ -45,6 +56,8 @@ pub fn Contact.new(grain: F64, pressure: F64) -> Contact {
 
 // This is at most 1. It's negative in a hollow that the dab misses, where `share_of` then gives 0.
 pub inline fn Contact.at(self, depth: F32) -> F32 {
+  claim if 0.0 <= depth <= 256.0 { -5.0 <= result <= 1.0 }
+
   contact = @on_peaks - @loss_per_depth * depth
   if contact < 1.0 { contact } else { 1.0 }
 }

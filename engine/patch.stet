@@ -52,16 +52,14 @@ inline fn blocks_in(area: Rect, left: Extent, top: Extent) -> Blocks {
 
 // Returns the blocks that a dab may reach, and those in which it's certainly solid.
 inline fn classify(dab: Dab, footprint: Footprint, top: Extent) -> (Blocks, Blocks) {
-  // No pixel is further than this from its block's center.
-  corner = F32(2.13)
-  (outer, inner) = (dab.outer + corner, max(dab.inner - corner, 0.0))
+  (outer, inner) = dab.block_limits()
   var near: Blocks = 0, solid: Blocks = 0
   for down in 0..band_height / 4 {
     var squares: Floats = [0.0; lanes]
     row = F32(top % side + down * 4) + 1.5
     for k in 0..lanes { squares[k] = footprint.square_at(F32(i32(k) * 4) + 1.5, row) }
-    near |= u64(masks.bitmask_x16(k => squares[k] < outer * outer)) << (down * 16)
-    solid |= u64(masks.bitmask_x16(k => squares[k] < inner * inner)) << (down * 16)
+    near |= u64(masks.bitmask_x16(k => squares[k] < outer)) << (down * 16)
+    solid |= u64(masks.bitmask_x16(k => squares[k] < inner)) << (down * 16)
   }
 
   (near, solid)

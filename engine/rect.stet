@@ -21,6 +21,13 @@ pub fn Rect.is_empty(self) -> Bool { @left == @right or @top == @bottom }
 
 pub fn Rect.has(self, x: Int, y: Int) -> Bool { @left <= x < @right and @top <= y < @bottom }
 
+// An empty rectangle is inside any that it doesn't reach past.
+pub spec fn Rect.is_inside(self, other: Rect) -> Bool {
+  @right <= other.right
+    and @bottom <= other.bottom
+    and (@is_empty() or other.left <= @left and other.top <= @top)
+}
+
 // Returns the smallest rectangle that has the pixels of both.
 pub fn Rect.union(self, other: Rect) -> Rect {
   claim every x: Int {

@@ -33,14 +33,20 @@ pub data Brush {
 }
 
 pub fn diameter(brush: Brush, pressure: F64) -> F64 {
+  claim if 0.0 <= pressure <= 1.0 { 0.0 <= result <= 1.0001e6 }
+
   brush.size * response(brush.pressure_size, pressure)
 }
 
 pub fn flow(brush: Brush, pressure: F64) -> F64 {
+  claim if 0.0 <= pressure <= 1.0 { 0.0 <= result <= 1.0001 }
+
   brush.flow * response(brush.pressure_flow, pressure)
 }
 
 pub fn smudge(brush: Brush, pressure: F64) -> F64 {
+  claim if 0.0 <= pressure <= 1.0 { 0.0 <= result <= 1.0001 }
+
   brush.smudge * response(brush.pressure_flow, pressure)
 }
 
