@@ -48,6 +48,7 @@ StrokeError is Shown {
 //
 // The current stroke is kept apart from the picture until it's finished. Reading shows both.
 pub type Canvas { picture: Image, stroke: Stroke? = none }
+  claim if @stroke is some(current) { current.canvas == @picture.bounds() }
 
 // Makes a canvas of one color, or a transparent one.
 pub fn Canvas.new(width: Extent, height: Extent, background: Color? = none) -> Canvas {

@@ -6,7 +6,7 @@ import ./share { whole }
 const canvas = Rect { left: 0, top: 0, right: 100_000, bottom: 100_000 }
 
 fn stamped(brush: Brush, pens: [Sample]) -> Coat {
-  var coat = Coat.new(brush.color, brush.opacity)
+  var coat = Coat.new(brush.color, brush.opacity, canvas)
   for pen in pens {
     dab = Dab(brush, pen, canvas)
     coat.stamp([dab], dab.area)

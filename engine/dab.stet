@@ -350,6 +350,10 @@ pub spec fn Dab.share_for(self, strength: F32, x: Extent, y: Extent) -> Share {
   share_of(strength * @contact.at(paper.depth_at(x, y)), @flow)
 }
 
+pub spec fn Dab.share_at(self, x: Extent, y: Extent) -> Share {
+  if @area.has(x, y) { @share_for(@strength_at(x, y), x, y) } else { 0 }
+}
+
 pub spec fn Dab.misses(self, x: Extent, y: Extent) -> Bool {
   opaque
 

@@ -1,6 +1,7 @@
 // The paper's grain. It's fixed to the canvas, so going over a spot again finds the same hollows.
 
-import ./tiles { band_height, patch_pixels, side }
+import ./rect { Extent }
+import ./tiles { band_height, column_of, patch_pixels, row_of, side }
 
 // The texture repeats after this many pixels. It's a multiple of a tile's side, so that no tile
 // straddles a repeat.
@@ -8,34 +9,77 @@ pub const period = 256
 
 // How deep the paper is at each pixel, from 0 on a peak to 255 in a hollow. Keeping them as floats
 // saves converting them for every dab.
-const depths: List<F32> = List.filled_by(period * period, i => F32(depth(i % period, i / period)))
+type Depths {
+  by_row: [F32; period * period],
+  // The same, in the order that a coat keeps its pixels: by patch, and then by block.
+  by_patch: [F32; period * period],
+}
+  claim every depth in @by_row { 0.0 <= depth <= 256.0 }
+  claim every i in 0..period * period { identical(@by_patch[i], @by_row[in_rows(i)]) }
+
+type Place = Int where 0 <= it < period * period
+
+fn in_rows(in_patches: Place) -> Place {
+  (patch, block, pixel) =
+    (in_patches / patch_pixels, in_patches % patch_pixels / 16, in_patches % 16)
+  x = patch % 4 * side + block % 16 * 4 + pixel % 4
+  y = patch / 4 * band_height + block / 16 * 4 + pixel / 4
+  y * period + x
+}
+
+fn Depths.new() -> Depths {
+  var by_row: [F32; period * period] = [0.0; period * period], by_patch = by_row
+  for i in 0..by_row.size { by_row[i] = F32(depth(i % period, i / period)) }
+  for i in 0..by_patch.size { by_patch[i] = by_row[in_rows(i)] }
+  Depths { by_row, by_patch }
+}
+
+const depths = Depths.new()
 
 pub spec fn depth_at(x: Size, y: Size) -> F32 {
   opaque
 
   claim 0.0 <= result <= 256.0
 
-  depths[y % period * period + x % period]
+  depths.by_row[y % period * period + x % period]
 }
 
 pub inline fn row_depths(y: Size) -> [F32] {
   claim result.size == period
 
-  depths[y % period * period..][..period]
+  depths.by_row[y % period * period..][..period]
 }
 
-// The same depths in the order that a coat keeps its pixels: by patch, and then by block.
-const blocked: List<F32> = List.filled_by(period * period, i => {
-  (patch, block, pixel) = (i / patch_pixels, i % patch_pixels / 16, i % 16)
-  x = patch % 4 * side + block % 16 * 4 + pixel % 4
-  y = patch / 4 * band_height + block / 16 * 4 + pixel / 4
-  depths[y * period + x]
-})
+// Returns the depths under the patch whose corner is at `x` and `y`.
+pub inline fn block_depths(x: Extent, y: Extent) -> [F32] {
+  proved require x % side == 0, y % band_height == 0
 
-// Returns the depths under the patch that has a pixel.
-pub inline fn block_depths(x: Size, y: Size) -> [F32] {
-  start = (y % period / band_height * 4 + x % period / side) * patch_pixels
-  blocked[start..start + patch_pixels]
+  claim result.size == patch_pixels
+  claim every i in 0..patch_pixels {
+    identical(result[i], depth_at(x + column_of(i), y + row_of(i)))
+  } by {
+    is_in_its_patch(x, y, i)
+  }
+
+  depths.by_patch[patch_start(x, y)..][..patch_pixels]
+}
+
+inline fn patch_start(x: Extent, y: Extent) -> Size {
+  (y % period / band_height * 4 + x % period / side) * patch_pixels
+}
+
+proof fn is_in_its_patch(x: Extent, y: Extent, i: Int) {
+  require x % side == 0, y % band_height == 0, 0 <= i < patch_pixels
+
+  claim identical(depths.by_patch[patch_start(x, y) + i], depth_at(x + column_of(i), y + row_of(i)))
+
+  spec at = patch_start(x, y) + i
+  prove at / patch_pixels == y % period / band_height * 4 + x % period / side
+    and at % patch_pixels == i
+    and at % 16 == i % 16
+  prove (x + column_of(i)) % period == x % period + column_of(i)
+  prove (y + row_of(i)) % period == y % period + row_of(i)
+  prove in_rows(at) == (y % period + row_of(i)) * period + x % period + column_of(i)
 }
 
 // Says how well a dab meets the paper, which falls in a straight line with the depth.

@@ -1,14 +1,17 @@
 // A piece of a coat that's 16 by 4 blocks, each of 4 by 4 pixels. A block fills a vector, and
 // wastes fewer lanes around a small dab than a row of 16 would.
 
-import masks { Lane64 }
+part proofs/patch
+
+import masks { Lane16, Lane64 }
 import ./blend { Weights, weight }
 import ./dab { Corner, Dab, Falloff, Floats, Footprint, lanes, share_of }
+import ./history { History, covered, keep_to_their_areas }
 import ./paper { Contact }
 import ./pixels { group }
-import ./rect { Extent, Rect }
+import ./rect { Extent, Rect, max_distance }
 import ./share { Share, approach, whole }
-import ./tiles { band_height, patch_pixels, side }
+import ./tiles { band_height, column_of, patch_pixels, row_of, side }
 
 // A set of a patch's blocks, with a bit for each, row by row.
 type Blocks = u64
@@ -25,6 +28,34 @@ pub type Patch {
   // Every pixel of these has the stroke's full opacity, so further dabs can't change how they look.
   full: Blocks = 0,
 }
+  claim @coverage.size == patch_pixels or @coverage.size == 0 and @reached == 0
+  claim @full & ~@reached == 0
+  claim every i in 0..@coverage.size { has_bit(@reached, i / lanes) or @coverage[i] == 0 }
+
+pub spec fn Patch.coverage_at(self, index: Int) -> Share { @coverage.get(index) else 0 }
+
+// Whether it has the coverage that the dabs add up to, as far as anyone could see, and only calls
+// a block full if it is.
+pub spec fn Patch.holds(self, history: History, left: Int, top: Int) -> Bool {
+  opaque
+
+  is_corner(left, top) and every i in 0..patch_pixels {
+    (not has_bit(@full, i / lanes) or @coverage_at(i) >= history.enough)
+      and is_right(@coverage_at(i), history, left + column_of(i), top + row_of(i))
+  }
+}
+
+pub spec fn is_corner(left: Int, top: Int) -> Bool {
+  0 <= left < max_distance
+    and left % side == 0
+    and 0 <= top < max_distance
+    and top % band_height == 0
+}
+
+pub spec fn is_right(coverage: Share, history: History, x: Extent, y: Extent) -> Bool {
+  not history.canvas.has(x, y)
+    or min(coverage, history.enough) == min(covered(history.dabs, x, y), history.enough)
+}
 
 pub const unreached = Patch {}
 
@@ -32,45 +63,121 @@ pub const unreached = Patch {}
 const reach_for_shortcuts = F32(8)
 
 // Stamps dabs on the patch at `left` and `top`. Coverage of `enough` shows as the full opacity.
-pub inline fn Patch.stamp(edit self, left: Extent, top: Extent, dabs: [Dab], enough: Share) {
-  if @full == all_blocks { return }
-  done = @stamp_in_place(left, top, dabs, enough)
+pub inline fn Patch.stamp(
+  edit self,
+  left: Extent,
+  top: Extent,
+  dabs: [Dab],
+  enough: Share,
+  history: ProofOnly<History>,
+) {
+  proved require @holds(history, left, top), enough == history.enough
+  proved require keep_to_their_areas(dabs, history.canvas)
+
+  claim @holds(history.plus(dabs), left, top)
+
+  if @full == all_blocks {
+    proof stays_full(self, history, dabs, left, top)
+    return
+  }
+
+  done = @stamp_in_place(left, top, dabs, enough, history)
   if done < dabs.size {
+    spec empty = self
     @coverage = List.filled(patch_pixels, Share(0))
-    _ = @stamp_in_place(left, top, dabs[done..], enough)
+    proof is_still_blank(empty, self, history.plus(dabs[..done]), left, top)
+    _ = @stamp_in_place(left, top, dabs[done..], enough, proof_only(history.plus(dabs[..done])))
+    prove identical(history.plus(dabs[..done]).plus(dabs[done..]), history.plus(dabs))
   }
 }
 
 // Returns the blocks of the patch at `left` and `top` that have some of an area, which overlaps it.
 inline fn blocks_in(area: Rect, left: Extent, top: Extent) -> Blocks {
+  proved require overlaps(area, left, top)
+
+  claim every i in 0..patch_pixels {
+    if area.has(left + column_of(i), top + row_of(i)) { has_bit(result, i / lanes) }
+  }
+
   (before, after) = ((area.left - left).clamp(0, 63), (left + side - area.right).clamp(0, 63))
   above = (area.top - top).clamp(0, band_height - 1)
   below = (top + band_height - area.bottom).clamp(0, band_height - 1)
-  columns = (u64(0xffff) << (before / 4)) & (u64(0xffff) >> (after / 4))
-  (columns * first_column) & (all_blocks <<% (above / 4 * 16)) & (all_blocks >> (below / 4 * 16))
+  inner_blocks(before / 4, after / 4, above / 4, below / 4)
+}
+
+type Quarter = Int where 0 <= it < 4
+
+// Returns the blocks that are left without some columns on each side, and some rows.
+inline fn inner_blocks(before: Lane16, after: Lane16, above: Quarter, below: Quarter) -> Blocks {
+  claim every block in 0..64 {
+    has_bit(result, block)
+      == (before <= block % 16 < 16 - after and above <= block / 16 < 4 - below)
+  } by bits
+
+  columns = (u64(0xffff) << before) & (u64(0xffff) >> after)
+  (columns * first_column) & (all_blocks <<% (above * 16)) & (all_blocks >> (below * 16))
 }
 
 // Returns the blocks that a dab may reach, and those in which it's certainly solid.
 inline fn classify(dab: Dab, footprint: Footprint, top: Extent) -> (Blocks, Blocks) {
+  proved require top % band_height == 0
+
+  claim every block in 0..64 {
+    has_bit(result.0, block) == (square_to(footprint, top, block) < dab.block_limits().0)
+      and has_bit(result.1, block) == (square_to(footprint, top, block) < dab.block_limits().1)
+  }
+
   (outer, inner) = dab.block_limits()
   var near: Blocks = 0, solid: Blocks = 0
   for down in 0..band_height / 4 {
+    invariant every block in 0..64 {
+      has_bit(near, block) == (block < down * 16 and square_to(footprint, top, block) < outer)
+        and has_bit(solid, block)
+          == (block < down * 16 and square_to(footprint, top, block) < inner)
+    }
+
     var squares: Floats = [0.0; lanes]
     row = F32(top % side + down * 4) + 1.5
     for k in 0..lanes { squares[k] = footprint.square_at(F32(i32(k) * 4) + 1.5, row) }
-    near |= u64(masks.bitmask_x16(k => squares[k] < outer)) << (down * 16)
-    solid |= u64(masks.bitmask_x16(k => squares[k] < inner)) << (down * 16)
+    prove every k in 0..lanes {
+      identical(squares[k], square_to(footprint, top, down * 16 + k))
+    }
+
+    near = with_row(near, down, masks.bitmask_x16(k => squares[k] < outer))
+    solid = with_row(solid, down, masks.bitmask_x16(k => squares[k] < inner))
   }
 
   (near, solid)
 }
 
-inline fn each_block(blocks: Blocks, visit: fn(Lane64)) {
-  var left = blocks
-  while left != 0 {
-    visit(left.trailing_zeros())
-    left &= left - 1
-  }
+inline fn with_row(blocks: Blocks, down: Quarter, row: u16) -> Blocks {
+  claim every block in 0..64 {
+    has_bit(result, block)
+      == (has_bit(blocks, block) or block / 16 == down and has_bit(row, block % 16))
+  } by bits
+
+  blocks | (u64(row) << (down * 16))
+}
+
+// Returns the blocks that a dab has to be stamped on, and those of them in which it's solid.
+inline fn blocks_under(
+  dab: Dab,
+  footprint: Footprint,
+  left: Extent,
+  top: Extent,
+) -> (Blocks, Blocks) {
+  proved require is_corner(left, top), overlaps(dab.area, left, top)
+  proved require identical(footprint, dab.footprint(Corner(left, top)))
+
+  claim misses_the_rest(dab, result.0, left, top) and is_solid_in(dab, result.1, left, top)
+
+  blocks = blocks_in(dab.area, left, top)
+  if not (dab.outer > reach_for_shortcuts) { return (blocks, 0) }
+  (near, solid) = classify(dab, footprint, top)
+  proof sorts_rightly(dab, left, top, near, solid)
+
+  // Solid blocks aren't trimmed.
+  (blocks & near, if dab.may_spill { 0 } else { solid })
 }
 
 // Each lane's column in its tile, for each column of blocks, and the same for rows.
@@ -85,101 +192,270 @@ simd fn Patch.stamp_in_place(
   top: Extent,
   dabs: [Dab],
   enough: Share,
+  history: ProofOnly<History>,
 ) -> Size {
+  proved require @holds(history, left, top), enough == history.enough
+  proved require keep_to_their_areas(dabs, history.canvas)
+
+  claim result <= dabs.size and @holds(history.plus(dabs[..result]), left, top)
+  claim @coverage.size == old @coverage.size and (result == dabs.size or @coverage.size == 0)
+
+  prove is_corner(left, top)
   depths = paper.block_depths(left, top)
-  rows = lane_rows[top % side / band_height * 4 * band_height..][..4 * band_height]
+  rows = rows_at(top)
   corner = Corner(left, top)
   var unchecked: Blocks = 0
   for i, dab in dabs {
-    area = dab.area
-    if area.right <= left or area.left >= left + side { continue }
-    if area.bottom <= top or area.top >= top + band_height { continue }
-    var blocks = blocks_in(area, left, top) & ~@full, solid: Blocks = 0
+    invariant @holds(history.plus(dabs[..i]), left, top) and @coverage.size == old @coverage.size
+    invariant unchecked & ~@reached == 0
+
+    spec before = self
+    spec past = history.plus(dabs[..i])
+    prove identical(past.plus([dab]), history.plus(dabs[..i + 1]))
+    if not overlaps(dab.area, left, top) {
+      proof is_passed_by(self, past, [dab], left, top)
+      continue
+    }
+
     footprint = dab.footprint(corner)
-    if dab.outer > reach_for_shortcuts {
-      (near, inside) = classify(dab, footprint, top)
-      blocks &= near
-      solid = blocks & inside
+    (near, solid) = blocks_under(dab, footprint, left, top)
+    blocks = near & ~@full
+    if blocks == 0 {
+      proof takes_a_dab(self, self, past, dab, near, left, top)
+      continue
     }
 
-    if blocks == 0 { continue }
     if @coverage.size != patch_pixels { return i }
-    edit coverage = @coverage[..]
-    (falloff, contact, flow) = (dab.falloff, dab.contact, dab.flow)
-    each_block(solid, block => {
-      core: Floats = [falloff.core; lanes]
-      cover(edit coverage, block, core, contact, depths, flow)
-    })
-
-    fading = blocks & ~solid
-    if dab.is_round() and not dab.may_spill {
-      each_fading(fading, rows, footprint, true, falloff, (block, strengths) => {
-        cover(edit coverage, block, strengths, contact, depths, flow)
-      })
-    } else {
-      may_spill = dab.may_spill
-      each_fading(fading, rows, footprint, false, falloff, (block, strengths) => {
-        var kept = strengths
-        if may_spill {
-          trim(edit kept, dab.area, left + block % 16 * 4, top + block / 16 * 4)
-        }
-
-        cover(edit coverage, block, kept, contact, depths, flow)
-      })
-    }
-
-    @reached |= blocks
+    @paint(dab, footprint, blocks, solid, left, top, depths, rows)
+    proof takes_a_dab(before, self, past, dab, near, left, top)
     unchecked |= blocks
 
     // Looking for full blocks after every dab would cost more than it saves.
     if i % 4 == 3 and dab.outer > reach_for_shortcuts {
-      @full |= full_among(coverage, blocks, enough)
+      @mark_full(blocks, enough, proof_only(past.plus([dab])), left, top)
       unchecked &= ~blocks
     }
   }
 
-  if unchecked != 0 { @full |= full_among(@coverage, unchecked, enough) }
+  if unchecked != 0 {
+    @mark_full(unchecked, enough, proof_only(history.plus(dabs)), left, top)
+  }
+
   dabs.size
+}
+
+pub inline fn overlaps(area: Rect, left: Extent, top: Extent) -> Bool {
+  area.right > left
+    and area.left < left + side
+    and area.bottom > top
+    and area.top < top + band_height
+}
+
+// Returns each lane's row in its tile, for each row of blocks in the patch at `top`.
+inline fn rows_at(top: Extent) -> [F32] {
+  claim if top % band_height == 0 { are_rows_at(result, top) }
+  claim result.size == 4 * band_height
+
+  proof knows_the_lanes()
+  lane_rows[top % side / band_height * 4 * band_height..][..4 * band_height]
+}
+
+// Lays a dab's paint on some blocks.
+inline fn Patch.paint(
+  edit self,
+  dab: Dab,
+  footprint: Footprint,
+  blocks: Blocks,
+  solid: Blocks,
+  left: Extent,
+  top: Extent,
+  depths: [F32],
+  rows: [F32],
+) {
+  require @coverage.size == patch_pixels
+  proved require is_corner(left, top), are_depths_at(depths, left, top), are_rows_at(rows, top)
+  proved require identical(footprint, dab.footprint(Corner(left, top))),
+    is_solid_in(dab, solid, left, top)
+
+  claim is_painted(@coverage, old @coverage, dab, blocks, left, top)
+  claim @reached == old @reached | blocks and @full == old @full
+
+  edit coverage = @coverage[..]
+  paint_solid(edit coverage, dab, blocks & solid, left, top, depths)
+  if dab.is_round() and not dab.may_spill {
+    paint_fading(edit coverage, dab, footprint, true, blocks & ~solid, left, top, depths, rows)
+  } else {
+    paint_fading(edit coverage, dab, footprint, false, blocks & ~solid, left, top, depths, rows)
+  }
+
+  @reached |= blocks
+}
+
+inline fn paint_solid(
+  edit coverage: [Share],
+  dab: Dab,
+  blocks: Blocks,
+  left: Extent,
+  top: Extent,
+  depths: [F32],
+) {
+  require coverage.size == patch_pixels, depths.size == patch_pixels
+  proved require is_corner(left, top),
+    are_depths_at(depths, left, top),
+    is_solid_in(dab, blocks, left, top)
+
+  claim is_painted(coverage, old coverage, dab, blocks, left, top)
+
+  (core, contact, flow) = (dab.falloff.core, dab.contact, dab.flow)
+  var rest = blocks
+  while rest != 0 {
+    invariant rest & ~blocks == 0
+      and is_painted(coverage, old coverage, dab, blocks & ~rest, left, top)
+
+    spec before = coverage
+    block: Lane64 = rest.trailing_zeros()
+    proof takes_the_first(blocks, rest)
+    cover(edit coverage, block, [core; lanes], contact, depths, flow)
+    proof paints_a_block(
+      coverage,
+      before,
+      old coverage,
+      dab,
+      [core; lanes],
+      depths,
+      blocks,
+      rest,
+      left,
+      top,
+    )
+    rest &= rest - 1
+  }
+}
+
+// Looks for full blocks among some that have been reached.
+inline fn Patch.mark_full(
+  edit self,
+  blocks: Blocks,
+  enough: Share,
+  history: ProofOnly<History>,
+  left: Extent,
+  top: Extent,
+) {
+  proved require @holds(history, left, top),
+    enough == history.enough,
+    blocks != 0,
+    blocks & ~@reached == 0
+
+  claim @holds(history, left, top) and @reached == old @reached and @coverage == old @coverage
+
+  @full |= full_among(@coverage, blocks, enough)
 }
 
 inline fn full_among(coverage: [Share], blocks: Blocks, enough: Share) -> Blocks {
   require coverage.size == patch_pixels
 
-  var full: Blocks = 0
-  each_block(blocks, block => {
-    full |= u64(masks.bitmask_x16(k => coverage[block * lanes + k] < enough) == 0) << block
-  })
+  claim result & ~blocks == 0
+  claim every i in 0..patch_pixels {
+    if has_bit(result, i / lanes) { coverage[i] >= enough }
+  }
+
+  var full: Blocks = 0, rest = blocks
+  while rest != 0 {
+    invariant full & ~blocks == 0 and rest & ~blocks == 0
+    invariant every i in 0..patch_pixels {
+      if has_bit(full, i / lanes) { coverage[i] >= enough }
+    }
+
+    block: Lane64 = rest.trailing_zeros()
+    proof takes_the_first(blocks, rest)
+    short = masks.bitmask_x16(k => coverage[block * lanes + k] < enough)
+    prove every i in 0..patch_pixels {
+      if short == 0 and i / lanes == block {
+        not has_bit(short, i % lanes) and coverage[i] >= enough
+      }
+    }
+
+    full = with_block(full, block, short == 0)
+    rest &= rest - 1
+  }
 
   full
 }
 
-// Visits blocks with a dab's strength at each pixel. A square root takes long, so each block's is
-// started before the last block is visited.
-inline fn each_fading(
-  blocks: Blocks,
-  rows: [F32],
+inline fn with_block(blocks: Blocks, block: Lane64, is_added: Bool) -> Blocks {
+  claim every k in 0..64 {
+    has_bit(result, k) == (has_bit(blocks, k) or is_added and k == block)
+  }
+
+  blocks | (u64(is_added) << block)
+}
+
+// Works out a dab's strength at each pixel of some blocks. A square root takes long, so each
+// block's is started before the last block is covered.
+inline fn paint_fading(
+  edit coverage: [Share],
+  dab: Dab,
   footprint: Footprint,
   is_round: Bool,
-  falloff: Falloff,
-  visit: fn(Lane64, Floats),
+  blocks: Blocks,
+  left: Extent,
+  top: Extent,
+  depths: [F32],
+  rows: [F32],
 ) {
-  require rows.size == 4 * band_height
+  require coverage.size == patch_pixels, depths.size == patch_pixels, rows.size == 4 * band_height
+  proved require is_corner(left, top), are_depths_at(depths, left, top), are_rows_at(rows, top)
+  proved require identical(footprint, dab.footprint(Corner(left, top)))
+  proved require is_round == (dab.is_round() and not dab.may_spill)
+
+  claim is_painted(coverage, old coverage, dab, blocks, left, top)
 
   if blocks == 0 { return }
-  var left = blocks, block: Lane64 = blocks.trailing_zeros()
+  (falloff, contact, flow) = (dab.falloff, dab.contact, dab.flow)
+  may_spill = not is_round and dab.may_spill
+  var rest = blocks, block: Lane64 = blocks.trailing_zeros()
   var distances = distances_in(block, rows, footprint, is_round)
-  while left != 0 {
-    left &= left - 1
-    next = left.trailing_zeros() % (patch_pixels / lanes)  // After the last block, any will do.
+  while rest != 0 {
+    invariant rest & ~blocks == 0
+      and is_painted(coverage, old coverage, dab, blocks & ~rest, left, top)
+    invariant rest == 0 or block == rest.trailing_zeros()
+    invariant are_distances_in(distances, block, rows, footprint, is_round)
+
+    spec before = coverage
+    spec unpainted = rest
+    proof takes_the_first(blocks, rest)
+    rest &= rest - 1
+    next = rest.trailing_zeros() % (patch_pixels / lanes)  // After the last block, any will do.
     upcoming = distances_in(next, rows, footprint, is_round)
     var strengths: Floats = [0.0; lanes]
     for k in 0..lanes { strengths[k] = falloff.at(distances[k]) }
-    visit(block, strengths)
+    proof finds_the_strengths(dab, strengths, distances, block, rows, left, top)
+    if may_spill {
+      trim(edit strengths, dab.area, left + block % 16 * 4, top + block / 16 * 4)
+    }
+
+    cover(edit coverage, block, strengths, contact, depths, flow)
+    proof paints_a_block(
+      coverage,
+      before,
+      old coverage,
+      dab,
+      strengths,
+      depths,
+      blocks,
+      unpainted,
+      left,
+      top,
+    )
     (block, distances) = (next, upcoming)
   }
 }
 
 inline fn distances_in(block: Lane64, rows: [F32], footprint: Footprint, is_round: Bool) -> Floats {
+  require rows.size == 4 * band_height
+
+  claim are_distances_in(result, block, rows, footprint, is_round)
+
   (x, y) = (block % 16 * lanes, block / 16 * lanes)
   var distances: Floats = [0.0; lanes]
   for k in 0..lanes {
@@ -197,7 +473,11 @@ inline fn distances_in(block: Lane64, rows: [F32], footprint: Footprint, is_roun
 }
 
 // Clears the lanes of the block at `x` and `y` that are outside an area.
-inline fn trim(edit strengths: Floats, area: Rect, x: Int, y: Int) {
+inline fn trim(edit strengths: Floats, area: Rect, x: Extent, y: Extent) {
+  claim every k in 0..lanes {
+    identical(strengths[k], if area.has(x + k % 4, y + k / 4) { (old strengths)[k] } else { 0.0 })
+  }
+
   (left, right) = (i32(area.left - x), i32(area.right - x))
   (top, bottom) = (i32(area.top - y), i32(area.bottom - y))
   for k in 0..lanes {
@@ -217,6 +497,8 @@ inline fn cover(
   flow: F32,
 ) {
   require coverage.size == patch_pixels, depths.size == patch_pixels
+
+  claim is_covered(coverage, old coverage, block, old strengths, contact, depths, flow)
 
   at = block * lanes
   if contact.has_grain {
@@ -252,7 +534,7 @@ pub inline fn Patch.strip(self, block: Lane64, opacity: u8) -> Strip {
   weights
 }
 
-pub inline fn row_of(strip: Strip, row: Int) -> Weights {
+pub inline fn weights_of_row(strip: Strip, row: Int) -> Weights {
   var spread = pixels.blank, weights: Weights = [0; 2 * group]
   for k in 0..spread.size { spread[k] = strip[k / 16 * 16 + row * 4 + k / 4 % 4] }
   for k in 0..weights.size { weights[k] = spread.load_le16(2 * k) >> 8 }

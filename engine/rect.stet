@@ -21,11 +21,12 @@ pub fn Rect.is_empty(self) -> Bool { @left == @right or @top == @bottom }
 
 pub fn Rect.has(self, x: Int, y: Int) -> Bool { @left <= x < @right and @top <= y < @bottom }
 
-// An empty rectangle is inside any that it doesn't reach past.
 pub spec fn Rect.is_inside(self, other: Rect) -> Bool {
-  @right <= other.right
-    and @bottom <= other.bottom
-    and (@is_empty() or other.left <= @left and other.top <= @top)
+  @is_empty()
+    or other.left <= @left
+      and @right <= other.right
+      and other.top <= @top
+      and @bottom <= other.bottom
 }
 
 // Returns the smallest rectangle that has the pixels of both.

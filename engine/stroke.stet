@@ -3,6 +3,7 @@
 import ./bands { each_band }
 import ./coat { Coat }
 import ./dab { Dab }
+import ./history { keep_to_their_areas }
 import ./image { Image }
 import ./rect { Rect }
 import ./sample { Sample }
@@ -24,25 +25,46 @@ pub type Stroke {
   waiting: List<Dab> = [],
   // All that its dabs have reached.
   pub readonly area: Rect,
+  pub readonly canvas: ProofOnly<Rect>,
+}
+  claim @waiting.is_empty() and @paint.is_for(@canvas)
+
+spec fn Paint.is_for(self, canvas: Rect) -> Bool {
+  if self is :coat(coat) { coat.history.canvas == canvas }
 }
 
 pub fn Stroke.new(picture: Image, brush: Brush) -> Stroke {
+  claim result.canvas == picture.bounds()
+
   paint: Paint = if brush.smudge == 0.0 {
-    :coat(Coat.new(brush.color, brush.opacity))
+    :coat(Coat.new(brush.color, brush.opacity, picture.bounds()))
   } else if picture.depth == 3 {
     :opaque_wet(Wet.new(brush.color, brush.opacity))
   } else {
     :wet(Wet.new(brush.color, brush.opacity))
   }
 
-  Stroke { brush, spacer: Spacer.new(brush), paint, area: Rect.empty() }
+  Stroke {
+    brush,
+    spacer: Spacer.new(brush),
+    paint,
+    area: Rect.empty(),
+    canvas: proof_only(picture.bounds()),
+  }
 }
 
 // Stamps the dabs that the samples lead to, and returns the area that those reach.
 pub simd fn Stroke.add(edit self, picture: Image, samples: [Sample]) -> Rect {
+  proved require @canvas == picture.bounds()
+
+  claim @canvas == old @canvas
+
   var changed = Rect.empty()
   for sample in samples {
+    invariant @paint.is_for(@canvas) and keep_to_their_areas(@waiting, @canvas)
+
     while @spacer.step_toward(sample) is some(pen) {
+      invariant @paint.is_for(@canvas) and keep_to_their_areas(@waiting, @canvas)
       decreases @spacer.steps_left(sample)
 
       @waiting.push(Dab(@brush, pen, picture.bounds()))
@@ -61,6 +83,10 @@ pub simd fn Stroke.add(edit self, picture: Image, samples: [Sample]) -> Rect {
 
 // Stamps the dab that's due as the pen lifts, if any, and returns the area that it reaches.
 pub fn Stroke.lift(edit self, picture: Image) -> Rect {
+  proved require @canvas == picture.bounds()
+
+  claim @canvas == old @canvas
+
   pen = @spacer.tap() else return Rect.empty()
   changed = @paint.stamp(picture, [Dab(@brush, pen, picture.bounds())])
   @area = @area.union(changed)
@@ -68,12 +94,28 @@ pub fn Stroke.lift(edit self, picture: Image) -> Rect {
 }
 
 fn Paint.stamp(edit self, picture: Image, dabs: [Dab]) -> Rect {
-  var area = Rect.empty()
-  for dab in dabs { area = area.union(dab.area) }
+  proved require @is_for(picture.bounds()), keep_to_their_areas(dabs, picture.bounds())
+
+  claim @is_for(picture.bounds())
+
+  area = box_around(dabs)
   match edit self {
     :coat(coat) => coat.stamp(dabs, area)
     :opaque_wet(wet) => wet.stamp(picture, dabs)
     :wet(wet) => wet.stamp(picture, dabs)
+  }
+
+  area
+}
+
+inline fn box_around(dabs: [Dab]) -> Rect {
+  claim every dab in dabs { dab.area.is_inside(result) }
+
+  var area = Rect.empty()
+  for i, dab in dabs {
+    invariant every j in 0..i { dabs[j].area.is_inside(area) }
+
+    area = area.union(dab.area)
   }
 
   area

@@ -9,3 +9,13 @@ pub const band_height = 16
 
 // A patch is the part of a tile that's in one band.
 pub const patch_pixels = side * band_height
+
+// A patch keeps its pixels in blocks of 4 by 4. These go between a place in it and an index.
+
+pub spec fn column_of(index: Int) -> Int { index / 16 % 16 * 4 + index % 4 }
+
+pub spec fn row_of(index: Int) -> Int { index / 256 * 4 + index / 4 % 4 }
+
+pub spec fn index_of(x: Int, y: Int) -> Int {
+  (y % band_height / 4 * 16 + x % side / 4) * 16 + y % 4 * 4 + x % 4
+}
