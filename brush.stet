@@ -2,9 +2,10 @@
 
 pub module
 
-import ./engine/bands { each_band }
+import ./engine/bands { finds_the_band, is_small, part_at, rows_around, rows_per_pass }
 import ./engine/image { Image, channels }
 import ./engine/rect
+import ./engine/rows { has_room, layout_of, skips_rows }
 import ./engine/sample
 import ./engine/settings
 import ./engine/stroke { Stroke }
@@ -48,7 +49,7 @@ StrokeError is Shown {
 //
 // The current stroke is kept apart from the picture until it's finished. Reading shows both.
 pub type Canvas { picture: Image, stroke: Stroke? = none }
-  claim if @stroke is some(current) { current.canvas == @picture.bounds() }
+  claim if @stroke is some(current) { identical(current.picture, @picture) }
 
 // Makes a canvas of one color, or a transparent one.
 pub fn Canvas.new(width: Extent, height: Extent, background: Color? = none) -> Canvas {
@@ -69,6 +70,25 @@ pub fn Canvas.is_painting(self) -> Bool { @stroke is not none }
 // Whether two canvases are the same, apart from a stroke that's in progress.
 pub spec fn Canvas.has_picture_of(self, other: Canvas) -> Bool {
   identical(@picture, other.picture)
+}
+
+// Returns a channel of a pixel, with the current stroke showing.
+pub spec fn Canvas.shown(self, x: Int, y: Int, channel: Int) -> u8 {
+  under = @picture.byte(x, y, channel)
+  if @stroke is some(current) { current.over(under, x, y, channel) } else { under }
+}
+
+// Whether a buffer of the pixels of `frame` shows an area, and is otherwise as it was before.
+pub spec fn Canvas.has_drawn(self, area: Rect, out: [u8], before: [u8], frame: Rect) -> Bool {
+  layout = layout_of(frame, channels)
+  out.size == before.size and every i in 0..out.size {
+    out[i]
+      == if area.has(layout.x(i), layout.y(i)) {
+        @shown(layout.x(i), layout.y(i), i % channels)
+      } else {
+        before[i]
+      }
+  }
 }
 
 // Starts a stroke. Nothing is painted until its first sample is added.
@@ -113,14 +133,32 @@ pub fn Canvas.cancel(edit self) -> Rect fails StrokeError {
 
 // Returns the pixels of an area, row by row.
 pub fn Canvas.read(self, area: Rect) -> List<u8> fails PixelError {
+  spec layout = layout_of(area, channels)
+  claim succeeds == (area.right <= @bounds().right and area.bottom <= @bounds().bottom)
+  claim if succeeds {
+    result.size == area.width() * area.height() * channels
+      and every i in 0..result.size { result[i] == @shown(layout.x(i), layout.y(i), i % channels) }
+  }
+
   @check_inside(area)
   var bytes = List.filled(area.width() * area.height() * channels, u8(0))
   @draw(area, edit bytes, area)
+  proof if not area.is_empty() { skips_rows(area, area.bottom, channels) }
   bytes
 }
 
 // Brings an area of `screen` up to date, where `screen` is a buffer of the whole canvas's size.
 pub fn Canvas.refresh(self, area: Rect, edit screen: [u8]) fails PixelError {
+  claim succeeds
+    == (area.right <= @bounds().right
+      and area.bottom <= @bounds().bottom
+      and screen.size == @bounds().width() * @bounds().height() * channels)
+  claim if succeeds {
+    @has_drawn(area, screen, old screen, @bounds())
+  } else {
+    screen == old screen
+  }
+
   @check_inside(area)
   if screen.size != @picture.width * @picture.height * channels { fail :wrong_buffer_size }
   @draw(area, edit screen, @bounds())
@@ -132,11 +170,66 @@ fn Canvas.check_inside(self, area: Rect) fails PixelError {
 
 // Writes an area's pixels into `out`, which holds the pixels of `frame`.
 fn Canvas.draw(self, area: Rect, edit out: [u8], frame: Rect) {
-  each_band(area, edit out, frame.top, frame.width() * channels, (part, edit rows) => {
-    if @stroke is some(current) {
-      current.draw(@picture, part, edit rows, frame)
-    } else {
-      @picture.draw(part, edit rows, frame)
+  proved require area.is_inside(frame),
+    area.is_inside(@bounds()),
+    out.size == frame.width() * frame.height() * channels
+
+  claim @has_drawn(area, out, old out, frame)
+
+  if area.is_empty() { return }
+  stride = frame.width() * channels
+  proof mul_monotonic(area.bottom - frame.top, frame.height(), stride)
+  if is_small(area) {
+    @draw_part(area, edit out, frame)
+    return
+  }
+
+  rows = rows_around(area, frame)
+  proof skips_rows(frame, rows.top, channels)
+  proof skips_rows(frame, rows.bottom, channels)
+  proof mul_monotonic(rows.top - frame.top, rows.bottom - frame.top, stride)
+  @draw_bands(
+    area,
+    edit out[(rows.top - frame.top) * stride..(rows.bottom - frame.top) * stride],
+    rows,
+  )
+}
+
+inline fn Canvas.draw_bands(self, area: Rect, edit out: [u8], frame: Rect) {
+  spec layout = layout_of(frame, channels)
+  proved require not area.is_empty(), area.is_inside(frame), area.is_inside(@bounds())
+  proved require frame.bottom == area.bottom, area.top < frame.top + rows_per_pass
+  proved require out.size == frame.height() * frame.width() * channels
+
+  claim @has_drawn(area, out, old out, frame)
+
+  stride = frame.width() * channels
+  out.parallel_chunks(rows_per_pass * stride, (at, edit band) => {
+    invariant every i in 0..out.size {
+      out[i]
+        == if i < at and area.has(layout.x(i), layout.y(i)) {
+          @shown(layout.x(i), layout.y(i), i % channels)
+        } else {
+          (old out)[i]
+        }
     }
+
+    proof finds_the_band(frame, channels, at)
+    top = frame.top + at / stride
+    proof skips_rows(frame, top, channels)
+    proof skips_rows(frame, min(top + rows_per_pass, frame.bottom), channels)
+    @draw_part(part_at(area, top), edit band, Rect { ..frame, top })
   })
+}
+
+inline fn Canvas.draw_part(self, part: Rect, edit out: [u8], frame: Rect) {
+  proved require has_room(out.size, part, frame, channels), part.is_inside(@bounds())
+
+  claim @has_drawn(part, out, old out, frame)
+
+  if @stroke is some(current) {
+    current.draw(@picture, part, edit out, frame)
+  } else {
+    @picture.draw(part, edit out, frame)
+  }
 }

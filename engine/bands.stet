@@ -1,33 +1,44 @@
-// Shares out the rows of an area among the cores, in bands.
+// Cuts an area into bands of rows, for the cores to share.
 
 import ./rect { Extent, Rect }
 
 // Handing work to other threads takes a microsecond or two, which fewer pixels don't repay.
 pub const pixels_for_threads = 8_000
 
-const rows_per_pass = 8
+pub const rows_per_pass = 8
 
-// Calls `visit` with each band's part of an area, and the whole rows of `out` from that part's top
-// on. `out` starts at row `top`, and has `stride` bytes for each.
-pub inline fn each_band(
-  area: Rect,
-  edit out: [u8],
-  top: Extent,
-  stride: Size,
-  visit: pure fn(Rect, edit [u8]),
-) {
-  if area.is_empty() { return }
-  if area.width() * area.height() < pixels_for_threads {
-    visit(area, edit out[(area.top - top) * stride..])
-    return
+pub inline fn is_small(area: Rect) -> Bool { area.width() * area.height() < pixels_for_threads }
+
+// Returns the rows of a frame that have an area's bands. Where it can, it keeps from cutting
+// through a coat's blocks.
+pub inline fn rows_around(area: Rect, frame: Rect) -> Rect {
+  Rect { ..frame, top: max(area.top.round_down(rows_per_pass), frame.top), bottom: area.bottom }
+}
+
+// Returns the part of an area that's in the band from row `top` on.
+pub inline fn part_at(area: Rect, top: Extent) -> Rect {
+  Rect { ..area, top: max(top, area.top), bottom: min(top + rows_per_pass, area.bottom) }
+}
+
+// Says where the band that starts at byte `at` of a frame's rows is.
+pub proof fn finds_the_band(frame: Rect, depth: Int, at: Int) {
+  spec stride = frame.width() * depth
+  spec size = frame.height() * stride
+
+  require depth == 3 or depth == 4, stride > 0, 0 <= at < size, at % (rows_per_pass * stride) == 0
+
+  spec top = frame.top + at / stride
+  spec bottom = min(top + rows_per_pass, frame.bottom)
+  claim frame.top <= top < frame.bottom and at == (top - frame.top) * frame.width() * depth
+  claim min(rows_per_pass * stride, size - at) == (bottom - top) * frame.width() * depth
+
+  spec count = at / (rows_per_pass * stride) * rows_per_pass
+  prove at == count * stride
+  division_is_unique(at, stride, count, 0)
+  if count >= frame.height() { mul_monotonic(frame.height(), count, stride) }
+  if count + rows_per_pass <= frame.height() {
+    mul_monotonic(count + rows_per_pass, frame.height(), stride)
+  } else {
+    mul_monotonic(frame.height(), count + rows_per_pass, stride)
   }
-
-  // Where it can, it keeps from cutting through a coat's blocks.
-  start = max(area.top.round_down(rows_per_pass), top)
-  edit rows = out[(start - top) * stride..(area.bottom - top) * stride]
-  rows.parallel_chunks(rows_per_pass * stride, (at, edit band) => {
-    y = start + at / stride
-    part = Rect { ..area, top: max(y, area.top), bottom: min(y + rows_per_pass, area.bottom) }
-    visit(part, edit band[(part.top - y) * stride..])
-  })
 }

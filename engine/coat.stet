@@ -6,13 +6,14 @@
 part proofs/coat
 
 import ./bands { pixels_for_threads }
-import ./blend { mix_pixels }
+import ./blend { mix, mix_pixels, weight }
 import ./dab { Dab }
 import ./history { History, covered, keep_to_their_areas }
 import ./image { Color, Image, channels }
-import ./patch { Patch, Strip, overlaps, strip_at, unreached, weights_of_row }
-import ./pixels { group }
+import ./patch { Patch, Quarter, Strip, overlaps, strip_at, unreached, weights_of_row }
+import ./pixels { Pixels, group }
 import ./rect { Extent, Rect, max_distance }
+import ./rows { has_room, layout_of, mix_in, offset, put, put_whole }
 import ./share { Share }
 import ./sparse { Sparse }
 import ./tiles { band_height, side }
@@ -201,76 +202,225 @@ inline fn stamp_patches(
 
 const no_band: Band = Sparse {}
 
-// Writes a part of the picture into `rows`, with the coat over it. `rows` has the columns of
-// `frame`, and starts at the part's top. `depth` is the picture's.
+// Returns how a channel of a pixel looks with the coat over it. It's mixed once, however many dabs
+// have reached it.
+pub spec fn Coat.over(self, under: u8, x: Int, y: Int, channel: Int) -> u8 {
+  opaque
+
+  mix(under, @color.rgba()[channel.floor_mod(channels)], @weight_at(x, y))
+}
+
+pub spec fn Coat.weight_at(self, x: Int, y: Int) -> u8 {
+  opaque
+
+  claim result <= @opacity
+
+  if @history.canvas.has(x, y) { weight(covered(@history.dabs, x, y), @opacity) } else { 0 }
+}
+
+// Writes a part of the picture into `rows`, with the coat over it. `rows` holds the pixels of
+// `frame`. `depth` is the picture's.
 pub simd fn Coat.draw<depth>(self, picture: Image, part: Rect, edit rows: [u8], frame: Rect) {
+  proved require depth == picture.depth, @history.canvas == picture.bounds()
+  proved require has_room(rows.size, part, frame, channels), part.is_inside(picture.bounds())
+
+  claim @has_drawn(picture, rows, old rows, part, frame, 0, part.bottom)
+
   (paint, opacity) = (pixels.all_of(@color.rgba()), @opacity)
-  (stride, picture_stride) = (frame.width() * channels, picture.width * depth)
+  stride = frame.width() * channels
   for down in part.top / 4..(part.bottom + 3) / 4 {
+    invariant @has_drawn(picture, rows, old rows, part, frame, 0, down * 4)
+
     y = down * 4
     band = @bands.get(y / band_height) else no_band
-    has_all_rows = part.top <= y and y + 4 <= part.bottom
     for across in part.left / group..(part.right + group - 1) / group {
+      invariant @has_drawn(picture, rows, old rows, part, frame, across * group, y)
+
       x = across * group
-      from = y * picture_stride + x * depth
-      to = (y - part.top) * stride + (x - frame.left) * channels
       for row in 4..8 {
-        picture.bytes.prefetch(from + row * picture_stride)
-        rows.prefetch(to + row * stride)
+        picture.prefetch<depth>(x, y + row)
+        rows.prefetch(offset<channels>(x, y, frame) + row * stride)
       }
 
-      block = strip_at(x, y)
       var strip: Strip = [0; 4 * group], has_paint = false
-      if band.get(across / 4) is some(patch) and patch.has_strip(block) {
-        (strip, has_paint) = (patch.strip(block, opacity), true)
+      proof finds_the_strip(self, x, y)
+      if band.get(across / 4) is some(patch) and patch.has_strip(strip_at(x, y)) {
+        (strip, has_paint) = (patch.strip(strip_at(x, y), opacity), true)
       }
 
-      (start, end) = (part.left - x, part.right - x)
-      if has_all_rows and start <= 0 and end >= group {
-        for row in 0..4 {
-          var shown = pixels.load<depth>(picture.bytes, from + row * picture_stride)
-          if has_paint { shown = mix_pixels(shown, paint, weights_of_row(strip, row)) }
-          pixels.store_whole<channels>(edit rows, to + row * stride, shown)
-        }
-      } else {
-        for row in 0..4 {
-          if part.top <= y + row < part.bottom {
-            under = pixels.load<depth>(picture.bytes, from + row * picture_stride)
-            shown = mix_pixels(under, paint, weights_of_row(strip, row))
-            pixels.store<channels>(edit rows, to + row * stride, shown, start, end)
-          }
+      prove @has_weights(strip, x, y)
+      @draw_strip<depth>(picture, x, y, paint, strip, has_paint, part, edit rows, frame)
+    }
+  }
+}
+
+inline fn Coat.draw_strip<depth>(
+  self,
+  picture: Image,
+  x: Extent,
+  y: Extent,
+  paint: Pixels,
+  strip: Strip,
+  has_paint: Bool,
+  part: Rect,
+  edit rows: [u8],
+  frame: Rect,
+) {
+  proved require depth == picture.depth, @history.canvas == picture.bounds()
+  proved require has_room(rows.size, part, frame, channels), part.is_inside(picture.bounds())
+  proved require @is_paint(paint),
+    @has_weights(strip, x, y),
+    has_paint or every share in strip { share == 0 }
+
+  claim @has_drawn_strip(picture, rows, old rows, part, frame, x, y, 4)
+
+  if part.top <= y and y + 4 <= part.bottom and part.left <= x and x + group <= part.right {
+    for row in 0..4 {
+      invariant @has_drawn_strip(picture, rows, old rows, part, frame, x, y, row)
+
+      var shown = picture.load<depth>(x, y + row)
+      proof shows_a_row(self, picture, shown, paint, strip, x, y, row)
+      if has_paint { shown = mix_pixels(shown, paint, weights_of_row(strip, row)) }
+      prove @is_shown(picture, shown, x, y + row)
+      put_whole<channels>(edit rows, x, y + row, shown, part, frame)
+    }
+  } else {
+    for row in 0..4 {
+      invariant @has_drawn_strip(picture, rows, old rows, part, frame, x, y, row)
+
+      if part.top <= y + row < part.bottom {
+        under = picture.load<depth>(x, y + row)
+        proof shows_a_row(self, picture, under, paint, strip, x, y, row)
+        put<channels>(
+          edit rows,
+          x,
+          y + row,
+          mix_pixels(under, paint, weights_of_row(strip, row)),
+          part,
+          frame,
+        )
+      }
+    }
+  }
+}
+
+// Lays the coat's paint in a part into `rows`, which holds the picture's pixels in `frame`.
+pub simd fn Coat.merge<depth>(self, part: Rect, edit rows: [u8], frame: Rect) {
+  proved require part.is_inside(@history.canvas),
+    frame.left == 0,
+    has_room(rows.size, part, frame, depth)
+
+  claim @has_merged(rows, old rows, part, frame, depth, 0, part.bottom)
+
+  (paint, opacity) = (pixels.all_of(@color.rgba()), @opacity)
+  for down in part.top / 4..(part.bottom + 3) / 4 {
+    invariant @has_merged(rows, old rows, part, frame, depth, 0, down * 4)
+
+    y = down * 4
+    band = @bands.get(y / band_height) else no_band
+    proof is_bare_beyond(self, y)
+    for number in band.first..band.first + band.items.size {
+      invariant @has_merged(rows, old rows, part, frame, depth, number * side, y)
+
+      patch = band.at(number)
+      for across in 0..side / group {
+        invariant @has_merged(rows, old rows, part, frame, depth, number * side + across * group, y)
+
+        x = number * side + across * group
+        proof finds_the_strip(self, x, y)
+        if patch.has_strip(strip_at(x, y)) {
+          @merge_strip<depth>(
+            x,
+            y,
+            paint,
+            patch.strip(strip_at(x, y), opacity),
+            part,
+            edit rows,
+            frame,
+          )
+        } else {
+          proof is_bare(self, x, y)
         }
       }
     }
   }
 }
 
-// Lays the coat's paint in a part's rows into those of the picture, which start at the part's top.
-pub simd fn Coat.merge<depth>(self, part: Rect, edit rows: [u8], width: Extent) {
-  (paint, opacity) = (pixels.all_of(@color.rgba()), @opacity)
-  stride = width * depth
-  for down in part.top / 4..(part.bottom + 3) / 4 {
-    y = down * 4
-    band = @bands.get(y / band_height) else continue
-    for k, patch in band.items {
-      for across in 0..side / group {
-        block = strip_at(across * group, y)
-        if not patch.has_strip(block) { continue }
-        x: Extent = (band.first + k) * side + across * group
-        at = (y - part.top) * stride + x * depth
-        for row in 4..8 { rows.prefetch(at + row * stride) }
-        strip = patch.strip(block, opacity)
-        for row in 0..4 {
-          if part.top <= y + row < part.bottom {
-            mixed = mix_pixels(
-              pixels.load<depth>(rows, at + row * stride),
-              paint,
-              weights_of_row(strip, row),
-            )
-            pixels.store<depth>(edit rows, at + row * stride, mixed, 0, width - x)
-          }
-        }
-      }
+inline fn Coat.merge_strip<depth>(
+  self,
+  x: Extent,
+  y: Extent,
+  paint: Pixels,
+  strip: Strip,
+  part: Rect,
+  edit rows: [u8],
+  frame: Rect,
+) {
+  proved require part.is_inside(@history.canvas),
+    frame.left == 0,
+    has_room(rows.size, part, frame, depth)
+  proved require @is_paint(paint), @has_weights(strip, x, y)
+
+  claim @has_merged_strip(rows, old rows, part, frame, depth, x, y, 4)
+
+  for row in 4..8 {
+    rows.prefetch(offset<depth>(x, y, frame) + row * frame.width() * depth)
+  }
+
+  for row in 0..4 {
+    invariant @has_merged_strip(rows, old rows, part, frame, depth, x, y, row)
+
+    if part.top <= y + row < part.bottom {
+      proof mixes_a_row(self, paint, strip, x, y, row)
+      mix_in<depth>(edit rows, x, y + row, paint, weights_of_row(strip, row), part, frame)
     }
+  }
+}
+
+// Whether the part has been drawn as far as the strip at `x` and `y`, and nothing else has changed.
+pub spec fn Coat.has_drawn(
+  self,
+  picture: Image,
+  rows: [u8],
+  before: [u8],
+  part: Rect,
+  frame: Rect,
+  x: Int,
+  y: Int,
+) -> Bool {
+  layout = layout_of(frame, channels)
+  rows.size == before.size and every i in 0..rows.size {
+    rows[i]
+      == if layout.is_done(i, part, x, y, 4) {
+        @shown(picture, layout.x(i), layout.y(i), i % channels)
+      } else {
+        before[i]
+      }
+  }
+}
+
+pub spec fn Coat.shown(self, picture: Image, x: Int, y: Int, channel: Int) -> u8 {
+  @over(picture.byte(x, y, channel), x, y, channel)
+}
+
+// The same for merging.
+pub spec fn Coat.has_merged(
+  self,
+  rows: [u8],
+  before: [u8],
+  part: Rect,
+  frame: Rect,
+  depth: Int,
+  x: Int,
+  y: Int,
+) -> Bool {
+  layout = layout_of(frame, depth)
+  depth > 0 and rows.size == before.size and every i in 0..rows.size {
+    rows[i]
+      == if layout.is_done(i, part, x, y, 4) {
+        @over(before[i], layout.x(i), layout.y(i), i % depth)
+      } else {
+        before[i]
+      }
   }
 }

@@ -2,6 +2,7 @@
 
 import ./pixels { Pixels, group }
 import ./rect { Extent, Rect }
+import ./rows { has_room, layout_of, offset, put }
 import ./tiles { side }
 
 pub const channels = 4
@@ -11,14 +12,12 @@ pub data Color { red: u8, green: u8, blue: u8 }
 
 pub fn Color.rgba(self) -> [u8; channels] { [@red, @green, @blue, 255] }
 
+pub type Depth = Int where 3 <= it <= channels
+
 // The rows run from top to bottom, with no padding, and have `depth` bytes for each pixel. No
 // stroke can make an opaque picture less so, so its alphas are left out.
-pub data Image {
-  width: Extent,
-  height: Extent,
-  depth: Int where 3 <= it <= channels,
-  bytes: List<u8>,
-} where bytes.size == width * height * depth
+pub data Image { width: Extent, height: Extent, depth: Depth, bytes: List<u8> }
+  where bytes.size == width * height * depth
 
 pub fn Image.filled(width: Extent, height: Extent, pixel: [u8; channels]) -> Image {
   depth = if pixel[3] == 255 { 3 } else { channels }
@@ -52,17 +51,50 @@ simd fn drop_alphas(edit bytes: [u8]) {
 
 pub fn Image.bounds(self) -> Rect { Rect { left: 0, top: 0, right: @width, bottom: @height } }
 
+// Returns a channel of a pixel, or 0 if there's no such pixel.
+pub spec fn Image.byte(self, x: Int, y: Int, channel: Int) -> u8 {
+  opaque
+
+  if channel >= @depth { 255 } else { @bytes.get((y * @width + x) * @depth + channel) else 0 }
+}
+
+// Whether a group has those pixels from `x` on that are in row `y`.
+pub spec fn Image.has_group(self, x: Int, y: Int, pixels: Pixels) -> Bool {
+  every k in 0..pixels.size {
+    if x + k / channels < @width { pixels[k] == @byte(x + k / channels, y, k % channels) }
+  }
+}
+
 // These are given the picture's own depth as `n`, so that there's code for each.
 
 // Returns the group of pixels from `x` on. Any that are past the end of the row mean nothing.
-pub inline fn Image.load<n>(self, x: Size, y: Size) -> Pixels {
-  pixels.load<n>(@bytes, (y * @width + x) * n)
+pub inline fn Image.load<n>(self, x: Extent, y: Extent) -> Pixels {
+  proved require n == @depth, y < @height
+
+  claim @has_group(x, y, result)
+
+  loaded = pixels.load<n>(@bytes, (y * @width + x) * n)
+  proof loads_a_group(self, x, y, loaded)
+  loaded
+}
+
+proof fn loads_a_group(image: Image, x: Int, y: Int, loaded: Pixels) {
+  require 0 <= x, 0 <= y < image.height
+  require pixels.is_loaded(loaded, image.bytes, (y * image.width + x) * image.depth, image.depth)
+
+  claim image.has_group(x, y, loaded) by { cases image.depth }
+
+  mul_monotonic(y + 1, image.height, image.width)
 }
 
 pub inline fn Image.prefetch<n>(self, x: Int, y: Int) { @bytes.prefetch((y * @width + x) * n) }
 
 // Returns four groups, which are as wide as a tile.
 pub inline fn Image.tile_row<n>(self, x: Extent, y: Extent) -> [Pixels; 4] {
+  claim if n == @depth and y < @height {
+    every k in 0..4 { @has_group(x + k * group, y, result[k]) }
+  }
+
   at = (y * @width + x) * n
   var groups = [pixels.blank; 4]
   if at + side * channels <= @bytes.size {
@@ -73,6 +105,16 @@ pub inline fn Image.tile_row<n>(self, x: Extent, y: Extent) -> [Pixels; 4] {
     for k in 0..4 { groups[k] = pixels.load_whole<n>(last, k * group * n) }
   }
 
+  prove every k in 0..4 { pixels.is_loaded(groups[k], @bytes, at + k * group * n, n) }
+  prove if n == @depth and y < @height {
+    every k in 0..4 { @has_group(x + k * group, y, groups[k]) }
+  } by {
+    loads_a_group(self, x, y, groups[0])
+    loads_a_group(self, x + group, y, groups[1])
+    loads_a_group(self, x + 2 * group, y, groups[2])
+    loads_a_group(self, x + 3 * group, y, groups[3])
+  }
+
   groups
 }
 
@@ -80,9 +122,12 @@ pub inline fn Image.prefetch_tile_row<n>(self, x: Int, y: Int) {
   for line in 0..n { @bytes.prefetch((y * @width + x) * n + line * 64) }
 }
 
-// Writes a part of the picture into `rows`, which has the columns of `frame`, and starts at the
-// part's top.
+// Writes a part of the picture into `rows`, which holds the pixels of `frame`.
 pub fn Image.draw(self, part: Rect, edit rows: [u8], frame: Rect) {
+  proved require has_room(rows.size, part, frame, channels), part.is_inside(@bounds())
+
+  claim @has_drawn(rows, old rows, part, frame, 0, part.bottom)
+
   if @depth == 3 {
     @draw_at_depth<3>(part, edit rows, frame)
   } else {
@@ -90,15 +135,43 @@ pub fn Image.draw(self, part: Rect, edit rows: [u8], frame: Rect) {
   }
 }
 
+// Whether the part has been drawn as far as a pixel, and nothing else has changed.
+pub spec fn Image.has_drawn(
+  self,
+  rows: [u8],
+  before: [u8],
+  part: Rect,
+  frame: Rect,
+  x: Int,
+  y: Int,
+) -> Bool {
+  layout = layout_of(frame, channels)
+  rows.size == before.size and every i in 0..rows.size {
+    rows[i]
+      == if layout.is_done(i, part, x, y, 1) {
+        @byte(layout.x(i), layout.y(i), i % channels)
+      } else {
+        before[i]
+      }
+  }
+}
+
 simd fn Image.draw_at_depth<n>(self, part: Rect, edit rows: [u8], frame: Rect) {
+  proved require n == @depth, has_room(rows.size, part, frame, channels), part.is_inside(@bounds())
+
+  claim @has_drawn(rows, old rows, part, frame, 0, part.bottom)
+
   stride = frame.width() * channels
   for y in part.top..part.bottom {
+    invariant @has_drawn(rows, old rows, part, frame, 0, y)
+
     for across in part.left / group..(part.right + group - 1) / group {
+      invariant @has_drawn(rows, old rows, part, frame, across * group, y)
+
       x = across * group
-      at = (y - part.top) * stride + (x - frame.left) * channels
       @prefetch<n>(x, y + 1)
-      rows.prefetch(at + stride)
-      pixels.store<channels>(edit rows, at, @load<n>(x, y), part.left - x, part.right - x)
+      rows.prefetch(offset<channels>(x, y, frame) + stride)
+      put<channels>(edit rows, x, y, @load<n>(x, y), part, frame)
     }
   }
 }

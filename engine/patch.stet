@@ -105,7 +105,7 @@ inline fn blocks_in(area: Rect, left: Extent, top: Extent) -> Blocks {
   inner_blocks(before / 4, after / 4, above / 4, below / 4)
 }
 
-type Quarter = Int where 0 <= it < 4
+pub type Quarter = Int where 0 <= it < 4
 
 // Returns the blocks that are left without some columns on each side, and some rows.
 inline fn inner_blocks(before: Lane16, after: Lane16, above: Quarter, below: Quarter) -> Blocks {
@@ -514,15 +514,30 @@ inline fn cover(
 // The weights of a strip, which is four blocks side by side, and so four groups of pixels.
 pub type Strip = [u8; 4 * group]
 
+pub type StripStart = Int where 0 <= it <= 60
+
 // Returns the first block of the strip that has a pixel.
-pub inline fn strip_at(x: Size, y: Size) -> Lane64 {
+pub inline fn strip_at(x: Size, y: Size) -> StripStart {
   y % band_height / 4 * 16 + x % side / group * 4
 }
 
 // Whether the strip that starts with a block has any paint.
-pub inline fn Patch.has_strip(self, block: Lane64) -> Bool { (@reached >> block) & 15 != 0 }
+pub inline fn Patch.has_strip(self, block: StripStart) -> Bool {
+  claim result or every k in 0..4 * group { @coverage_at(block * lanes + k) == 0 }
+  claim if result { @coverage.size == patch_pixels }
 
-pub inline fn Patch.strip(self, block: Lane64, opacity: u8) -> Strip {
+  proof reads_four_bits(@reached, block)
+  (@reached >> block) & 15 != 0
+}
+
+pub inline fn Patch.strip(self, block: StripStart, opacity: u8) -> Strip {
+  claim if @is_full_only_from(blend.full_coverage(opacity)) {
+    every k in 0..result.size {
+      result[k] == weight(@coverage_at(block * lanes + k), opacity)
+    }
+  }
+
+  proof reads_four_bits(@full, block)
   var weights: Strip = [0; 4 * group]
   if (@full >> block) & 15 == 15 {
     weights = [opacity; 4 * group]
@@ -534,7 +549,13 @@ pub inline fn Patch.strip(self, block: Lane64, opacity: u8) -> Strip {
   weights
 }
 
-pub inline fn weights_of_row(strip: Strip, row: Int) -> Weights {
+pub spec fn Patch.is_full_only_from(self, enough: Share) -> Bool {
+  every i in 0..patch_pixels { not has_bit(@full, i / lanes) or @coverage_at(i) >= enough }
+}
+
+pub inline fn weights_of_row(strip: Strip, row: Quarter) -> Weights {
+  claim every k in 0..result.size { result[k] == strip[k / 8 * 16 + row * 4 + k / 2 % 4] }
+
   var spread = pixels.blank, weights: Weights = [0; 2 * group]
   for k in 0..spread.size { spread[k] = strip[k / 16 * 16 + row * 4 + k / 4 % 4] }
   for k in 0..weights.size { weights[k] = spread.load_le16(2 * k) >> 8 }

@@ -11,15 +11,30 @@ pub type Pixels = [u8; group * channels]
 pub const blank: Pixels = [0; group * channels]
 
 pub inline fn all_of(pixel: [u8; channels]) -> Pixels {
+  claim every k in 0..result.size { result[k] == pixel[k % channels] }
+
   var pixels = blank
   word = pixel.load_le32(0)
   for k in 0..group { pixels.store_le32(k * channels, word) }
   pixels
 }
 
+// Whether a group has those of a buffer's pixels from `at` on that are there.
+pub spec fn is_loaded(pixels: Pixels, bytes: [u8], at: Int, depth: Int) -> Bool {
+  every k in 0..pixels.size {
+    if k % channels >= depth {
+      pixels[k] == 255
+    } else if 0 <= at + k / channels * depth + k % channels < bytes.size {
+      pixels[k] == bytes[at + k / channels * depth + k % channels]
+    }
+  }
+}
+
 // Reads a group. Whatever the depth, there has to be a whole vector's worth of bytes.
 pub inline fn load_whole<depth>(bytes: [u8], at: Int) -> Pixels {
   require 0 <= at <= bytes.size - group * channels
+
+  claim is_loaded(result, bytes, at, depth)
 
   var stored = blank, pixels = blank
   for k in 0..stored.size { stored[k] = bytes[at + k] }
@@ -34,6 +49,8 @@ pub inline fn load_whole<depth>(bytes: [u8], at: Int) -> Pixels {
 
 // Reads a group that may stick out of the buffer's end. The pixels that aren't there mean nothing.
 pub inline fn load<depth>(bytes: [u8], at: Size) -> Pixels {
+  claim is_loaded(result, bytes, at, depth)
+
   if at <= bytes.size - group * channels { return load_whole<depth>(bytes, at) }
   var last = blank
   for k in 0..bytes.size - at { last[k] = bytes[at + k] }
@@ -42,6 +59,8 @@ pub inline fn load<depth>(bytes: [u8], at: Size) -> Pixels {
 
 // Returns a group's bytes as a buffer has them, followed by any that are spare.
 inline fn packed<depth>(pixels: Pixels) -> Pixels {
+  claim every k in 0..group * depth { result[k] == pixels[k / depth * channels + k % depth] }
+
   var stored = blank
   for k in 0..stored.size {
     stored[k] = pixels[(k / depth * channels + k % depth) % stored.size]
@@ -52,6 +71,15 @@ inline fn packed<depth>(pixels: Pixels) -> Pixels {
 
 pub inline fn store_whole<depth>(edit bytes: [u8], at: Int, pixels: Pixels) {
   require 0 <= at <= bytes.size - group * depth
+
+  claim every i in 0..bytes.size {
+    bytes[i]
+      == if at <= i < at + group * depth {
+        pixels[(i - at) / depth * channels + (i - at) % depth]
+      } else {
+        (old bytes)[i]
+      }
+  }
 
   if depth == channels {
     for k in 0..pixels.size { bytes[at + k] = pixels[k] }
@@ -66,6 +94,19 @@ pub inline fn store_whole<depth>(edit bytes: [u8], at: Int, pixels: Pixels) {
 // Writes those pixels of a group whose numbers are in start..end. Its first pixel belongs at `at`,
 // but only the ones that are written have to be in the buffer.
 pub inline fn store<depth>(edit bytes: [u8], at: Int, pixels: Pixels, start: Int, end: Int) {
+  spec first = at + max(start, 0) * depth
+  spec last = at + min(end, group) * depth
+  proved require first >= last or 0 <= first and last <= bytes.size
+
+  claim every i in 0..bytes.size {
+    bytes[i]
+      == if first <= i < last {
+        pixels[(i - at) / depth * channels + (i - at) % depth]
+      } else {
+        (old bytes)[i]
+      }
+  }
+
   if start <= 0 and end >= group {
     store_whole<depth>(edit bytes, at, pixels)
     return

@@ -242,8 +242,22 @@ pub inline fn Row.cell<planes>(self, number: Int) -> read Cell<planes>? {
   if @cells.get(number) is some(some(cell)) { cell.value } else { none }
 }
 
+pub spec fn Cell.byte<planes>(self, column: Int, channel: Int) -> u8 {
+  if 0 <= column < side and 0 <= channel < planes {
+    to_byte(@levels[channel * side + column])
+  } else {
+    255
+  }
+}
+
 // Rounds a cell's levels to its four groups of pixels.
 pub inline fn Cell.groups<planes>(self) -> [Pixels; side / group] {
+  claim every part in 0..result.size {
+    every k in 0..group * channels {
+      result[part][k] == @byte(part * group + k / channels, k % channels)
+    }
+  }
+
   var groups = [pixels.blank; side / group]
   for half in 0..side / run {
     at = half * run

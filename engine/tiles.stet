@@ -1,8 +1,13 @@
 // The grid of square tiles that a stroke's paint is laid out by.
 
+import ./rect { max_distance }
+
 // A dab measures each pixel from the corner of its tile, so changing this would change how some
 // pixels round.
 pub const side = 64
+
+// A tile's place in its row.
+pub type TileNumber = Int where 0 <= it < max_distance / side
 
 // A coat cuts its tiles into bands of this many rows.
 pub const band_height = 16

@@ -4,15 +4,16 @@
 // Each dab drags along what was under the one before it, and then lays down its own paint.
 
 import ./bands { pixels_for_threads }
-import ./blend { Weights, mix_pixels }
+import ./blend { Weights, mix, mix_pixels }
 import ./dab { Dab }
 import ./image { Color, Image, channels }
-import ./pixels { group }
+import ./pixels { Pixels, group }
 import ./rect { Extent, Rect }
+import ./rows { has_room, layout_of, mix_in, offset, put, put_whole }
 import ./share { Level }
-import ./smear { Row, Smear }
+import ./smear { Cell, Row, Smear }
 import ./sparse { Sparse }
-import ./tiles { side }
+import ./tiles { TileNumber, side }
 
 // Every dab moves its rows to the cores and back, so each is boxed to make that cheap.
 type Rows<planes> = Sparse<Box<Row<planes>>?>
@@ -149,42 +150,63 @@ inline fn find_row<planes>(
   row_at(others, y)
 }
 
-// Writes a part of the picture into `rows`, with the paint over it. `rows` has the columns of
-// `frame`, and starts at the part's top.
+// Returns how a channel of a pixel looks with the paint over it. It's mixed once, by the opacity,
+// however many dabs have reached it.
+pub spec fn Wet.over<planes>(self, under: u8, x: Int, y: Int, channel: Int) -> u8 {
+  opaque
+
+  cell = @cell_at(x / side, y) else return under
+  mix(under, cell.byte(x % side, channel), @opacity)
+}
+
+spec fn Wet.cell_at<planes>(self, number: Int, y: Int) -> Cell<planes>? {
+  if row_at(@rows, y) is some(row) { row.cell(number) } else { none }
+}
+
+pub spec fn Wet.shown<planes>(self, picture: Image, x: Int, y: Int, channel: Int) -> u8 {
+  @over(picture.byte(x, y, channel), x, y, channel)
+}
+
+// Writes a part of the picture into `rows`, with the paint over it. `rows` holds the pixels of
+// `frame`.
 pub simd fn Wet.draw<planes>(self, picture: Image, part: Rect, edit rows: [u8], frame: Rect) {
+  proved require planes == picture.depth
+  proved require has_room(rows.size, part, frame, channels), part.is_inside(picture.bounds())
+
+  claim @has_drawn(picture, rows, old rows, part, frame, 0, part.bottom)
+
   opacity = @opacity
-  weights: Weights = [opacity; 2 * group]
   stride = frame.width() * channels
   untouched = Row<planes>.new()
   for y in part.top..part.bottom {
+    invariant @has_drawn(picture, rows, old rows, part, frame, 0, y)
+
     row = row_at(@rows, y) else untouched
     upcoming = row_at(@rows, y + 1) else untouched
     for number in part.left / side..(part.right + side - 1) / side {
-      x = number * side
-      at = (y - part.top) * stride + (x - frame.left) * channels
-      upcoming.prefetch(number)
-      for k in 0..4 { rows.prefetch(at + stride + k * 64) }
+      invariant @has_drawn(picture, rows, old rows, part, frame, number * side, y)
 
-      var shown = [pixels.blank; 4], has_paint = false
-      if row.cell(number) is some(cell) { (shown, has_paint) = (cell.groups(), true) }
-      if not has_paint or opacity < 255 {
-        picture.prefetch_tile_row<planes>(x, y + 1)
-        under = picture.tile_row<planes>(x, y)
-        for k in 0..4 {
-          shown[k] = if has_paint { mix_pixels(under[k], shown[k], weights) } else { under[k] }
-        }
+      x = number * side
+      upcoming.prefetch(number)
+      for k in 0..4 {
+        rows.prefetch(offset<channels>(x, y, frame) + stride + k * 64)
       }
 
+      shown = @tile_row(picture, row, number, y, opacity)
       if part.left <= x and x + side <= part.right {
-        edit out = rows[at..at + side * channels]
         for k in 0..4 {
-          pixels.store_whole<channels>(edit out, k * group * channels, shown[k])
+          invariant @has_drawn(picture, rows, old rows, part, frame, x + k * group, y)
+
+          prove @is_shown(picture, shown[k], x + k * group, y)
+          put_whole<channels>(edit rows, x + k * group, y, shown[k], part, frame)
         }
       } else {
         for k in 0..4 {
-          (start, end) = (part.left - x - k * group, part.right - x - k * group)
-          if start < group and end > 0 {
-            pixels.store<channels>(edit rows, at + k * group * channels, shown[k], start, end)
+          invariant @has_drawn(picture, rows, old rows, part, frame, x + k * group, y)
+
+          prove @is_shown(picture, shown[k], x + k * group, y)
+          if part.left < x + (k + 1) * group and x + k * group < part.right {
+            put<channels>(edit rows, x + k * group, y, shown[k], part, frame)
           }
         }
       }
@@ -192,22 +214,136 @@ pub simd fn Wet.draw<planes>(self, picture: Image, part: Rect, edit rows: [u8], 
   }
 }
 
-// Lays the paint in a part's rows into those of the picture, which start at the part's top.
-pub simd fn Wet.merge<planes>(self, part: Rect, edit rows: [u8], width: Extent) {
+// Returns how one row of a tile looks.
+inline fn Wet.tile_row<planes>(
+  self,
+  picture: Image,
+  row: Row<planes>,
+  number: TileNumber,
+  y: Extent,
+  opacity: u8,
+) -> [Pixels; 4] {
+  proved require planes == picture.depth, y < picture.height, opacity == @opacity
+  proved require identical(row.cell(number), @cell_at(number, y))
+
+  claim every k in 0..4 { @is_shown(picture, result[k], number * side + k * group, y) }
+
+  x = number * side
+  weights: Weights = [opacity; 2 * group]
+  var shown = [pixels.blank; 4], has_paint = false
+  if row.cell(number) is some(cell) { (shown, has_paint) = (cell.groups(), true) }
+  spec paint = shown
+  proof mixes_a_cell(self, number, y, paint)
+  if has_paint and opacity == 255 { return shown }
+  picture.prefetch_tile_row<planes>(x, y + 1)
+  under = picture.tile_row<planes>(x, y)
+  for k in 0..4 {
+    invariant every j in 0..4 {
+      if j < k { @is_shown(picture, shown[j], x + j * group, y) } else { shown[j] == paint[j] }
+    }
+
+    shown[k] = if has_paint { mix_pixels(under[k], shown[k], weights) } else { under[k] }
+  }
+
+  shown
+}
+
+// Lays the paint in a part into `rows`, which holds the picture's pixels in `frame`.
+pub simd fn Wet.merge<planes>(self, part: Rect, edit rows: [u8], frame: Rect) {
+  proved require frame.left == 0, has_room(rows.size, part, frame, planes)
+
+  claim @has_merged(rows, old rows, part, frame, 0, part.bottom)
+
   weights: Weights = [@opacity; 2 * group]
+  untouched = Row<planes>.new()
   for y in part.top..part.bottom {
-    row = row_at(@rows, y) else continue
-    upcoming = row_at(@rows, y + 1) else row
+    invariant @has_merged(rows, old rows, part, frame, 0, y)
+
+    row = row_at(@rows, y) else untouched
+    upcoming = row_at(@rows, y + 1) else untouched
     for number in part.left / side..(part.right + side - 1) / side {
+      invariant @has_merged(rows, old rows, part, frame, number * side, y)
+
       upcoming.prefetch(number)
+      prove identical(row.cell(number), @cell_at(number, y))
       cell = row.cell(number) else continue
       paint = cell.groups()
+      proof mixes_a_cell(self, number, y, paint)
       for k in 0..4 {
+        invariant @has_merged(rows, old rows, part, frame, number * side + k * group, y)
+
         x = number * side + k * group
-        if x >= width { break }
-        at = ((y - part.top) * width + x) * planes
-        mixed = mix_pixels(pixels.load<planes>(rows, at), paint[k], weights)
-        pixels.store<planes>(edit rows, at, mixed, 0, width - x)
+        if x < part.right {
+          mix_in<planes>(edit rows, x, y, paint[k], weights, part, frame)
+        }
+      }
+    }
+  }
+}
+
+// Whether the part has been drawn as far as a pixel, and nothing else has changed.
+pub spec fn Wet.has_drawn<planes>(
+  self,
+  picture: Image,
+  rows: [u8],
+  before: [u8],
+  part: Rect,
+  frame: Rect,
+  x: Int,
+  y: Int,
+) -> Bool {
+  layout = layout_of(frame, channels)
+  rows.size == before.size and every i in 0..rows.size {
+    rows[i]
+      == if layout.is_done(i, part, x, y, 1) {
+        @shown(picture, layout.x(i), layout.y(i), i % channels)
+      } else {
+        before[i]
+      }
+  }
+}
+
+// The same for merging.
+pub spec fn Wet.has_merged<planes>(
+  self,
+  rows: [u8],
+  before: [u8],
+  part: Rect,
+  frame: Rect,
+  x: Int,
+  y: Int,
+) -> Bool {
+  layout = layout_of(frame, planes)
+  rows.size == before.size and every i in 0..rows.size {
+    rows[i]
+      == if layout.is_done(i, part, x, y, 1) {
+        @over(before[i], layout.x(i), layout.y(i), i % planes)
+      } else {
+        before[i]
+      }
+  }
+}
+
+spec fn Wet.is_shown<planes>(self, picture: Image, shown: Pixels, x: Int, y: Int) -> Bool {
+  every k in 0..shown.size {
+    if x + k / channels < picture.width {
+      shown[k] == @shown(picture, x + k / channels, y, k % channels)
+    }
+  }
+}
+
+proof fn mixes_a_cell<planes>(wet: Wet<planes>, number: TileNumber, y: Extent, paint: [Pixels; 4]) {
+  require if wet.cell_at(number, y) is some(cell) { paint == cell.groups() }
+
+  claim every part in 0..4 {
+    every k in 0..group * channels {
+      every under: u8 {
+        wet.over(under, number * side + part * group + k / channels, y, k % channels)
+          == if wet.cell_at(number, y) is none {
+            under
+          } else {
+            mix(under, paint[part][k], wet.opacity)
+          }
       }
     }
   }

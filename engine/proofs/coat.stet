@@ -1,8 +1,10 @@
-// Why a coat only has to stamp the bands and patches that its dabs cross.
+// Why a coat only has to stamp the bands and patches that its dabs cross, and why it
+// draws each pixel with the weight that they add up to.
 
 part of coat
 
-import ../patch { is_passed_by, starts_right }
+import ../patch { has_the_weight, is_passed_by, starts_right }
+import ../tiles { index_of }
 
 // How many of each the largest canvas has, down and across.
 const band_count = max_distance / band_height
@@ -110,4 +112,194 @@ proof fn other_bands_hold(
       band_is_passed_by(before.item(k, no_band), history, dabs, k * band_height)
     }
   }
+}
+
+// Drawing
+
+spec fn Coat.is_paint(self, paint: Pixels) -> Bool {
+  every k in 0..paint.size { paint[k] == @color.rgba()[k % channels] }
+}
+
+spec fn Coat.has_weights(self, strip: Strip, x: Int, y: Int) -> Bool {
+  every k in 0..strip.size {
+    if @history.canvas.has(x + k / 16 * 4 + k % 4, y + k / 4 % 4) {
+      strip[k] == @weight_at(x + k / 16 * 4 + k % 4, y + k / 4 % 4)
+    }
+  }
+}
+
+spec fn Coat.patch_at(self, x: Int, y: Int) -> Patch {
+  @bands.item(y / band_height, no_band).item(x / side, unreached)
+}
+
+proof fn pixel_has_its_weight(coat: Coat, x: Extent, y: Extent) {
+  require x < max_distance, y < max_distance
+
+  claim coat.patch_at(x, y).is_full_only_from(coat.history.enough)
+  claim if coat.history.canvas.has(x, y) {
+    coat.weight_at(x, y) == weight(coat.patch_at(x, y).coverage_at(index_of(x, y)), coat.opacity)
+  }
+
+  prove band_holds(coat.bands.item(y / band_height, no_band), coat.history, y / band_height)
+  prove coat.patch_at(x, y).holds(coat.history, x / side * side, y / band_height * band_height)
+
+  has_the_weight(coat.patch_at(x, y), coat.history, coat.opacity, x, y)
+}
+
+proof fn finds_the_strip(coat: Coat, x: Extent, y: Extent) {
+  require x < max_distance, y < max_distance, x % group == 0, y % 4 == 0
+
+  spec patch = coat.patch_at(x, y)
+  claim patch.is_full_only_from(coat.history.enough)
+  claim every k in 0..4 * group {
+    if coat.history.canvas.has(x + k / 16 * 4 + k % 4, y + k / 4 % 4) {
+      coat.weight_at(x + k / 16 * 4 + k % 4, y + k / 4 % 4)
+        == weight(patch.coverage_at(strip_at(x, y) * 16 + k), coat.opacity)
+    }
+  } by {
+    is_in_the_strip(x, y, k)
+    pixel_has_its_weight(coat, x + k / 16 * 4 + k % 4, y + k / 4 % 4)
+  }
+
+  pixel_has_its_weight(coat, x, y)
+}
+
+proof fn is_in_the_strip(x: Extent, y: Extent, k: Int) {
+  require x < max_distance, y < max_distance, x % group == 0, y % 4 == 0, 0 <= k < 4 * group
+
+  spec column = x + k / 16 * 4 + k % 4
+  spec row = y + k / 4 % 4
+  claim column / side == x / side and row / band_height == y / band_height
+  claim column < max_distance
+    and row < max_distance
+    and index_of(column, row) == strip_at(x, y) * 16 + k
+}
+
+proof fn bare_is_unchanged(coat: Coat, under: u8, x: Int, y: Int, channel: Int) {
+  about coat.over(under, x, y, channel)
+  claim if coat.weight_at(x, y) == 0 { coat.over(under, x, y, channel) == under }
+}
+
+// There's no paint beside a band's patches.
+proof fn is_bare_beyond(coat: Coat, top: Extent) {
+  require top < max_distance, top % 4 == 0
+
+  spec band = coat.bands.item(top / band_height, no_band)
+  claim band.end() <= patch_count
+  claim every x: Int {
+    every y in top..top + 4 {
+      if x < band.first * side or x >= band.end() * side { coat.weight_at(x, y) == 0 }
+    }
+  } by {
+    if coat.history.canvas.has(x, y) { pixel_has_its_weight(coat, x, y) }
+  }
+}
+
+proof fn is_bare(coat: Coat, left: Extent, top: Extent) {
+  require left < max_distance, top < max_distance, left % group == 0, top % 4 == 0
+  require every k in 0..4 * group {
+    coat.patch_at(left, top).coverage_at(strip_at(left, top) * 16 + k) == 0
+  }
+
+  claim every x in left..left + group {
+    every y in top..top + 4 { coat.weight_at(x, y) == 0 }
+  } by {
+    spec k = (x - left) / 4 * 16 + (y - top) * 4 + (x - left) % 4
+    prove x == left + k / 16 * 4 + k % 4 and y == top + k / 4 % 4
+    is_in_the_strip(left, top, k)
+    pixel_has_its_weight(coat, x, y)
+  }
+}
+
+spec fn Coat.is_shown(self, picture: Image, shown: Pixels, x: Int, y: Int) -> Bool {
+  every k in 0..shown.size {
+    if x + k / channels < picture.width {
+      shown[k] == @shown(picture, x + k / channels, y, k % channels)
+    }
+  }
+}
+
+proof fn mixes_a_row(coat: Coat, paint: Pixels, strip: Strip, x: Extent, y: Extent, row: Quarter) {
+  require coat.is_paint(paint), coat.has_weights(strip, x, y)
+
+  spec weights = weights_of_row(strip, row)
+  claim every k in 0..paint.size {
+    every under: u8 {
+      if coat.history.canvas.has(x + k / channels, y + row) {
+        mix(under, paint[k], u8(weights[k / 2]))
+          == coat.over(under, x + k / channels, y + row, k % channels)
+      }
+    }
+  } by {
+    spec j = k / 16 * 16 + row * 4 + k / 4 % 4
+    prove weights[k / 2] == strip[j] and j / 16 * 4 + j % 4 == k / channels and j / 4 % 4 == row
+  }
+}
+
+proof fn shows_a_row(
+  coat: Coat,
+  picture: Image,
+  under: Pixels,
+  paint: Pixels,
+  strip: Strip,
+  x: Extent,
+  y: Extent,
+  row: Quarter,
+) {
+  require coat.history.canvas == picture.bounds(), y + row < picture.height
+  require picture.has_group(x, y + row, under), coat.is_paint(paint), coat.has_weights(strip, x, y)
+
+  claim coat.is_shown(picture, mix_pixels(under, paint, weights_of_row(strip, row)), x, y + row)
+  claim if every share in strip { share == 0 } { coat.is_shown(picture, under, x, y + row) }
+
+  mixes_a_row(coat, paint, strip, x, y, row)
+}
+
+// Whether the first `count` rows of a strip have been drawn, and nothing else has changed.
+spec fn Coat.has_drawn_strip(
+  self,
+  picture: Image,
+  rows: [u8],
+  before: [u8],
+  part: Rect,
+  frame: Rect,
+  x: Int,
+  y: Int,
+  count: Int,
+) -> Bool {
+  layout = layout_of(frame, channels)
+  rows.size == before.size and every i in 0..rows.size {
+    rows[i]
+      == if is_in_strip(layout.x(i), layout.y(i), part, x, y, count) {
+        @shown(picture, layout.x(i), layout.y(i), i % channels)
+      } else {
+        before[i]
+      }
+  }
+}
+
+spec fn Coat.has_merged_strip(
+  self,
+  rows: [u8],
+  before: [u8],
+  part: Rect,
+  frame: Rect,
+  depth: Int,
+  x: Int,
+  y: Int,
+  count: Int,
+) -> Bool {
+  layout = layout_of(frame, depth)
+  depth > 0 and rows.size == before.size and every i in 0..rows.size {
+    rows[i]
+      == if is_in_strip(layout.x(i), layout.y(i), part, x, y, count) {
+        @over(before[i], layout.x(i), layout.y(i), i % depth)
+      } else {
+        before[i]
+      }
+  }
+}
+
+spec fn is_in_strip(x: Int, y: Int, part: Rect, left: Int, top: Int, count: Int) -> Bool {
+  part.has(x, y) and left <= x < left + group and top <= y < top + count
 }

@@ -3,6 +3,7 @@
 part of patch
 
 import ../history { one_more, out_of_reach }
+import ../tiles { index_of }
 import ../dab { block_limits_hold, no_strength_no_share }
 
 spec fn are_depths_at(depths: [F32], left: Extent, top: Extent) -> Bool {
@@ -364,4 +365,31 @@ pub proof fn starts_right(history: History, left: Extent, top: Extent) {
   require history.dabs.is_empty(), is_corner(left, top)
 
   claim unreached.holds(history, left, top)
+}
+
+// Reading a patch
+
+proof fn reads_four_bits(blocks: Blocks, first: StripStart) {
+  claim if (blocks >> first) & 15 == 0 {
+    every k in 0..4 { not has_bit(blocks, first + k) }
+  }
+
+  claim if (blocks >> first) & 15 == 15 {
+    every k in 0..4 { has_bit(blocks, first + k) }
+  }
+}
+
+pub proof fn has_the_weight(patch: Patch, history: History, opacity: u8, x: Extent, y: Extent) {
+  require patch.holds(history, x - x % side, y - y % band_height),
+    history.enough == blend.full_coverage(opacity)
+
+  claim patch.is_full_only_from(history.enough)
+  claim if history.canvas.has(x, y) {
+    weight(patch.coverage_at(index_of(x, y)), opacity)
+      == weight(covered(history.dabs, x, y), opacity)
+  }
+
+  spec i = index_of(x, y)
+  prove 0 <= i < patch_pixels and column_of(i) == x % side and row_of(i) == y % band_height
+  prove is_right(patch.coverage_at(i), history, x, y)
 }
