@@ -236,6 +236,11 @@ pub fn Dab.center_pixel(self) -> (Position, Position) { (edge_of(@x), edge_of(@y
 // The columns of row `y` that a dab may reach, and those in which it's certainly solid.
 pub data Chord { y: Extent, left: Extent, right: Extent, solid_left: Extent, solid_right: Extent }
 
+pub spec fn Chord.is_in(self, area: Rect) -> Bool {
+  (@left >= @right or area.left <= @left and @right <= area.right)
+    and (@solid_left >= @solid_right or area.left <= @solid_left and @solid_right <= area.right)
+}
+
 // What's the same for all of a dab's chords.
 pub type Chords {
   x: F64,
@@ -248,7 +253,7 @@ pub type Chords {
   columns_per_unit: F64,
   inner: F64,
   outer: F64,
-  area: Rect,
+  pub readonly area: Rect,
 }
 
 pub fn Dab.chords(self) -> Chords {
@@ -267,6 +272,8 @@ pub fn Dab.chords(self) -> Chords {
 }
 
 pub inline fn Chords.at(self, y: Extent) -> Chord {
+  claim result.y == y and result.is_in(@area)
+
   down = F64(y) + 0.5 - @y
   (left, right) = @columns_within(@outer, down)
   (solid_left, solid_right) = @columns_within(@inner, down)
@@ -357,7 +364,7 @@ pub spec fn Dab.share_at(self, x: Extent, y: Extent) -> Share {
 pub spec fn Dab.misses(self, x: Extent, y: Extent) -> Bool {
   opaque
 
-  @share_for(@strength_at(x, y), x, y) == 0
+  @strength_at(x, y).abs() <= 1e-10 and @share_for(@strength_at(x, y), x, y) == 0
 }
 
 // Whether it leaves the rest of the canvas alone without being trimmed, or else says that it may

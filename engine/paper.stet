@@ -45,7 +45,7 @@ pub spec fn depth_at(x: Size, y: Size) -> F32 {
 }
 
 pub inline fn row_depths(y: Size) -> [F32] {
-  claim result.size == period
+  claim result.size == period and every depth in result { 0.0 <= depth <= 256.0 }
 
   depths.by_row[y % period * period..][..period]
 }

@@ -1,24 +1,54 @@
 // One row of wet paint, and what a smudging dab does to it.
 
-import ./dab { Chord, Chords, Corner, Dab, share_of }
+part proofs/smear
+
+import ./dab { Chord, Chords, Corner, Dab, Footprint, share_of }
 import ./image { Color, Image, channels }
-import ./paper
+import ./paper { Contact }
 import ./pixels { Pixels, group }
-import ./rect { Extent, Rect }
+import ./rect { Extent, Rect, max_distance }
 import ./share { Level, Share, approach, to_byte, to_level }
 import ./sparse { Sparse }
-import ./tiles { side }
+import ./tiles { TileNumber, side }
 
 // How many levels fill a vector.
 const run = 32
 
+// Where a run starts in its tile.
+type RunStart = Int where it == 0 or it == run
+
 // One row of a tile. It has all of its reds, then its greens, and so on, to suit vectors.
 pub type Cell<planes> { levels: [Level; side * planes] }
 
+type Slot<planes> = Box<Cell<planes>>?
+
 // Where it has no cell, it's the same as the picture.
-pub type Row<planes> { cells: Sparse<Box<Cell<planes>>?> }
+pub type Row<planes> { cells: Sparse<Slot<planes>> }
 
 pub fn Row.new<planes>() -> Row<planes> { Row { cells: Sparse {} } }
+
+pub spec fn Row.level<planes>(self, picture: Image, x: Int, y: Int, plane: Int) -> Level {
+  if @cell(x / side) is some(cell) and 0 <= x and 0 <= plane < planes {
+    cell.levels[plane * side + x % side]
+  } else {
+    to_level(picture.byte(x, y, plane))
+  }
+}
+
+// Whether two versions of row `y` are the same outside an area.
+pub spec fn Row.differs_only_in<planes>(
+  self,
+  other: Row<planes>,
+  picture: Image,
+  y: Int,
+  area: Rect,
+) -> Bool {
+  every x in 0..picture.width {
+    every plane in 0..planes {
+      area.has(x, y) or @level(picture, x, y, plane) == other.level(picture, x, y, plane)
+    }
+  }
+}
 
 pub inline fn Row.prefetch<planes>(self, number: Int) {
   if @cells.get(number) is some(some(cell)) {
@@ -28,14 +58,31 @@ pub inline fn Row.prefetch<planes>(self, number: Int) {
 
 // Copies one row of a tile from the picture, to planes that are `stride` apart.
 simd fn load<planes>(picture: Image, x: Extent, y: Extent, edit levels: [Level], stride: Size) {
+  proved require (planes - 1) * stride + side <= levels.size
+
+  spec is_a_cell = planes == picture.depth and y < picture.height and stride == side
+  claim if is_a_cell { is_copied(levels, planes, picture, x, y) }
+
   groups = picture.tile_row<planes>(x, y)
   for plane in 0..planes {
-    edit out = levels[plane * stride..plane * stride + side]
-    for part in 0..4 {
-      var bytes = [u8(0); group]
-      for k in 0..group { bytes[k] = groups[part][k * channels + plane] }
-      for k in 0..group { out[part * group + k] = to_level(bytes[k]) }
-    }
+    invariant if is_a_cell { is_copied(levels, plane, picture, x, y) }
+
+    proof mul_monotonic(plane, planes - 1, stride)
+    load_plane(groups, plane, edit levels[plane * stride..plane * stride + side])
+  }
+}
+
+inline fn load_plane(groups: [Pixels; 4], plane: Int, edit out: [Level]) {
+  require 0 <= plane < channels, out.size == side
+
+  claim every k in 0..side {
+    out[k] == to_level(groups[k / group][k % group * channels + plane])
+  }
+
+  for part in 0..4 {
+    var bytes = [u8(0); group]
+    for k in 0..group { bytes[k] = groups[part][k * channels + plane] }
+    for k in 0..group { out[part * group + k] = to_level(bytes[k]) }
   }
 }
 
@@ -48,8 +95,40 @@ inline fn Row.make_cells<planes>(
   end: Size,
   next: Int,
 ) {
+  proved require planes == picture.depth, y < picture.height, first < end <= max_distance / side
+
+  claim @cells.first <= first and end <= @cells.end()
+  claim every number in first..end { @cells.item(number, none) is not none }
+  claim @differs_only_in(old self, picture, y, Rect.empty())
+
   @cells.include(first, end, none)
-  for i, edit slot in @cells.range(first, end) {
+  spec before = self
+  fill_slots(edit @cells.range(first, end), picture, y, first, next)
+  proof looks_the_same(before, self, picture, y)
+}
+
+inline fn fill_slots<planes>(
+  edit slots: [Slot<planes>],
+  picture: Image,
+  y: Extent,
+  first: Size,
+  next: Int,
+) {
+  proved require planes == picture.depth,
+    y < picture.height,
+    first + slots.size <= max_distance / side
+
+  claim every i in 0..slots.size { is_filled(slots[i], (old slots)[i], picture, first + i, y) }
+
+  for i, edit slot in slots {
+    invariant every j in 0..slots.size {
+      if j < i {
+        is_filled(slots[j], (old slots)[j], picture, first + j, y)
+      } else {
+        identical(slots[j], (old slots)[j])
+      }
+    }
+
     if slot is none {
       picture.prefetch_tile_row<planes>((first + i) * side, next)
       var cell = Box.of(Cell<planes> { levels: [0; side * planes] })
@@ -61,7 +140,7 @@ inline fn Row.make_cells<planes>(
 
 // A dab, and how far it drags the paint.
 pub type Smear {
-  dab: Dab,
+  pub readonly dab: Dab,
   chords: Chords,
   color: Color,
   across: i32,
@@ -69,15 +148,28 @@ pub type Smear {
   // The part of the dab's area that paint is dragged onto. None comes from outside the canvas.
   dragged: Rect,
 }
+  claim @chords.area == @dab.area
+  claim @dragged.top == @dragged.bottom
+    or @down <= @dragged.top and @dragged.bottom <= max_distance + @down
 
-pub fn Smear.new(dab: Dab, color: Color, across: Int, down: Int, canvas: Rect) -> Smear {
+// Whether it can be applied to a picture, with `planes` channels for each pixel.
+pub spec fn Smear.suits(self, picture: Image, planes: Int) -> Bool {
+  planes == picture.depth
+    and @dab.keeps_to_its_area(picture.bounds())
+    and not @dab.area.is_empty()
+    and @dab.area.is_inside(picture.bounds())
+}
+
+pub fn Smear.new(dab: Dab, color: Color, across: i32, down: i32, canvas: Rect) -> Smear {
+  claim identical(result.dab, dab)
+
   dragged = if across == 0 and down == 0 {
     Rect.empty()
   } else {
-    dab.area.clip(across, down, canvas.right + across, canvas.bottom + down)
+    dab.area.clip(across, down, canvas.right + Int(across), canvas.bottom + Int(down))
   }
 
-  Smear { dab, chords: dab.chords(), color, across: i32(across), down: i32(down), dragged }
+  Smear { dab, chords: dab.chords(), color, across, down, dragged }
 }
 
 // Smears row `y` with paint from `source`, the row that's `down` above it. If `down` is 0, the
@@ -92,6 +184,10 @@ pub simd fn Smear.apply<planes>(
   upcoming: Row<planes>,
   edit carried: List<Level>,
 ) {
+  proved require @suits(picture, planes), @dab.area.top <= y < @dab.area.bottom
+
+  claim row.differs_only_in(old row, picture, y, @dab.area)
+
   chord = @chords.at(y)
   if chord.left >= chord.right { return }
   (first, end) = (chord.left / side, chord.right.ceil_div(side))
@@ -108,7 +204,15 @@ pub simd fn Smear.apply<planes>(
     }
   }
 
-  @put_down(edit row.cells.range(first, end), chord, carried[..size], upcoming)
+  spec before = row
+  @put_down(
+    edit row.cells.range(first, end),
+    chord,
+    carried[..size],
+    upcoming,
+    proof_only(picture.bounds()),
+  )
+  proof keeps_the_rest(before, row, picture, y, @dab.area)
 }
 
 inline fn Smear.drags_onto(self, y: Extent) -> Bool { @dragged.top <= y < @dragged.bottom }
@@ -122,6 +226,10 @@ inline fn Smear.pick_up<planes>(
   chord: Chord,
   edit carried: [Level],
 ) {
+  proved require @drags_onto(chord.y), chord.left < chord.right
+  proved require carried.size
+    == (chord.right.ceil_div(side) - chord.left / side + 1) * side * planes
+
   stride = carried.size / planes
   start = chord.left / side + (-Int(@across)).floor_div(side)
   (left, right) = (max(chord.left - @across, 0), min(chord.right - @across, picture.width))
@@ -146,92 +254,224 @@ const tile_columns: List<F32> = List.filled_by(side, i => F32(i))
 // anything, since the dab has no strength there.
 simd fn Smear.put_down<planes>(
   self,
-  edit cells: [Box<Cell<planes>>?],
+  edit cells: [Slot<planes>],
   chord: Chord,
   carried: [Level],
   upcoming: Row<planes>,
+  canvas: ProofOnly<Rect>,
 ) {
   require carried.size == (cells.size + 1) * side * planes
+  proved require @dab.keeps_to_its_area(canvas),
+    @dab.area.top <= chord.y < @dab.area.bottom,
+    chord.is_in(@dab.area)
+  proved require chord.left / side + cells.size <= max_distance / side,
+    every slot in cells { slot is not none }
 
-  (falloff, contact, flow, smudge) = (@dab.falloff, @dab.contact, @dab.flow, @dab.smudge)
-  (is_round, is_dragging, is_loaded) = (@dab.is_round(), @drags_onto(chord.y), flow > 0.0)
+  claim every i in 0..cells.size {
+    is_kept(cells[i], (old cells)[i], canvas, @dab.area, chord.left / side + i, chord.y)
+  }
+
   (first, stride) = (chord.left / side, (cells.size + 1) * side)
   (behind, skipped) = ((-Int(@across)).floor_div(side), (-Int(@across)).floor_mod(side))
-  rgba = @color.rgba()
   depths = paper.row_depths(chord.y)
-  row = F32(chord.y % side)
   for i, edit slot in cells {
-    edit cell = slot else panic("apply has made the cells")
-    upcoming.prefetch(first + i + behind)
-    footprint = @dab.footprint(Corner((first + i) * side, chord.y))
-    for half in 0..side / run {
-      (column, x) = (half * run, (first + i) * side + half * run)
-      if x + run <= chord.left or x >= chord.right { continue }
-
-      var strengths = [falloff.core; run]
-      if x < chord.solid_left or x + run > chord.solid_right {
-        if is_round {
-          for k in 0..run {
-            strengths[k] = footprint.round_square_at(tile_columns[column + k], row)
-          }
-        } else {
-          for k in 0..run {
-            strengths[k] = footprint.square_at(tile_columns[column + k], row)
-          }
-        }
-
-        for k in 0..run { strengths[k] = falloff.at(strengths[k].sqrt()) }
-      }
-
-      if contact.has_grain {
-        at = x / run % (paper.period / run) * run
-        for k in 0..run { strengths[k] *= contact.at(depths[at + k]) }
-      }
-
-      if @dab.may_spill { trim(edit strengths, x, @dab.area) }
-
-      var levels: [[Level; run]; planes] = [[0; run]; planes]
-      for plane in 0..planes {
-        for k in 0..run { levels[plane][k] = cell.levels[plane * side + column + k] }
-      }
-
-      if is_dragging {
-        var pulls = copy strengths
-        if x < @dragged.left or x + run > @dragged.right { trim(edit pulls, x, @dragged) }
-        pulled = shares(pulls, smudge)
-        for plane in 0..planes {
-          at = plane * stride + i * side + skipped + column
-          for k in 0..run {
-            levels[plane][k] = approach(levels[plane][k], carried[at + k], pulled[k])
-          }
-        }
-      }
-
-      if is_loaded {
-        added = shares(strengths, flow)
-        for plane in 0..planes {
-          paint = to_level(rgba[plane])
-          for k in 0..run {
-            levels[plane][k] = approach(levels[plane][k], paint, added[k])
-          }
-        }
-      }
-
-      for plane in 0..planes {
-        for k in 0..run { cell.levels[plane * side + column + k] = levels[plane][k] }
+    invariant every j in 0..cells.size {
+      if j < i {
+        is_kept(cells[j], (old cells)[j], canvas, @dab.area, first + j, chord.y)
+      } else {
+        identical(cells[j], (old cells)[j])
       }
     }
+
+    edit cell = slot else panic("apply has made the cells")
+    upcoming.prefetch(first + i + behind)
+    @smear_cell(
+      edit cell.value,
+      first + i,
+      chord,
+      carried,
+      i * side + skipped,
+      stride,
+      depths,
+      canvas,
+    )
+  }
+}
+
+// Smears one cell. What lands on it starts at `from` in each plane of `carried`.
+inline fn Smear.smear_cell<planes>(
+  self,
+  edit cell: Cell<planes>,
+  number: TileNumber,
+  chord: Chord,
+  carried: [Level],
+  from: Size,
+  stride: Size,
+  depths: [F32],
+  canvas: ProofOnly<Rect>,
+) {
+  proved require @dab.keeps_to_its_area(canvas),
+    @dab.area.top <= chord.y < @dab.area.bottom,
+    chord.is_in(@dab.area)
+  proved require from + side <= stride, carried.size == stride * planes, are_depths(depths)
+
+  claim cell.keeps(old cell, canvas, @dab.area, number, chord.y)
+
+  footprint = @dab.footprint(Corner(number * side, chord.y))
+  for half in 0..side / run {
+    invariant cell.keeps(old cell, canvas, @dab.area, number, chord.y)
+
+    (column, x) = (half * run, number * side + half * run)
+    if x + run <= chord.left or x >= chord.right { continue }
+    strengths = @strengths(footprint, chord, x, column, depths, canvas)
+    @smear_run(edit cell, column, x, chord.y, strengths, carried, from + column, stride)
+  }
+}
+
+// Returns the dab's strength at each pixel of the run from `x` on, which is `column` in its tile.
+inline fn Smear.strengths(
+  self,
+  footprint: Footprint,
+  chord: Chord,
+  x: Extent,
+  column: RunStart,
+  depths: [F32],
+  canvas: ProofOnly<Rect>,
+) -> [F32; run] {
+  proved require @dab.keeps_to_its_area(canvas),
+    @dab.area.top <= chord.y < @dab.area.bottom,
+    chord.is_in(@dab.area)
+  proved require x < max_distance, x % side == column, are_depths(depths)
+  proved require identical(footprint, @dab.footprint(Corner(x - column, chord.y)))
+
+  claim every k in 0..run {
+    if canvas.has(x + k, chord.y) and not @dab.area.has(x + k, chord.y) { is_faint(result[k]) }
+  }
+
+  (falloff, contact, row) = (@dab.falloff, @dab.contact, F32(chord.y % side))
+  var strengths = [falloff.core; run]
+  if x < chord.solid_left or x + run > chord.solid_right {
+    if @dab.is_round() {
+      for k in 0..run {
+        strengths[k] = footprint.round_square_at(tile_columns[column + k], row)
+      }
+    } else {
+      for k in 0..run {
+        strengths[k] = footprint.square_at(tile_columns[column + k], row)
+      }
+    }
+
+    for k in 0..run { strengths[k] = falloff.at(strengths[k].sqrt()) }
+    prove every k in 0..run {
+      @dab.may_spill or identical(strengths[k], @dab.strength_at(x + k, chord.y))
+    } by {
+      finds_a_strength(@dab, x, column, chord.y, k)
+    }
+  }
+
+  prove every k in 0..run {
+    if not @dab.may_spill and canvas.has(x + k, chord.y) and not @dab.area.has(x + k, chord.y) {
+      @dab.misses(x + k, chord.y) and strengths[k].abs() <= 1e-10
+    }
+  }
+
+  if contact.has_grain {
+    meet_the_paper(edit strengths, contact, depths, x / run % (paper.period / run) * run)
+  }
+
+  if @dab.may_spill { trim(edit strengths, x, @dab.area) }
+  strengths
+}
+
+inline fn meet_the_paper(edit strengths: [F32; run], contact: Contact, depths: [F32], at: Size) {
+  require at + run <= depths.size
+  proved require are_depths(depths)
+
+  claim every k in 0..run {
+    if (old strengths)[k].abs() <= 1e-10 { is_faint(strengths[k]) }
+  } by {
+    stays_faint((old strengths)[k], contact.at(depths[at + k]))
+  }
+
+  for k in 0..run { strengths[k] *= contact.at(depths[at + k]) }
+}
+
+inline fn Smear.smear_run<planes>(
+  self,
+  edit cell: Cell<planes>,
+  column: RunStart,
+  x: Extent,
+  y: Extent,
+  strengths: [F32; run],
+  carried: [Level],
+  from: Size,
+  stride: Size,
+) {
+  proved require from + run <= stride, carried.size == stride * planes
+
+  claim every i in 0..side * planes {
+    cell.levels[i] == (old cell).levels[i]
+      or column <= i % side < column + run and not is_faint(strengths[i % side - column])
+  }
+
+  var levels: [[Level; run]; planes] = [[0; run]; planes]
+  for plane in 0..planes {
+    for k in 0..run { levels[plane][k] = cell.levels[plane * side + column + k] }
+  }
+
+  if @drags_onto(y) {
+    var pulls = copy strengths
+    if x < @dragged.left or x + run > @dragged.right { trim(edit pulls, x, @dragged) }
+    pulled = shares(pulls, @dab.smudge)
+    for plane in 0..planes {
+      invariant keeps_faint_lanes(levels, cell, column, strengths)
+
+      proof mul_monotonic(plane, planes - 1, stride)
+      at = plane * stride + from
+      for k in 0..run {
+        levels[plane][k] = approach(levels[plane][k], carried[at + k], pulled[k])
+      }
+    }
+  }
+
+  if @dab.flow > 0.0 {
+    (added, rgba) = (shares(strengths, @dab.flow), @color.rgba())
+    for plane in 0..planes {
+      invariant keeps_faint_lanes(levels, cell, column, strengths)
+
+      paint = to_level(rgba[plane])
+      for k in 0..run {
+        levels[plane][k] = approach(levels[plane][k], paint, added[k])
+      }
+    }
+  }
+
+  prove keeps_faint_lanes(levels, cell, column, strengths)
+  for plane in 0..planes {
+    for k in 0..run { cell.levels[plane * side + column + k] = levels[plane][k] }
   }
 }
 
 inline fn shares(strengths: [F32; run], amount: F32) -> [Share; run] {
+  proved require 0.0 <= amount <= 4e4
+
+  claim every k in 0..run {
+    if is_faint(strengths[k]) { result[k] == 0 }
+  } by {
+    has_no_share(strengths[k], amount)
+  }
+
   var shares: [Share; run] = [0; run]
   for k in 0..run { shares[k] = share_of(strengths[k], amount) }
   shares
 }
 
 // Clears the strengths, of the pixels from `x` on, that are outside an area's columns.
-inline fn trim(edit strengths: [F32; run], x: Int, area: Rect) {
+inline fn trim(edit strengths: [F32; run], x: Extent, area: Rect) {
+  claim every k in 0..run {
+    identical(strengths[k], if area.left <= x + k < area.right { (old strengths)[k] } else { 0.0 })
+  }
+
   (left, right) = (i32(area.left - x), i32(area.right - x))
   for k in 0..run {
     strengths[k] = if (i32(k) >= left) & (i32(k) < right) { strengths[k] } else { 0.0 }

@@ -3,9 +3,12 @@
 //
 // Each dab drags along what was under the one before it, and then lays down its own paint.
 
+part proofs/wet
+
 import ./bands { pixels_for_threads }
 import ./blend { Weights, mix, mix_pixels }
-import ./dab { Dab }
+import ./dab { Dab, Position }
+import ./history { keep_to_their_areas }
 import ./image { Color, Image, channels }
 import ./pixels { Pixels, group }
 import ./rect { Extent, Rect }
@@ -25,10 +28,10 @@ inline fn row_at<planes>(rows: Rows<planes>, y: Int) -> read Row<planes>? {
 // It keeps `planes` channels of each pixel. Over an opaque picture, alpha needn't be one of them.
 pub type Wet<planes> {
   color: Color,
-  opacity: u8,
+  pub readonly opacity: u8,
   rows: Rows<planes> = Sparse {},
   // The pixel that the last dab was centered in.
-  last_center: (Int, Int)? = none,
+  last_center: (Position, Position)? = none,
   // Scratch space for what a small dab is about to drag onto one row.
   carried: List<Level> = [],
 }
@@ -42,10 +45,18 @@ data Line<planes> { y: Extent, row: Box<Row<planes>> }
 const job_count = 32
 
 pub fn Wet.stamp<planes>(edit self, picture: Image, dabs: [Dab]) {
+  proved require planes == picture.depth, keep_to_their_areas(dabs, picture.bounds())
+
   for dab in dabs { @stamp_one(picture, dab) }
 }
 
 fn Wet.stamp_one<planes>(edit self, picture: Image, dab: Dab) {
+  proved require planes == picture.depth,
+    dab.keeps_to_its_area(picture.bounds()),
+    dab.area.is_inside(picture.bounds())
+
+  claim differ_only_in(@rows, old @rows, picture, dab.area) and @opacity == old @opacity
+
   // Paint moves by whole pixels, since resampling it at every dab would blur it. Taking the step
   // between two rounded centers keeps it from drifting away from the pen.
   (x, y) = dab.center_pixel()
@@ -54,39 +65,151 @@ fn Wet.stamp_one<planes>(edit self, picture: Image, dab: Dab) {
   area = dab.area
   if area.is_empty() { return }
 
-  smear = Smear(dab, @color, x - last_x, y - last_y, picture.bounds())
+  smear = Smear(dab, @color, i32(x - last_x), i32(y - last_y), picture.bounds())
   @rows.include(area.top, area.bottom, none)
   if area.width() * area.height() < 2 * pixels_for_threads {
-    @smear_in_turn(smear, picture, area)
+    smear_in_turn(edit @rows, smear, picture, edit @carried)
   } else {
-    @smear_in_parallel(smear, picture, area)
+    smear_in_parallel(edit @rows, smear, picture)
   }
+}
+
+// Returns an area's rows against the pen's direction, as `place` counts up.
+inline fn row_number(area: Rect, down: Int, place: Extent) -> Int {
+  if down > 0 { area.bottom - 1 - place } else { area.top + place }
 }
 
 // Going against the pen's direction means that a row only changes after its paint has been picked
 // up. So every pixel is dragged from how things were before this dab.
-fn Wet.smear_in_turn<planes>(edit self, smear: Smear, picture: Image, area: Rect) {
+fn smear_in_turn<planes>(
+  edit rows: Rows<planes>,
+  smear: Smear,
+  picture: Image,
+  edit carried: List<Level>,
+) {
+  proved require smear.suits(picture, planes), has_rows(rows, smear.dab.area)
+
+  claim differ_only_in(rows, old rows, picture, smear.dab.area)
+
+  area = smear.dab.area
   untouched = Row<planes>.new()
   for place in 0..area.height() {
-    y = if smear.down > 0 { area.bottom - 1 - place } else { area.top + place }
-    var line = @take_line(y)
-    source = row_at(@rows, y - smear.down) else untouched
-    smear.apply(picture, y, edit line.row.value, source, untouched, edit @carried)
-    @put_back(line)
+    invariant has_rows(rows, area) and differ_only_in(rows, old rows, picture, area)
+
+    y = row_number(area, smear.down, place)
+    var line = take_line(edit rows, y)
+    source = row_at(rows, y - smear.down) else untouched
+    smear.apply(picture, y, edit line.row.value, source, untouched, edit carried)
+    put_back(edit rows, line)
   }
 }
 
-inline fn Wet.take_line<planes>(edit self, y: Extent) -> Line<planes> {
-  Line { y, row: @rows.at(y).take() else Box.of(Row<planes>.new()) }
+inline fn take_line<planes>(edit rows: Rows<planes>, y: Extent) -> Line<planes> {
+  proved require rows.first <= y < rows.end()
+
+  claim rows.first == (old rows).first and rows.end() == (old rows).end()
+  claim result.y == y and identical(result.row.value, row_of(old rows, y))
+  claim every other: Extent {
+    other == y or identical(row_of(rows, other), row_of(old rows, other))
+  }
+
+  Line { y, row: rows.at(y).take() else Box.of(Row<planes>.new()) }
 }
 
-inline fn Wet.put_back<planes>(edit self, take line: Line<planes>) { @rows.at(line.y) = line.row }
+inline fn put_back<planes>(edit rows: Rows<planes>, take line: Line<planes>) {
+  proved require rows.first <= line.y < rows.end()
 
-fn Wet.smear_in_parallel<planes>(edit self, smear: Smear, picture: Image, area: Rect) {
-  var jobs = @take_jobs(area, smear.down)
-  jobs.parallel_each((_, edit job) => smear_lines(smear, picture, edit job, @rows))
-  for job in take jobs {
-    for line in take job { @put_back(line) }
+  claim rows.first == (old rows).first and rows.end() == (old rows).end()
+  claim every y: Extent {
+    identical(
+      row_of(rows, y),
+      if y == (old line).y { (old line).row.value } else { row_of(old rows, y) },
+    )
+  }
+
+  rows.at(line.y) = line.row
+}
+
+type Job<planes> = List<Line<planes>>
+
+fn smear_in_parallel<planes>(edit rows: Rows<planes>, smear: Smear, picture: Image) {
+  proved require smear.suits(picture, planes), has_rows(rows, smear.dab.area)
+
+  claim differ_only_in(rows, old rows, picture, smear.dab.area)
+
+  var jobs = take_jobs(edit rows, smear.dab.area, smear.down)
+  spec taken = jobs
+  jobs.parallel_each((k, edit job) => {
+    invariant jobs.size == taken.size and every j in 0..jobs.size {
+      if j < k {
+        is_smeared(jobs[j], taken[j], picture, smear.dab.area)
+      } else {
+        identical(jobs[j], taken[j])
+      }
+    }
+
+    smear_lines(smear, picture, edit job, rows)
+  })
+
+  proof are_all_smeared(jobs, taken, rows, old rows, picture, smear.dab.area)
+  put_all_back(
+    edit rows,
+    jobs,
+    proof_only(Goal { before: old rows, picture, area: smear.dab.area }),
+  )
+}
+
+inline fn put_all_back<planes>(
+  edit rows: Rows<planes>,
+  take jobs: List<Job<planes>>,
+  goal: ProofOnly<Goal<planes>>,
+) {
+  proved require has_rows(rows, goal.area),
+    every job in jobs {
+      every line in job { goal.allows_line(line) }
+    }
+
+  proved require every y: Extent { goal.allows(row_of(rows, y), y) or is_in_a_job(jobs, y) }
+
+  claim every y: Extent { goal.allows(row_of(rows, y), y) }
+
+  for j, job in take jobs {
+    invariant has_rows(rows, goal.area)
+    invariant every y: Extent {
+      goal.allows(row_of(rows, y), y) or is_in_a_job((old jobs)[j..], y)
+    }
+
+    prove every y: Extent {
+      if is_in_a_job((old jobs)[j..], y) {
+        is_in((old jobs)[j], y) or is_in_a_job((old jobs)[j + 1..], y)
+      }
+    }
+
+    put_job_back(edit rows, job, goal)
+  }
+}
+
+inline fn put_job_back<planes>(
+  edit rows: Rows<planes>,
+  take job: Job<planes>,
+  goal: ProofOnly<Goal<planes>>,
+) {
+  proved require has_rows(rows, goal.area), every line in job { goal.allows_line(line) }
+
+  claim has_rows(rows, goal.area)
+  claim every y: Extent {
+    if is_in(old job, y) or goal.allows(row_of(old rows, y), y) { goal.allows(row_of(rows, y), y) }
+  }
+
+  for i, line in take job {
+    invariant has_rows(rows, goal.area)
+    invariant every y: Extent {
+      if goal.allows(row_of(old rows, y), y) { goal.allows(row_of(rows, y), y) }
+    }
+
+    invariant every k in 0..i { goal.allows(row_of(rows, (old job)[k].y), (old job)[k].y) }
+
+    put_back(edit rows, line)
   }
 }
 
@@ -95,24 +218,45 @@ fn Wet.smear_in_parallel<planes>(edit self, smear: Smear, picture: Image, area: 
 // A row takes paint from the one `down` above it, so the rows fall into chains that have nothing to
 // do with each other. Each chain is listed against the pen's direction. Where a long one has to be
 // cut, a copy of the row after the cut stays behind for the job before it to read.
-fn Wet.take_jobs<planes>(edit self, area: Rect, down: Int) -> List<List<Line<planes>>> {
+fn take_jobs<planes>(edit rows: Rows<planes>, area: Rect, down: i32) -> List<Job<planes>> {
+  proved require has_rows(rows, area), not area.is_empty()
+
+  // No row is lost.
+  claim has_rows(rows, area) and are_taken(result, [], rows, old rows, area)
+
   job_size = area.height().ceil_div(job_count)
-  step = if down == 0 { area.height() } else { min(down.abs(), area.height()) }
-  var jobs = List<List<Line<planes>>>(), job = List<Line<planes>>()
+  step = if down == 0 { area.height() } else { min(Int(down).abs(), area.height()) }
+  var jobs = List<Job<planes>>(), job = Job<planes>()
   for chain in 0..step {
-    for place in chain..area.height() by step {
-      line = @take_line(if down > 0 { area.bottom - 1 - place } else { area.top + place })
+    invariant has_rows(rows, area) and are_taken(jobs, job, rows, old rows, area)
+    invariant are_untaken(rows, old rows, area, down, step, chain, 0)
+
+    var place = chain
+    proof division_is_unique(chain, step, 0, chain)
+    while place < area.height() {
+      invariant place >= 0 and place % step == chain
+      invariant has_rows(rows, area) and are_taken(jobs, job, rows, old rows, area)
+      invariant are_untaken(rows, old rows, area, down, step, chain, place)
+
+      spec before = rows
+      line = take_line(edit rows, row_number(area, down, place))
+      prove identical(line.row.value, row_of(old rows, line.y))
       starts_chain = place == chain
       if job.size >= if starts_chain { job_size } else { 2 * job_size } {
+        proof starts_a_job(jobs, job, before, old rows, area)
         jobs.push(job.take())
-        if not starts_chain { @put_back(copy line) }
+        if not starts_chain { put_back(edit rows, copy line) }
       }
 
       if job.is_empty() { job.reserve(2 * job_size) }
+      proof takes_a_line(jobs, job, line, before, rows, old rows, area)
       job.push(line)
+      proof division_is_unique(place + step, step, place / step + 1, chain)
+      place += step
     }
   }
 
+  proof starts_a_job(jobs, job, rows, old rows, area)
   jobs.push(job)
   jobs
 }
@@ -123,9 +267,17 @@ fn smear_lines<planes>(
   edit lines: [Line<planes>],
   others: Rows<planes>,
 ) {
+  spec area = smear.dab.area
+  proved require smear.suits(picture, planes),
+    every line in lines { area.top <= line.y < area.bottom }
+
+  claim is_smeared(lines, old lines, picture, area)
+
   var carried = List<Level>()
   untouched = Row<planes>.new()
   for i in 0..lines.size {
+    invariant is_smeared(lines, old lines, picture, area)
+
     lines.edit_item(i, (edit _, edit line, edit later) => {
       source = find_row(line.y - smear.down, later, others) else untouched
       upcoming = if later.is_empty() {

@@ -1,0 +1,173 @@
+// Why smearing a row changes nothing outside the dab's area, though it works on whole runs.
+
+part of smear
+
+// Too faint for any share.
+spec fn is_faint(strength: F32) -> Bool { strength.abs() <= 1e-9 }
+
+proof fn has_no_share(strength: F32, amount: F32) {
+  require 0.0 <= amount <= 4e4
+
+  claim if is_faint(strength) { share_of(strength, amount) == 0 }
+}
+
+proof fn stays_faint(strength: F32, contact: F32) {
+  require -5.0 <= contact <= 1.0
+
+  claim if strength.abs() <= 1e-10 { is_faint(strength * contact) }
+}
+
+spec fn are_depths(depths: [F32]) -> Bool {
+  depths.size == paper.period and every depth in depths { 0.0 <= depth <= 256.0 }
+}
+
+proof fn knows_the_columns() {
+  claim every i in 0..side { identical(tile_columns[i], F32(i)) }
+}
+
+proof fn finds_a_strength(dab: Dab, x: Extent, column: RunStart, y: Extent, k: Int) {
+  require x < max_distance, x % side == column, 0 <= k < run
+
+  spec footprint = dab.footprint(Corner(x - column, y))
+  spec square = if dab.is_round() {
+    footprint.round_square_at(tile_columns[column + k], F32(y % side))
+  } else {
+    footprint.square_at(tile_columns[column + k], F32(y % side))
+  }
+
+  claim dab.may_spill or identical(dab.falloff.at(square.sqrt()), dab.strength_at(x + k, y))
+
+  knows_the_columns()
+  prove (x + k) % side == column + k
+  prove identical(Corner(x + k, y), Corner(x - column, y))
+}
+
+spec fn keeps_faint_lanes<planes>(
+  levels: [[Level; run]; planes],
+  cell: Cell<planes>,
+  column: RunStart,
+  strengths: [F32; run],
+) -> Bool {
+  every plane in 0..planes {
+    every k in 0..run {
+      if is_faint(strengths[k]) { levels[plane][k] == cell.levels[plane * side + column + k] }
+    }
+  }
+}
+
+spec fn Cell.keeps<planes>(
+  self,
+  before: Cell<planes>,
+  canvas: Rect,
+  area: Rect,
+  number: Int,
+  y: Int,
+) -> Bool {
+  every i in 0..side * planes {
+    if canvas.has(number * side + i % side, y) and not area.has(number * side + i % side, y) {
+      @levels[i] == before.levels[i]
+    }
+  }
+}
+
+spec fn is_kept<planes>(
+  now: Slot<planes>,
+  before: Slot<planes>,
+  canvas: Rect,
+  area: Rect,
+  number: Int,
+  y: Int,
+) -> Bool {
+  now is some(cell) and before is some(was) and cell.value.keeps(was.value, canvas, area, number, y)
+}
+
+proof fn keeps_the_rest<planes>(
+  before: Row<planes>,
+  now: Row<planes>,
+  picture: Image,
+  y: Extent,
+  area: Rect,
+) {
+  require y < picture.height
+  require every number: TileNumber {
+    identical(now.cells.item(number, none), before.cells.item(number, none))
+      or is_kept(
+        now.cells.item(number, none),
+        before.cells.item(number, none),
+        picture.bounds(),
+        area,
+        number,
+        y,
+      )
+  }
+
+  claim now.differs_only_in(before, picture, y, area)
+
+  prove every x in 0..picture.width {
+    every plane in 0..planes {
+      area.has(x, y) or now.level(picture, x, y, plane) == before.level(picture, x, y, plane)
+    }
+  } by {
+    prove (plane * side + x % side) % side == x % side
+    prove identical(now.cells.item(x / side, none), before.cells.item(x / side, none))
+      or is_kept(
+        now.cells.item(x / side, none),
+        before.cells.item(x / side, none),
+        picture.bounds(),
+        area,
+        x / side,
+        y,
+      )
+  }
+}
+
+// Whether the first planes of a cell have the picture's pixels from `x` on.
+spec fn is_copied(levels: [Level], planes: Int, picture: Image, x: Int, y: Int) -> Bool {
+  planes * side <= levels.size and every i in 0..planes * side {
+    if x + i % side < picture.width {
+      levels[i] == to_level(picture.byte(x + i % side, y, i / side))
+    }
+  }
+}
+
+spec fn is_filled<planes>(
+  now: Slot<planes>,
+  before: Slot<planes>,
+  picture: Image,
+  number: Int,
+  y: Int,
+) -> Bool {
+  if before is not none { return identical(now, before) }
+  now is some(cell) and is_copied(cell.levels, planes, picture, number * side, y)
+}
+
+proof fn looks_the_same<planes>(before: Row<planes>, now: Row<planes>, picture: Image, y: Extent) {
+  require every number: TileNumber {
+    identical(now.cells.item(number, none), before.cells.item(number, none))
+      or is_filled(
+        now.cells.item(number, none),
+        before.cells.item(number, none),
+        picture,
+        number,
+        y,
+      )
+  }
+
+  claim now.differs_only_in(before, picture, y, Rect.empty())
+
+  prove every x in 0..picture.width {
+    every plane in 0..planes {
+      now.level(picture, x, y, plane) == before.level(picture, x, y, plane)
+    }
+  } by {
+    prove (plane * side + x % side) % side == x % side and (plane * side + x % side) / side == plane
+    prove identical(now.cells.item(x / side, none), before.cells.item(x / side, none))
+      or is_filled(
+        now.cells.item(x / side, none),
+        before.cells.item(x / side, none),
+        picture,
+        x / side,
+        y,
+      )
+  }
+}

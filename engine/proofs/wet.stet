@@ -1,0 +1,155 @@
+// Why a smudging dab changes nothing outside its area, and loses no row, however it's cut into
+// jobs.
+
+part of wet
+
+spec fn row_of<planes>(rows: Rows<planes>, y: Int) -> Row<planes> {
+  if rows.item(y, none) is some(row) { row.value } else { Row<planes>.new() }
+}
+
+spec fn has_rows<planes>(rows: Rows<planes>, area: Rect) -> Bool {
+  rows.first <= area.top and area.bottom <= rows.end()
+}
+
+spec fn differ_only_in<planes>(
+  rows: Rows<planes>,
+  before: Rows<planes>,
+  picture: Image,
+  area: Rect,
+) -> Bool {
+  every y: Extent {
+    row_of(rows, y).differs_only_in(row_of(before, y), picture, y, area)
+  }
+}
+
+// What the rows should be like once a dab has been stamped.
+spec data Goal<planes> { before: Rows<planes>, picture: Image, area: Rect }
+
+spec fn Goal.allows<planes>(self, row: Row<planes>, y: Int) -> Bool {
+  opaque
+
+  row.differs_only_in(row_of(@before, y), @picture, y, @area)
+}
+
+spec fn Goal.allows_line<planes>(self, line: Line<planes>) -> Bool {
+  @area.top <= line.y < @area.bottom and @allows(line.row.value, line.y)
+}
+
+spec fn is_in<planes>(job: [Line<planes>], y: Int) -> Bool {
+  any line in job { line.y == y }
+}
+
+spec fn is_in_a_job<planes>(jobs: [Job<planes>], y: Int) -> Bool {
+  any job in jobs { is_in(job, y) }
+}
+
+spec fn is_taken<planes>(line: Line<planes>, start: Rows<planes>, area: Rect) -> Bool {
+  area.top <= line.y < area.bottom and identical(line.row.value, row_of(start, line.y))
+}
+
+// Each line is one of the area's rows as it was, and each row that isn't in place is in a job.
+spec fn are_taken<planes>(
+  jobs: [Job<planes>],
+  job: [Line<planes>],
+  rows: Rows<planes>,
+  start: Rows<planes>,
+  area: Rect,
+) -> Bool {
+  (every other in jobs {
+    every line in other { is_taken(line, start, area) }
+  })
+    and (every line in job { is_taken(line, start, area) })
+    and every y: Extent {
+      identical(row_of(rows, y), row_of(start, y)) or is_in_a_job(jobs, y) or is_in(job, y)
+    }
+}
+
+// Later chains are still in place, and so is this one from `from` on.
+spec fn are_untaken<planes>(
+  rows: Rows<planes>,
+  start: Rows<planes>,
+  area: Rect,
+  down: Int,
+  step: Int,
+  chain: Int,
+  from: Int,
+) -> Bool {
+  step > 0 and every place in 0..area.height() {
+    if place % step > chain or place % step == chain and place >= from {
+      identical(
+        row_of(rows, row_number(area, down, place)),
+        row_of(start, row_number(area, down, place)),
+      )
+    }
+  }
+}
+
+proof fn starts_a_job<planes>(
+  jobs: [Job<planes>],
+  job: Job<planes>,
+  rows: Rows<planes>,
+  start: Rows<planes>,
+  area: Rect,
+) {
+  require are_taken(jobs, job, rows, start, area)
+
+  claim are_taken(jobs + [job], [], rows, start, area)
+
+  prove identical((jobs + [job])[jobs.size], job)
+  prove every j in 0..jobs.size { identical((jobs + [job])[j], jobs[j]) }
+}
+
+proof fn takes_a_line<planes>(
+  jobs: [Job<planes>],
+  job: [Line<planes>],
+  line: Line<planes>,
+  before: Rows<planes>,
+  rows: Rows<planes>,
+  start: Rows<planes>,
+  area: Rect,
+) {
+  require are_taken(jobs, job, before, start, area), is_taken(line, start, area)
+  require every y: Extent { y == line.y or identical(row_of(rows, y), row_of(before, y)) }
+
+  claim are_taken(jobs, job + [line], rows, start, area)
+
+  prove (job + [line])[job.size].y == line.y
+  prove every i in 0..job.size { (job + [line])[i].y == job[i].y }
+}
+
+spec fn is_smeared<planes>(
+  lines: [Line<planes>],
+  before: [Line<planes>],
+  picture: Image,
+  area: Rect,
+) -> Bool {
+  lines.size == before.size and every i in 0..lines.size {
+    lines[i].y == before[i].y
+      and lines[i].row.value.differs_only_in(before[i].row.value, picture, lines[i].y, area)
+  }
+}
+
+proof fn are_all_smeared<planes>(
+  jobs: [Job<planes>],
+  taken: [Job<planes>],
+  rows: Rows<planes>,
+  start: Rows<planes>,
+  picture: Image,
+  area: Rect,
+) {
+  require are_taken(taken, [], rows, start, area), jobs.size == taken.size
+  require every j in 0..jobs.size { is_smeared(jobs[j], taken[j], picture, area) }
+
+  spec goal = Goal { before: start, picture, area }
+  claim every job in jobs {
+    every line in job { goal.allows_line(line) }
+  }
+
+  claim every y: Extent { goal.allows(row_of(rows, y), y) or is_in_a_job(jobs, y) }
+
+  prove every j in 0..jobs.size {
+    every y: Extent {
+      if is_in(taken[j], y) { is_in(jobs[j], y) }
+    }
+  }
+}
