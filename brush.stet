@@ -49,7 +49,7 @@ StrokeError is Shown {
 //
 // The current stroke is kept apart from the picture until it's finished. Reading shows both.
 pub type Canvas { picture: Image, stroke: Stroke? = none }
-  claim if @stroke is some(current) { identical(current.picture, @picture) }
+  claim if @stroke is some(current) { identical(current.input.picture, @picture) }
 
 // Makes a canvas of one color, or a transparent one.
 pub fn Canvas.new(width: Extent, height: Extent, background: Color? = none) -> Canvas {
@@ -74,8 +74,7 @@ pub spec fn Canvas.has_picture_of(self, other: Canvas) -> Bool {
 
 // Returns a channel of a pixel, with the current stroke showing.
 pub spec fn Canvas.shown(self, x: Int, y: Int, channel: Int) -> u8 {
-  under = @picture.byte(x, y, channel)
-  if @stroke is some(current) { current.over(under, x, y, channel) } else { under }
+  if @stroke is some(current) { current.shown(x, y, channel) } else { @picture.byte(x, y, channel) }
 }
 
 // Whether a buffer of the pixels of `frame` shows an area, and is otherwise as it was before.
@@ -116,10 +115,8 @@ pub fn Canvas.finish(edit self) -> Rect fails StrokeError {
   claim succeeds == (old self).is_painting() and not @is_painting()
   claim if fails { identical(self, old self) }
 
-  var current = @stroke.take() else fail :no_stroke
-  changed = current.lift(@picture)
-  current.merge(edit @picture)
-  changed
+  current = @stroke.take() else fail :no_stroke
+  current.finish(edit @picture)
 }
 
 // Throws the stroke away, and returns the area that changed back.

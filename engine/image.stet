@@ -2,10 +2,12 @@
 
 import ./pixels { Pixels, group }
 import ./rect { Extent, Rect }
-import ./rows { has_room, layout_of, offset, put }
+import ./rows { finds_a_byte, has_room, layout_of, offset, put }
 import ./tiles { side }
 
 pub const channels = 4
+
+pub type Channel = Int where 0 <= it < channels
 
 // An opaque color.
 pub data Color { red: u8, green: u8, blue: u8 }
@@ -56,6 +58,21 @@ pub spec fn Image.byte(self, x: Int, y: Int, channel: Int) -> u8 {
   opaque
 
   if channel >= @depth { 255 } else { @bytes.get((y * @width + x) * @depth + channel) else 0 }
+}
+
+// Says where in `bytes` a pixel's channel is.
+pub proof fn finds_a_pixel(image: Image, x: Extent, y: Extent, channel: Channel) {
+  require image.bounds().has(x, y), channel < image.depth
+
+  spec layout = layout_of(image.bounds(), image.depth)
+  spec i = (y * image.width + x) * image.depth + channel
+  claim 0 <= i < image.bytes.size and image.bytes[i] == image.byte(x, y, channel)
+  claim layout.x(i) == x and layout.y(i) == y and i % image.depth == channel by {
+    cases image.depth == 3
+  }
+
+  mul_monotonic(y + 1, image.height, image.width)
+  finds_a_byte(i, y, image.width, image.depth)
 }
 
 // Whether a group has those pixels from `x` on that are in row `y`.

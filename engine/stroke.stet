@@ -1,16 +1,19 @@
 // A stroke in progress. It reads the picture under it, and never changes it.
 
+part proofs/stroke
+
 import ./bands { finds_the_band, is_small, part_at, rows_around, rows_per_pass }
-import ./coat { Coat }
+import ./coat { Coat, is_the_same_beside }
 import ./dab { Dab }
 import ./history { keep_to_their_areas }
-import ./image { Depth, Image, channels }
-import ./rect { Rect }
-import ./rows { finds_a_byte, has_room, layout_of, skips_rows }
+import ./image { Channel, Depth, Image, channels }
+import ./rect { Extent, Rect }
+import ./rows { has_room, layout_of, skips_rows }
 import ./sample { Sample }
 import ./settings { Brush }
 import ./spacing { Spacer }
-import ./wet { Wet }
+import ./walk { Walk, all_dabs, painted, step, tap_dab, walk }
+import ./wet { Wet, stamps_in_turn }
 
 // A stroke that doesn't smudge needs far less memory, and is quicker to stamp.
 type Paint = coat(Coat) | opaque_wet(Wet<3>) | wet(Wet<4>)
@@ -19,27 +22,36 @@ type Paint = coat(Coat) | opaque_wet(Wet<3>) | wet(Wet<4>)
 const batch_size = 256
 
 pub type Stroke {
-  brush: Brush,
   spacer: Spacer,
   paint: Paint,
   // The dabs that are waiting to be stamped. There are none between calls.
   waiting: List<Dab> = [],
   // All that its dabs have reached.
   pub readonly area: Rect,
-  pub readonly picture: ProofOnly<Image>,
+  pub readonly input: ProofOnly<Input>,
 }
-  claim @waiting.is_empty() and @paint.is_for(@picture) and @area.is_inside(@picture.bounds())
+  // It's where its samples lead, however they were grouped, and has stamped just their dabs.
+  claim identical(@spacer, @input.walk().spacer) and identical(@spacer.brush, @input.brush)
+  claim @waiting.is_empty() and @paint.has(@input, @input.walk().dabs)
+  claim @area.is_inside(@input.picture.bounds()) and @paint.is_within(@area, @input.picture)
 
-spec fn Paint.is_for(self, picture: Image) -> Bool {
-  match self {
-    :coat(coat) => coat.history.canvas == picture.bounds()
-    :opaque_wet(_) => picture.depth == 3
-    :wet(_) => picture.depth == channels
-  }
+// All that a stroke has been given.
+pub spec data Input { picture: Image, brush: Brush, samples: List<Sample> }
+
+pub spec fn Input.walk(self) -> Walk { walk(@brush, @samples, @picture.bounds()) }
+
+// Return a channel of a pixel, as it should look during the stroke and once that's finished.
+
+pub spec fn Input.during(self, x: Extent, y: Extent, channel: Channel) -> u8 {
+  painted(@picture, @brush, @walk().dabs, x, y, channel)
+}
+
+pub spec fn Input.finished(self, x: Extent, y: Extent, channel: Channel) -> u8 {
+  painted(@picture, @brush, all_dabs(@brush, @samples, @picture.bounds()), x, y, channel)
 }
 
 pub fn Stroke.new(picture: Image, brush: Brush) -> Stroke {
-  claim identical(result.picture, picture)
+  claim identical(result.input, Input { picture, brush, samples: [] })
 
   paint: Paint = if brush.smudge == 0.0 {
     :coat(Coat.new(brush.color, brush.opacity, picture.bounds()))
@@ -49,69 +61,148 @@ pub fn Stroke.new(picture: Image, brush: Brush) -> Stroke {
     :wet(Wet.new(brush.color, brush.opacity))
   }
 
-  Stroke {
-    brush,
-    spacer: Spacer.new(brush),
-    paint,
-    area: Rect.empty(),
-    picture: proof_only(picture),
-  }
+  spec input = Input { picture, brush, samples: [] }
+  proof starts_clear(paint, input)
+  Stroke { spacer: Spacer.new(brush), paint, area: Rect.empty(), input: proof_only(input) }
 }
 
 // Stamps the dabs that the samples lead to, and returns the area that those reach.
 pub simd fn Stroke.add(edit self, picture: Image, samples: [Sample]) -> Rect {
-  proved require identical(@picture, picture)
+  proved require identical(@input.picture, picture)
 
-  claim identical(@picture, picture)
+  claim identical(@input, Input { ..old @input, samples: (old @input).samples + samples })
+  claim result.is_inside(picture.bounds()) and @differs_only_in(old self, result)
 
+  canvas = picture.bounds()
   var changed = Rect.empty()
-  for sample in samples {
-    invariant @paint.is_for(picture)
-      and keep_to_their_areas(@waiting, picture.bounds())
-      and changed.is_inside(picture.bounds())
+  spec var stamped = @input.walk().dabs
+  for i, sample in samples {
+    invariant identical(
+      Walk { spacer: @spacer, dabs: stamped + @waiting },
+      walk(@input.brush, @input.samples + samples[..i], canvas),
+    )
+    invariant identical(@spacer.brush, @input.brush)
+      and keep_to_their_areas(@waiting, canvas)
+      and @waiting.size < batch_size
+    invariant @paint.has(@input, stamped) and @paint.has_changed(old @paint, changed, picture)
 
-    while @spacer.step_toward(sample) is some(pen) {
-      invariant @paint.is_for(picture)
-        and keep_to_their_areas(@waiting, picture.bounds())
-        and changed.is_inside(picture.bounds())
+    spec next = walk(@input.brush, @input.samples + samples[..i + 1], canvas)
+    proof walks_on(@input.brush, @input.samples, samples, i, canvas)
+    loop {
+      invariant identical(
+        Walk { spacer: @spacer, dabs: stamped + @waiting }.to(sample, canvas),
+        next,
+      )
+      invariant identical(@spacer.brush, @input.brush)
+        and keep_to_their_areas(@waiting, canvas)
+        and @waiting.size < batch_size
+      invariant @paint.has(@input, stamped) and @paint.has_changed(old @paint, changed, picture)
       decreases @spacer.steps_left(sample)
 
-      @waiting.push(Dab(@brush, pen, picture.bounds()))
+      spec before = @spacer
+      pen = @spacer.step_toward(sample) else {
+        prove identical(step(before, sample, canvas), some((@spacer, none)))
+        break
+      }
+
+      dab = Dab(@spacer.brush, pen, canvas)
+      prove identical(step(before, sample, canvas), some((@spacer, some(dab))))
+      prove identical(stamped + @waiting + [dab], stamped + (@waiting + [dab]))
+      @waiting.push(dab)
       if @waiting.size == batch_size {
-        changed = changed.union(@paint.stamp(picture, @waiting))
+        changed = changed.union(@paint.stamp(picture, @waiting, @input, proof_only(stamped)))
+        spec stamped = stamped + @waiting
         @waiting.clear()
       }
     }
   }
 
-  changed = changed.union(@paint.stamp(picture, @waiting))
+  changed = changed.union(@paint.stamp(picture, @waiting, @input, proof_only(stamped)))
   @waiting.clear()
   @area = @area.union(changed)
+  @input = proof_only(Input { ..@input, samples: @input.samples + samples })
   changed
 }
 
-// Stamps the dab that's due as the pen lifts, if any, and returns the area that it reaches.
-pub fn Stroke.lift(edit self, picture: Image) -> Rect {
-  proved require identical(@picture, picture)
+// Whether it looks the same as another stroke outside an area.
+pub spec fn Stroke.differs_only_in(self, other: Stroke, area: Rect) -> Bool {
+  @paint.has_changed(other.paint, area, @input.picture)
+}
 
-  claim identical(@picture, picture)
+// Stamps the dab that's due as the pen lifts, if any, and makes the stroke a part of the picture.
+// Returns the area that the dab reaches.
+pub fn Stroke.finish(take self, edit picture: Image) -> Rect {
+  proved require identical(@input.picture, picture)
 
-  pen = @spacer.tap() else return Rect.empty()
-  changed = @paint.stamp(picture, [Dab(@brush, pen, picture.bounds())])
-  @area = @area.union(changed)
+  claim picture.bounds() == (old picture).bounds() and result.is_inside(picture.bounds())
+  claim every x: Extent {
+    every y: Extent {
+      every channel: Channel {
+        if picture.bounds().has(x, y) {
+          picture.byte(x, y, channel) == (old @input).finished(x, y, channel)
+            and (result.has(x, y) or picture.byte(x, y, channel) == (old self).shown(x, y, channel))
+        }
+      }
+    }
+  }
+
+  spec before = self
+  Stroke { spacer, paint: unlifted, area, input, .. } = take self
+  var paint = unlifted, changed = Rect.empty()
+  if tap_dab(spacer, picture.bounds()) is some(dab) {
+    changed = paint.stamp(picture, [dab], input, proof_only(input.walk().dabs))
+  }
+
+  spec dabs = all_dabs(input.brush, input.samples, picture.bounds())
+  prove paint.has(input, dabs) and paint.is_within(area.union(changed), picture)
+  paint.merge(area.union(changed), edit picture)
+  prove every x: Extent {
+    every y: Extent {
+      every channel: Channel {
+        if picture.bounds().has(x, y) {
+          picture.byte(x, y, channel) == paint.shown(input.picture, x, y, channel)
+            and paint.shown(input.picture, x, y, channel) == input.finished(x, y, channel)
+        }
+      }
+    }
+  } by {
+    is_merged_at(paint, input.picture, picture, area.union(changed), x, y, channel)
+    looks_painted(paint, input, dabs, x, y, channel)
+  }
+
   changed
 }
 
-fn Paint.stamp(edit self, picture: Image, dabs: [Dab]) -> Rect {
-  proved require @is_for(picture), keep_to_their_areas(dabs, picture.bounds())
+// `earlier` is the dabs that it has had so far.
+fn Paint.stamp(
+  edit self,
+  picture: Image,
+  dabs: [Dab],
+  input: ProofOnly<Input>,
+  earlier: ProofOnly<List<Dab>>,
+) -> Rect {
+  proved require identical(input.picture, picture),
+    @has(input, earlier),
+    keep_to_their_areas(dabs, picture.bounds())
 
-  claim @is_for(picture) and result.is_inside(picture.bounds())
+  claim @has(input, earlier + dabs) and @has_changed(old self, result, picture)
 
   area = box_around(dabs, proof_only(picture.bounds()))
   match edit self {
     :coat(coat) => coat.stamp(dabs, area)
     :opaque_wet(wet) => wet.stamp(picture, dabs)
     :wet(wet) => wet.stamp(picture, dabs)
+  }
+
+  proof stamps_in_turn(Wet<3>.new(input.brush.color, input.brush.opacity), picture, earlier, dabs)
+  proof stamps_in_turn(
+    Wet<channels>.new(input.brush.color, input.brush.opacity),
+    picture,
+    earlier,
+    dabs,
+  )
+  proof if old self is :coat(before) and self is :coat(coat) {
+    is_the_same_beside(coat, before, dabs, area, picture)
   }
 
   area
@@ -133,8 +224,16 @@ inline fn box_around(dabs: [Dab], canvas: ProofOnly<Rect>) -> Rect {
 }
 
 // Returns how a channel of a pixel looks with the stroke over it.
-pub spec fn Stroke.over(self, under: u8, x: Int, y: Int, channel: Int) -> u8 {
-  match @paint {
+pub spec fn Stroke.shown(self, x: Int, y: Int, channel: Int) -> u8 {
+  @paint.shown(@input.picture, x, y, channel)
+}
+
+spec fn Paint.shown(self, picture: Image, x: Int, y: Int, channel: Int) -> u8 {
+  @over(picture.byte(x, y, channel), x, y, channel)
+}
+
+spec fn Paint.over(self, under: u8, x: Int, y: Int, channel: Int) -> u8 {
+  match self {
     :coat(coat) => coat.over(under, x, y, channel)
     :opaque_wet(wet) => wet.over(under, x, y, channel)
     :wet(wet) => wet.over(under, x, y, channel)
@@ -145,18 +244,13 @@ pub spec fn Stroke.over(self, under: u8, x: Int, y: Int, channel: Int) -> u8 {
 // `frame`.
 pub fn Stroke.draw(self, picture: Image, part: Rect, edit rows: [u8], frame: Rect) {
   spec layout = layout_of(frame, channels)
-  proved require identical(@picture, picture)
+  proved require identical(@input.picture, picture)
   proved require has_room(rows.size, part, frame, channels), part.is_inside(picture.bounds())
 
   claim every i in 0..rows.size {
     rows[i]
       == if part.has(layout.x(i), layout.y(i)) {
-        @over(
-          picture.byte(layout.x(i), layout.y(i), i % channels),
-          layout.x(i),
-          layout.y(i),
-          i % channels,
-        )
+        @shown(layout.x(i), layout.y(i), i % channels)
       } else {
         (old rows)[i]
       }
@@ -170,46 +264,60 @@ pub fn Stroke.draw(self, picture: Image, part: Rect, edit rows: [u8], frame: Rec
   }
 }
 
-// Makes the stroke a part of the picture.
-pub fn Stroke.merge(self, edit picture: Image) {
-  proved require identical(@picture, picture)
+// Lays the paint in an area into the picture.
+fn Paint.merge(self, area: Rect, edit picture: Image) {
+  proved require @is_for(picture.bounds(), picture.depth), area.is_inside(picture.bounds())
 
   claim picture.bounds() == (old picture).bounds() and picture.depth == (old picture).depth
-  claim @has_merged(picture.bytes, (old picture).bytes, @area, picture.bounds())
+  claim @has_merged(picture.bytes, (old picture).bytes, area, picture.bounds(), picture.depth)
 
   canvas = picture.bounds()
-  if @area.is_empty() { return }
-  proof mul_monotonic(@area.bottom, picture.height, picture.width * picture.depth)
-  if is_small(@area) {
-    @merge_part(@area, edit picture.bytes[..], canvas, picture.depth)
+  if area.is_empty() { return }
+  proof mul_monotonic(area.bottom, picture.height, picture.width * picture.depth)
+  if is_small(area) {
+    @merge_part(area, edit picture.bytes[..], canvas, picture.depth, proof_only(canvas))
     return
   }
 
-  (frame, depth) = (rows_around(@area, canvas), picture.depth)
+  (frame, depth) = (rows_around(area, canvas), picture.depth)
   stride = frame.width() * depth
   proof skips_rows(canvas, frame.top, depth)
   proof skips_rows(canvas, frame.bottom, depth)
   proof mul_monotonic(frame.top, frame.bottom, stride)
-  @merge_bands(edit picture.bytes[frame.top * stride..frame.bottom * stride], frame, depth)
+  @merge_bands(
+    area,
+    edit picture.bytes[frame.top * stride..frame.bottom * stride],
+    frame,
+    depth,
+    proof_only(canvas),
+  )
 }
 
-inline fn Stroke.merge_bands(self, edit rows: [u8], frame: Rect, depth: Depth) {
+inline fn Paint.merge_bands(
+  self,
+  area: Rect,
+  edit rows: [u8],
+  frame: Rect,
+  depth: Depth,
+  canvas: ProofOnly<Rect>,
+) {
   spec layout = layout_of(frame, depth)
-  proved require depth == @picture.depth,
+  proved require @is_for(canvas, depth),
     frame.left == 0,
     rows.size == frame.height() * frame.width() * depth
-  proved require not @area.is_empty(),
-    @area.is_inside(frame),
-    frame.bottom == @area.bottom,
-    @area.top < frame.top + rows_per_pass
+  proved require not area.is_empty(),
+    area.is_inside(canvas),
+    area.is_inside(frame),
+    frame.bottom == area.bottom,
+    area.top < frame.top + rows_per_pass
 
-  claim @has_merged(rows, old rows, @area, frame)
+  claim @has_merged(rows, old rows, area, frame, depth)
 
   stride = frame.width() * depth
   rows.parallel_chunks(rows_per_pass * stride, (at, edit band) => {
     invariant every i in 0..rows.size {
       rows[i]
-        == if i < at and @area.has(layout.x(i), layout.y(i)) {
+        == if i < at and area.has(layout.x(i), layout.y(i)) {
           @over((old rows)[i], layout.x(i), layout.y(i), i % depth)
         } else {
           (old rows)[i]
@@ -220,17 +328,24 @@ inline fn Stroke.merge_bands(self, edit rows: [u8], frame: Rect, depth: Depth) {
     top = frame.top + at / stride
     proof skips_rows(frame, top, depth)
     proof skips_rows(frame, min(top + rows_per_pass, frame.bottom), depth)
-    @merge_part(part_at(@area, top), edit band, Rect { ..frame, top }, depth)
+    @merge_part(part_at(area, top), edit band, Rect { ..frame, top }, depth, canvas)
   })
 }
 
-fn Stroke.merge_part(self, part: Rect, edit rows: [u8], frame: Rect, depth: Depth) {
-  proved require depth == @picture.depth, frame.left == 0
-  proved require has_room(rows.size, part, frame, depth), part.is_inside(@picture.bounds())
+fn Paint.merge_part(
+  self,
+  part: Rect,
+  edit rows: [u8],
+  frame: Rect,
+  depth: Depth,
+  canvas: ProofOnly<Rect>,
+) {
+  proved require @is_for(canvas, depth), frame.left == 0
+  proved require has_room(rows.size, part, frame, depth), part.is_inside(canvas)
 
-  claim @has_merged(rows, old rows, part, frame)
+  claim @has_merged(rows, old rows, part, frame, depth)
 
-  match @paint {
+  match self {
     :coat(coat) if depth == 3 => coat.merge<3>(part, edit rows, frame)
     :coat(coat) => coat.merge<4>(part, edit rows, frame)
     :opaque_wet(wet) => wet.merge(part, edit rows, frame)
@@ -240,12 +355,19 @@ fn Stroke.merge_part(self, part: Rect, edit rows: [u8], frame: Rect, depth: Dept
 
 // Whether each of a part's pixels has been mixed with the stroke once, and nothing else has
 // changed.
-pub spec fn Stroke.has_merged(self, rows: [u8], before: [u8], part: Rect, frame: Rect) -> Bool {
-  layout = layout_of(frame, @picture.depth)
+spec fn Paint.has_merged(
+  self,
+  rows: [u8],
+  before: [u8],
+  part: Rect,
+  frame: Rect,
+  depth: Depth,
+) -> Bool {
+  layout = layout_of(frame, depth)
   rows.size == before.size and every i in 0..rows.size {
     rows[i]
       == if part.has(layout.x(i), layout.y(i)) {
-        @over(before[i], layout.x(i), layout.y(i), i % @picture.depth)
+        @over(before[i], layout.x(i), layout.y(i), i % depth)
       } else {
         before[i]
       }

@@ -9,7 +9,7 @@ import ./bands { pixels_for_threads }
 import ./blend { Weights, mix, mix_pixels }
 import ./dab { Dab, Position }
 import ./history { keep_to_their_areas }
-import ./image { Color, Image, channels }
+import ./image { Channel, Color, Image, channels }
 import ./pixels { Pixels, group }
 import ./rect { Extent, Rect }
 import ./rows { has_room, layout_of, mix_in, offset, put, put_whole }
@@ -47,13 +47,64 @@ const job_count = 32
 pub fn Wet.stamp<planes>(edit self, picture: Image, dabs: [Dab]) {
   proved require planes == picture.depth, keep_to_their_areas(dabs, picture.bounds())
 
-  for dab in dabs { @stamp_one(picture, dab) }
+  claim identical(some(self), (old self).after(picture, dabs)) and @opacity == old @opacity
+  claim @looks_the_same_beside(old self, picture, dabs)
+
+  for i, dab in dabs {
+    invariant identical(some(self), (old self).after(picture, dabs[..i]))
+      and @opacity == old @opacity
+    invariant are_same_beside(@rows, old @rows, picture, dabs[..i])
+
+    before = replace(edit self, Wet.new(@color, @opacity))
+    self = before.with_dab(picture, dab) else never
+  }
+
+  proof looks_the_same(self, old self, picture, dabs)
+}
+
+pub spec fn Wet.looks_the_same_beside<planes>(
+  self,
+  other: Wet<planes>,
+  picture: Image,
+  dabs: [Dab],
+) -> Bool {
+  every x: Extent {
+    every y: Extent {
+      every channel: Channel {
+        if picture.bounds().has(x, y) and every dab in dabs { not dab.area.has(x, y) } {
+          @shown(picture, x, y, channel) == other.shown(picture, x, y, channel)
+        }
+      }
+    }
+  }
+}
+
+// Returns the paint that some dabs leave, taken one at a time. That's none if one would panic.
+pub spec fn Wet.after<planes>(self, picture: Image, dabs: [Dab]) -> Wet<planes>? {
+  last = dabs.last() else return self
+  before = try @after(picture, dabs[..dabs.size - 1])
+  if not suits(last, picture, planes) { return none }
+  before.with_dab(picture, last)
+}
+
+// This always has an answer. It's optional so that `after` can call it, where a panic counts as
+// none.
+fn Wet.with_dab<planes>(take self, picture: Image, dab: Dab) -> Wet<planes>? {
+  proved require suits(dab, picture, planes)
+
+  var next = self
+  next.stamp_one(picture, dab)
+  next
+}
+
+spec fn suits(dab: Dab, picture: Image, planes: Int) -> Bool {
+  planes == picture.depth
+    and dab.keeps_to_its_area(picture.bounds())
+    and dab.area.is_inside(picture.bounds())
 }
 
 fn Wet.stamp_one<planes>(edit self, picture: Image, dab: Dab) {
-  proved require planes == picture.depth,
-    dab.keeps_to_its_area(picture.bounds()),
-    dab.area.is_inside(picture.bounds())
+  proved require suits(dab, picture, planes)
 
   claim differ_only_in(@rows, old @rows, picture, dab.area) and @opacity == old @opacity
 

@@ -3,6 +3,8 @@
 
 part of coat
 
+import ../history { out_of_reach }
+import ../image { Channel }
 import ../patch { has_the_weight, is_passed_by, starts_right }
 import ../tiles { index_of }
 
@@ -302,4 +304,43 @@ spec fn Coat.has_merged_strip(
 
 spec fn is_in_strip(x: Int, y: Int, part: Rect, left: Int, top: Int, count: Int) -> Bool {
   part.has(x, y) and left <= x < left + group and top <= y < top + count
+}
+
+// How it looks
+
+pub proof fn mixes_once(coat: Coat, under: u8, x: Extent, y: Extent, channel: Channel) {
+  require coat.history.canvas.has(x, y)
+
+  spec share = weight(covered(coat.history.dabs, x, y), coat.opacity)
+  claim coat.over(under, x, y, channel) == mix(under, coat.color.rgba()[channel], share)
+}
+
+pub proof fn is_clear_at(coat: Coat, under: u8, x: Extent, y: Extent, channel: Channel) {
+  require coat.history.dabs.is_empty()
+
+  claim coat.over(under, x, y, channel) == under
+
+  prove coat.weight_at(x, y) == 0
+}
+
+pub proof fn is_the_same_beside(coat: Coat, before: Coat, dabs: [Dab], area: Rect, picture: Image) {
+  require identical(coat.history, before.history.plus(dabs)),
+    before.history.canvas == picture.bounds()
+  require coat.color == before.color,
+    coat.opacity == before.opacity,
+    every dab in dabs { dab.area.is_inside(area) }
+
+  claim every x: Extent {
+    every y: Extent {
+      every channel: Channel {
+        if picture.bounds().has(x, y) and not area.has(x, y) {
+          coat.shown(picture, x, y, channel) == before.shown(picture, x, y, channel)
+        }
+      }
+    }
+  } by {
+    out_of_reach(before.history.dabs, dabs, x, y)
+    mixes_once(coat, picture.byte(x, y, channel), x, y, channel)
+    mixes_once(before, picture.byte(x, y, channel), x, y, channel)
+  }
 }

@@ -3,6 +3,8 @@
 
 part of wet
 
+import ../share { to_byte }
+
 spec fn row_of<planes>(rows: Rows<planes>, y: Int) -> Row<planes> {
   if rows.item(y, none) is some(row) { row.value } else { Row<planes>.new() }
 }
@@ -19,6 +21,86 @@ spec fn differ_only_in<planes>(
 ) -> Bool {
   every y: Extent {
     row_of(rows, y).differs_only_in(row_of(before, y), picture, y, area)
+  }
+}
+
+spec fn is_same_at<planes>(
+  rows: Rows<planes>,
+  before: Rows<planes>,
+  picture: Image,
+  x: Int,
+  y: Int,
+) -> Bool {
+  x >= picture.width or every plane in 0..planes {
+    row_of(rows, y).level(picture, x, y, plane) == row_of(before, y).level(picture, x, y, plane)
+  }
+}
+
+spec fn are_same_beside<planes>(
+  rows: Rows<planes>,
+  before: Rows<planes>,
+  picture: Image,
+  dabs: [Dab],
+) -> Bool {
+  every x: Extent {
+    every y: Extent {
+      if every dab in dabs { not dab.area.has(x, y) } { is_same_at(rows, before, picture, x, y) }
+    }
+  }
+}
+
+proof fn looks_the_same<planes>(
+  wet: Wet<planes>,
+  before: Wet<planes>,
+  picture: Image,
+  dabs: [Dab],
+) {
+  require planes == picture.depth,
+    wet.opacity == before.opacity,
+    are_same_beside(wet.rows, before.rows, picture, dabs)
+
+  claim wet.looks_the_same_beside(before, picture, dabs)
+
+  prove every x: Extent {
+    every y: Extent {
+      every channel: Channel {
+        if picture.bounds().has(x, y) and every dab in dabs { not dab.area.has(x, y) } {
+          wet.shown(picture, x, y, channel) == before.shown(picture, x, y, channel)
+        }
+      }
+    }
+  } by {
+    shows_its_level(wet, picture, x, y, channel)
+    shows_its_level(before, picture, x, y, channel)
+  }
+}
+
+proof fn shows_its_level<planes>(
+  wet: Wet<planes>,
+  picture: Image,
+  x: Extent,
+  y: Extent,
+  channel: Channel,
+) {
+  require planes == picture.depth
+
+  spec paint = if channel < planes {
+    to_byte(row_of(wet.rows, y).level(picture, x, y, channel))
+  } else {
+    255
+  }
+
+  claim wet.shown(picture, x, y, channel) == mix(picture.byte(x, y, channel), paint, wet.opacity)
+}
+
+pub proof fn stamps_in_turn<planes>(wet: Wet<planes>, picture: Image, dabs: [Dab], more: [Dab]) {
+  claim if wet.after(picture, dabs) is some(between) {
+    identical(wet.after(picture, dabs + more), between.after(picture, more))
+  }
+
+  if more.size > 0 {
+    stamps_in_turn(wet, picture, dabs, more[..more.size - 1])
+    prove identical((dabs + more)[..dabs.size + more.size - 1], dabs + more[..more.size - 1])
   }
 }
 

@@ -1,0 +1,140 @@
+// Why a stroke's paint is what its samples lead to, and only changes where a call says.
+
+part of stroke
+
+import ../coat { is_clear_at, mixes_once }
+import ../image { finds_a_pixel }
+
+// Whether it's of the kind that a picture needs.
+spec fn Paint.is_for(self, canvas: Rect, depth: Int) -> Bool {
+  match self {
+    :coat(coat) => coat.history.canvas == canvas
+    :opaque_wet(_) => depth == 3
+    :wet(_) => depth == channels
+  }
+}
+
+// Whether it's what a brush's dabs leave.
+spec fn Paint.has(self, input: Input, dabs: [Dab]) -> Bool {
+  (picture, brush) = (input.picture, input.brush)
+  @is_for(picture.bounds(), picture.depth)
+    and (brush.smudge == 0.0) == (self is :coat(_))
+    and match self {
+      :coat(coat) => coat.color == brush.color
+        and coat.opacity == brush.opacity
+        and identical(coat.history.dabs, dabs)
+      :opaque_wet(wet) => wet.opacity == brush.opacity
+        and identical(some(wet), Wet<3>.new(brush.color, brush.opacity).after(picture, dabs))
+      :wet(wet) => wet.opacity == brush.opacity
+        and identical(some(wet), Wet<channels>.new(brush.color, brush.opacity).after(picture, dabs))
+    }
+}
+
+// Whether it looks as it did before, except in an area of the picture.
+spec fn Paint.has_changed(self, before: Paint, area: Rect, picture: Image) -> Bool {
+  area.is_inside(picture.bounds()) and every x: Extent {
+    every y: Extent {
+      every channel: Channel {
+        if picture.bounds().has(x, y) and not area.has(x, y) {
+          @shown(picture, x, y, channel) == before.shown(picture, x, y, channel)
+        }
+      }
+    }
+  }
+}
+
+// Whether the picture shows through unchanged, except in an area.
+spec fn Paint.is_within(self, area: Rect, picture: Image) -> Bool {
+  every x: Extent {
+    every y: Extent {
+      every channel: Channel {
+        if picture.bounds().has(x, y) and not area.has(x, y) {
+          @shown(picture, x, y, channel) == picture.byte(x, y, channel)
+        }
+      }
+    }
+  }
+}
+
+proof fn starts_clear(paint: Paint, input: Input) {
+  require paint.has(input, [])
+
+  claim paint.is_within(Rect.empty(), input.picture)
+
+  if paint is :coat(coat) {
+    prove every x: Extent {
+      every y: Extent {
+        every channel: Channel {
+          coat.shown(input.picture, x, y, channel) == input.picture.byte(x, y, channel)
+        }
+      }
+    } by {
+      is_clear_at(coat, input.picture.byte(x, y, channel), x, y, channel)
+    }
+  }
+}
+
+proof fn walks_on(brush: Brush, earlier: [Sample], samples: [Sample], i: Int, canvas: Rect) {
+  require 0 <= i < samples.size
+
+  claim identical(
+    walk(brush, earlier + samples[..i + 1], canvas),
+    walk(brush, earlier + samples[..i], canvas).to(samples[i], canvas),
+  )
+
+  prove identical((earlier + samples[..i + 1])[..earlier.size + i], earlier + samples[..i])
+}
+
+proof fn looks_painted(
+  paint: Paint,
+  input: Input,
+  dabs: [Dab],
+  x: Extent,
+  y: Extent,
+  channel: Channel,
+) {
+  require paint.has(input, dabs), input.picture.bounds().has(x, y)
+
+  claim paint.shown(input.picture, x, y, channel)
+    == painted(input.picture, input.brush, dabs, x, y, channel)
+
+  if paint is :coat(coat) {
+    mixes_once(coat, input.picture.byte(x, y, channel), x, y, channel)
+  }
+}
+
+proof fn is_merged_at(
+  paint: Paint,
+  before: Image,
+  now: Image,
+  area: Rect,
+  x: Extent,
+  y: Extent,
+  channel: Channel,
+) {
+  require now.bounds() == before.bounds(), now.depth == before.depth, before.bounds().has(x, y)
+  require paint.is_for(before.bounds(), before.depth), paint.is_within(area, before)
+  require paint.has_merged(now.bytes, before.bytes, area, before.bounds(), before.depth)
+
+  claim now.byte(x, y, channel) == paint.shown(before, x, y, channel)
+
+  if channel < before.depth {
+    finds_a_pixel(before, x, y, channel)
+    finds_a_pixel(now, x, y, channel)
+  } else {
+    // An opaque picture has no alphas, and no stroke can make it less opaque.
+    prove before.byte(x, y, channel) == 255 and now.byte(x, y, channel) == 255
+    if paint is :coat(coat) { mixes_once(coat, 255, x, y, channel) }
+  }
+}
+
+// What a stroke shows is what its samples lead to, and it hasn't been outside its area.
+pub proof fn shows_its_input(stroke: Stroke, x: Extent, y: Extent, channel: Channel) {
+  require stroke.input.picture.bounds().has(x, y)
+
+  claim stroke.shown(x, y, channel) == stroke.input.during(x, y, channel)
+  claim stroke.area.has(x, y)
+    or stroke.shown(x, y, channel) == stroke.input.picture.byte(x, y, channel)
+
+  looks_painted(stroke.paint, stroke.input, stroke.input.walk().dabs, x, y, channel)
+}

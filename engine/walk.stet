@@ -1,0 +1,68 @@
+// What a stroke should look like, as a function of its samples. This is only for proofs, and knows
+// nothing of calls or batches.
+
+import ./blend { mix, weight }
+import ./dab { Dab }
+import ./history { covered }
+import ./image { Channel, Image, channels }
+import ./rect { Extent, Rect }
+import ./sample { Sample }
+import ./settings { Brush }
+import ./spacing { Spacer }
+import ./wet { Wet }
+
+// Where the spacer has got to, and the dabs on the way.
+pub spec data Walk { spacer: Spacer, dabs: List<Dab> }
+
+pub spec fn walk(brush: Brush, samples: [Sample], canvas: Rect) -> Walk {
+  last = samples.last() else return Walk { spacer: Spacer.new(brush), dabs: [] }
+  walk(brush, samples[..samples.size - 1], canvas).to(last, canvas)
+}
+
+pub spec fn Walk.to(self, target: Sample, canvas: Rect) -> Walk {
+  decreases @spacer.steps_left(target)
+
+  (spacer, found) = step(@spacer, target, canvas) else return self
+  dab = found else return Walk { spacer, dabs: @dabs }
+  Walk { spacer, dabs: @dabs + [dab] }.to(target, canvas)
+}
+
+// A proof takes the answer to be none if the call would panic.
+pub fn step(spacer: Spacer, target: Sample, canvas: Rect) -> (Spacer, Dab?)? {
+  claim if result is some((next, some(_))) { next.steps_left(target) < spacer.steps_left(target) }
+
+  var next = spacer
+  pen = next.step_toward(target) else return (next, none)
+  (next, Dab(spacer.brush, pen, canvas))
+}
+
+// Returns a finished stroke's dabs, which include a tap's last one.
+pub spec fn all_dabs(brush: Brush, samples: [Sample], canvas: Rect) -> List<Dab> {
+  path = walk(brush, samples, canvas)
+  if tap_dab(path.spacer, canvas) is some(dab) { path.dabs + [dab] } else { path.dabs }
+}
+
+pub fn tap_dab(spacer: Spacer, canvas: Rect) -> Dab? { Dab(spacer.brush, try spacer.tap(), canvas) }
+
+// Returns a channel of a pixel, once a brush's dabs have been stamped on a picture.
+pub spec fn painted(
+  picture: Image,
+  brush: Brush,
+  dabs: [Dab],
+  x: Extent,
+  y: Extent,
+  channel: Channel,
+) -> u8 {
+  opaque
+
+  under = picture.byte(x, y, channel)
+  if brush.smudge == 0.0 {
+    mix(under, brush.color.rgba()[channel], weight(covered(dabs, x, y), brush.opacity))
+  } else if picture.depth == 3 {
+    Wet<3>.new(brush.color, brush.opacity).after(picture, dabs)?.over(under, x, y, channel)
+      else under
+  } else {
+    Wet<channels>.new(brush.color, brush.opacity).after(picture, dabs)?.over(under, x, y, channel)
+      else under
+  }
+}
