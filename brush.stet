@@ -3,12 +3,12 @@
 pub module
 
 import ./engine/bands { finds_the_band, is_small, part_at, rows_around, rows_per_pass }
-import ./engine/image { Image, channels }
+import ./engine/image { Channel, Image, channels }
 import ./engine/rect
 import ./engine/rows { has_room, layout_of, skips_rows }
 import ./engine/sample
 import ./engine/settings
-import ./engine/stroke { Stroke }
+import ./engine/stroke { Input, Stroke, shows_its_input }
 
 pub type Brush = settings.Brush
 pub type Color = image.Color
@@ -77,6 +77,70 @@ pub spec fn Canvas.shown(self, x: Int, y: Int, channel: Int) -> u8 {
   if @stroke is some(current) { current.shown(x, y, channel) } else { @picture.byte(x, y, channel) }
 }
 
+// The picture, the brush and all the samples of the current stroke.
+internal spec fn Canvas.input(self) -> Input? {
+  if @stroke is some(current) { current.input } else { none }
+}
+
+internal spec fn Canvas.new_input(self, brush: Brush) -> Input {
+  Input { picture: @picture, brush, samples: [] }
+}
+
+// Whether it looks like another canvas, except in an area.
+pub spec fn Canvas.differs_only_in(self, other: Canvas, area: Rect) -> Bool {
+  @bounds() == other.bounds() and area.ends_in(@bounds()) and every x: Extent {
+    every y: Extent {
+      every channel: Channel {
+        if @bounds().has(x, y) and not area.has(x, y) {
+          @shown(x, y, channel) == other.shown(x, y, channel)
+        }
+      }
+    }
+  }
+}
+
+// Whether it shows what a stroke's samples lead to.
+internal spec fn Canvas.shows(self, input: Input) -> Bool {
+  @bounds() == input.picture.bounds() and every x: Extent {
+    every y: Extent {
+      every channel: Channel {
+        if @bounds().has(x, y) {
+          @shown(x, y, channel)
+            == if @is_painting() {
+              input.during(x, y, channel)
+            } else {
+              input.finished(x, y, channel)
+            }
+        }
+      }
+    }
+  }
+}
+
+// A stroke in progress shows its samples, and nothing outside its area.
+internal proof fn shows_its_stroke(canvas: Canvas) {
+  claim if canvas.stroke is some(current) {
+    canvas.shows(current.input)
+      and canvas.differs_only_in(Canvas { picture: canvas.picture }, current.area)
+  }
+
+  if canvas.stroke is some(current) {
+    prove every x: Extent {
+      every y: Extent {
+        every channel: Channel {
+          if canvas.bounds().has(x, y) {
+            current.shown(x, y, channel) == current.input.during(x, y, channel)
+              and (current.area.has(x, y)
+                or current.shown(x, y, channel) == canvas.picture.byte(x, y, channel))
+          }
+        }
+      }
+    } by {
+      shows_its_input(current, x, y, channel)
+    }
+  }
+}
+
 // Whether a buffer of the pixels of `frame` shows an area, and is otherwise as it was before.
 pub spec fn Canvas.has_drawn(self, area: Rect, out: [u8], before: [u8], frame: Rect) -> Bool {
   layout = layout_of(frame, channels)
@@ -95,15 +159,20 @@ pub fn Canvas.begin(edit self, brush: Brush) fails StrokeError {
   claim fails == (old self).is_painting()
   claim @is_painting() and @has_picture_of(old self)
   claim if fails { identical(self, old self) }
+  claim if succeeds { identical(@input(), some(@new_input(brush))) }
+  claim @differs_only_in(old self, Rect.empty())
 
   if @is_painting() { fail :already_painting }
   @stroke = Stroke.new(@picture, brush)
+  proof shows_its_stroke(self)
 }
 
 // Continues the stroke, and returns the area that changed, which may be empty.
 pub fn Canvas.add(edit self, samples: [Sample]) -> Rect fails StrokeError {
   claim succeeds == (old self).is_painting()
   claim @is_painting() == (old self).is_painting() and @has_picture_of(old self)
+  claim if (old self).input() is some(input) { identical(@input(), some(input.plus(samples))) }
+  claim if succeeds { @differs_only_in(old self, result) }
 
   edit current = @stroke else fail :no_stroke
   current.add(@picture, samples)
@@ -114,6 +183,8 @@ pub fn Canvas.add(edit self, samples: [Sample]) -> Rect fails StrokeError {
 pub fn Canvas.finish(edit self) -> Rect fails StrokeError {
   claim succeeds == (old self).is_painting() and not @is_painting()
   claim if fails { identical(self, old self) }
+  claim if (old self).input() is some(input) { @shows(input) }
+  claim if succeeds { @differs_only_in(old self, result) }
 
   current = @stroke.take() else fail :no_stroke
   current.finish(edit @picture)
@@ -123,7 +194,9 @@ pub fn Canvas.finish(edit self) -> Rect fails StrokeError {
 pub fn Canvas.cancel(edit self) -> Rect fails StrokeError {
   claim succeeds == (old self).is_painting()
   claim not @is_painting() and @has_picture_of(old self)
+  claim if succeeds { @differs_only_in(old self, result) }
 
+  proof shows_its_stroke(self)
   current = @stroke.take() else fail :no_stroke
   current.area
 }
@@ -131,7 +204,7 @@ pub fn Canvas.cancel(edit self) -> Rect fails StrokeError {
 // Returns the pixels of an area, row by row.
 pub fn Canvas.read(self, area: Rect) -> List<u8> fails PixelError {
   spec layout = layout_of(area, channels)
-  claim succeeds == (area.right <= @bounds().right and area.bottom <= @bounds().bottom)
+  claim succeeds == (area.ends_in(@bounds()))
   claim if succeeds {
     result.size == area.width() * area.height() * channels
       and every i in 0..result.size { result[i] == @shown(layout.x(i), layout.y(i), i % channels) }
@@ -147,8 +220,7 @@ pub fn Canvas.read(self, area: Rect) -> List<u8> fails PixelError {
 // Brings an area of `screen` up to date, where `screen` is a buffer of the whole canvas's size.
 pub fn Canvas.refresh(self, area: Rect, edit screen: [u8]) fails PixelError {
   claim succeeds
-    == (area.right <= @bounds().right
-      and area.bottom <= @bounds().bottom
+    == (area.ends_in(@bounds())
       and screen.size == @bounds().width() * @bounds().height() * channels)
   claim if succeeds {
     @has_drawn(area, screen, old screen, @bounds())

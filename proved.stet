@@ -1,6 +1,9 @@
 // Laws about several calls. This file is only here for its proofs, and users can't import it.
 
-import ./brush { Brush, Canvas, Sample }
+import ./brush { Brush, Canvas, Sample, shows_its_stroke }
+import ./engine/image { channels }
+import ./engine/rows { layout_of, skips_rows }
+import ./engine/walk { all_dabs, is_under_ceiling, keeps_under_the_ceiling }
 
 // Canceling gives back exactly the canvas that there was, whatever was painted meanwhile.
 pub fn paint_then_cancel(edit canvas: Canvas, brush: Brush, batches: [List<Sample>]) {
@@ -17,4 +20,146 @@ pub fn paint_then_cancel(edit canvas: Canvas, brush: Brush, batches: [List<Sampl
   }
 
   _ = canvas.cancel()
+}
+
+// A stroke has the same pixels however its samples are grouped, both before and after it's
+// finished.
+pub fn grouping_is_ignored(
+  canvas: Canvas,
+  brush: Brush,
+  one_way: [List<Sample>],
+  another: [List<Sample>],
+) -> Bool {
+  require not canvas.is_painting()
+  proved require identical(joined(one_way), joined(another))
+
+  claim succeeds and result
+
+  first = paint(canvas, brush, one_way)
+  second = paint(canvas, brush, another)
+  first.during == second.during and first.finished == second.finished
+}
+
+// However long a stroke is, no byte goes past its opacity, before or after it's finished.
+pub fn scrub(canvas: Canvas, brush: Brush, batches: [List<Sample>]) -> (List<u8>, Views) {
+  require not canvas.is_painting()
+
+  claim succeeds
+    and keeps_under(result.0, result.1.during, brush)
+    and keeps_under(result.0, result.1.finished, brush)
+
+  before = pixels(canvas)
+  views = paint(canvas, brush, batches)
+  spec input = canvas.new_input(brush).plus(joined(batches))
+  spec layout = layout_of(canvas.bounds(), channels)
+  prove every i in 0..before.size {
+    is_under_ceiling(before[i], views.during[i], brush, i % channels)
+      and is_under_ceiling(before[i], views.finished[i], brush, i % channels)
+  } by {
+    spec dabs = all_dabs(brush, input.samples, canvas.bounds())
+    keeps_under_the_ceiling(
+      input.picture,
+      brush,
+      input.walk().dabs,
+      layout.x(i),
+      layout.y(i),
+      i % channels,
+    )
+    keeps_under_the_ceiling(input.picture, brush, dabs, layout.x(i), layout.y(i), i % channels)
+  }
+
+  (before, views)
+}
+
+spec fn keeps_under(before: [u8], shown: [u8], brush: Brush) -> Bool {
+  shown.size == before.size
+    and every i in 0..shown.size { is_under_ceiling(before[i], shown[i], brush, i % channels) }
+}
+
+pub type Ending = finish | cancel | still_painting
+
+// A screen that redraws only the rectangles that are returned is never stale.
+pub fn screen_keeps_up(
+  take canvas: Canvas,
+  brush: Brush,
+  batches: [List<Sample>],
+  ending: Ending,
+) -> Bool {
+  require not canvas.is_painting()
+
+  claim succeeds and result
+
+  var screen = pixels(canvas)
+  canvas.begin(brush)
+  for batch in batches {
+    invariant canvas.is_painting() and is_up_to_date(screen, canvas)
+
+    changed = canvas.add(batch)
+    canvas.refresh(changed, edit screen)
+  }
+
+  if ending is not :still_painting {
+    changed = if ending is :finish { canvas.finish() } else { canvas.cancel() }
+    canvas.refresh(changed, edit screen)
+  }
+
+  screen == pixels(canvas)
+}
+
+// What the laws are made of
+
+pub data Views { during: List<u8>, finished: List<u8> }
+
+// Paints a stroke on a copy of a canvas. What it looks like depends only on its samples, joined.
+fn paint(take canvas: Canvas, brush: Brush, batches: [List<Sample>]) -> Views {
+  require not canvas.is_painting()
+
+  spec input = (old canvas).new_input(brush).plus(joined(batches))
+  spec bounds = (old canvas).bounds()
+  spec layout = layout_of(bounds, channels)
+  spec size = bounds.width() * bounds.height() * channels
+  claim succeeds and result.during.size == size and result.finished.size == size
+  claim succeeds and every i in 0..size {
+    bounds.has(layout.x(i), layout.y(i))
+      and result.during[i] == input.during(layout.x(i), layout.y(i), i % channels)
+      and result.finished[i] == input.finished(layout.x(i), layout.y(i), i % channels)
+  }
+
+  canvas.begin(brush)
+  for i, batch in batches {
+    invariant identical(
+      canvas.input(),
+      some((old canvas).new_input(brush).plus(joined(batches[..i]))),
+    )
+
+    _ = canvas.add(batch)
+  }
+
+  proof shows_its_stroke(canvas)
+  during = pixels(canvas)
+  _ = canvas.finish()
+  Views { during, finished: pixels(canvas) }
+}
+
+spec fn joined(batches: [List<Sample>]) -> List<Sample> {
+  last = batches.last() else return []
+  joined(batches[..batches.size - 1]) + last
+}
+
+fn pixels(canvas: Canvas) -> List<u8> {
+  claim succeeds and is_up_to_date(result, canvas)
+
+  proof if not canvas.bounds().is_empty() {
+    skips_rows(canvas.bounds(), canvas.bounds().bottom, channels)
+  }
+
+  canvas.read(canvas.bounds())
+}
+
+spec fn is_up_to_date(screen: [u8], canvas: Canvas) -> Bool {
+  (bounds, layout) = (canvas.bounds(), layout_of(canvas.bounds(), channels))
+  screen.size == bounds.width() * bounds.height() * channels and every i in 0..screen.size {
+    bounds.has(layout.x(i), layout.y(i))
+      and screen[i] == canvas.shown(layout.x(i), layout.y(i), i % channels)
+  }
 }

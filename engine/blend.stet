@@ -19,6 +19,7 @@ pub inline fn mix(under: u8, paint: u8, weight: u8) -> u8 {
 // Returns the weight of paint that covers a share of a pixel. This is the stroke's ceiling.
 pub inline fn weight(coverage: Share, opacity: u8) -> u8 {
   claim result <= opacity
+  claim (32_768 * result - coverage * opacity).abs() <= 16_384
   claim if coverage == 0 { result == 0 }
   claim if coverage >= whole - 1 { result == opacity }
 

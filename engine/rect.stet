@@ -29,6 +29,11 @@ pub spec fn Rect.is_inside(self, other: Rect) -> Bool {
       and @bottom <= other.bottom
 }
 
+// Whether a canvas would let it be read, even if it's empty.
+pub spec fn Rect.ends_in(self, canvas: Rect) -> Bool {
+  @right <= canvas.right and @bottom <= canvas.bottom
+}
+
 // Returns the smallest rectangle that has the pixels of both.
 pub fn Rect.union(self, other: Rect) -> Rect {
   claim every x: Int {

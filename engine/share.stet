@@ -12,6 +12,7 @@ pub type Share = i16 where it >= 0
 pub inline fn approach(from: Share, to: Share, share: Share) -> Share {
   claim min(from, to) <= result <= max(from, to)
   claim if share == 0 { result == from }
+  claim (32_768 * (result - from) - (to - from) * share).abs() <= 16_384
 
   from + i16((i32(to - from) * i32(share) + 16_384) >> 15)
 }

@@ -33,10 +33,12 @@ pub type Stroke {
   // It's where its samples lead, however they were grouped, and has stamped just their dabs.
   claim identical(@spacer, @input.walk().spacer) and identical(@spacer.brush, @input.brush)
   claim @waiting.is_empty() and @paint.has(@input, @input.walk().dabs)
-  claim @area.is_inside(@input.picture.bounds()) and @paint.is_within(@area, @input.picture)
+  claim @area.ends_in(@input.picture.bounds()) and @paint.is_within(@area, @input.picture)
 
 // All that a stroke has been given.
 pub spec data Input { picture: Image, brush: Brush, samples: List<Sample> }
+
+pub spec fn Input.plus(self, more: [Sample]) -> Input { Input { ..self, samples: @samples + more } }
 
 pub spec fn Input.walk(self) -> Walk { walk(@brush, @samples, @picture.bounds()) }
 
@@ -51,7 +53,7 @@ pub spec fn Input.finished(self, x: Extent, y: Extent, channel: Channel) -> u8 {
 }
 
 pub fn Stroke.new(picture: Image, brush: Brush) -> Stroke {
-  claim identical(result.input, Input { picture, brush, samples: [] })
+  claim identical(result.input, Input { picture, brush, samples: [] }) and result.area.is_empty()
 
   paint: Paint = if brush.smudge == 0.0 {
     :coat(Coat.new(brush.color, brush.opacity, picture.bounds()))
@@ -70,8 +72,8 @@ pub fn Stroke.new(picture: Image, brush: Brush) -> Stroke {
 pub simd fn Stroke.add(edit self, picture: Image, samples: [Sample]) -> Rect {
   proved require identical(@input.picture, picture)
 
-  claim identical(@input, Input { ..old @input, samples: (old @input).samples + samples })
-  claim result.is_inside(picture.bounds()) and @differs_only_in(old self, result)
+  claim identical(@input, (old @input).plus(samples))
+  claim result.ends_in(picture.bounds()) and @differs_only_in(old self, result)
 
   canvas = picture.bounds()
   var changed = Rect.empty()
@@ -120,7 +122,7 @@ pub simd fn Stroke.add(edit self, picture: Image, samples: [Sample]) -> Rect {
   changed = changed.union(@paint.stamp(picture, @waiting, @input, proof_only(stamped)))
   @waiting.clear()
   @area = @area.union(changed)
-  @input = proof_only(Input { ..@input, samples: @input.samples + samples })
+  @input = proof_only(@input.plus(samples))
   changed
 }
 
@@ -134,7 +136,7 @@ pub spec fn Stroke.differs_only_in(self, other: Stroke, area: Rect) -> Bool {
 pub fn Stroke.finish(take self, edit picture: Image) -> Rect {
   proved require identical(@input.picture, picture)
 
-  claim picture.bounds() == (old picture).bounds() and result.is_inside(picture.bounds())
+  claim picture.bounds() == (old picture).bounds() and result.ends_in(picture.bounds())
   claim every x: Extent {
     every y: Extent {
       every channel: Channel {
@@ -209,12 +211,12 @@ fn Paint.stamp(
 }
 
 inline fn box_around(dabs: [Dab], canvas: ProofOnly<Rect>) -> Rect {
-  claim if keep_to_their_areas(dabs, canvas) { result.is_inside(canvas) }
+  claim if keep_to_their_areas(dabs, canvas) { result.ends_in(canvas) }
   claim every dab in dabs { dab.area.is_inside(result) }
 
   var area = Rect.empty()
   for i, dab in dabs {
-    invariant if keep_to_their_areas(dabs, canvas) { area.is_inside(canvas) }
+    invariant if keep_to_their_areas(dabs, canvas) { area.ends_in(canvas) }
     invariant every j in 0..i { dabs[j].area.is_inside(area) }
 
     area = area.union(dab.area)

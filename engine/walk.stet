@@ -9,7 +9,7 @@ import ./rect { Extent, Rect }
 import ./sample { Sample }
 import ./settings { Brush }
 import ./spacing { Spacer }
-import ./wet { Wet }
+import ./wet { Wet, mixes_by_its_opacity }
 
 // Where the spacer has got to, and the dabs on the way.
 pub spec data Walk { spacer: Spacer, dabs: List<Dab> }
@@ -65,4 +65,78 @@ pub spec fn painted(
     Wet<channels>.new(brush.color, brush.opacity).after(picture, dabs)?.over(under, x, y, channel)
       else under
   }
+}
+
+// Whether a byte has gone at most the opacity's share of the way to some paint, and not past it.
+pub spec fn is_on_the_way(under: u8, shown: u8, paint: u8, opacity: u8) -> Bool {
+  min(under, paint) <= shown <= max(under, paint)
+    and 255 * (Int(shown) - under).abs() <= (Int(paint) - under).abs() * opacity + 127
+}
+
+// A smudge's paint is whatever it has dragged there, so it may go toward either end.
+pub spec fn is_under_ceiling(under: u8, shown: u8, brush: Brush, channel: Channel) -> Bool {
+  opaque
+
+  if brush.smudge == 0.0 {
+    return is_on_the_way(under, shown, brush.color.rgba()[channel], brush.opacity)
+  }
+
+  is_on_the_way(under, shown, 0, brush.opacity) or is_on_the_way(under, shown, 255, brush.opacity)
+}
+
+// No number of dabs takes a pixel past the brush's opacity.
+pub proof fn keeps_under_the_ceiling(
+  picture: Image,
+  brush: Brush,
+  dabs: [Dab],
+  x: Extent,
+  y: Extent,
+  channel: Channel,
+) {
+  spec under = picture.byte(x, y, channel)
+  claim is_under_ceiling(under, painted(picture, brush, dabs, x, y, channel), brush, channel)
+
+  mix_stays_under(
+    under,
+    brush.color.rgba()[channel],
+    weight(covered(dabs, x, y), brush.opacity),
+    brush.opacity,
+  )
+  prove every paint: u8 {
+    is_on_the_way(
+      under,
+      mix(under, paint, brush.opacity),
+      if paint < under { 0 } else { 255 },
+      brush.opacity,
+    )
+  } by {
+    mix_stays_under(under, paint, brush.opacity, brush.opacity)
+  }
+
+  prove is_on_the_way(under, under, 0, brush.opacity)
+  mixes_by_its_opacity(Wet<3>.new(brush.color, brush.opacity), picture, dabs, under, x, y, channel)
+  mixes_by_its_opacity(
+    Wet<channels>.new(brush.color, brush.opacity),
+    picture,
+    dabs,
+    under,
+    x,
+    y,
+    channel,
+  )
+}
+
+proof fn mix_stays_under(under: u8, paint: u8, share: u8, opacity: u8) {
+  require share <= opacity
+
+  spec shown = mix(under, paint, share)
+  claim is_on_the_way(under, shown, paint, opacity)
+  claim is_on_the_way(under, shown, if paint < under { 0 } else { 255 }, opacity)
+
+  mul_monotonic(share, opacity, (Int(paint) - under).abs())
+  mul_monotonic(
+    (Int(paint) - under).abs(),
+    if paint < under { under } else { 255 - under },
+    opacity,
+  )
 }

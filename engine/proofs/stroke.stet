@@ -32,7 +32,7 @@ spec fn Paint.has(self, input: Input, dabs: [Dab]) -> Bool {
 
 // Whether it looks as it did before, except in an area of the picture.
 spec fn Paint.has_changed(self, before: Paint, area: Rect, picture: Image) -> Bool {
-  area.is_inside(picture.bounds()) and every x: Extent {
+  area.ends_in(picture.bounds()) and every x: Extent {
     every y: Extent {
       every channel: Channel {
         if picture.bounds().has(x, y) and not area.has(x, y) {

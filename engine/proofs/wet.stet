@@ -93,6 +93,31 @@ proof fn shows_its_level<planes>(
   claim wet.shown(picture, x, y, channel) == mix(picture.byte(x, y, channel), paint, wet.opacity)
 }
 
+pub proof fn mixes_by_its_opacity<planes>(
+  wet: Wet<planes>,
+  picture: Image,
+  dabs: [Dab],
+  under: u8,
+  x: Extent,
+  y: Extent,
+  channel: Channel,
+) {
+  claim if wet.after(picture, dabs) is some(last) {
+    last.opacity == wet.opacity
+      and (last.over(under, x, y, channel) == under or any paint: u8 {
+        last.over(under, x, y, channel) == mix(under, paint, wet.opacity)
+      })
+  }
+
+  if dabs.size > 0 {
+    mixes_by_its_opacity(wet, picture, dabs[..dabs.size - 1], under, x, y, channel)
+  }
+
+  prove if wet.after(picture, dabs) is some(last) and last.cell_at(x / side, y) is some(cell) {
+    last.over(under, x, y, channel) == mix(under, cell.byte(x % side, channel), wet.opacity)
+  }
+}
+
 pub proof fn stamps_in_turn<planes>(wet: Wet<planes>, picture: Image, dabs: [Dab], more: [Dab]) {
   claim if wet.after(picture, dabs) is some(between) {
     identical(wet.after(picture, dabs + more), between.after(picture, more))
