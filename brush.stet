@@ -3,6 +3,7 @@
 pub module
 
 import ./engine/bands { finds_the_band, is_small, part_at, rows_around, rows_per_pass }
+import ./engine/dab { hypot_is_wrong }
 import ./engine/image { Channel, Image, channels }
 import ./engine/rect
 import ./engine/rows { has_room, layout_of, skips_rows }
@@ -156,6 +157,8 @@ pub spec fn Canvas.has_drawn(self, area: Rect, out: [u8], before: [u8], frame: R
 
 // Starts a stroke. Nothing is painted until its first sample is added.
 pub fn Canvas.begin(edit self, brush: Brush) fails StrokeError {
+  claim never panics
+  claim terminates
   claim fails == (old self).is_painting()
   claim @is_painting() and @has_picture_of(old self)
   claim if fails { identical(self, old self) }
@@ -169,6 +172,8 @@ pub fn Canvas.begin(edit self, brush: Brush) fails StrokeError {
 
 // Continues the stroke, and returns the area that changed, which may be empty.
 pub fn Canvas.add(edit self, samples: [Sample]) -> Rect fails StrokeError {
+  claim never panics except [hypot_is_wrong]
+  claim terminates
   claim succeeds == (old self).is_painting()
   claim @is_painting() == (old self).is_painting() and @has_picture_of(old self)
   claim if (old self).input() is some(input) { identical(@input(), some(input.plus(samples))) }
@@ -181,6 +186,8 @@ pub fn Canvas.add(edit self, samples: [Sample]) -> Rect fails StrokeError {
 // Makes the stroke a part of the picture, and returns the area that changed. That's empty unless
 // the stroke was a tap, which gets its last dab now.
 pub fn Canvas.finish(edit self) -> Rect fails StrokeError {
+  claim never panics except [hypot_is_wrong]
+  claim terminates
   claim succeeds == (old self).is_painting() and not @is_painting()
   claim if fails { identical(self, old self) }
   claim if (old self).input() is some(input) { @shows(input) }
@@ -192,6 +199,8 @@ pub fn Canvas.finish(edit self) -> Rect fails StrokeError {
 
 // Throws the stroke away, and returns the area that changed back.
 pub fn Canvas.cancel(edit self) -> Rect fails StrokeError {
+  claim never panics
+  claim terminates
   claim succeeds == (old self).is_painting()
   claim not @is_painting() and @has_picture_of(old self)
   claim if succeeds { @differs_only_in(old self, result) }
@@ -203,6 +212,9 @@ pub fn Canvas.cancel(edit self) -> Rect fails StrokeError {
 
 // Returns the pixels of an area, row by row.
 pub fn Canvas.read(self, area: Rect) -> List<u8> fails PixelError {
+  claim never panics
+  claim terminates
+
   spec layout = layout_of(area, channels)
   claim succeeds == (area.ends_in(@bounds()))
   claim if succeeds {
@@ -219,6 +231,8 @@ pub fn Canvas.read(self, area: Rect) -> List<u8> fails PixelError {
 
 // Brings an area of `screen` up to date, where `screen` is a buffer of the whole canvas's size.
 pub fn Canvas.refresh(self, area: Rect, edit screen: [u8]) fails PixelError {
+  claim never panics
+  claim terminates
   claim succeeds
     == (area.ends_in(@bounds())
       and screen.size == @bounds().width() * @bounds().height() * channels)

@@ -38,9 +38,11 @@ fn Lean.new(brush: Brush, pen: Sample) -> Lean {
   (x, y) = (pen.tilt_x / degrees, pen.tilt_y / degrees)
 
   // The prover can't follow `hypot`, so this tests what the proofs need of it.
-  if not (is_unit(x, y) and 1.0 < stretch <= 1.1e6) { panic("hypot gives a vector's length") }
+  if not (is_unit(x, y) and 1.0 < stretch <= 1.1e6) { hypot_is_wrong() }
   Lean { x, y, stretch }
 }
+
+pub fn hypot_is_wrong() -> never { panic("hypot didn't give a vector's length") }
 
 // Takes a step on the canvas to coordinates in which the dab is round. No step gets longer.
 fn Lean.unstretch(self, across: F64, down: F64) -> (F64, F64) {

@@ -104,7 +104,12 @@ proof fn loads_a_group(image: Image, x: Int, y: Int, loaded: Pixels) {
   mul_monotonic(y + 1, image.height, image.width)
 }
 
-pub inline fn Image.prefetch<n>(self, x: Int, y: Int) { @bytes.prefetch((y * @width + x) * n) }
+// A row to prefetch, which needn't be in the picture.
+pub type AnyRow = Int where -(1 << 32) <= it <= 1 << 32
+
+pub inline fn Image.prefetch<n>(self, x: Extent, y: AnyRow) {
+  @bytes.prefetch((y * @width + x) * n)
+}
 
 // Returns four groups, which are as wide as a tile.
 pub inline fn Image.tile_row<n>(self, x: Extent, y: Extent) -> [Pixels; 4] {
@@ -135,7 +140,7 @@ pub inline fn Image.tile_row<n>(self, x: Extent, y: Extent) -> [Pixels; 4] {
   groups
 }
 
-pub inline fn Image.prefetch_tile_row<n>(self, x: Int, y: Int) {
+pub inline fn Image.prefetch_tile_row<n>(self, x: Extent, y: AnyRow) {
   for line in 0..n { @bytes.prefetch((y * @width + x) * n + line * 64) }
 }
 

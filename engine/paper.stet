@@ -107,14 +107,18 @@ pub inline fn Contact.at(self, depth: F32) -> F32 {
 }
 
 // Adds up noise of three sizes, and spreads the sum so that peaks and hollows are common.
-pub fn depth(x: Int, y: Int) -> u8 {
+pub fn depth(x: Extent, y: Extent) -> u8 {
   // The layers are shifted, since their grids would show if they lined up.
   sum = 3 * noise(x, y, 1) + 4 * noise(x, y, 2) + 3 * noise(x + 1, y + 3, 4)
   u8((128 + (sum - 1275) / 6).clamp(0, 255))
 }
 
+type CellSize = Int where 1 <= it <= 4
+
 // Blends between random bytes that are `cell` pixels apart.
-fn noise(x: Int, y: Int, cell: Int) -> Int {
+fn noise(x: Size, y: Size, cell: CellSize) -> Int {
+  claim result.abs() <= 1 << 16
+
   (across, down) = (x % cell, y % cell)
   (left, top) = (x - across, y - down)
   (right, bottom) = (left + cell, top + cell)
@@ -124,7 +128,11 @@ fn noise(x: Int, y: Int, cell: Int) -> Int {
 }
 
 // Hashes a point of a layer to a byte.
-fn scatter(x: Int, y: Int, layer: Int) -> Int {
+fn scatter(x: Int, y: Int, layer: CellSize) -> Int {
+  require x >= 0, y >= 0
+
+  claim 0 <= result <= 255
+
   var hash = u32((layer * period + y % period) * period + x % period) *% 0x9e37_79b1
   hash = (hash ^ (hash >> 15)) *% 0x85eb_ca6b
   hash = (hash ^ (hash >> 13)) *% 0xc2b2_ae35

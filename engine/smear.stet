@@ -3,7 +3,7 @@
 part proofs/smear
 
 import ./dab { Chord, Chords, Corner, Dab, Footprint, share_of }
-import ./image { Color, Image, channels }
+import ./image { AnyRow, Color, Image, channels }
 import ./paper { Contact }
 import ./pixels { Pixels, group }
 import ./rect { Extent, Rect, max_distance }
@@ -93,7 +93,7 @@ inline fn Row.make_cells<planes>(
   y: Extent,
   first: Size,
   end: Size,
-  next: Int,
+  next: AnyRow,
 ) {
   proved require planes == picture.depth, y < picture.height, first < end <= max_distance / side
 
@@ -112,7 +112,7 @@ inline fn fill_slots<planes>(
   picture: Image,
   y: Extent,
   first: Size,
-  next: Int,
+  next: AnyRow,
 ) {
   proved require planes == picture.depth,
     y < picture.height,

@@ -29,10 +29,13 @@ pub type Stroke {
   // All that its dabs have reached.
   pub readonly area: Rect,
   pub readonly input: ProofOnly<Input>,
+  stamped: ProofOnly<List<Dab>> = proof_only([]),
 }
   // It's where its samples lead, however they were grouped, and has stamped just their dabs.
   claim identical(@spacer, @input.walk().spacer) and identical(@spacer.brush, @input.brush)
-  claim @waiting.is_empty() and @paint.has(@input, @input.walk().dabs)
+  claim @waiting.is_empty()
+    and identical(@stamped, @input.walk().dabs)
+    and @paint.has(@input, @stamped)
   claim @area.ends_in(@input.picture.bounds()) and @paint.is_within(@area, @input.picture)
 
 // All that a stroke has been given.
@@ -77,28 +80,27 @@ pub simd fn Stroke.add(edit self, picture: Image, samples: [Sample]) -> Rect {
 
   canvas = picture.bounds()
   var changed = Rect.empty()
-  spec var stamped = @input.walk().dabs
   for i, sample in samples {
     invariant identical(
-      Walk { spacer: @spacer, dabs: stamped + @waiting },
+      Walk { spacer: @spacer, dabs: @stamped + @waiting },
       walk(@input.brush, @input.samples + samples[..i], canvas),
     )
     invariant identical(@spacer.brush, @input.brush)
       and keep_to_their_areas(@waiting, canvas)
       and @waiting.size < batch_size
-    invariant @paint.has(@input, stamped) and @paint.has_changed(old @paint, changed, picture)
+    invariant @paint.has(@input, @stamped) and @paint.has_changed(old @paint, changed, picture)
 
     spec next = walk(@input.brush, @input.samples + samples[..i + 1], canvas)
     proof walks_on(@input.brush, @input.samples, samples, i, canvas)
     loop {
       invariant identical(
-        Walk { spacer: @spacer, dabs: stamped + @waiting }.to(sample, canvas),
+        Walk { spacer: @spacer, dabs: @stamped + @waiting }.to(sample, canvas),
         next,
       )
       invariant identical(@spacer.brush, @input.brush)
         and keep_to_their_areas(@waiting, canvas)
         and @waiting.size < batch_size
-      invariant @paint.has(@input, stamped) and @paint.has_changed(old @paint, changed, picture)
+      invariant @paint.has(@input, @stamped) and @paint.has_changed(old @paint, changed, picture)
       decreases @spacer.steps_left(sample)
 
       spec before = @spacer
@@ -109,17 +111,18 @@ pub simd fn Stroke.add(edit self, picture: Image, samples: [Sample]) -> Rect {
 
       dab = Dab(@spacer.brush, pen, canvas)
       prove identical(step(before, sample, canvas), some((@spacer, some(dab))))
-      prove identical(stamped + @waiting + [dab], stamped + (@waiting + [dab]))
+      prove identical(@stamped + @waiting + [dab], @stamped + (@waiting + [dab]))
       @waiting.push(dab)
       if @waiting.size == batch_size {
-        changed = changed.union(@paint.stamp(picture, @waiting, @input, proof_only(stamped)))
-        spec stamped = stamped + @waiting
+        changed = changed.union(@paint.stamp(picture, @waiting, @input, @stamped))
+        @stamped = proof_only(@stamped + @waiting)
         @waiting.clear()
       }
     }
   }
 
-  changed = changed.union(@paint.stamp(picture, @waiting, @input, proof_only(stamped)))
+  changed = changed.union(@paint.stamp(picture, @waiting, @input, @stamped))
+  @stamped = proof_only(@stamped + @waiting)
   @waiting.clear()
   @area = @area.union(changed)
   @input = proof_only(@input.plus(samples))
@@ -148,11 +151,10 @@ pub fn Stroke.finish(take self, edit picture: Image) -> Rect {
     }
   }
 
-  spec before = self
-  Stroke { spacer, paint: unlifted, area, input, .. } = take self
+  Stroke { spacer, paint: unlifted, area, input, stamped, .. } = take self
   var paint = unlifted, changed = Rect.empty()
   if tap_dab(spacer, picture.bounds()) is some(dab) {
-    changed = paint.stamp(picture, [dab], input, proof_only(input.walk().dabs))
+    changed = paint.stamp(picture, [dab], input, stamped)
   }
 
   spec dabs = all_dabs(input.brush, input.samples, picture.bounds())
