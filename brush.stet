@@ -54,12 +54,34 @@ pub type Canvas { picture: Image, stroke: Stroke? = none }
 
 // Makes a canvas of one color, or a transparent one.
 pub fn Canvas.new(width: Extent, height: Extent, background: Color? = none) -> Canvas {
+  claim never panics
+  claim not result.is_painting()
+    and result.bounds() == Rect { left: 0, top: 0, right: width, bottom: height }
+
   pixel = background.map(color => color.rgba()) else [0; channels]
   Canvas { picture: Image.filled(width, height, pixel) }
 }
 
 pub fn Canvas.from_premultiplied(width: Extent, height: Extent, take bytes: List<u8>) -> Canvas
     fails PixelError {
+  claim never panics
+  claim succeeds == ((old bytes).size == width * height * channels)
+  claim if succeeds {
+    not result.is_painting()
+      and result.bounds() == Rect { left: 0, top: 0, right: width, bottom: height }
+  }
+
+  // Leaving out an opaque picture's alphas loses nothing.
+  claim if succeeds {
+    every x in 0..width {
+      every y in 0..height {
+        every channel: Channel {
+          result.shown(x, y, channel) == (old bytes)[(y * width + x) * channels + channel]
+        }
+      }
+    }
+  }
+
   if bytes.size != width * height * channels { fail :wrong_buffer_size }
   Canvas { picture: Image.from_rgba(width, height, bytes) }
 }

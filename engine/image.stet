@@ -29,6 +29,17 @@ pub fn Image.filled(width: Extent, height: Extent, pixel: [u8; channels]) -> Ima
 pub fn Image.from_rgba(width: Extent, height: Extent, take bytes: List<u8>) -> Image {
   require bytes.size == width * height * channels
 
+  claim result.width == width and result.height == height
+  claim every x in 0..width {
+    every y in 0..height {
+      every channel: Channel {
+        result.byte(x, y, channel) == (old bytes)[(y * width + x) * channels + channel]
+      }
+    }
+  } by {
+    mul_monotonic(y + 1, height, width)
+  }
+
   if not is_opaque(bytes) { return Image { width, height, depth: channels, bytes } }
   drop_alphas(edit bytes)
   bytes.truncate(width * height * 3)
@@ -37,15 +48,40 @@ pub fn Image.from_rgba(width: Extent, height: Extent, take bytes: List<u8>) -> I
 }
 
 simd fn is_opaque(bytes: [u8]) -> Bool {
+  claim if result {
+    every i in 0..bytes.size / channels { bytes[i * channels + 3] == 255 }
+  }
+
   var common = ~u32(0)
-  for i in 0..bytes.size / channels { common &= bytes.load_le32(i * channels) }
+  for i in 0..bytes.size / channels {
+    invariant if common >> 24 == 255 {
+      every j in 0..i { bytes[j * channels + 3] == 255 }
+    }
+
+    common &= bytes.load_le32(i * channels)
+  }
+
   common >> 24 == 255
 }
 
 // Packs RGBA pixels into the first three quarters of their buffer.
 simd fn drop_alphas(edit bytes: [u8]) {
+  claim every i in 0..bytes.size / channels {
+    every channel in 0..3 {
+      bytes[i * 3 + channel] == (old bytes)[i * channels + channel]
+    }
+  }
+
   count = bytes.size / channels
-  for i in 0..count by group {
+  for number in 0..count.ceil_div(group) {
+    invariant every k in 0..bytes.size {
+      bytes[k]
+        == (old bytes)[
+          if k < min(number * group, count) * 3 { k / 3 * channels + k % 3 } else { k }
+        ]
+    }
+
+    i = number * group
     loaded = pixels.load<channels>(bytes, i * channels)
     pixels.store<3>(edit bytes, i * 3, loaded, 0, count - i)
   }
