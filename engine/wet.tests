@@ -13,3 +13,25 @@ test "only the cells that were reached take memory" {
     }
   }
 }
+
+// How rows fall into chains and jobs depends only on the height and the step down. Each row starts
+// with paint of its own, so one that's read after it has been smeared, or not found, would show.
+test "a dab that's cut into jobs smears what it would a row at a time" {
+  height = each(1, 2, 3, 31, 32, 33, 64, 65, 97, 130)
+  bytes = List.filled_by(2 * height * 3, i => u8.wrap(i * 37))
+  picture = Image { width: 2, height, depth: 3, bytes }
+  brush = Brush { size: 400.0, hardness: 1.0, flow: 0.2, smudge: 0.7 }
+  dab = Dab(brush, Sample(1.0, F64(height) / 2.0), picture.bounds())
+  var start = Wet<3>.new(brush.color, brush.opacity)
+  start.stamp(picture, [dab])
+
+  for down in [0, 1, 2, 3, 5, 7, height / 3, height / 2, height - 1, height, height + 1] {
+    for sign in [1, -1] {
+      smear = Smear(dab, brush.color, 1, i32(sign * down), picture.bounds())
+      var in_turn = copy start.rows, in_jobs = copy start.rows, carried = List<Level>()
+      smear_in_turn(edit in_turn, smear, picture, edit carried)
+      smear_in_parallel(edit in_jobs, smear, picture)
+      expect in_jobs == in_turn
+    }
+  }
+}
