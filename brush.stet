@@ -189,7 +189,6 @@ pub fn Canvas.begin(edit self, brush: Brush) fails StrokeError {
 
   if @is_painting() { fail :already_painting }
   @stroke = Stroke.new(@picture, brush)
-  proof shows_its_stroke(self)
 }
 
 // Continues the stroke, and returns the area that changed, which may be empty.
@@ -227,7 +226,6 @@ pub fn Canvas.cancel(edit self) -> Rect fails StrokeError {
   claim not @is_painting() and @has_picture_of(old self)
   claim if succeeds { @differs_only_in(old self, result) }
 
-  proof shows_its_stroke(self)
   current = @stroke.take() else fail :no_stroke
   current.area
 }
@@ -283,7 +281,6 @@ fn Canvas.draw(self, area: Rect, edit out: [u8], frame: Rect) {
 
   if area.is_empty() { return }
   stride = frame.width() * channels
-  proof mul_monotonic(area.bottom - frame.top, frame.height(), stride)
   if is_small(area) {
     @draw_part(area, edit out, frame)
     return
@@ -292,7 +289,6 @@ fn Canvas.draw(self, area: Rect, edit out: [u8], frame: Rect) {
   rows = rows_around(area, frame)
   proof skips_rows(frame, rows.top, channels)
   proof skips_rows(frame, rows.bottom, channels)
-  proof mul_monotonic(rows.top - frame.top, rows.bottom - frame.top, stride)
   @draw_bands(
     area,
     edit out[(rows.top - frame.top) * stride..(rows.bottom - frame.top) * stride],

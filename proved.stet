@@ -149,10 +149,6 @@ spec fn joined(batches: [List<Sample>]) -> List<Sample> {
 fn pixels(canvas: Canvas) -> List<u8> {
   claim succeeds and is_up_to_date(result, canvas)
 
-  proof if not canvas.bounds().is_empty() {
-    skips_rows(canvas.bounds(), canvas.bounds().bottom, channels)
-  }
-
   canvas.read(canvas.bounds())
 }
 

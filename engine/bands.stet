@@ -31,14 +31,4 @@ pub proof fn finds_the_band(frame: Rect, depth: Int, at: Int) {
   spec bottom = min(top + rows_per_pass, frame.bottom)
   claim frame.top <= top < frame.bottom and at == (top - frame.top) * frame.width() * depth
   claim min(rows_per_pass * stride, size - at) == (bottom - top) * frame.width() * depth
-
-  spec count = at / (rows_per_pass * stride) * rows_per_pass
-  prove at == count * stride
-  division_is_unique(at, stride, count, 0)
-  if count >= frame.height() { mul_monotonic(frame.height(), count, stride) }
-  if count + rows_per_pass <= frame.height() {
-    mul_monotonic(count + rows_per_pass, frame.height(), stride)
-  } else {
-    mul_monotonic(frame.height(), count + rows_per_pass, stride)
-  }
 }

@@ -34,7 +34,6 @@ pub fn Coat.new(color: Color, opacity: u8, canvas: Rect) -> Coat {
   claim result.history.canvas == canvas and result.history.dabs.is_empty()
 
   spec history = History { canvas, enough: blend.full_coverage(opacity), dabs: [] }
-  proof bands_start_right(history)
   Coat { color, opacity, history: proof_only(history) }
 }
 
@@ -63,15 +62,11 @@ inline fn stamp_bands(
 
   claim bands_hold(bands, history.plus(dabs))
 
-  if area.is_empty() {
-    proof other_bands_hold(bands, bands, history, dabs, area, 0, 0)
-    return
-  }
+  if area.is_empty() { return }
 
   (first, end) = (area.top / band_height, area.bottom.ceil_div(band_height))
   bands.include(first, end, no_band)
   spec before = bands
-  prove bands_hold(before, history)
   stamp_range(edit bands.range(first, end), first, dabs, enough, history)
   proof other_bands_hold(before, bands, history, dabs, area, first, end)
 }
@@ -92,18 +87,10 @@ inline fn stamp_range(
   // Thin lines lie in too few bands to gain from threads.
   if has_few_pixels(dabs) {
     for k, edit band in bands {
-      invariant every j in 0..bands.size {
-        band_holds(bands[j], if j < k { history.plus(dabs) } else { history }, first + j)
-      }
-
       stamp_band(edit band, (first + k) * band_height, dabs, enough, history)
     }
   } else {
     bands.parallel_each((k, edit band) => {
-      invariant every j in 0..bands.size {
-        band_holds(bands[j], if j < k { history.plus(dabs) } else { history }, first + j)
-      }
-
       stamp_band(edit band, (first + k) * band_height, dabs, enough, history)
     })
   }
@@ -154,11 +141,8 @@ fn stamp_band(
   }
 
   spec past = history.plus(dabs[..start])
-  proof band_is_passed_by(band, history, dabs[..start], top)
   (first, last) = (left / side, right.ceil_div(side))
   band.include(first, last, unreached)
-  spec before = band
-  prove band_holds(before, past, top / band_height)
   stamp_patches(
     edit band.range(first, last),
     first,
@@ -167,9 +151,7 @@ fn stamp_band(
     enough,
     proof_only(past),
   )
-  proof other_patches_hold(before, band, past, dabs[start..end], top, first, last)
   proof band_is_passed_by(band, past.plus(dabs[start..end]), dabs[end..], top)
-  prove identical(past.plus(dabs[start..end]).plus(dabs[end..]), history.plus(dabs))
 }
 
 // Whether an area has any pixels in the band at `top`.
@@ -191,13 +173,7 @@ inline fn stamp_patches(
 
   claim every k, patch in patches { patch.holds(history.plus(dabs), (first + k) * side, top) }
 
-  for k, edit patch in patches {
-    invariant every j in 0..patches.size {
-      patches[j].holds(if j < k { history.plus(dabs) } else { history }, (first + j) * side, top)
-    }
-
-    patch.stamp((first + k) * side, top, dabs, enough, history)
-  }
+  for k, edit patch in patches { patch.stamp((first + k) * side, top, dabs, enough, history) }
 }
 
 const no_band: Band = Sparse {}
@@ -229,6 +205,7 @@ pub simd fn Coat.draw<depth>(self, picture: Image, part: Rect, edit rows: [u8], 
   (paint, opacity) = (pixels.all_of(@color.rgba()), @opacity)
   stride = frame.width() * channels
   for down in part.top / 4..(part.bottom + 3) / 4 {
+    // The rows above are done, and those below are untouched.
     invariant @has_drawn(picture, rows, old rows, part, frame, 0, down * 4)
 
     y = down * 4
@@ -281,7 +258,6 @@ inline fn Coat.draw_strip<depth>(
       var shown = picture.load<depth>(x, y + row)
       proof shows_a_row(self, picture, shown, paint, strip, x, y, row)
       if has_paint { shown = mix_pixels(shown, paint, weights_of_row(strip, row)) }
-      prove @is_shown(picture, shown, x, y + row)
       put_whole<channels>(edit rows, x, y + row, shown, part, frame)
     }
   } else {
@@ -314,14 +290,13 @@ pub simd fn Coat.merge<depth>(self, part: Rect, edit rows: [u8], frame: Rect) {
 
   (paint, opacity) = (pixels.all_of(@color.rgba()), @opacity)
   for down in part.top / 4..(part.bottom + 3) / 4 {
+    // The rows above are done, and those below are untouched, so no pixel is mixed twice.
     invariant @has_merged(rows, old rows, part, frame, depth, 0, down * 4)
 
     y = down * 4
     band = @bands.get(y / band_height) else no_band
     proof is_bare_beyond(self, y)
     for number in band.first..band.first + band.items.size {
-      invariant @has_merged(rows, old rows, part, frame, depth, number * side, y)
-
       patch = band.at(number)
       for across in 0..side / group {
         invariant @has_merged(rows, old rows, part, frame, depth, number * side + across * group, y)

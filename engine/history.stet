@@ -19,19 +19,11 @@ pub spec fn keep_to_their_areas(dabs: [Dab], canvas: Rect) -> Bool {
   every dab in dabs { dab.keeps_to_its_area(canvas) and dab.area.is_inside(canvas) }
 }
 
-pub proof fn one_more(dabs: [Dab], dab: Dab, x: Extent, y: Extent) {
-  claim covered(dabs + [dab], x, y) == approach(covered(dabs, x, y), whole, dab.share_at(x, y))
-}
-
 pub proof fn out_of_reach(dabs: [Dab], more: [Dab], x: Extent, y: Extent) {
   claim covered(dabs + more, x, y) >= covered(dabs, x, y)
   claim if every dab in more { not dab.area.has(x, y) } {
     covered(dabs + more, x, y) == covered(dabs, x, y)
   }
 
-  if more.last() is some(last) {
-    out_of_reach(dabs, more[..more.size - 1], x, y)
-    one_more(dabs + more[..more.size - 1], last, x, y)
-    prove identical(dabs + more[..more.size - 1] + [last], dabs + more)
-  }
+  if more.last() is some(last) { out_of_reach(dabs, more[..more.size - 1], x, y) }
 }

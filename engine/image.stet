@@ -106,9 +106,6 @@ pub proof fn finds_a_pixel(image: Image, x: Extent, y: Extent, channel: Channel)
   claim layout.x(i) == x and layout.y(i) == y and i % image.depth == channel by {
     cases image.depth == 3
   }
-
-  mul_monotonic(y + 1, image.height, image.width)
-  finds_a_byte(i, y, image.width, image.depth)
 }
 
 // Whether a group has those pixels from `x` on that are in row `y`.
@@ -126,18 +123,14 @@ pub inline fn Image.load<n>(self, x: Extent, y: Extent) -> Pixels {
 
   claim @has_group(x, y, result)
 
-  loaded = pixels.load<n>(@bytes, (y * @width + x) * n)
-  proof loads_a_group(self, x, y, loaded)
-  loaded
+  pixels.load<n>(@bytes, (y * @width + x) * n)
 }
 
 proof fn loads_a_group(image: Image, x: Int, y: Int, loaded: Pixels) {
   require 0 <= x, 0 <= y < image.height
   require pixels.is_loaded(loaded, image.bytes, (y * image.width + x) * image.depth, image.depth)
 
-  claim image.has_group(x, y, loaded) by { cases image.depth }
-
-  mul_monotonic(y + 1, image.height, image.width)
+  claim image.has_group(x, y, loaded)
 }
 
 // A row to prefetch, which needn't be in the picture.
@@ -221,8 +214,6 @@ simd fn Image.draw_at_depth<n>(self, part: Rect, edit rows: [u8], frame: Rect) {
 
   stride = frame.width() * channels
   for y in part.top..part.bottom {
-    invariant @has_drawn(rows, old rows, part, frame, 0, y)
-
     for across in part.left / group..(part.right + group - 1) / group {
       invariant @has_drawn(rows, old rows, part, frame, across * group, y)
 

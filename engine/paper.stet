@@ -79,7 +79,6 @@ proof fn is_in_its_patch(x: Extent, y: Extent, i: Int) {
     and at % 16 == i % 16
   prove (x + column_of(i)) % period == x % period + column_of(i)
   prove (y + row_of(i)) % period == y % period + row_of(i)
-  prove in_rows(at) == (y % period + row_of(i)) * period + x % period + column_of(i)
 }
 
 // Says how well a dab meets the paper, which falls in a straight line with the depth.

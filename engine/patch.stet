@@ -83,11 +83,8 @@ pub inline fn Patch.stamp(
 
   done = @stamp_in_place(left, top, dabs, enough, history)
   if done < dabs.size {
-    spec empty = self
     @coverage = List.filled(patch_pixels, Share(0))
-    proof is_still_blank(empty, self, history.plus(dabs[..done]), left, top)
     _ = @stamp_in_place(left, top, dabs[done..], enough, proof_only(history.plus(dabs[..done])))
-    prove identical(history.plus(dabs[..done]).plus(dabs[done..]), history.plus(dabs))
   }
 }
 
@@ -207,7 +204,6 @@ simd fn Patch.stamp_in_place(
   var unchecked: Blocks = 0
   for i, dab in dabs {
     invariant @holds(history.plus(dabs[..i]), left, top) and @coverage.size == old @coverage.size
-    invariant unchecked & ~@reached == 0
 
     spec before = self
     spec past = history.plus(dabs[..i])
@@ -309,6 +305,7 @@ inline fn paint_solid(
   (core, contact, flow) = (dab.falloff.core, dab.contact, dab.flow)
   var rest = blocks
   while rest != 0 {
+    // Just the blocks that have left `rest` are painted.
     invariant rest & ~blocks == 0
       and is_painted(coverage, old coverage, dab, blocks & ~rest, left, top)
 
@@ -362,18 +359,9 @@ inline fn full_among(coverage: [Share], blocks: Blocks, enough: Share) -> Blocks
   var full: Blocks = 0, rest = blocks
   while rest != 0 {
     invariant full & ~blocks == 0 and rest & ~blocks == 0
-    invariant every i in 0..patch_pixels {
-      if has_bit(full, i / lanes) { coverage[i] >= enough }
-    }
 
     block: Lane64 = rest.trailing_zeros()
-    proof takes_the_first(blocks, rest)
     short = masks.bitmask_x16(k => coverage[block * lanes + k] < enough)
-    prove every i in 0..patch_pixels {
-      if short == 0 and i / lanes == block {
-        not has_bit(short, i % lanes) and coverage[i] >= enough
-      }
-    }
 
     full = with_block(full, block, short == 0)
     rest &= rest - 1
@@ -419,7 +407,6 @@ inline fn paint_fading(
     invariant rest & ~blocks == 0
       and is_painted(coverage, old coverage, dab, blocks & ~rest, left, top)
     invariant rest == 0 or block == rest.trailing_zeros()
-    invariant are_distances_in(distances, block, rows, footprint, is_round)
 
     spec before = coverage
     spec unpainted = rest
@@ -526,7 +513,6 @@ pub inline fn Patch.has_strip(self, block: StripStart) -> Bool {
   claim result or every k in 0..4 * group { @coverage_at(block * lanes + k) == 0 }
   claim if result { @coverage.size == patch_pixels }
 
-  proof reads_four_bits(@reached, block)
   (@reached >> block) & 15 != 0
 }
 

@@ -138,11 +138,6 @@ pub inline fn mix_in<depth>(
 
   proof finds_the_group(rows.size, x, y, part, frame, depth)
   under = load<depth>(rows, offset<depth>(x, y, frame))
-  prove every i in 0..rows.size {
-    if layout.is_in_run(i, part, x, y, group) {
-      under[(layout.x(i) - x) * channels + i % depth] == rows[i]
-    }
-  }
 
   put<depth>(edit rows, x, y, mix_pixels(under, paint, weights), part, frame)
 }
@@ -164,8 +159,6 @@ proof fn finds_the_group(size: Int, x: Int, y: Int, part: Rect, frame: Rect, dep
   } by {
     finds_a_byte(i, y - frame.top, frame.width(), depth)
   }
-
-  mul_monotonic(y - frame.top + 1, part.bottom - frame.top, frame.width())
 }
 
 // A byte is in a row exactly if it's between that row's start and the next one's.
@@ -177,11 +170,6 @@ pub proof fn finds_a_byte(index: Int, row: Int, width: Int, depth: Int) {
   claim if row_at(index, width, depth) == row {
     index == (row * width + column_at(index, width, depth)) * depth + index % depth
   }
-
-  spec found = row_at(index, width, depth)
-  prove index / depth == found * width + column_at(index, width, depth)
-  if found < row { mul_monotonic(found + 1, row, width) }
-  if found > row { mul_monotonic(row + 1, found, width) }
 }
 
 // A buffer that starts some rows further down has its bytes in the same places.
@@ -218,11 +206,7 @@ proof fn skips_a_byte(index: Int, count: Int, width: Int, depth: Int) {
     rest % depth == index % depth
       and row_at(rest, width, depth) == row - count
       and column_at(rest, width, depth) == column_at(index, width, depth)
-  } by {
-    cases depth == 3
   }
 
-  finds_a_byte(index, count, width, depth)
-  finds_a_byte(index, row, width, depth)
   if rest >= 0 { finds_a_byte(rest, row - count, width, depth) }
 }

@@ -67,7 +67,6 @@ simd fn load<planes>(picture: Image, x: Extent, y: Extent, edit levels: [Level],
   for plane in 0..planes {
     invariant if is_a_cell { is_copied(levels, plane, picture, x, y) }
 
-    proof mul_monotonic(plane, planes - 1, stride)
     load_plane(groups, plane, edit levels[plane * stride..plane * stride + side])
   }
 }
@@ -102,9 +101,7 @@ inline fn Row.make_cells<planes>(
   claim @differs_only_in(old self, picture, y, Rect.empty())
 
   @cells.include(first, end, none)
-  spec before = self
   fill_slots(edit @cells.range(first, end), picture, y, first, next)
-  proof looks_the_same(before, self, picture, y)
 }
 
 inline fn fill_slots<planes>(
@@ -121,14 +118,6 @@ inline fn fill_slots<planes>(
   claim every i in 0..slots.size { is_filled(slots[i], (old slots)[i], picture, first + i, y) }
 
   for i, edit slot in slots {
-    invariant every j in 0..slots.size {
-      if j < i {
-        is_filled(slots[j], (old slots)[j], picture, first + j, y)
-      } else {
-        identical(slots[j], (old slots)[j])
-      }
-    }
-
     if slot is none {
       picture.prefetch_tile_row<planes>((first + i) * side, next)
       var cell = Box.of(Cell<planes> { levels: [0; side * planes] })
@@ -204,7 +193,6 @@ pub simd fn Smear.apply<planes>(
     }
   }
 
-  spec before = row
   @put_down(
     edit row.cells.range(first, end),
     chord,
@@ -212,7 +200,6 @@ pub simd fn Smear.apply<planes>(
     upcoming,
     proof_only(picture.bounds()),
   )
-  proof keeps_the_rest(before, row, picture, y, @dab.area)
 }
 
 inline fn Smear.drags_onto(self, y: Extent) -> Bool { @dragged.top <= y < @dragged.bottom }
@@ -275,14 +262,6 @@ simd fn Smear.put_down<planes>(
   (behind, skipped) = ((-Int(@across)).floor_div(side), (-Int(@across)).floor_mod(side))
   depths = paper.row_depths(chord.y)
   for i, edit slot in cells {
-    invariant every j in 0..cells.size {
-      if j < i {
-        is_kept(cells[j], (old cells)[j], canvas, @dab.area, first + j, chord.y)
-      } else {
-        identical(cells[j], (old cells)[j])
-      }
-    }
-
     edit cell = slot else panic("apply has made the cells")
     upcoming.prefetch(first + i + behind)
     @smear_cell(
@@ -319,8 +298,6 @@ inline fn Smear.smear_cell<planes>(
 
   footprint = @dab.footprint(Corner(number * side, chord.y))
   for half in 0..side / run {
-    invariant cell.keeps(old cell, canvas, @dab.area, number, chord.y)
-
     (column, x) = (half * run, number * side + half * run)
     if x + run <= chord.left or x >= chord.right { continue }
     strengths = @strengths(footprint, chord, x, column, depths, canvas)
@@ -457,8 +434,6 @@ inline fn shares(strengths: [F32; run], amount: F32) -> [Share; run] {
 
   claim every k in 0..run {
     if is_faint(strengths[k]) { result[k] == 0 }
-  } by {
-    has_no_share(strengths[k], amount)
   }
 
   var shares: [Share; run] = [0; run]

@@ -217,12 +217,7 @@ inline fn box_around(dabs: [Dab], canvas: ProofOnly<Rect>) -> Rect {
   claim every dab in dabs { dab.area.is_inside(result) }
 
   var area = Rect.empty()
-  for i, dab in dabs {
-    invariant if keep_to_their_areas(dabs, canvas) { area.ends_in(canvas) }
-    invariant every j in 0..i { dabs[j].area.is_inside(area) }
-
-    area = area.union(dab.area)
-  }
+  for dab in dabs { area = area.union(dab.area) }
 
   area
 }
@@ -277,7 +272,6 @@ fn Paint.merge(self, area: Rect, edit picture: Image) {
 
   canvas = picture.bounds()
   if area.is_empty() { return }
-  proof mul_monotonic(area.bottom, picture.height, picture.width * picture.depth)
   if is_small(area) {
     @merge_part(area, edit picture.bytes[..], canvas, picture.depth, proof_only(canvas))
     return
@@ -287,7 +281,6 @@ fn Paint.merge(self, area: Rect, edit picture: Image) {
   stride = frame.width() * depth
   proof skips_rows(canvas, frame.top, depth)
   proof skips_rows(canvas, frame.bottom, depth)
-  proof mul_monotonic(frame.top, frame.bottom, stride)
   @merge_bands(
     area,
     edit picture.bytes[frame.top * stride..frame.bottom * stride],

@@ -109,11 +109,8 @@ pub proof fn keeps_under_the_ceiling(
       if paint < under { 0 } else { 255 },
       brush.opacity,
     )
-  } by {
-    mix_stays_under(under, paint, brush.opacity, brush.opacity)
   }
 
-  prove is_on_the_way(under, under, 0, brush.opacity)
   mixes_by_its_opacity(Wet<3>.new(brush.color, brush.opacity), picture, dabs, under, x, y, channel)
   mixes_by_its_opacity(
     Wet<channels>.new(brush.color, brush.opacity),
@@ -132,11 +129,4 @@ proof fn mix_stays_under(under: u8, paint: u8, share: u8, opacity: u8) {
   spec shown = mix(under, paint, share)
   claim is_on_the_way(under, shown, paint, opacity)
   claim is_on_the_way(under, shown, if paint < under { 0 } else { 255 }, opacity)
-
-  mul_monotonic(share, opacity, (Int(paint) - under).abs())
-  mul_monotonic(
-    (Int(paint) - under).abs(),
-    if paint < under { under } else { 255 - under },
-    opacity,
-  )
 }

@@ -53,7 +53,6 @@ pub fn Wet.stamp<planes>(edit self, picture: Image, dabs: [Dab]) {
   for i, dab in dabs {
     invariant identical(some(self), (old self).after(picture, dabs[..i]))
       and @opacity == old @opacity
-    invariant are_same_beside(@rows, old @rows, picture, dabs[..i])
 
     before = replace(edit self, Wet.new(@color, @opacity))
     self = before.with_dab(picture, dab) else never
@@ -145,8 +144,6 @@ fn smear_in_turn<planes>(
   area = smear.dab.area
   untouched = Row<planes>.new()
   for place in 0..area.height() {
-    invariant has_rows(rows, area) and differ_only_in(rows, old rows, picture, area)
-
     y = row_number(area, smear.down, place)
     var line = take_line(edit rows, y)
     source = row_at(rows, y - smear.down) else untouched
@@ -225,15 +222,8 @@ inline fn put_all_back<planes>(
   claim every y: Extent { goal.allows(row_of(rows, y), y) }
 
   for j, job in take jobs {
-    invariant has_rows(rows, goal.area)
     invariant every y: Extent {
       goal.allows(row_of(rows, y), y) or is_in_a_job((old jobs)[j..], y)
-    }
-
-    prove every y: Extent {
-      if is_in_a_job((old jobs)[j..], y) {
-        is_in((old jobs)[j], y) or is_in_a_job((old jobs)[j + 1..], y)
-      }
     }
 
     put_job_back(edit rows, job, goal)
@@ -253,7 +243,6 @@ inline fn put_job_back<planes>(
   }
 
   for i, line in take job {
-    invariant has_rows(rows, goal.area)
     invariant every y: Extent {
       if goal.allows(row_of(old rows, y), y) { goal.allows(row_of(rows, y), y) }
     }
@@ -280,34 +269,26 @@ fn take_jobs<planes>(edit rows: Rows<planes>, area: Rect, down: i32) -> List<Job
   var jobs = List<Job<planes>>(), job = Job<planes>()
   for chain in 0..step {
     invariant has_rows(rows, area) and are_taken(jobs, job, rows, old rows, area)
-    invariant are_untaken(rows, old rows, area, down, step, chain, 0)
 
     var place = chain
-    proof division_is_unique(chain, step, 0, chain)
     while place < area.height() {
       invariant place >= 0 and place % step == chain
       invariant has_rows(rows, area) and are_taken(jobs, job, rows, old rows, area)
       invariant are_untaken(rows, old rows, area, down, step, chain, place)
 
-      spec before = rows
       line = take_line(edit rows, row_number(area, down, place))
-      prove identical(line.row.value, row_of(old rows, line.y))
       starts_chain = place == chain
       if job.size >= if starts_chain { job_size } else { 2 * job_size } {
-        proof starts_a_job(jobs, job, before, old rows, area)
         jobs.push(job.take())
         if not starts_chain { put_back(edit rows, copy line) }
       }
 
       if job.is_empty() { job.reserve(2 * job_size) }
-      proof takes_a_line(jobs, job, line, before, rows, old rows, area)
       job.push(line)
-      proof division_is_unique(place + step, step, place / step + 1, chain)
       place += step
     }
   }
 
-  proof starts_a_job(jobs, job, rows, old rows, area)
   jobs.push(job)
   jobs
 }
@@ -327,8 +308,6 @@ fn smear_lines<planes>(
   var carried = List<Level>()
   untouched = Row<planes>.new()
   for i in 0..lines.size {
-    invariant is_smeared(lines, old lines, picture, area)
-
     lines.edit_item(i, (edit _, edit line, edit later) => {
       source = find_row(line.y - smear.down, later, others) else untouched
       upcoming = if later.is_empty() {
@@ -382,13 +361,9 @@ pub simd fn Wet.draw<planes>(self, picture: Image, part: Rect, edit rows: [u8], 
   stride = frame.width() * channels
   untouched = Row<planes>.new()
   for y in part.top..part.bottom {
-    invariant @has_drawn(picture, rows, old rows, part, frame, 0, y)
-
     row = row_at(@rows, y) else untouched
     upcoming = row_at(@rows, y + 1) else untouched
     for number in part.left / side..(part.right + side - 1) / side {
-      invariant @has_drawn(picture, rows, old rows, part, frame, number * side, y)
-
       x = number * side
       upcoming.prefetch(number)
       for k in 0..4 {
@@ -400,14 +375,12 @@ pub simd fn Wet.draw<planes>(self, picture: Image, part: Rect, edit rows: [u8], 
         for k in 0..4 {
           invariant @has_drawn(picture, rows, old rows, part, frame, x + k * group, y)
 
-          prove @is_shown(picture, shown[k], x + k * group, y)
           put_whole<channels>(edit rows, x + k * group, y, shown[k], part, frame)
         }
       } else {
         for k in 0..4 {
           invariant @has_drawn(picture, rows, old rows, part, frame, x + k * group, y)
 
-          prove @is_shown(picture, shown[k], x + k * group, y)
           if part.left < x + (k + 1) * group and x + k * group < part.right {
             put<channels>(edit rows, x + k * group, y, shown[k], part, frame)
           }
@@ -460,15 +433,12 @@ pub simd fn Wet.merge<planes>(self, part: Rect, edit rows: [u8], frame: Rect) {
   weights: Weights = [@opacity; 2 * group]
   untouched = Row<planes>.new()
   for y in part.top..part.bottom {
-    invariant @has_merged(rows, old rows, part, frame, 0, y)
-
     row = row_at(@rows, y) else untouched
     upcoming = row_at(@rows, y + 1) else untouched
     for number in part.left / side..(part.right + side - 1) / side {
       invariant @has_merged(rows, old rows, part, frame, number * side, y)
 
       upcoming.prefetch(number)
-      prove identical(row.cell(number), @cell_at(number, y))
       cell = row.cell(number) else continue
       paint = cell.groups()
       proof mixes_a_cell(self, number, y, paint)

@@ -5,7 +5,7 @@ part of coat
 
 import ../history { out_of_reach }
 import ../image { Channel }
-import ../patch { has_the_weight, is_passed_by, starts_right }
+import ../patch { has_the_weight, is_passed_by }
 import ../tiles { index_of }
 
 // How many of each the largest canvas has, down and across.
@@ -23,18 +23,6 @@ spec fn bands_hold(bands: Sparse<Band>, history: History) -> Bool {
     and every k in 0..band_count { band_holds(bands.item(k, no_band), history, k) }
 }
 
-proof fn bands_start_right(history: History) {
-  require history.dabs.is_empty()
-
-  claim bands_hold(Sparse {}, history)
-
-  prove every j in 0..band_count {
-    every k in 0..patch_count { unreached.holds(history, k * side, j * band_height) }
-  } by {
-    starts_right(history, k * side, j * band_height)
-  }
-}
-
 proof fn band_is_passed_by(band: Band, history: History, dabs: [Dab], top: Extent) {
   require top % band_height == 0, band_holds(band, history, top / band_height)
   require every dab in dabs { dab.area.is_empty() or not crosses(dab.area, top) }
@@ -48,45 +36,7 @@ proof fn band_is_passed_by(band: Band, history: History, dabs: [Dab], top: Exten
   }
 }
 
-// The patches first..end have been stamped, and the dabs reach no others.
-proof fn other_patches_hold(
-  before: Band,
-  now: Band,
-  history: History,
-  dabs: [Dab],
-  top: Extent,
-  first: Int,
-  end: Int,
-) {
-  require top % band_height == 0,
-    band_holds(before, history, top / band_height),
-    now.end() == before.end()
-  require every dab in dabs {
-    if crosses(dab.area, top) {
-      first * side <= dab.area.left and dab.area.right <= end * side
-    }
-  }
-
-  require every k in 0..patch_count {
-    if first <= k < end {
-      now.item(k, unreached).holds(history.plus(dabs), k * side, top)
-    } else {
-      identical(now.item(k, unreached), before.item(k, unreached))
-    }
-  }
-
-  claim band_holds(now, history.plus(dabs), top / band_height)
-
-  prove every k in 0..patch_count {
-    now.item(k, unreached).holds(history.plus(dabs), k * side, top)
-  } by {
-    if not (first <= k < end) {
-      is_passed_by(before.item(k, unreached), history, dabs, k * side, top)
-    }
-  }
-}
-
-// The same for bands.
+// The bands first..end have been stamped, and the dabs reach no others.
 proof fn other_bands_hold(
   before: Sparse<Band>,
   now: Sparse<Band>,
@@ -142,9 +92,6 @@ proof fn pixel_has_its_weight(coat: Coat, x: Extent, y: Extent) {
     coat.weight_at(x, y) == weight(coat.patch_at(x, y).coverage_at(index_of(x, y)), coat.opacity)
   }
 
-  prove band_holds(coat.bands.item(y / band_height, no_band), coat.history, y / band_height)
-  prove coat.patch_at(x, y).holds(coat.history, x / side * side, y / band_height * band_height)
-
   has_the_weight(coat.patch_at(x, y), coat.history, coat.opacity, x, y)
 }
 
@@ -159,7 +106,6 @@ proof fn finds_the_strip(coat: Coat, x: Extent, y: Extent) {
         == weight(patch.coverage_at(strip_at(x, y) * 16 + k), coat.opacity)
     }
   } by {
-    is_in_the_strip(x, y, k)
     pixel_has_its_weight(coat, x + k / 16 * 4 + k % 4, y + k / 4 % 4)
   }
 
@@ -308,21 +254,6 @@ spec fn is_in_strip(x: Int, y: Int, part: Rect, left: Int, top: Int, count: Int)
 
 // How it looks
 
-pub proof fn mixes_once(coat: Coat, under: u8, x: Extent, y: Extent, channel: Channel) {
-  require coat.history.canvas.has(x, y)
-
-  spec share = weight(covered(coat.history.dabs, x, y), coat.opacity)
-  claim coat.over(under, x, y, channel) == mix(under, coat.color.rgba()[channel], share)
-}
-
-pub proof fn is_clear_at(coat: Coat, under: u8, x: Extent, y: Extent, channel: Channel) {
-  require coat.history.dabs.is_empty()
-
-  claim coat.over(under, x, y, channel) == under
-
-  prove coat.weight_at(x, y) == 0
-}
-
 pub proof fn is_the_same_beside(coat: Coat, before: Coat, dabs: [Dab], area: Rect, picture: Image) {
   require identical(coat.history, before.history.plus(dabs)),
     before.history.canvas == picture.bounds()
@@ -340,7 +271,5 @@ pub proof fn is_the_same_beside(coat: Coat, before: Coat, dabs: [Dab], area: Rec
     }
   } by {
     out_of_reach(before.history.dabs, dabs, x, y)
-    mixes_once(coat, picture.byte(x, y, channel), x, y, channel)
-    mixes_once(before, picture.byte(x, y, channel), x, y, channel)
   }
 }

@@ -44,10 +44,6 @@ proof fn margins_are_enough(radius: F64, hardness: F64) {
   spec margin = margin_for(reach)
   claim 0.99 <= reach - solid <= 5.2e5
   claim has_margins(Falloff(reach, reach - solid), F32(solid - margin), F32(reach + margin))
-
-  prove 0.0 <= solid <= reach - 0.999
-  prove F64(F32(reach)) - F64(F32(solid - margin)) - 1.5e-6 * F64(F32(reach)) - 2.5e-4
-    >= (reach - solid) * 1.00000035
 }
 
 // Measuring in F32
@@ -157,7 +153,6 @@ proof fn round_axis_is_close(first: F64, column: F32, exact: F64) {
 
   claim is_close(F32(first) + column, exact)
 
-  prove (F64(F32(first) + column) - (first + F64(column))).abs() <= 2e-7 * first.abs() + 2e-5
   prove first.abs() <= exact.abs() + 65.0
 }
 
@@ -190,7 +185,6 @@ proof fn sum_is_close(first: F64, p: F32, q: F32, exact: F64) {
 
   claim is_close(F32(first) + p + q, exact)
 
-  prove (F64(F32(first) + p + q) - (first + F64(p) + F64(q))).abs() <= 2e-7 * first.abs() + 2e-5
   prove first.abs() <= exact.abs() + 129.0
 }
 
@@ -214,19 +208,6 @@ proof fn root_is_close(point: Vector, limit: F32) {
   }
 
   claim point.square() < limit * limit or length >= F64(limit) * 0.9999999 - 1e-6
-
-  about_length(F64(point.u), F64(point.v))
-  prove (F64(point.square()) - length * length).abs() <= 1.21e-7 * length * length + 1e-20
-  root_of_square(point.square(), length, limit)
-}
-
-proof fn root_of_square(square: F32, length: F64, limit: F32) {
-  require 0.0 <= length <= 9e6, 0.0 <= square <= 1e15, 0.0 <= limit <= 7e5
-  require (F64(square) - length * length).abs() <= 1.21e-7 * length * length + 1e-20
-
-  claim (F64(square.sqrt()) - length).abs() <= 1.3e-7 * length + 1e-6
-  claim if square < limit * limit { limit > 0.0 and length <= F64(limit) * 1.0000001 + 1e-6 }
-  claim square < limit * limit or length >= F64(limit) * 0.9999999 - 1e-6
 }
 
 // Pixels
@@ -282,8 +263,6 @@ proof fn falloff_follows_distance(dab: Dab, point: Vector, distance: F64) {
 
   spec root = point.square().sqrt()
   root_is_close(point, 0.0)
-  about_length(F64(point.u), F64(point.v))
-  prove (F64(root) - distance).abs() <= 4.4e-7 * distance + 1.12e-4 and 0.0 <= root <= 1e7
   if dab.falloff.is_beyond(distance) { fades_out(dab.falloff, root) }
   if dab.is_within(distance) { is_solid(dab.falloff, dab.inner, dab.outer, root) }
 }
@@ -395,12 +374,9 @@ proof fn short_step(lean: Lean, x: F64, y: F64) {
   claim step.0.abs() <= 4.0 and step.1.abs() <= 4.0 and step.0 * step.0 + step.1 * step.1 <= 4.502
 
   spec along = x * lean.x + y * lean.y
-  prove x * x + y * y <= 4.501
   prove (
     along * along + step.1 * step.1 - (x * x + y * y) * (lean.x * lean.x + lean.y * lean.y)
   ).abs() <= 1e-9
-  prove (x * x + y * y) * (lean.x * lean.x + lean.y * lean.y) <= 4.5012
-  prove step.0.abs() <= along.abs() + 1e-9
   prove step.0 * step.0 <= along * along + 1e-6
 }
 
@@ -484,7 +460,6 @@ proof fn extents_are_lengths(lean: Lean, wide: F64, tall: F64) {
   claim is_extent(wide, lean.x, lean.y, lean.stretch)
     and is_extent(tall, lean.y, lean.x, lean.stretch)
 
-  extent_is_length(lean.x, lean.y, lean.stretch)
   extent_is_length(lean.y, lean.x, lean.stretch)
 }
 
@@ -496,10 +471,6 @@ proof fn extent_is_length(along: F64, across: F64, stretch: F64) {
 
   spec square = (along * stretch) * (along * stretch) + across * across
   claim is_extent(square.sqrt(), along, across, stretch)
-
-  prove stretch * stretch >= 0.99999
-  prove (along * stretch) * (along * stretch) >= along * along * 0.9999 - 1e-20
-  prove 0.999 <= square <= (1.001 * stretch) * (1.001 * stretch)
 }
 
 // A pixel that's outside two edges is clear of the dab's side, unless an edge is a close call.
@@ -516,15 +487,10 @@ proof fn outside_the_edges(x: Extent, pen: F64, half: F64, margin: F64) {
     (F64(x) + 0.5 - pen).abs() >= half + 0.99 * margin
   }
 
-  if x < edge_of(low) and not (low - low.floor() <= margin) {
-    edge_is_floor(low, x + 1, margin)
-    prove half <= 3e6
-    prove F64(x + 1) >= F64(x) + 0.9999999
-  }
+  if x < edge_of(low) and not (low - low.floor() <= margin) { edge_is_floor(low, x + 1, margin) }
 
   if max_distance > x >= -edge_of(high) and not (high - high.floor() <= margin) {
     edge_is_floor(high, -x, margin)
-    prove half <= 3e6
     prove F64(-x) >= -F64(x) - 1e-8
   }
 }
@@ -536,7 +502,6 @@ proof fn edge_is_floor(edge: F64, pixel: Position, margin: F64) {
   claim edge >= -1.1e6 and margin <= 1.01 and F64(pixel) + margin <= edge + 1e-7
 
   prove edge >= -1.1e6
-  prove F64(edge_of(edge)) <= edge.floor() + 1e-8
   prove F64(pixel) <= F64(edge_of(edge)) + 1e-8
 
   is_past(F64(pixel), edge.floor(), margin, edge)

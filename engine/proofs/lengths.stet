@@ -16,7 +16,6 @@ pub proof fn length_scales(x: F64, y: F64, fraction: F64, u: F64, v: F64) {
 
   scales_exactly(x, y, fraction)
   moves_little(x * fraction, y * fraction, u, v, 1e-7)
-  about_length(x, y)
   about_length(u, v)
   about_length(x * fraction, y * fraction)
   errors_add_up(length_of(u, v), length_of(x * fraction, y * fraction), fraction * length_of(x, y))
@@ -34,10 +33,6 @@ proof fn scales_exactly(x: F64, y: F64, fraction: F64) {
   claim (length_of(x * fraction, y * fraction) - fraction * length_of(x, y)).abs() <= 5e-7
 
   spec length = length_of(x, y)
-  about_length(x, y)
-  about_length(x * fraction, y * fraction)
-  square_scales(x, y, fraction, length)
-  length_at_most(x * fraction, y * fraction, length * fraction + 1e-7)
   if length * fraction >= 2e-7 {
     length_at_least(x * fraction, y * fraction, length * fraction - 1e-7)
   }
@@ -87,17 +82,7 @@ pub proof fn cauchy(x: F64, y: F64, u: F64, v: F64, first: F64, second: F64) {
 
   claim (x * u + y * v).abs() <= first * second * 1.00000001 + 1e-14
 
-  lagrange(x, y, u, v)
   root_of_product(x * u + y * v, x * x + y * y, u * u + v * v, first, second)
-}
-
-proof fn lagrange(x: F64, y: F64, u: F64, v: F64) {
-  require x.abs() <= 1e7, y.abs() <= 1e7, u.abs() <= 1e7, v.abs() <= 1e7
-
-  spec dot = x * u + y * v
-  claim dot * dot <= (x * x + y * y) * (u * u + v * v) * 1.0000000001 + 1e-30
-
-  prove (x * v - y * u) * (x * v - y * u) >= 0.0
 }
 
 proof fn root_of_product(dot: F64, p: F64, q: F64, first: F64, second: F64) {
@@ -106,8 +91,6 @@ proof fn root_of_product(dot: F64, p: F64, q: F64, first: F64, second: F64) {
   require dot.abs() <= 1e15, dot * dot <= p * q * 1.0000000001 + 1e-30
 
   claim dot.abs() <= first * second * 1.00000001 + 1e-14
-
-  prove p * q <= (first * second) * (first * second) * 1.0000000001
 
   root_at_most(dot, first * second)
 }
@@ -118,11 +101,6 @@ proof fn root_at_most(value: F64, limit: F64) {
     value * value <= limit * limit * 1.000000001 + 2e-30
 
   claim value.abs() <= limit * 1.00000001 + 1e-14
-
-  spec bound = limit * 1.000000005 + 5e-15
-  prove value * value <= bound * bound
-  prove (value * value).sqrt() <= bound * 1.000000001
-  prove value.abs() <= (value * value).sqrt() * 1.000000001 + 1e-20
 }
 
 proof fn square_of_sum(x: F64, y: F64, u: F64, v: F64, length: F64, step: F64) {
@@ -148,15 +126,6 @@ pub proof fn about_length(x: F64, y: F64) {
 
   claim is_length(x, y, length_of(x, y))
   claim x * x + y * y <= (length_of(x, y) + 1e-7) * (length_of(x, y) + 1e-7)
-}
-
-proof fn square_scales(x: F64, y: F64, fraction: F64, length: F64) {
-  require x.abs() <= 3e6, y.abs() <= 3e6, 0.0 <= fraction <= 1.0, is_length(x, y, length)
-
-  spec square = (x * fraction) * (x * fraction) + (y * fraction) * (y * fraction)
-  spec scaled = length * fraction
-  claim square <= (scaled + 1e-7) * (scaled + 1e-7)
-  claim if scaled >= 2e-7 { square >= (scaled - 1e-7) * (scaled - 1e-7) }
 }
 
 pub proof fn length_at_most(x: F64, y: F64, limit: F64) {

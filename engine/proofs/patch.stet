@@ -2,7 +2,7 @@
 
 part of patch
 
-import ../history { one_more, out_of_reach }
+import ../history { out_of_reach }
 import ../tiles { index_of }
 import ../dab { block_limits_hold, no_strength_no_share }
 
@@ -272,8 +272,6 @@ proof fn finds_a_strength(dab: Dab, rows: [F32], left: Extent, top: Extent, i: I
 
   is_in_the_tile(left, top, i)
   knows_the_lanes()
-  prove identical(column, F32((left + column_of(i)) % side))
-  prove identical(row, F32((top + row_of(i)) % side))
 }
 
 // Keeping up with the history
@@ -318,7 +316,6 @@ proof fn pixel_takes_a_dab(coverage: Share, history: History, dab: Dab, x: Exten
     is_right(coverage, history.plus([dab]), x, y)
   }
 
-  one_more(history.dabs, dab, x, y)
   no_strength_no_share(dab, 0.0, x, y)
   prove if history.canvas.has(x, y) {
     dab.share_for(strength_given(dab, x, y), x, y) == dab.share_at(x, y)
@@ -332,7 +329,6 @@ pub proof fn is_passed_by(patch: Patch, history: History, dabs: [Dab], left: Ext
 
   claim patch.holds(history.plus(dabs), left, top)
 
-  prove is_corner(left, top)
   prove every i in 0..patch_pixels {
     is_right(patch.coverage_at(i), history.plus(dabs), left + column_of(i), top + row_of(i))
   } by {
@@ -346,25 +342,11 @@ proof fn stays_full(patch: Patch, history: History, dabs: [Dab], left: Extent, t
   claim patch.holds(history.plus(dabs), left, top)
 
   prove is_corner(left, top)
-  prove every k in 0..64 { has_bit(patch.full, k) }
   prove every i in 0..patch_pixels {
     is_right(patch.coverage_at(i), history.plus(dabs), left + column_of(i), top + row_of(i))
   } by {
     out_of_reach(history.dabs, dabs, left + column_of(i), top + row_of(i))
   }
-}
-
-proof fn is_still_blank(before: Patch, now: Patch, history: History, left: Extent, top: Extent) {
-  require before.holds(history, left, top), before.coverage.size == 0, now.full == before.full
-  require every share in now.coverage { share == 0 }
-
-  claim now.holds(history, left, top)
-}
-
-pub proof fn starts_right(history: History, left: Extent, top: Extent) {
-  require history.dabs.is_empty(), is_corner(left, top)
-
-  claim unreached.holds(history, left, top)
 }
 
 // Reading a patch
@@ -390,6 +372,5 @@ pub proof fn has_the_weight(patch: Patch, history: History, opacity: u8, x: Exte
   }
 
   spec i = index_of(x, y)
-  prove 0 <= i < patch_pixels and column_of(i) == x % side and row_of(i) == y % band_height
   prove is_right(patch.coverage_at(i), history, x, y)
 }

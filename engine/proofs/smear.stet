@@ -5,12 +5,6 @@ part of smear
 // Too faint for any share.
 spec fn is_faint(strength: F32) -> Bool { strength.abs() <= 1e-9 }
 
-proof fn has_no_share(strength: F32, amount: F32) {
-  require 0.0 <= amount <= 4e4
-
-  claim if is_faint(strength) { share_of(strength, amount) == 0 }
-}
-
 proof fn stays_faint(strength: F32, contact: F32) {
   require -5.0 <= contact <= 1.0
 
@@ -38,8 +32,6 @@ proof fn finds_a_strength(dab: Dab, x: Extent, column: RunStart, y: Extent, k: I
   claim dab.may_spill or identical(dab.falloff.at(square.sqrt()), dab.strength_at(x + k, y))
 
   knows_the_columns()
-  prove (x + k) % side == column + k
-  prove identical(Corner(x + k, y), Corner(x - column, y))
 }
 
 spec fn keeps_faint_lanes<planes>(
@@ -81,46 +73,6 @@ spec fn is_kept<planes>(
   now is some(cell) and before is some(was) and cell.value.keeps(was.value, canvas, area, number, y)
 }
 
-proof fn keeps_the_rest<planes>(
-  before: Row<planes>,
-  now: Row<planes>,
-  picture: Image,
-  y: Extent,
-  area: Rect,
-) {
-  require y < picture.height
-  require every number: TileNumber {
-    identical(now.cells.item(number, none), before.cells.item(number, none))
-      or is_kept(
-        now.cells.item(number, none),
-        before.cells.item(number, none),
-        picture.bounds(),
-        area,
-        number,
-        y,
-      )
-  }
-
-  claim now.differs_only_in(before, picture, y, area)
-
-  prove every x in 0..picture.width {
-    every plane in 0..planes {
-      area.has(x, y) or now.level(picture, x, y, plane) == before.level(picture, x, y, plane)
-    }
-  } by {
-    prove (plane * side + x % side) % side == x % side
-    prove identical(now.cells.item(x / side, none), before.cells.item(x / side, none))
-      or is_kept(
-        now.cells.item(x / side, none),
-        before.cells.item(x / side, none),
-        picture.bounds(),
-        area,
-        x / side,
-        y,
-      )
-  }
-}
-
 // Whether the first planes of a cell have the picture's pixels from `x` on.
 spec fn is_copied(levels: [Level], planes: Int, picture: Image, x: Int, y: Int) -> Bool {
   planes * side <= levels.size and every i in 0..planes * side {
@@ -139,35 +91,4 @@ spec fn is_filled<planes>(
 ) -> Bool {
   if before is not none { return identical(now, before) }
   now is some(cell) and is_copied(cell.levels, planes, picture, number * side, y)
-}
-
-proof fn looks_the_same<planes>(before: Row<planes>, now: Row<planes>, picture: Image, y: Extent) {
-  require every number: TileNumber {
-    identical(now.cells.item(number, none), before.cells.item(number, none))
-      or is_filled(
-        now.cells.item(number, none),
-        before.cells.item(number, none),
-        picture,
-        number,
-        y,
-      )
-  }
-
-  claim now.differs_only_in(before, picture, y, Rect.empty())
-
-  prove every x in 0..picture.width {
-    every plane in 0..planes {
-      now.level(picture, x, y, plane) == before.level(picture, x, y, plane)
-    }
-  } by {
-    prove (plane * side + x % side) % side == x % side and (plane * side + x % side) / side == plane
-    prove identical(now.cells.item(x / side, none), before.cells.item(x / side, none))
-      or is_filled(
-        now.cells.item(x / side, none),
-        before.cells.item(x / side, none),
-        picture,
-        x / side,
-        y,
-      )
-  }
 }

@@ -106,6 +106,31 @@ proof fn gap_is_linear(brush: Brush, from: Sample, to: Sample, fraction: F64) {
   claim (max(gap(brush, to), min_gap) - wanted_gap(brush, to)).abs() <= 1e-9 + 1e-12 * full
   claim (max(steady, min_gap) - wanted_gap(brush, between(from, to, fraction))).abs()
     <= 1e-9 + 1e-12 * full
+
+  spec pressure = from.pressure + (to.pressure - from.pressure) * fraction
+  spec planned = full * (1.0 - brush.pressure_size * (1.0 - pressure))
+  spec found = full * (1.0 - brush.pressure_size * (1.0 - between(from, to, fraction).pressure))
+  prove (steady - planned).abs() <= 1e-10 + 1e-13 * full
+  nearly_the_same_gap(full, brush.pressure_size, pressure, between(from, to, fraction).pressure)
+  floors_are_close(steady, planned, found, full)
+}
+
+proof fn nearly_the_same_gap(full: F64, loss: F64, pressure: F64, other: F64) {
+  require 0.0 <= full <= 1.1e12,
+    0.0 <= loss <= 1.0,
+    0.0 <= other <= 1.0,
+    pressure.abs() <= 3.0,
+    (other - pressure).abs() <= 1e-14
+
+  claim (full * (1.0 - loss * (1.0 - pressure)) - full * (1.0 - loss * (1.0 - other))).abs()
+    <= 1e-10 + 1e-13 * full
+}
+
+proof fn floors_are_close(a: F64, b: F64, c: F64, full: F64) {
+  require 0.0 <= full <= 1.1e12, a.abs() <= 1e13, b.abs() <= 1e13, c.abs() <= 1e13
+  require (a - b).abs() <= 1e-10 + 1e-13 * full, (b - c).abs() <= 1e-10 + 1e-13 * full
+
+  claim (max(a, min_gap) - max(c, min_gap)).abs() <= 1e-9 + 1e-12 * full
 }
 
 // A line that has reached zero at `zero`, or starts above it, is no lower than that further on.
@@ -114,18 +139,6 @@ proof fn stays_up(start: F64, end: F64, zero: F64, part: F64) {
   require start >= 0.0 or is_zero_at(start, end, zero)
 
   claim start + (end - start) * part >= -5e-14 * (start.abs() + end) - 1e-20
-}
-
-// What's been traveled beyond the gap is a straight line too.
-proof fn is_the_surplus(since_dab: F64, length: F64, first_gap: F64, last_gap: F64, part: F64) {
-  require 0.0 <= since_dab <= first_gap + last_gap + 1.0
-  require 0.0 <= length <= 3e6, 0.0 <= part <= 1.0
-  require 0.0 <= first_gap <= 1.1e12, 0.0 <= last_gap <= 1.1e12
-
-  spec start = since_dab - first_gap
-  spec end = since_dab + length - last_gap
-  spec surplus = since_dab + part * length - (first_gap + (last_gap - first_gap) * part)
-  claim (start + (end - start) * part - surplus).abs() <= 1e-7 + 1e-14 * (first_gap + last_gap)
 }
 
 // Whether the distance since the last dab comes to the gap, a part of the way along a line.
@@ -177,8 +190,6 @@ proof fn due_when_apart(since_dab: F64, length: F64, first_gap: F64, last_gap: F
       and start + (end - start) * apart >= -1e-6 - 2e-13 * (first_gap + last_gap) {
     is_due_at(since_dab, length, first_gap, last_gap, apart)
   }
-
-  is_the_surplus(since_dab, length, first_gap, last_gap, apart)
 }
 
 proof fn due_when_spaced(since_dab: F64, length: F64, first_gap: F64, last_gap: F64, spaced: F64) {
@@ -187,8 +198,6 @@ proof fn due_when_spaced(since_dab: F64, length: F64, first_gap: F64, last_gap: 
   require since_dab + spaced * length >= min_gap - 2e-6
 
   claim is_due_at(since_dab, length, first_gap, last_gap, spaced)
-
-  is_the_surplus(since_dab, length, first_gap, last_gap, spaced)
 }
 
 proof fn due_at_the_later(

@@ -2,7 +2,6 @@
 
 part of stroke
 
-import ../coat { is_clear_at, mixes_once }
 import ../image { finds_a_pixel }
 
 // Whether it's of the kind that a picture needs.
@@ -60,18 +59,6 @@ proof fn starts_clear(paint: Paint, input: Input) {
   require paint.has(input, [])
 
   claim paint.is_within(Rect.empty(), input.picture)
-
-  if paint is :coat(coat) {
-    prove every x: Extent {
-      every y: Extent {
-        every channel: Channel {
-          coat.shown(input.picture, x, y, channel) == input.picture.byte(x, y, channel)
-        }
-      }
-    } by {
-      is_clear_at(coat, input.picture.byte(x, y, channel), x, y, channel)
-    }
-  }
 }
 
 proof fn walks_on(brush: Brush, earlier: [Sample], samples: [Sample], i: Int, canvas: Rect) {
@@ -81,8 +68,6 @@ proof fn walks_on(brush: Brush, earlier: [Sample], samples: [Sample], i: Int, ca
     walk(brush, earlier + samples[..i + 1], canvas),
     walk(brush, earlier + samples[..i], canvas).to(samples[i], canvas),
   )
-
-  prove identical((earlier + samples[..i + 1])[..earlier.size + i], earlier + samples[..i])
 }
 
 proof fn looks_painted(
@@ -97,10 +82,6 @@ proof fn looks_painted(
 
   claim paint.shown(input.picture, x, y, channel)
     == painted(input.picture, input.brush, dabs, x, y, channel)
-
-  if paint is :coat(coat) {
-    mixes_once(coat, input.picture.byte(x, y, channel), x, y, channel)
-  }
 }
 
 proof fn is_merged_at(
@@ -120,11 +101,9 @@ proof fn is_merged_at(
 
   if channel < before.depth {
     finds_a_pixel(before, x, y, channel)
-    finds_a_pixel(now, x, y, channel)
   } else {
     // An opaque picture has no alphas, and no stroke can make it less opaque.
     prove before.byte(x, y, channel) == 255 and now.byte(x, y, channel) == 255
-    if paint is :coat(coat) { mixes_once(coat, 255, x, y, channel) }
   }
 }
 
@@ -135,6 +114,4 @@ pub proof fn shows_its_input(stroke: Stroke, x: Extent, y: Extent, channel: Chan
   claim stroke.shown(x, y, channel) == stroke.input.during(x, y, channel)
   claim stroke.area.has(x, y)
     or stroke.shown(x, y, channel) == stroke.input.picture.byte(x, y, channel)
-
-  looks_painted(stroke.paint, stroke.input, stroke.input.walk().dabs, x, y, channel)
 }

@@ -60,37 +60,6 @@ proof fn looks_the_same<planes>(
     are_same_beside(wet.rows, before.rows, picture, dabs)
 
   claim wet.looks_the_same_beside(before, picture, dabs)
-
-  prove every x: Extent {
-    every y: Extent {
-      every channel: Channel {
-        if picture.bounds().has(x, y) and every dab in dabs { not dab.area.has(x, y) } {
-          wet.shown(picture, x, y, channel) == before.shown(picture, x, y, channel)
-        }
-      }
-    }
-  } by {
-    shows_its_level(wet, picture, x, y, channel)
-    shows_its_level(before, picture, x, y, channel)
-  }
-}
-
-proof fn shows_its_level<planes>(
-  wet: Wet<planes>,
-  picture: Image,
-  x: Extent,
-  y: Extent,
-  channel: Channel,
-) {
-  require planes == picture.depth
-
-  spec paint = if channel < planes {
-    to_byte(row_of(wet.rows, y).level(picture, x, y, channel))
-  } else {
-    255
-  }
-
-  claim wet.shown(picture, x, y, channel) == mix(picture.byte(x, y, channel), paint, wet.opacity)
 }
 
 pub proof fn mixes_by_its_opacity<planes>(
@@ -112,10 +81,6 @@ pub proof fn mixes_by_its_opacity<planes>(
   if dabs.size > 0 {
     mixes_by_its_opacity(wet, picture, dabs[..dabs.size - 1], under, x, y, channel)
   }
-
-  prove if wet.after(picture, dabs) is some(last) and last.cell_at(x / side, y) is some(cell) {
-    last.over(under, x, y, channel) == mix(under, cell.byte(x % side, channel), wet.opacity)
-  }
 }
 
 pub proof fn stamps_in_turn<planes>(wet: Wet<planes>, picture: Image, dabs: [Dab], more: [Dab]) {
@@ -123,10 +88,7 @@ pub proof fn stamps_in_turn<planes>(wet: Wet<planes>, picture: Image, dabs: [Dab
     identical(wet.after(picture, dabs + more), between.after(picture, more))
   }
 
-  if more.size > 0 {
-    stamps_in_turn(wet, picture, dabs, more[..more.size - 1])
-    prove identical((dabs + more)[..dabs.size + more.size - 1], dabs + more[..more.size - 1])
-  }
+  if more.size > 0 { stamps_in_turn(wet, picture, dabs, more[..more.size - 1]) }
 }
 
 // What the rows should be like once a dab has been stamped.
@@ -191,39 +153,6 @@ spec fn are_untaken<planes>(
   }
 }
 
-proof fn starts_a_job<planes>(
-  jobs: [Job<planes>],
-  job: Job<planes>,
-  rows: Rows<planes>,
-  start: Rows<planes>,
-  area: Rect,
-) {
-  require are_taken(jobs, job, rows, start, area)
-
-  claim are_taken(jobs + [job], [], rows, start, area)
-
-  prove identical((jobs + [job])[jobs.size], job)
-  prove every j in 0..jobs.size { identical((jobs + [job])[j], jobs[j]) }
-}
-
-proof fn takes_a_line<planes>(
-  jobs: [Job<planes>],
-  job: [Line<planes>],
-  line: Line<planes>,
-  before: Rows<planes>,
-  rows: Rows<planes>,
-  start: Rows<planes>,
-  area: Rect,
-) {
-  require are_taken(jobs, job, before, start, area), is_taken(line, start, area)
-  require every y: Extent { y == line.y or identical(row_of(rows, y), row_of(before, y)) }
-
-  claim are_taken(jobs, job + [line], rows, start, area)
-
-  prove (job + [line])[job.size].y == line.y
-  prove every i in 0..job.size { (job + [line])[i].y == job[i].y }
-}
-
 spec fn is_smeared<planes>(
   lines: [Line<planes>],
   before: [Line<planes>],
@@ -253,10 +182,4 @@ proof fn are_all_smeared<planes>(
   }
 
   claim every y: Extent { goal.allows(row_of(rows, y), y) or is_in_a_job(jobs, y) }
-
-  prove every j in 0..jobs.size {
-    every y: Extent {
-      if is_in(taken[j], y) { is_in(jobs[j], y) }
-    }
-  }
 }
