@@ -22,6 +22,8 @@
 - The path runs straight from each sample to the next, with no smoothing. The first sample always
   gets a dab. The last doesn't, unless one is due there.
 - Dabs are at least a quarter of a pixel apart, whatever the spacing.
+- A dab goes at the first place where it's due, even if the brush swells so fast that none is due
+  at the next sample.
 - A dab that's less than a pixel wide is drawn a pixel wide, and fainter in proportion to its area.
 - Tilt stretches a dab's soft edge too, so even a hard nib has softer tips than sides.
 - A returned rectangle is the box around the call's dabs, cut to the canvas. It can include pixels

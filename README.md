@@ -87,23 +87,49 @@ patches of 64 by 16 pixels that it has reached. A smudge takes twice what the ca
 2% of what paint there would take.
 
 ## What's proved and what's tested
-Proved, for calls that return:
-- Beginning a stroke, adding any batches of samples and canceling leaves exactly the canvas that
-  there was (proved.stet).
+These are proved for any brush, picture and samples. The first four are laws in proved.stet, which
+make the real calls.
+- **Grouping.** A stroke reads the same however its samples are grouped into calls, both while it's
+  being painted and once it's finished.
+- **The ceiling.** However long a stroke is, a byte only moves toward the brush's color, and at most
+  the opacity's share of the way there, rounded to the nearest byte. If the brush smudges, it moves
+  at most that share of the way to 0 or to 255.
+- **Canceling** leaves exactly the canvas that there was.
+- **Rectangles.** A screen that redraws only the returned rectangles is never stale. That they're no
+  larger than they need be is only tested.
+- **Spacing.** Each dab is on the way to the next sample, and its distance along the path from the
+  last dab is the spacing times its own diameter, or a quarter of a pixel if that's more. The pen
+  only reaches a sample if no dab is due there. Rounding may change a gap by 0.00001 pixels, plus
+  1e-11 of the gap at full pressure. When a tap gets its extra dab is only tested.
+- **Skipping, if the brush doesn't smudge.** Each pixel is blended once, with the weight that all
+  the dabs add up to when they're worked out for that pixel alone. So the bands, patches and blocks
+  that are skipped or taken as solid make no difference, however F32s round.
+- **A smudging dab** changes nothing outside its box. What it does inside is only tested.
+- `read` and `refresh` give an area's pixels, and `refresh` leaves the rest of the screen alone. A
+  loaded picture reads back as it was given.
 - `begin`, `add`, `finish` and `cancel` fail exactly when they're called out of order.
-- However much paint has built up on a pixel, its weight is at most the stroke's opacity, and
-  blending moves a byte by at most its weight. That each pixel is blended just once, with the right
-  weight, is only tested.
-- Once a pixel has the coverage at which the engine stops stamping it, more couldn't change its
-  weight. That only such pixels, and those that a dab misses, are skipped is only tested.
+- Those four, `read` and `refresh` always end. Neither they nor making a canvas can panic, with the
+  one exception below, though they may run out of memory. The build still checks some indexes at run
+  time, and `stet add` counts those as unproved, since their proofs go through these claims.
 
-Only tested, on random brushes, paths and pictures:
-- A stroke has the same pixels however its samples are grouped into calls.
-- Scrubbing never goes past the opacity, with or without smudging.
-- Each gap between dabs fits the brush's size there.
-- Redrawing just the returned rectangles keeps a screen up to date.
+The proofs stop at three places:
+- They take a dab's shape, flow and grain from the engine's own formulas, so they'd hold for a dab
+  that painted the wrong amount, or nothing.
+- They can't follow `hypot`. So it's checked for every leaning dab that its direction has a length
+  of 1, and `add` or `finish` would panic if it didn't.
+- They assume that threads and vectors give a plain loop's results.
+
+Only tested, on random brushes, on opaque and transparent pictures, and on leaps, slow strokes and
+taps:
 - The pixels match those of a plain floating-point painter, apart from rounding.
-- They're exactly those of a plain engine that skips nothing (tests/plain.tests), and so are the
-  rectangles. test/sitting.sh checks a whole sitting, on one core and on four.
+- They're exactly those of a plain engine that skips nothing (tests/plain.stet), and so are the
+  rectangles.
+- A smudge has no strength beside the part of a row that it visits, and is solid where it takes
+  itself to be. Cutting it into jobs changes nothing. It only moves a byte toward the brush's
+  color or something in the picture.
+- A slow pen and a fast one put dabs in the same places.
+- On real threads, test/threads.sh compares wide strokes in random groups with the plain engine, and
+  test/sitting.sh checks a whole sitting.
 
-Some indexes into patches and rows are checked at run time, and not proved. Speed is only measured.
+That a stroke takes memory only where it has been is tested on a few examples. Speed is only
+measured.
