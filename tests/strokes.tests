@@ -55,6 +55,18 @@ test "a tap leaves a dot for its firmest pressure" {
   expect canvas.finish().width() == 17 and pixel(canvas, 57, 20) == [128, 0, 0, 128]
 }
 
+// These ask for a gap, or have a radius, that's less than the least that the engine uses.
+test "so does a fine or closely spaced brush's, if the pen slips by less than a quarter pixel" {
+  (size, spacing) = each((2.0, 0.1), (10.0, 0.02), (0.4, 1.0))
+  var canvas = Canvas.new(100, 40)
+  slip = [Sample(50.3, 20.5, 0.0), Sample(50.5, 20.5, 1.0), Sample(50.52, 20.5, 0.0)]
+  paint(edit canvas, Brush { size, spacing }, slip)
+
+  var steady = Canvas.new(100, 40)
+  paint(edit steady, Brush { size, spacing }, [slip[1]])
+  expect pixel(canvas, 50, 20)[3] > 0 and pixels(canvas) == pixels(steady)
+}
+
 test "there's no extra dab if the pen slid, or if the brush ignores pressure" {
   (brush, slide) = each(
     (half_red, 2.0),
