@@ -98,3 +98,32 @@ test "more samples along the same path give the same dabs" (seed: u64) {
 
   expect are_at(dabs(brush, slow), dabs(brush, fast).map(dab => (dab.x, dab.y)))
 }
+
+// Returns a pen that lands with no pressure, presses and lifts, and wanders `length` meanwhile.
+fn any_press(edit rng: random.Rng, firmest: F64, length: F64) -> List<Sample> {
+  var x = 0.0, y = 0.0
+  [0.0, rng.float(), 1.0, rng.float(), 0.0].map(part => {
+    sample = Sample(x, y, part * firmest)
+    turn = 7.0 * rng.float()
+    (x, y) = (x + length / 4.0 * turn.cos(), y + length / 4.0 * turn.sin())
+    sample
+  })
+}
+
+// The dab that it lands with has no size, so without another it would paint nothing.
+test "a press that stays within its own dot always gets a second dab" (seed: u64) {
+  var rng = random.new(seed)
+  for _ in 0..50 {
+    (size, spacing) = (0.1 * (12.0 * rng.float()).exp2(), 0.002 * (12.0 * rng.float()).exp2())
+    firmest = 0.01 + 0.99 * rng.float()
+    dot_radius = max(size * firmest, 1.0) / 2.0
+    samples = any_press(edit rng, firmest, 0.999 * dot_radius * rng.float().powi(3))
+
+    var spacer = Spacer.new(Brush { size, spacing }), count = 0
+    for sample in samples {
+      while spacer.step_toward(sample) is not none { count += 1 }
+    }
+
+    expect count > 1 or spacer.tap() == samples[2]
+  }
+}
