@@ -7,8 +7,8 @@
   dab that's about to be stamped. Tilt doesn't change the spacing.
 - **Should a tap paint, when dabs are spaced by distance?** Taken as yes. If a stroke is shorter
   than both the gap and the radius at its firmest sample, and that's firmer than its first,
-  `finish` stamps one more dab there. It's an exception to rule 4, and doesn't apply to a brush
-  that ignores pressure.
+  `finish` stamps one more dab there. The gap is at least a quarter of a pixel, and the radius at
+  least a half. It's an exception to rule 4, and doesn't apply to a brush that ignores pressure.
 
 ## Rules that must always hold
 1. My stroke has the same pixels however its samples were grouped into calls.

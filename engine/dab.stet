@@ -16,7 +16,7 @@ pub const lanes = 16
 pub type Floats = [F32; lanes]
 
 // A smaller dab could fall between the pixels' centers, so it's drawn at this size, but fainter.
-const min_radius = 0.5
+pub const min_radius = 0.5
 
 // The direction in which a dab is stretched, as a unit vector, and how many times longer that
 // makes it.

@@ -6,6 +6,7 @@
 
 part proofs/spacing
 
+import ./dab { min_radius }
 import ./sample { Sample, between, distance, taxi_distance }
 import ./settings { Brush, diameter, feels_pressure }
 
@@ -104,7 +105,8 @@ pub spec fn Spacer.steps_left(self, target: Sample) -> Int {
 // a speck. If the stroke was such a tap, this returns the dab that it's owed as the pen lifts.
 pub fn Spacer.tap(self) -> Sample? {
   firmest = try @firmest
-  is_short = @traveled < min(gap(@brush, firmest), diameter(@brush, firmest.pressure) / 2.0)
+  radius = max(diameter(@brush, firmest.pressure) / 2.0, min_radius)
+  is_short = @traveled < min(max(gap(@brush, firmest), min_gap), radius)
   if is_short and feels_pressure(@brush) { firmest } else { none }
 }
 

@@ -64,7 +64,7 @@ fn dabs(brush: Brush, samples: [Sample]) -> List<Pen> {
   // A tap gets one more, at the first of its firmest samples.
   peak = samples.min_by(sample => -sample.pressure) else panic("a scene has samples")
   firmest = pen_at(peak, peak, 0.0)
-  is_tap = path < size_at(brush, firmest) * min(brush.spacing, 0.5)
+  is_tap = not is_due(brush, firmest, path) and path < max(size_at(brush, firmest), 1.0) / 2.0
   matters = brush.pressure_size + brush.pressure_flow + brush.grain > 0.0
   if is_tap and matters and peak.pressure > samples[0].pressure { found.push(firmest) }
   found
