@@ -93,3 +93,13 @@ test "only the patches that were reached take memory" {
     == 2
   expect stamped(Brush { size: 8.0 }, [Sample(-50.0, 9.0)]).patch_count() == 0
 }
+
+// Its box has 4,096 patches. Each of the 128 bands has one on the diagonal, and at most one beside.
+test "a thin nib that leans along a diagonal doesn't take its whole box" {
+  brush = Brush { size: 4.0, tilt_stretch: 1e6 }
+  area = Rect { ..canvas, right: 2048, bottom: 2048 }
+  dab = Dab(brush, Sample(1024.0, 1024.0, 1.0, 90.0, 90.0), area)
+  var coat = Coat.new(brush.color, brush.opacity, area)
+  coat.stamp([dab], dab.area)
+  expect 128 <= coat.patch_count() <= 256
+}
