@@ -1,3 +1,5 @@
+import random
+import ../tests/nibs { Nib, extent }
 import ./rect { Rect }
 import ./sample { Sample }
 import ./settings { Brush }
@@ -102,4 +104,22 @@ test "a thin nib that leans along a diagonal doesn't take its whole box" {
   var coat = Coat.new(brush.color, brush.opacity, area)
   coat.stamp([dab], dab.area)
   expect 128 <= coat.patch_count() <= 256
+}
+
+// No pixel of a patch is more than 33 from its middle, and a dab may take a block that's near it.
+test "a dab of any shape only takes the patches that it comes near" (seed: u64) {
+  var rng = random.new(seed)
+  nib = Nib(edit rng)
+  area = Rect { ..canvas, right: extent, bottom: extent }
+  dab = Dab(nib.brush, nib.pen, area)
+  var coat = Coat.new(nib.brush.color, nib.brush.opacity, area)
+  coat.stamp([dab], dab.area)
+
+  expect coat.patch_count() > 0
+  for down, band in coat.bands.items {
+    for across, patch in band.items {
+      (left, top) = ((band.first + across) * side, (coat.bands.first + down) * band_height)
+      expect patch.coverage.is_empty() or nib.distance_to(left + 32, top + 8) <= 33.0 + 8.0
+    }
+  }
 }

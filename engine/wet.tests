@@ -1,3 +1,5 @@
+import random
+import ../tests/nibs { Nib, extent }
 import ./sample { Sample }
 import ./settings { Brush }
 
@@ -10,6 +12,21 @@ test "only the cells that were reached take memory" {
     for number in 0..16 {
       has_cell = row_at(wet.rows, y) is some(row) and row.cell(number) is not none
       expect has_cell == (16 <= y < 24 and (number == 0 or number == 15))
+    }
+  }
+}
+
+// No pixel of a cell is more than 32 from its middle.
+test "a dab of any shape only takes the cells that it reaches" (seed: u64) {
+  var rng = random.new(seed)
+  nib = Nib(edit rng)
+  picture = Image.filled(extent, extent, [255; channels])
+  var wet = Wet<3>.new(nib.brush.color, nib.brush.opacity)
+  wet.stamp(picture, [Dab(nib.brush, nib.pen, picture.bounds())])
+  for y in 0..extent {
+    row = row_at(wet.rows, y) else continue
+    for number in 0..extent / side {
+      expect row.cell(number) is none or nib.distance_to(number * side + 32, y) <= 32.0 + 1.0
     }
   }
 }

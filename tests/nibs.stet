@@ -1,0 +1,30 @@
+// Random dabs of any shape, for the tests of what memory a dab takes.
+
+import math { tau }
+import random { Rng }
+import ../brush { Brush, Sample }
+
+// The side of the canvas that they're for.
+pub const extent = 512
+
+// The pen lies flat, and points `turn` radians from the right.
+pub type Nib { pub readonly brush: Brush, pub readonly pen: Sample, turn: F64 }
+
+// Every size and stretch is as likely as one that's twice as large.
+pub fn Nib.new(edit rng: Rng) -> Nib {
+  size = 0.25 * (11.0 * rng.float()).exp2()
+  tilt_stretch = if rng.below(4) == 0 { 0.0 } else { (16.0 * rng.float() - 3.0).exp2() }
+  turn = tau * rng.float()
+  (x, y) = (F64(extent) * rng.float(), F64(extent) * rng.float())
+  pen = Sample(x, y, 1.0, 90.0 * turn.cos(), 90.0 * turn.sin())
+  Nib { brush: Brush { size, tilt_stretch, hardness: rng.float() }, pen, turn }
+}
+
+// Returns how far a point is outside the dab, or less. It takes the dab to have round ends.
+pub fn Nib.distance_to(self, x: Int, y: Int) -> F64 {
+  (across, down) = (F64(x) - @pen.x, F64(y) - @pen.y)
+  along = across * @turn.cos() + down * @turn.sin()
+  beside = down * @turn.cos() - across * @turn.sin()
+  reach = max(@brush.size, 1.0) / 2.0 + 0.5
+  max(along.abs() - reach * @brush.tilt_stretch, 0.0).hypot(beside) - reach
+}
