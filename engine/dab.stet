@@ -196,6 +196,9 @@ inline fn area_around(pen: Sample, lean: Lean, reach: F64, canvas: Rect) -> (Rec
 
 pub fn Dab.is_round(self) -> Bool { @lean.stretch == 1.0 }
 
+// How many pixels it reaches along the pen. `outer` is only how far it reaches to the sides.
+pub inline fn Dab.longest_reach(self) -> F32 { @outer * F32(@lean.stretch) }
+
 // Numbers whose floors are the left, the top, minus the right and minus the bottom of an area.
 type Edges = [F64; 4]
 

@@ -169,7 +169,7 @@ inline fn blocks_under(
   claim misses_the_rest(dab, result.0, left, top) and is_solid_in(dab, result.1, left, top)
 
   blocks = blocks_in(dab.area, left, top)
-  if not (dab.outer > reach_for_shortcuts) { return (blocks, 0) }
+  if not (dab.longest_reach() > reach_for_shortcuts) { return (blocks, 0) }
   (near, solid) = classify(dab, footprint, top)
   proof sorts_rightly(dab, left, top, near, solid)
 
