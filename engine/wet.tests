@@ -52,3 +52,22 @@ test "a dab that's cut into jobs smears what it would a row at a time" {
     }
   }
 }
+
+// The stroke has crossed 100 cells of each row, and its next dab picks up paint from 3.
+test "cutting a dab into jobs doesn't copy the rest of the stroke" {
+  picture = Image.filled(6400, 130, [255; channels])
+  brush = Brush { size: 130.0, smudge: 1.0, tilt_stretch: 1e3 }
+  var wet = Wet<3>.new(brush.color, brush.opacity)
+  wet.stamp(picture, [Dab(brush, Sample(3200.0, 65.0, tilt_x: 90.0), picture.bounds())])
+
+  dab = Dab(brush, Sample(3232.0, 65.0), picture.bounds())
+  smear = Smear(dab, brush.color, 2, 1, picture.bounds())
+  jobs = take_jobs(edit wet.rows, smear.dab.area, smear.down)
+  var copied = 0
+  for y in 0..130 {
+    row = row_at(wet.rows, y) else continue
+    for number in 0..100 { copied += Int(row.cell(number) is not none) }
+  }
+
+  expect jobs.size > 1 and copied == 3 * (jobs.size - 1)
+}
