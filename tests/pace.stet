@@ -1,0 +1,68 @@
+// Checks that a frame takes no longer for coming at the end of a long stroke. test/pace.sh runs it,
+// since only the built program can be timed.
+//
+// It prints each kind of stroke that slows down.
+
+import math { tau }
+import ../brush { Brush, Canvas, Color, Sample }
+
+const length = 100_000
+const breadth = 160
+
+// The times should be the same. This leaves room for a busy machine.
+const most_slowdown = 5
+
+table Heading | across: Int | down: Int {
+  east        | 1           | 0
+  west        | -1          | 0
+  south       | 0           | 1
+  north       | 0           | -1
+}
+
+// Returns the least time that it takes to add and read a small loop, after a straight run-up.
+fn time_loop(edit canvas: Canvas, brush: Brush, heading: Heading, run_up: Int) -> Duration {
+  ahead = length / 2 - breadth
+  x = canvas.bounds().width() / 2 + ahead * heading.across
+  y = canvas.bounds().height() / 2 + ahead * heading.down
+  start = Sample(F64(x - run_up * heading.across), F64(y - run_up * heading.down))
+  circle = List.filled_by(16, i => {
+    turn = tau * F64(i) / 16.0
+    Sample(F64(x) + 20.0 * turn.cos(), F64(y) + 20.0 * turn.sin())
+  })
+
+  canvas.begin(brush)
+  _ = canvas.add([start, circle[0]])
+  var least = 1h
+  for _ in 0..30 {
+    began = Clock.monotonic()
+    changed = canvas.add(circle)
+    _ = canvas.read(changed)
+    least = min(least, Clock.monotonic() - began)
+  }
+
+  _ = canvas.cancel()
+  least
+}
+
+fn main() -> u8 {
+  var code: u8 = 0
+  for heading in Heading.all {
+    (width, height) = if heading.down == 0 { (length, breadth) } else { (breadth, length) }
+    var canvas = Canvas.new(width, height, Color { red: 255, green: 255, blue: 255 })
+
+    // Only the widest smudge is cut into jobs.
+    for size in [8.0, 60.0, 150.0] {
+      for smudge in [0.0, 0.5] {
+        brush = Brush { size, smudge, spacing: 4.0 / size, flow: 0.001 }
+        fresh = time_loop(edit canvas, brush, heading, 0)
+        late = time_loop(edit canvas, brush, heading, length - 2 * breadth)
+        if late > fresh * most_slowdown {
+          Console.print("size {size}, smudge {smudge}, heading {heading}: {fresh} became {late}")
+          code = 1
+        }
+      }
+    }
+  }
+
+  code
+}
