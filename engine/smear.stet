@@ -161,6 +161,12 @@ pub fn Smear.new(dab: Dab, color: Color, across: i32, down: i32, canvas: Rect) -
   Smear { dab, chords: dab.chords(), color, across, down, dragged }
 }
 
+// Returns a copy of a row with only the cells that it could pick up paint from.
+pub fn Smear.source_in<planes>(self, row: Row<planes>) -> Row<planes> {
+  (left, right) = (@dab.area.left - @across, @dab.area.right - @across)
+  Row { cells: row.cells.excerpt(left.floor_div(side), right.ceil_div(side)) }
+}
+
 // Smears row `y` with paint from `source`, the row that's `down` above it. If `down` is 0, the
 // paint comes from the row itself. `upcoming` will be the next source, and `carried` is scratch
 // space.

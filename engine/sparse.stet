@@ -12,6 +12,13 @@ pub spec fn Sparse.item<Item: Owned + Copy>(self, number: Int, blank: Item) -> I
 // The number after its last item's.
 pub spec fn Sparse.end(self) -> Int { @first + @items.size }
 
+// Returns a copy that has only those of its items that are in start..end.
+pub fn Sparse.excerpt<Item: Owned + Copy>(self, start: Int, end: Int) -> Sparse<Item> {
+  (first, last) = (max(start, @first), min(end, @first + @items.size))
+  if first >= last { return Sparse {} }
+  Sparse { first, items: copy @items[first - @first..last - @first] }
+}
+
 // These two are for items that have been included.
 
 pub inline fn Sparse.at(self, number: Size) -> edit Item { @items[number - @first] }

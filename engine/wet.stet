@@ -185,7 +185,7 @@ fn smear_in_parallel<planes>(edit rows: Rows<planes>, smear: Smear, picture: Ima
 
   claim differ_only_in(rows, old rows, picture, smear.dab.area)
 
-  var jobs = take_jobs(edit rows, smear.dab.area, smear.down)
+  var jobs = take_jobs(edit rows, smear)
   spec taken = jobs
   jobs.parallel_each((k, edit job) => {
     invariant jobs.size == taken.size and every j in 0..jobs.size {
@@ -253,17 +253,18 @@ inline fn put_job_back<planes>(
   }
 }
 
-// Moves an area's rows out into jobs.
+// Moves a dab's rows out into jobs.
 //
 // A row takes paint from the one `down` above it, so the rows fall into chains that have nothing to
 // do with each other. Each chain is listed against the pen's direction. Where a long one has to be
-// cut, a copy of the row after the cut stays behind for the job before it to read.
-fn take_jobs<planes>(edit rows: Rows<planes>, area: Rect, down: i32) -> List<Job<planes>> {
-  proved require has_rows(rows, area), not area.is_empty()
+// cut, the job before the cut needs the row after it, so a copy of what it will read stays behind.
+fn take_jobs<planes>(edit rows: Rows<planes>, smear: Smear) -> List<Job<planes>> {
+  proved require has_rows(rows, smear.dab.area), not smear.dab.area.is_empty()
 
   // No row is lost.
-  claim has_rows(rows, area) and are_taken(result, [], rows, old rows, area)
+  claim has_rows(rows, smear.dab.area) and are_taken(result, [], rows, old rows, smear.dab.area)
 
+  (area, down) = (smear.dab.area, smear.down)
   job_size = area.height().ceil_div(job_count)
   step = if down == 0 { area.height() } else { min(Int(down).abs(), area.height()) }
   var jobs = List<Job<planes>>(), job = Job<planes>()
@@ -280,7 +281,9 @@ fn take_jobs<planes>(edit rows: Rows<planes>, area: Rect, down: i32) -> List<Job
       starts_chain = place == chain
       if job.size >= if starts_chain { job_size } else { 2 * job_size } {
         jobs.push(job.take())
-        if not starts_chain { put_back(edit rows, copy line) }
+        if not starts_chain {
+          put_back(edit rows, Line { y: line.y, row: Box.of(smear.source_in(line.row.value)) })
+        }
       }
 
       if job.is_empty() { job.reserve(2 * job_size) }

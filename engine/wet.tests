@@ -53,6 +53,25 @@ test "a dab that's cut into jobs smears what it would a row at a time" {
   }
 }
 
+// The stroke has already changed every cell, so one that a job lacks would show.
+test "so does one that drags paint sideways from any distance" (seed: u64) {
+  var rng = random.new(seed)
+  bytes = List.filled_by(400 * 40 * 3, _ => u8(rng.below(256)))
+  picture = Image { width: 400, height: 40, depth: 3, bytes }
+  brush = Brush { size: 2000.0, hardness: 1.0, flow: 0.2, smudge: 0.7 }
+  var in_turn = Wet<3>.new(brush.color, brush.opacity)
+  in_turn.stamp(picture, [Dab(brush, Sample(200.0, 20.0), picture.bounds())])
+
+  size = 40.0 + 100.0 * rng.float()
+  dab = Dab(Brush { ..brush, size }, Sample(400.0 * rng.float(), 20.0), picture.bounds())
+  (across, down) = (i32(rng.below(401) - 200), i32(rng.below(7) - 3))
+  smear = Smear(dab, brush.color, across, down, picture.bounds())
+  var in_jobs = copy in_turn.rows
+  smear_in_turn(edit in_turn.rows, smear, picture, edit in_turn.carried)
+  smear_in_parallel(edit in_jobs, smear, picture)
+  expect in_jobs == in_turn.rows
+}
+
 // The stroke has crossed 100 cells of each row, and its next dab picks up paint from 3.
 test "cutting a dab into jobs doesn't copy the rest of the stroke" {
   picture = Image.filled(6400, 130, [255; channels])
@@ -62,7 +81,7 @@ test "cutting a dab into jobs doesn't copy the rest of the stroke" {
 
   dab = Dab(brush, Sample(3232.0, 65.0), picture.bounds())
   smear = Smear(dab, brush.color, 2, 1, picture.bounds())
-  jobs = take_jobs(edit wet.rows, smear.dab.area, smear.down)
+  jobs = take_jobs(edit wet.rows, smear)
   var copied = 0
   for y in 0..130 {
     row = row_at(wet.rows, y) else continue
