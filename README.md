@@ -98,9 +98,10 @@ make the real calls.
 - **Rectangles.** A screen that redraws only the returned rectangles is never stale. That they're no
   larger than they need be is only tested.
 - **Spacing.** Each dab is on the way to the next sample, and its distance along the path from the
-  last dab is the spacing times its own diameter, or a quarter of a pixel if that's more. The pen
-  only reaches a sample if no dab is due there. Rounding may change a gap by 0.00001 pixels, plus
-  1e-11 of the gap at full pressure. When a tap gets its extra dab is only tested.
+  last dab is the spacing times its own diameter, or a quarter of a pixel if that's more. Its
+  pressure is the pen's at that point. The pen never passes a place where a dab is due, at a sample
+  or between two. Rounding may change a gap by 0.00001 pixels, plus 1e-11 of the gap at full
+  pressure. A dab's tilt, and when a tap gets its extra dab, are only tested.
 - **Skipping, if the brush doesn't smudge.** Each pixel is blended once, with the weight that all
   the dabs add up to when they're worked out for that pixel alone. So the bands, patches and blocks
   that are skipped or taken as solid make no difference, however F32s round.

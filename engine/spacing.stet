@@ -8,7 +8,7 @@ part proofs/spacing
 
 import ./dab { min_radius }
 import ./sample { Sample, between, distance, taxi_distance }
-import ./settings { Brush, diameter, feels_pressure }
+import ./settings { Brush, Fraction, diameter, feels_pressure }
 
 // Dabs are never closer than this many pixels, or a brush that shrinks to nothing would need
 // endlessly many.
@@ -45,6 +45,9 @@ pub inline fn Spacer.step_toward(edit self, target: Sample) -> Sample? {
     @since_dab == old @since_dab + distance(pen, target)
       and @since_dab <= wanted_gap(@brush, target) + slack(@brush)
   }
+
+  // Nor does it pass a place where one was due. A dab has the pen's state where it stops.
+  claim if old @pen is some(pen) { stops_in_time(@brush, old @since_dab, pen, target, result) }
 
   claim if old @pen is none { identical(result, some(target)) }
   claim if result is not none { @since_dab == 0.0 }
@@ -92,6 +95,21 @@ spec fn is_on_the_way(from: Sample, pen: Sample, to: Sample) -> Bool {
   distance(from, pen) + distance(pen, to) <= distance(from, to) + 1e-5
 }
 
+spec fn stops_in_time(
+  brush: Brush,
+  since_dab: F64,
+  from: Sample,
+  to: Sample,
+  dab: Sample?,
+) -> Bool {
+  opaque
+
+  any stop: Fraction {
+    is_in_time_until(since_dab, distance(from, to), gap(brush, from), gap(brush, to), stop)
+      and if dab is some(pen) { identical(pen, between(from, to, stop)) } else { stop == 1.0 }
+  }
+}
+
 // There are fewer dabs than this on the way to a sample. Only the first can be nearer than
 // `min_gap`.
 pub spec fn Spacer.steps_left(self, target: Sample) -> Int {
@@ -124,16 +142,24 @@ fn next_dab(since_dab: F64, length: F64, first_gap: F64, last_gap: F64) -> F64? 
   claim if result is some(part) { is_due_at(since_dab, length, first_gap, last_gap, part) }
   claim if result is none { since_dab + length < max(last_gap, min_gap) }
 
+  // It doesn't pass a place where one was due.
+  claim is_in_time_until(since_dab, length, first_gap, last_gap, result else 1.0)
+
   at_end = since_dab + length
+  proof in_time_while_near(since_dab, length, first_gap, last_gap, 1.0)
   apart = try reaches_zero(since_dab - min_gap, at_end - min_gap)
   (start, end) = (since_dab - first_gap, at_end - last_gap)
   proof is_far_enough(since_dab, length, apart)
+  proof in_time_while_near(since_dab, length, first_gap, last_gap, apart)
   if reaches_zero(start, end) is some(spaced) {
     proof due_at_the_later(since_dab, length, first_gap, last_gap, spaced, apart)
+    proof in_time_while_short(since_dab, length, first_gap, last_gap, spaced)
     return max(spaced, apart)
   }
 
   proof due_when_apart(since_dab, length, first_gap, last_gap, apart)
+  proof in_time_while_short(since_dab, length, first_gap, last_gap, 1.0)
+  proof in_time_while_swelling(since_dab, length, first_gap, last_gap, apart)
 
   // A tiny brush that swells can be due a dab on the way, though none is due by the end.
   if start >= 0.0 and start + (end - start) * apart >= 0.0 { apart } else { none }

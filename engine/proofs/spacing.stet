@@ -225,3 +225,126 @@ proof fn due_at_the_later(
     due_when_apart(since_dab, length, first_gap, last_gap, apart)
   }
 }
+
+// Whether the distance since the last dab is still within the gap, a part of the way along a line.
+spec fn is_in_time(since_dab: F64, length: F64, first_gap: F64, last_gap: F64, part: F64) -> Bool {
+  asked = first_gap + (last_gap - first_gap) * part
+  since_dab + part * length <= max(asked, min_gap) + 2e-6 + 1e-12 * (first_gap + last_gap)
+}
+
+// Whether no dab was due before `stop`, a part of the way along a line.
+spec fn is_in_time_until(
+  since_dab: F64,
+  length: F64,
+  first_gap: F64,
+  last_gap: F64,
+  stop: F64,
+) -> Bool {
+  opaque
+
+  every part: Fraction {
+    if part <= stop { is_in_time(since_dab, length, first_gap, last_gap, part) }
+  }
+}
+
+proof fn in_time_while_near(since_dab: F64, length: F64, first_gap: F64, last_gap: F64, stop: F64) {
+  require is_in_range(since_dab, length, first_gap, last_gap), 0.0 <= stop <= 1.0
+
+  claim if since_dab + stop * length <= min_gap + 1e-6 or stop == 0.0 {
+    is_in_time_until(since_dab, length, first_gap, last_gap, stop)
+  }
+}
+
+// Whether a line is at or below zero a part of the way along, but for rounding.
+spec fn is_down_at(start: F64, end: F64, part: F64) -> Bool {
+  start + (end - start) * part <= 5e-14 * (start.abs() + end.abs()) + 1e-20
+}
+
+proof fn stays_down(start: F64, end: F64, other: F64, part: F64) {
+  require start.abs() <= 1e13, end.abs() <= 1e13, 0.0 <= other <= 1.0, 0.0 <= part <= 1.0
+
+  claim if start < 0.0 and end < 0.0 { is_down_at(start, end, part) }
+  claim if start < 0.0 <= end and part <= other and is_zero_at(start, end, other) {
+    is_down_at(start, end, part)
+  }
+
+  claim if end < 0.0 <= start and other <= part and start + (end - start) * other < 0.0 {
+    is_down_at(start, end, part)
+  }
+
+  if start < 0.0 <= end and part <= other and is_zero_at(start, end, other) {
+    is_down_before_zero(start, end, other, part)
+  }
+}
+
+proof fn is_down_before_zero(start: F64, end: F64, zero: F64, part: F64) {
+  require -1e13 <= start < 0.0, 0.0 <= end <= 1e13, 0.0 <= part <= zero <= 1.0
+  require is_zero_at(start, end, zero)
+
+  claim is_down_at(start, end, part)
+
+  prove (end - start) * part <= (end - start) * zero
+  prove start + (end - start) * part <= start + (end - start) * zero
+  prove 1e-14 * (start.abs() + end.abs()) + 1e-30 <= 5e-14 * (start.abs() + end.abs()) + 1e-20
+}
+
+proof fn in_time_while_down(since_dab: F64, length: F64, first_gap: F64, last_gap: F64, part: F64) {
+  require is_in_range(since_dab, length, first_gap, last_gap), 0.0 <= part <= 1.0
+
+  spec start = since_dab - first_gap
+  spec end = since_dab + length - last_gap
+  claim if is_down_at(start, end, part) { is_in_time(since_dab, length, first_gap, last_gap, part) }
+
+  prove 5e-14 * (start.abs() + end.abs()) + 1e-20 <= 1e-6 + 2e-13 * (first_gap + last_gap)
+}
+
+proof fn in_time_while_short(
+  since_dab: F64,
+  length: F64,
+  first_gap: F64,
+  last_gap: F64,
+  spaced: F64,
+) {
+  spec start = since_dab - first_gap
+  spec end = since_dab + length - last_gap
+
+  require is_in_range(since_dab, length, first_gap, last_gap), 0.0 <= spaced <= 1.0
+
+  claim if start < 0.0 and (end < 0.0 or is_zero_at(start, end, spaced)) {
+    is_in_time_until(since_dab, length, first_gap, last_gap, spaced)
+  }
+
+  if start < 0.0 and (end < 0.0 or is_zero_at(start, end, spaced)) {
+    prove every part: Fraction {
+      if part <= spaced { is_in_time(since_dab, length, first_gap, last_gap, part) }
+    } by {
+      stays_down(start, end, spaced, part)
+      in_time_while_down(since_dab, length, first_gap, last_gap, part)
+    }
+  }
+}
+
+proof fn in_time_while_swelling(
+  since_dab: F64,
+  length: F64,
+  first_gap: F64,
+  last_gap: F64,
+  apart: F64,
+) {
+  spec start = since_dab - first_gap
+  spec end = since_dab + length - last_gap
+
+  require is_in_range(since_dab, length, first_gap, last_gap), 0.0 <= apart <= 1.0
+  require is_in_time_until(since_dab, length, first_gap, last_gap, apart)
+
+  claim if end < 0.0 <= start and start + (end - start) * apart < 0.0 {
+    is_in_time_until(since_dab, length, first_gap, last_gap, 1.0)
+  }
+
+  if end < 0.0 <= start and start + (end - start) * apart < 0.0 {
+    prove every part: Fraction { is_in_time(since_dab, length, first_gap, last_gap, part) } by {
+      stays_down(start, end, apart, part)
+      in_time_while_down(since_dab, length, first_gap, last_gap, part)
+    }
+  }
+}
