@@ -207,8 +207,8 @@ simd fn Patch.stamp_in_place(
 
     spec before = self
     spec past = history.plus(dabs[..i])
-    prove identical(past.plus([dab]), history.plus(dabs[..i + 1]))
     if not overlaps(dab.area, left, top) {
+      // It adds nothing to any of the patch's pixels.
       proof is_passed_by(self, past, [dab], left, top)
       continue
     }

@@ -269,6 +269,7 @@ fn take_jobs<planes>(edit rows: Rows<planes>, smear: Smear) -> List<Job<planes>>
   step = if down == 0 { area.height() } else { min(Int(down).abs(), area.height()) }
   var jobs = List<Job<planes>>(), job = Job<planes>()
   for chain in 0..step {
+    // Each row is still in place, or else in a job.
     invariant has_rows(rows, area) and are_taken(jobs, job, rows, old rows, area)
 
     var place = chain

@@ -491,7 +491,6 @@ proof fn outside_the_edges(x: Extent, pen: F64, half: F64, margin: F64) {
 
   if max_distance > x >= -edge_of(high) and not (high - high.floor() <= margin) {
     edge_is_floor(high, -x, margin)
-    prove F64(-x) >= -F64(x) - 1e-8
   }
 }
 

@@ -341,7 +341,6 @@ proof fn stays_full(patch: Patch, history: History, dabs: [Dab], left: Extent, t
 
   claim patch.holds(history.plus(dabs), left, top)
 
-  prove is_corner(left, top)
   prove every i in 0..patch_pixels {
     is_right(patch.coverage_at(i), history.plus(dabs), left + column_of(i), top + row_of(i))
   } by {

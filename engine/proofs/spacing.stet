@@ -283,19 +283,7 @@ proof fn is_down_before_zero(start: F64, end: F64, zero: F64, part: F64) {
 
   claim is_down_at(start, end, part)
 
-  prove (end - start) * part <= (end - start) * zero
   prove start + (end - start) * part <= start + (end - start) * zero
-  prove 1e-14 * (start.abs() + end.abs()) + 1e-30 <= 5e-14 * (start.abs() + end.abs()) + 1e-20
-}
-
-proof fn in_time_while_down(since_dab: F64, length: F64, first_gap: F64, last_gap: F64, part: F64) {
-  require is_in_range(since_dab, length, first_gap, last_gap), 0.0 <= part <= 1.0
-
-  spec start = since_dab - first_gap
-  spec end = since_dab + length - last_gap
-  claim if is_down_at(start, end, part) { is_in_time(since_dab, length, first_gap, last_gap, part) }
-
-  prove 5e-14 * (start.abs() + end.abs()) + 1e-20 <= 1e-6 + 2e-13 * (first_gap + last_gap)
 }
 
 proof fn in_time_while_short(
@@ -319,7 +307,6 @@ proof fn in_time_while_short(
       if part <= spaced { is_in_time(since_dab, length, first_gap, last_gap, part) }
     } by {
       stays_down(start, end, spaced, part)
-      in_time_while_down(since_dab, length, first_gap, last_gap, part)
     }
   }
 }
@@ -344,7 +331,6 @@ proof fn in_time_while_swelling(
   if end < 0.0 <= start and start + (end - start) * apart < 0.0 {
     prove every part: Fraction { is_in_time(since_dab, length, first_gap, last_gap, part) } by {
       stays_down(start, end, apart, part)
-      in_time_while_down(since_dab, length, first_gap, last_gap, part)
     }
   }
 }
