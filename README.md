@@ -115,7 +115,8 @@ make the real calls.
 
 The proofs stop at three places:
 - They take a dab's shape, flow and grain from the engine's own formulas, so they'd hold for a dab
-  that painted the wrong amount, or nothing.
+  that painted the wrong amount, or nothing. The same goes for the distance between two samples,
+  and for the box of a dab whose rim lies on a line of pixel centers, as a mouse's often do.
 - They can't follow `hypot`. So it's checked for every leaning dab that its direction has a length
   of 1, and `add` or `finish` would panic if it didn't.
 - They assume that threads and vectors give a plain loop's results.

@@ -116,7 +116,7 @@ pub type Dab {
   // The pixels of the canvas that it can change.
   pub readonly area: Rect,
   // Whether its rim is so near a row or column of pixels that rounding could put paint outside its
-  // area. That's rare, and other dabs needn't be trimmed.
+  // area. That's rare unless the pen is on whole pixels, and other dabs needn't be trimmed.
   pub readonly may_spill: Bool,
 }
   claim @x.abs() <= 1e6 and @y.abs() <= 1e6 and 0.0 <= @flow <= 4e4 and 0.0 <= @smudge <= 4e4

@@ -41,6 +41,16 @@ test "so is one on a canvas of any small size" (seed: u64, across: u8, down: u8,
   expect_plain_stroke(edit canvas, scene.brush, samples)
 }
 
+// Whole pixels put the rim of nearly every dab on a line of pixel centers, so that it's trimmed.
+test "so is a mouse's" (seed: u64, is_opaque: Bool) {
+  scene = Scene(seed)
+  size = 2.0 * (scene.brush.size / 2.0).ceil()
+  brush = Brush { ..scene.brush, size, spacing: (scene.brush.spacing * size).ceil() / size }
+  samples = scene.samples.map(s => Sample(s.x.round(), scene.samples[0].y.round()))
+  var canvas = noisy(width, height, is_opaque)
+  expect_plain_stroke(edit canvas, brush, samples)
+}
+
 // A curve that crosses itself, with changing pressure and tilt.
 fn curve(count: Int) -> List<Sample> {
   List.filled_by(count, i => {
