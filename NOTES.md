@@ -9,6 +9,15 @@
   than both the gap and the radius at its firmest sample, and that's firmer than its first,
   `finish` stamps one more dab there. The gap is at least a quarter of a pixel, and the radius at
   least a half. It's an exception to rule 4, and doesn't apply to a brush that ignores pressure.
+- **Should a tap that slips a little further get its dot too?** Taken as no, so it can still leave a
+  speck. A 20-pixel brush does if it skids 2.1 pixels lightly, and then presses and lifts in place.
+  The alternative is to count any stroke that's shorter than its firmest radius as a tap.
+- **How do the two tilts combine?** Taken as the sides of one vector, whose length is the lean. A
+  browser's tilts are angles in two planes, which only agrees with that along an axis. Tilts of 64
+  and 64 count as flat here, where a browser means 71 degrees, and 80 and 40 point 18 degrees off.
+  Following the browser would change the pixels of leaning strokes.
+- **Should a wild sample be refused, or its path skipped?** Taken as neither. The path is walked dab
+  by dab even off the canvas, so a fine brush takes about a second for the longest leap.
 
 ## Rules that must always hold
 1. My stroke has the same pixels however its samples were grouped into calls.
@@ -29,8 +38,8 @@
 - A returned rectangle is the box around the call's dabs, cut to the canvas. It can include pixels
   that stayed the same.
 - The pen may leave the canvas and come back, and the spacing carries on while it's away.
-- Paint builds up in 128ths of a byte's steps, so a flow below 0.004 can stop a few steps short of the
-  opacity, and one far below that stops sooner.
+- Paint builds up in 128ths of a byte's steps, so a flow below 0.008 can stop short of the opacity:
+  by 1 step at 0.004, by 4 at 0.001 and by 43 at 0.0001. A flow of 0.00001 paints nothing.
 - Colors are mixed as they're stored, with no gamma correction. Loaded pixels are taken to be
   premultiplied, and aren't checked.
 - There's one paper. It's fixed to the canvas, repeats every 256 pixels, and affects smudging too.

@@ -76,6 +76,8 @@ Xeon server with AVX-512. With AVX2 they're about a fifth more.
 
 bench/main.stet times single frames. With a 2,000-pixel brush on four cores, one averages 0.7 ms, or
 1.3 if it smudges, of the 16.7 that there are at 60 Hz. Finishing such a smudge takes about 13 ms.
+Dabs are spaced by their width, so a long, thin nib costs more. One of 2 by 2,000 pixels takes about
+10 ms a frame, and falls behind if it smudges.
 
 A call with enough to do shares it among the cores, and `STET_CORES` or your program's
 `cores.at_most` limits those. The benchmarks don't wait between frames. A real program's threads
@@ -130,8 +132,10 @@ taps:
   itself to be. Cutting it into jobs changes nothing. It only moves a byte toward the brush's
   color or something in the picture.
 - A slow pen and a fast one put dabs in the same places.
+- A press that stays within its own dot gets a dab besides the one that it lands with.
 - On real threads, test/threads.sh compares wide strokes in random groups with the plain engine, and
   test/sitting.sh checks a whole sitting.
 
-That a stroke takes memory only where it has been is tested on a few examples. Speed is only
+That a stroke takes memory only where it has been is tested on single dabs of any shape.
+test/pace.sh checks that a long stroke doesn't slow the brush down. Speed is otherwise only
 measured.

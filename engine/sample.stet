@@ -8,7 +8,7 @@ pub type Sample {
   pub readonly x: F64,
   pub readonly y: F64,
   pub readonly pressure: F64,
-  // How many degrees the pen leans to the right and down, as in a browser's pointer events.
+  // How many degrees the pen leans to the right and down. They're added as a vector's sides.
   pub readonly tilt_x: F64,
   pub readonly tilt_y: F64,
 }
