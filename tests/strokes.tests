@@ -1,5 +1,5 @@
 import ../brush { Brush, Canvas, Rect, Sample }
-import ./helpers { paint, pixel, pixels, red, white }
+import ./helpers { black_pixel, paint, pixel, pixels, red, white, white_pixel }
 
 const half_red = Brush { size: 20.0, color: red, opacity: 128 }
 
@@ -78,6 +78,52 @@ test "there's no extra dab if the pen slid, or if the brush ignores pressure" {
   canvas.begin(brush)
   _ = canvas.add(tap(slide))
   expect canvas.finish().is_empty()
+}
+
+test "a tap that skids as it lands leaves its whole dot" {
+  var canvas = Canvas.new(200, 200, white)
+  canvas.begin(Brush { size: 20.0, hardness: 1.0 })
+  _ = canvas.add([Sample(100.5, 100.5, 0.05)])
+  _ = canvas.add([0.05, 1.0, 0.05].map(pressure => Sample(103.5, 100.5, pressure)))
+  changed = canvas.finish()
+  expect pixel(canvas, 103, 108) == black_pixel and pixel(canvas, 111, 100) == black_pixel
+  expect pixel(canvas, 103, 112) == white_pixel
+  expect changed == Rect { left: 93, top: 90, right: 114, bottom: 111 }
+}
+
+// The pen presses in place, and slides to the right as it lifts.
+fn press_and_skid(skid: F64) -> List<Sample> {
+  [0.05, 1.0, 0.3].map(pressure => Sample(100.5, 100.5, pressure))
+    + [Sample(100.5 + skid, 100.5, 0.02)]
+}
+
+test "so does one that skids as it lifts, by less than the dot's width" {
+  (skid, expected) = each((39.0, black_pixel), (40.0, white_pixel), (41.0, white_pixel))
+  var canvas = Canvas.new(200, 200, white)
+  paint(edit canvas, Brush { size: 40.0, hardness: 1.0 }, press_and_skid(skid))
+  expect pixel(canvas, 100, 118) == expected
+}
+
+test "a short line that has its full weight doesn't darken as the pen lifts" {
+  var canvas = Canvas.new(200, 200, white)
+  canvas.begin(Brush { size: 40.0, flow: 0.1 })
+  changed = canvas.add([Sample(100.5, 100.5, 0.5), Sample(100.5, 100.5), Sample(118.5, 100.5)])
+
+  // The last of its five dabs is 16 pixels along.
+  expect changed == Rect { left: 84, top: 80, right: 137, bottom: 121 }
+  shown = pixels(canvas)
+  expect canvas.finish().is_empty() and pixels(canvas) == shown
+}
+
+test "a short smudge isn't pulled back as the pen lifts" {
+  bytes = List.filled_by(200 * 200, i => if i % 200 < 100 { black_pixel } else { white_pixel })
+  var canvas = Canvas.from_premultiplied(200, 200, bytes.flat_map(pixel => pixel))
+  canvas.begin(Brush { size: 40.0, hardness: 1.0, flow: 0.0, smudge: 1.0 })
+  _ = canvas.add(press_and_skid(10.0))
+  shown = pixels(canvas)
+  _ = canvas.finish()
+  expect pixels(canvas) == shown
+  expect pixel(canvas, 95, 110) == black_pixel and pixel(canvas, 100, 110) == white_pixel
 }
 
 test "calls out of order are refused, and leave the stroke alone" {
