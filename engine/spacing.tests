@@ -99,31 +99,39 @@ test "more samples along the same path give the same dabs" (seed: u64) {
   expect are_at(dabs(brush, slow), dabs(brush, fast).map(dab => (dab.x, dab.y)))
 }
 
-// Returns a pen that lands with no pressure, presses and lifts, and wanders `length` meanwhile.
+// Returns a pen that lands with no pressure, and is at its firmest just once. It wanders `length`
+// in all, in uneven steps, and often stays in place.
 fn any_press(edit rng: random.Rng, firmest: F64, length: F64) -> List<Sample> {
-  var x = 0.0, y = 0.0
-  [0.0, rng.float(), 1.0, rng.float(), 0.0].map(part => {
-    sample = Sample(x, y, part * firmest)
+  count = 2 + rng.below(7)
+  peak = 1 + rng.below(count - 1)
+  var samples: List<Sample> = [Sample(0.0, 0.0, 0.0)], x = 0.0, y = 0.0, to_go = length
+  for i in 1..count {
+    step = if i == count - 1 { to_go } else { to_go * max(1.5 * rng.float() - 0.5, 0.0) }
     turn = 7.0 * rng.float()
-    (x, y) = (x + length / 4.0 * turn.cos(), y + length / 4.0 * turn.sin())
-    sample
-  })
+    (x, y, to_go) = (x + step * turn.cos(), y + step * turn.sin(), to_go - step)
+    samples.push(Sample(x, y, if i == peak { firmest } else { 0.999 * firmest * rng.float() }))
+  }
+
+  samples
 }
 
-// The dab that it lands with has no size, so without another it would paint nothing.
-test "a press that stays within its own dot always gets a second dab" (seed: u64) {
+// The dab that it lands with has no size, so it's the others that have to make the dot.
+test "a press within the width of its dot gets one of nearly its full weight" (seed: u64) {
   var rng = random.new(seed)
   for _ in 0..50 {
     (size, spacing) = (0.1 * (12.0 * rng.float()).exp2(), 0.002 * (12.0 * rng.float()).exp2())
     firmest = 0.01 + 0.99 * rng.float()
-    dot_radius = max(size * firmest, 1.0) / 2.0
-    samples = any_press(edit rng, firmest, 0.999 * dot_radius * rng.float().powi(3))
+    dot_width = max(size * firmest, 1.0)
+    samples = any_press(edit rng, firmest, 0.999 * dot_width * rng.float().powi(1 + rng.below(3)))
 
-    var spacer = Spacer.new(Brush { size, spacing }), count = 0
+    var spacer = Spacer.new(Brush { size, spacing }), has_dot = false
     for sample in samples {
-      while spacer.step_toward(sample) is not none { count += 1 }
+      while spacer.step_toward(sample) is some(dab) {
+        if dab.pressure >= 0.9 * firmest { has_dot = true }
+      }
     }
 
-    expect count > 1 or spacer.tap() == samples[2]
+    // Lifting the pen adds the dot if it's missing, and never darkens one that's there.
+    expect spacer.tap() == if has_dot { none } else { samples.max_by(sample => sample.pressure) }
   }
 }

@@ -29,12 +29,11 @@ fn is_due(brush: Brush, pen: Pen, since_dab: F64) -> Bool {
 }
 
 // Finds each dab by bisection, where the engine solves for it.
-fn dabs(brush: Brush, samples: [Sample]) -> List<Pen> {
-  var found: List<Pen> = [pen_at(samples[0], samples[0], 0.0)], since_dab = 0.0, path = 0.0
+fn spaced_dabs(brush: Brush, samples: [Sample]) -> List<Pen> {
+  var found: List<Pen> = [pen_at(samples[0], samples[0], 0.0)], since_dab = 0.0
   for i in 1..samples.size {
     (from, to) = (samples[i - 1], samples[i])
     length = (to.x - from.x).hypot(to.y - from.y)
-    path += length
     var done = 0.0
     loop {
       // If a dab is due anywhere, it's due just after the least gap, or else at the end.
@@ -61,13 +60,26 @@ fn dabs(brush: Brush, samples: [Sample]) -> List<Pen> {
     since_dab += (1.0 - done) * length
   }
 
-  // A tap gets one more, at the first of its firmest samples.
+  found
+}
+
+// A tap gets one more dab, at the first of its firmest samples.
+fn tap_dab(brush: Brush, samples: [Sample], spaced: [Pen]) -> Pen? {
+  var path = 0.0
+  for i in 1..samples.size {
+    path += (samples[i].x - samples[i - 1].x).hypot(samples[i].y - samples[i - 1].y)
+  }
+
   peak = samples.min_by(sample => -sample.pressure) else panic("a scene has samples")
   firmest = pen_at(peak, peak, 0.0)
-  is_tap = not is_due(brush, firmest, path) and path < max(size_at(brush, firmest), 1.0) / 2.0
+  is_short = path < size_at(brush, firmest) or path < 1.0
   matters = brush.pressure_size + brush.pressure_flow + brush.grain > 0.0
-  if is_tap and matters and peak.pressure > samples[0].pressure { found.push(firmest) }
-  found
+  is_faint = spaced[1..].all(pen => pen.pressure < 0.9 * peak.pressure)
+  if is_short and matters and peak.pressure > samples[0].pressure and is_faint {
+    firmest
+  } else {
+    none
+  }
 }
 
 // How strong a dab is at a pixel, before its flow.
@@ -97,10 +109,13 @@ fn painted(scene: Scene) -> (List<F64>, List<Int>) {
   brush = scene.brush
   color = [F64(brush.color.red), F64(brush.color.green), F64(brush.color.blue), 255.0]
   var wet = scene.picture.map(byte => F64(byte)), touches = List.filled(width * height, 0)
-  pens = dabs(brush, scene.samples)
+  spaced = spaced_dabs(brush, scene.samples)
+  pens = if tap_dab(brush, scene.samples, spaced) is some(pen) { spaced + [pen] } else { spaced }
   for i, pen in pens {
     force = lerp(1.0 - brush.pressure_flow, 1.0, pen.pressure)
-    last = pens[max(i - 1, 0)]
+
+    // The first dab drags nothing, and nor does a tap's.
+    last = if 0 < i < spaced.size { pens[i - 1] } else { pen }
     (before, touches_before) = (copy wet, copy touches)
     for y in near(pen.y, brush, height) {
       for x in near(pen.x, brush, width) {

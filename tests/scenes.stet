@@ -94,10 +94,10 @@ fn any_slow_stroke(edit rng: Rng) -> List<Sample> {
   samples
 }
 
-// The pen lands lightly, presses and lifts. It drifts a little, and sometimes too far for a tap.
+// The pen lands lightly, presses and lifts. It drifts or skids, sometimes too far for a tap.
 fn any_tap(edit rng: Rng) -> List<Sample> {
   var x = rng.float() * F64(width), y = rng.float() * F64(height)
-  (drift, firmest) = (0.02 * (rng.float() * 7.0).exp2(), any_fraction(edit rng))
+  (drift, firmest) = (0.02 * (rng.float() * 11.0).exp2(), any_fraction(edit rng))
   var samples = List<Sample>()
   for part in [0.1, 0.6, 1.0, 0.8, 0.0] {
     samples.push(Sample(x, y, part * firmest, any_tilt(edit rng), any_tilt(edit rng)))

@@ -1,5 +1,6 @@
 import ../brush { Brush, Canvas, Color, Sample }
 import ./helpers { paint, pixel, pixels, red, white }
+import ./scenes { Scene }
 
 const finger = Brush { size: 20.0, flow: 0.0, smudge: 1.0 }
 
@@ -54,4 +55,13 @@ test "paint that's dragged over transparency gets thinner, and not darker" {
   paint(edit canvas, Brush { ..finger, smudge: 0.7 }, eastward())
   expect 0 < pixel(canvas, 125, 100)[3] < 255
   expect pixels(canvas).chunks(4).all(bytes => bytes.min() == bytes.max())
+}
+
+test "lifting a dry finger moves no paint" (seed: u64) {
+  scene = Scene(seed)
+  var canvas = Scene { ..scene, brush: Brush { ..scene.brush, flow: 0.0, smudge: 1.0 } }.start()
+  _ = canvas.add(scene.samples)
+  shown = pixels(canvas)
+  _ = canvas.finish()
+  expect pixels(canvas) == shown
 }
