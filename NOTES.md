@@ -5,13 +5,6 @@
   at most halfway to what was dragged onto it.
 - **Which size is "the current brush size" while the pressure changes?** Taken as the size of the
   dab that's about to be stamped. Tilt doesn't change the spacing.
-- **Should a tap paint, when dabs are spaced by distance?** Taken as yes. If a stroke is shorter
-  than both the gap and the radius at its firmest sample, and that's firmer than its first,
-  `finish` stamps one more dab there. The gap is at least a quarter of a pixel, and the radius at
-  least a half. It's an exception to rule 4, and doesn't apply to a brush that ignores pressure.
-- **Should a tap that slips a little further get its dot too?** Taken as no, so it can still leave a
-  speck. A 20-pixel brush does if it skids 2.1 pixels lightly, and then presses and lifts in place.
-  The alternative is to count any stroke that's shorter than its firmest radius as a tap.
 - **How do the two tilts combine?** Taken as the sides of one vector, whose length is the lean. A
   browser's tilts are angles in two planes, which only agrees with that along an axis. Tilts of 64
   and 64 count as flat here, where a browser means 71 degrees, and 80 and 40 point 18 degrees off.
@@ -23,13 +16,16 @@
 1. My stroke has the same pixels however its samples were grouped into calls.
 2. However long I scrub, one stroke never goes past the opacity that I chose.
 3. Canceling a stroke gives me back exactly the canvas that I had.
-4. Dabs are evenly spaced for the brush's current size, however fast or slowly I move the pen.
+4. Dabs are evenly spaced for the brush's current size, however fast or slowly I move the pen. A
+   tap's extra dab is the one exception.
 5. If I redraw only the rectangle that each call returns, my screen is never stale.
 6. A wide brush keeps up with my hand, and a stroke takes memory only where it has been.
+7. If I press and lift within the width of my dot, I get a dot for at least nine tenths of my
+   firmest pressure, however the pen skidded. That width is measured along the pen's path.
 
 ## Other rules
 - The path runs straight from each sample to the next, with no smoothing. The first sample always
-  gets a dab. The last doesn't, unless one is due there.
+  gets a dab. The last doesn't, unless one is due there or it's a tap's firmest.
 - Dabs are at least a quarter of a pixel apart, whatever the spacing.
 - A dab goes at the first place where it's due, even if the brush swells so fast that none is due
   at the next sample.

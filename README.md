@@ -61,6 +61,21 @@ Pixels go in and out as rows of RGBA bytes, from the top down, with premultiplie
 A setting that's out of range panics, so check a user's input first, with `Fraction.of(x)`,
 `Diameter.of(x)`, `Spacing.of(x)` or `Stretch.of(x)`. Positions and sizes go up to a million pixels.
 
+## Taps
+A nib lands lightly and slides, so dabs that are spaced by distance can miss a tap's pressure.
+`finish` stamps one more dab, at the first of the stroke's firmest samples, when all of these hold:
+- The whole path is shorter than the brush's diameter at that sample, or than one pixel if that's
+  more.
+- That sample is firmer than the first, and the brush doesn't ignore pressure: its `pressure_size`,
+  `pressure_flow` or `grain` is above 0.
+- No dab after the stroke's first had at least nine tenths of that sample's pressure.
+
+That dab lays paint like any other, but drags nothing.
+
+No rule can always tell a tap from a line, and this one goes by the length of the path. A tap that
+skids its dot's width or more, even by shaking in one place, counts as a line and can still leave a
+speck. A flick that's shorter than that counts as a tap, and can get a dot.
+
 ## Speed
 bench/sitting.stet paints 2,240 mixed strokes on a 4K picture, which is 13 minutes with the pen down,
 and redraws what changed 60 times for each second of that. These are the seconds that it takes on a
@@ -132,7 +147,8 @@ taps:
   itself to be. Cutting it into jobs changes nothing. It only moves a byte toward the brush's
   color or something in the picture.
 - A slow pen and a fast one put dabs in the same places.
-- A press that stays within its own dot gets a dab besides the one that it lands with.
+- A press whose path is shorter than its dot's width gets a dab for nine tenths of its pressure or
+  more, and no extra one if it has that already. Lifting the pen drags no paint.
 - On real threads, test/threads.sh compares wide strokes in random groups with the plain engine, and
   test/sitting.sh checks a whole sitting.
 

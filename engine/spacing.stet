@@ -14,6 +14,9 @@ import ./settings { Brush, Fraction, diameter, feels_pressure }
 // endlessly many.
 pub const min_gap = 0.25
 
+// A tap already has its dot if a dab had this much of its firmest pressure.
+const nearly_full = 0.9
+
 // This is all that's carried from one sample to the next, so it can't matter where a call ends.
 pub type Spacer {
   pub readonly brush: Brush,
@@ -25,6 +28,8 @@ pub type Spacer {
   // The sample with the most pressure, if that's more than the pen landed with.
   firmest: Sample? = none,
   most_pressure: F64 = 0.0,
+  // The most pressure that a dab has had, leaving out the one that the pen landed with.
+  most_stamped: F64 = 0.0,
 }
   // No dab is ever overdue.
   claim 0.0 <= @since_dab <= 2e12
@@ -65,7 +70,7 @@ pub inline fn Spacer.step_toward(edit self, target: Sample) -> Sample? {
     proof splits_the_distance(pen, target, fraction)
     proof dab_fits(@brush, pen, target, @since_dab, fraction)
     dab = between(pen, target, fraction)
-    (@pen, @since_dab) = (dab, 0.0)
+    (@pen, @since_dab, @most_stamped) = (dab, 0.0, max(@most_stamped, dab.pressure))
     return dab
   }
 
@@ -119,13 +124,13 @@ pub spec fn Spacer.steps_left(self, target: Sample) -> Int {
   eighths(pen, target) + if @since_dab == 0.0 { 0 } else { most_eighths }
 }
 
-// A pen lands lightly and then presses, so a tap that's too short for a second dab would leave only
-// a speck. If the stroke was such a tap, this returns the dab that it's owed as the pen lifts.
+// A pen lands lightly and then presses, so the dabs of a tap can all miss its pressure, and leave
+// only a speck. If the stroke was such a tap, this returns the dab that it's owed as the pen lifts.
 pub fn Spacer.tap(self) -> Sample? {
   firmest = try @firmest
-  radius = max(diameter(@brush, firmest.pressure) / 2.0, min_radius)
-  is_short = @traveled < min(max(gap(@brush, firmest), min_gap), radius)
-  if is_short and feels_pressure(@brush) { firmest } else { none }
+  is_short = @traveled < max(diameter(@brush, firmest.pressure), 2.0 * min_radius)
+  lacks_dot = @most_stamped < nearly_full * firmest.pressure
+  if is_short and lacks_dot and feels_pressure(@brush) { firmest } else { none }
 }
 
 fn gap(brush: Brush, pen: Sample) -> F64 {

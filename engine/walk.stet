@@ -42,7 +42,10 @@ pub spec fn all_dabs(brush: Brush, samples: [Sample], canvas: Rect) -> List<Dab>
   if tap_dab(path.spacer, canvas) is some(dab) { path.dabs + [dab] } else { path.dabs }
 }
 
-pub fn tap_dab(spacer: Spacer, canvas: Rect) -> Dab? { Dab(spacer.brush, try spacer.tap(), canvas) }
+// The pen may have skidded on from there, so this dab doesn't smudge, or it would pull paint back.
+pub fn tap_dab(spacer: Spacer, canvas: Rect) -> Dab? {
+  Dab(Brush { ..spacer.brush, smudge: 0.0 }, try spacer.tap(), canvas)
+}
 
 // Returns a channel of a pixel, once a brush's dabs have been stamped on a picture.
 pub spec fn painted(

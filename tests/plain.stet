@@ -88,7 +88,9 @@ pub fn PlainStroke.add(edit self, samples: [Sample]) -> Rect {
   changed
 }
 
+// A tap's dab drags nothing, like the first.
 pub fn PlainStroke.lift(edit self) -> Rect {
+  @last_pen = none
   if @spacer.tap() is some(pen) { @stamp(pen) } else { Rect.empty() }
 }
 

@@ -67,10 +67,10 @@ test "so does a fine or closely spaced brush's, if the pen slips by less than a 
   expect pixel(canvas, 50, 20)[3] > 0 and pixels(canvas) == pixels(steady)
 }
 
-test "there's no extra dab if the pen slid, or if the brush ignores pressure" {
+test "there's no extra dab if the pen slid its dot's width, or if the brush ignores pressure" {
   (brush, slide) = each(
-    (half_red, 2.0),
-    (Brush { ..half_red, spacing: 3.0 }, 9.0),
+    (half_red, 16.0),
+    (Brush { ..half_red, spacing: 3.0 }, 16.0),
     (Brush { ..half_red, pressure_size: 0.0 }, 0.0),
   )
 
@@ -113,6 +113,17 @@ test "a short line that has its full weight doesn't darken as the pen lifts" {
   expect changed == Rect { left: 84, top: 80, right: 137, bottom: 121 }
   shown = pixels(canvas)
   expect canvas.finish().is_empty() and pixels(canvas) == shown
+}
+
+// The pen lands with 0.5 and is at its firmest twice. Its one other dab is 4 pixels along.
+test "the extra dab is at the first firmest sample, unless a dab had nine tenths of its pressure" {
+  dot = Rect { left: 80, top: 80, right: 121, bottom: 121 }
+  (pressure, expected) = each((0.89, dot), (0.9, Rect.empty()))
+  var canvas = Canvas.new(200, 200)
+  canvas.begin(Brush { size: 40.0, pressure_size: 0.0, pressure_flow: 1.0 })
+  moves = [(100.5, 0.5), (100.5, 1.0), (100.5, pressure), (106.5, pressure), (106.5, 1.0)]
+  _ = canvas.add(moves.map(((x, force)) => Sample(x, 100.5, force)))
+  expect canvas.finish() == expected
 }
 
 test "a short smudge isn't pulled back as the pen lifts" {
