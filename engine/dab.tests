@@ -1,5 +1,6 @@
 import math { tau }
 import random { Rng }
+import ../tests/nibs { leaning_pen }
 
 const canvas = Rect { left: 0, top: 0, right: max_distance, bottom: max_distance }
 
@@ -53,6 +54,31 @@ test "a chord is no wider than its dab, and only its soft ends aren't solid" {
   chords = Dab(Brush { size: 99.0, hardness: 0.5 }, Sample(100.0, 100.5), canvas).chords()
   expect chords.at(100) == Chord { y: 100, left: 50, right: 150, solid_left: 76, solid_right: 124 }
   expect chords.at(140) == Chord { y: 140, left: 70, right: 130, solid_left: 0, solid_right: 0 }
+}
+
+test "a nib lies the way that the pen leans, and a lean stretches it equally in every direction" (
+  seed: u64,
+) {
+  var rng = random.new(seed)
+  brush = Brush { size: 9.0, tilt_stretch: 3.0 }
+  for _ in 0..200 {
+    // Some pens are nearly upright, and some nearly flat.
+    from_end = 45.0 * (-16.0 * rng.float().powi(3)).exp2()
+    degrees = if rng.below(2) == 0 { from_end } else { 90.0 - from_end }
+    turn = if rng.below(4) == 0 { tau * F64(rng.below(8)) / 8.0 } else { tau * rng.float() }
+    lean = Lean(brush, leaning_pen(0.0, 0.0, degrees, turn))
+    expect lean.x.is_near(turn.cos(), 1e-9) and lean.y.is_near(turn.sin(), 1e-9)
+    expect lean.stretch.is_near(1.0 + 3.0 * degrees / 90.0, 1e-12)
+  }
+}
+
+test "a tilt of 90 lays the pen flat along its axis, however near the other one is" {
+  (flat, other) = (each(90.0, -90.0), each(0.0, 30.0, -89.999, (90.0).nextafter(0.0)))
+  brush = Brush { size: 9.0, tilt_stretch: 3.0 }
+  expect Lean(brush, Sample(0.0, 0.0, 1.0, flat, other))
+    == Lean { x: flat.sign(), y: 0.0, stretch: 4.0 }
+  expect Lean(brush, Sample(0.0, 0.0, 1.0, other, flat))
+    == Lean { x: 0.0, y: flat.sign(), stretch: 4.0 }
 }
 
 // This is the one panic that the proofs leave.

@@ -82,14 +82,27 @@ fn tap_dab(brush: Brush, samples: [Sample], spaced: [Pen]) -> Pen? {
   }
 }
 
+// Returns the way that a pen points, in radians from the right, and its degrees from upright.
+fn attitude(pen: Pen) -> (F64, F64) {
+  match (pen.tilt_x.abs() == 90.0, pen.tilt_y.abs() == 90.0) {
+    (true, true) => (pen.tilt_y.atan2(pen.tilt_x), 90.0)
+    (true, false) => ((0.0).atan2(pen.tilt_x), 90.0)
+    (false, true) => (pen.tilt_y.atan2(0.0), 90.0)
+    (false, false) => {
+      (across, down) = (pen.tilt_x.to_radians().tan(), pen.tilt_y.to_radians().tan())
+      (down.atan2(across), across.hypot(down).atan().to_degrees())
+    }
+  }
+}
+
 // How strong a dab is at a pixel, before its flow.
-fn strength(brush: Brush, pen: Pen, x: Int, y: Int) -> F64 {
+fn strength(brush: Brush, pen: Pen, turn: F64, lean: F64, x: Int, y: Int) -> F64 {
   size = size_at(brush, pen)
   radius = max(size, 1.0) / 2.0
   (inner, outer) = (max(radius * brush.hardness - 0.5, 0.0), radius + 0.5)
   (across, down) = (F64(x) + 0.5 - pen.x, F64(y) + 0.5 - pen.y)
-  angle = down.atan2(across) - pen.tilt_y.atan2(pen.tilt_x)
-  stretch = 1.0 + brush.tilt_stretch * min(pen.tilt_x.hypot(pen.tilt_y), 90.0) / 90.0
+  angle = down.atan2(across) - turn
+  stretch = 1.0 + brush.tilt_stretch * lean / 90.0
   distance = across.hypot(down) * (angle.cos() / stretch).hypot(angle.sin())
   straight = ((outer - distance) / (outer - inner)).clamp(0.0, 1.0)
   smooth = straight * straight * (3.0 - 2.0 * straight)
@@ -113,13 +126,14 @@ fn painted(scene: Scene) -> (List<F64>, List<Int>) {
   pens = if tap_dab(brush, scene.samples, spaced) is some(pen) { spaced + [pen] } else { spaced }
   for i, pen in pens {
     force = lerp(1.0 - brush.pressure_flow, 1.0, pen.pressure)
+    (turn, lean) = attitude(pen)
 
     // The first dab drags nothing, and nor does a tap's.
     last = if 0 < i < spaced.size { pens[i - 1] } else { pen }
     (before, touches_before) = (copy wet, copy touches)
     for y in near(pen.y, brush, height) {
       for x in near(pen.x, brush, width) {
-        amount = strength(brush, pen, x, y) * contact(brush, pen, x, y) * force
+        amount = strength(brush, pen, turn, lean, x, y) * contact(brush, pen, x, y) * force
         if amount == 0.0 { continue }
 
         // This is the pixel that was at the same place under the last dab.

@@ -7,6 +7,14 @@ import ../brush { Brush, Sample }
 // The side of the canvas that they're for.
 pub const extent = 512
 
+// Returns what a browser reports for a pen that's `lean` degrees from upright, and points `turn`
+// radians from the right. Each tilt is the pen's angle as it's seen along the other axis.
+pub fn leaning_pen(x: F64, y: F64, lean: F64, turn: F64) -> Sample {
+  (out, up) = (lean.to_radians().sin(), lean.to_radians().cos())
+  (tilt_x, tilt_y) = ((out * turn.cos()).atan2(up), (out * turn.sin()).atan2(up))
+  Sample(x, y, 1.0, tilt_x.to_degrees(), tilt_y.to_degrees()) catch _ { panic("it's in range") }
+}
+
 // The pen lies flat, and points `turn` radians from the right.
 pub type Nib { pub readonly brush: Brush, pub readonly pen: Sample, turn: F64 }
 

@@ -1,5 +1,5 @@
 import ../brush { Brush, Canvas, Sample }
-import ./helpers { black_pixel, paint, pixel, white, white_pixel }
+import ./helpers { black_pixel, paint, pixel, pixels, white, white_pixel }
 
 const nib = Brush { size: 20.0, hardness: 1.0, tilt_stretch: 3.0 }
 
@@ -33,4 +33,18 @@ test "with two, it lies flat along the diagonal that their signs give" {
 test "along one axis, the tilt is the lean" {
   canvas = dabbed(60.0, 0.0)
   expect pixel(canvas, 128, 100) == black_pixel and pixel(canvas, 132, 100) == white_pixel
+}
+
+// Adding the change in tilt to these starts rounds to just over 90, or just under. Beside another
+// tilt of 90, that could turn the nib by 45 degrees or more.
+test "a dab that falls on a sample has that sample's tilts" {
+  (start, sign) = (each(-89.8, -89.7), each(1.0, -1.0))
+  (start_x, start_y) = each((sign * start, 90.0), (90.0 * sign, start))
+  var canvas = Canvas.new(200, 200, white)
+  samples = [
+    Sample(-99.5, 100.5, 1.0, start_x, start_y),
+    Sample(100.5, 100.5, 1.0, 90.0 * sign, 90.0),
+  ]
+  paint(edit canvas, Brush { ..nib, spacing: 10.0 }, samples)
+  expect pixels(canvas) == pixels(dabbed(90.0 * sign, 90.0))
 }
