@@ -5,10 +5,6 @@
   at most halfway to what was dragged onto it.
 - **Which size is "the current brush size" while the pressure changes?** Taken as the size of the
   dab that's about to be stamped. Tilt doesn't change the spacing.
-- **How do the two tilts combine?** Taken as the sides of one vector, whose length is the lean. A
-  browser's tilts are angles in two planes, which only agrees with that along an axis. Tilts of 64
-  and 64 count as flat here, where a browser means 71 degrees, and 80 and 40 point 18 degrees off.
-  Following the browser would change the pixels of leaning strokes.
 - **Should a wild sample be refused, or its path skipped?** Taken as neither. The path is walked dab
   by dab even off the canvas, so a fine brush takes about a second for the longest leap.
 
@@ -22,6 +18,7 @@
 6. A wide brush keeps up with my hand, and a stroke takes memory only where it has been.
 7. If I press and lift within the width of my dot, I get a dot for at least nine tenths of my
    firmest pressure, however the pen skidded. That width is measured along the pen's path.
+8. My nib lies the way that my pen leans, and one lean stretches it equally in every direction.
 
 ## Other rules
 - The path runs straight from each sample to the next, with no smoothing. The first sample always

@@ -61,6 +61,14 @@ Pixels go in and out as rows of RGBA bytes, from the top down, with premultiplie
 A setting that's out of range panics, so check a user's input first, with `Fraction.of(x)`,
 `Diameter.of(x)`, `Spacing.of(x)` or `Stretch.of(x)`. Positions and sizes go up to a million pixels.
 
+## Tilt
+Tilts mean what a browser's `tiltX` and `tiltY` do, so you can pass those on. Seen from above, the
+pen points along (tan `tilt_x`, tan `tilt_y`), and its lean from upright is the arctangent of that
+vector's length. A dab is stretched along the pen, evenly with the lean.
+
+If just one tilt is 90 or -90, the pen lies flat along that axis. If both are, it lies flat along the
+diagonal that their signs give. Each tilt changes steadily between samples.
+
 ## Taps
 A nib lands lightly and slides, so dabs that are spaced by distance can miss a tap's pressure.
 `finish` stamps one more dab, at the first of the stroke's firmest samples, when all of these hold:
@@ -134,8 +142,8 @@ The proofs stop at three places:
 - They take a dab's shape, flow and grain from the engine's own formulas, so they'd hold for a dab
   that painted the wrong amount, or nothing. The same goes for the distance between two samples,
   and for the box of a dab whose rim lies on a line of pixel centers, as a mouse's often do.
-- They can't follow `hypot`. So it's checked for every leaning dab that its direction has a length
-  of 1, and `add` or `finish` would panic if it didn't.
+- They can't follow `tan`, `hypot` or `atan`. So it's checked for every leaning dab that its
+  direction has a length of 1 and its stretch is in range, and `add` or `finish` would panic if not.
 - They assume that threads and vectors give a plain loop's results.
 
 Only tested, on random brushes, on opaque and transparent pictures, and on leaps, slow strokes and
@@ -149,6 +157,7 @@ taps:
 - A slow pen and a fast one put dabs in the same places.
 - A press whose path is shorter than its dot's width gets a dab for nine tenths of its pressure or
   more, and no extra one if it has that already. Lifting the pen drags no paint.
+- A nib lies the way that the pen leans, and one lean stretches it equally in every direction.
 - On real threads, test/threads.sh compares wide strokes in random groups with the plain engine, and
   test/sitting.sh checks a whole sitting.
 

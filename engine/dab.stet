@@ -31,15 +31,30 @@ inline fn is_unit(x: F64, y: F64) -> Bool {
 const upright = Lean { x: 1.0, y: 0.0, stretch: 1.0 }
 
 fn Lean.new(brush: Brush, pen: Sample) -> Lean {
-  if brush.tilt_stretch == 0.0 { return upright }
-  degrees = pen.tilt_x.hypot(pen.tilt_y)
-  stretch = 1.0 + brush.tilt_stretch * min(degrees / max_tilt, 1.0)
-  if stretch == 1.0 { return upright }
-  (x, y) = (pen.tilt_x / degrees, pen.tilt_y / degrees)
+  if brush.tilt_stretch == 0.0 or pen.tilt_x == 0.0 and pen.tilt_y == 0.0 { return upright }
 
-  // The prover can't follow `hypot`, so this tests what the proofs need of it.
+  // Seen from above, the pen points along the tangents of its tilts. One that's flat has none.
+  is_flat = max(pen.tilt_x.abs(), pen.tilt_y.abs()) >= max_tilt
+  (across, down) = if is_flat {
+    (flat_side(pen.tilt_x), flat_side(pen.tilt_y))
+  } else {
+    (pen.tilt_x.to_radians().tan(), pen.tilt_y.to_radians().tan())
+  }
+
+  length = across.hypot(down)
+  degrees = if is_flat { max_tilt } else { length.atan().to_degrees() }
+  stretch = 1.0 + brush.tilt_stretch * (degrees / max_tilt)
+  if stretch == 1.0 { return upright }
+  (x, y) = (across / length, down / length)
+
+  // The prover can't follow `tan`, `hypot` or `atan`, so this tests what the proofs need of them.
   if not (is_unit(x, y) and 1.0 < stretch <= 1.1e6) { hypot_is_wrong() }
   Lean { x, y, stretch }
+}
+
+// Returns which way a flat pen points along one axis, given its tilt on that axis.
+fn flat_side(tilt: F64) -> F64 {
+  if tilt.abs() >= max_tilt { tilt.sign() } else { 0.0 }
 }
 
 pub fn hypot_is_wrong() -> never { panic("hypot didn't give a vector's length") }

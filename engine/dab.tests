@@ -1,6 +1,6 @@
 import math { tau }
 import random { Rng }
-import ../tests/nibs { leaning_pen }
+import ../tests/nibs { leaning_pen, nearly_flat }
 
 const canvas = Rect { left: 0, top: 0, right: max_distance, bottom: max_distance }
 
@@ -19,8 +19,7 @@ fn any_dab(edit rng: Rng) -> Dab {
     }
 
   (x, y) = (1e6 * rng.float(), 1e6 * rng.float())
-  pen = Sample(x, y, 1.0, 90.0 * turn.cos(), 90.0 * turn.sin()) catch _ { panic("it's in range") }
-  Dab(Brush { size, hardness, tilt_stretch }, pen, canvas)
+  Dab(Brush { size, hardness, tilt_stretch }, leaning_pen(x, y, nearly_flat, turn), canvas)
 }
 
 fn Dab.strength(self, x: Size, y: Size) -> F32 {
@@ -92,6 +91,11 @@ test "every tilt has a direction" (seed: u64) {
 
     brush = Brush { size: 9.0, tilt_stretch: [5e-324, 1.0, 1e6][rng.below(3)] }
     lean = Lean(brush, Sample(0.0, 0.0, 1.0, tilts[0], tilts[1]))
-    expect lean.stretch == 1.0 or (lean.x * tilts[1] - lean.y * tilts[0]).abs() <= 1e-13
+
+    // This is along the tangents too, and stays finite as the pen lies down.
+    (a, b) = (tilts[0].to_radians(), tilts[1].to_radians())
+    (across, down) = (a.sin() * b.cos(), b.sin() * a.cos())
+    expect lean.stretch == 1.0 or (lean.x * down - lean.y * across).abs() <= 1e-15
+    expect lean.stretch == 1.0 or lean.x * across + lean.y * down > 0.0
   }
 }

@@ -8,7 +8,8 @@ pub type Sample {
   pub readonly x: F64,
   pub readonly y: F64,
   pub readonly pressure: F64,
-  // How many degrees the pen leans to the right and down. They're added as a vector's sides.
+  // How many degrees the pen leans to the right and down. As in a browser, each is the pen's
+  // angle from upright when it's seen along the other axis.
   pub readonly tilt_x: F64,
   pub readonly tilt_y: F64,
 }
@@ -70,7 +71,12 @@ pub fn between(from: Sample, to: Sample, fraction: F64) -> Sample {
     x: (from.x + (to.x - from.x) * fraction).clamp(-max_position, max_position),
     y: (from.y + (to.y - from.y) * fraction).clamp(-max_position, max_position),
     pressure: (from.pressure + (to.pressure - from.pressure) * fraction).clamp(0.0, 1.0),
-    tilt_x: from.tilt_x + (to.tilt_x - from.tilt_x) * fraction,
-    tilt_y: from.tilt_y + (to.tilt_y - from.tilt_y) * fraction,
+    tilt_x: tilt_between(from.tilt_x, to.tilt_x, fraction),
+    tilt_y: tilt_between(from.tilt_y, to.tilt_y, fraction),
   }
+}
+
+// This ends exactly at `to`, since a flat pen points another way if a tilt is just short of 90.
+inline fn tilt_between(from: F64, to: F64, fraction: F64) -> F64 {
+  if fraction == 1.0 { to } else { from + (to - from) * fraction }
 }

@@ -15,7 +15,10 @@ pub fn leaning_pen(x: F64, y: F64, lean: F64, turn: F64) -> Sample {
   Sample(x, y, 1.0, tilt_x.to_degrees(), tilt_y.to_degrees()) catch _ { panic("it's in range") }
 }
 
-// The pen lies flat, and points `turn` radians from the right.
+// A pen that's quite flat can only point along an axis or a diagonal, and this can point anywhere.
+pub const nearly_flat = 89.99
+
+// The pen lies nearly flat, and points `turn` radians from the right.
 pub type Nib { pub readonly brush: Brush, pub readonly pen: Sample, turn: F64 }
 
 // Every size and stretch is as likely as one that's twice as large.
@@ -24,7 +27,7 @@ pub fn Nib.new(edit rng: Rng) -> Nib {
   tilt_stretch = if rng.below(4) == 0 { 0.0 } else { (16.0 * rng.float() - 3.0).exp2() }
   turn = tau * rng.float()
   (x, y) = (F64(extent) * rng.float(), F64(extent) * rng.float())
-  pen = Sample(x, y, 1.0, 90.0 * turn.cos(), 90.0 * turn.sin())
+  pen = leaning_pen(x, y, nearly_flat, turn)
   Nib { brush: Brush { size, tilt_stretch, hardness: rng.float() }, pen, turn }
 }
 

@@ -13,12 +13,15 @@ data Dab { pen: Sample, lean_x: F64, lean_y: F64, stretch: F64, reach: F64, fade
 
 fn Dab.new(brush: Brush, pen: Sample) -> Dab {
   radius = max(diameter(brush, pen.pressure) / 2.0, 0.5)
-  degrees = pen.tilt_x.hypot(pen.tilt_y)
-  stretch = 1.0 + brush.tilt_stretch * min(degrees / 90.0, 1.0)
+  tilts = [pen.tilt_x, pen.tilt_y]
+  is_flat = tilts.any(tilt => tilt.abs() == 90.0)
+  sides = tilts.map(tilt => if is_flat { (tilt / 90.0).trunc() } else { tilt.to_radians().tan() })
+  length = sides[0].hypot(sides[1])
+  stretch = 1.0 + brush.tilt_stretch * if is_flat { 1.0 } else { length.atan().to_degrees() / 90.0 }
   (lean_x, lean_y) = if stretch == 1.0 {
     (1.0, 0.0)
   } else {
-    (pen.tilt_x / degrees, pen.tilt_y / degrees)
+    (sides[0] / length, sides[1] / length)
   }
 
   reach = radius + 0.5
