@@ -112,7 +112,7 @@ patches of 64 by 16 pixels that it has reached. A smudge takes twice what the ca
 2% of what paint there would take.
 
 ## What's proved and what's tested
-These are proved for any brush, picture and samples. The first four are laws in proved.stet, which
+These are proved for any brush, picture and samples. The first five are laws in proved.stet, which
 make the real calls.
 - **Grouping.** A stroke reads the same however its samples are grouped into calls, both while it's
   being painted and once it's finished.
@@ -122,11 +122,15 @@ make the real calls.
 - **Canceling** leaves exactly the canvas that there was.
 - **Rectangles.** A screen that redraws only the returned rectangles is never stale. That they're no
   larger than they need be is only tested.
+- **Taps.** If the brush doesn't ignore pressure, and the path is shorter than its diameter at the
+  firmest sample or than one pixel, the spacer gives a dab with at least nine tenths of that
+  sample's pressure. Where the extra dab goes, that it drags nothing and that other strokes get none
+  are only tested.
 - **Spacing.** Each dab is on the way to the next sample, and its distance along the path from the
   last dab is the spacing times its own diameter, or a quarter of a pixel if that's more. Its
   pressure is the pen's at that point. The pen never passes a place where a dab is due, at a sample
   or between two. Rounding may change a gap by 0.00001 pixels, plus 1e-11 of the gap at full
-  pressure. A dab's tilt, and when a tap gets its extra dab, are only tested.
+  pressure. A dab's tilt is only tested.
 - **Skipping, if the brush doesn't smudge.** Each pixel is blended once, with the weight that all
   the dabs add up to when they're worked out for that pixel alone. So the bands, patches and blocks
   that are skipped or taken as solid make no difference, however F32s round.
@@ -155,8 +159,8 @@ taps:
   itself to be. Cutting it into jobs changes nothing. It only moves a byte toward the brush's
   color or something in the picture.
 - A slow pen and a fast one put dabs in the same places.
-- A press whose path is shorter than its dot's width gets a dab for nine tenths of its pressure or
-  more, and no extra one if it has that already. Lifting the pen drags no paint.
+- A tap gets its extra dab at its firmest sample, unless it has its dot already. Lifting the pen
+  drags no paint.
 - A nib lies the way that the pen leans, and one lean stretches it equally in every direction.
 - On real threads, test/threads.sh compares wide strokes in random groups with the plain engine, and
   test/sitting.sh checks a whole sitting.

@@ -3,6 +3,7 @@
 import ./brush { Brush, Canvas, Sample, shows_its_stroke }
 import ./engine/image { channels }
 import ./engine/rows { layout_of, skips_rows }
+import ./engine/spacing { Spacer, path_length }
 import ./engine/walk { all_dabs, is_under_ceiling, keeps_under_the_ceiling }
 
 // Canceling gives back exactly the canvas that there was, whatever was painted meanwhile.
@@ -104,6 +105,33 @@ pub fn screen_keeps_up(
   }
 
   screen == pixels(canvas)
+}
+
+// A press within the width of its dot gets a dab for nine tenths of its pressure, however it skids.
+// This returns the most pressure of any of a stroke's dabs.
+pub fn press(brush: Brush, samples: [Sample], firmest: Sample) -> F64 {
+  spec dot_width = brush.size * (1.0 - brush.pressure_size * (1.0 - firmest.pressure))
+  require brush.pressure_size > 0.0 or brush.pressure_flow > 0.0 or brush.grain > 0.0
+  proved require any sample in samples { sample.pressure == firmest.pressure }
+  proved require every sample in samples { sample.pressure <= firmest.pressure }
+  proved require path_length(samples) < max(dot_width, 1.0)
+
+  claim result >= 0.9 * firmest.pressure
+
+  var spacer = Spacer.new(brush), most = 0.0
+  for i, sample in samples {
+    invariant identical(spacer.brush, brush) and spacer.has_followed(samples[..i], most)
+    invariant i > 0 or identical(spacer, Spacer.new(brush))
+
+    while spacer.step_toward(sample) is some(dab) {
+      invariant identical(spacer.brush, brush) and spacer.has_followed(samples[..i], most)
+      invariant i > 0 or spacer.has_only_landed(sample)
+
+      most = max(most, dab.pressure)
+    }
+  }
+
+  if spacer.tap() is some(dab) { max(most, dab.pressure) } else { most }
 }
 
 // What the laws are made of

@@ -334,3 +334,29 @@ proof fn in_time_while_swelling(
     }
   }
 }
+
+pub spec fn path_length(samples: [Sample]) -> F64 {
+  if samples.size < 2 { return 0.0 }
+  last = samples.size - 1
+  path_length(samples[..last]) + distance(samples[last - 1], samples[last])
+}
+
+// Whether it knows what a tap depends on, after some samples whose firmest dab had `most` pressure.
+pub spec fn Spacer.has_followed(self, samples: [Sample], most: F64) -> Bool {
+  identical(@last_sample, samples.last())
+    and identical(@traveled, path_length(samples))
+    and (samples.is_empty() or @pen is not none)
+    and (every sample in samples { sample.pressure <= @most_pressure })
+    and (samples.is_empty() or any sample in samples { sample.pressure == @most_pressure })
+    and 0.0 <= @most_stamped <= most
+    and if @firmest is some(firmest) {
+      firmest.pressure == @most_pressure
+    } else {
+      @most_pressure <= most
+    }
+}
+
+// Whether it has at most stamped the dab that the pen lands with.
+pub spec fn Spacer.has_only_landed(self, first: Sample) -> Bool {
+  @firmest is none and (@pen is none or @most_pressure == first.pressure)
+}
