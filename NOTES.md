@@ -1,12 +1,7 @@
 # Notes
 
 ## Open questions about the spec
-- **Does the opacity ceiling cover smudging?** Taken as yes: a smudge at half opacity moves a pixel
-  at most halfway to what was dragged onto it.
-- **Which size is "the current brush size" while the pressure changes?** Taken as the size of the
-  dab that's about to be stamped. Tilt doesn't change the spacing.
-- **Should a wild sample be refused, or its path skipped?** Taken as neither. The path is walked dab
-  by dab even off the canvas, so a fine brush takes about a second for the longest leap.
+None.
 
 ## Rules that must always hold
 1. My stroke has the same pixels however its samples were grouped into calls.
@@ -23,6 +18,8 @@
 ## Other rules
 - The path runs straight from each sample to the next, with no smoothing. The first sample always
   gets a dab. The last doesn't, unless one is due there or it's a tap's firmest.
+- While the pressure changes, the spacing follows the size of the dab that's about to be stamped. It
+  ignores tilt.
 - Dabs are at least a quarter of a pixel apart, whatever the spacing.
 - A dab goes at the first place where it's due, even if the brush swells so fast that none is due
   at the next sample.
@@ -31,6 +28,10 @@
 - A returned rectangle is the box around the call's dabs, cut to the canvas. It can include pixels
   that stayed the same.
 - The pen may leave the canvas and come back, and the spacing carries on while it's away.
+- A wild sample is neither refused nor skipped. The path is walked dab by dab even off the canvas, so
+  a fine brush takes about a second for the longest leap, or two if its nib leans.
+- The opacity ceiling covers smudging: a smudge at half opacity moves a pixel at most halfway to what
+  was dragged onto it.
 - Paint builds up in 128ths of a byte's steps, so a flow below 0.008 can stop short of the opacity:
   by 1 step at 0.004, by 4 at 0.001 and by 43 at 0.0001. A flow of 0.00001 paints nothing.
 - Colors are mixed as they're stored, with no gamma correction. Loaded pixels are taken to be
