@@ -77,11 +77,26 @@ proof fn gets_closer(from: Sample, to: Sample, since_dab: F64, fraction: F64) {
   claim if since_dab == 0.0 { eighths(between(from, to, fraction), to) < eighths(from, to) }
 
   spec pen = between(from, to, fraction)
-  prove (to.x - pen.x).abs() <= (to.x - from.x).abs() - (to.x - from.x).abs() * fraction + 1e-7
-  prove (to.y - pen.y).abs() <= (to.y - from.y).abs() - (to.y - from.y).abs() * fraction + 1e-7
+  closes_in(from.x, to.x, fraction, pen.x)
+  closes_in(from.y, to.y, fraction, pen.y)
   prove taxi_distance(pen, to)
     <= taxi_distance(from, to) - taxi_distance(from, to) * fraction + 1e-6
   prove fraction * distance(from, to) <= taxi_distance(from, to) * fraction + 1e-6
+}
+
+// The same along one axis.
+proof fn closes_in(from: F64, to: F64, fraction: F64, pen: F64) {
+  require from.abs() <= 1e6, to.abs() <= 1e6, pen.abs() <= 1e6, 0.0 <= fraction <= 1.0
+  require (pen - (from + (to - from) * fraction)).abs() <= 1e-8
+
+  claim (to - pen).abs() <= (to - from).abs() - (to - from).abs() * fraction + 1e-7
+
+  spec (way, moved) = (to - from, (to - from) * fraction)
+  if way >= 0.0 {
+    prove -1e-9 <= moved <= way + 1e-9 and (way.abs() * fraction - moved).abs() <= 1e-9
+  } else {
+    prove way - 1e-9 <= moved <= 1e-9 and (way.abs() * fraction + moved).abs() <= 1e-9
+  }
 }
 
 proof fn splits_the_distance(from: Sample, to: Sample, fraction: F64) {
