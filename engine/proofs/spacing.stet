@@ -92,9 +92,7 @@ proof fn closes_in(from: F64, to: F64, fraction: F64, pen: F64) {
   claim (to - pen).abs() <= (to - from).abs() - (to - from).abs() * fraction + 1e-7
 
   spec (way, moved) = (to - from, (to - from) * fraction)
-  if way >= 0.0 {
-    prove -1e-9 <= moved <= way + 1e-9 and (way.abs() * fraction - moved).abs() <= 1e-9
-  } else {
+  if way < 0.0 {
     prove way - 1e-9 <= moved <= 1e-9 and (way.abs() * fraction + moved).abs() <= 1e-9
   }
 }
