@@ -5,7 +5,8 @@ None.
 
 ## Rules that must always hold
 1. My stroke has the same pixels however its samples were grouped into calls.
-2. However long I scrub, one stroke never goes past the opacity that I chose.
+2. However long I scrub, one stroke never goes past the opacity that I chose, scaled by the
+   selection. For an eraser, that's the most that it takes away.
 3. Canceling a stroke gives me back exactly the canvas that I had.
 4. Dabs are evenly spaced for the brush's current size, however fast or slowly I move the pen. A
    tap's extra dab is the one exception.
@@ -14,6 +15,12 @@ None.
 7. If I press and lift within the width of my dot, I get a dot for at least nine tenths of my
    firmest pressure, however the pen skidded. That width is measured along the pen's path.
 8. My nib lies the way that my pen leans, and one lean stretches it equally in every direction.
+9. What I've protected never changes: no byte of an unselected pixel, and no alpha while it's
+   locked, whatever the brush.
+10. An eraser that doesn't smudge never raises a byte.
+11. If no color byte of my picture is above its alpha, no stroke makes one so.
+
+Rules 1, 2, 3, 5 and 6 hold with any mix of the eraser, the selection and the alpha lock.
 
 ## Other rules
 - The path runs straight from each sample to the next, with no smoothing. The first sample always
@@ -25,8 +32,8 @@ None.
   at the next sample.
 - A dab that's less than a pixel wide is drawn a pixel wide, and fainter in proportion to its area.
 - Tilt stretches a dab's soft edge too, so even a hard nib has softer tips than sides.
-- A returned rectangle is the box around the call's dabs, cut to the canvas. It can include pixels
-  that stayed the same.
+- A returned rectangle is the box around the call's dabs, cut to the canvas and then to the
+  selection's rectangle. It can include pixels that stayed the same, even if they're protected.
 - The pen may leave the canvas and come back, and the spacing carries on while it's away.
 - A wild sample is neither refused nor skipped. The path is walked dab by dab even off the canvas, so
   a fine brush takes about a second for the longest leap, or two if its nib leans.
@@ -38,4 +45,10 @@ None.
   premultiplied, and aren't checked.
 - There's one paper. It's fixed to the canvas, repeats every 256 pixels, and affects smudging too.
 - Smudging moves paint by whole pixels, includes the stroke's own paint, drags transparency like any
-  color, and brings nothing in from outside the canvas.
+  color unless the alpha is locked, and brings nothing in from outside the canvas.
+- A smudge carries paint across unselected pixels as if it had changed them, so what it picks up on
+  one side of a protected strip can come out on the other.
+- The selection scales how much of the stroke shows at a pixel, and rounds that to 255ths. So on a
+  soft edge, selecting at 102 can differ by one step from an opacity of 102.
+- An empty selection is refused like any other if its edges are outside the canvas.
+- During a stroke, even a call that would leave the selection or the lock as it is gets refused.
