@@ -9,7 +9,8 @@ import ./bands { pixels_for_threads }
 import ./blend { mix, mix_pixels, weight }
 import ./dab { Dab }
 import ./history { History, covered, keep_to_their_areas }
-import ./image { Color, Image, channels }
+import ./image { Image, channels }
+import ./ink { Ink }
 import ./patch { Patch, Quarter, Strip, overlaps, strip_at, unreached, weights_of_row }
 import ./pixels { Pixels, group }
 import ./rect { Extent, Rect, max_distance }
@@ -21,20 +22,19 @@ import ./tiles { band_height, side }
 type Band = Sparse<Patch>
 
 pub type Coat {
-  pub readonly color: Color,
-  pub readonly opacity: u8,
+  pub readonly ink: Ink,
   bands: Sparse<Band> = Sparse {},
   pub readonly history: ProofOnly<History>,
 }
   // Every pixel has the coverage that its dabs add up to, or else both are enough.
-  claim @history.enough == blend.full_coverage(@opacity) and bands_hold(@bands, @history)
+  claim @history.enough == blend.full_coverage(@ink.opacity) and bands_hold(@bands, @history)
 
-pub fn Coat.new(color: Color, opacity: u8, canvas: Rect) -> Coat {
-  claim result.color == color and result.opacity == opacity
+pub fn Coat.new(ink: Ink, canvas: Rect) -> Coat {
+  claim identical(result.ink, ink)
   claim result.history.canvas == canvas and result.history.dabs.is_empty()
 
-  spec history = History { canvas, enough: blend.full_coverage(opacity), dabs: [] }
-  Coat { color, opacity, history: proof_only(history) }
+  spec history = History { canvas, enough: blend.full_coverage(ink.opacity), dabs: [] }
+  Coat { ink, history: proof_only(history) }
 }
 
 // Stamps dabs in order. `area` is the box around them.
@@ -43,9 +43,9 @@ pub fn Coat.stamp(edit self, dabs: [Dab], area: Rect) {
     every dab in dabs { dab.area.is_inside(area) }
 
   claim identical(@history, (old @history).plus(dabs))
-  claim @color == old @color and @opacity == old @opacity
+  claim identical(@ink, old @ink)
 
-  stamp_bands(edit @bands, dabs, area, blend.full_coverage(@opacity), @history)
+  stamp_bands(edit @bands, dabs, area, blend.full_coverage(@ink.opacity), @history)
   @history = proof_only(@history.plus(dabs))
 }
 
@@ -183,15 +183,15 @@ const no_band: Band = Sparse {}
 pub spec fn Coat.over(self, under: u8, x: Int, y: Int, channel: Int) -> u8 {
   opaque
 
-  mix(under, @color.rgba()[channel.floor_mod(channels)], @weight_at(x, y))
+  mix(under, @ink.rgba()[channel.floor_mod(channels)], @weight_at(x, y))
 }
 
 pub spec fn Coat.weight_at(self, x: Int, y: Int) -> u8 {
   opaque
 
-  claim result <= @opacity
+  claim result <= @ink.opacity
 
-  if @history.canvas.has(x, y) { weight(covered(@history.dabs, x, y), @opacity) } else { 0 }
+  if @history.canvas.has(x, y) { weight(covered(@history.dabs, x, y), @ink.opacity) } else { 0 }
 }
 
 // Writes a part of the picture into `rows`, with the coat over it. `rows` holds the pixels of
@@ -202,7 +202,7 @@ pub simd fn Coat.draw<depth>(self, picture: Image, part: Rect, edit rows: [u8], 
 
   claim @has_drawn(picture, rows, old rows, part, frame, 0, part.bottom)
 
-  (paint, opacity) = (pixels.all_of(@color.rgba()), @opacity)
+  (paint, opacity) = (pixels.all_of(@ink.rgba()), @ink.opacity)
   stride = frame.width() * channels
   for down in part.top / 4..(part.bottom + 3) / 4 {
     // The rows above are done, and those below are untouched.
@@ -288,7 +288,7 @@ pub simd fn Coat.merge<depth>(self, part: Rect, edit rows: [u8], frame: Rect) {
 
   claim @has_merged(rows, old rows, part, frame, depth, 0, part.bottom)
 
-  (paint, opacity) = (pixels.all_of(@color.rgba()), @opacity)
+  (paint, opacity) = (pixels.all_of(@ink.rgba()), @ink.opacity)
   for down in part.top / 4..(part.bottom + 3) / 4 {
     // The rows above are done, and those below are untouched, so no pixel is mixed twice.
     invariant @has_merged(rows, old rows, part, frame, depth, 0, down * 4)

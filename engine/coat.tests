@@ -8,7 +8,7 @@ import ./share { whole }
 const canvas = Rect { left: 0, top: 0, right: 100_000, bottom: 100_000 }
 
 fn stamped(brush: Brush, pens: [Sample]) -> Coat {
-  var coat = Coat.new(brush.color, brush.opacity, canvas)
+  var coat = Coat.new(Ink(brush), canvas)
   for pen in pens {
     dab = Dab(brush, pen, canvas)
     coat.stamp([dab], dab.area)
@@ -101,7 +101,7 @@ test "a thin nib that leans along a diagonal doesn't take its whole box" {
   brush = Brush { size: 4.0, tilt_stretch: 1e6 }
   area = Rect { ..canvas, right: 2048, bottom: 2048 }
   dab = Dab(brush, Sample(1024.0, 1024.0, 1.0, 90.0, 90.0), area)
-  var coat = Coat.new(brush.color, brush.opacity, area)
+  var coat = Coat.new(Ink(brush), area)
   coat.stamp([dab], dab.area)
   expect 128 <= coat.patch_count() <= 256
 }
@@ -112,7 +112,7 @@ test "a dab of any shape only takes the patches that it comes near" (seed: u64) 
   nib = Nib(edit rng)
   area = Rect { ..canvas, right: extent, bottom: extent }
   dab = Dab(nib.brush, nib.pen, area)
-  var coat = Coat.new(nib.brush.color, nib.brush.opacity, area)
+  var coat = Coat.new(Ink(nib.brush), area)
   coat.stamp([dab], dab.area)
 
   expect coat.patch_count() > 0

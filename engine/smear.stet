@@ -3,7 +3,8 @@
 part proofs/smear
 
 import ./dab { Chord, Chords, Corner, Dab, Footprint, share_of }
-import ./image { AnyRow, Color, Image, channels }
+import ./image { AnyRow, Image, channels }
+import ./ink { Ink }
 import ./paper { Contact }
 import ./pixels { Pixels, group }
 import ./rect { Extent, Rect, max_distance }
@@ -131,7 +132,7 @@ inline fn fill_slots<planes>(
 pub type Smear {
   pub readonly dab: Dab,
   chords: Chords,
-  color: Color,
+  rgba: [u8; channels],
   across: i32,
   pub readonly down: i32,
   // The part of the dab's area that paint is dragged onto. None comes from outside the canvas.
@@ -149,7 +150,7 @@ pub spec fn Smear.suits(self, picture: Image, planes: Int) -> Bool {
     and @dab.area.is_inside(picture.bounds())
 }
 
-pub fn Smear.new(dab: Dab, color: Color, across: i32, down: i32, canvas: Rect) -> Smear {
+pub fn Smear.new(dab: Dab, ink: Ink, across: i32, down: i32, canvas: Rect) -> Smear {
   claim identical(result.dab, dab)
 
   dragged = if across == 0 and down == 0 {
@@ -158,7 +159,7 @@ pub fn Smear.new(dab: Dab, color: Color, across: i32, down: i32, canvas: Rect) -
     dab.area.clip(across, down, canvas.right + Int(across), canvas.bottom + Int(down))
   }
 
-  Smear { dab, chords: dab.chords(), color, across, down, dragged }
+  Smear { dab, chords: dab.chords(), rgba: ink.rgba(), across, down, dragged }
 }
 
 // Returns a copy of a row with only the cells that it could pick up paint from.
@@ -418,7 +419,7 @@ inline fn Smear.smear_run<planes>(
   }
 
   if @dab.flow > 0.0 {
-    (added, rgba) = (shares(strengths, @dab.flow), @color.rgba())
+    (added, rgba) = (shares(strengths, @dab.flow), @rgba)
     for plane in 0..planes {
       invariant keeps_faint_lanes(levels, cell, column, strengths)
 

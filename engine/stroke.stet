@@ -7,6 +7,7 @@ import ./coat { Coat, is_the_same_beside }
 import ./dab { Dab }
 import ./history { keep_to_their_areas }
 import ./image { Channel, Depth, Image, channels }
+import ./ink { Ink }
 import ./rect { Extent, Rect }
 import ./rows { has_room, layout_of, skips_rows }
 import ./sample { Sample }
@@ -43,6 +44,8 @@ pub spec data Input { picture: Image, brush: Brush, samples: List<Sample> }
 
 pub spec fn Input.plus(self, more: [Sample]) -> Input { Input { ..self, samples: @samples + more } }
 
+pub spec fn Input.ink(self) -> Ink { Ink(@brush) }
+
 pub spec fn Input.walk(self) -> Walk { walk(@brush, @samples, @picture.bounds()) }
 
 // Return a channel of a pixel, as it should look during the stroke and once that's finished.
@@ -58,12 +61,13 @@ pub spec fn Input.finished(self, x: Extent, y: Extent, channel: Channel) -> u8 {
 pub fn Stroke.new(picture: Image, brush: Brush) -> Stroke {
   claim identical(result.input, Input { picture, brush, samples: [] }) and result.area.is_empty()
 
+  ink = Ink(brush)
   paint: Paint = if brush.smudge == 0.0 {
-    :coat(Coat.new(brush.color, brush.opacity, picture.bounds()))
+    :coat(Coat.new(ink, picture.bounds()))
   } else if picture.depth == 3 {
-    :opaque_wet(Wet.new(brush.color, brush.opacity))
+    :opaque_wet(Wet.new(ink))
   } else {
-    :wet(Wet.new(brush.color, brush.opacity))
+    :wet(Wet.new(ink))
   }
 
   spec input = Input { picture, brush, samples: [] }
@@ -198,13 +202,8 @@ fn Paint.stamp(
     :wet(wet) => wet.stamp(picture, dabs)
   }
 
-  proof stamps_in_turn(Wet<3>.new(input.brush.color, input.brush.opacity), picture, earlier, dabs)
-  proof stamps_in_turn(
-    Wet<channels>.new(input.brush.color, input.brush.opacity),
-    picture,
-    earlier,
-    dabs,
-  )
+  proof stamps_in_turn(Wet<3>.new(input.ink()), picture, earlier, dabs)
+  proof stamps_in_turn(Wet<channels>.new(input.ink()), picture, earlier, dabs)
   proof if old self is :coat(before) and self is :coat(coat) {
     is_the_same_beside(coat, before, dabs, area, picture)
   }

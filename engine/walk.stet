@@ -5,6 +5,7 @@ import ./blend { mix, weight }
 import ./dab { Dab }
 import ./history { covered }
 import ./image { Channel, Image, channels }
+import ./ink { Ink }
 import ./rect { Extent, Rect }
 import ./sample { Sample }
 import ./settings { Brush }
@@ -58,15 +59,13 @@ pub spec fn painted(
 ) -> u8 {
   opaque
 
-  under = picture.byte(x, y, channel)
+  (under, ink) = (picture.byte(x, y, channel), Ink(brush))
   if brush.smudge == 0.0 {
-    mix(under, brush.color.rgba()[channel], weight(covered(dabs, x, y), brush.opacity))
+    mix(under, ink.rgba()[channel], weight(covered(dabs, x, y), ink.opacity))
   } else if picture.depth == 3 {
-    Wet<3>.new(brush.color, brush.opacity).after(picture, dabs)?.over(under, x, y, channel)
-      else under
+    Wet<3>.new(ink).after(picture, dabs)?.over(under, x, y, channel) else under
   } else {
-    Wet<channels>.new(brush.color, brush.opacity).after(picture, dabs)?.over(under, x, y, channel)
-      else under
+    Wet<channels>.new(ink).after(picture, dabs)?.over(under, x, y, channel) else under
   }
 }
 
@@ -114,16 +113,8 @@ pub proof fn keeps_under_the_ceiling(
     )
   }
 
-  mixes_by_its_opacity(Wet<3>.new(brush.color, brush.opacity), picture, dabs, under, x, y, channel)
-  mixes_by_its_opacity(
-    Wet<channels>.new(brush.color, brush.opacity),
-    picture,
-    dabs,
-    under,
-    x,
-    y,
-    channel,
-  )
+  mixes_by_its_opacity(Wet<3>.new(Ink(brush)), picture, dabs, under, x, y, channel)
+  mixes_by_its_opacity(Wet<channels>.new(Ink(brush)), picture, dabs, under, x, y, channel)
 }
 
 proof fn mix_stays_under(under: u8, paint: u8, share: u8, opacity: u8) {

@@ -9,7 +9,8 @@ import ./bands { pixels_for_threads }
 import ./blend { Weights, mix, mix_pixels }
 import ./dab { Dab, Position }
 import ./history { keep_to_their_areas }
-import ./image { Channel, Color, Image, channels }
+import ./image { Channel, Image, channels }
+import ./ink { Ink }
 import ./pixels { Pixels, group }
 import ./rect { Extent, Rect }
 import ./rows { has_room, layout_of, mix_in, offset, put, put_whole }
@@ -27,8 +28,7 @@ inline fn row_at<planes>(rows: Rows<planes>, y: Int) -> read Row<planes>? {
 
 // It keeps `planes` channels of each pixel. Over an opaque picture, alpha needn't be one of them.
 pub type Wet<planes> {
-  color: Color,
-  pub readonly opacity: u8,
+  pub readonly ink: Ink,
   rows: Rows<planes> = Sparse {},
   // The pixel that the last dab was centered in.
   last_center: (Position, Position)? = none,
@@ -36,7 +36,7 @@ pub type Wet<planes> {
   carried: List<Level> = [],
 }
 
-pub fn Wet.new<planes>(color: Color, opacity: u8) -> Wet<planes> { Wet { color, opacity } }
+pub fn Wet.new<planes>(ink: Ink) -> Wet<planes> { Wet { ink } }
 
 // A row that's been taken out to be smeared.
 data Line<planes> { y: Extent, row: Box<Row<planes>> }
@@ -47,14 +47,14 @@ const job_count = 32
 pub fn Wet.stamp<planes>(edit self, picture: Image, dabs: [Dab]) {
   proved require planes == picture.depth, keep_to_their_areas(dabs, picture.bounds())
 
-  claim identical(some(self), (old self).after(picture, dabs)) and @opacity == old @opacity
+  claim identical(some(self), (old self).after(picture, dabs)) and identical(@ink, old @ink)
   claim @looks_the_same_beside(old self, picture, dabs)
 
   for i, dab in dabs {
     invariant identical(some(self), (old self).after(picture, dabs[..i]))
-      and @opacity == old @opacity
+      and identical(@ink, old @ink)
 
-    before = replace(edit self, Wet.new(@color, @opacity))
+    before = replace(edit self, Wet.new(@ink))
     self = before.with_dab(picture, dab) else never
   }
 
@@ -105,7 +105,7 @@ spec fn suits(dab: Dab, picture: Image, planes: Int) -> Bool {
 fn Wet.stamp_one<planes>(edit self, picture: Image, dab: Dab) {
   proved require suits(dab, picture, planes)
 
-  claim differ_only_in(@rows, old @rows, picture, dab.area) and @opacity == old @opacity
+  claim differ_only_in(@rows, old @rows, picture, dab.area) and identical(@ink, old @ink)
 
   // Paint moves by whole pixels, since resampling it at every dab would blur it. Taking the step
   // between two rounded centers keeps it from drifting away from the pen.
@@ -115,7 +115,7 @@ fn Wet.stamp_one<planes>(edit self, picture: Image, dab: Dab) {
   area = dab.area
   if area.is_empty() { return }
 
-  smear = Smear(dab, @color, i32(x - last_x), i32(y - last_y), picture.bounds())
+  smear = Smear(dab, @ink, i32(x - last_x), i32(y - last_y), picture.bounds())
   @rows.include(area.top, area.bottom, none)
   if area.width() * area.height() < 2 * pixels_for_threads {
     smear_in_turn(edit @rows, smear, picture, edit @carried)
@@ -342,7 +342,7 @@ pub spec fn Wet.over<planes>(self, under: u8, x: Int, y: Int, channel: Int) -> u
   opaque
 
   cell = @cell_at(x / side, y) else return under
-  mix(under, cell.byte(x % side, channel), @opacity)
+  mix(under, cell.byte(x % side, channel), @ink.opacity)
 }
 
 spec fn Wet.cell_at<planes>(self, number: Int, y: Int) -> Cell<planes>? {
@@ -361,7 +361,7 @@ pub simd fn Wet.draw<planes>(self, picture: Image, part: Rect, edit rows: [u8], 
 
   claim @has_drawn(picture, rows, old rows, part, frame, 0, part.bottom)
 
-  opacity = @opacity
+  opacity = @ink.opacity
   stride = frame.width() * channels
   untouched = Row<planes>.new()
   for y in part.top..part.bottom {
@@ -403,7 +403,7 @@ inline fn Wet.tile_row<planes>(
   y: Extent,
   opacity: u8,
 ) -> [Pixels; 4] {
-  proved require planes == picture.depth, y < picture.height, opacity == @opacity
+  proved require planes == picture.depth, y < picture.height, opacity == @ink.opacity
   proved require identical(row.cell(number), @cell_at(number, y))
 
   claim every k in 0..4 { @is_shown(picture, result[k], number * side + k * group, y) }
@@ -434,7 +434,7 @@ pub simd fn Wet.merge<planes>(self, part: Rect, edit rows: [u8], frame: Rect) {
 
   claim @has_merged(rows, old rows, part, frame, 0, part.bottom)
 
-  weights: Weights = [@opacity; 2 * group]
+  weights: Weights = [@ink.opacity; 2 * group]
   untouched = Row<planes>.new()
   for y in part.top..part.bottom {
     row = row_at(@rows, y) else untouched
@@ -519,7 +519,7 @@ proof fn mixes_a_cell<planes>(wet: Wet<planes>, number: TileNumber, y: Extent, p
           == if wet.cell_at(number, y) is none {
             under
           } else {
-            mix(under, paint[part][k], wet.opacity)
+            mix(under, paint[part][k], wet.ink.opacity)
           }
       }
     }

@@ -6,7 +6,7 @@ import ./settings { Brush }
 test "only the cells that were reached take memory" {
   picture = Image.filled(1000, 40, [255; channels])
   brush = Brush { size: 7.0, smudge: 1.0 }
-  var wet = Wet<3>.new(brush.color, brush.opacity)
+  var wet = Wet<3>.new(Ink(brush))
   wet.stamp(picture, [10.0, 990.0].map(x => Dab(brush, Sample(x, 20.0), picture.bounds())))
   for y in 0..40 {
     for number in 0..16 {
@@ -21,7 +21,7 @@ test "a dab of any shape only takes the cells that it reaches" (seed: u64) {
   var rng = random.new(seed)
   nib = Nib(edit rng)
   picture = Image.filled(extent, extent, [255; channels])
-  var wet = Wet<3>.new(nib.brush.color, nib.brush.opacity)
+  var wet = Wet<3>.new(Ink(nib.brush))
   wet.stamp(picture, [Dab(nib.brush, nib.pen, picture.bounds())])
   for y in 0..extent {
     row = row_at(wet.rows, y) else continue
@@ -39,12 +39,12 @@ test "a dab that's cut into jobs smears what it would a row at a time" {
   picture = Image { width: 2, height, depth: 3, bytes }
   brush = Brush { size: 400.0, hardness: 1.0, flow: 0.2, smudge: 0.7 }
   dab = Dab(brush, Sample(1.0, F64(height) / 2.0), picture.bounds())
-  var start = Wet<3>.new(brush.color, brush.opacity)
+  var start = Wet<3>.new(Ink(brush))
   start.stamp(picture, [dab])
 
   for down in [0, 1, 2, 3, 5, 7, height / 3, height / 2, height - 1, height, height + 1] {
     for sign in [1, -1] {
-      smear = Smear(dab, brush.color, 1, i32(sign * down), picture.bounds())
+      smear = Smear(dab, Ink(brush), 1, i32(sign * down), picture.bounds())
       var in_turn = copy start.rows, in_jobs = copy start.rows, carried = List<Level>()
       smear_in_turn(edit in_turn, smear, picture, edit carried)
       smear_in_parallel(edit in_jobs, smear, picture)
@@ -59,13 +59,13 @@ test "so does one that drags paint sideways from any distance" (seed: u64) {
   bytes = List.filled_by(400 * 40 * 3, _ => u8(rng.below(256)))
   picture = Image { width: 400, height: 40, depth: 3, bytes }
   brush = Brush { size: 2000.0, hardness: 1.0, flow: 0.2, smudge: 0.7 }
-  var in_turn = Wet<3>.new(brush.color, brush.opacity)
+  var in_turn = Wet<3>.new(Ink(brush))
   in_turn.stamp(picture, [Dab(brush, Sample(200.0, 20.0), picture.bounds())])
 
   size = 40.0 + 100.0 * rng.float()
   dab = Dab(Brush { ..brush, size }, Sample(400.0 * rng.float(), 20.0), picture.bounds())
   (across, down) = (i32(rng.below(401) - 200), i32(rng.below(7) - 3))
-  smear = Smear(dab, brush.color, across, down, picture.bounds())
+  smear = Smear(dab, Ink(brush), across, down, picture.bounds())
   var in_jobs = copy in_turn.rows
   smear_in_turn(edit in_turn.rows, smear, picture, edit in_turn.carried)
   smear_in_parallel(edit in_jobs, smear, picture)
@@ -76,11 +76,11 @@ test "so does one that drags paint sideways from any distance" (seed: u64) {
 test "cutting a dab into jobs doesn't copy the rest of the stroke" {
   picture = Image.filled(6400, 130, [255; channels])
   brush = Brush { size: 130.0, smudge: 1.0, tilt_stretch: 1e3 }
-  var wet = Wet<3>.new(brush.color, brush.opacity)
+  var wet = Wet<3>.new(Ink(brush))
   wet.stamp(picture, [Dab(brush, Sample(3200.0, 65.0, tilt_x: 90.0), picture.bounds())])
 
   dab = Dab(brush, Sample(3232.0, 65.0), picture.bounds())
-  smear = Smear(dab, brush.color, 2, 1, picture.bounds())
+  smear = Smear(dab, Ink(brush), 2, 1, picture.bounds())
   jobs = take_jobs(edit wet.rows, smear)
   var copied = 0
   for y in 0..130 {

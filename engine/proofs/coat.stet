@@ -69,7 +69,7 @@ proof fn other_bands_hold(
 // Drawing
 
 spec fn Coat.is_paint(self, paint: Pixels) -> Bool {
-  every k in 0..paint.size { paint[k] == @color.rgba()[k % channels] }
+  every k in 0..paint.size { paint[k] == @ink.rgba()[k % channels] }
 }
 
 spec fn Coat.has_weights(self, strip: Strip, x: Int, y: Int) -> Bool {
@@ -89,10 +89,11 @@ proof fn pixel_has_its_weight(coat: Coat, x: Extent, y: Extent) {
 
   claim coat.patch_at(x, y).is_full_only_from(coat.history.enough)
   claim if coat.history.canvas.has(x, y) {
-    coat.weight_at(x, y) == weight(coat.patch_at(x, y).coverage_at(index_of(x, y)), coat.opacity)
+    coat.weight_at(x, y)
+      == weight(coat.patch_at(x, y).coverage_at(index_of(x, y)), coat.ink.opacity)
   }
 
-  has_the_weight(coat.patch_at(x, y), coat.history, coat.opacity, x, y)
+  has_the_weight(coat.patch_at(x, y), coat.history, coat.ink.opacity, x, y)
 }
 
 proof fn finds_the_strip(coat: Coat, x: Extent, y: Extent) {
@@ -103,7 +104,7 @@ proof fn finds_the_strip(coat: Coat, x: Extent, y: Extent) {
   claim every k in 0..4 * group {
     if coat.history.canvas.has(x + k / 16 * 4 + k % 4, y + k / 4 % 4) {
       coat.weight_at(x + k / 16 * 4 + k % 4, y + k / 4 % 4)
-        == weight(patch.coverage_at(strip_at(x, y) * 16 + k), coat.opacity)
+        == weight(patch.coverage_at(strip_at(x, y) * 16 + k), coat.ink.opacity)
     }
   } by {
     pixel_has_its_weight(coat, x + k / 16 * 4 + k % 4, y + k / 4 % 4)
@@ -257,9 +258,7 @@ spec fn is_in_strip(x: Int, y: Int, part: Rect, left: Int, top: Int, count: Int)
 pub proof fn is_the_same_beside(coat: Coat, before: Coat, dabs: [Dab], area: Rect, picture: Image) {
   require identical(coat.history, before.history.plus(dabs)),
     before.history.canvas == picture.bounds()
-  require coat.color == before.color,
-    coat.opacity == before.opacity,
-    every dab in dabs { dab.area.is_inside(area) }
+  require identical(coat.ink, before.ink), every dab in dabs { dab.area.is_inside(area) }
 
   claim every x: Extent {
     every y: Extent {

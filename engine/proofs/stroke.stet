@@ -15,17 +15,15 @@ spec fn Paint.is_for(self, canvas: Rect, depth: Int) -> Bool {
 
 // Whether it's what a brush's dabs leave.
 spec fn Paint.has(self, input: Input, dabs: [Dab]) -> Bool {
-  (picture, brush) = (input.picture, input.brush)
+  (picture, brush, ink) = (input.picture, input.brush, input.ink())
   @is_for(picture.bounds(), picture.depth)
     and (brush.smudge == 0.0) == (self is :coat(_))
     and match self {
-      :coat(coat) => coat.color == brush.color
-        and coat.opacity == brush.opacity
-        and identical(coat.history.dabs, dabs)
-      :opaque_wet(wet) => wet.opacity == brush.opacity
-        and identical(some(wet), Wet<3>.new(brush.color, brush.opacity).after(picture, dabs))
-      :wet(wet) => wet.opacity == brush.opacity
-        and identical(some(wet), Wet<channels>.new(brush.color, brush.opacity).after(picture, dabs))
+      :coat(coat) => identical(coat.ink, ink) and identical(coat.history.dabs, dabs)
+      :opaque_wet(wet) =>
+        identical(wet.ink, ink) and identical(some(wet), Wet<3>.new(ink).after(picture, dabs))
+      :wet(wet) => identical(wet.ink, ink)
+        and identical(some(wet), Wet<channels>.new(ink).after(picture, dabs))
     }
 }
 

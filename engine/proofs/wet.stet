@@ -56,7 +56,7 @@ proof fn looks_the_same<planes>(
   dabs: [Dab],
 ) {
   require planes == picture.depth,
-    wet.opacity == before.opacity,
+    identical(wet.ink, before.ink),
     are_same_beside(wet.rows, before.rows, picture, dabs)
 
   claim wet.looks_the_same_beside(before, picture, dabs)
@@ -72,9 +72,9 @@ pub proof fn mixes_by_its_opacity<planes>(
   channel: Channel,
 ) {
   claim if wet.after(picture, dabs) is some(last) {
-    last.opacity == wet.opacity
+    identical(last.ink, wet.ink)
       and (last.over(under, x, y, channel) == under or any paint: u8 {
-        last.over(under, x, y, channel) == mix(under, paint, wet.opacity)
+        last.over(under, x, y, channel) == mix(under, paint, wet.ink.opacity)
       })
   }
 
