@@ -16,8 +16,8 @@ pub fn Color.rgba(self) -> [u8; channels] { [@red, @green, @blue, 255] }
 
 pub type Depth = Int where 3 <= it <= channels
 
-// The rows run from top to bottom, with no padding, and have `depth` bytes for each pixel. No
-// stroke can make an opaque picture less so, so its alphas are left out.
+// The rows run from top to bottom, with no padding, and have `depth` bytes for each pixel. An
+// opaque picture's alphas are left out, until an eraser needs them.
 pub data Image { width: Extent, height: Extent, depth: Depth, bytes: List<u8> }
   where bytes.size == width * height * depth
 
@@ -87,6 +87,25 @@ simd fn drop_alphas(edit bytes: [u8]) {
   }
 }
 
+// Gives it four bytes for each pixel, if it has three.
+pub fn Image.add_alphas(edit self) {
+  claim @bounds() == (old self).bounds() and @depth == channels
+  claim every x: Extent {
+    every y: Extent {
+      every channel: Channel {
+        if @bounds().has(x, y) { @byte(x, y, channel) == (old self).byte(x, y, channel) }
+      }
+    }
+  } by {
+    if @bounds().has(x, y) { finds_a_pixel(self, x, y, channel) }
+  }
+
+  if @depth == channels { return }
+  var bytes = List.filled(@width * @height * channels, u8(0))
+  if not @bounds().is_empty() { @draw(@bounds(), edit bytes, @bounds()) }
+  self = Image { width: @width, height: @height, depth: channels, bytes }
+}
+
 pub fn Image.bounds(self) -> Rect { Rect { left: 0, top: 0, right: @width, bottom: @height } }
 
 // Returns a channel of a pixel, or 0 if there's no such pixel.
@@ -140,8 +159,21 @@ pub inline fn Image.prefetch<n>(self, x: Extent, y: AnyRow) {
   @bytes.prefetch((y * @width + x) * n)
 }
 
-// Returns four groups, which are as wide as a tile.
+// Returns four groups, which are as wide as a tile. Here `n` may also be 4 for a depth of 3, as it
+// is while an eraser smudges an opaque picture.
 pub inline fn Image.tile_row<n>(self, x: Extent, y: Extent) -> [Pixels; 4] {
+  claim if n >= @depth and y < @height {
+    every k in 0..4 { @has_group(x + k * group, y, result[k]) }
+  }
+
+  if n == 3 or @depth == 3 {
+    @tile_row_at_depth<3>(x, y)
+  } else {
+    @tile_row_at_depth<channels>(x, y)
+  }
+}
+
+inline fn Image.tile_row_at_depth<n>(self, x: Extent, y: Extent) -> [Pixels; 4] {
   claim if n == @depth and y < @height {
     every k in 0..4 { @has_group(x + k * group, y, result[k]) }
   }
@@ -170,7 +202,9 @@ pub inline fn Image.tile_row<n>(self, x: Extent, y: Extent) -> [Pixels; 4] {
 }
 
 pub inline fn Image.prefetch_tile_row<n>(self, x: Extent, y: AnyRow) {
-  for line in 0..n { @bytes.prefetch((y * @width + x) * n + line * 64) }
+  for line in 0..n {
+    @bytes.prefetch((y * @width + x) * min(n, @depth) + line * 64)
+  }
 }
 
 // Writes a part of the picture into `rows`, which holds the pixels of `frame`.

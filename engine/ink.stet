@@ -1,10 +1,21 @@
 // What a stroke lays down, and how much of that the picture takes.
 
-import ./image { Color, channels }
+import ./image { Color, Image, channels }
 import ./settings { Brush }
 
-pub data Ink { color: Color, opacity: u8 }
+// An eraser has no color.
+pub data Ink { color: Color?, opacity: u8 }
 
-pub fn Ink.new(brush: Brush) -> Ink { Ink { color: brush.color, opacity: brush.opacity } }
+pub fn Ink.new(brush: Brush) -> Ink {
+  Ink { color: if brush.is_eraser { none } else { brush.color }, opacity: brush.opacity }
+}
 
-pub fn Ink.rgba(self) -> [u8; channels] { @color.rgba() }
+pub inline fn Ink.rgba(self) -> [u8; channels] {
+  if @color is some(color) { color.rgba() } else { [0; channels] }
+}
+
+// Whether it can make an opaque pixel less so.
+pub fn Ink.erases(self) -> Bool { @color is none }
+
+// Whether a picture needs no alphas, even with this on it.
+pub fn Ink.leaves_opaque(self, picture: Image) -> Bool { picture.depth == 3 and not @erases() }

@@ -30,6 +30,8 @@ pub data Brush {
   pressure_flow: Fraction = 0.0,
   // How many diameters longer a dab gets, along the pen, as the pen leans from upright to flat.
   tilt_stretch: Stretch = 0.0,
+  // Whether its paint is transparency, in place of its color.
+  is_eraser: Bool = false,
 }
 
 pub fn diameter(brush: Brush, pressure: F64) -> F64 {

@@ -61,7 +61,7 @@ pub inline fn Row.prefetch<planes>(self, number: Int) {
 simd fn load<planes>(picture: Image, x: Extent, y: Extent, edit levels: [Level], stride: Size) {
   proved require (planes - 1) * stride + side <= levels.size
 
-  spec is_a_cell = planes == picture.depth and y < picture.height and stride == side
+  spec is_a_cell = planes >= picture.depth and y < picture.height and stride == side
   claim if is_a_cell { is_copied(levels, planes, picture, x, y) }
 
   groups = picture.tile_row<planes>(x, y)
@@ -95,7 +95,7 @@ inline fn Row.make_cells<planes>(
   end: Size,
   next: AnyRow,
 ) {
-  proved require planes == picture.depth, y < picture.height, first < end <= max_distance / side
+  proved require planes >= picture.depth, y < picture.height, first < end <= max_distance / side
 
   claim @cells.first <= first and end <= @cells.end()
   claim every number in first..end { @cells.item(number, none) is not none }
@@ -112,7 +112,7 @@ inline fn fill_slots<planes>(
   first: Size,
   next: AnyRow,
 ) {
-  proved require planes == picture.depth,
+  proved require planes >= picture.depth,
     y < picture.height,
     first + slots.size <= max_distance / side
 
@@ -144,7 +144,7 @@ pub type Smear {
 
 // Whether it can be applied to a picture, with `planes` channels for each pixel.
 pub spec fn Smear.suits(self, picture: Image, planes: Int) -> Bool {
-  planes == picture.depth
+  planes >= picture.depth
     and @dab.keeps_to_its_area(picture.bounds())
     and not @dab.area.is_empty()
     and @dab.area.is_inside(picture.bounds())

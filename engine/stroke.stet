@@ -64,7 +64,7 @@ pub fn Stroke.new(picture: Image, brush: Brush) -> Stroke {
   ink = Ink(brush)
   paint: Paint = if brush.smudge == 0.0 {
     :coat(Coat.new(ink, picture.bounds()))
-  } else if picture.depth == 3 {
+  } else if ink.leaves_opaque(picture) {
     :opaque_wet(Wet.new(ink))
   } else {
     :wet(Wet.new(ink))
@@ -162,6 +162,10 @@ pub fn Stroke.finish(take self, edit picture: Image) -> Rect {
   }
 
   spec dabs = all_dabs(input.brush, input.samples, picture.bounds())
+
+  // This waits until now so that canceling leaves the picture as it was.
+  if paint.ink().erases() { picture.add_alphas() }
+  spec unmerged = picture
   prove paint.has(input, dabs) and paint.is_within(area.union(changed), picture)
   paint.merge(area.union(changed), edit picture)
   prove every x: Extent {
@@ -174,11 +178,19 @@ pub fn Stroke.finish(take self, edit picture: Image) -> Rect {
       }
     }
   } by {
-    is_merged_at(paint, input.picture, picture, area.union(changed), x, y, channel)
+    is_merged_at(paint, unmerged, picture, area.union(changed), x, y, channel)
     looks_painted(paint, input, dabs, x, y, channel)
   }
 
   changed
+}
+
+fn Paint.ink(self) -> read Ink {
+  match self {
+    :coat(coat) => coat.ink
+    :opaque_wet(wet) => wet.ink
+    :wet(wet) => wet.ink
+  }
 }
 
 // `earlier` is the dabs that it has had so far.

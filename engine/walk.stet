@@ -62,7 +62,7 @@ pub spec fn painted(
   (under, ink) = (picture.byte(x, y, channel), Ink(brush))
   if brush.smudge == 0.0 {
     mix(under, ink.rgba()[channel], weight(covered(dabs, x, y), ink.opacity))
-  } else if picture.depth == 3 {
+  } else if ink.leaves_opaque(picture) {
     Wet<3>.new(ink).after(picture, dabs)?.over(under, x, y, channel) else under
   } else {
     Wet<channels>.new(ink).after(picture, dabs)?.over(under, x, y, channel) else under
@@ -75,12 +75,16 @@ pub spec fn is_on_the_way(under: u8, shown: u8, paint: u8, opacity: u8) -> Bool 
     and 255 * (Int(shown) - under).abs() <= (Int(paint) - under).abs() * opacity + 127
 }
 
+spec fn paint_of(brush: Brush, channel: Channel) -> u8 {
+  if brush.is_eraser { 0 } else { brush.color.rgba()[channel] }
+}
+
 // A smudge's paint is whatever it has dragged there, so it may go toward either end.
 pub spec fn is_under_ceiling(under: u8, shown: u8, brush: Brush, channel: Channel) -> Bool {
   opaque
 
   if brush.smudge == 0.0 {
-    return is_on_the_way(under, shown, brush.color.rgba()[channel], brush.opacity)
+    return is_on_the_way(under, shown, paint_of(brush, channel), brush.opacity)
   }
 
   is_on_the_way(under, shown, 0, brush.opacity) or is_on_the_way(under, shown, 255, brush.opacity)
@@ -100,7 +104,7 @@ pub proof fn keeps_under_the_ceiling(
 
   mix_stays_under(
     under,
-    brush.color.rgba()[channel],
+    paint_of(brush, channel),
     weight(covered(dabs, x, y), brush.opacity),
     brush.opacity,
   )

@@ -26,7 +26,7 @@ inline fn row_at<planes>(rows: Rows<planes>, y: Int) -> read Row<planes>? {
   if rows.get(y) is some(some(row)) { row.value } else { none }
 }
 
-// It keeps `planes` channels of each pixel. Over an opaque picture, alpha needn't be one of them.
+// It keeps `planes` channels of each pixel. Where a picture stays opaque, alpha needn't be one.
 pub type Wet<planes> {
   pub readonly ink: Ink,
   rows: Rows<planes> = Sparse {},
@@ -45,7 +45,7 @@ data Line<planes> { y: Extent, row: Box<Row<planes>> }
 const job_count = 32
 
 pub fn Wet.stamp<planes>(edit self, picture: Image, dabs: [Dab]) {
-  proved require planes == picture.depth, keep_to_their_areas(dabs, picture.bounds())
+  proved require planes >= picture.depth, keep_to_their_areas(dabs, picture.bounds())
 
   claim identical(some(self), (old self).after(picture, dabs)) and identical(@ink, old @ink)
   claim @looks_the_same_beside(old self, picture, dabs)
@@ -97,7 +97,7 @@ fn Wet.with_dab<planes>(take self, picture: Image, dab: Dab) -> Wet<planes>? {
 }
 
 spec fn suits(dab: Dab, picture: Image, planes: Int) -> Bool {
-  planes == picture.depth
+  planes >= picture.depth
     and dab.keeps_to_its_area(picture.bounds())
     and dab.area.is_inside(picture.bounds())
 }
@@ -356,7 +356,7 @@ pub spec fn Wet.shown<planes>(self, picture: Image, x: Int, y: Int, channel: Int
 // Writes a part of the picture into `rows`, with the paint over it. `rows` holds the pixels of
 // `frame`.
 pub simd fn Wet.draw<planes>(self, picture: Image, part: Rect, edit rows: [u8], frame: Rect) {
-  proved require planes == picture.depth
+  proved require planes >= picture.depth
   proved require has_room(rows.size, part, frame, channels), part.is_inside(picture.bounds())
 
   claim @has_drawn(picture, rows, old rows, part, frame, 0, part.bottom)
@@ -403,7 +403,7 @@ inline fn Wet.tile_row<planes>(
   y: Extent,
   opacity: u8,
 ) -> [Pixels; 4] {
-  proved require planes == picture.depth, y < picture.height, opacity == @ink.opacity
+  proved require planes >= picture.depth, y < picture.height, opacity == @ink.opacity
   proved require identical(row.cell(number), @cell_at(number, y))
 
   claim every k in 0..4 { @is_shown(picture, result[k], number * side + k * group, y) }

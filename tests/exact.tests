@@ -2,9 +2,9 @@
 
 import random { Rng }
 import ../brush { Brush, Canvas, Color, Sample }
-import ./helpers { pixels }
+import ./helpers { each_scene, pixels }
 import ./plain { PlainStroke }
-import ./scenes { Scene, any_picture, height, width }
+import ./scenes { any_picture, height, width }
 
 const teal = Color { red: 10, green: 150, blue: 170 }
 
@@ -29,13 +29,13 @@ fn expect_plain_stroke(edit canvas: Canvas, brush: Brush, samples: [Sample]) {
 }
 
 test "a random stroke is exactly the plain one" (seed: u64, is_opaque: Bool) {
-  scene = Scene(seed)
+  scene = each_scene(seed)
   var canvas = noisy(width, height, is_opaque)
   expect_plain_stroke(edit canvas, scene.brush, scene.samples)
 }
 
 test "so is one on a canvas of any small size" (seed: u64, across: u8, down: u8, is_opaque: Bool) {
-  scene = Scene(seed)
+  scene = each_scene(seed)
   var canvas = noisy(across % 70, down % 20, is_opaque)
   samples = scene.samples.map(s => Sample(s.x / 3.0, s.y / 4.0, s.pressure, s.tilt_x, s.tilt_y))
   expect_plain_stroke(edit canvas, scene.brush, samples)
@@ -43,7 +43,7 @@ test "so is one on a canvas of any small size" (seed: u64, across: u8, down: u8,
 
 // Whole pixels put the rim of nearly every dab on a line of pixel centers, so that it's trimmed.
 test "so is a mouse's" (seed: u64, is_opaque: Bool) {
-  scene = Scene(seed)
+  scene = each_scene(seed)
   size = 2.0 * (scene.brush.size / 2.0).ceil()
   brush = Brush { ..scene.brush, size, spacing: (scene.brush.spacing * size).ceil() / size }
   samples = scene.samples.map(s => Sample(s.x.round(), scene.samples[0].y.round()))

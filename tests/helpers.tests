@@ -1,10 +1,33 @@
 import ../brush { Brush, Canvas, Color, Sample }
+import ./scenes { Scene }
 
 pub const white = Color { red: 255, green: 255, blue: 255 }
 pub const red = Color { red: 255, green: 0, blue: 0 }
 
 pub const black_pixel: List<u8> = [0, 0, 0, 255]
 pub const white_pixel: List<u8> = [255, 255, 255, 255]
+pub const clear_pixel: List<u8> = [0, 0, 0, 0]
+
+// These four are for a canvas of 200 by 200.
+
+pub const hard = Brush { size: 40.0, hardness: 1.0 }
+pub const eraser = Brush { ..hard, is_eraser: true }
+
+pub fn line() -> List<Sample> { [Sample(50.5, 100.5), Sample(150.5, 100.5)] }
+
+pub fn tap() -> List<Sample> {
+  [
+    Sample(100.5, 100.5, 0.05),
+    Sample(103.5, 100.5, 0.05),
+    Sample(103.5, 100.5),
+    Sample(103.5, 100.5, 0.05),
+  ]
+}
+
+// Runs a test on a scene that only paints, and again on a mixed one.
+pub fn each_scene(seed: u64) -> Scene {
+  if each(false, true) { Scene.mixed(seed) } else { Scene(seed) }
+}
 
 pub fn pixels(canvas: Canvas) -> List<u8> { canvas.read(canvas.bounds()) }
 

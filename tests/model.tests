@@ -3,7 +3,7 @@
 
 import ../brush { Brush, Sample }
 import ../engine/paper
-import ./helpers { pixels }
+import ./helpers { each_scene, pixels }
 import ./scenes { Scene, height, width }
 
 data Pen { x: F64, y: F64, pressure: F64, tilt_x: F64, tilt_y: F64 }
@@ -120,7 +120,12 @@ fn contact(brush: Brush, pen: Pen, x: Int, y: Int) -> F64 {
 // Returns its bytes, unrounded, and how many times each pixel's paint was mixed.
 fn painted(scene: Scene) -> (List<F64>, List<Int>) {
   brush = scene.brush
-  color = [F64(brush.color.red), F64(brush.color.green), F64(brush.color.blue), 255.0]
+  color = if brush.is_eraser {
+    [0.0; 4]
+  } else {
+    [F64(brush.color.red), F64(brush.color.green), F64(brush.color.blue), 255.0]
+  }
+
   var wet = scene.picture.map(byte => F64(byte)), touches = List.filled(width * height, 0)
   spaced = spaced_dabs(brush, scene.samples)
   pens = if tap_dab(brush, scene.samples, spaced) is some(pen) { spaced + [pen] } else { spaced }
@@ -176,7 +181,7 @@ fn tolerance(touches: Int) -> F64 {
 }
 
 test "the engine paints what the plain painter does" (seed: u64) {
-  scene = Scene(seed)
+  scene = each_scene(seed)
   var canvas = scene.start()
   _ = canvas.add(scene.samples)
   _ = canvas.finish()

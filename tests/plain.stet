@@ -64,6 +64,10 @@ fn share(strength: F32, amount: F64) -> Int {
 
 fn approach(from: Int, to: Int, part: Int) -> Int { from + (((to - from) * part + 16_384) >> 15) }
 
+pub fn paint_of(brush: Brush) -> [u8; 4] {
+  if brush.is_eraser { [0; 4] } else { brush.color.rgba() }
+}
+
 // A stroke on a picture. It shows its `levels` if it smudges, and otherwise its `coverage`.
 pub type PlainStroke {
   picture: List<u8>,
@@ -106,7 +110,7 @@ fn PlainStroke.stamp(edit self, pen: Sample) -> Rect {
   (across, down) = (floor(pen.x) - floor(last.x), floor(pen.y) - floor(last.y))
   @last_pen = pen
 
-  color = @brush.color.rgba()
+  color = paint_of(@brush)
   var changes = List<(Int, Int)>()
   for y in area.top..area.bottom {
     for x in area.left..area.right {
@@ -131,7 +135,7 @@ fn PlainStroke.stamp(edit self, pen: Sample) -> Rect {
 }
 
 pub fn PlainStroke.pixels(self) -> List<u8> {
-  color = @brush.color.rgba()
+  color = paint_of(@brush)
   List.filled_by(@picture.size, i => {
     (paint, weight) = if @brush.smudge > 0.0 {
       ((@levels[i] + 64) >> 7, Int(@brush.opacity))

@@ -2,11 +2,12 @@
 
 import random
 import ../brush { Rect }
-import ./helpers { pixels }
+import ./helpers { each_scene, pixels }
+import ./plain { paint_of }
 import ./scenes { Scene, width }
 
 test "a stroke has the same pixels however its samples are grouped" (seed: u64, sizes: List<u8>) {
-  scene = Scene(seed)
+  scene = each_scene(seed)
   var at_once = scene.start(), in_groups = scene.start(), at = 0, changed = Rect.empty()
   all_changed = at_once.add(scene.samples)
   for size in sizes.first_items(8) {
@@ -25,7 +26,7 @@ test "a stroke has the same pixels however its samples are grouped" (seed: u64, 
 // Checks that no byte has gone further than the opacity's share of the way to its paint. That's the
 // brush's color, unless it smudges, when it may be whatever is in that channel of the picture.
 fn expect_under_ceiling(scene: Scene, shown: [u8]) {
-  for channel, color in scene.brush.color.rgba() {
+  for channel, color in paint_of(scene.brush) {
     var darkest = Int(color), lightest = Int(color)
     if scene.brush.smudge > 0.0 {
       for at in channel..shown.size by 4 {
@@ -43,7 +44,7 @@ fn expect_under_ceiling(scene: Scene, shown: [u8]) {
 }
 
 test "scrubbing only moves a pixel toward the paint, and never past the opacity" (seed: u64) {
-  scene = Scene(seed)
+  scene = each_scene(seed)
   var canvas = scene.start()
   _ = canvas.add(scene.samples.repeat(4))
   expect_under_ceiling(scene, pixels(canvas))
@@ -52,7 +53,7 @@ test "scrubbing only moves a pixel toward the paint, and never past the opacity"
 }
 
 test "canceling restores the canvas, and leaves nothing behind for the next stroke" (seed: u64) {
-  scene = Scene(seed)
+  scene = each_scene(seed)
   var canvas = scene.start()
   _ = canvas.add(scene.samples)
   first_time = pixels(canvas)
@@ -65,7 +66,7 @@ test "canceling restores the canvas, and leaves nothing behind for the next stro
 }
 
 test "a screen that redraws only what's returned is never stale" (seed: u64, is_kept: Bool) {
-  scene = Scene(seed)
+  scene = each_scene(seed)
   var canvas = scene.start(), screen = copy scene.picture
   for sample in scene.samples {
     changed = canvas.add([sample])
@@ -79,7 +80,7 @@ test "a screen that redraws only what's returned is never stale" (seed: u64, is_
 }
 
 test "any area reads the same as that part of the whole" (seed: u64) {
-  scene = Scene(seed)
+  scene = each_scene(seed)
   var canvas = scene.start(), rng = random.new(seed)
   _ = canvas.add(scene.samples)
   (left, top) = (rng.below(130), rng.below(70))
@@ -95,7 +96,7 @@ test "any area reads the same as that part of the whole" (seed: u64) {
 }
 
 test "pixels stay premultiplied" (seed: u64) {
-  scene = Scene(seed)
+  scene = each_scene(seed)
   var canvas = scene.start()
   _ = canvas.add(scene.samples)
   for pixel in pixels(canvas).chunks(4) { expect pixel.max() == pixel[3] }

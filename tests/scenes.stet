@@ -20,6 +20,13 @@ pub fn Scene.new(seed: u64) -> Scene {
   }
 }
 
+// The same scene, with a brush that may erase.
+pub fn Scene.mixed(seed: u64) -> Scene {
+  scene = Scene(seed)
+  var rng = random.new(~seed)
+  Scene { ..scene, brush: Brush { ..scene.brush, is_eraser: rng.below(3) == 0 } }
+}
+
 // Returns the scene's canvas, with its stroke begun.
 pub fn Scene.start(self) -> Canvas {
   var canvas = Canvas.from_premultiplied(width, height, @picture)

@@ -11,11 +11,10 @@ import ./scenes { Scene, any_picture }
 type Difference = rectangle | screen | picture
 
 // Paints a scene's stroke at several times its size, with its samples in random groups.
-fn compare(seed: u64) {
+fn compare(seed: u64, scene: Scene) {
   var rng = random.new(seed)
   (width, height) = (300 + rng.below(200), 200 + rng.below(200))
   picture = any_picture(edit rng, width * height, is_opaque: seed % 3 == 0)
-  scene = Scene(seed)
   wide = Brush { ..scene.brush, size: 20.0 + 500.0 * rng.float() }
   samples = scene.samples.map(s => Sample(s.x * 3.0, s.y * 4.0, s.pressure, s.tilt_x, s.tilt_y))
 
@@ -57,7 +56,10 @@ fn any_groups(edit rng: Rng, samples: [Sample]) -> List<List<Sample>> {
 
 fn main() -> u8 {
   for seed in 0..(Env.args().first()?.to_int() else 1) {
-    compare(u64(seed)) catch e {
+    {
+      compare(u64(seed), Scene(u64(seed)))
+      compare(u64(seed), Scene.mixed(u64(seed)))
+    } catch e {
       Console.print("scene {seed} is wrong: {e}")
       return 1
     }

@@ -4,10 +4,10 @@ part of stroke
 
 import ../image { finds_a_pixel }
 
-// Whether it's of the kind that a picture needs.
+// Whether it can be merged into a picture.
 spec fn Paint.is_for(self, canvas: Rect, depth: Int) -> Bool {
   match self {
-    :coat(coat) => coat.history.canvas == canvas
+    :coat(coat) => coat.history.canvas == canvas and (depth == channels or not coat.ink.erases())
     :opaque_wet(_) => depth == 3
     :wet(_) => depth == channels
   }
@@ -16,7 +16,7 @@ spec fn Paint.is_for(self, canvas: Rect, depth: Int) -> Bool {
 // Whether it's what a brush's dabs leave.
 spec fn Paint.has(self, input: Input, dabs: [Dab]) -> Bool {
   (picture, brush, ink) = (input.picture, input.brush, input.ink())
-  @is_for(picture.bounds(), picture.depth)
+  @is_for(picture.bounds(), if ink.leaves_opaque(picture) { 3 } else { channels })
     and (brush.smudge == 0.0) == (self is :coat(_))
     and match self {
       :coat(coat) => identical(coat.ink, ink) and identical(coat.history.dabs, dabs)
@@ -100,7 +100,7 @@ proof fn is_merged_at(
   if channel < before.depth {
     finds_a_pixel(before, x, y, channel)
   } else {
-    // An opaque picture has no alphas, and no stroke can make it less opaque.
+    // An opaque picture has no alphas, and only an eraser can make it less opaque.
     prove before.byte(x, y, channel) == 255 and now.byte(x, y, channel) == 255
   }
 }

@@ -55,7 +55,7 @@ proof fn looks_the_same<planes>(
   picture: Image,
   dabs: [Dab],
 ) {
-  require planes == picture.depth,
+  require planes >= picture.depth,
     identical(wet.ink, before.ink),
     are_same_beside(wet.rows, before.rows, picture, dabs)
 
