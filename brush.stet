@@ -5,9 +5,11 @@ pub module
 import ./engine/bands { finds_the_band, is_small, part_at, rows_around, rows_per_pass }
 import ./engine/dab { hypot_is_wrong }
 import ./engine/image { Channel, Image, channels }
+import ./engine/protection { Protection }
 import ./engine/rect
 import ./engine/rows { has_room, layout_of, skips_rows }
 import ./engine/sample
+import ./engine/selection { Selection }
 import ./engine/settings
 import ./engine/stroke { Input, Stroke, shows_its_input }
 
@@ -46,11 +48,25 @@ StrokeError is Shown {
   }
 }
 
+// Why a selection doesn't fit.
+pub type SelectionError = wrong_byte_count | outside_canvas
+
+SelectionError is Shown {
+  fn text(self) -> Text {
+    match self {
+      :wrong_byte_count => "the selection doesn't have one byte for each pixel of its rectangle"
+      :outside_canvas => "the selection reaches outside the canvas"
+    }
+  }
+}
+
 // A picture to paint on. Its pixels go in and out as rows of premultiplied RGBA bytes.
 //
 // The current stroke is kept apart from the picture until it's finished. Reading shows both.
-pub type Canvas { picture: Image, stroke: Stroke? = none }
-  claim if @stroke is some(current) { identical(current.input.picture, @picture) }
+pub type Canvas { picture: Image, protection: Protection = Protection {}, stroke: Stroke? = none }
+  claim if @stroke is some(current) {
+    identical(current.input.picture, @picture) and identical(current.input.protection, @protection)
+  }
 
 // Makes a canvas of one color, or a transparent one.
 pub fn Canvas.new(width: Extent, height: Extent, background: Color? = none) -> Canvas {
@@ -92,21 +108,24 @@ pub fn Canvas.is_painting(self) -> Bool { @stroke is not none }
 
 // Whether two canvases are the same, apart from a stroke that's in progress.
 pub spec fn Canvas.has_picture_of(self, other: Canvas) -> Bool {
-  identical(@picture, other.picture)
+  identical(@picture, other.picture) and identical(@protection, other.protection)
 }
+
+// Returns a pixel's byte in the selection, or 255 if there's no selection.
+pub spec fn Canvas.allowed(self, x: Int, y: Int) -> u8 { @protection.allowed(x, y) }
 
 // Returns a channel of a pixel, with the current stroke showing.
 pub spec fn Canvas.shown(self, x: Int, y: Int, channel: Int) -> u8 {
   if @stroke is some(current) { current.shown(x, y, channel) } else { @picture.byte(x, y, channel) }
 }
 
-// The picture, the brush and all the samples of the current stroke.
+// The picture, its protection, the brush and all the samples of the current stroke.
 internal spec fn Canvas.input(self) -> Input? {
   if @stroke is some(current) { current.input } else { none }
 }
 
 internal spec fn Canvas.new_input(self, brush: Brush) -> Input {
-  Input { picture: @picture, brush, samples: [] }
+  Input { picture: @picture, protection: @protection, brush, samples: [] }
 }
 
 // Whether it looks like another canvas, except in an area.
@@ -177,6 +196,41 @@ pub spec fn Canvas.has_drawn(self, area: Rect, out: [u8], before: [u8], frame: R
   }
 }
 
+// Confines strokes to an area. `bytes` has one for each of its pixels, row by row, which scales a
+// stroke's opacity there: 255 leaves it whole, and 0 protects the pixel.
+pub fn Canvas.select(edit self, area: Rect, take bytes: List<u8>)
+    fails SelectionError | StrokeError {
+  claim never panics
+  claim terminates
+  claim succeeds
+    == (not (old self).is_painting()
+      and area.ends_in(@bounds())
+      and (old bytes).size == area.width() * area.height())
+  claim if fails { identical(self, old self) }
+  claim @differs_only_in(old self, Rect.empty())
+
+  if @is_painting() { fail StrokeError.already_painting }
+  if area.right > @picture.width or area.bottom > @picture.height {
+    fail SelectionError.outside_canvas
+  }
+
+  if bytes.size != area.width() * area.height() { fail SelectionError.wrong_byte_count }
+  bytes.shrink_to_fit()
+  @protection.selection = Selection { area, bytes: Frozen.of(bytes) }
+}
+
+// Lets strokes reach the whole canvas again.
+pub fn Canvas.clear_selection(edit self) fails StrokeError {
+  claim never panics
+  claim terminates
+  claim fails == (old self).is_painting()
+  claim if fails { identical(self, old self) }
+  claim @differs_only_in(old self, Rect.empty())
+
+  if @is_painting() { fail :already_painting }
+  @protection.selection = none
+}
+
 // Starts a stroke. Nothing is painted until its first sample is added.
 pub fn Canvas.begin(edit self, brush: Brush) fails StrokeError {
   claim never panics
@@ -188,7 +242,7 @@ pub fn Canvas.begin(edit self, brush: Brush) fails StrokeError {
   claim @differs_only_in(old self, Rect.empty())
 
   if @is_painting() { fail :already_painting }
-  @stroke = Stroke.new(@picture, brush)
+  @stroke = Stroke.new(@picture, @protection, brush)
 }
 
 // Continues the stroke, and returns the area that changed, which may be empty.
@@ -201,7 +255,7 @@ pub fn Canvas.add(edit self, samples: [Sample]) -> Rect fails StrokeError {
   claim if succeeds { @differs_only_in(old self, result) }
 
   edit current = @stroke else fail :no_stroke
-  current.add(@picture, samples)
+  @protection.cut(current.add(@picture, samples))
 }
 
 // Makes the stroke a part of the picture, and returns the area that changed. That's empty unless
@@ -215,7 +269,7 @@ pub fn Canvas.finish(edit self) -> Rect fails StrokeError {
   claim if succeeds { @differs_only_in(old self, result) }
 
   current = @stroke.take() else fail :no_stroke
-  current.finish(edit @picture)
+  @protection.cut(current.finish(edit @picture))
 }
 
 // Throws the stroke away, and returns the area that changed back.
@@ -227,7 +281,7 @@ pub fn Canvas.cancel(edit self) -> Rect fails StrokeError {
   claim if succeeds { @differs_only_in(old self, result) }
 
   current = @stroke.take() else fail :no_stroke
-  current.area
+  @protection.cut(current.area)
 }
 
 // Returns the pixels of an area, row by row.

@@ -46,35 +46,64 @@ pub fn scrub(canvas: Canvas, brush: Brush, batches: [List<Sample>]) -> (List<u8>
   require not canvas.is_painting()
 
   claim succeeds
-    and keeps_under(result.0, result.1.during, brush)
-    and keeps_under(result.0, result.1.finished, brush)
+    and keeps_under(result.0, result.1.during, canvas, brush)
+    and keeps_under(result.0, result.1.finished, canvas, brush)
 
   before = pixels(canvas)
   views = paint(canvas, brush, batches)
   spec input = canvas.new_input(brush).plus(joined(batches))
   spec layout = layout_of(canvas.bounds(), channels)
   prove every i in 0..before.size {
-    is_under_ceiling(before[i], views.during[i], brush, i % channels)
-      and is_under_ceiling(before[i], views.finished[i], brush, i % channels)
+    is_under_ceiling(
+      before[i],
+      views.during[i],
+      canvas.allowed(layout.x(i), layout.y(i)),
+      brush,
+      i % channels,
+    )
+      and is_under_ceiling(
+        before[i],
+        views.finished[i],
+        canvas.allowed(layout.x(i), layout.y(i)),
+        brush,
+        i % channels,
+      )
   } by {
     spec dabs = all_dabs(brush, input.samples, canvas.bounds())
     keeps_under_the_ceiling(
       input.picture,
+      input.protection,
       brush,
       input.walk().dabs,
       layout.x(i),
       layout.y(i),
       i % channels,
     )
-    keeps_under_the_ceiling(input.picture, brush, dabs, layout.x(i), layout.y(i), i % channels)
+    keeps_under_the_ceiling(
+      input.picture,
+      input.protection,
+      brush,
+      dabs,
+      layout.x(i),
+      layout.y(i),
+      i % channels,
+    )
   }
 
   (before, views)
 }
 
-spec fn keeps_under(before: [u8], shown: [u8], brush: Brush) -> Bool {
-  shown.size == before.size
-    and every i in 0..shown.size { is_under_ceiling(before[i], shown[i], brush, i % channels) }
+spec fn keeps_under(before: [u8], shown: [u8], canvas: Canvas, brush: Brush) -> Bool {
+  layout = layout_of(canvas.bounds(), channels)
+  shown.size == before.size and every i in 0..shown.size {
+    is_under_ceiling(
+      before[i],
+      shown[i],
+      canvas.allowed(layout.x(i), layout.y(i)),
+      brush,
+      i % channels,
+    )
+  }
 }
 
 pub type Ending = finish | cancel | still_painting

@@ -16,6 +16,13 @@ pub inline fn mix(under: u8, paint: u8, weight: u8) -> u8 {
   u8((u16(under) * u16(255 - weight) + u16(paint) * u16(weight) + 127) / 255)
 }
 
+// Takes `share` 255ths of a byte.
+pub inline fn scale(byte: u8, share: u8) -> u8 {
+  claim -127 <= 255 * result - byte * share <= 127
+
+  mix(0, byte, share)
+}
+
 // Returns the weight of paint that covers a share of a pixel. This is the stroke's ceiling.
 pub inline fn weight(coverage: Share, opacity: u8) -> u8 {
   claim result <= opacity
@@ -48,6 +55,16 @@ inline fn mix_wide(under: WideByte, paint: WideByte, weight: WideByte) -> u16 {
 
 // Each pixel's weight, twice.
 pub type Weights = [WideByte; 2 * group]
+
+// Scales each pixel's weight by its own share.
+pub inline fn scale_weights(weights: Weights, shares: [u8; group]) -> Weights {
+  claim every k in 0..result.size { result[k] == scale(u8(weights[k]), shares[k / 2]) }
+
+  var doubled: Weights = [0; 2 * group], scaled: Weights = [0; 2 * group]
+  for k in 0..doubled.size { doubled[k] = shares[k / 2] }
+  for k in 0..scaled.size { scaled[k] = mix_wide(0, weights[k], doubled[k]) }
+  scaled
+}
 
 // Mixes each of a group's bytes. Taking the even bytes and then the odd ones needs no shuffles.
 pub inline fn mix_pixels(under: Pixels, paint: Pixels, weights: Weights) -> Pixels {

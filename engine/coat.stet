@@ -6,7 +6,7 @@
 part proofs/coat
 
 import ./bands { pixels_for_threads }
-import ./blend { mix, mix_pixels, weight }
+import ./blend { weight }
 import ./dab { Dab }
 import ./history { History, covered, keep_to_their_areas }
 import ./image { Image, channels }
@@ -183,7 +183,7 @@ const no_band: Band = Sparse {}
 pub spec fn Coat.over(self, under: u8, x: Int, y: Int, channel: Int) -> u8 {
   opaque
 
-  mix(under, @ink.rgba()[channel.floor_mod(channels)], @weight_at(x, y))
+  @ink.protection.mixed(under, @ink.rgba()[channel.floor_mod(channels)], @weight_at(x, y), x, y)
 }
 
 pub spec fn Coat.weight_at(self, x: Int, y: Int) -> u8 {
@@ -257,7 +257,10 @@ inline fn Coat.draw_strip<depth>(
 
       var shown = picture.load<depth>(x, y + row)
       proof shows_a_row(self, picture, shown, paint, strip, x, y, row)
-      if has_paint { shown = mix_pixels(shown, paint, weights_of_row(strip, row)) }
+      if has_paint {
+        shown = @ink.protection.mix_pixels(shown, paint, weights_of_row(strip, row), x, y + row)
+      }
+
       put_whole<channels>(edit rows, x, y + row, shown, part, frame)
     }
   } else {
@@ -271,7 +274,7 @@ inline fn Coat.draw_strip<depth>(
           edit rows,
           x,
           y + row,
-          mix_pixels(under, paint, weights_of_row(strip, row)),
+          @ink.protection.mix_pixels(under, paint, weights_of_row(strip, row), x, y + row),
           part,
           frame,
         )
@@ -347,7 +350,16 @@ inline fn Coat.merge_strip<depth>(
 
     if part.top <= y + row < part.bottom {
       proof mixes_a_row(self, paint, strip, x, y, row)
-      mix_in<depth>(edit rows, x, y + row, paint, weights_of_row(strip, row), part, frame)
+      mix_in<depth>(
+        edit rows,
+        x,
+        y + row,
+        paint,
+        weights_of_row(strip, row),
+        @ink.protection,
+        part,
+        frame,
+      )
     }
   }
 }

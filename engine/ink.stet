@@ -1,13 +1,18 @@
 // What a stroke lays down, and how much of that the picture takes.
 
 import ./image { Color, Image, channels }
+import ./protection { Protection }
 import ./settings { Brush }
 
 // An eraser has no color.
-pub data Ink { color: Color?, opacity: u8 }
+pub data Ink { color: Color?, opacity: u8, protection: Protection }
 
-pub fn Ink.new(brush: Brush) -> Ink {
-  Ink { color: if brush.is_eraser { none } else { brush.color }, opacity: brush.opacity }
+pub fn Ink.new(brush: Brush, protection: Protection = Protection {}) -> Ink {
+  Ink {
+    color: if brush.is_eraser { none } else { brush.color },
+    opacity: brush.opacity,
+    protection,
+  }
 }
 
 pub inline fn Ink.rgba(self) -> [u8; channels] {

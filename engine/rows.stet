@@ -2,9 +2,10 @@
 //
 // The buffer holds the pixels of a `frame`, and only those of a `part` of that are written.
 
-import ./blend { Weights, mix, mix_pixels }
+import ./blend { Weights }
 import ./image { channels }
 import ./pixels { Pixels, group, load, store, store_whole }
+import ./protection { Protection }
 import ./rect { Extent, Rect }
 
 // Where on the canvas a buffer's bytes belong.
@@ -115,6 +116,7 @@ pub inline fn mix_in<depth>(
   y: Extent,
   paint: Pixels,
   weights: Weights,
+  protection: Protection,
   part: Rect,
   frame: Rect,
 ) {
@@ -126,10 +128,12 @@ pub inline fn mix_in<depth>(
   claim every i in 0..rows.size {
     rows[i]
       == if layout.is_in_run(i, part, x, y, group) {
-        mix(
+        protection.mixed(
           (old rows)[i],
           paint[(layout.x(i) - x) * channels + i % depth],
           u8(weights[((layout.x(i) - x) * channels + i % depth) / 2]),
+          layout.x(i),
+          y,
         )
       } else {
         (old rows)[i]
@@ -139,7 +143,7 @@ pub inline fn mix_in<depth>(
   proof finds_the_group(rows.size, x, y, part, frame, depth)
   under = load<depth>(rows, offset<depth>(x, y, frame))
 
-  put<depth>(edit rows, x, y, mix_pixels(under, paint, weights), part, frame)
+  put<depth>(edit rows, x, y, protection.mix_pixels(under, paint, weights, x, y), part, frame)
 }
 
 proof fn finds_the_group(size: Int, x: Int, y: Int, part: Rect, frame: Rect, depth: Int) {

@@ -8,6 +8,7 @@ import ./dab { Dab }
 import ./history { keep_to_their_areas }
 import ./image { Channel, Depth, Image, channels }
 import ./ink { Ink }
+import ./protection { Protection }
 import ./rect { Extent, Rect }
 import ./rows { has_room, layout_of, skips_rows }
 import ./sample { Sample }
@@ -40,28 +41,37 @@ pub type Stroke {
   claim @area.ends_in(@input.picture.bounds()) and @paint.is_within(@area, @input.picture)
 
 // All that a stroke has been given.
-pub spec data Input { picture: Image, brush: Brush, samples: List<Sample> }
+pub spec data Input { picture: Image, protection: Protection, brush: Brush, samples: List<Sample> }
 
 pub spec fn Input.plus(self, more: [Sample]) -> Input { Input { ..self, samples: @samples + more } }
 
-pub spec fn Input.ink(self) -> Ink { Ink(@brush) }
+pub spec fn Input.ink(self) -> Ink { Ink(@brush, @protection) }
 
 pub spec fn Input.walk(self) -> Walk { walk(@brush, @samples, @picture.bounds()) }
 
 // Return a channel of a pixel, as it should look during the stroke and once that's finished.
 
 pub spec fn Input.during(self, x: Extent, y: Extent, channel: Channel) -> u8 {
-  painted(@picture, @brush, @walk().dabs, x, y, channel)
+  painted(@picture, @protection, @brush, @walk().dabs, x, y, channel)
 }
 
 pub spec fn Input.finished(self, x: Extent, y: Extent, channel: Channel) -> u8 {
-  painted(@picture, @brush, all_dabs(@brush, @samples, @picture.bounds()), x, y, channel)
+  painted(
+    @picture,
+    @protection,
+    @brush,
+    all_dabs(@brush, @samples, @picture.bounds()),
+    x,
+    y,
+    channel,
+  )
 }
 
-pub fn Stroke.new(picture: Image, brush: Brush) -> Stroke {
-  claim identical(result.input, Input { picture, brush, samples: [] }) and result.area.is_empty()
+pub fn Stroke.new(picture: Image, protection: Protection, brush: Brush) -> Stroke {
+  claim identical(result.input, Input { picture, protection, brush, samples: [] })
+    and result.area.is_empty()
 
-  ink = Ink(brush)
+  ink = Ink(brush, protection)
   paint: Paint = if brush.smudge == 0.0 {
     :coat(Coat.new(ink, picture.bounds()))
   } else if ink.leaves_opaque(picture) {
@@ -70,7 +80,7 @@ pub fn Stroke.new(picture: Image, brush: Brush) -> Stroke {
     :wet(Wet.new(ink))
   }
 
-  spec input = Input { picture, brush, samples: [] }
+  spec input = Input { picture, protection, brush, samples: [] }
   proof starts_clear(paint, input)
   Stroke { spacer: Spacer.new(brush), paint, area: Rect.empty(), input: proof_only(input) }
 }

@@ -1,11 +1,12 @@
 // What a stroke should look like, as a function of its samples. This is only for proofs, and knows
 // nothing of calls or batches.
 
-import ./blend { mix, weight }
+import ./blend { mix, scale, weight }
 import ./dab { Dab }
 import ./history { covered }
 import ./image { Channel, Image, channels }
 import ./ink { Ink }
+import ./protection { Protection }
 import ./rect { Extent, Rect }
 import ./sample { Sample }
 import ./settings { Brush }
@@ -51,6 +52,7 @@ pub fn tap_dab(spacer: Spacer, canvas: Rect) -> Dab? {
 // Returns a channel of a pixel, once a brush's dabs have been stamped on a picture.
 pub spec fn painted(
   picture: Image,
+  protection: Protection,
   brush: Brush,
   dabs: [Dab],
   x: Extent,
@@ -59,9 +61,9 @@ pub spec fn painted(
 ) -> u8 {
   opaque
 
-  (under, ink) = (picture.byte(x, y, channel), Ink(brush))
+  (under, ink) = (picture.byte(x, y, channel), Ink(brush, protection))
   if brush.smudge == 0.0 {
-    mix(under, ink.rgba()[channel], weight(covered(dabs, x, y), ink.opacity))
+    protection.mixed(under, ink.rgba()[channel], weight(covered(dabs, x, y), ink.opacity), x, y)
   } else if ink.leaves_opaque(picture) {
     Wet<3>.new(ink).after(picture, dabs)?.over(under, x, y, channel) else under
   } else {
@@ -79,20 +81,29 @@ spec fn paint_of(brush: Brush, channel: Channel) -> u8 {
   if brush.is_eraser { 0 } else { brush.color.rgba()[channel] }
 }
 
-// A smudge's paint is whatever it has dragged there, so it may go toward either end.
-pub spec fn is_under_ceiling(under: u8, shown: u8, brush: Brush, channel: Channel) -> Bool {
+// A smudge's paint is whatever it has dragged there, so it may go toward either end. `allowed` is
+// the pixel's byte in the selection.
+pub spec fn is_under_ceiling(
+  under: u8,
+  shown: u8,
+  allowed: u8,
+  brush: Brush,
+  channel: Channel,
+) -> Bool {
   opaque
 
+  opacity = scale(brush.opacity, allowed)
   if brush.smudge == 0.0 {
-    return is_on_the_way(under, shown, paint_of(brush, channel), brush.opacity)
+    return is_on_the_way(under, shown, paint_of(brush, channel), opacity)
   }
 
-  is_on_the_way(under, shown, 0, brush.opacity) or is_on_the_way(under, shown, 255, brush.opacity)
+  is_on_the_way(under, shown, 0, opacity) or is_on_the_way(under, shown, 255, opacity)
 }
 
 // No number of dabs takes a pixel past the brush's opacity.
 pub proof fn keeps_under_the_ceiling(
   picture: Image,
+  protection: Protection,
   brush: Brush,
   dabs: [Dab],
   x: Extent,
@@ -100,25 +111,36 @@ pub proof fn keeps_under_the_ceiling(
   channel: Channel,
 ) {
   spec under = picture.byte(x, y, channel)
-  claim is_under_ceiling(under, painted(picture, brush, dabs, x, y, channel), brush, channel)
+  spec allowed = protection.allowed(x, y)
+  claim is_under_ceiling(
+    under,
+    painted(picture, protection, brush, dabs, x, y, channel),
+    allowed,
+    brush,
+    channel,
+  )
 
+  spec opacity = scale(brush.opacity, allowed)
   mix_stays_under(
     under,
     paint_of(brush, channel),
-    weight(covered(dabs, x, y), brush.opacity),
-    brush.opacity,
+    scale(weight(covered(dabs, x, y), brush.opacity), allowed),
+    opacity,
   )
   prove every paint: u8 {
-    is_on_the_way(
-      under,
-      mix(under, paint, brush.opacity),
-      if paint < under { 0 } else { 255 },
-      brush.opacity,
-    )
+    is_on_the_way(under, mix(under, paint, opacity), if paint < under { 0 } else { 255 }, opacity)
   }
 
-  mixes_by_its_opacity(Wet<3>.new(Ink(brush)), picture, dabs, under, x, y, channel)
-  mixes_by_its_opacity(Wet<channels>.new(Ink(brush)), picture, dabs, under, x, y, channel)
+  mixes_by_its_opacity(Wet<3>.new(Ink(brush, protection)), picture, dabs, under, x, y, channel)
+  mixes_by_its_opacity(
+    Wet<channels>.new(Ink(brush, protection)),
+    picture,
+    dabs,
+    under,
+    x,
+    y,
+    channel,
+  )
 }
 
 proof fn mix_stays_under(under: u8, paint: u8, share: u8, opacity: u8) {

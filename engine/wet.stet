@@ -6,7 +6,7 @@
 part proofs/wet
 
 import ./bands { pixels_for_threads }
-import ./blend { Weights, mix, mix_pixels }
+import ./blend { Weights }
 import ./dab { Dab, Position }
 import ./history { keep_to_their_areas }
 import ./image { Channel, Image, channels }
@@ -342,7 +342,7 @@ pub spec fn Wet.over<planes>(self, under: u8, x: Int, y: Int, channel: Int) -> u
   opaque
 
   cell = @cell_at(x / side, y) else return under
-  mix(under, cell.byte(x % side, channel), @ink.opacity)
+  @ink.protection.mixed(under, cell.byte(x % side, channel), @ink.opacity, x, y)
 }
 
 spec fn Wet.cell_at<planes>(self, number: Int, y: Int) -> Cell<planes>? {
@@ -414,7 +414,7 @@ inline fn Wet.tile_row<planes>(
   if row.cell(number) is some(cell) { (shown, has_paint) = (cell.groups(), true) }
   spec paint = shown
   proof mixes_a_cell(self, number, y, paint)
-  if has_paint and opacity == 255 { return shown }
+  if has_paint and opacity == 255 and @ink.protection.is_off() { return shown }
   picture.prefetch_tile_row<planes>(x, y + 1)
   under = picture.tile_row<planes>(x, y)
   for k in 0..4 {
@@ -422,7 +422,11 @@ inline fn Wet.tile_row<planes>(
       if j < k { @is_shown(picture, shown[j], x + j * group, y) } else { shown[j] == paint[j] }
     }
 
-    shown[k] = if has_paint { mix_pixels(under[k], shown[k], weights) } else { under[k] }
+    shown[k] = if has_paint {
+      @ink.protection.mix_pixels(under[k], shown[k], weights, x + k * group, y)
+    } else {
+      under[k]
+    }
   }
 
   shown
@@ -451,7 +455,7 @@ pub simd fn Wet.merge<planes>(self, part: Rect, edit rows: [u8], frame: Rect) {
 
         x = number * side + k * group
         if x < part.right {
-          mix_in<planes>(edit rows, x, y, paint[k], weights, part, frame)
+          mix_in<planes>(edit rows, x, y, paint[k], weights, @ink.protection, part, frame)
         }
       }
     }
@@ -519,7 +523,13 @@ proof fn mixes_a_cell<planes>(wet: Wet<planes>, number: TileNumber, y: Extent, p
           == if wet.cell_at(number, y) is none {
             under
           } else {
-            mix(under, paint[part][k], wet.ink.opacity)
+            wet.ink.protection.mixed(
+              under,
+              paint[part][k],
+              wet.ink.opacity,
+              number * side + part * group + k / channels,
+              y,
+            )
           }
       }
     }

@@ -4,7 +4,7 @@ import random { Rng }
 import ../brush { Brush, Canvas, Color, Sample }
 import ./helpers { each_scene, pixels }
 import ./plain { PlainStroke }
-import ./scenes { any_picture, height, width }
+import ./scenes { Limits, Scene, any_limits, any_picture, height, width }
 
 const teal = Color { red: 10, green: 150, blue: 170 }
 
@@ -13,9 +13,15 @@ fn noisy(across: Int, down: Int, is_opaque: Bool) -> Canvas {
   Canvas.from_premultiplied(across, down, any_picture(edit rng, across * down, is_opaque))
 }
 
-fn expect_plain_stroke(edit canvas: Canvas, brush: Brush, samples: [Sample]) {
+fn expect_plain_stroke(
+  edit canvas: Canvas,
+  brush: Brush,
+  samples: [Sample],
+  limits: Limits = Limits {},
+) {
   var screen = pixels(canvas)
-  var plain = PlainStroke(screen, canvas.bounds(), brush)
+  var plain = PlainStroke(screen, canvas.bounds(), limits, brush)
+  limits.set_on(edit canvas)
   canvas.begin(brush)
   for batch in samples.chunks(4) {
     changed = canvas.add(batch)
@@ -31,14 +37,16 @@ fn expect_plain_stroke(edit canvas: Canvas, brush: Brush, samples: [Sample]) {
 test "a random stroke is exactly the plain one" (seed: u64, is_opaque: Bool) {
   scene = each_scene(seed)
   var canvas = noisy(width, height, is_opaque)
-  expect_plain_stroke(edit canvas, scene.brush, scene.samples)
+  expect_plain_stroke(edit canvas, scene.brush, scene.samples, scene.limits)
 }
 
 test "so is one on a canvas of any small size" (seed: u64, across: u8, down: u8, is_opaque: Bool) {
   scene = each_scene(seed)
   var canvas = noisy(across % 70, down % 20, is_opaque)
   samples = scene.samples.map(s => Sample(s.x / 3.0, s.y / 4.0, s.pressure, s.tilt_x, s.tilt_y))
-  expect_plain_stroke(edit canvas, scene.brush, samples)
+  var rng = random.new(seed)
+  limits = if scene.limits == Limits {} { Limits {} } else { any_limits(edit rng, canvas.bounds()) }
+  expect_plain_stroke(edit canvas, scene.brush, samples, limits)
 }
 
 // Whole pixels put the rim of nearly every dab on a line of pixel centers, so that it's trimmed.
@@ -48,7 +56,7 @@ test "so is a mouse's" (seed: u64, is_opaque: Bool) {
   brush = Brush { ..scene.brush, size, spacing: (scene.brush.spacing * size).ceil() / size }
   samples = scene.samples.map(s => Sample(s.x.round(), scene.samples[0].y.round()))
   var canvas = noisy(width, height, is_opaque)
-  expect_plain_stroke(edit canvas, brush, samples)
+  expect_plain_stroke(edit canvas, brush, samples, scene.limits)
 }
 
 // A curve that crosses itself, with changing pressure and tilt.

@@ -1,4 +1,4 @@
-import ../brush { Brush, Canvas, Color, Sample }
+import ../brush { Brush, Canvas, Color, Rect, Sample }
 import ./scenes { Scene }
 
 pub const white = Color { red: 255, green: 255, blue: 255 }
@@ -8,7 +8,7 @@ pub const black_pixel: List<u8> = [0, 0, 0, 255]
 pub const white_pixel: List<u8> = [255, 255, 255, 255]
 pub const clear_pixel: List<u8> = [0, 0, 0, 0]
 
-// These four are for a canvas of 200 by 200.
+// The next few are for a canvas of 200 by 200.
 
 pub const hard = Brush { size: 40.0, hardness: 1.0 }
 pub const eraser = Brush { ..hard, is_eraser: true }
@@ -22,6 +22,16 @@ pub fn tap() -> List<Sample> {
     Sample(103.5, 100.5),
     Sample(103.5, 100.5, 0.05),
   ]
+}
+
+pub fn columns(left: Int, right: Int) -> Rect { Rect { left, top: 0, right, bottom: 200 } }
+
+pub fn in_columns(pixel_at: fn(Int) -> List<u8>) -> Canvas {
+  Canvas.from_premultiplied(
+    200,
+    200,
+    List.filled_by(200, pixel_at).flat_map(bytes => bytes).repeat(200),
+  )
 }
 
 // Runs a test on a scene that only paints, and again on a mixed one.

@@ -158,7 +158,8 @@ fn painted(scene: Scene) -> (List<F64>, List<Int>) {
   }
 
   for i, edit byte in wet {
-    byte = lerp(F64(scene.picture[i]), byte, F64(brush.opacity) / 255.0)
+    allowed = F64(scene.limits.allowed(i / 4 % width, i / 4 / width)) / 255.0
+    byte = lerp(F64(scene.picture[i]), byte, F64(brush.opacity) / 255.0 * allowed)
   }
 
   (wet, touches)
@@ -175,9 +176,10 @@ fn near(center: F64, brush: Brush, count: Int) -> List<Int> {
 
 // The engine rounds to a byte twice, by up to half a level each time. Each mixing also rounds
 // twice, by up to half of 1/128 of a level. A pixel that no dab reached has to be exactly as it
-// was.
-fn tolerance(touches: Int) -> F64 {
-  if touches == 0 { 0.0 } else { 1.01 + F64(touches) / 128.0 }
+// was, and so does an unselected one. One that's partly selected is rounded once more.
+fn tolerance(touches: Int, allowed: Int) -> F64 {
+  if touches == 0 or allowed == 0 { return 0.0 }
+  1.01 + F64(touches) / 128.0 + if allowed < 255 { 0.5 } else { 0.0 }
 }
 
 test "the engine paints what the plain painter does" (seed: u64) {
@@ -187,6 +189,7 @@ test "the engine paints what the plain painter does" (seed: u64) {
   _ = canvas.finish()
   (expected, touches) = painted(scene)
   for i, byte in pixels(canvas) {
-    expect F64(byte).is_near(expected[i], tolerance(touches[i / 4]))
+    allowed = scene.limits.allowed(i / 4 % width, i / 4 / width)
+    expect F64(byte).is_near(expected[i], tolerance(touches[i / 4], allowed))
   }
 }

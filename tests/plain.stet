@@ -6,6 +6,7 @@ import ../brush { Brush, Rect, Sample }
 import ../engine/paper
 import ../engine/settings { diameter, flow, smudge }
 import ../engine/spacing { Spacer }
+import ./scenes { Limits }
 
 const depths: List<u8> = List.filled_by(256 * 256, i => paper.depth(i % 256, i / 256))
 
@@ -72,6 +73,7 @@ pub fn paint_of(brush: Brush) -> [u8; 4] {
 pub type PlainStroke {
   picture: List<u8>,
   bounds: Rect,
+  limits: Limits,
   brush: Brush,
   coverage: List<Int>,
   levels: List<Int>,
@@ -79,10 +81,10 @@ pub type PlainStroke {
   last_pen: Sample? = none,
 }
 
-pub fn PlainStroke.new(picture: [u8], bounds: Rect, brush: Brush) -> PlainStroke {
+pub fn PlainStroke.new(picture: [u8], bounds: Rect, limits: Limits, brush: Brush) -> PlainStroke {
   coverage = List.filled(picture.size / 4, 0)
   levels = picture.map(byte => Int(byte) * 128)
-  PlainStroke { picture, bounds, brush, coverage, levels, spacer: Spacer.new(brush) }
+  PlainStroke { picture, bounds, limits, brush, coverage, levels, spacer: Spacer.new(brush) }
 }
 
 pub fn PlainStroke.add(edit self, samples: [Sample]) -> Rect {
@@ -92,13 +94,17 @@ pub fn PlainStroke.add(edit self, samples: [Sample]) -> Rect {
   }
 
   for pen in pens { changed = changed.union(@stamp(pen)) }
-  changed
+  @cut(changed)
 }
 
 // A tap's dab drags nothing, like the first.
 pub fn PlainStroke.lift(edit self) -> Rect {
   @last_pen = none
-  if @spacer.tap() is some(pen) { @stamp(pen) } else { Rect.empty() }
+  if @spacer.tap() is some(pen) { @cut(@stamp(pen)) } else { Rect.empty() }
+}
+
+fn PlainStroke.cut(self, changed: Rect) -> Rect {
+  (@limits.area else @bounds).clip(changed.left, changed.top, changed.right, changed.bottom)
 }
 
 fn PlainStroke.stamp(edit self, pen: Sample) -> Rect {
@@ -137,12 +143,14 @@ fn PlainStroke.stamp(edit self, pen: Sample) -> Rect {
 pub fn PlainStroke.pixels(self) -> List<u8> {
   color = paint_of(@brush)
   List.filled_by(@picture.size, i => {
-    (paint, weight) = if @brush.smudge > 0.0 {
+    (paint, unlimited) = if @brush.smudge > 0.0 {
       ((@levels[i] + 64) >> 7, Int(@brush.opacity))
     } else {
       (Int(color[i % 4]), (@coverage[i / 4] * @brush.opacity + 16_384) >> 15)
     }
 
+    weight =
+      (unlimited * @limits.allowed(i / 4 % @bounds.width(), i / 4 / @bounds.width()) + 127) / 255
     u8((@picture[i] * (255 - weight) + paint * weight + 127) / 255)
   })
 }

@@ -18,7 +18,13 @@ test "a stroke has the same pixels however its samples are grouped" (seed: u64, 
 
   for sample in scene.samples[at..] { changed = changed.union(in_groups.add([sample])) }
 
-  expect pixels(in_groups) == pixels(at_once) and changed == all_changed
+  // The box around two calls' dabs can cross a part of a selection that neither's own box does.
+  expect changed.union(all_changed) == all_changed
+  expect changed == all_changed or scene.limits.area is not none
+  var one = copy in_groups, other = copy at_once
+  expect one.cancel() == other.cancel()
+
+  expect pixels(in_groups) == pixels(at_once)
   expect in_groups.finish() == at_once.finish()
   expect pixels(in_groups) == pixels(at_once)
 }
@@ -36,8 +42,10 @@ fn expect_under_ceiling(scene: Scene, shown: [u8]) {
 
     for at in channel..shown.size by 4 {
       under = Int(scene.picture[at])
-      least = min(darkest - under, 0) * scene.brush.opacity - 127
-      most = max(lightest - under, 0) * scene.brush.opacity + 127
+      opacity =
+        (scene.limits.allowed(at / 4 % width, at / 4 / width) * scene.brush.opacity + 127) / 255
+      least = min(darkest - under, 0) * opacity - 127
+      most = max(lightest - under, 0) * opacity + 127
       expect least <= 255 * (shown[at] - under) <= most
     }
   }

@@ -2,13 +2,46 @@
 
 import math { tau }
 import random { Rng }
-import ../brush { Brush, Canvas, Color, Fraction, Sample }
+import ../brush { Brush, Canvas, Color, Fraction, Rect, Sample }
 
 // This is three tiles by two, and neither side is a whole number of blocks.
 pub const width = 141
 pub const height = 75
 
-pub data Scene { picture: List<u8>, brush: Brush, samples: List<Sample> }
+pub data Scene {
+  picture: List<u8>,
+  brush: Brush,
+  samples: List<Sample>,
+  limits: Limits = Limits {},
+}
+
+// What's protected. With no `area`, there's no selection.
+pub data Limits { area: Rect? = none, bytes: List<u8> = [] }
+
+pub fn Limits.unselected(self) -> Limits { Limits { ..self, area: none, bytes: [] } }
+
+pub fn Limits.set_on(self, edit canvas: Canvas) {
+  if @area is some(area) { canvas.select(area, @bytes) }
+}
+
+pub fn Limits.allowed(self, x: Int, y: Int) -> Int {
+  area = @area else return 255
+  if area.has(x, y) { @bytes[(y - area.top) * area.width() + x - area.left] } else { 0 }
+}
+
+// A selection may be empty or narrow, and often runs to the canvas's edges.
+pub fn any_limits(edit rng: Rng, canvas: Rect) -> Limits {
+  if rng.below(4) == 0 { return Limits {} }
+  (left, right) = any_span(edit rng, canvas.right)
+  (top, bottom) = any_span(edit rng, canvas.bottom)
+  area = Rect { left, top, right, bottom }
+  Limits { area, bytes: List.filled_by(area.width() * area.height(), _ => any_byte(edit rng)) }
+}
+
+fn any_span(edit rng: Rng, length: Int) -> (Int, Int) {
+  start = max(rng.below(length + 1) - length / 2, 0)
+  (start, min(start + rng.below(2 * length + 1), length))
+}
 
 pub fn Scene.new(seed: u64) -> Scene {
   var rng = random.new(seed)
@@ -20,16 +53,22 @@ pub fn Scene.new(seed: u64) -> Scene {
   }
 }
 
-// The same scene, with a brush that may erase.
+// The same scene, with any mix of an eraser and a selection.
 pub fn Scene.mixed(seed: u64) -> Scene {
   scene = Scene(seed)
   var rng = random.new(~seed)
-  Scene { ..scene, brush: Brush { ..scene.brush, is_eraser: rng.below(3) == 0 } }
+  brush = Brush { ..scene.brush, is_eraser: rng.below(3) == 0 }
+  Scene {
+    ..scene,
+    brush,
+    limits: any_limits(edit rng, Rect { left: 0, top: 0, right: width, bottom: height }),
+  }
 }
 
 // Returns the scene's canvas, with its stroke begun.
 pub fn Scene.start(self) -> Canvas {
   var canvas = Canvas.from_premultiplied(width, height, @picture)
+  @limits.set_on(edit canvas)
   canvas.begin(@brush)
   canvas
 }

@@ -6,23 +6,26 @@
 import random { Rng }
 import ../brush { Brush, Canvas, Rect, Sample }
 import ./plain { PlainStroke }
-import ./scenes { Scene, any_picture }
+import ./scenes { Limits, Scene, any_limits, any_picture }
 
 type Difference = rectangle | screen | picture
 
 // Paints a scene's stroke at several times its size, with its samples in random groups.
-fn compare(seed: u64, scene: Scene) {
+fn compare(seed: u64, is_mixed: Bool) {
   var rng = random.new(seed)
   (width, height) = (300 + rng.below(200), 200 + rng.below(200))
   picture = any_picture(edit rng, width * height, is_opaque: seed % 3 == 0)
+  scene = if is_mixed { Scene.mixed(seed) } else { Scene(seed) }
   wide = Brush { ..scene.brush, size: 20.0 + 500.0 * rng.float() }
   samples = scene.samples.map(s => Sample(s.x * 3.0, s.y * 4.0, s.pressure, s.tilt_x, s.tilt_y))
 
   var canvas = Canvas.from_premultiplied(width, height, picture), screen = copy picture
   groups = any_groups(edit rng, samples)
+  limits = if is_mixed { any_limits(edit rng, canvas.bounds()) } else { Limits {} }
+  limits.set_on(edit canvas)
 
   // The plain engine goes first, since the threads would fall asleep while they waited for it.
-  var plain = PlainStroke(picture, canvas.bounds(), wide)
+  var plain = PlainStroke(picture, canvas.bounds(), limits, wide)
   rectangles = groups.map(group => plain.add(group))
   canvas.begin(wide)
   for i, group in groups {
@@ -57,8 +60,8 @@ fn any_groups(edit rng: Rng, samples: [Sample]) -> List<List<Sample>> {
 fn main() -> u8 {
   for seed in 0..(Env.args().first()?.to_int() else 1) {
     {
-      compare(u64(seed), Scene(u64(seed)))
-      compare(u64(seed), Scene.mixed(u64(seed)))
+      compare(u64(seed), is_mixed: false)
+      compare(u64(seed), is_mixed: true)
     } catch e {
       Console.print("scene {seed} is wrong: {e}")
       return 1

@@ -175,7 +175,7 @@ proof fn mixes_a_row(coat: Coat, paint: Pixels, strip: Strip, x: Extent, y: Exte
   claim every k in 0..paint.size {
     every under: u8 {
       if coat.history.canvas.has(x + k / channels, y + row) {
-        mix(under, paint[k], u8(weights[k / 2]))
+        coat.ink.protection.mixed(under, paint[k], u8(weights[k / 2]), x + k / channels, y + row)
           == coat.over(under, x + k / channels, y + row, k % channels)
       }
     }
@@ -198,7 +198,12 @@ proof fn shows_a_row(
   require coat.history.canvas == picture.bounds(), y + row < picture.height
   require picture.has_group(x, y + row, under), coat.is_paint(paint), coat.has_weights(strip, x, y)
 
-  claim coat.is_shown(picture, mix_pixels(under, paint, weights_of_row(strip, row)), x, y + row)
+  claim coat.is_shown(
+    picture,
+    coat.ink.protection.mix_pixels(under, paint, weights_of_row(strip, row), x, y + row),
+    x,
+    y + row,
+  )
   claim if every share in strip { share == 0 } { coat.is_shown(picture, under, x, y + row) }
 
   mixes_a_row(coat, paint, strip, x, y, row)

@@ -79,7 +79,7 @@ proof fn looks_painted(
   require paint.has(input, dabs), input.picture.bounds().has(x, y)
 
   claim paint.shown(input.picture, x, y, channel)
-    == painted(input.picture, input.brush, dabs, x, y, channel)
+    == painted(input.picture, input.protection, input.brush, dabs, x, y, channel)
 }
 
 proof fn is_merged_at(

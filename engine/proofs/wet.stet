@@ -74,7 +74,8 @@ pub proof fn mixes_by_its_opacity<planes>(
   claim if wet.after(picture, dabs) is some(last) {
     identical(last.ink, wet.ink)
       and (last.over(under, x, y, channel) == under or any paint: u8 {
-        last.over(under, x, y, channel) == mix(under, paint, wet.ink.opacity)
+        last.over(under, x, y, channel)
+          == wet.ink.protection.mixed(under, paint, wet.ink.opacity, x, y)
       })
   }
 
