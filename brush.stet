@@ -106,6 +106,8 @@ pub fn Canvas.bounds(self) -> Rect { @picture.bounds() }
 
 pub fn Canvas.is_painting(self) -> Bool { @stroke is not none }
 
+pub fn Canvas.is_alpha_locked(self) -> Bool { @protection.is_alpha_locked }
+
 // Whether two canvases are the same, apart from a stroke that's in progress.
 pub spec fn Canvas.has_picture_of(self, other: Canvas) -> Bool {
   identical(@picture, other.picture) and identical(@protection, other.protection)
@@ -229,6 +231,18 @@ pub fn Canvas.clear_selection(edit self) fails StrokeError {
 
   if @is_painting() { fail :already_painting }
   @protection.selection = none
+}
+
+// While the lock is on, strokes change only colors, and every pixel keeps its alpha.
+pub fn Canvas.set_alpha_lock(edit self, is_on: Bool) fails StrokeError {
+  claim never panics
+  claim terminates
+  claim fails == (old self).is_painting()
+  claim if fails { identical(self, old self) }
+  claim @differs_only_in(old self, Rect.empty())
+
+  if @is_painting() { fail :already_painting }
+  @protection.is_alpha_locked = is_on
 }
 
 // Starts a stroke. Nothing is painted until its first sample is added.

@@ -14,7 +14,7 @@ import ./ink { Ink }
 import ./patch { Patch, Quarter, Strip, overlaps, strip_at, unreached, weights_of_row }
 import ./pixels { Pixels, group }
 import ./rect { Extent, Rect, max_distance }
-import ./rows { has_room, layout_of, mix_in, offset, put, put_whole }
+import ./rows { alpha_beside, fetch, has_room, layout_of, offset, put, put_whole }
 import ./share { Share }
 import ./sparse { Sparse }
 import ./tiles { band_height, side }
@@ -179,11 +179,18 @@ inline fn stamp_patches(
 const no_band: Band = Sparse {}
 
 // Returns how a channel of a pixel looks with the coat over it. It's mixed once, however many dabs
-// have reached it.
-pub spec fn Coat.over(self, under: u8, x: Int, y: Int, channel: Int) -> u8 {
+// have reached it. `alpha` is the pixel's.
+pub spec fn Coat.over(self, under: u8, alpha: u8, x: Int, y: Int, channel: Int) -> u8 {
   opaque
 
-  @ink.protection.mixed(under, @ink.rgba()[channel.floor_mod(channels)], @weight_at(x, y), x, y)
+  @ink.protection.mixed(
+    under,
+    @ink.paint_on(under, alpha, channel),
+    @weight_at(x, y),
+    x,
+    y,
+    channel,
+  )
 }
 
 pub spec fn Coat.weight_at(self, x: Int, y: Int) -> u8 {
@@ -256,11 +263,7 @@ inline fn Coat.draw_strip<depth>(
       invariant @has_drawn_strip(picture, rows, old rows, part, frame, x, y, row)
 
       var shown = picture.load<depth>(x, y + row)
-      proof shows_a_row(self, picture, shown, paint, strip, x, y, row)
-      if has_paint {
-        shown = @ink.protection.mix_pixels(shown, paint, weights_of_row(strip, row), x, y + row)
-      }
-
+      if has_paint { shown = @over_row(shown, paint, strip, x, y, row) }
       put_whole<channels>(edit rows, x, y + row, shown, part, frame)
     }
   } else {
@@ -269,18 +272,39 @@ inline fn Coat.draw_strip<depth>(
 
       if part.top <= y + row < part.bottom {
         under = picture.load<depth>(x, y + row)
-        proof shows_a_row(self, picture, under, paint, strip, x, y, row)
-        put<channels>(
-          edit rows,
-          x,
-          y + row,
-          @ink.protection.mix_pixels(under, paint, weights_of_row(strip, row), x, y + row),
-          part,
-          frame,
-        )
+        put<channels>(edit rows, x, y + row, @over_row(under, paint, strip, x, y, row), part, frame)
       }
     }
   }
+}
+
+// Returns how one row of the strip at `x` and `y` looks over a group of pixels.
+inline fn Coat.over_row(
+  self,
+  under: Pixels,
+  paint: Pixels,
+  strip: Strip,
+  x: Extent,
+  y: Extent,
+  row: Quarter,
+) -> Pixels {
+  proved require @is_paint(paint), @has_weights(strip, x, y), y + row < max_distance
+
+  claim every k in 0..result.size {
+    if @history.canvas.has(x + k / channels, y + row) {
+      result[k] == @over(
+        under[k],
+        under[k / channels * channels + 3],
+        x + k / channels,
+        y + row,
+        k % channels,
+      )
+    }
+  }
+
+  proof weighs_a_row(self, strip, x, y, row)
+  laid = @ink.paint_on_pixels(under, paint)
+  @ink.protection.mix_pixels(under, laid, weights_of_row(strip, row), x, y + row)
 }
 
 // Lays the coat's paint in a part into `rows`, which holds the picture's pixels in `frame`.
@@ -349,17 +373,8 @@ inline fn Coat.merge_strip<depth>(
     invariant @has_merged_strip(rows, old rows, part, frame, depth, x, y, row)
 
     if part.top <= y + row < part.bottom {
-      proof mixes_a_row(self, paint, strip, x, y, row)
-      mix_in<depth>(
-        edit rows,
-        x,
-        y + row,
-        paint,
-        weights_of_row(strip, row),
-        @ink.protection,
-        part,
-        frame,
-      )
+      under = fetch<depth>(rows, x, y + row, part, frame)
+      put<depth>(edit rows, x, y + row, @over_row(under, paint, strip, x, y, row), part, frame)
     }
   }
 }
@@ -387,7 +402,7 @@ pub spec fn Coat.has_drawn(
 }
 
 pub spec fn Coat.shown(self, picture: Image, x: Int, y: Int, channel: Int) -> u8 {
-  @over(picture.byte(x, y, channel), x, y, channel)
+  @over(picture.byte(x, y, channel), picture.byte(x, y, 3), x, y, channel)
 }
 
 // The same for merging.
@@ -405,7 +420,7 @@ pub spec fn Coat.has_merged(
   depth > 0 and rows.size == before.size and every i in 0..rows.size {
     rows[i]
       == if layout.is_done(i, part, x, y, 4) {
-        @over(before[i], layout.x(i), layout.y(i), i % depth)
+        @over(before[i], alpha_beside(before, i, depth), layout.x(i), layout.y(i), i % depth)
       } else {
         before[i]
       }

@@ -1,5 +1,5 @@
 // What a canvas protects from its strokes. Every byte that a stroke changes goes through here, so
-// the dabs needn't know what's selected.
+// what's protected is safe whatever the dabs have done.
 
 import ./blend { Weights, mix, mix_pixels, scale, scale_weights }
 import ./image { channels }
@@ -7,9 +7,9 @@ import ./pixels { Pixels }
 import ./rect { Extent, Rect }
 import ./selection { Selection }
 
-pub data Protection { selection: Selection? = none }
+pub data Protection { selection: Selection? = none, is_alpha_locked: Bool = false }
 
-pub inline fn Protection.is_off(self) -> Bool { @selection is none }
+pub inline fn Protection.is_off(self) -> Bool { @selection is none and not @is_alpha_locked }
 
 // How much of a stroke a pixel allows, in 255ths.
 pub spec fn Protection.allowed(self, x: Int, y: Int) -> u8 {
@@ -23,7 +23,16 @@ pub fn Protection.cut(self, area: Rect) -> Rect {
 }
 
 // Moves a channel of a pixel toward some paint, by as much of `weight` as the pixel allows.
-pub spec fn Protection.mixed(self, under: u8, paint: u8, weight: u8, x: Int, y: Int) -> u8 {
+pub spec fn Protection.mixed(
+  self,
+  under: u8,
+  paint: u8,
+  weight: u8,
+  x: Int,
+  y: Int,
+  channel: Int,
+) -> u8 {
+  if @is_alpha_locked and channel == 3 { return under }
   mix(under, paint, scale(weight, @allowed(x, y)))
 }
 
@@ -37,10 +46,17 @@ pub inline fn Protection.mix_pixels(
   y: Extent,
 ) -> Pixels {
   claim every k in 0..result.size {
-    result[k] == @mixed(under[k], paint[k], u8(weights[k / 2]), x + k / channels, y)
+    result[k] == @mixed(under[k], paint[k], u8(weights[k / 2]), x + k / channels, y, k % channels)
   }
 
   var allowed = copy weights
   if @selection is some(selection) { allowed = scale_weights(weights, selection.load(x, y)) }
-  mix_pixels(under, paint, allowed)
+  var mixed = mix_pixels(under, paint, allowed)
+  if @is_alpha_locked {
+    for k in 0..mixed.size {
+      mixed[k] = if k % channels == 3 { under[k] } else { mixed[k] }
+    }
+  }
+
+  mixed
 }

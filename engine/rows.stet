@@ -58,6 +58,29 @@ pub inline fn offset<depth>(x: Extent, y: Extent, frame: Rect) -> Int {
   ((y - frame.top) * frame.width() + x - frame.left) * depth
 }
 
+// Returns the alpha of the pixel that a byte belongs to.
+pub spec fn alpha_beside(rows: [u8], index: Int, depth: Int) -> u8 {
+  if depth == channels { rows.get(index / channels * channels + 3) else 0 } else { 255 }
+}
+
+// Reads the group at `x` and `y`. Its pixels that aren't in the part mean nothing.
+pub inline fn fetch<depth>(rows: [u8], x: Extent, y: Extent, part: Rect, frame: Rect) -> Pixels {
+  spec layout = layout_of(frame, depth)
+  proved require has_room(rows.size, part, frame, depth),
+    part.top <= y < part.bottom,
+    frame.left <= x
+
+  claim every i in 0..rows.size {
+    if layout.is_in_run(i, part, x, y, group) {
+      result[(layout.x(i) - x) * channels + i % depth] == rows[i]
+        and result[(layout.x(i) - x) * channels + 3] == alpha_beside(rows, i, depth)
+    }
+  }
+
+  proof finds_the_group(rows.size, x, y, part, frame, depth)
+  load<depth>(rows, offset<depth>(x, y, frame))
+}
+
 // Writes those pixels of the group at `x` and `y` that are in the part.
 pub inline fn put<depth>(
   edit rows: [u8],
@@ -134,15 +157,14 @@ pub inline fn mix_in<depth>(
           u8(weights[((layout.x(i) - x) * channels + i % depth) / 2]),
           layout.x(i),
           y,
+          i % depth,
         )
       } else {
         (old rows)[i]
       }
   }
 
-  proof finds_the_group(rows.size, x, y, part, frame, depth)
-  under = load<depth>(rows, offset<depth>(x, y, frame))
-
+  under = fetch<depth>(rows, x, y, part, frame)
   put<depth>(edit rows, x, y, protection.mix_pixels(under, paint, weights, x, y), part, frame)
 }
 

@@ -20,6 +20,17 @@ pub inline fn approach(from: Share, to: Share, share: Share) -> Share {
 // One channel of a pixel, in 128ths of a byte's steps.
 pub type Level = i16 where 0 <= it <= 255 * 128
 
+// Returns what a locked pixel's level moves toward when another is laid on it. Each comes with its
+// own pixel's alpha. Only a color that's above its alpha can take the answer past a whole byte.
+pub inline fn atop(laid: Level, laid_alpha: u8, under: Level, alpha: u8) -> Level {
+  spec exact = laid * alpha + under * (255 - laid_alpha)
+  claim -127 <= 255 * result - min(exact, 255 * to_level(255)) <= 127
+  claim if laid <= to_level(laid_alpha) and under <= to_level(alpha) { result <= to_level(alpha) }
+
+  sum = u32(laid) * u32(alpha) + u32(under) * u32(255 - laid_alpha)
+  i16(min((sum + 127) / 255, 255 * 128))
+}
+
 pub inline fn to_level(byte: u8) -> Level { i16(byte) * 128 }
 
 pub inline fn to_byte(level: Level) -> u8 { u8((level + 64) >> 7) }

@@ -8,7 +8,7 @@ import ./ink { Ink }
 import ./paper { Contact }
 import ./pixels { Pixels, group }
 import ./rect { Extent, Rect, max_distance }
-import ./share { Level, Share, approach, to_byte, to_level }
+import ./share { Level, Share, approach, atop, to_byte, to_level }
 import ./sparse { Sparse }
 import ./tiles { TileNumber, side }
 
@@ -133,6 +133,8 @@ pub type Smear {
   pub readonly dab: Dab,
   chords: Chords,
   rgba: [u8; channels],
+  lays_paint: Bool,
+  is_alpha_locked: Bool,
   across: i32,
   pub readonly down: i32,
   // The part of the dab's area that paint is dragged onto. None comes from outside the canvas.
@@ -159,7 +161,18 @@ pub fn Smear.new(dab: Dab, ink: Ink, across: i32, down: i32, canvas: Rect) -> Sm
     dab.area.clip(across, down, canvas.right + Int(across), canvas.bottom + Int(down))
   }
 
-  Smear { dab, chords: dab.chords(), rgba: ink.rgba(), across, down, dragged }
+  is_alpha_locked = ink.protection.is_alpha_locked
+  lays_paint = dab.flow > 0.0 and (ink.color is not none or ink.erases())
+  Smear {
+    dab,
+    chords: dab.chords(),
+    rgba: ink.rgba(),
+    lays_paint,
+    is_alpha_locked,
+    across,
+    down,
+    dragged,
+  }
 }
 
 // Returns a copy of a row with only the cells that it could pick up paint from.
@@ -308,7 +321,13 @@ inline fn Smear.smear_cell<planes>(
     (column, x) = (half * run, number * side + half * run)
     if x + run <= chord.left or x >= chord.right { continue }
     strengths = @strengths(footprint, chord, x, column, depths, canvas)
-    @smear_run(edit cell, column, x, chord.y, strengths, carried, from + column, stride)
+
+    // Between opaque pixels, the lock's formula gives just what's laid.
+    if planes == channels and @is_alpha_locked {
+      @smear_locked_run(edit cell, column, x, chord.y, strengths, carried, from + column, stride)
+    } else {
+      @smear_run(edit cell, column, x, chord.y, strengths, carried, from + column, stride)
+    }
   }
 }
 
@@ -393,10 +412,7 @@ inline fn Smear.smear_run<planes>(
 ) {
   proved require from + run <= stride, carried.size == stride * planes
 
-  claim every i in 0..side * planes {
-    cell.levels[i] == (old cell).levels[i]
-      or column <= i % side < column + run and not is_faint(strengths[i % side - column])
-  }
+  claim cell.keeps_faint(old cell, column, strengths)
 
   var levels: [[Level; run]; planes] = [[0; run]; planes]
   for plane in 0..planes {
@@ -404,9 +420,7 @@ inline fn Smear.smear_run<planes>(
   }
 
   if @drags_onto(y) {
-    var pulls = copy strengths
-    if x < @dragged.left or x + run > @dragged.right { trim(edit pulls, x, @dragged) }
-    pulled = shares(pulls, @dab.smudge)
+    pulled = @pulls(strengths, x)
     for plane in 0..planes {
       invariant keeps_faint_lanes(levels, cell, column, strengths)
 
@@ -418,7 +432,7 @@ inline fn Smear.smear_run<planes>(
     }
   }
 
-  if @dab.flow > 0.0 {
+  if @lays_paint {
     (added, rgba) = (shares(strengths, @dab.flow), @rgba)
     for plane in 0..planes {
       invariant keeps_faint_lanes(levels, cell, column, strengths)
@@ -434,6 +448,79 @@ inline fn Smear.smear_run<planes>(
   for plane in 0..planes {
     for k in 0..run { cell.levels[plane * side + column + k] = levels[plane][k] }
   }
+}
+
+// Does the same to a run's colors alone. Its alphas stay the picture's, so they're whole bytes.
+inline fn Smear.smear_locked_run<planes>(
+  self,
+  edit cell: Cell<planes>,
+  column: RunStart,
+  x: Extent,
+  y: Extent,
+  strengths: [F32; run],
+  carried: [Level],
+  from: Size,
+  stride: Size,
+) {
+  proved require planes == channels, from + run <= stride, carried.size == stride * planes
+
+  claim cell.keeps_faint(old cell, column, strengths)
+
+  var alphas = [u8(0); run], laid_alphas = [u8(0); run], laid: [Level; run] = [0; run]
+  for k in 0..run { alphas[k] = to_byte(cell.levels[3 * side + column + k]) }
+  if @drags_onto(y) {
+    pulled = @pulls(strengths, x)
+    for k in 0..run { laid_alphas[k] = to_byte(carried[3 * stride + from + k]) }
+    for plane in 0..3 {
+      invariant cell.keeps_faint(old cell, column, strengths)
+
+      for k in 0..run { laid[k] = carried[plane * stride + from + k] }
+      cell.lay_atop(plane * side + column, laid, laid_alphas, alphas, pulled)
+    }
+  }
+
+  if @lays_paint {
+    added = shares(strengths, @dab.flow)
+    for plane in 0..3 {
+      invariant cell.keeps_faint(old cell, column, strengths)
+
+      cell.lay_atop(plane * side + column, [to_level(@rgba[plane]); run], [255; run], alphas, added)
+    }
+  }
+}
+
+// Lays something on the run of locked levels from `at` on, by a share for each.
+inline fn Cell.lay_atop<planes>(
+  edit self,
+  at: Size,
+  laid: [Level; run],
+  laid_alphas: [u8; run],
+  alphas: [u8; run],
+  amounts: [Share; run],
+) {
+  proved require at + run <= side * planes
+
+  claim every i in 0..side * planes {
+    @levels[i] == (old @levels)[i] or at <= i < at + run and amounts[i - at] != 0
+  }
+
+  var levels: [Level; run] = [0; run]
+  for k in 0..run { levels[k] = @levels[at + k] }
+  for k in 0..run {
+    levels[k] = approach(levels[k], atop(laid[k], laid_alphas[k], levels[k], alphas[k]), amounts[k])
+  }
+
+  for k in 0..run { @levels[at + k] = levels[k] }
+}
+
+// Returns the share of each pixel of the run from `x` on that's replaced by what's dragged.
+inline fn Smear.pulls(self, take strengths: [F32; run], x: Extent) -> [Share; run] {
+  claim every k in 0..run {
+    if is_faint((old strengths)[k]) { result[k] == 0 }
+  }
+
+  if x < @dragged.left or x + run > @dragged.right { trim(edit strengths, x, @dragged) }
+  shares(strengths, @dab.smudge)
 }
 
 inline fn shares(strengths: [F32; run], amount: F32) -> [Share; run] {

@@ -10,7 +10,7 @@ import ./image { Channel, Depth, Image, channels }
 import ./ink { Ink }
 import ./protection { Protection }
 import ./rect { Extent, Rect }
-import ./rows { has_room, layout_of, skips_rows }
+import ./rows { alpha_beside, has_room, layout_of, skips_rows }
 import ./sample { Sample }
 import ./settings { Brush }
 import ./spacing { Spacer }
@@ -249,12 +249,12 @@ pub spec fn Stroke.shown(self, x: Int, y: Int, channel: Int) -> u8 {
 }
 
 spec fn Paint.shown(self, picture: Image, x: Int, y: Int, channel: Int) -> u8 {
-  @over(picture.byte(x, y, channel), x, y, channel)
+  @over(picture.byte(x, y, channel), picture.byte(x, y, 3), x, y, channel)
 }
 
-spec fn Paint.over(self, under: u8, x: Int, y: Int, channel: Int) -> u8 {
+spec fn Paint.over(self, under: u8, alpha: u8, x: Int, y: Int, channel: Int) -> u8 {
   match self {
-    :coat(coat) => coat.over(under, x, y, channel)
+    :coat(coat) => coat.over(under, alpha, x, y, channel)
     :opaque_wet(wet) => wet.over(under, x, y, channel)
     :wet(wet) => wet.over(under, x, y, channel)
   }
@@ -336,7 +336,13 @@ inline fn Paint.merge_bands(
     invariant every i in 0..rows.size {
       rows[i]
         == if i < at and area.has(layout.x(i), layout.y(i)) {
-          @over((old rows)[i], layout.x(i), layout.y(i), i % depth)
+          @over(
+            (old rows)[i],
+            alpha_beside(old rows, i, depth),
+            layout.x(i),
+            layout.y(i),
+            i % depth,
+          )
         } else {
           (old rows)[i]
         }
@@ -385,7 +391,7 @@ spec fn Paint.has_merged(
   rows.size == before.size and every i in 0..rows.size {
     rows[i]
       == if part.has(layout.x(i), layout.y(i)) {
-        @over(before[i], layout.x(i), layout.y(i), i % depth)
+        @over(before[i], alpha_beside(before, i, depth), layout.x(i), layout.y(i), i % depth)
       } else {
         before[i]
       }

@@ -63,7 +63,8 @@ pub spec fn painted(
 
   (under, ink) = (picture.byte(x, y, channel), Ink(brush, protection))
   if brush.smudge == 0.0 {
-    protection.mixed(under, ink.rgba()[channel], weight(covered(dabs, x, y), ink.opacity), x, y)
+    paint = ink.paint_on(under, picture.byte(x, y, 3), channel)
+    protection.mixed(under, paint, weight(covered(dabs, x, y), ink.opacity), x, y, channel)
   } else if ink.leaves_opaque(picture) {
     Wet<3>.new(ink).after(picture, dabs)?.over(under, x, y, channel) else under
   } else {

@@ -342,7 +342,7 @@ pub spec fn Wet.over<planes>(self, under: u8, x: Int, y: Int, channel: Int) -> u
   opaque
 
   cell = @cell_at(x / side, y) else return under
-  @ink.protection.mixed(under, cell.byte(x % side, channel), @ink.opacity, x, y)
+  @ink.protection.mixed(under, cell.byte(x % side, channel), @ink.opacity, x, y, channel)
 }
 
 spec fn Wet.cell_at<planes>(self, number: Int, y: Int) -> Cell<planes>? {
@@ -529,6 +529,7 @@ proof fn mixes_a_cell<planes>(wet: Wet<planes>, number: TileNumber, y: Extent, p
               wet.ink.opacity,
               number * side + part * group + k / channels,
               y,
+              k % channels,
             )
           }
       }

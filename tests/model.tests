@@ -116,6 +116,12 @@ fn contact(brush: Brush, pen: Pen, x: Int, y: Int) -> F64 {
   (1.0 - 5.0 * brush.grain * (depth - pressed_to)).clamp(0.0, 1.0)
 }
 
+// What a pixel's byte moves toward when another is laid on it, given its alpha if that's locked.
+fn target(laid: F64, laid_alpha: F64, under: F64, locked_alpha: F64?) -> F64 {
+  alpha = locked_alpha else return laid
+  laid * alpha / 255.0 + under * (1.0 - laid_alpha / 255.0)
+}
+
 // Paints straight onto the picture at full opacity, and then fades the result by the opacity.
 // Returns its bytes, unrounded, and how many times each pixel's paint was mixed.
 fn painted(scene: Scene) -> (List<F64>, List<Int>) {
@@ -148,10 +154,13 @@ fn painted(scene: Scene) -> (List<F64>, List<Int>) {
         from = if is_dragged { from_y * width + from_x } else { here }
 
         touches[here] = max(touches[here], touches_before[from]) + if is_dragged { 2 } else { 1 }
+        alpha = if scene.limits.is_locked { before[here * 4 + 3] } else { none }
         for channel in 0..4 {
-          smudged =
-            lerp(before[here * 4 + channel], before[from * 4 + channel], amount * brush.smudge)
-          wet[here * 4 + channel] = lerp(smudged, color[channel], amount * brush.flow)
+          under = before[here * 4 + channel]
+          dragged = target(before[from * 4 + channel], before[from * 4 + 3], under, alpha)
+          smudged = lerp(under, dragged, amount * brush.smudge)
+          paint = target(color[channel], color[3], smudged, alpha)
+          wet[here * 4 + channel] = lerp(smudged, paint, amount * brush.flow)
         }
       }
     }

@@ -130,8 +130,11 @@ fn PlainStroke.stamp(edit self, pen: Sample) -> Rect {
       is_dragged = @bounds.has(x - across, y - down)
       from = if is_dragged { here - down * @bounds.width() - across } else { here }
       for channel in 0..4 {
-        smudged = approach(@levels[here * 4 + channel], @levels[from * 4 + channel], pulled)
-        changes.push((here * 4 + channel, approach(smudged, Int(color[channel]) * 128, added)))
+        (at, source) = (here * 4 + channel, from * 4 + channel)
+        dragged = @target(@levels[source], @levels[from * 4 + 3] / 128, @levels[at], here)
+        smudged = approach(@levels[at], dragged, pulled)
+        paint = @target(Int(color[channel]) * 128, color[3], smudged, here)
+        changes.push((at, approach(smudged, paint, added)))
       }
     }
   }
@@ -140,13 +143,22 @@ fn PlainStroke.stamp(edit self, pen: Sample) -> Rect {
   area
 }
 
+// Returns what a byte or a level of a pixel moves toward, when another is laid on it.
+fn PlainStroke.target(self, laid: Int, laid_alpha: Int, under: Int, pixel: Int) -> Int {
+  if not @limits.is_locked { return laid }
+  (laid * @picture[pixel * 4 + 3] + under * (255 - laid_alpha) + 127) / 255
+}
+
 pub fn PlainStroke.pixels(self) -> List<u8> {
   color = paint_of(@brush)
   List.filled_by(@picture.size, i => {
     (paint, unlimited) = if @brush.smudge > 0.0 {
       ((@levels[i] + 64) >> 7, Int(@brush.opacity))
     } else {
-      (Int(color[i % 4]), (@coverage[i / 4] * @brush.opacity + 16_384) >> 15)
+      (
+        @target(color[i % 4], color[3], @picture[i], i / 4),
+        (@coverage[i / 4] * @brush.opacity + 16_384) >> 15,
+      )
     }
 
     weight =

@@ -44,11 +44,26 @@ fn expect_under_ceiling(scene: Scene, shown: [u8]) {
       under = Int(scene.picture[at])
       opacity =
         (scene.limits.allowed(at / 4 % width, at / 4 / width) * scene.brush.opacity + 127) / 255
-      least = min(darkest - under, 0) * opacity - 127
-      most = max(lightest - under, 0) * opacity + 127
+      (low, high) = if scene.limits.is_locked {
+        locked_paint(scene, at)
+      } else {
+        (darkest, lightest)
+      }
+
+      least = min(low - under, 0) * opacity - 127
+      most = max(high - under, 0) * opacity + 127
       expect least <= 255 * (shown[at] - under) <= most
     }
   }
+}
+
+// Returns the least and the most that a byte's paint can be while the alpha is locked.
+fn locked_paint(scene: Scene, at: Int) -> (Int, Int) {
+  (under, alpha) = (Int(scene.picture[at]), Int(scene.picture[at / 4 * 4 + 3]))
+  if at % 4 == 3 { return (alpha, alpha) }
+  if scene.brush.smudge > 0.0 { return (0, alpha) }
+  tint = (scene.brush.color.rgba()[at % 4] * alpha + 127) / 255
+  if scene.brush.is_eraser { (under, under) } else { (tint, tint) }
 }
 
 test "scrubbing only moves a pixel toward the paint, and never past the opacity" (seed: u64) {

@@ -16,12 +16,13 @@ pub data Scene {
 }
 
 // What's protected. With no `area`, there's no selection.
-pub data Limits { area: Rect? = none, bytes: List<u8> = [] }
+pub data Limits { area: Rect? = none, bytes: List<u8> = [], is_locked: Bool = false }
 
 pub fn Limits.unselected(self) -> Limits { Limits { ..self, area: none, bytes: [] } }
 
 pub fn Limits.set_on(self, edit canvas: Canvas) {
   if @area is some(area) { canvas.select(area, @bytes) }
+  canvas.set_alpha_lock(@is_locked)
 }
 
 pub fn Limits.allowed(self, x: Int, y: Int) -> Int {
@@ -31,11 +32,16 @@ pub fn Limits.allowed(self, x: Int, y: Int) -> Int {
 
 // A selection may be empty or narrow, and often runs to the canvas's edges.
 pub fn any_limits(edit rng: Rng, canvas: Rect) -> Limits {
-  if rng.below(4) == 0 { return Limits {} }
+  is_locked = rng.below(2) == 0
+  if rng.below(3) == 0 { return Limits { is_locked } }
   (left, right) = any_span(edit rng, canvas.right)
   (top, bottom) = any_span(edit rng, canvas.bottom)
   area = Rect { left, top, right, bottom }
-  Limits { area, bytes: List.filled_by(area.width() * area.height(), _ => any_byte(edit rng)) }
+  Limits {
+    area,
+    bytes: List.filled_by(area.width() * area.height(), _ => any_byte(edit rng)),
+    is_locked,
+  }
 }
 
 fn any_span(edit rng: Rng, length: Int) -> (Int, Int) {
@@ -53,7 +59,7 @@ pub fn Scene.new(seed: u64) -> Scene {
   }
 }
 
-// The same scene, with any mix of an eraser and a selection.
+// The same scene, with any mix of an eraser, a selection and the alpha lock.
 pub fn Scene.mixed(seed: u64) -> Scene {
   scene = Scene(seed)
   var rng = random.new(~seed)

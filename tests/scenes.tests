@@ -11,3 +11,13 @@ test "the scenes have opaque pictures, slow strokes and taps that drift" {
 
   expect 10 <= opaque <= 30 and slow >= 3 and taps >= 3
 }
+
+test "the mixed scenes have every mix of an eraser, a selection, the lock and a smudge" {
+  var mixes = Set<(Bool, Bool, Bool, Bool)>()
+  for seed in 0..100 {
+    Scene { brush, limits, .. } = Scene.mixed(u64(seed))
+    mixes.add((brush.is_eraser, limits.area is not none, limits.is_locked, brush.smudge > 0.0))
+  }
+
+  expect mixes.size == 16
+}

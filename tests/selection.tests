@@ -106,6 +106,8 @@ test "a selection that doesn't fit is refused, and so is any change during a str
   _ = canvas.add(line())
   expect canvas.select(square, List.filled(100, 255)) fails :already_painting
   expect canvas.clear_selection() fails :already_painting
+  expect canvas.set_alpha_lock(true) fails :already_painting
+  expect not canvas.is_alpha_locked()
   _ = canvas.add(line().repeat(9))
   _ = canvas.finish()
   expect_stripes(canvas)

@@ -124,9 +124,9 @@ proof fn is_in_the_strip(x: Extent, y: Extent, k: Int) {
     and index_of(column, row) == strip_at(x, y) * 16 + k
 }
 
-proof fn bare_is_unchanged(coat: Coat, under: u8, x: Int, y: Int, channel: Int) {
-  about coat.over(under, x, y, channel)
-  claim if coat.weight_at(x, y) == 0 { coat.over(under, x, y, channel) == under }
+proof fn bare_is_unchanged(coat: Coat, under: u8, alpha: u8, x: Int, y: Int, channel: Int) {
+  about coat.over(under, alpha, x, y, channel)
+  claim if coat.weight_at(x, y) == 0 { coat.over(under, alpha, x, y, channel) == under }
 }
 
 // There's no paint beside a band's patches.
@@ -160,53 +160,18 @@ proof fn is_bare(coat: Coat, left: Extent, top: Extent) {
   }
 }
 
-spec fn Coat.is_shown(self, picture: Image, shown: Pixels, x: Int, y: Int) -> Bool {
-  every k in 0..shown.size {
-    if x + k / channels < picture.width {
-      shown[k] == @shown(picture, x + k / channels, y, k % channels)
-    }
-  }
-}
-
-proof fn mixes_a_row(coat: Coat, paint: Pixels, strip: Strip, x: Extent, y: Extent, row: Quarter) {
-  require coat.is_paint(paint), coat.has_weights(strip, x, y)
+proof fn weighs_a_row(coat: Coat, strip: Strip, x: Extent, y: Extent, row: Quarter) {
+  require coat.has_weights(strip, x, y)
 
   spec weights = weights_of_row(strip, row)
-  claim every k in 0..paint.size {
-    every under: u8 {
-      if coat.history.canvas.has(x + k / channels, y + row) {
-        coat.ink.protection.mixed(under, paint[k], u8(weights[k / 2]), x + k / channels, y + row)
-          == coat.over(under, x + k / channels, y + row, k % channels)
-      }
+  claim every k in 0..group * channels {
+    if coat.history.canvas.has(x + k / channels, y + row) {
+      weights[k / 2] == coat.weight_at(x + k / channels, y + row)
     }
   } by {
     spec j = k / 16 * 16 + row * 4 + k / 4 % 4
     prove weights[k / 2] == strip[j] and j / 16 * 4 + j % 4 == k / channels and j / 4 % 4 == row
   }
-}
-
-proof fn shows_a_row(
-  coat: Coat,
-  picture: Image,
-  under: Pixels,
-  paint: Pixels,
-  strip: Strip,
-  x: Extent,
-  y: Extent,
-  row: Quarter,
-) {
-  require coat.history.canvas == picture.bounds(), y + row < picture.height
-  require picture.has_group(x, y + row, under), coat.is_paint(paint), coat.has_weights(strip, x, y)
-
-  claim coat.is_shown(
-    picture,
-    coat.ink.protection.mix_pixels(under, paint, weights_of_row(strip, row), x, y + row),
-    x,
-    y + row,
-  )
-  claim if every share in strip { share == 0 } { coat.is_shown(picture, under, x, y + row) }
-
-  mixes_a_row(coat, paint, strip, x, y, row)
 }
 
 // Whether the first `count` rows of a strip have been drawn, and nothing else has changed.
@@ -247,7 +212,7 @@ spec fn Coat.has_merged_strip(
   depth > 0 and rows.size == before.size and every i in 0..rows.size {
     rows[i]
       == if is_in_strip(layout.x(i), layout.y(i), part, x, y, count) {
-        @over(before[i], layout.x(i), layout.y(i), i % depth)
+        @over(before[i], alpha_beside(before, i, depth), layout.x(i), layout.y(i), i % depth)
       } else {
         before[i]
       }

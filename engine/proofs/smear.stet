@@ -47,6 +47,19 @@ spec fn keeps_faint_lanes<planes>(
   }
 }
 
+// Whether it has only changed in a run, and there only where the dab isn't faint.
+spec fn Cell.keeps_faint<planes>(
+  self,
+  before: Cell<planes>,
+  column: RunStart,
+  strengths: [F32; run],
+) -> Bool {
+  every i in 0..side * planes {
+    @levels[i] == before.levels[i]
+      or column <= i % side < column + run and not is_faint(strengths[i % side - column])
+  }
+}
+
 spec fn Cell.keeps<planes>(
   self,
   before: Cell<planes>,

@@ -75,7 +75,7 @@ pub proof fn mixes_by_its_opacity<planes>(
     identical(last.ink, wet.ink)
       and (last.over(under, x, y, channel) == under or any paint: u8 {
         last.over(under, x, y, channel)
-          == wet.ink.protection.mixed(under, paint, wet.ink.opacity, x, y)
+          == wet.ink.protection.mixed(under, paint, wet.ink.opacity, x, y, channel)
       })
   }
 
