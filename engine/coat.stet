@@ -6,7 +6,7 @@
 part proofs/coat
 
 import ./bands { pixels_for_threads }
-import ./blend { weight }
+import ./blend { mix_pixels, weight }
 import ./dab { Dab }
 import ./history { History, covered, keep_to_their_areas }
 import ./image { Image, channels }
@@ -209,6 +209,28 @@ pub simd fn Coat.draw<depth>(self, picture: Image, part: Rect, edit rows: [u8], 
 
   claim @has_drawn(picture, rows, old rows, part, frame, 0, part.bottom)
 
+  // With a loop of its own, a stroke pays nothing for protection that's off.
+  if @ink.protection.is_off() {
+    @draw_rows<depth>(false, picture, part, edit rows, frame)
+  } else {
+    @draw_rows<depth>(true, picture, part, edit rows, frame)
+  }
+}
+
+inline fn Coat.draw_rows<depth>(
+  self,
+  protects: Bool,
+  picture: Image,
+  part: Rect,
+  edit rows: [u8],
+  frame: Rect,
+) {
+  proved require depth == picture.depth, @history.canvas == picture.bounds()
+  proved require has_room(rows.size, part, frame, channels), part.is_inside(picture.bounds())
+  proved require protects or @ink.protection.is_off()
+
+  claim @has_drawn(picture, rows, old rows, part, frame, 0, part.bottom)
+
   (paint, opacity) = (pixels.all_of(@ink.rgba()), @ink.opacity)
   stride = frame.width() * channels
   for down in part.top / 4..(part.bottom + 3) / 4 {
@@ -233,13 +255,14 @@ pub simd fn Coat.draw<depth>(self, picture: Image, part: Rect, edit rows: [u8], 
       }
 
       prove @has_weights(strip, x, y)
-      @draw_strip<depth>(picture, x, y, paint, strip, has_paint, part, edit rows, frame)
+      @draw_strip<depth>(protects, picture, x, y, paint, strip, has_paint, part, edit rows, frame)
     }
   }
 }
 
 inline fn Coat.draw_strip<depth>(
   self,
+  protects: Bool,
   picture: Image,
   x: Extent,
   y: Extent,
@@ -255,6 +278,7 @@ inline fn Coat.draw_strip<depth>(
   proved require @is_paint(paint),
     @has_weights(strip, x, y),
     has_paint or every share in strip { share == 0 }
+  proved require protects or @ink.protection.is_off()
 
   claim @has_drawn_strip(picture, rows, old rows, part, frame, x, y, 4)
 
@@ -263,7 +287,7 @@ inline fn Coat.draw_strip<depth>(
       invariant @has_drawn_strip(picture, rows, old rows, part, frame, x, y, row)
 
       var shown = picture.load<depth>(x, y + row)
-      if has_paint { shown = @over_row(shown, paint, strip, x, y, row) }
+      if has_paint { shown = @over_row(protects, shown, paint, strip, x, y, row) }
       put_whole<channels>(edit rows, x, y + row, shown, part, frame)
     }
   } else {
@@ -272,7 +296,8 @@ inline fn Coat.draw_strip<depth>(
 
       if part.top <= y + row < part.bottom {
         under = picture.load<depth>(x, y + row)
-        put<channels>(edit rows, x, y + row, @over_row(under, paint, strip, x, y, row), part, frame)
+        shown = @over_row(protects, under, paint, strip, x, y, row)
+        put<channels>(edit rows, x, y + row, shown, part, frame)
       }
     }
   }
@@ -281,6 +306,7 @@ inline fn Coat.draw_strip<depth>(
 // Returns how one row of the strip at `x` and `y` looks over a group of pixels.
 inline fn Coat.over_row(
   self,
+  protects: Bool,
   under: Pixels,
   paint: Pixels,
   strip: Strip,
@@ -289,6 +315,7 @@ inline fn Coat.over_row(
   row: Quarter,
 ) -> Pixels {
   proved require @is_paint(paint), @has_weights(strip, x, y), y + row < max_distance
+  proved require protects or @ink.protection.is_off()
 
   claim every k in 0..result.size {
     if @history.canvas.has(x + k / channels, y + row) {
@@ -303,8 +330,9 @@ inline fn Coat.over_row(
   }
 
   proof weighs_a_row(self, strip, x, y, row)
-  laid = @ink.paint_on_pixels(under, paint)
-  @ink.protection.mix_pixels(under, laid, weights_of_row(strip, row), x, y + row)
+  weights = weights_of_row(strip, row)
+  if not protects { return mix_pixels(under, paint, weights) }
+  @ink.protection.mix_pixels(under, @ink.paint_on_pixels(under, paint), weights, x, y + row)
 }
 
 // Lays the coat's paint in a part into `rows`, which holds the picture's pixels in `frame`.
@@ -374,7 +402,8 @@ inline fn Coat.merge_strip<depth>(
 
     if part.top <= y + row < part.bottom {
       under = fetch<depth>(rows, x, y + row, part, frame)
-      put<depth>(edit rows, x, y + row, @over_row(under, paint, strip, x, y, row), part, frame)
+      shown = @over_row(not @ink.protection.is_off(), under, paint, strip, x, y, row)
+      put<depth>(edit rows, x, y + row, shown, part, frame)
     }
   }
 }

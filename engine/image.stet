@@ -203,7 +203,7 @@ inline fn Image.tile_row_at_depth<n>(self, x: Extent, y: Extent) -> [Pixels; 4] 
 
 pub inline fn Image.prefetch_tile_row<n>(self, x: Extent, y: AnyRow) {
   for line in 0..n {
-    @bytes.prefetch((y * @width + x) * min(n, @depth) + line * 64)
+    @bytes.prefetch((y * @width + x) * (if n == 3 { 3 } else { @depth }) + line * 64)
   }
 }
 

@@ -1,4 +1,4 @@
-// What a canvas protects from its strokes. Every byte that a stroke changes goes through here, so
+// What a canvas protects from its strokes. It's applied as a stroke is laid over the picture, so
 // what's protected is safe whatever the dabs have done.
 
 import ./blend { Weights, mix, mix_pixels, scale, scale_weights }

@@ -6,7 +6,7 @@
 part proofs/wet
 
 import ./bands { pixels_for_threads }
-import ./blend { Weights }
+import ./blend { Weights, mix_pixels }
 import ./dab { Dab, Position }
 import ./history { keep_to_their_areas }
 import ./image { Channel, Image, channels }
@@ -361,6 +361,27 @@ pub simd fn Wet.draw<planes>(self, picture: Image, part: Rect, edit rows: [u8], 
 
   claim @has_drawn(picture, rows, old rows, part, frame, 0, part.bottom)
 
+  // With a loop of its own, a stroke pays nothing for protection that's off.
+  if @ink.protection.is_off() {
+    @draw_rows(false, picture, part, edit rows, frame)
+  } else {
+    @draw_rows(true, picture, part, edit rows, frame)
+  }
+}
+
+inline fn Wet.draw_rows<planes>(
+  self,
+  protects: Bool,
+  picture: Image,
+  part: Rect,
+  edit rows: [u8],
+  frame: Rect,
+) {
+  proved require planes >= picture.depth, protects or @ink.protection.is_off()
+  proved require has_room(rows.size, part, frame, channels), part.is_inside(picture.bounds())
+
+  claim @has_drawn(picture, rows, old rows, part, frame, 0, part.bottom)
+
   opacity = @ink.opacity
   stride = frame.width() * channels
   untouched = Row<planes>.new()
@@ -374,7 +395,7 @@ pub simd fn Wet.draw<planes>(self, picture: Image, part: Rect, edit rows: [u8], 
         rows.prefetch(offset<channels>(x, y, frame) + stride + k * 64)
       }
 
-      shown = @tile_row(picture, row, number, y, opacity)
+      shown = @tile_row(protects, picture, row, number, y, opacity)
       if part.left <= x and x + side <= part.right {
         for k in 0..4 {
           invariant @has_drawn(picture, rows, old rows, part, frame, x + k * group, y)
@@ -397,6 +418,7 @@ pub simd fn Wet.draw<planes>(self, picture: Image, part: Rect, edit rows: [u8], 
 // Returns how one row of a tile looks.
 inline fn Wet.tile_row<planes>(
   self,
+  protects: Bool,
   picture: Image,
   row: Row<planes>,
   number: TileNumber,
@@ -404,7 +426,8 @@ inline fn Wet.tile_row<planes>(
   opacity: u8,
 ) -> [Pixels; 4] {
   proved require planes >= picture.depth, y < picture.height, opacity == @ink.opacity
-  proved require identical(row.cell(number), @cell_at(number, y))
+  proved require identical(row.cell(number), @cell_at(number, y)),
+    protects or @ink.protection.is_off()
 
   claim every k in 0..4 { @is_shown(picture, result[k], number * side + k * group, y) }
 
@@ -414,7 +437,7 @@ inline fn Wet.tile_row<planes>(
   if row.cell(number) is some(cell) { (shown, has_paint) = (cell.groups(), true) }
   spec paint = shown
   proof mixes_a_cell(self, number, y, paint)
-  if has_paint and opacity == 255 and @ink.protection.is_off() { return shown }
+  if has_paint and opacity == 255 and not protects { return shown }
   picture.prefetch_tile_row<planes>(x, y + 1)
   under = picture.tile_row<planes>(x, y)
   for k in 0..4 {
@@ -422,10 +445,12 @@ inline fn Wet.tile_row<planes>(
       if j < k { @is_shown(picture, shown[j], x + j * group, y) } else { shown[j] == paint[j] }
     }
 
-    shown[k] = if has_paint {
+    shown[k] = if not has_paint {
+      under[k]
+    } else if protects {
       @ink.protection.mix_pixels(under[k], shown[k], weights, x + k * group, y)
     } else {
-      under[k]
+      mix_pixels(under[k], shown[k], weights)
     }
   }
 
