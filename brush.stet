@@ -11,7 +11,7 @@ import ./engine/rows { has_room, layout_of, skips_rows }
 import ./engine/sample
 import ./engine/selection { Selection }
 import ./engine/settings
-import ./engine/stroke { Input, Stroke, shows_its_input }
+import ./engine/stroke { Input, Stroke, shows_its_input, shows_only_the_selection }
 
 pub type Brush = settings.Brush
 pub type Color = image.Color
@@ -269,7 +269,10 @@ pub fn Canvas.add(edit self, samples: [Sample]) -> Rect fails StrokeError {
   claim if succeeds { @differs_only_in(old self, result) }
 
   edit current = @stroke else fail :no_stroke
-  @protection.cut(current.add(@picture, samples))
+  proof shows_only_the_selection(current)
+  reached = current.add(@picture, samples)
+  proof shows_only_the_selection(current)
+  @protection.cut(reached)
 }
 
 // Makes the stroke a part of the picture, and returns the area that changed. That's empty unless
@@ -283,6 +286,7 @@ pub fn Canvas.finish(edit self) -> Rect fails StrokeError {
   claim if succeeds { @differs_only_in(old self, result) }
 
   current = @stroke.take() else fail :no_stroke
+  proof shows_only_the_selection(current)
   @protection.cut(current.finish(edit @picture))
 }
 
@@ -295,6 +299,7 @@ pub fn Canvas.cancel(edit self) -> Rect fails StrokeError {
   claim if succeeds { @differs_only_in(old self, result) }
 
   current = @stroke.take() else fail :no_stroke
+  proof shows_only_the_selection(current)
   @protection.cut(current.area)
 }
 

@@ -4,7 +4,7 @@ import ./brush { Brush, Canvas, Sample, shows_its_stroke }
 import ./engine/image { channels }
 import ./engine/rows { layout_of, skips_rows }
 import ./engine/spacing { Spacer, path_length }
-import ./engine/walk { all_dabs, is_under_ceiling, keeps_under_the_ceiling }
+import ./engine/walk { Ground, all_dabs, is_under_ceiling, keeps_under_the_ceiling }
 
 // Canceling gives back exactly the canvas that there was, whatever was painted meanwhile.
 pub fn paint_then_cancel(edit canvas: Canvas, brush: Brush, batches: [List<Sample>]) {
@@ -54,20 +54,8 @@ pub fn scrub(canvas: Canvas, brush: Brush, batches: [List<Sample>]) -> (List<u8>
   spec input = canvas.new_input(brush).plus(joined(batches))
   spec layout = layout_of(canvas.bounds(), channels)
   prove every i in 0..before.size {
-    is_under_ceiling(
-      before[i],
-      views.during[i],
-      canvas.allowed(layout.x(i), layout.y(i)),
-      brush,
-      i % channels,
-    )
-      and is_under_ceiling(
-        before[i],
-        views.finished[i],
-        canvas.allowed(layout.x(i), layout.y(i)),
-        brush,
-        i % channels,
-      )
+    is_under_ceiling(ground_at(canvas, before, i), views.during[i], brush, i % channels)
+      and is_under_ceiling(ground_at(canvas, before, i), views.finished[i], brush, i % channels)
   } by {
     spec dabs = all_dabs(brush, input.samples, canvas.bounds())
     keeps_under_the_ceiling(
@@ -94,15 +82,18 @@ pub fn scrub(canvas: Canvas, brush: Brush, batches: [List<Sample>]) -> (List<u8>
 }
 
 spec fn keeps_under(before: [u8], shown: [u8], canvas: Canvas, brush: Brush) -> Bool {
-  layout = layout_of(canvas.bounds(), channels)
   shown.size == before.size and every i in 0..shown.size {
-    is_under_ceiling(
-      before[i],
-      shown[i],
-      canvas.allowed(layout.x(i), layout.y(i)),
-      brush,
-      i % channels,
-    )
+    is_under_ceiling(ground_at(canvas, before, i), shown[i], brush, i % channels)
+  }
+}
+
+spec fn ground_at(canvas: Canvas, bytes: [u8], i: Int) -> Ground {
+  layout = layout_of(canvas.bounds(), channels)
+  Ground {
+    byte: bytes.get(i) else 0,
+    alpha: canvas.shown(layout.x(i), layout.y(i), 3),
+    allowed: canvas.allowed(layout.x(i), layout.y(i)),
+    is_locked: canvas.is_alpha_locked(),
   }
 }
 

@@ -287,6 +287,7 @@ inline fn Coat.draw_strip<depth>(
       invariant @has_drawn_strip(picture, rows, old rows, part, frame, x, y, row)
 
       var shown = picture.load<depth>(x, y + row)
+      proof shows_through(self, strip, x, y, row)
       if has_paint { shown = @over_row(protects, shown, paint, strip, x, y, row) }
       put_whole<channels>(edit rows, x, y + row, shown, part, frame)
     }

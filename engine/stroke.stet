@@ -14,7 +14,7 @@ import ./rows { alpha_beside, has_room, layout_of, skips_rows }
 import ./sample { Sample }
 import ./settings { Brush }
 import ./spacing { Spacer }
-import ./walk { Walk, all_dabs, painted, step, tap_dab, walk }
+import ./walk { Walk, all_dabs, keeps_what_is_protected, painted, step, tap_dab, walk }
 import ./wet { Wet, stamps_in_turn }
 
 // A stroke that doesn't smudge needs far less memory, and is quicker to stamp.

@@ -78,24 +78,25 @@ pub spec fn is_on_the_way(under: u8, shown: u8, paint: u8, opacity: u8) -> Bool 
     and 255 * (Int(shown) - under).abs() <= (Int(paint) - under).abs() * opacity + 127
 }
 
-spec fn paint_of(brush: Brush, channel: Channel) -> u8 {
-  if brush.is_eraser { 0 } else { brush.color.rgba()[channel] }
+// What a stroke finds at one channel of a pixel. `allowed` is the pixel's byte in the selection.
+pub spec data Ground { byte: u8, alpha: u8, allowed: u8, is_locked: Bool }
+
+spec fn paint_for(ground: Ground, brush: Brush, channel: Channel) -> u8 {
+  match (brush.is_eraser, ground.is_locked) {
+    (false, false) => brush.color.rgba()[channel]
+    (false, true) => scale(brush.color.rgba()[channel], ground.alpha)
+    (true, false) => 0
+    (true, true) => ground.byte
+  }
 }
 
-// A smudge's paint is whatever it has dragged there, so it may go toward either end. `allowed` is
-// the pixel's byte in the selection.
-pub spec fn is_under_ceiling(
-  under: u8,
-  shown: u8,
-  allowed: u8,
-  brush: Brush,
-  channel: Channel,
-) -> Bool {
+// A smudge's paint is whatever it has dragged there, so it may go toward either end.
+pub spec fn is_under_ceiling(ground: Ground, shown: u8, brush: Brush, channel: Channel) -> Bool {
   opaque
 
-  opacity = scale(brush.opacity, allowed)
+  (under, opacity) = (ground.byte, scale(brush.opacity, ground.allowed))
   if brush.smudge == 0.0 {
-    return is_on_the_way(under, shown, paint_of(brush, channel), opacity)
+    return is_on_the_way(under, shown, paint_for(ground, brush, channel), opacity)
   }
 
   is_on_the_way(under, shown, 0, opacity) or is_on_the_way(under, shown, 255, opacity)
@@ -113,35 +114,57 @@ pub proof fn keeps_under_the_ceiling(
 ) {
   spec under = picture.byte(x, y, channel)
   spec allowed = protection.allowed(x, y)
-  claim is_under_ceiling(
-    under,
-    painted(picture, protection, brush, dabs, x, y, channel),
+  spec ground = Ground {
+    byte: under,
+    alpha: picture.byte(x, y, 3),
     allowed,
+    is_locked: protection.is_alpha_locked,
+  }
+
+  claim is_under_ceiling(
+    ground,
+    painted(picture, protection, brush, dabs, x, y, channel),
     brush,
     channel,
   )
 
   spec opacity = scale(brush.opacity, allowed)
-  mix_stays_under(
-    under,
-    paint_of(brush, channel),
-    scale(weight(covered(dabs, x, y), brush.opacity), allowed),
-    opacity,
-  )
+  spec ink = Ink(brush, protection)
+  spec share = weight(covered(dabs, x, y), brush.opacity)
+  scales_in_order(share, brush.opacity, allowed)
+  mix_stays_under(under, paint_for(ground, brush, channel), scale(share, allowed), opacity)
   prove every paint: u8 {
     is_on_the_way(under, mix(under, paint, opacity), if paint < under { 0 } else { 255 }, opacity)
   }
 
-  mixes_by_its_opacity(Wet<3>.new(Ink(brush, protection)), picture, dabs, under, x, y, channel)
-  mixes_by_its_opacity(
-    Wet<channels>.new(Ink(brush, protection)),
-    picture,
-    dabs,
-    under,
-    x,
-    y,
-    channel,
-  )
+  mixes_by_its_opacity(Wet<3>.new(ink), picture, dabs, under, x, y, channel)
+  mixes_by_its_opacity(Wet<channels>.new(ink), picture, dabs, under, x, y, channel)
+}
+
+// No number of dabs changes an unselected pixel, or a locked alpha.
+pub proof fn keeps_what_is_protected(
+  picture: Image,
+  protection: Protection,
+  brush: Brush,
+  dabs: [Dab],
+  x: Extent,
+  y: Extent,
+  channel: Channel,
+) {
+  spec under = picture.byte(x, y, channel)
+  claim if protection.allowed(x, y) == 0 or protection.is_alpha_locked and channel == 3 {
+    painted(picture, protection, brush, dabs, x, y, channel) == under
+  }
+
+  spec ink = Ink(brush, protection)
+  mixes_by_its_opacity(Wet<3>.new(ink), picture, dabs, under, x, y, channel)
+  mixes_by_its_opacity(Wet<channels>.new(ink), picture, dabs, under, x, y, channel)
+}
+
+proof fn scales_in_order(less: u8, more: u8, share: u8) {
+  require less <= more
+
+  claim scale(less, share) <= scale(more, share)
 }
 
 proof fn mix_stays_under(under: u8, paint: u8, share: u8, opacity: u8) {

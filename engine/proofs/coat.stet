@@ -174,6 +174,19 @@ proof fn weighs_a_row(coat: Coat, strip: Strip, x: Extent, y: Extent, row: Quart
   }
 }
 
+proof fn shows_through(coat: Coat, strip: Strip, x: Extent, y: Extent, row: Quarter) {
+  require coat.has_weights(strip, x, y)
+
+  claim every column in x..x + group {
+    if every share in strip { share == 0 } { coat.weight_at(column, y + row) == 0 }
+  } by {
+    spec j = (column - x) / 4 * 16 + row * 4 + (column - x) % 4
+    prove j / 16 * 4 + j % 4 == column - x and j / 4 % 4 == row
+    prove not coat.history.canvas.has(column, y + row)
+      or strip[j] == coat.weight_at(column, y + row)
+  }
+}
+
 // Whether the first `count` rows of a strip have been drawn, and nothing else has changed.
 spec fn Coat.has_drawn_strip(
   self,

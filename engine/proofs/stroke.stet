@@ -113,3 +113,25 @@ pub proof fn shows_its_input(stroke: Stroke, x: Extent, y: Extent, channel: Chan
   claim stroke.area.has(x, y)
     or stroke.shown(x, y, channel) == stroke.input.picture.byte(x, y, channel)
 }
+
+// Whatever its dabs did, it doesn't show where nothing is selected.
+pub proof fn shows_only_the_selection(stroke: Stroke) {
+  spec input = stroke.input
+  claim every x: Extent {
+    every y: Extent {
+      every channel: Channel {
+        if input.picture.bounds().has(x, y) and input.protection.allowed(x, y) == 0 {
+          stroke.shown(x, y, channel) == input.picture.byte(x, y, channel)
+            and input.finished(x, y, channel) == input.picture.byte(x, y, channel)
+        }
+      }
+    }
+  } by {
+    spec dabs = all_dabs(input.brush, input.samples, input.picture.bounds())
+    keeps_what_is_protected(input.picture, input.protection, input.brush, dabs, x, y, channel)
+    keeps_what_is_protected(
+      input.picture, input.protection, input.brush, stroke.stamped, x, y, channel,
+    )
+    if input.picture.bounds().has(x, y) { shows_its_input(stroke, x, y, channel) }
+  }
+}
