@@ -73,6 +73,7 @@ pub fn Canvas.new(width: Extent, height: Extent, background: Color? = none) -> C
   claim never panics
   claim not result.is_painting()
     and result.bounds() == Rect { left: 0, top: 0, right: width, bottom: height }
+  claim result.selected() is none and not result.is_alpha_locked()
 
   pixel = background.map(color => color.rgba()) else [0; channels]
   Canvas { picture: Image.filled(width, height, pixel) }
@@ -86,6 +87,8 @@ pub fn Canvas.from_premultiplied(width: Extent, height: Extent, take bytes: List
     not result.is_painting()
       and result.bounds() == Rect { left: 0, top: 0, right: width, bottom: height }
   }
+
+  claim if succeeds { result.selected() is none and not result.is_alpha_locked() }
 
   // Leaving out an opaque picture's alphas loses nothing.
   claim if succeeds {
@@ -110,7 +113,19 @@ pub fn Canvas.is_alpha_locked(self) -> Bool { @protection.is_alpha_locked }
 
 // Whether two canvases are the same, apart from a stroke that's in progress.
 pub spec fn Canvas.has_picture_of(self, other: Canvas) -> Bool {
-  identical(@picture, other.picture) and identical(@protection, other.protection)
+  identical(@picture, other.picture) and @has_protection_of(other)
+}
+
+// Whether two canvases have the same selection, and the same setting of the lock.
+pub spec fn Canvas.has_protection_of(self, other: Canvas) -> Bool {
+  identical(@protection, other.protection)
+}
+
+// The selection's rectangle, if there's one.
+pub spec fn Canvas.selected(self) -> Rect? { @protection.selection?.area }
+
+pub spec fn Canvas.is_in_selection(self, area: Rect) -> Bool {
+  if @selected() is some(selected) { area.is_inside(selected) } else { true }
 }
 
 // Returns a pixel's byte in the selection, or 255 if there's no selection.
@@ -210,6 +225,19 @@ pub fn Canvas.select(edit self, area: Rect, take bytes: List<u8>)
       and (old bytes).size == area.width() * area.height())
   claim if fails { identical(self, old self) }
   claim @differs_only_in(old self, Rect.empty())
+    and @is_alpha_locked() == (old self).is_alpha_locked()
+  claim if succeeds {
+    @selected() == some(area) and every x: Extent {
+      every y: Extent {
+        @allowed(x, y)
+          == if area.has(x, y) {
+            (old bytes)[(y - area.top) * area.width() + x - area.left]
+          } else {
+            0
+          }
+      }
+    }
+  }
 
   if @is_painting() { fail StrokeError.already_painting }
   if area.right > @picture.width or area.bottom > @picture.height {
@@ -228,6 +256,8 @@ pub fn Canvas.clear_selection(edit self) fails StrokeError {
   claim fails == (old self).is_painting()
   claim if fails { identical(self, old self) }
   claim @differs_only_in(old self, Rect.empty())
+    and @is_alpha_locked() == (old self).is_alpha_locked()
+  claim if succeeds { @selected() is none }
 
   if @is_painting() { fail :already_painting }
   @protection.selection = none
@@ -240,6 +270,8 @@ pub fn Canvas.set_alpha_lock(edit self, is_on: Bool) fails StrokeError {
   claim fails == (old self).is_painting()
   claim if fails { identical(self, old self) }
   claim @differs_only_in(old self, Rect.empty())
+    and identical(@protection.selection, old @protection.selection)
+  claim if succeeds { @is_alpha_locked() == is_on }
 
   if @is_painting() { fail :already_painting }
   @protection.is_alpha_locked = is_on
@@ -266,7 +298,9 @@ pub fn Canvas.add(edit self, samples: [Sample]) -> Rect fails StrokeError {
   claim succeeds == (old self).is_painting()
   claim @is_painting() == (old self).is_painting() and @has_picture_of(old self)
   claim if (old self).input() is some(input) { identical(@input(), some(input.plus(samples))) }
-  claim if succeeds { @differs_only_in(old self, result) }
+  claim if succeeds {
+    @differs_only_in(old self, result) and @is_in_selection(result)
+  }
 
   edit current = @stroke else fail :no_stroke
   proof shows_only_the_selection(current)
@@ -281,9 +315,12 @@ pub fn Canvas.finish(edit self) -> Rect fails StrokeError {
   claim never panics except [hypot_is_wrong]
   claim terminates
   claim succeeds == (old self).is_painting() and not @is_painting()
+  claim @has_protection_of(old self)
   claim if fails { identical(self, old self) }
   claim if (old self).input() is some(input) { @shows(input) }
-  claim if succeeds { @differs_only_in(old self, result) }
+  claim if succeeds {
+    @differs_only_in(old self, result) and @is_in_selection(result)
+  }
 
   current = @stroke.take() else fail :no_stroke
   proof shows_only_the_selection(current)
@@ -296,7 +333,9 @@ pub fn Canvas.cancel(edit self) -> Rect fails StrokeError {
   claim terminates
   claim succeeds == (old self).is_painting()
   claim not @is_painting() and @has_picture_of(old self)
-  claim if succeeds { @differs_only_in(old self, result) }
+  claim if succeeds {
+    @differs_only_in(old self, result) and @is_in_selection(result)
+  }
 
   current = @stroke.take() else fail :no_stroke
   proof shows_only_the_selection(current)

@@ -4,6 +4,7 @@ import ./brush { Brush, Canvas, Sample, shows_its_stroke }
 import ./engine/image { channels }
 import ./engine/rows { layout_of, skips_rows }
 import ./engine/spacing { Spacer, path_length }
+import ./engine/stroke { input_keeps_protection }
 import ./engine/walk { Ground, all_dabs, is_under_ceiling, keeps_under_the_ceiling }
 
 // Canceling gives back exactly the canvas that there was, whatever was painted meanwhile.
@@ -95,6 +96,51 @@ spec fn ground_at(canvas: Canvas, bytes: [u8], i: Int) -> Ground {
     allowed: canvas.allowed(layout.x(i), layout.y(i)),
     is_locked: canvas.is_alpha_locked(),
   }
+}
+
+// No brush changes a byte of an unselected pixel, or an alpha while it's locked.
+pub fn paint_over_protection(
+  canvas: Canvas,
+  brush: Brush,
+  batches: [List<Sample>],
+) -> (List<u8>, Views) {
+  require not canvas.is_painting()
+
+  spec layout = layout_of(canvas.bounds(), channels)
+  claim succeeds and every i, byte in result.0 {
+    if canvas.allowed(layout.x(i), layout.y(i)) == 0
+        or canvas.is_alpha_locked() and i % channels == 3 {
+      result.1.during[i] == byte and result.1.finished[i] == byte
+    }
+  }
+
+  before = pixels(canvas)
+  views = paint(canvas, brush, batches)
+  spec input = canvas.new_input(brush).plus(joined(batches))
+  prove every i, byte in before {
+    if canvas.allowed(layout.x(i), layout.y(i)) == 0
+        or canvas.is_alpha_locked() and i % channels == 3 {
+      views.during[i] == byte and views.finished[i] == byte
+    }
+  } by {
+    input_keeps_protection(input, layout.x(i), layout.y(i), i % channels)
+  }
+
+  (before, views)
+}
+
+// An eraser that doesn't smudge never raises a byte, and changes none while the alpha is locked.
+pub fn erase(canvas: Canvas, brush: Brush, batches: [List<Sample>]) -> (List<u8>, Views) {
+  require not canvas.is_painting(), brush.is_eraser, brush.smudge == 0.0
+
+  claim succeeds
+    and every i, byte in result.0 { result.1.during[i] <= byte and result.1.finished[i] <= byte }
+
+  claim if succeeds and canvas.is_alpha_locked() {
+    result.1.during == result.0 and result.1.finished == result.0
+  }
+
+  scrub(canvas, brush, batches)
 }
 
 pub type Ending = finish | cancel | still_painting

@@ -127,11 +127,19 @@ pub proof fn shows_only_the_selection(stroke: Stroke) {
       }
     }
   } by {
-    spec dabs = all_dabs(input.brush, input.samples, input.picture.bounds())
-    keeps_what_is_protected(input.picture, input.protection, input.brush, dabs, x, y, channel)
-    keeps_what_is_protected(
-      input.picture, input.protection, input.brush, stroke.stamped, x, y, channel,
-    )
+    input_keeps_protection(input, x, y, channel)
     if input.picture.bounds().has(x, y) { shows_its_input(stroke, x, y, channel) }
   }
+}
+
+pub proof fn input_keeps_protection(input: Input, x: Extent, y: Extent, channel: Channel) {
+  spec protection = input.protection
+  spec under = input.picture.byte(x, y, channel)
+  claim if protection.allowed(x, y) == 0 or protection.is_alpha_locked and channel == 3 {
+    input.during(x, y, channel) == under and input.finished(x, y, channel) == under
+  }
+
+  spec dabs = all_dabs(input.brush, input.samples, input.picture.bounds())
+  keeps_what_is_protected(input.picture, protection, input.brush, input.walk().dabs, x, y, channel)
+  keeps_what_is_protected(input.picture, protection, input.brush, dabs, x, y, channel)
 }
