@@ -2,11 +2,11 @@
 
 import io
 import math { pi }
-import ../brush { Brush, Canvas, Color, Sample }
+import ../brush { Brush, Canvas, Color, Rect, Sample }
 import ./bmp
 
 const width = 960
-const height = 680
+const height = 880
 
 const cream = Color { red: 250, green: 246, blue: 236 }
 const navy = Color { red: 24, green: 36, blue: 72 }
@@ -57,6 +57,27 @@ fn Window.stripes(edit self, left: F64, y: F64) {
   }
 }
 
+// Selects a disc, with an edge that's a pixel soft.
+fn Window.select_disc(edit self, x: Int, y: Int, radius: Int) {
+  area = Rect { left: x - radius, top: y - radius, right: x + radius, bottom: y + radius }
+  bytes = List.filled_by(area.width() * area.height(), i => {
+    (across, down) = (i % area.width() - radius, i / area.width() - radius)
+    distance = (F64(across) + 0.5).hypot(F64(down) + 0.5)
+    u8((255.0 * (F64(radius) - distance)).to_int_clamped(0, 255))
+  })
+
+  @canvas.select(area, bytes)
+}
+
+// Returns the screen over gray squares, which show where it's transparent.
+fn Window.over_checks(self) -> List<u8> {
+  List.filled_by(@screen.size, i => {
+    (x, y, alpha) = (i / 4 % width, i / 4 / width, @screen[i / 4 * 4 + 3])
+    check = if i % 4 == 3 or (x / 10 + y / 10) % 2 == 0 { 255 } else { 204 }
+    @screen[i] + u8(check * (255 - alpha) / 255)
+  })
+}
+
 fn main() {
   canvas = Canvas.new(width, height, cream)
   var window = Window { screen: canvas.read(canvas.bounds()), canvas }
@@ -95,12 +116,29 @@ fn main() {
   window.stripes(520.0, 560.0)
   window.paint(Brush { ..finger, color: gold, flow: 0.02, grain: 0.5 }, wave(520.0, 560.0))
 
+  // An airbrush that stops at the edge of a selection, and an eraser that's free of it again.
+  for i, color in [red, gold, teal] {
+    window.select_disc(100 + 140 * i, 760, 64)
+    window.paint(Brush { ..airbrush, color }, scribble(40.0, 760.0))
+  }
+
+  window.canvas.clear_selection()
+  window.paint(Brush { size: 30.0, is_eraser: true }, wave(40.0, 760.0))
+
+  // A soft shape on an erased patch, which is shaded with its alpha locked, so nothing spills.
+  patch = [Sample(590.0, 760.0), Sample(860.0, 760.0)]
+  window.paint(Brush { size: 170.0, hardness: 1.0, spacing: 0.02, is_eraser: true }, patch)
+  window.paint(Brush { size: 60.0, color: gold, hardness: 0.7 }, wave(520.0, 760.0))
+  window.canvas.set_alpha_lock(true)
+  window.paint(airbrush, [Sample(590.0, 795.0), Sample(860.0, 795.0)])
+  window.canvas.set_alpha_lock(false)
+
   // A slip of the hand, which is canceled and leaves no trace.
   window.canvas.begin(Brush { size: 300.0 })
   _ = window.canvas.add(scribble(250.0, 360.0))
   restored = window.canvas.cancel()
   window.canvas.refresh(restored, edit window.screen)
 
-  io.save("strokes.bmp", bmp.encode(width, height, window.screen))
+  io.save("strokes.bmp", bmp.encode(width, height, window.over_checks()))
   Console.print("wrote strokes.bmp")
 }
