@@ -1,10 +1,10 @@
-// Checks that a frame takes no longer for coming at the end of a long stroke. test/pace.sh runs it,
-// since only the built program can be timed.
+// Checks that a frame takes no longer for coming at the end of a long stroke, and a stroke none
+// for having a large selection. test/pace.sh runs it, since only the built program can be timed.
 //
 // It prints each kind of stroke that slows down.
 
 import math { tau }
-import ../brush { Brush, Canvas, Color, Sample }
+import ../brush { Brush, Canvas, Color, Rect, Sample }
 
 const length = 100_000
 const breadth = 160
@@ -44,8 +44,34 @@ fn time_loop(edit canvas: Canvas, brush: Brush, heading: Heading, run_up: Int) -
   least
 }
 
+// Returns the least time that a whole stroke of one dab takes, with a square selected.
+fn time_dot(edit canvas: Canvas, brush: Brush, side: Int) -> Duration {
+  canvas.select(Rect { left: 0, top: 0, right: side, bottom: side }, List.filled(side * side, 200))
+  var least = 1h
+  for _ in 0..30 {
+    began = Clock.monotonic()
+    canvas.begin(brush)
+    changed = canvas.add([Sample(32.0, 32.0)])
+    _ = canvas.read(changed)
+    _ = canvas.finish()
+    least = min(least, Clock.monotonic() - began)
+  }
+
+  least
+}
+
 fn main() -> u8 {
   var code: u8 = 0
+  for smudge in [0.0, 0.5] {
+    var canvas = Canvas.new(4000, 4000)
+    brush = Brush { size: 60.0, smudge }
+    (small, large) = (time_dot(edit canvas, brush, 64), time_dot(edit canvas, brush, 4000))
+    if large > small * most_slowdown {
+      Console.print("smudge {smudge}, a large selection: {small} became {large}")
+      code = 1
+    }
+  }
+
   for heading in Heading.all {
     (width, height) = if heading.down == 0 { (length, breadth) } else { (breadth, length) }
     var canvas = Canvas.new(width, height, Color { red: 255, green: 255, blue: 255 })

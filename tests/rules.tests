@@ -122,5 +122,7 @@ test "pixels stay premultiplied" (seed: u64) {
   scene = each_scene(seed)
   var canvas = scene.start()
   _ = canvas.add(scene.samples)
-  for pixel in pixels(canvas).chunks(4) { expect pixel.max() == pixel[3] }
+  during = pixels(canvas)
+  _ = canvas.finish()
+  for pixel in (during + pixels(canvas)).chunks(4) { expect pixel.max() == pixel[3] }
 }
