@@ -213,13 +213,19 @@ pub simd fn Smear.apply<planes>(
     }
   }
 
-  @put_down(
-    edit row.cells.range(first, end),
-    chord,
-    carried[..size],
-    upcoming,
-    proof_only(picture.bounds()),
-  )
+  // Between opaque pixels, the lock's formula gives just what's laid.
+  edit cells = row.cells.range(first, end)
+  if planes == channels and @is_alpha_locked {
+    @put_down<planes, 3>(edit cells, chord, carried[..size], upcoming, proof_only(picture.bounds()))
+  } else {
+    @put_down<planes, planes>(
+      edit cells,
+      chord,
+      carried[..size],
+      upcoming,
+      proof_only(picture.bounds()),
+    )
+  }
 }
 
 inline fn Smear.drags_onto(self, y: Extent) -> Bool { @dragged.top <= y < @dragged.bottom }
@@ -258,8 +264,9 @@ inline fn Smear.pick_up<planes>(
 const tile_columns: List<F32> = List.filled_by(side, i => F32(i))
 
 // Smears a chord's cells with what was picked up for it. Beyond the chord, `carried` may have
-// anything, since the dab has no strength there.
-simd fn Smear.put_down<planes>(
+// anything, since the dab has no strength there. Only the first `unlocked` planes may change, which
+// is known as it's built so that other smudges don't pay for the lock.
+simd fn Smear.put_down<planes, unlocked>(
   self,
   edit cells: [Slot<planes>],
   chord: Chord,
@@ -284,7 +291,7 @@ simd fn Smear.put_down<planes>(
   for i, edit slot in cells {
     edit cell = slot else panic("apply has made the cells")
     upcoming.prefetch(first + i + behind)
-    @smear_cell(
+    @smear_cell<planes, unlocked>(
       edit cell.value,
       first + i,
       chord,
@@ -298,7 +305,7 @@ simd fn Smear.put_down<planes>(
 }
 
 // Smears one cell. What lands on it starts at `from` in each plane of `carried`.
-inline fn Smear.smear_cell<planes>(
+inline fn Smear.smear_cell<planes, unlocked>(
   self,
   edit cell: Cell<planes>,
   number: TileNumber,
@@ -321,9 +328,7 @@ inline fn Smear.smear_cell<planes>(
     (column, x) = (half * run, number * side + half * run)
     if x + run <= chord.left or x >= chord.right { continue }
     strengths = @strengths(footprint, chord, x, column, depths, canvas)
-
-    // Between opaque pixels, the lock's formula gives just what's laid.
-    if planes == channels and @is_alpha_locked {
+    if unlocked < planes {
       @smear_locked_run(edit cell, column, x, chord.y, strengths, carried, from + column, stride)
     } else {
       @smear_run(edit cell, column, x, chord.y, strengths, carried, from + column, stride)
