@@ -2,7 +2,8 @@
 
 A Stet package that turns stylus samples into painted strokes. It stamps soft dabs along the pen's
 path, spaced by distance and placed between pixels, with pressure, tilt, paper grain, smudging and a
-ceiling on each stroke's opacity.
+ceiling on each stroke's opacity. Any brush can erase, and a selection and an alpha lock protect
+parts of the picture.
 
 Add it to your program with `stet add PATH_TO_THIS_FOLDER paint/brush`, and then:
 
@@ -27,8 +28,9 @@ fn main() {
 }
 ```
 
-demo/main.stet paints a sheet of ink, airbrush, chalk, marker and smudge strokes, and is a good
-place to start. `stet build demo/main.stet -o tmp/demo && tmp/demo` writes it to strokes.bmp.
+demo/main.stet paints a sheet of ink, airbrush, chalk, marker and smudge strokes, with a selection,
+an eraser and the alpha lock in its last row. It's a good place to start.
+`stet build demo/main.stet -o tmp/demo && tmp/demo` writes it to strokes.bmp.
 
 ## Calls
 Pixels go in and out as rows of RGBA bytes, from the top down, with premultiplied alpha.
@@ -43,6 +45,8 @@ Pixels go in and out as rows of RGBA bytes, from the top down, with premultiplie
 | `finish()`, `cancel()` | Keep it or throw it away, and return the rectangle that changed. |
 | `read(area)` | Returns an area's pixels, with the current stroke showing. |
 | `refresh(area, edit screen)` | Writes them into your own buffer of the canvas's size. |
+| `select(area, bytes)`, `clear_selection()` | Confine strokes to a selection, or free them. |
+| `set_alpha_lock(is_on)`, `is_alpha_locked()` | Keep every pixel's alpha as it is, or ask whether that's on. |
 
 | Brush setting | Default | Meaning |
 |-|-|-|
@@ -57,9 +61,46 @@ Pixels go in and out as rows of RGBA bytes, from the top down, with premultiplie
 | `pressure_size` | 1 | How much of the size is lost as the pressure falls to 0 |
 | `pressure_flow` | 0 | The same for flow and smudge |
 | `tilt_stretch` | 0 | How many diameters longer a dab gets as the pen leans from upright to flat |
+| `is_eraser` | false | Whether its paint is transparency, in place of its color |
 
 A setting that's out of range panics, so check a user's input first, with `Fraction.of(x)`,
 `Diameter.of(x)`, `Spacing.of(x)` or `Stretch.of(x)`. Positions and sizes go up to a million pixels.
+
+## Erasing and protecting
+These three work together, and with every brush setting.
+
+```stet
+// Erase at most half, with a soft edge.
+canvas.begin(Brush { size: 40.0, is_eraser: true, opacity: 128 })
+_ = canvas.add(samples)
+_ = canvas.finish()
+
+// From now on, paint only in this square, and only where there's paint already.
+square = Rect { left: 100, top: 100, right: 200, bottom: 200 }
+canvas.select(square, List.filled(square.width() * square.height(), 255))
+canvas.set_alpha_lock(true)
+```
+
+**An eraser** paints (0, 0, 0, 0), and its opacity is the most that one stroke takes away. If it
+smudges, each dab drags first and then erases. It works on opaque canvases too.
+
+**A selection** is a rectangle, with a byte for each of its pixels, row by row. That byte scales the
+stroke's opacity there: 255 paints as with no selection, 128 allows about half, and 0 protects the
+pixel. Everything outside the rectangle counts as 0, so an empty one protects the whole picture.
+The stroke is otherwise worked out as if there were no selection, and a smudge can drag paint in
+from outside. Returned rectangles are cut to the selection's. `select` fails with a
+`SelectionError` if the rectangle reaches outside the canvas or the count of bytes is wrong.
+
+**The alpha lock** makes paint, and whatever is dragged, change only a pixel's color. With alphas as
+fractions, each color byte moves toward this, with the dab's usual strength:
+
+    laid byte × pixel's alpha + pixel's byte × (1 − laid alpha)
+
+So transparent pixels stay transparent, dragging transparency changes nothing, and an eraser takes
+nothing away.
+
+A new canvas has no selection, and its lock is off. Both last until you change them. During a stroke
+that fails with `StrokeError.already_painting`, and a call that fails changes nothing.
 
 ## Tilt
 Tilts mean what a browser's `tiltX` and `tiltY` do, so you can pass those on. Seen from above, the
@@ -102,6 +143,17 @@ bench/main.stet times single frames. With a 2,000-pixel brush on four cores, one
 Dabs are spaced by their width, so a long, thin nib costs more. One of 2 by 2,000 pixels takes about
 10 ms a frame, and falls behind if it smudges.
 
+It also times the 2,000-pixel brush with each mix of the three, on a canvas that has alphas and is
+all selected. These are the milliseconds for an average frame. Erasing costs no more than painting,
+and the worst frame of any mix takes about 5 ms on four cores, or 12 on one.
+
+| | Four cores | Smudging | One core | Smudging |
+|-|-|-|-|-|
+| Nothing protected | 0.4 | 1.1 | 1.7 | 3.2 |
+| A selection | 0.5 | 1.4 | 2.1 | 3.9 |
+| The alpha lock | 0.5 | 1.5 | 1.8 | 5.2 |
+| Both | 0.6 | 1.6 | 2.1 | 5.2 |
+
 A call with enough to do shares it among the cores, and `STET_CORES` or your program's
 `cores.at_most` limits those. The benchmarks don't wait between frames. A real program's threads
 would fall asleep there, so expect frames of under 0.1 ms to take their time for one core.
@@ -111,17 +163,29 @@ patches of 64 by 16 pixels that it has reached. A smudge takes twice what the ca
 64 pixels. Each also has an index that spans the gaps between the places that it has been, at about
 2% of what paint there would take.
 
+An opaque canvas grows to 4 bytes a pixel when an eraser's stroke is first finished on it, unless
+its alpha is locked. That `finish` pauses for 10 to 30 ms at 4K, and holds both copies while it does.
+An eraser that smudges takes 8 bytes a pixel where it has been, even before then.
+
+A selection takes a byte for each pixel of its rectangle. `select` copies it once, and strokes share
+that copy. It doesn't make a stroke cheaper, since dabs are stamped outside it too. The lock takes
+no memory.
+
 ## What's proved and what's tested
-These are proved for any brush, picture and samples. The first five are laws in proved.stet, which
-make the real calls.
+These are proved for any brush, picture and samples, with any mix of an eraser, a selection and the
+alpha lock. The first seven are laws in proved.stet, which make the real calls.
 - **Grouping.** A stroke reads the same however its samples are grouped into calls, both while it's
   being painted and once it's finished.
 - **The ceiling.** However long a stroke is, a byte only moves toward the brush's color, and at most
   the opacity's share of the way there, rounded to the nearest byte. If the brush smudges, it moves
-  at most that share of the way to 0 or to 255.
+  at most that share of the way to 0 or to 255. The opacity is first scaled by the selection. An
+  eraser's color is transparency, and under the lock, a color is scaled by the pixel's alpha.
+- **Protection.** No brush changes a byte of an unselected pixel, or an alpha while it's locked,
+  during its stroke or after it.
+- **An eraser that doesn't smudge** never raises a byte, and changes none while the alpha is locked.
 - **Canceling** leaves exactly the canvas that there was.
-- **Rectangles.** A screen that redraws only the returned rectangles is never stale. That they're no
-  larger than they need be is only tested.
+- **Rectangles.** A screen that redraws only the returned rectangles is never stale, and none
+  goes outside the selection's. That they're no larger than they need be is only tested.
 - **Taps.** If the brush doesn't ignore pressure, and the path is shorter than its diameter at the
   firmest sample or than one pixel, the spacer gives a dab with at least nine tenths of that
   sample's pressure. Where the extra dab goes, that it drags nothing and that other strokes get none
@@ -134,11 +198,14 @@ make the real calls.
 - **Skipping, if the brush doesn't smudge.** Each pixel is blended once, with the weight that all
   the dabs add up to when they're worked out for that pixel alone. So the bands, patches and blocks
   that are skipped or taken as solid make no difference, however F32s round.
-- **A smudging dab** changes nothing outside its box. What it does inside is only tested.
+- **A smudging dab** changes nothing outside its box. What it does inside is only tested, with
+  the lock or without.
 - `read` and `refresh` give an area's pixels, and `refresh` leaves the rest of the screen alone. A
   loaded picture reads back as it was given.
+- `select`, `clear_selection` and `set_alpha_lock` set what they're given and change no pixel. They
+  fail just when this page says, and then change nothing. No stroke changes what they set.
 - `begin`, `add`, `finish` and `cancel` fail exactly when they're called out of order.
-- Those four, `read` and `refresh` always end. Neither they nor making a canvas can panic, with the
+- Those seven, `read` and `refresh` always end. Neither they nor making a canvas can panic, with the
   one exception below, though they may run out of memory. The build still checks some indexes at run
   time, and `stet add` counts those as unproved, since their proofs go through these claims.
 
@@ -151,13 +218,15 @@ The proofs stop at three places:
 - They assume that threads and vectors give a plain loop's results.
 
 Only tested, on random brushes, on opaque and transparent pictures, and on leaps, slow strokes and
-taps:
+taps. The first four are also tested with each mix of the three:
 - The pixels match those of a plain floating-point painter, apart from rounding.
 - They're exactly those of a plain engine that skips nothing (tests/plain.stet), and so are the
   rectangles.
+- A pixel that's selected at 255 is as it would be with no selection.
+- If no color byte is above its alpha, no stroke makes one so.
 - A smudge has no strength beside the part of a row that it visits, and is solid where it takes
-  itself to be. Cutting it into jobs changes nothing. It only moves a byte toward the brush's
-  color or something in the picture.
+  itself to be. Cutting it into jobs changes nothing. Unless the alpha is locked, it only
+  moves a byte toward the brush's color or something in the picture.
 - A slow pen and a fast one put dabs in the same places.
 - A tap gets its extra dab at its firmest sample, unless it has its dot already. Lifting the pen
   drags no paint.
@@ -166,5 +235,5 @@ taps:
   test/sitting.sh checks a whole sitting.
 
 That a stroke takes memory only where it has been is tested on single dabs of any shape.
-test/pace.sh checks that a long stroke doesn't slow the brush down. Speed is otherwise only
-measured.
+test/pace.sh checks that neither a long stroke nor a large selection slows the brush down. Speed is
+otherwise only measured.

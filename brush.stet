@@ -245,7 +245,7 @@ pub fn Canvas.select(edit self, area: Rect, take bytes: List<u8>)
   }
 
   if bytes.size != area.width() * area.height() { fail SelectionError.wrong_byte_count }
-  bytes.shrink_to_fit()
+  bytes.shrink_to_fit()  // The caller's list may once have held a larger selection.
   @protection.selection = Selection { area, bytes: Frozen.of(bytes) }
 }
 
