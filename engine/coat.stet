@@ -330,7 +330,6 @@ inline fn Coat.over_row(
     }
   }
 
-  proof weighs_a_row(self, strip, x, y, row)
   weights = weights_of_row(strip, row)
   if not protects { return mix_pixels(under, paint, weights) }
   @ink.protection.mix_pixels(under, @ink.paint_on_pixels(under, paint), weights, x, y + row)

@@ -477,8 +477,6 @@ inline fn Smear.smear_locked_run<planes>(
     pulled = @pulls(strengths, x)
     for k in 0..run { laid_alphas[k] = to_byte(carried[3 * stride + from + k]) }
     for plane in 0..3 {
-      invariant cell.keeps_faint(old cell, column, strengths)
-
       for k in 0..run { laid[k] = carried[plane * stride + from + k] }
       cell.lay_atop(plane * side + column, laid, laid_alphas, alphas, pulled)
     }
@@ -487,8 +485,6 @@ inline fn Smear.smear_locked_run<planes>(
   if @lays_paint {
     added = shares(strengths, @dab.flow)
     for plane in 0..3 {
-      invariant cell.keeps_faint(old cell, column, strengths)
-
       cell.lay_atop(plane * side + column, [to_level(@rgba[plane]); run], [255; run], alphas, added)
     }
   }

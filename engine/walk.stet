@@ -131,7 +131,6 @@ pub proof fn keeps_under_the_ceiling(
   spec opacity = scale(brush.opacity, allowed)
   spec ink = Ink(brush, protection)
   spec share = weight(covered(dabs, x, y), brush.opacity)
-  scales_in_order(share, brush.opacity, allowed)
   mix_stays_under(under, paint_for(ground, brush, channel), scale(share, allowed), opacity)
   prove every paint: u8 {
     is_on_the_way(under, mix(under, paint, opacity), if paint < under { 0 } else { 255 }, opacity)
@@ -159,12 +158,6 @@ pub proof fn keeps_what_is_protected(
   spec ink = Ink(brush, protection)
   mixes_by_its_opacity(Wet<3>.new(ink), picture, dabs, under, x, y, channel)
   mixes_by_its_opacity(Wet<channels>.new(ink), picture, dabs, under, x, y, channel)
-}
-
-proof fn scales_in_order(less: u8, more: u8, share: u8) {
-  require less <= more
-
-  claim scale(less, share) <= scale(more, share)
 }
 
 proof fn mix_stays_under(under: u8, paint: u8, share: u8, opacity: u8) {

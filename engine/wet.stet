@@ -469,6 +469,7 @@ pub simd fn Wet.merge<planes>(self, part: Rect, edit rows: [u8], frame: Rect) {
     row = row_at(@rows, y) else untouched
     upcoming = row_at(@rows, y + 1) else untouched
     for number in part.left / side..(part.right + side - 1) / side {
+      // The cells before this one are done, and the rest are untouched, so none is mixed twice.
       invariant @has_merged(rows, old rows, part, frame, number * side, y)
 
       upcoming.prefetch(number)

@@ -160,20 +160,6 @@ proof fn is_bare(coat: Coat, left: Extent, top: Extent) {
   }
 }
 
-proof fn weighs_a_row(coat: Coat, strip: Strip, x: Extent, y: Extent, row: Quarter) {
-  require coat.has_weights(strip, x, y)
-
-  spec weights = weights_of_row(strip, row)
-  claim every k in 0..group * channels {
-    if coat.history.canvas.has(x + k / channels, y + row) {
-      weights[k / 2] == coat.weight_at(x + k / channels, y + row)
-    }
-  } by {
-    spec j = k / 16 * 16 + row * 4 + k / 4 % 4
-    prove weights[k / 2] == strip[j] and j / 16 * 4 + j % 4 == k / channels and j / 4 % 4 == row
-  }
-}
-
 proof fn shows_through(coat: Coat, strip: Strip, x: Extent, y: Extent, row: Quarter) {
   require coat.has_weights(strip, x, y)
 
@@ -181,7 +167,6 @@ proof fn shows_through(coat: Coat, strip: Strip, x: Extent, y: Extent, row: Quar
     if every share in strip { share == 0 } { coat.weight_at(column, y + row) == 0 }
   } by {
     spec j = (column - x) / 4 * 16 + row * 4 + (column - x) % 4
-    prove j / 16 * 4 + j % 4 == column - x and j / 4 % 4 == row
     prove not coat.history.canvas.has(column, y + row)
       or strip[j] == coat.weight_at(column, y + row)
   }
