@@ -35,10 +35,10 @@ Rules 1, 2, 3, 5 and 6 hold with any mix of the eraser, the selection and the al
 - A returned rectangle is the box around the call's dabs, cut to the canvas and then to the
   selection's rectangle. It can include pixels that stayed the same, even if they're protected.
 - The pen may leave the canvas and come back, and the spacing carries on while it's away.
-- A wild sample is neither refused nor skipped. The path is walked dab by dab even off the canvas, so
-  a fine brush takes about a second for the longest leap, or two if its nib leans.
-- The opacity ceiling covers smudging: a smudge at half opacity moves a pixel at most halfway to what
-  was dragged onto it.
+- A wild sample is neither refused nor skipped. The path is walked dab by dab even off the canvas,
+  so a fine brush takes about a second for the longest leap, or two if its nib leans.
+- The opacity ceiling covers smudging: a smudge at half opacity moves a pixel at most halfway to
+  what was dragged onto it.
 - Paint builds up in 128ths of a byte's steps, so a flow below 0.008 can stop short of the opacity:
   by 1 step at 0.004, by 4 at 0.001 and by 43 at 0.0001. A flow of 0.00001 paints nothing.
 - Colors are mixed as they're stored, with no gamma correction. Loaded pixels are taken to be

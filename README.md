@@ -107,8 +107,8 @@ Tilts mean what a browser's `tiltX` and `tiltY` do, so you can pass those on. Se
 pen points along (tan `tilt_x`, tan `tilt_y`), and its lean from upright is the arctangent of that
 vector's length. A dab is stretched along the pen, evenly with the lean.
 
-If just one tilt is 90 or -90, the pen lies flat along that axis. If both are, it lies flat along the
-diagonal that their signs give. Each tilt changes steadily between samples.
+If just one tilt is 90 or -90, the pen lies flat along that axis. If both are, it lies flat along
+the diagonal that their signs give. Each tilt changes steadily between samples.
 
 ## Taps
 A nib lands lightly and slides, so dabs that are spaced by distance can miss a tap's pressure.
@@ -145,7 +145,8 @@ Dabs are spaced by their width, so a long, thin nib costs more. One of 2 by 2,00
 
 It also times the 2,000-pixel brush with each mix of the three, on a canvas that has alphas and is
 all selected. These are the milliseconds for an average frame. Erasing costs no more than painting,
-and the worst frame of any mix takes about 5 ms on four cores, or 12 on one.
+and the worst frame of any mix takes about 5 ms on four cores, or 12 on one. When the server is
+busy, all of these are up to two thirds more.
 
 | | Four cores | Smudging | One core | Smudging |
 |-|-|-|-|-|
@@ -159,13 +160,13 @@ A call with enough to do shares it among the cores, and `STET_CORES` or your pro
 would fall asleep there, so expect frames of under 0.1 ms to take their time for one core.
 
 A canvas takes 4 bytes a pixel, or 3 if it starts out opaque. A stroke takes 2 more, but only in the
-patches of 64 by 16 pixels that it has reached. A smudge takes twice what the canvas does, in runs of
-64 pixels. Each also has an index that spans the gaps between the places that it has been, at about
-2% of what paint there would take.
+patches of 64 by 16 pixels that it has reached. A smudge takes twice what the canvas does, in runs
+of 64 pixels. Each also has an index that spans the gaps between the places that it has been, at
+about 2% of what paint there would take.
 
 An opaque canvas grows to 4 bytes a pixel when an eraser's stroke is first finished on it, unless
-its alpha is locked. That `finish` pauses for 10 to 30 ms at 4K, and holds both copies while it does.
-An eraser that smudges takes 8 bytes a pixel where it has been, even before then.
+its alpha is locked. That `finish` pauses for 10 to 40 ms at 4K, and holds both copies while it
+does. An eraser that smudges takes 8 bytes a pixel where it has been, even before then.
 
 A selection takes a byte for each pixel of its rectangle. `select` copies it once, and strokes share
 that copy. It doesn't make a stroke cheaper, since dabs are stamped outside it too. The lock takes
