@@ -50,5 +50,7 @@ Rules 1, 2, 3, 5 and 6 hold with any mix of the eraser, the selection and the al
   one side of a protected strip can come out on the other.
 - The selection scales how much of the stroke shows at a pixel, and rounds that to 255ths. So on a
   soft edge, selecting at 102 can differ by one step from an opacity of 102.
+- Under the lock, paint that doesn't smudge moves a byte toward its color times the pixel's alpha,
+  rounded to a whole byte.
 - An empty selection is refused like any other if its edges are outside the canvas.
 - During a stroke, even a call that would leave the selection or the lock as it is gets refused.

@@ -185,20 +185,31 @@ fn near(center: F64, brush: Brush, count: Int) -> List<Int> {
 
 // The engine rounds to a byte twice, by up to half a level each time. Each mixing also rounds
 // twice, by up to half of 1/128 of a level. A pixel that no dab reached has to be exactly as it
-// was, and so does an unselected one. One that's partly selected is rounded once more.
-fn tolerance(touches: Int, allowed: Int) -> F64 {
+// was, and so does an unselected one. One that's partly selected is rounded once more, and so is
+// the color of locked paint that doesn't smudge.
+fn tolerance(scene: Scene, touches: Int, pixel: Int) -> F64 {
+  allowed = scene.limits.allowed(pixel % width, pixel / width)
   if touches == 0 or allowed == 0 { return 0.0 }
-  1.01 + F64(touches) / 128.0 + if allowed < 255 { 0.5 } else { 0.0 }
+  is_tinted = scene.limits.is_locked and scene.brush.smudge == 0.0 and not scene.brush.is_eraser
+  1.01 + F64(touches) / 128.0 + 0.5 * F64(Int(allowed < 255) + Int(is_tinted))
 }
 
-test "the engine paints what the plain painter does" (seed: u64) {
-  scene = each_scene(seed)
+fn expect_as_painted(scene: Scene) {
   var canvas = scene.start()
   _ = canvas.add(scene.samples)
   _ = canvas.finish()
   (expected, touches) = painted(scene)
   for i, byte in pixels(canvas) {
-    allowed = scene.limits.allowed(i / 4 % width, i / 4 / width)
-    expect F64(byte).is_near(expected[i], tolerance(touches[i / 4], allowed))
+    expect F64(byte).is_near(expected[i], tolerance(scene, touches[i / 4], i / 4))
   }
+}
+
+test "the engine paints what the plain painter does" (seed: u64) {
+  expect_as_painted(each_scene(seed))
+}
+
+// A blue of 43 at an alpha of 181 is 30.52, which is rounded to 31. With a weight of 164.4 rounded
+// to 164, a byte of 181 becomes 84.53 and so 85, where the plain painter has 83.97.
+test "so it does where all three of locked paint's roundings go the same way" {
+  expect_as_painted(Scene.mixed(16401040846013081268))
 }
