@@ -1,7 +1,10 @@
 # Notes
 
 ## Open questions about the spec
-None.
+- Should a write obey the selection and the alpha lock? The ticket for writes names neither, and
+  rule 9 says that what's protected never changes. Skipping those bytes would break rule 12, so a
+  write that would change one is refused whole. Undoing the last stroke still works, but to undo
+  one from before the selection or the lock changed, a program may have to lift them first.
 
 ## Rules that must always hold
 1. My stroke has the same pixels however its samples were grouped into calls.
@@ -16,11 +19,18 @@ None.
    firmest pressure, however the pen skidded. That width is measured along the pen's path.
 8. My nib lies the way that my pen leans, and one lean stretches it equally in every direction.
 9. What I've protected never changes: no byte of an unselected pixel, and no alpha while it's
-   locked, whatever the brush.
+   locked, whatever the brush or the patch that's written.
 10. An eraser that doesn't smudge never raises a byte.
 11. If no color byte of my picture is above its alpha, no stroke makes one so.
+12. A write is all or nothing. Either it's refused and changes nothing, or its rectangle then reads
+    as I gave it, and no other pixel changes.
+13. Straight after finishing a stroke, writing back what I read before it gives me exactly the
+    picture that I had.
+14. A write's time and memory follow the patch's size, apart from the one pause when an opaque
+    canvas is given a patch that isn't.
+15. Later strokes treat written pixels exactly like loaded ones.
 
-Rules 1, 2, 3, 5 and 6 hold with any mix of the eraser, the selection and the alpha lock.
+Rules 1, 2, 3, 5, 6 and 13 hold with any mix of the eraser, the selection and the alpha lock.
 
 ## Other rules
 - The path runs straight from each sample to the next, with no smoothing. The first sample always
@@ -32,8 +42,10 @@ Rules 1, 2, 3, 5 and 6 hold with any mix of the eraser, the selection and the al
   at the next sample.
 - A dab that's less than a pixel wide is drawn a pixel wide, and fainter in proportion to its area.
 - Tilt stretches a dab's soft edge too, so even a hard nib has softer tips than sides.
-- A returned rectangle is the box around the call's dabs, cut to the canvas and then to the
+- A stroke's returned rectangle is the box around the call's dabs, cut to the canvas and then to the
   selection's rectangle. It can include pixels that stayed the same, even if they're protected.
+- A write returns the rectangle that it was given, even if no pixel changed.
+- A write replaces a partly selected pixel whole, since the selection only scales strokes.
 - The pen may leave the canvas and come back, and the spacing carries on while it's away.
 - A wild sample is neither refused nor skipped. The path is walked dab by dab even off the canvas,
   so a fine brush takes about a second for the longest leap, or two if its nib leans.
@@ -41,8 +53,8 @@ Rules 1, 2, 3, 5 and 6 hold with any mix of the eraser, the selection and the al
   what was dragged onto it.
 - Paint builds up in 128ths of a byte's steps, so a flow below 0.008 can stop short of the opacity:
   by 1 step at 0.004, by 4 at 0.001 and by 43 at 0.0001. A flow of 0.00001 paints nothing.
-- Colors are mixed as they're stored, with no gamma correction. Loaded pixels are taken to be
-  premultiplied, and aren't checked.
+- Colors are mixed as they're stored, with no gamma correction. Loaded and written pixels are taken
+  to be premultiplied, and aren't checked.
 - There's one paper. It's fixed to the canvas, repeats every 256 pixels, and affects smudging too.
 - Smudging moves paint by whole pixels, includes the stroke's own paint, drags transparency like any
   color unless the alpha is locked, and brings nothing in from outside the canvas.
@@ -52,5 +64,6 @@ Rules 1, 2, 3, 5 and 6 hold with any mix of the eraser, the selection and the al
   soft edge, selecting at 102 can differ by one step from an opacity of 102.
 - Under the lock, paint that doesn't smudge moves a byte toward its color times the pixel's alpha,
   rounded to a whole byte.
-- An empty selection is refused like any other if its edges are outside the canvas.
-- During a stroke, even a call that would leave the selection or the lock as it is gets refused.
+- An empty selection or patch is refused like any other if its edges are outside the canvas.
+- During a stroke, even a call that would leave the selection or the lock as it is gets refused, and
+  so does an empty write.
