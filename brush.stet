@@ -60,6 +60,18 @@ SelectionError is Shown {
   }
 }
 
+// Why a patch of pixels can't be written.
+pub type WriteError = wrong_byte_count | outside_canvas
+
+WriteError is Shown {
+  fn text(self) -> Text {
+    match self {
+      :wrong_byte_count => "the patch doesn't have four bytes for each pixel of its rectangle"
+      :outside_canvas => "the patch reaches outside the canvas"
+    }
+  }
+}
+
 // A picture to paint on. Its pixels go in and out as rows of premultiplied RGBA bytes.
 //
 // The current stroke is kept apart from the picture until it's finished. Reading shows both.
@@ -377,6 +389,16 @@ pub fn Canvas.refresh(self, area: Rect, edit screen: [u8]) fails PixelError {
   @check_inside(area)
   if screen.size != @picture.width * @picture.height * channels { fail :wrong_buffer_size }
   @draw(area, edit screen, @bounds())
+}
+
+// Replaces the pixels of an area with `bytes`, which are as `read` gives them, and returns the area
+// to redraw.
+pub fn Canvas.write(edit self, area: Rect, bytes: [u8]) -> Rect fails WriteError | StrokeError {
+  if @is_painting() { fail StrokeError.already_painting }
+  if area.right > @picture.width or area.bottom > @picture.height { fail WriteError.outside_canvas }
+  if bytes.size != area.width() * area.height() * channels { fail WriteError.wrong_byte_count }
+  @picture.write(area, bytes)
+  area
 }
 
 fn Canvas.check_inside(self, area: Rect) fails PixelError {

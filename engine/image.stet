@@ -2,7 +2,7 @@
 
 import ./pixels { Pixels, group }
 import ./rect { Extent, Rect }
-import ./rows { finds_a_byte, has_room, layout_of, offset, put }
+import ./rows { fetch, finds_a_byte, has_room, layout_of, offset, put }
 import ./tiles { side }
 
 pub const channels = 4
@@ -17,7 +17,7 @@ pub fn Color.rgba(self) -> [u8; channels] { [@red, @green, @blue, 255] }
 pub type Depth = Int where 3 <= it <= channels
 
 // The rows run from top to bottom, with no padding, and have `depth` bytes for each pixel. An
-// opaque picture's alphas are left out, until an eraser needs them.
+// opaque picture's alphas are left out, until an eraser or a write needs them.
 pub data Image { width: Extent, height: Extent, depth: Depth, bytes: List<u8> }
   where bytes.size == width * height * depth
 
@@ -255,6 +255,31 @@ simd fn Image.draw_at_depth<n>(self, part: Rect, edit rows: [u8], frame: Rect) {
       @prefetch<n>(x, y + 1)
       rows.prefetch(offset<channels>(x, y, frame) + stride)
       put<channels>(edit rows, x, y, @load<n>(x, y), part, frame)
+    }
+  }
+}
+
+// Replaces an area's pixels with those in `rows`. An opaque picture only grows if they need it to.
+pub fn Image.write(edit self, area: Rect, rows: [u8]) {
+  proved require area.is_inside(@bounds()), rows.size == area.width() * area.height() * channels
+
+  if area.is_empty() { return }
+  if @depth == 3 and is_opaque(rows) {
+    @write_at_depth<3>(area, rows)
+  } else {
+    @add_alphas()
+    @write_at_depth<channels>(area, rows)
+  }
+}
+
+simd fn Image.write_at_depth<n>(edit self, area: Rect, rows: [u8]) {
+  proved require n == @depth, has_room(rows.size, area, area, channels), area.is_inside(@bounds())
+
+  canvas = @bounds()
+  for y in area.top..area.bottom {
+    for across in 0..area.width().ceil_div(group) {
+      x = area.left + across * group
+      put<n>(edit @bytes[..], x, y, fetch<channels>(rows, x, y, area, area), area, canvas)
     }
   }
 }

@@ -166,3 +166,13 @@ pub fn PlainStroke.pixels(self) -> List<u8> {
     u8((@picture[i] * (255 - weight) + paint * weight + 127) / 255)
   })
 }
+
+// Returns a picture with an area's pixels replaced.
+pub fn written(take picture: List<u8>, canvas: Rect, area: Rect, bytes: [u8]) -> List<u8> {
+  for i, byte in bytes {
+    (x, y) = (area.left + i / 4 % area.width(), area.top + i / 4 / area.width())
+    picture[(y * canvas.width() + x) * 4 + i % 4] = byte
+  }
+
+  picture
+}

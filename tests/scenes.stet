@@ -30,18 +30,22 @@ pub fn Limits.allowed(self, x: Int, y: Int) -> Int {
   if area.has(x, y) { @bytes[(y - area.top) * area.width() + x - area.left] } else { 0 }
 }
 
-// A selection may be empty or narrow, and often runs to the canvas's edges.
 pub fn any_limits(edit rng: Rng, canvas: Rect) -> Limits {
   is_locked = rng.below(2) == 0
   if rng.below(3) == 0 { return Limits { is_locked } }
-  (left, right) = any_span(edit rng, canvas.right)
-  (top, bottom) = any_span(edit rng, canvas.bottom)
-  area = Rect { left, top, right, bottom }
+  area = any_area(edit rng, canvas)
   Limits {
     area,
     bytes: List.filled_by(area.width() * area.height(), _ => any_byte(edit rng)),
     is_locked,
   }
+}
+
+// It may be empty or narrow, and often runs to the canvas's edges.
+pub fn any_area(edit rng: Rng, canvas: Rect) -> Rect {
+  (left, right) = any_span(edit rng, canvas.right)
+  (top, bottom) = any_span(edit rng, canvas.bottom)
+  Rect { left, top, right, bottom }
 }
 
 fn any_span(edit rng: Rng, length: Int) -> (Int, Int) {
