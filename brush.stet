@@ -61,13 +61,14 @@ SelectionError is Shown {
 }
 
 // Why a patch of pixels can't be written.
-pub type WriteError = wrong_byte_count | outside_canvas
+pub type WriteError = wrong_byte_count | outside_canvas | protected
 
 WriteError is Shown {
   fn text(self) -> Text {
     match self {
       :wrong_byte_count => "the patch doesn't have four bytes for each pixel of its rectangle"
       :outside_canvas => "the patch reaches outside the canvas"
+      :protected => "the patch would change an unselected pixel or a locked alpha"
     }
   }
 }
@@ -392,11 +393,12 @@ pub fn Canvas.refresh(self, area: Rect, edit screen: [u8]) fails PixelError {
 }
 
 // Replaces the pixels of an area with `bytes`, which are as `read` gives them, and returns the area
-// to redraw.
+// to redraw. The area may cover what's protected, so long as those bytes stay as they are.
 pub fn Canvas.write(edit self, area: Rect, bytes: [u8]) -> Rect fails WriteError | StrokeError {
   if @is_painting() { fail StrokeError.already_painting }
   if area.right > @picture.width or area.bottom > @picture.height { fail WriteError.outside_canvas }
   if bytes.size != area.width() * area.height() * channels { fail WriteError.wrong_byte_count }
+  if not @protection.permits(@picture, area, bytes) { fail WriteError.protected }
   @picture.write(area, bytes)
   area
 }

@@ -1,10 +1,11 @@
-// What a canvas protects from its strokes. It's applied as a stroke is laid over the picture, so
-// what's protected is safe whatever the dabs have done.
+// What a canvas protects from its strokes and writes. It's applied as a stroke is laid over the
+// picture, so what's protected is safe whatever the dabs have done. A write is checked beforehand.
 
 import ./blend { Weights, mix, mix_pixels, scale, scale_weights }
-import ./image { channels }
-import ./pixels { Pixels }
+import ./image { Image, channels }
+import ./pixels { Pixels, group }
 import ./rect { Extent, Rect }
+import ./rows { fetch, has_room }
 import ./selection { Selection }
 
 pub data Protection { selection: Selection? = none, is_alpha_locked: Bool = false }
@@ -59,4 +60,51 @@ pub inline fn Protection.mix_pixels(
   }
 
   mixed
+}
+
+// Whether writing `rows` over an area of a picture would leave all that's protected as it is.
+pub fn Protection.permits(self, picture: Image, area: Rect, rows: [u8]) -> Bool {
+  proved require area.is_inside(picture.bounds()),
+    rows.size == area.width() * area.height() * channels
+
+  if @is_off() or area.is_empty() { return true }
+  if picture.depth == 3 {
+    @permits_at_depth<3>(picture, area, rows)
+  } else {
+    @permits_at_depth<channels>(picture, area, rows)
+  }
+}
+
+simd fn Protection.permits_at_depth<n>(self, picture: Image, area: Rect, rows: [u8]) -> Bool {
+  proved require n == picture.depth, area.is_inside(picture.bounds())
+  proved require has_room(rows.size, area, area, channels)
+
+  for y in area.top..area.bottom {
+    for across in 0..area.width().ceil_div(group) {
+      x = area.left + across * group
+      given = fetch<channels>(rows, x, y, area, area)
+      if not @permits_pixels(picture.load<n>(x, y), given, x, y, area.right) { return false }
+    }
+  }
+
+  true
+}
+
+// Does the same for those pixels of the group from `x` on that are left of `right`.
+inline fn Protection.permits_pixels(
+  self,
+  under: Pixels,
+  given: Pixels,
+  x: Extent,
+  y: Extent,
+  right: Extent,
+) -> Bool {
+  allowed = if @selection is some(selection) { selection.load(x, y) } else { [u8(255); group] }
+  var is_harmed = false
+  for k in 0..under.size {
+    is_kept = (allowed[k / channels] == 0) | (@is_alpha_locked & (k % channels == 3))
+    is_harmed |= is_kept & (under[k] != given[k]) & (x + k / channels < right)
+  }
+
+  not is_harmed
 }

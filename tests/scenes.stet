@@ -30,6 +30,12 @@ pub fn Limits.allowed(self, x: Int, y: Int) -> Int {
   if area.has(x, y) { @bytes[(y - area.top) * area.width() + x - area.left] } else { 0 }
 }
 
+// Whether it protects a byte of the patch that's for an area.
+pub fn Limits.keeps(self, area: Rect, at: Int) -> Bool {
+  @allowed(area.left + at / 4 % area.width(), area.top + at / 4 / area.width()) == 0
+    or @is_locked and at % 4 == 3
+}
+
 pub fn any_limits(edit rng: Rng, canvas: Rect) -> Limits {
   is_locked = rng.below(2) == 0
   if rng.below(3) == 0 { return Limits { is_locked } }

@@ -98,3 +98,59 @@ test "any patch changes just its own pixels, which then paint like loaded ones" 
   expect canvas.finish() == loaded.finish()
   expect pixels(canvas) == pixels(loaded)
 }
+
+test "a write that would change an unselected pixel is refused whole, until the selection goes" {
+  var canvas = Canvas.new(200, 200, white)
+  area = each(square, Rect { ..square, right: 11 }, Rect.empty())
+  canvas.select(area, [u8(255), 255, 255, 0][..area.width() * area.height()])
+  expect canvas.write(square, patch) fails :protected
+  expect pixels(canvas).all(byte => byte == 255)
+
+  canvas.clear_selection()
+  _ = canvas.write(square, patch)
+  expect canvas.read(square) == patch
+}
+
+test "a write replaces partly selected pixels whole, and may cover others that it leaves alone" {
+  var canvas = Canvas.new(200, 200, white)
+  canvas.select(square, [1, 128, 255, 0])
+  bytes = patch[..12] + white_pixel
+  expect canvas.write(square, bytes) == square
+  expect canvas.read(square) == bytes
+}
+
+test "under the lock, a write can change colors, and is refused if it would change an alpha" {
+  var canvas = Canvas.new(200, 200, white)
+  canvas.set_alpha_lock(true)
+  expect canvas.write(square, patch) fails :protected
+  expect pixels(canvas).all(byte => byte == 255)
+  _ = canvas.write(square, black_pixel.repeat(4))
+  expect canvas.read(square) == black_pixel.repeat(4)
+}
+
+// The patch has the picture's own bytes wherever those are protected, until one bit is flipped.
+test "a write is refused just when it would change a protected byte" (seed: u64) {
+  scene = Scene.mixed(seed)
+  var canvas = scene.start(), rng = random.new(seed +% 1)
+  _ = canvas.cancel()
+  area = any_area(edit rng, canvas.bounds())
+  var bytes = any_picture(edit rng, area.width() * area.height(), is_opaque: seed % 2 == 0)
+  for at, byte in canvas.read(area) {
+    if scene.limits.keeps(area, at) { bytes[at] = byte }
+  }
+
+  var is_refused = false
+  if not bytes.is_empty() {
+    at = rng.below(bytes.size)
+    bytes[at] ^= 1
+    is_refused = scene.limits.keeps(area, at)
+  }
+
+  if is_refused {
+    expect canvas.write(area, bytes) fails :protected
+    expect pixels(canvas) == scene.picture
+  } else {
+    expect canvas.write(area, bytes) == area
+    expect pixels(canvas) == written(scene.picture, canvas.bounds(), area, bytes)
+  }
+}
