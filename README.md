@@ -3,7 +3,7 @@
 A Stet package that turns stylus samples into painted strokes. It stamps soft dabs along the pen's
 path, spaced by distance and placed between pixels, with pressure, tilt, paper grain, smudging and a
 ceiling on each stroke's opacity. Any brush can erase, and a selection and an alpha lock protect
-parts of the picture.
+parts of the picture. Any part can be read and written back, to undo or to paste.
 
 Add it to your program with `stet add PATH_TO_THIS_FOLDER paint/brush`, and then:
 
@@ -45,6 +45,7 @@ Pixels go in and out as rows of RGBA bytes, from the top down, with premultiplie
 | `finish()`, `cancel()` | Keep it or throw it away, and return the rectangle that changed. |
 | `read(area)` | Returns an area's pixels, with the current stroke showing. |
 | `refresh(area, edit screen)` | Writes them into your own buffer of the canvas's size. |
+| `write(area, bytes)` | Replaces an area's pixels, and returns the rectangle to redraw. |
 | `select(area, bytes)`, `clear_selection()` | Confine strokes to a selection, or free them. |
 | `set_alpha_lock(is_on)`, `is_alpha_locked()` | Keep every pixel's alpha as it is, or ask whether that's on. |
 
@@ -88,7 +89,7 @@ smudges, each dab drags first and then erases. It works on opaque canvases too.
 stroke's opacity there: 255 paints as with no selection, 128 allows about half, and 0 protects the
 pixel. Everything outside the rectangle counts as 0, so an empty one protects the whole picture.
 The stroke is otherwise worked out as if there were no selection, and a smudge can drag paint in
-from outside. Returned rectangles are cut to the selection's. `select` fails with a
+from outside. A stroke's rectangles are cut to the selection's. `select` fails with a
 `SelectionError` if the rectangle reaches outside the canvas or the count of bytes is wrong.
 
 **The alpha lock** makes paint, and whatever is dragged, change only a pixel's color. With alphas as
@@ -101,6 +102,49 @@ nothing away.
 
 A new canvas has no selection, and its lock is off. Both last until you change them. During a stroke
 that fails with `StrokeError.already_painting`, and a call that fails changes nothing.
+
+## Writing and undoing
+`write` takes a rectangle and its pixels, as `read` gives them. They replace what was there, alphas
+included, with no blending, and aren't checked for being premultiplied. It returns the rectangle that
+it was given. A write is all or nothing, and these are all the reasons for refusing one, in the order
+that they're tested:
+
+| Reason | When |
+|-|-|
+| `StrokeError.already_painting` | A stroke is in progress. |
+| `WriteError.outside_canvas` | The rectangle reaches outside the canvas, even if it's empty. |
+| `WriteError.wrong_byte_count` | There aren't exactly four bytes for each of its pixels. |
+| `WriteError.protected` | It would change a byte of an unselected pixel, or an alpha while that's locked. |
+
+A patch may cover what's protected, so long as it leaves those bytes as they are. A partly selected
+pixel is replaced whole.
+
+The canvas keeps no history. To undo a stroke, write back what was there before it. You only learn
+where a stroke has been as it's painted, so keep a second canvas one stroke behind, and read that:
+
+```stet
+// Once, when the picture is opened.
+var behind = copy canvas
+
+// Add up the stroke's rectangles, and include finish's, since a tap gets a dab then.
+var area = Rect.empty()
+canvas.begin(brush)
+for samples in frames { area = area.union(canvas.add(samples)) }
+area = area.union(canvas.finish())
+
+// Keep these two in your history, with the area.
+(before, after) = (behind.read(area), canvas.read(area))
+_ = behind.write(area, after)
+
+// Undo. To redo, do the same with `after`.
+changed = canvas.write(area, before)
+canvas.refresh(changed, edit screen)
+_ = behind.write(area, before)
+```
+
+Make the copy before you select or lock anything, and give it each patch that you write. Undoing a
+stroke is never refused under the selection and the lock that it was painted with. If they've changed
+since, it may be, so clear them for the write and then set them again.
 
 ## Tilt
 Tilts mean what a browser's `tiltX` and `tiltY` do, so you can pass those on. Seen from above, the
