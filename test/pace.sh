@@ -1,6 +1,6 @@
 #!/bin/sh
-# Checks that neither a long stroke nor a large selection slows the brush down. On one core, the
-# other scripts disturb the times least.
+# Checks that neither a long stroke nor a large selection slows the brush down, and that a large
+# canvas doesn't slow a write. On one core, the other scripts disturb the times least.
 set -eu
 
 folder=$(mktemp -d)

@@ -1,7 +1,8 @@
 // Checks that a frame takes no longer for coming at the end of a long stroke, and a stroke none
-// for having a large selection. test/pace.sh runs it, since only the built program can be timed.
+// for having a large selection, and that small writes are quick on a large canvas. test/pace.sh
+// runs it, since only the built program can be timed.
 //
-// It prints each kind of stroke that slows down.
+// It prints each kind of stroke or write that slows down.
 
 import math { tau }
 import ../brush { Brush, Canvas, Color, Rect, Sample }
@@ -60,8 +61,35 @@ fn time_dot(edit canvas: Canvas, brush: Brush, side: Int) -> Duration {
   least
 }
 
+// Writes 16 by 16 black pixels in the corner of a white 4K canvas, 10,000 times. Returns whether
+// that took under a second, and left the right pixels.
+fn writes_keep_up(alpha: u8, is_protected: Bool) -> Bool {
+  var canvas = Canvas.new(3840, 2160, Color { red: 255, green: 255, blue: 255 })
+  corner = Rect { left: 3824, top: 2144, right: 3840, bottom: 2160 }
+  patch = [0, 0, 0, alpha].repeat(16 * 16)
+  if is_protected {
+    canvas.select(canvas.bounds(), List.filled(3840 * 2160, 200))
+    canvas.set_alpha_lock(alpha == 255)
+  }
+
+  began = Clock.monotonic()
+  for _ in 0..10_000 { _ = canvas.write(corner, patch) }
+  Clock.monotonic() - began < 1s
+    and canvas.read(corner) == patch
+    and canvas.read(Rect { ..corner, left: 3823, right: 3824 }).all(byte => byte == 255)
+}
+
 fn main() -> u8 {
   var code: u8 = 0
+  for alpha in [u8(255), 128] {
+    for is_protected in [false, true] {
+      if not writes_keep_up(alpha, is_protected) {
+        Console.print("writes at alpha {alpha}, protected {is_protected}: slow or wrong")
+        code = 1
+      }
+    }
+  }
+
   for smudge in [0.0, 0.5] {
     var canvas = Canvas.new(4000, 4000)
     brush = Brush { size: 60.0, smudge }

@@ -1,14 +1,15 @@
 // Compares the built engine with the plain one, on strokes that are wide enough to be shared among
-// threads. test/threads.sh runs it, since `stet test` has no threads and no real vectors.
+// threads. test/threads.sh runs it, since `stet test` has no threads and no real vectors. For the
+// same reason, it then writes patches over each stroke.
 //
 // Its argument is the number of scenes. It prints what differs in the first one that's wrong.
 
 import random { Rng }
 import ../brush { Brush, Canvas, Rect, Sample }
-import ./plain { PlainStroke }
-import ./scenes { Limits, Scene, any_limits, any_picture }
+import ./plain { PlainStroke, written }
+import ./scenes { Limits, Scene, any_area, any_limits, any_picture }
 
-type Difference = rectangle | screen | picture
+type Difference = rectangle | screen | picture | refusal | patch
 
 // Paints a scene's stroke at several times its size, with its samples in random groups.
 fn compare(seed: u64, is_mixed: Bool) {
@@ -42,6 +43,28 @@ fn compare(seed: u64, is_mixed: Bool) {
   expected = if is_canceled { picture } else { plain.pixels() }
   if screen != expected { fail Difference.screen }
   if canvas.read(canvas.bounds()) != expected { fail Difference.picture }
+  for _ in 0..3 { compare_write(edit rng, edit canvas, limits) }
+}
+
+// Writes a patch that flips one bit of an area, and then one that changes all that isn't protected.
+fn compare_write(edit rng: Rng, edit canvas: Canvas, limits: Limits) {
+  area = any_area(edit rng, canvas.bounds())
+  if area.is_empty() { return }
+  (picture, under) = (canvas.read(canvas.bounds()), canvas.read(area))
+  var bytes = copy under
+  flipped = rng.below(bytes.size)
+  bytes[flipped] ^= 1
+  is_written = (canvas.write(area, bytes) == area) catch _ { false }
+  if is_written == limits.keeps(area, flipped) { fail Difference.refusal }
+
+  is_opaque = rng.below(2) == 0
+  for at, byte in any_picture(edit rng, area.width() * area.height(), is_opaque) {
+    bytes[at] = if limits.keeps(area, at) { under[at] } else { byte }
+  }
+
+  _ = canvas.write(area, bytes)
+  expected = written(picture, canvas.bounds(), area, bytes)
+  if canvas.read(canvas.bounds()) != expected { fail Difference.patch }
 }
 
 // Cuts samples into ones, into small groups of which some are empty, or into a few large ones.
