@@ -7,7 +7,7 @@ import ./engine/dab { hypot_is_wrong }
 import ./engine/image { Channel, Image, channels }
 import ./engine/protection { Protection }
 import ./engine/rect
-import ./engine/rows { has_room, layout_of, skips_rows }
+import ./engine/rows { byte_at, has_room, layout_of, skips_rows }
 import ./engine/sample
 import ./engine/selection { Selection }
 import ./engine/settings
@@ -392,9 +392,41 @@ pub fn Canvas.refresh(self, area: Rect, edit screen: [u8]) fails PixelError {
   @draw(area, edit screen, @bounds())
 }
 
+// Whether a patch has the canvas's own byte for each one that's protected.
+pub spec fn Canvas.is_kept_by(self, area: Rect, bytes: [u8]) -> Bool {
+  every x: Extent {
+    every y: Extent {
+      every channel: Channel {
+        if area.has(x, y) and (@allowed(x, y) == 0 or @is_alpha_locked() and channel == 3) {
+          byte_at(bytes, area, x, y, channel) == @shown(x, y, channel)
+        }
+      }
+    }
+  }
+}
+
 // Replaces the pixels of an area with `bytes`, which are as `read` gives them, and returns the area
 // to redraw. The area may cover what's protected, so long as those bytes stay as they are.
 pub fn Canvas.write(edit self, area: Rect, bytes: [u8]) -> Rect fails WriteError | StrokeError {
+  claim never panics
+  claim terminates
+  claim succeeds
+    == (not (old self).is_painting()
+      and area.ends_in(@bounds())
+      and bytes.size == area.width() * area.height() * channels
+      and (old self).is_kept_by(area, bytes))
+  claim if fails { identical(self, old self) }
+  claim @has_protection_of(old self) and @is_painting() == (old self).is_painting()
+  claim if succeeds {
+    result == area and @differs_only_in(old self, area) and every x: Extent {
+      every y: Extent {
+        every channel: Channel {
+          if area.has(x, y) { @shown(x, y, channel) == byte_at(bytes, area, x, y, channel) }
+        }
+      }
+    }
+  }
+
   if @is_painting() { fail StrokeError.already_painting }
   if area.right > @picture.width or area.bottom > @picture.height { fail WriteError.outside_canvas }
   if bytes.size != area.width() * area.height() * channels { fail WriteError.wrong_byte_count }

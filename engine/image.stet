@@ -2,7 +2,7 @@
 
 import ./pixels { Pixels, group }
 import ./rect { Extent, Rect }
-import ./rows { fetch, finds_a_byte, has_room, layout_of, offset, put }
+import ./rows { byte_at, finds_a_byte, group_at, has_room, layout_of, offset, put }
 import ./tiles { side }
 
 pub const channels = 4
@@ -263,8 +263,18 @@ simd fn Image.draw_at_depth<n>(self, part: Rect, edit rows: [u8], frame: Rect) {
 pub fn Image.write(edit self, area: Rect, rows: [u8]) {
   proved require area.is_inside(@bounds()), rows.size == area.width() * area.height() * channels
 
+  claim @is_written(old self, area, rows)
+
   if area.is_empty() { return }
   if @depth == 3 and is_opaque(rows) {
+    prove every x: Extent {
+      every y: Extent {
+        if area.has(x, y) { byte_at(rows, area, x, y, 3) == 255 }
+      }
+    } by {
+      if area.has(x, y) { finds_an_alpha(rows, area, x, y) }
+    }
+
     @write_at_depth<3>(area, rows)
   } else {
     @add_alphas()
@@ -272,14 +282,77 @@ pub fn Image.write(edit self, area: Rect, rows: [u8]) {
   }
 }
 
+// Whether it has the pixels of `rows` in an area, and is otherwise as it was before.
+pub spec fn Image.is_written(self, before: Image, area: Rect, rows: [u8]) -> Bool {
+  @bounds() == before.bounds() and every x: Extent {
+    every y: Extent {
+      every channel: Channel {
+        if @bounds().has(x, y) {
+          @byte(x, y, channel)
+            == if area.has(x, y) {
+              byte_at(rows, area, x, y, channel)
+            } else {
+              before.byte(x, y, channel)
+            }
+        }
+      }
+    }
+  }
+}
+
+proof fn finds_an_alpha(rows: [u8], area: Rect, x: Extent, y: Extent) {
+  require area.has(x, y), rows.size == area.width() * area.height() * channels
+
+  spec i = (y - area.top) * area.width() + x - area.left
+  claim 0 <= i < rows.size / channels and rows[i * channels + 3] == byte_at(rows, area, x, y, 3)
+}
+
 simd fn Image.write_at_depth<n>(edit self, area: Rect, rows: [u8]) {
-  proved require n == @depth, has_room(rows.size, area, area, channels), area.is_inside(@bounds())
+  proved require n == @depth, not area.is_empty(), area.is_inside(@bounds())
+  proved require rows.size == area.width() * area.height() * channels
+  proved require n == channels or every x: Extent {
+    every y: Extent {
+      if area.has(x, y) { byte_at(rows, area, x, y, 3) == 255 }
+    }
+  }
+
+  claim @is_written(old self, area, rows)
 
   canvas = @bounds()
+  spec layout = layout_of(canvas, n)
   for y in area.top..area.bottom {
     for across in 0..area.width().ceil_div(group) {
+      invariant every i in 0..@bytes.size {
+        @bytes[i]
+          == if layout.is_done(i, area, area.left + across * group, y, 1) {
+            byte_at(rows, area, layout.x(i), layout.y(i), i % n)
+          } else {
+            (old @bytes)[i]
+          }
+      }
+
       x = area.left + across * group
-      put<n>(edit @bytes[..], x, y, fetch<channels>(rows, x, y, area, area), area, canvas)
+      put<n>(edit @bytes[..], x, y, group_at(rows, area, x, y), area, canvas)
+    }
+  }
+
+  prove every x: Extent {
+    every y: Extent {
+      every channel: Channel {
+        if canvas.has(x, y) {
+          @byte(x, y, channel)
+            == if area.has(x, y) {
+              byte_at(rows, area, x, y, channel)
+            } else {
+              (old self).byte(x, y, channel)
+            }
+        }
+      }
+    }
+  } by {
+    if canvas.has(x, y) and channel < n {
+      finds_a_pixel(self, x, y, channel)
+      finds_a_pixel(old self, x, y, channel)
     }
   }
 }

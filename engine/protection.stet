@@ -2,10 +2,10 @@
 // picture, so what's protected is safe whatever the dabs have done. A write is checked beforehand.
 
 import ./blend { Weights, mix, mix_pixels, scale, scale_weights }
-import ./image { Image, channels }
+import ./image { Channel, Image, channels }
 import ./pixels { Pixels, group }
 import ./rect { Extent, Rect }
-import ./rows { fetch, has_room }
+import ./rows { byte_at, group_at }
 import ./selection { Selection }
 
 pub data Protection { selection: Selection? = none, is_alpha_locked: Bool = false }
@@ -62,10 +62,38 @@ pub inline fn Protection.mix_pixels(
   mixed
 }
 
+// Whether a channel of a pixel is protected.
+pub spec fn Protection.keeps(self, x: Int, y: Int, channel: Int) -> Bool {
+  @allowed(x, y) == 0 or @is_alpha_locked and channel == 3
+}
+
+// Whether `rows` has the picture's own byte for each one in an area that's protected, as far as a
+// pixel.
+pub spec fn Protection.is_kept_by(
+  self,
+  picture: Image,
+  area: Rect,
+  rows: [u8],
+  end_x: Int,
+  end_y: Int,
+) -> Bool {
+  every x: Extent {
+    every y: Extent {
+      every channel: Channel {
+        if area.has(x, y) and (y < end_y or y == end_y and x < end_x) and @keeps(x, y, channel) {
+          byte_at(rows, area, x, y, channel) == picture.byte(x, y, channel)
+        }
+      }
+    }
+  }
+}
+
 // Whether writing `rows` over an area of a picture would leave all that's protected as it is.
 pub fn Protection.permits(self, picture: Image, area: Rect, rows: [u8]) -> Bool {
   proved require area.is_inside(picture.bounds()),
     rows.size == area.width() * area.height() * channels
+
+  claim result == @is_kept_by(picture, area, rows, 0, area.bottom)
 
   if @is_off() or area.is_empty() { return true }
   if picture.depth == 3 {
@@ -77,13 +105,29 @@ pub fn Protection.permits(self, picture: Image, area: Rect, rows: [u8]) -> Bool 
 
 simd fn Protection.permits_at_depth<n>(self, picture: Image, area: Rect, rows: [u8]) -> Bool {
   proved require n == picture.depth, area.is_inside(picture.bounds())
-  proved require has_room(rows.size, area, area, channels)
+  proved require rows.size == area.width() * area.height() * channels
+
+  claim result == @is_kept_by(picture, area, rows, 0, area.bottom)
 
   for y in area.top..area.bottom {
     for across in 0..area.width().ceil_div(group) {
+      invariant @is_kept_by(picture, area, rows, area.left + across * group, y)
+
       x = area.left + across * group
-      given = fetch<channels>(rows, x, y, area, area)
-      if not @permits_pixels(picture.load<n>(x, y), given, x, y, area.right) { return false }
+      given = group_at(rows, area, x, y)
+      under = picture.load<n>(x, y)
+      if not @permits_pixels(under, given, x, y, area.right) { return false }
+      prove every column in x..min(x + group, area.right) {
+        every channel: Channel {
+          if @keeps(column, y, channel) {
+            byte_at(rows, area, column, y, channel) == picture.byte(column, y, channel)
+          }
+        }
+      } by {
+        spec k = (column - x) * channels + channel
+        prove given[k] == byte_at(rows, area, column, y, channel)
+        prove under[k] == picture.byte(column, y, channel)
+      }
     }
   }
 
@@ -99,9 +143,21 @@ inline fn Protection.permits_pixels(
   y: Extent,
   right: Extent,
 ) -> Bool {
+  claim result == every k in 0..under.size {
+    if x + k / channels < right and @keeps(x + k / channels, y, k % channels) {
+      given[k] == under[k]
+    }
+  }
+
   allowed = if @selection is some(selection) { selection.load(x, y) } else { [u8(255); group] }
   var is_harmed = false
   for k in 0..under.size {
+    invariant is_harmed != every j in 0..k {
+      if x + j / channels < right and @keeps(x + j / channels, y, j % channels) {
+        given[j] == under[j]
+      }
+    }
+
     is_kept = (allowed[k / channels] == 0) | (@is_alpha_locked & (k % channels == 3))
     is_harmed |= is_kept & (under[k] != given[k]) & (x + k / channels < right)
   }

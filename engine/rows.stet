@@ -81,6 +81,26 @@ pub inline fn fetch<depth>(rows: [u8], x: Extent, y: Extent, part: Rect, frame: 
   load<depth>(rows, offset<depth>(x, y, frame))
 }
 
+// Returns a channel of a pixel, from a buffer of RGBA bytes.
+pub spec fn byte_at(rows: [u8], frame: Rect, x: Int, y: Int, channel: Int) -> u8 {
+  opaque
+
+  rows.get(((y - frame.top) * frame.width() + x - frame.left) * channels + channel) else 0
+}
+
+// Reads a group from such a buffer. Any pixels that are past the end of the row mean nothing.
+pub inline fn group_at(rows: [u8], frame: Rect, x: Extent, y: Extent) -> Pixels {
+  proved require frame.has(x, y), rows.size == frame.width() * frame.height() * channels
+
+  claim every k in 0..result.size {
+    if x + k / channels < frame.right {
+      result[k] == byte_at(rows, frame, x + k / channels, y, k % channels)
+    }
+  }
+
+  load<channels>(rows, offset<channels>(x, y, frame))
+}
+
 // Writes those pixels of the group at `x` and `y` that are in the part.
 pub inline fn put<depth>(
   edit rows: [u8],
