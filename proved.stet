@@ -1,8 +1,8 @@
 // Laws about several calls. This file is only here for its proofs, and users can't import it.
 
-import ./brush { Brush, Canvas, Sample, shows_its_stroke }
-import ./engine/image { channels }
-import ./engine/rows { layout_of, skips_rows }
+import ./brush { Brush, Canvas, Extent, Rect, Sample, shows_its_stroke }
+import ./engine/image { Channel, channels }
+import ./engine/rows { byte_at, finds_by_pixel, finds_each_byte, layout_of, skips_rows }
 import ./engine/spacing { Spacer, path_length }
 import ./engine/stroke { input_keeps_protection }
 import ./engine/walk { Ground, all_dabs, is_under_ceiling, keeps_under_the_ceiling }
@@ -171,6 +171,90 @@ pub fn screen_keeps_up(
   }
 
   screen == pixels(canvas)
+}
+
+// A write is refused and changes nothing, or else its area reads as it was given, no other pixel
+// changes, and a screen that redraws what's returned is up to date. Either way, what's protected
+// stays as it was.
+pub fn write_a_patch(edit canvas: Canvas, area: Rect, bytes: [u8]) -> Bool {
+  claim if fails { identical(canvas, old canvas) }
+  claim if succeeds { result and canvas.differs_only_in(old canvas, area) }
+  claim keeps_protection(canvas, old canvas)
+
+  var screen = pixels(canvas)
+  changed = canvas.write(area, bytes)
+  canvas.refresh(changed, edit screen)
+  proof finds_each_byte(bytes, area)
+  canvas.read(area) == bytes and screen == pixels(canvas)
+}
+
+spec fn keeps_protection(canvas: Canvas, before: Canvas) -> Bool {
+  every x: Extent {
+    every y: Extent {
+      every channel: Channel {
+        if before.bounds().has(x, y)
+            and (before.allowed(x, y) == 0 or before.is_alpha_locked() and channel == 3) {
+          canvas.shown(x, y, channel) == before.shown(x, y, channel)
+        }
+      }
+    }
+  }
+}
+
+// What was read before a stroke can always be written back straight after it. That restores the
+// whole picture if it covers the stroke's rectangles, whose union this returns.
+pub fn paint_then_undo(
+  edit canvas: Canvas,
+  brush: Brush,
+  batches: [List<Sample>],
+  area: Rect,
+) -> Rect {
+  require not canvas.is_painting()
+  proved require area.ends_in(canvas.bounds())
+
+  claim succeeds and if result.is_inside(area) { canvas.differs_only_in(old canvas, Rect.empty()) }
+
+  before = canvas.read(area)
+  prove every x: Extent {
+    every y: Extent {
+      every channel: Channel {
+        if area.has(x, y) {
+          byte_at(before, area, x, y, channel) == canvas.shown(x, y, channel)
+        }
+      }
+    }
+  } by {
+    if area.has(x, y) { finds_by_pixel(before, area, x, y, channel) }
+  }
+
+  canvas.begin(brush)
+  var reached = Rect.empty()
+  for i, batch in batches {
+    invariant identical(
+      canvas.input(),
+      some((old canvas).new_input(brush).plus(joined(batches[..i]))),
+    )
+    invariant canvas.has_picture_of(old canvas) and canvas.differs_only_in(old canvas, reached)
+
+    reached = reached.union(canvas.add(batch))
+  }
+
+  reached = reached.union(canvas.finish())
+  spec input = (old canvas).new_input(brush).plus(joined(batches))
+  prove every x: Extent {
+    every y: Extent {
+      every channel: Channel {
+        if area.has(x, y) and input.protection.keeps(x, y, channel) {
+          canvas.shown(x, y, channel) == (old canvas).shown(x, y, channel)
+        }
+      }
+    }
+  } by {
+    input_keeps_protection(input, x, y, channel)
+  }
+
+  _ = canvas.write(area, before)
+  reached
 }
 
 // A press within the width of its dot gets a dab for nine tenths of its pressure, however it skids.

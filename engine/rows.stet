@@ -3,7 +3,7 @@
 // The buffer holds the pixels of a `frame`, and only those of a `part` of that are written.
 
 import ./blend { Weights }
-import ./image { channels }
+import ./image { Channel, channels }
 import ./pixels { Pixels, group, load, store, store_whole }
 import ./protection { Protection }
 import ./rect { Extent, Rect }
@@ -86,6 +86,31 @@ pub spec fn byte_at(rows: [u8], frame: Rect, x: Int, y: Int, channel: Int) -> u8
   opaque
 
   rows.get(((y - frame.top) * frame.width() + x - frame.left) * channels + channel) else 0
+}
+
+// Finding a byte by its pixel, and a pixel by its byte, agree.
+pub proof fn finds_each_byte(rows: [u8], frame: Rect) {
+  require rows.size == frame.width() * frame.height() * channels
+
+  spec layout = layout_of(frame, channels)
+  claim every i in 0..rows.size {
+    frame.has(layout.x(i), layout.y(i))
+      and rows[i] == byte_at(rows, frame, layout.x(i), layout.y(i), i % channels)
+  } by {
+    finds_a_byte(i, frame.height(), frame.width(), channels)
+    finds_a_byte(i, layout.y(i) - frame.top, frame.width(), channels)
+  }
+}
+
+pub proof fn finds_by_pixel(rows: [u8], frame: Rect, x: Extent, y: Extent, channel: Channel) {
+  require rows.size == frame.width() * frame.height() * channels, frame.has(x, y)
+
+  spec layout = layout_of(frame, channels)
+  spec i = ((y - frame.top) * frame.width() + x - frame.left) * channels + channel
+  claim 0 <= i < rows.size and rows[i] == byte_at(rows, frame, x, y, channel)
+  claim layout.x(i) == x and layout.y(i) == y and i % channels == channel by {
+    finds_a_byte(i, y - frame.top, frame.width(), channels)
+  }
 }
 
 // Reads a group from such a buffer. Any pixels that are past the end of the row mean nothing.
