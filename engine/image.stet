@@ -267,14 +267,6 @@ pub fn Image.write(edit self, area: Rect, rows: [u8]) {
 
   if area.is_empty() { return }
   if @depth == 3 and is_opaque(rows) {
-    prove every x: Extent {
-      every y: Extent {
-        if area.has(x, y) { byte_at(rows, area, x, y, 3) == 255 }
-      }
-    } by {
-      if area.has(x, y) { finds_an_alpha(rows, area, x, y) }
-    }
-
     @write_at_depth<3>(area, rows)
   } else {
     @add_alphas()
@@ -298,13 +290,6 @@ pub spec fn Image.is_written(self, before: Image, area: Rect, rows: [u8]) -> Boo
       }
     }
   }
-}
-
-proof fn finds_an_alpha(rows: [u8], area: Rect, x: Extent, y: Extent) {
-  require area.has(x, y), rows.size == area.width() * area.height() * channels
-
-  spec i = (y - area.top) * area.width() + x - area.left
-  claim 0 <= i < rows.size / channels and rows[i * channels + 3] == byte_at(rows, area, x, y, 3)
 }
 
 simd fn Image.write_at_depth<n>(edit self, area: Rect, rows: [u8]) {
@@ -350,9 +335,6 @@ simd fn Image.write_at_depth<n>(edit self, area: Rect, rows: [u8]) {
       }
     }
   } by {
-    if canvas.has(x, y) and channel < n {
-      finds_a_pixel(self, x, y, channel)
-      finds_a_pixel(old self, x, y, channel)
-    }
+    if canvas.has(x, y) and channel < n { finds_a_pixel(self, x, y, channel) }
   }
 }

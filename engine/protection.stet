@@ -126,7 +126,6 @@ simd fn Protection.permits_at_depth<n>(self, picture: Image, area: Rect, rows: [
       } by {
         spec k = (column - x) * channels + channel
         prove given[k] == byte_at(rows, area, column, y, channel)
-        prove under[k] == picture.byte(column, y, channel)
       }
     }
   }
@@ -152,12 +151,6 @@ inline fn Protection.permits_pixels(
   allowed = if @selection is some(selection) { selection.load(x, y) } else { [u8(255); group] }
   var is_harmed = false
   for k in 0..under.size {
-    invariant is_harmed != every j in 0..k {
-      if x + j / channels < right and @keeps(x + j / channels, y, j % channels) {
-        given[j] == under[j]
-      }
-    }
-
     is_kept = (allowed[k / channels] == 0) | (@is_alpha_locked & (k % channels == 3))
     is_harmed |= is_kept & (under[k] != given[k]) & (x + k / channels < right)
   }

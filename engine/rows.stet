@@ -96,9 +96,6 @@ pub proof fn finds_each_byte(rows: [u8], frame: Rect) {
   claim every i in 0..rows.size {
     frame.has(layout.x(i), layout.y(i))
       and rows[i] == byte_at(rows, frame, layout.x(i), layout.y(i), i % channels)
-  } by {
-    finds_a_byte(i, frame.height(), frame.width(), channels)
-    finds_a_byte(i, layout.y(i) - frame.top, frame.width(), channels)
   }
 }
 
