@@ -105,9 +105,9 @@ that fails with `StrokeError.already_painting`, and a call that fails changes no
 
 ## Writing and undoing
 `write` takes a rectangle and its pixels, as `read` gives them. They replace what was there, alphas
-included, with no blending, and aren't checked for being premultiplied. It returns the rectangle that
-it was given. A write is all or nothing, and these are all the reasons for refusing one, in the order
-that they're tested:
+included, with no blending, and aren't checked for being premultiplied. It returns the rectangle
+that it was given. A write is all or nothing, and these are all the reasons for refusing one, in the
+order that they're tested:
 
 | Reason | When |
 |-|-|
@@ -143,8 +143,8 @@ _ = behind.write(area, before)
 ```
 
 Make the copy before you select or lock anything, and give it each patch that you write. Undoing a
-stroke is never refused under the selection and the lock that it was painted with. If they've changed
-since, it may be, so clear them for the write and then set them again.
+stroke is never refused under the selection and the lock that it was painted with. If they've
+changed since, it may be, so clear them for the write and then set them again.
 
 ## Tilt
 Tilts mean what a browser's `tiltX` and `tiltY` do, so you can pass those on. Seen from above, the
@@ -212,13 +212,17 @@ An opaque canvas grows to 4 bytes a pixel when an eraser's stroke is first finis
 its alpha is locked. That `finish` pauses for 10 to 40 ms at 4K, and holds both copies while it
 does. An eraser that smudges takes 8 bytes a pixel where it has been, even before then.
 
+A write's time follows its patch, and it takes no memory. One of 16 by 16 pixels takes under a
+microsecond, and a whole 4K picture about 5 ms, or 9 with a selection or the lock, on one core. The
+first patch that isn't all opaque makes an opaque canvas grow, with the same pause as an eraser.
+
 A selection takes a byte for each pixel of its rectangle. `select` copies it once, and strokes share
 that copy. It doesn't make a stroke cheaper, since dabs are stamped outside it too. The lock takes
 no memory.
 
 ## What's proved and what's tested
 These are proved for any brush, picture and samples, with any mix of an eraser, a selection and the
-alpha lock. The first seven are laws in proved.stet, which make the real calls.
+alpha lock. The first nine are laws in proved.stet, which make the real calls.
 - **Grouping.** A stroke reads the same however its samples are grouped into calls, both while it's
   being painted and once it's finished.
 - **The ceiling.** However long a stroke is, a byte only moves toward the brush's color, and at most
@@ -229,8 +233,13 @@ alpha lock. The first seven are laws in proved.stet, which make the real calls.
   during its stroke or after it.
 - **An eraser that doesn't smudge** never raises a byte, and changes none while the alpha is locked.
 - **Canceling** leaves exactly the canvas that there was.
-- **Rectangles.** A screen that redraws only the returned rectangles is never stale, and none
-  goes outside the selection's. That they're no larger than they need be is only tested.
+- **Writing.** Either a write is refused and changes nothing, or its rectangle reads as it was given
+  and no other pixel changes. It never changes a byte of an unselected pixel, or a locked alpha.
+- **Undoing.** What was read just before a stroke can always be written back just after it. If that
+  covers the stroke's rectangles, the whole picture is then as it was.
+- **Rectangles.** A screen that redraws only the returned rectangles is never stale. A write's is
+  the one that it was given, and none of a stroke's goes outside the selection's. That those are no
+  larger than they need be is only tested.
 - **Taps.** If the brush doesn't ignore pressure, and the path is shorter than its diameter at the
   firmest sample or than one pixel, the spacer gives a dab with at least nine tenths of that
   sample's pressure. Where the extra dab goes, that it drags nothing and that other strokes get none
@@ -250,7 +259,9 @@ alpha lock. The first seven are laws in proved.stet, which make the real calls.
 - `select`, `clear_selection` and `set_alpha_lock` set what they're given and change no pixel. They
   fail just when this page says, and then change nothing. No stroke changes what they set.
 - `begin`, `add`, `finish` and `cancel` fail exactly when they're called out of order.
-- Those seven, `read` and `refresh` always end. Neither they nor making a canvas can panic, with the
+- `write` fails just when this page says, and leaves the selection and the lock alone. Which reason
+  it gives, and that an opaque patch doesn't grow the canvas, are only tested.
+- Those eight, `read` and `refresh` always end. Neither they nor making a canvas can panic, with the
   one exception below, though they may run out of memory. The build still checks some indexes at run
   time, and `stet add` counts those as unproved, since their proofs go through these claims.
 
@@ -263,12 +274,13 @@ The proofs stop at three places:
 - They assume that threads and vectors give a plain loop's results.
 
 Only tested, on random brushes, on opaque and transparent pictures, and on leaps, slow strokes and
-taps. The first four are also tested with each mix of the three:
+taps. The first five are also tested with each mix of the three:
 - The pixels match those of a plain floating-point painter, apart from rounding.
 - They're exactly those of a plain engine that skips nothing (tests/plain.stet), and so are the
   rectangles.
 - A pixel that's selected at 255 is as it would be with no selection.
 - If no color byte is above its alpha, no stroke makes one so.
+- A stroke treats written pixels exactly like loaded ones.
 - A smudge has no strength beside the part of a row that it visits, and is solid where it takes
   itself to be. Cutting it into jobs changes nothing. Unless the alpha is locked, it only
   moves a byte toward the brush's color or something in the picture.
@@ -276,9 +288,9 @@ taps. The first four are also tested with each mix of the three:
 - A tap gets its extra dab at its firmest sample, unless it has its dot already. Lifting the pen
   drags no paint.
 - A nib lies the way that the pen leans, and one lean stretches it equally in every direction.
-- On real threads, test/threads.sh compares wide strokes in random groups with the plain engine, and
-  test/sitting.sh checks a whole sitting.
+- On real threads, test/threads.sh compares wide strokes in random groups, and writes, with the
+  plain engine, and test/sitting.sh checks a whole sitting.
 
 That a stroke takes memory only where it has been is tested on single dabs of any shape.
-test/pace.sh checks that neither a long stroke nor a large selection slows the brush down. Speed is
-otherwise only measured.
+test/pace.sh checks that neither a long stroke nor a large selection slows the brush down, and that
+10,000 small writes on a 4K canvas take under a second. Speed is otherwise only measured.
