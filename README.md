@@ -67,6 +67,11 @@ Pixels go in and out as rows of RGBA bytes, from the top down, with premultiplie
 A setting that's out of range panics, so check a user's input first, with `Fraction.of(x)`,
 `Diameter.of(x)`, `Spacing.of(x)` or `Stretch.of(x)`. Positions and sizes go up to a million pixels.
 
+Making a `Rect` panics too, if an edge is below 0 or above a million, or its edges are the wrong way
+round. So if a user can drag one off the canvas, make it with
+`canvas.bounds().clip(left, top, right, bottom)`, and cut its bytes to match. A canvas's width and
+height have the same range, which `Extent.of(n)` checks.
+
 ## Erasing and protecting
 These three work together, and with every brush setting.
 
@@ -222,56 +227,57 @@ no memory.
 
 ## What's proved and what's tested
 These are proved for any brush, picture and samples, with any mix of an eraser, a selection and the
-alpha lock. The first nine are laws in proved.stet, which make the real calls.
-- **Grouping.** A stroke reads the same however its samples are grouped into calls, both while it's
-  being painted and once it's finished.
+alpha lock. The rules that span several calls are stated in proved.stet.
+- **Grouping.** A stroke has the same pixels however its samples are grouped into calls, both while
+  it's being painted and once it's finished.
 - **The ceiling.** However long a stroke is, a byte only moves toward the brush's color, and at most
-  the opacity's share of the way there, rounded to the nearest byte. If the brush smudges, it moves
-  at most that share of the way to 0 or to 255. The opacity is first scaled by the selection. An
-  eraser's color is transparency, and under the lock, a color is scaled by the pixel's alpha.
-- **Protection.** No brush changes a byte of an unselected pixel, or an alpha while it's locked,
-  during its stroke or after it.
+  the opacity's share of the way there, rounded to the nearest byte. The selection scales that
+  opacity. An eraser's color is transparency, and under the lock, a color is scaled by the pixel's
+  alpha. For a brush that smudges, it's only proved that a byte moves at most that share of the way
+  to 0 or to 255.
+- **Protection.** No stroke or write changes a byte of an unselected pixel, or an alpha while it's
+  locked.
 - **An eraser that doesn't smudge** never raises a byte, and changes none while the alpha is locked.
 - **Canceling** leaves exactly the canvas that there was.
 - **Writing.** Either a write is refused and changes nothing, or its rectangle reads as it was given
-  and no other pixel changes. It never changes a byte of an unselected pixel, or a locked alpha.
+  and no other pixel changes.
 - **Undoing.** What was read just before a stroke can always be written back just after it. If that
-  covers the stroke's rectangles, the whole picture is then as it was.
-- **Rectangles.** A screen that redraws only the returned rectangles is never stale. A write's is
-  the one that it was given, and none of a stroke's goes outside the selection's. That those are no
-  larger than they need be is only tested.
+  covers all the rectangles that the stroke returned, the whole picture is then as it was.
+- **Rectangles.** A screen that redraws only the returned rectangles is never stale. A write returns
+  the one that it was given, and a stroke's stay inside the selection's. That a stroke's are no
+  larger than the box around its dabs is only tested.
 - **Taps.** If the brush doesn't ignore pressure, and the path is shorter than its diameter at the
-  firmest sample or than one pixel, the spacer gives a dab with at least nine tenths of that
-  sample's pressure. Where the extra dab goes, that it drags nothing and that other strokes get none
-  are only tested.
-- **Spacing.** Each dab is on the way to the next sample, and its distance along the path from the
-  last dab is the spacing times its own diameter, or a quarter of a pixel if that's more. Its
-  pressure is the pen's at that point. The pen never passes a place where a dab is due, at a sample
-  or between two. Rounding may change a gap by 0.00001 pixels, plus 1e-11 of the gap at full
-  pressure. A dab's tilt is only tested.
-- **Skipping, if the brush doesn't smudge.** Each pixel is blended once, with the weight that all
-  the dabs add up to when they're worked out for that pixel alone. So the bands, patches and blocks
-  that are skipped or taken as solid make no difference, however F32s round.
-- **A smudging dab** changes nothing outside its box. What it does inside is only tested, with
-  the lock or without.
-- `read` and `refresh` give an area's pixels, and `refresh` leaves the rest of the screen alone. A
-  loaded picture reads back as it was given.
-- `select`, `clear_selection` and `set_alpha_lock` set what they're given and change no pixel. They
-  fail just when this page says, and then change nothing. No stroke changes what they set.
-- `begin`, `add`, `finish` and `cancel` fail exactly when they're called out of order.
-- `write` fails just when this page says, and leaves the selection and the lock alone. Which reason
-  it gives, and that an opaque patch doesn't grow the canvas, are only tested.
-- Those eight, `read` and `refresh` always end. Neither they nor making a canvas can panic, with the
-  one exception below, though they may run out of memory. The build still checks some indexes at run
-  time, and `stet add` counts those as unproved, since their proofs go through these claims.
+  firmest sample or than one pixel, the engine plans a dab with at least nine tenths of that
+  sample's pressure. The rest is only tested: that `finish` paints the extra dab, where it goes,
+  that it drags nothing, and that other strokes get none.
+- **Spacing.** Dabs lie on the pen's path, have the pen's pressure there, and none is left out. Each
+  is the spacing times its own diameter along the path from the last, or a quarter of a pixel if
+  that's more. The first dab and a tap's extra one are the exceptions. Rounding may change a gap by
+  0.00001 pixels, plus 1e-11 of the gap at full pressure.
+- **Shortcuts.** If the brush doesn't smudge, the work that's skipped for speed changes no pixel.
+  Each is as if every dab had been worked out for it alone.
+- **A smudging dab** changes nothing outside its box. What it does inside is only tested.
+- **Reading.** `read` and `refresh` give an area's pixels, and `refresh` leaves the rest of the
+  screen alone. A loaded picture reads back as it was given.
+- **Selecting and locking** set what they're given and change no pixel. No stroke or write changes
+  what they set.
+- **Refusals.** `begin`, `add`, `finish` and `cancel` fail just when they're called out of order.
+  `write`, `select`, `clear_selection` and `set_alpha_lock` fail just when this page says, and then
+  change nothing. Which reason they give is only tested.
+- **No panics or endless loops.** Painting, reading, writing, selecting and locking always end. They
+  can't panic, and nor can making a canvas, apart from the check on leaning dabs below. Memory can
+  still run out, and a brush setting, a `Rect` or a canvas size that's out of range panics before
+  the call starts. `stet add` counts some run-time checks as unproved, since it doesn't use these
+  proofs.
 
 The proofs stop at three places:
-- They take a dab's shape, flow and grain from the engine's own formulas, so they'd hold for a dab
-  that painted the wrong amount, or nothing. The same goes for the distance between two samples,
-  and for the box of a dab whose rim lies on a line of pixel centers, as a mouse's often do.
-- They can't follow `tan`, `hypot` or `atan`. So it's checked for every leaning dab that its
-  direction has a length of 1 and its stretch is in range, and `add` or `finish` would panic if not.
-- They assume that threads and vectors give a plain loop's results.
+- They don't say that a dab looks right. They take its place, shape, tilt, color, flow and grain
+  from the engine's own formulas, so they'd hold for a dab that painted the wrong thing, or nothing.
+  The same goes for the distance between two samples, and for the box of a dab whose rim lies on a
+  line of pixel centers, as a mouse's often do.
+- They can't follow `tan`, `hypot` or `atan`. So each leaning dab's direction and stretch are
+  checked as it's made, and `add` or `finish` would panic if they were out of range.
+- They assume that threads and vector instructions give a plain loop's results.
 
 Only tested, on random brushes, on opaque and transparent pictures, and on leaps, slow strokes and
 taps. The first five are also tested with each mix of the three:
@@ -281,9 +287,8 @@ taps. The first five are also tested with each mix of the three:
 - A pixel that's selected at 255 is as it would be with no selection.
 - If no color byte is above its alpha, no stroke makes one so.
 - A stroke treats written pixels exactly like loaded ones.
-- A smudge has no strength beside the part of a row that it visits, and is solid where it takes
-  itself to be. Cutting it into jobs changes nothing. Unless the alpha is locked, it only
-  moves a byte toward the brush's color or something in the picture.
+- A smudge's shortcuts change no pixel, and nor does sharing it among the cores. Unless the alpha is
+  locked, it only moves a byte toward the brush's color or something in the picture.
 - A slow pen and a fast one put dabs in the same places.
 - A tap gets its extra dab at its firmest sample, unless it has its dot already. Lifting the pen
   drags no paint.
@@ -291,6 +296,7 @@ taps. The first five are also tested with each mix of the three:
 - On real threads, test/threads.sh compares wide strokes in random groups, and writes, with the
   plain engine, and test/sitting.sh checks a whole sitting.
 
-That a stroke takes memory only where it has been is tested on single dabs of any shape.
-test/pace.sh checks that neither a long stroke nor a large selection slows the brush down, and that
-10,000 small writes on a 4K canvas take under a second. Speed is otherwise only measured.
+It's only tested that a stroke takes memory just where it has been, on single dabs of any shape, and
+that writing opaque pixels doesn't grow an opaque canvas. test/pace.sh checks that neither a long
+stroke nor a large selection slows the brush down, and that 10,000 small writes on a 4K canvas take
+under a second. Speed is otherwise only measured.
