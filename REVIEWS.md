@@ -43,3 +43,44 @@ Each of these looks deliberate, but could hurt a user. The canvas is 200 by 200 
 ### What was called proved
 In a scratch copy, all 445 claims were still proved after two slips: `finish` left out a tap's
 extra dab, and a color's red and green were swapped. README.md now says that those are only tested.
+
+## 2027-01-07, at df24d51
+No bug was found. This review looked where the one above didn't.
+
+### What was tried
+- **Other builds.** 6,000 random strokes, from a program that added the package, gave the same
+  bytes and rectangles in a plain build, a release, `--dev`, `--min` and `--no-avx512`. JavaScript
+  and Wasm builds compile but weren't run, and no ARM build could be made.
+- **Known answers.** 1,000 strokes, with smudges, tilts, erasers and the lock, were mirrored both
+  ways and transposed. No byte differed by more than 1. Four strokes gave the same bytes in the far
+  corner of canvases of 40,192 by 40,192, 999,936 by 512 and 512 by 999,936 as on a small one.
+- **Grain,** which the last review's painter left out. The paper has no seam, repeats every 256
+  pixels, and is the same for a smudge. More pressure or less grain never lightened a pixel.
+- **Several canvases at once.** Eight copies, made in mid-stroke and sharing a selection, each took
+  10,000 strokes on parallel threads, and matched the same strokes in turn. Memory didn't grow.
+- **Pace.** With 15 ms of sleep between frames, a 2,000-pixel smudge averaged 1 to 2 ms a frame, and
+  4 with all four cores busy. At a spacing of 0.01 it took 3, and at 0.001 it fell behind, at 25. A
+  million samples in one call took about ten times as long as 100,000, or less.
+- NaN, infinite and tiny readings and settings, and a look at the demo and a sheet of odd strokes.
+
+### For the owner to decide
+The six above still stand. These follow from the rules too, but could hurt a user. The canvas is 200
+by 200 and white, and hardness is 1.
+1. **Faint strokes never finish the job, however many there are.** After 1,000 strokes of an eraser
+   at opacity 13 (5%), the pixel under them is still (9, 9, 9, 9). Painting (200, 240, 220) that way
+   stops at (209, 249, 229). Each stroke is rounded to a byte, so opacity 5 stops 25 steps short,
+   and 51 stops 2 short. NOTES.md gives such a limit for a low flow, but not for a low opacity.
+2. **A fine line's weight depends on where it falls between pixels.** With size 1, a level line at
+   y = 100.5 is one black row, and at y = 100 it's two rows that are 94% black. With size 2 it's
+   nearly three rows at 100.5, and two at 100. So a size 1 line from (20, 100) to (180, 104) looks
+   like rope, swelling from 1.0 to 1.9 pixels' worth of ink and back.
+3. **Pressing without moving leaves no mark, unless the whole stroke is a tap.** With size 40, draw
+   from (20.5, 100.5) to (100.5, 100.5) at pressure 0.1, press fully there, ease off and lift. The
+   mark is 5 pixels tall at most, with no 40-pixel dot. The same goes for a press at its start.
+4. **Rounding can drop a dotted line's last dot.** With size 50 and spacing 1.1, a line from
+   (20, 100) to (130, 100) is two gaps long, and gets dots at 20 and 75 but not at 130. With spacing
+   1.2, a line to (140, 100) gets all three. That's within the rounding that README.md allows, but a
+   program that draws ruled lines would meet it.
+5. **A little grain doesn't show at full pressure, which is `Sample`'s default.** With size 40 and
+   grain 0.25, no pixel in the body of a black line is lighter than 3, since overlapping dabs fill
+   the hollows. So the first quarter of a grain slider would seem to do nothing with a mouse.
