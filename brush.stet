@@ -236,6 +236,10 @@ pub fn Canvas.select(edit self, area: Rect, take bytes: List<u8>)
     == (not (old self).is_painting()
       and area.ends_in(@bounds())
       and (old bytes).size == area.width() * area.height())
+  claim if not (old self).is_painting() and not area.ends_in(@bounds()) {
+    fails SelectionError.outside_canvas
+  }
+
   claim if fails { identical(self, old self) }
   claim @differs_only_in(old self, Rect.empty())
     and @is_alpha_locked() == (old self).is_alpha_locked()
@@ -362,6 +366,7 @@ pub fn Canvas.read(self, area: Rect) -> List<u8> fails PixelError {
 
   spec layout = layout_of(area, channels)
   claim succeeds == (area.ends_in(@bounds()))
+  claim succeeds or fails PixelError.outside_canvas
   claim if succeeds {
     result.size == area.width() * area.height() * channels
       and every i in 0..result.size { result[i] == @shown(layout.x(i), layout.y(i), i % channels) }
@@ -381,6 +386,7 @@ pub fn Canvas.refresh(self, area: Rect, edit screen: [u8]) fails PixelError {
   claim succeeds
     == (area.ends_in(@bounds())
       and screen.size == @bounds().width() * @bounds().height() * channels)
+  claim if not area.ends_in(@bounds()) { fails PixelError.outside_canvas }
   claim if succeeds {
     @has_drawn(area, screen, old screen, @bounds())
   } else {
@@ -415,6 +421,10 @@ pub fn Canvas.write(edit self, area: Rect, bytes: [u8]) -> Rect fails WriteError
       and area.ends_in(@bounds())
       and bytes.size == area.width() * area.height() * channels
       and (old self).is_kept_by(area, bytes))
+  claim if not (old self).is_painting() and not area.ends_in(@bounds()) {
+    fails WriteError.outside_canvas
+  }
+
   claim if fails { identical(self, old self) }
   claim @has_protection_of(old self) and @is_painting() == (old self).is_painting()
   claim if succeeds {

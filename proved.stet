@@ -1,6 +1,8 @@
 // Laws about several calls. This file is only here for its proofs, and users can't import it.
 
-import ./brush { Brush, Canvas, Extent, Rect, Sample, shows_its_stroke }
+import ./brush {
+  Brush, Canvas, Extent, PixelError, Rect, Sample, SelectionError, WriteError, shows_its_stroke,
+}
 import ./engine/image { Channel, channels }
 import ./engine/rows { byte_at, finds_by_pixel, finds_each_byte, layout_of, skips_rows }
 import ./engine/spacing { Spacer, path_length }
@@ -199,6 +201,34 @@ spec fn keeps_protection(canvas: Canvas, before: Canvas) -> Bool {
       }
     }
   }
+}
+
+// A rectangle can be dragged as far as a pen can go. If it reaches past any side of the canvas,
+// every call refuses it for that reason, whatever its bytes, and nothing changes.
+pub fn reach_outside(
+  edit canvas: Canvas,
+  left: Int,
+  top: Int,
+  right: Int,
+  bottom: Int,
+  bytes: [u8],
+  edit screen: [u8],
+) -> Bool {
+  spec bounds = (old canvas).bounds()
+  require not canvas.is_painting()
+  proved require -1_000_000 <= left <= right <= 1_000_000, -1_000_000 <= top <= bottom <= 1_000_000
+  proved require left < 0 or top < 0 or right > bounds.width() or bottom > bounds.height()
+
+  claim never panics
+  claim succeeds and result and identical(canvas, old canvas) and screen == old screen
+
+  area = Rect { left, top, right, bottom }
+  var refusals = 0
+  _ = canvas.write(area, bytes) catch WriteError.outside_canvas { refusals += 1 }
+  canvas.select(area, bytes) catch SelectionError.outside_canvas { refusals += 1 }
+  _ = canvas.read(area) catch PixelError.outside_canvas { refusals += 1 }
+  canvas.refresh(area, edit screen) catch PixelError.outside_canvas { refusals += 1 }
+  refusals == 4
 }
 
 // What was read before a stroke can always be written back straight after it. That restores the
