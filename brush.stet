@@ -6,7 +6,7 @@ import ./engine/bands { finds_the_band, is_small, part_at, rows_around, rows_per
 import ./engine/dab { hypot_is_wrong }
 import ./engine/image { Channel, Image, channels }
 import ./engine/protection { Protection }
-import ./engine/rect
+import ./engine/rect { Area }
 import ./engine/rows { byte_at, has_room, layout_of, skips_rows }
 import ./engine/sample
 import ./engine/selection { Selection }
@@ -450,7 +450,7 @@ fn Canvas.check_inside(self, area: Rect) fails PixelError {
 }
 
 // Writes an area's pixels into `out`, which holds the pixels of `frame`.
-fn Canvas.draw(self, area: Rect, edit out: [u8], frame: Rect) {
+fn Canvas.draw(self, area: Area, edit out: [u8], frame: Area) {
   proved require area.is_inside(frame),
     area.is_inside(@bounds()),
     out.size == frame.width() * frame.height() * channels
@@ -474,7 +474,7 @@ fn Canvas.draw(self, area: Rect, edit out: [u8], frame: Rect) {
   )
 }
 
-inline fn Canvas.draw_bands(self, area: Rect, edit out: [u8], frame: Rect) {
+inline fn Canvas.draw_bands(self, area: Area, edit out: [u8], frame: Area) {
   spec layout = layout_of(frame, channels)
   proved require not area.is_empty(), area.is_inside(frame), area.is_inside(@bounds())
   proved require frame.bottom == area.bottom, area.top < frame.top + rows_per_pass
@@ -501,7 +501,7 @@ inline fn Canvas.draw_bands(self, area: Rect, edit out: [u8], frame: Rect) {
   })
 }
 
-inline fn Canvas.draw_part(self, part: Rect, edit out: [u8], frame: Rect) {
+inline fn Canvas.draw_part(self, part: Area, edit out: [u8], frame: Area) {
   proved require has_room(out.size, part, frame, channels), part.is_inside(@bounds())
 
   claim @has_drawn(part, out, old out, frame)

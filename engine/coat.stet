@@ -13,7 +13,7 @@ import ./image { Image, channels }
 import ./ink { Ink }
 import ./patch { Patch, Quarter, Strip, overlaps, strip_at, unreached, weights_of_row }
 import ./pixels { Pixels, group }
-import ./rect { Extent, Rect, max_distance }
+import ./rect { Area, Extent, Rect, max_distance }
 import ./rows { alpha_beside, fetch, has_room, layout_of, offset, put, put_whole }
 import ./share { Share }
 import ./sparse { Sparse }
@@ -29,7 +29,7 @@ pub type Coat {
   // Every pixel has the coverage that its dabs add up to, or else both are enough.
   claim @history.enough == blend.full_coverage(@ink.opacity) and bands_hold(@bands, @history)
 
-pub fn Coat.new(ink: Ink, canvas: Rect) -> Coat {
+pub fn Coat.new(ink: Ink, canvas: Area) -> Coat {
   claim identical(result.ink, ink)
   claim result.history.canvas == canvas and result.history.dabs.is_empty()
 
@@ -38,7 +38,7 @@ pub fn Coat.new(ink: Ink, canvas: Rect) -> Coat {
 }
 
 // Stamps dabs in order. `area` is the box around them.
-pub fn Coat.stamp(edit self, dabs: [Dab], area: Rect) {
+pub fn Coat.stamp(edit self, dabs: [Dab], area: Area) {
   proved require keep_to_their_areas(dabs, @history.canvas),
     every dab in dabs { dab.area.is_inside(area) }
 
@@ -52,7 +52,7 @@ pub fn Coat.stamp(edit self, dabs: [Dab], area: Rect) {
 inline fn stamp_bands(
   edit bands: Sparse<Band>,
   dabs: [Dab],
-  area: Rect,
+  area: Area,
   enough: Share,
   history: ProofOnly<History>,
 ) {
@@ -155,7 +155,7 @@ fn stamp_band(
 }
 
 // Whether an area has any pixels in the band at `top`.
-inline fn crosses(area: Rect, top: Extent) -> Bool {
+inline fn crosses(area: Area, top: Extent) -> Bool {
   area.bottom > top and area.top < top + band_height and area.left < area.right
 }
 
@@ -203,7 +203,7 @@ pub spec fn Coat.weight_at(self, x: Int, y: Int) -> u8 {
 
 // Writes a part of the picture into `rows`, with the coat over it. `rows` holds the pixels of
 // `frame`. `depth` is the picture's.
-pub simd fn Coat.draw<depth>(self, picture: Image, part: Rect, edit rows: [u8], frame: Rect) {
+pub simd fn Coat.draw<depth>(self, picture: Image, part: Area, edit rows: [u8], frame: Area) {
   proved require depth == picture.depth, @history.canvas == picture.bounds()
   proved require has_room(rows.size, part, frame, channels), part.is_inside(picture.bounds())
 
@@ -221,9 +221,9 @@ inline fn Coat.draw_rows<depth>(
   self,
   protects: Bool,
   picture: Image,
-  part: Rect,
+  part: Area,
   edit rows: [u8],
-  frame: Rect,
+  frame: Area,
 ) {
   proved require depth == picture.depth, @history.canvas == picture.bounds()
   proved require has_room(rows.size, part, frame, channels), part.is_inside(picture.bounds())
@@ -269,9 +269,9 @@ inline fn Coat.draw_strip<depth>(
   paint: Pixels,
   strip: Strip,
   has_paint: Bool,
-  part: Rect,
+  part: Area,
   edit rows: [u8],
-  frame: Rect,
+  frame: Area,
 ) {
   proved require depth == picture.depth, @history.canvas == picture.bounds()
   proved require has_room(rows.size, part, frame, channels), part.is_inside(picture.bounds())
@@ -336,7 +336,7 @@ inline fn Coat.over_row(
 }
 
 // Lays the coat's paint in a part into `rows`, which holds the picture's pixels in `frame`.
-pub simd fn Coat.merge<depth>(self, part: Rect, edit rows: [u8], frame: Rect) {
+pub simd fn Coat.merge<depth>(self, part: Area, edit rows: [u8], frame: Area) {
   proved require part.is_inside(@history.canvas),
     frame.left == 0,
     has_room(rows.size, part, frame, depth)
@@ -382,9 +382,9 @@ inline fn Coat.merge_strip<depth>(
   y: Extent,
   paint: Pixels,
   strip: Strip,
-  part: Rect,
+  part: Area,
   edit rows: [u8],
-  frame: Rect,
+  frame: Area,
 ) {
   proved require part.is_inside(@history.canvas),
     frame.left == 0,
@@ -414,8 +414,8 @@ pub spec fn Coat.has_drawn(
   picture: Image,
   rows: [u8],
   before: [u8],
-  part: Rect,
-  frame: Rect,
+  part: Area,
+  frame: Area,
   x: Int,
   y: Int,
 ) -> Bool {
@@ -439,8 +439,8 @@ pub spec fn Coat.has_merged(
   self,
   rows: [u8],
   before: [u8],
-  part: Rect,
-  frame: Rect,
+  part: Area,
+  frame: Area,
   depth: Int,
   x: Int,
   y: Int,

@@ -11,6 +11,10 @@ pub type Extent = Int where 0 <= it <= max_distance
 pub data Rect { left: Extent, top: Extent, right: Extent, bottom: Extent }
   where left <= right and top <= bottom
 
+// A rectangle with no edge left of the canvas or above it. The engine only takes these, so its
+// loops needn't allow for negative columns and rows.
+pub type Area = Rect where it.left >= 0 and it.top >= 0
+
 pub fn Rect.empty() -> Rect { Rect { left: 0, top: 0, right: 0, bottom: 0 } }
 
 pub fn Rect.width(self) -> Extent { @right - @left }
@@ -54,6 +58,7 @@ pub fn Rect.union(self, other: Rect) -> Rect {
 
 // Returns the part that's inside the given edges, which may be anywhere.
 pub fn Rect.clip(self, left: Int, top: Int, right: Int, bottom: Int) -> Rect {
+  claim result.left >= min(@left, 0) and result.top >= min(@top, 0)
   claim every x: Int {
     every y: Int {
       result.has(x, y) == (@has(x, y) and left <= x < right and top <= y < bottom)

@@ -9,7 +9,7 @@ import ./history { keep_to_their_areas }
 import ./image { Channel, Depth, Image, channels }
 import ./ink { Ink }
 import ./protection { Protection }
-import ./rect { Extent, Rect }
+import ./rect { Area, Extent, Rect }
 import ./rows { alpha_beside, has_room, layout_of, skips_rows }
 import ./sample { Sample }
 import ./settings { Brush }
@@ -29,7 +29,7 @@ pub type Stroke {
   // The dabs that are waiting to be stamped. There are none between calls.
   waiting: List<Dab> = [],
   // All that its dabs have reached.
-  pub readonly area: Rect,
+  pub readonly area: Area,
   pub readonly input: ProofOnly<Input>,
   stamped: ProofOnly<List<Dab>> = proof_only([]),
 }
@@ -86,7 +86,7 @@ pub fn Stroke.new(picture: Image, protection: Protection, brush: Brush) -> Strok
 }
 
 // Stamps the dabs that the samples lead to, and returns the area that those reach.
-pub simd fn Stroke.add(edit self, picture: Image, samples: [Sample]) -> Rect {
+pub simd fn Stroke.add(edit self, picture: Image, samples: [Sample]) -> Area {
   proved require identical(@input.picture, picture)
 
   claim identical(@input, (old @input).plus(samples))
@@ -144,13 +144,13 @@ pub simd fn Stroke.add(edit self, picture: Image, samples: [Sample]) -> Rect {
 }
 
 // Whether it looks the same as another stroke outside an area.
-pub spec fn Stroke.differs_only_in(self, other: Stroke, area: Rect) -> Bool {
+pub spec fn Stroke.differs_only_in(self, other: Stroke, area: Area) -> Bool {
   @paint.has_changed(other.paint, area, @input.picture)
 }
 
 // Stamps the dab that's due as the pen lifts, if any, and makes the stroke a part of the picture.
 // Returns the area that the dab reaches.
-pub fn Stroke.finish(take self, edit picture: Image) -> Rect {
+pub fn Stroke.finish(take self, edit picture: Image) -> Area {
   proved require identical(@input.picture, picture)
 
   claim picture.bounds() == (old picture).bounds() and result.ends_in(picture.bounds())
@@ -210,7 +210,7 @@ fn Paint.stamp(
   dabs: [Dab],
   input: ProofOnly<Input>,
   earlier: ProofOnly<List<Dab>>,
-) -> Rect {
+) -> Area {
   proved require identical(input.picture, picture),
     @has(input, earlier),
     keep_to_their_areas(dabs, picture.bounds())
@@ -233,7 +233,7 @@ fn Paint.stamp(
   area
 }
 
-inline fn box_around(dabs: [Dab], canvas: ProofOnly<Rect>) -> Rect {
+inline fn box_around(dabs: [Dab], canvas: ProofOnly<Area>) -> Area {
   claim if keep_to_their_areas(dabs, canvas) { result.ends_in(canvas) }
   claim every dab in dabs { dab.area.is_inside(result) }
 
@@ -262,7 +262,7 @@ spec fn Paint.over(self, under: u8, alpha: u8, x: Int, y: Int, channel: Int) -> 
 
 // Writes a part of the picture into `rows`, with the stroke over it. `rows` holds the pixels of
 // `frame`.
-pub fn Stroke.draw(self, picture: Image, part: Rect, edit rows: [u8], frame: Rect) {
+pub fn Stroke.draw(self, picture: Image, part: Area, edit rows: [u8], frame: Area) {
   spec layout = layout_of(frame, channels)
   proved require identical(@input.picture, picture)
   proved require has_room(rows.size, part, frame, channels), part.is_inside(picture.bounds())
@@ -285,7 +285,7 @@ pub fn Stroke.draw(self, picture: Image, part: Rect, edit rows: [u8], frame: Rec
 }
 
 // Lays the paint in an area into the picture.
-fn Paint.merge(self, area: Rect, edit picture: Image) {
+fn Paint.merge(self, area: Area, edit picture: Image) {
   proved require @is_for(picture.bounds(), picture.depth), area.is_inside(picture.bounds())
 
   claim picture.bounds() == (old picture).bounds() and picture.depth == (old picture).depth
@@ -313,11 +313,11 @@ fn Paint.merge(self, area: Rect, edit picture: Image) {
 
 inline fn Paint.merge_bands(
   self,
-  area: Rect,
+  area: Area,
   edit rows: [u8],
-  frame: Rect,
+  frame: Area,
   depth: Depth,
-  canvas: ProofOnly<Rect>,
+  canvas: ProofOnly<Area>,
 ) {
   spec layout = layout_of(frame, depth)
   proved require @is_for(canvas, depth),
@@ -358,11 +358,11 @@ inline fn Paint.merge_bands(
 
 fn Paint.merge_part(
   self,
-  part: Rect,
+  part: Area,
   edit rows: [u8],
-  frame: Rect,
+  frame: Area,
   depth: Depth,
-  canvas: ProofOnly<Rect>,
+  canvas: ProofOnly<Area>,
 ) {
   proved require @is_for(canvas, depth), frame.left == 0
   proved require has_room(rows.size, part, frame, depth), part.is_inside(canvas)
@@ -383,8 +383,8 @@ spec fn Paint.has_merged(
   self,
   rows: [u8],
   before: [u8],
-  part: Rect,
-  frame: Rect,
+  part: Area,
+  frame: Area,
   depth: Depth,
 ) -> Bool {
   layout = layout_of(frame, depth)

@@ -7,7 +7,7 @@ import ./history { covered }
 import ./image { Channel, Image, channels }
 import ./ink { Ink }
 import ./protection { Protection }
-import ./rect { Extent, Rect }
+import ./rect { Area, Extent }
 import ./sample { Sample }
 import ./settings { Brush }
 import ./spacing { Spacer }
@@ -16,12 +16,12 @@ import ./wet { Wet, mixes_by_its_opacity }
 // Where the spacer has got to, and the dabs on the way.
 pub spec data Walk { spacer: Spacer, dabs: List<Dab> }
 
-pub spec fn walk(brush: Brush, samples: [Sample], canvas: Rect) -> Walk {
+pub spec fn walk(brush: Brush, samples: [Sample], canvas: Area) -> Walk {
   last = samples.last() else return Walk { spacer: Spacer.new(brush), dabs: [] }
   walk(brush, samples[..samples.size - 1], canvas).to(last, canvas)
 }
 
-pub spec fn Walk.to(self, target: Sample, canvas: Rect) -> Walk {
+pub spec fn Walk.to(self, target: Sample, canvas: Area) -> Walk {
   decreases @spacer.steps_left(target)
 
   (spacer, found) = step(@spacer, target, canvas) else return self
@@ -30,7 +30,7 @@ pub spec fn Walk.to(self, target: Sample, canvas: Rect) -> Walk {
 }
 
 // A proof takes the answer to be none if the call would panic.
-pub fn step(spacer: Spacer, target: Sample, canvas: Rect) -> (Spacer, Dab?)? {
+pub fn step(spacer: Spacer, target: Sample, canvas: Area) -> (Spacer, Dab?)? {
   claim if result is some((next, some(_))) { next.steps_left(target) < spacer.steps_left(target) }
 
   var next = spacer
@@ -39,13 +39,13 @@ pub fn step(spacer: Spacer, target: Sample, canvas: Rect) -> (Spacer, Dab?)? {
 }
 
 // Returns a finished stroke's dabs, which include a tap's last one.
-pub spec fn all_dabs(brush: Brush, samples: [Sample], canvas: Rect) -> List<Dab> {
+pub spec fn all_dabs(brush: Brush, samples: [Sample], canvas: Area) -> List<Dab> {
   path = walk(brush, samples, canvas)
   if tap_dab(path.spacer, canvas) is some(dab) { path.dabs + [dab] } else { path.dabs }
 }
 
 // The pen may have skidded on from there, so this dab doesn't smudge, or it would pull paint back.
-pub fn tap_dab(spacer: Spacer, canvas: Rect) -> Dab? {
+pub fn tap_dab(spacer: Spacer, canvas: Area) -> Dab? {
   Dab(Brush { ..spacer.brush, smudge: 0.0 }, try spacer.tap(), canvas)
 }
 

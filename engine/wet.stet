@@ -12,7 +12,7 @@ import ./history { keep_to_their_areas }
 import ./image { Channel, Image, channels }
 import ./ink { Ink }
 import ./pixels { Pixels, group }
-import ./rect { Extent, Rect }
+import ./rect { Area, Extent }
 import ./rows { has_room, layout_of, mix_in, offset, put, put_whole }
 import ./share { Level }
 import ./smear { Cell, Row, Smear }
@@ -125,7 +125,7 @@ fn Wet.stamp_one<planes>(edit self, picture: Image, dab: Dab) {
 }
 
 // Returns an area's rows against the pen's direction, as `place` counts up.
-inline fn row_number(area: Rect, down: Int, place: Extent) -> Int {
+inline fn row_number(area: Area, down: Int, place: Extent) -> Int {
   if down > 0 { area.bottom - 1 - place } else { area.top + place }
 }
 
@@ -355,7 +355,7 @@ pub spec fn Wet.shown<planes>(self, picture: Image, x: Int, y: Int, channel: Int
 
 // Writes a part of the picture into `rows`, with the paint over it. `rows` holds the pixels of
 // `frame`.
-pub simd fn Wet.draw<planes>(self, picture: Image, part: Rect, edit rows: [u8], frame: Rect) {
+pub simd fn Wet.draw<planes>(self, picture: Image, part: Area, edit rows: [u8], frame: Area) {
   proved require planes >= picture.depth
   proved require has_room(rows.size, part, frame, channels), part.is_inside(picture.bounds())
 
@@ -373,9 +373,9 @@ inline fn Wet.draw_rows<planes>(
   self,
   protects: Bool,
   picture: Image,
-  part: Rect,
+  part: Area,
   edit rows: [u8],
-  frame: Rect,
+  frame: Area,
 ) {
   proved require planes >= picture.depth, protects or @ink.protection.is_off()
   proved require has_room(rows.size, part, frame, channels), part.is_inside(picture.bounds())
@@ -458,7 +458,7 @@ inline fn Wet.tile_row<planes>(
 }
 
 // Lays the paint in a part into `rows`, which holds the picture's pixels in `frame`.
-pub simd fn Wet.merge<planes>(self, part: Rect, edit rows: [u8], frame: Rect) {
+pub simd fn Wet.merge<planes>(self, part: Area, edit rows: [u8], frame: Area) {
   proved require frame.left == 0, has_room(rows.size, part, frame, planes)
 
   claim @has_merged(rows, old rows, part, frame, 0, part.bottom)
@@ -494,8 +494,8 @@ pub spec fn Wet.has_drawn<planes>(
   picture: Image,
   rows: [u8],
   before: [u8],
-  part: Rect,
-  frame: Rect,
+  part: Area,
+  frame: Area,
   x: Int,
   y: Int,
 ) -> Bool {
@@ -515,8 +515,8 @@ pub spec fn Wet.has_merged<planes>(
   self,
   rows: [u8],
   before: [u8],
-  part: Rect,
-  frame: Rect,
+  part: Area,
+  frame: Area,
   x: Int,
   y: Int,
 ) -> Bool {

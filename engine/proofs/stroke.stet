@@ -5,7 +5,7 @@ part of stroke
 import ../image { finds_a_pixel }
 
 // Whether it can be merged into a picture.
-spec fn Paint.is_for(self, canvas: Rect, depth: Int) -> Bool {
+spec fn Paint.is_for(self, canvas: Area, depth: Int) -> Bool {
   match self {
     :coat(coat) => coat.history.canvas == canvas and (depth == channels or not coat.ink.erases())
     :opaque_wet(_) => depth == 3
@@ -28,7 +28,7 @@ spec fn Paint.has(self, input: Input, dabs: [Dab]) -> Bool {
 }
 
 // Whether it looks as it did before, except in an area of the picture.
-spec fn Paint.has_changed(self, before: Paint, area: Rect, picture: Image) -> Bool {
+spec fn Paint.has_changed(self, before: Paint, area: Area, picture: Image) -> Bool {
   area.ends_in(picture.bounds()) and every x: Extent {
     every y: Extent {
       every channel: Channel {
@@ -41,7 +41,7 @@ spec fn Paint.has_changed(self, before: Paint, area: Rect, picture: Image) -> Bo
 }
 
 // Whether the picture shows through unchanged, except in an area.
-spec fn Paint.is_within(self, area: Rect, picture: Image) -> Bool {
+spec fn Paint.is_within(self, area: Area, picture: Image) -> Bool {
   every x: Extent {
     every y: Extent {
       every channel: Channel {
@@ -59,7 +59,7 @@ proof fn starts_clear(paint: Paint, input: Input) {
   claim paint.is_within(Rect.empty(), input.picture)
 }
 
-proof fn walks_on(brush: Brush, earlier: [Sample], samples: [Sample], i: Int, canvas: Rect) {
+proof fn walks_on(brush: Brush, earlier: [Sample], samples: [Sample], i: Int, canvas: Area) {
   require 0 <= i < samples.size
 
   claim identical(
@@ -86,7 +86,7 @@ proof fn is_merged_at(
   paint: Paint,
   before: Image,
   now: Image,
-  area: Rect,
+  area: Area,
   x: Extent,
   y: Extent,
   channel: Channel,
