@@ -29,6 +29,7 @@
 14. A write's time and memory follow the patch's size, apart from the one pause when an opaque
     canvas is given a patch that isn't.
 15. Later strokes treat written pixels exactly like loaded ones.
+16. A rectangle that reaches past any side of the canvas is refused alike, and changes nothing.
 
 Rules 1, 2, 3, 5, 6 and 13 hold with any mix of the eraser, the selection and the alpha lock.
 
@@ -64,6 +65,5 @@ Rules 1, 2, 3, 5, 6 and 13 hold with any mix of the eraser, the selection and th
   soft edge, selecting at 102 can differ by one step from an opacity of 102.
 - Under the lock, paint that doesn't smudge moves a byte toward its color times the pixel's alpha,
   rounded to a whole byte.
-- An empty selection or patch is refused like any other if its edges are outside the canvas.
 - During a stroke, even a call that would leave the selection or the lock as it is gets refused, and
   so does an empty write.

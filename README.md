@@ -67,10 +67,11 @@ Pixels go in and out as rows of RGBA bytes, from the top down, with premultiplie
 A setting that's out of range panics, so check a user's input first, with `Fraction.of(x)`,
 `Diameter.of(x)`, `Spacing.of(x)` or `Stretch.of(x)`. Positions and sizes go up to a million pixels.
 
-Making a `Rect` panics too, if an edge is below 0 or above a million, or its edges are the wrong way
-round. So if a user can drag one off the canvas, make it with
-`canvas.bounds().clip(left, top, right, bottom)`, and cut its bytes to match. A canvas's width and
-height have the same range, which `Extent.of(n)` checks.
+A `Rect`'s edges may be anywhere from minus a million to a million, which `Position.of(n)` checks.
+Making one panics if they're further out, or the wrong way round. `read`, `refresh`, `write` and
+`select` fail with `outside_canvas` if it reaches past any side of the canvas, even if it's empty.
+To use the part that's inside, take `canvas.bounds().clip(left, top, right, bottom)`, and cut its
+bytes to match. A canvas's width and height go from 0 to a million, which `Extent.of(n)` checks.
 
 ## Erasing and protecting
 These three work together, and with every brush setting.
@@ -263,7 +264,8 @@ alpha lock. The rules that span several calls are stated in proved.stet.
   what they set.
 - **Refusals.** `begin`, `add`, `finish` and `cancel` fail just when they're called out of order.
   `write`, `select`, `clear_selection` and `set_alpha_lock` fail just when this page says, and then
-  change nothing. Which reason they give is only tested.
+  change nothing. Between strokes, `write`, `select`, `read` and `refresh` all refuse a rectangle
+  that's past any side as outside the canvas. Their other reasons are only tested.
 - **No panics or endless loops.** Painting, reading, writing, selecting and locking always end. They
   can't panic, and nor can making a canvas, apart from the check on leaning dabs below. Memory can
   still run out, and a brush setting, a `Rect` or a canvas size that's out of range panics before

@@ -18,10 +18,12 @@ pub type Color = image.Color
 pub type Diameter = settings.Diameter
 pub type Extent = rect.Extent
 pub type Fraction = settings.Fraction
+pub type Position = rect.Position
 pub type Rect = rect.Rect
 pub type Sample = sample.Sample
 pub type SampleError = sample.SampleError
 pub type Spacing = settings.Spacing
+pub type Span = rect.Span
 pub type Stretch = settings.Stretch
 
 // Why a buffer or an area was refused.
@@ -257,10 +259,7 @@ pub fn Canvas.select(edit self, area: Rect, take bytes: List<u8>)
   }
 
   if @is_painting() { fail StrokeError.already_painting }
-  if area.right > @picture.width or area.bottom > @picture.height {
-    fail SelectionError.outside_canvas
-  }
-
+  if @is_overrun_by(area) { fail SelectionError.outside_canvas }
   if bytes.size != area.width() * area.height() { fail SelectionError.wrong_byte_count }
   bytes.shrink_to_fit()  // The caller's list may once have held a larger selection.
   @protection.selection = Selection { area, bytes: Frozen.of(bytes) }
@@ -372,7 +371,7 @@ pub fn Canvas.read(self, area: Rect) -> List<u8> fails PixelError {
       and every i in 0..result.size { result[i] == @shown(layout.x(i), layout.y(i), i % channels) }
   }
 
-  @check_inside(area)
+  if @is_overrun_by(area) { fail :outside_canvas }
   var bytes = List.filled(area.width() * area.height() * channels, u8(0))
   @draw(area, edit bytes, area)
   proof if not area.is_empty() { skips_rows(area, area.bottom, channels) }
@@ -393,7 +392,7 @@ pub fn Canvas.refresh(self, area: Rect, edit screen: [u8]) fails PixelError {
     screen == old screen
   }
 
-  @check_inside(area)
+  if @is_overrun_by(area) { fail :outside_canvas }
   if screen.size != @picture.width * @picture.height * channels { fail :wrong_buffer_size }
   @draw(area, edit screen, @bounds())
 }
@@ -438,15 +437,16 @@ pub fn Canvas.write(edit self, area: Rect, bytes: [u8]) -> Rect fails WriteError
   }
 
   if @is_painting() { fail StrokeError.already_painting }
-  if area.right > @picture.width or area.bottom > @picture.height { fail WriteError.outside_canvas }
+  if @is_overrun_by(area) { fail WriteError.outside_canvas }
   if bytes.size != area.width() * area.height() * channels { fail WriteError.wrong_byte_count }
   if not @protection.permits(@picture, area, bytes) { fail WriteError.protected }
   @picture.write(area, bytes)
   area
 }
 
-fn Canvas.check_inside(self, area: Rect) fails PixelError {
-  if area.right > @picture.width or area.bottom > @picture.height { fail :outside_canvas }
+// Whether an area reaches past any side of the canvas, even if it's empty.
+fn Canvas.is_overrun_by(self, area: Rect) -> Bool {
+  area.left < 0 or area.top < 0 or area.right > @picture.width or area.bottom > @picture.height
 }
 
 // Writes an area's pixels into `out`, which holds the pixels of `frame`.

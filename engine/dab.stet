@@ -4,7 +4,7 @@
 part proofs/dab
 
 import ./paper { Contact }
-import ./rect { Area, Extent, Rect, max_distance }
+import ./rect { Area, Extent, Position, Rect, max_distance }
 import ./sample { Sample, max_tilt }
 import ./settings { Brush, diameter, flow, smudge }
 import ./share { Share, whole }
@@ -244,8 +244,6 @@ inline fn pixels_within(edges: Edges, canvas: Area) -> Area {
 
   canvas.clip(floors[0], floors[1], -Int(floors[2]), -Int(floors[3]))
 }
-
-pub type Position = Int where -max_distance <= it <= max_distance
 
 inline fn edge_of(position: F64) -> Position {
   position.floor().to_int_clamped(-max_distance, max_distance)

@@ -7,8 +7,14 @@ pub const max_distance = 1_000_000
 // A canvas's width or height, or the position of an edge between two of its pixels.
 pub type Extent = Int where 0 <= it <= max_distance
 
+// A column, a row or an edge, which may be off any side of the canvas.
+pub type Position = Int where -max_distance <= it <= max_distance
+
+// The distance between two positions.
+pub type Span = Int where 0 <= it <= 2 * max_distance
+
 // The pixels in columns left..right and rows top..bottom. Row 0 is at the top.
-pub data Rect { left: Extent, top: Extent, right: Extent, bottom: Extent }
+pub data Rect { left: Position, top: Position, right: Position, bottom: Position }
   where left <= right and top <= bottom
 
 // A rectangle with no edge left of the canvas or above it. The engine only takes these, so its
@@ -17,9 +23,9 @@ pub type Area = Rect where it.left >= 0 and it.top >= 0
 
 pub fn Rect.empty() -> Rect { Rect { left: 0, top: 0, right: 0, bottom: 0 } }
 
-pub fn Rect.width(self) -> Extent { @right - @left }
+pub fn Rect.width(self) -> Span { @right - @left }
 
-pub fn Rect.height(self) -> Extent { @bottom - @top }
+pub fn Rect.height(self) -> Span { @bottom - @top }
 
 pub fn Rect.is_empty(self) -> Bool { @left == @right or @top == @bottom }
 
@@ -35,7 +41,7 @@ pub spec fn Rect.is_inside(self, other: Rect) -> Bool {
 
 // Whether a canvas would let it be read, even if it's empty.
 pub spec fn Rect.ends_in(self, canvas: Rect) -> Bool {
-  @right <= canvas.right and @bottom <= canvas.bottom
+  @left >= 0 and @top >= 0 and @right <= canvas.right and @bottom <= canvas.bottom
 }
 
 // Returns the smallest rectangle that has the pixels of both.
