@@ -314,6 +314,7 @@ pub fn Canvas.add(edit self, samples: [Sample]) -> Rect fails StrokeError {
   claim succeeds == (old self).is_painting()
   claim @is_painting() == (old self).is_painting() and @has_picture_of(old self)
   claim if (old self).input() is some(input) { identical(@input(), some(input.plus(samples))) }
+  claim if succeeds { result.left >= 0 and result.top >= 0 }
   claim if succeeds {
     @differs_only_in(old self, result) and @is_in_selection(result)
   }
@@ -334,6 +335,7 @@ pub fn Canvas.finish(edit self) -> Rect fails StrokeError {
   claim @has_protection_of(old self)
   claim if fails { identical(self, old self) }
   claim if (old self).input() is some(input) { @shows(input) }
+  claim if succeeds { result.left >= 0 and result.top >= 0 }
   claim if succeeds {
     @differs_only_in(old self, result) and @is_in_selection(result)
   }
@@ -349,6 +351,7 @@ pub fn Canvas.cancel(edit self) -> Rect fails StrokeError {
   claim terminates
   claim succeeds == (old self).is_painting()
   claim not @is_painting() and @has_picture_of(old self)
+  claim if succeeds { result.left >= 0 and result.top >= 0 }
   claim if succeeds {
     @differs_only_in(old self, result) and @is_in_selection(result)
   }

@@ -46,6 +46,7 @@ pub spec fn Rect.ends_in(self, canvas: Rect) -> Bool {
 
 // Returns the smallest rectangle that has the pixels of both.
 pub fn Rect.union(self, other: Rect) -> Rect {
+  claim result.left >= min(@left, other.left) and result.top >= min(@top, other.top)
   claim every x: Int {
     every y: Int {
       if @has(x, y) or other.has(x, y) { result.has(x, y) }
