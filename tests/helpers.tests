@@ -45,6 +45,11 @@ pub fn pixel(canvas: Canvas, x: Int, y: Int) -> List<u8> {
   canvas.read(canvas.bounds().clip(x, y, x + 1, y + 1))
 }
 
+// Whether a pixel's red byte is within 1 of a gray.
+pub fn is_gray(canvas: Canvas, x: Int, y: Int, gray: Int) -> Bool {
+  (pixel(canvas, x, y)[0] - gray).abs() <= 1
+}
+
 pub fn paint(edit canvas: Canvas, brush: Brush, samples: [Sample]) {
   canvas.begin(brush)
   _ = canvas.add(samples)
