@@ -98,15 +98,17 @@ fn attitude(pen: Pen) -> (F64, F64) {
 // How strong a dab is at a pixel, before its flow.
 fn strength(brush: Brush, pen: Pen, turn: F64, lean: F64, x: Int, y: Int) -> F64 {
   size = size_at(brush, pen)
-  radius = max(size, 1.0) / 2.0
+  length = size * (1.0 + brush.tilt_stretch * lean / 90.0)
+  (drawn_width, drawn_length) = (max(size, 1.0), max(length, 1.0))
+  radius = drawn_width / 2.0
   (inner, outer) = (max(radius * brush.hardness - 0.5, 0.0), radius + 0.5)
   (across, down) = (F64(x) + 0.5 - pen.x, F64(y) + 0.5 - pen.y)
   angle = down.atan2(across) - turn
-  stretch = 1.0 + brush.tilt_stretch * lean / 90.0
+  stretch = drawn_length / drawn_width
   distance = across.hypot(down) * (angle.cos() / stretch).hypot(angle.sin())
   straight = ((outer - distance) / (outer - inner)).clamp(0.0, 1.0)
   smooth = straight * straight * (3.0 - 2.0 * straight)
-  lerp(smooth, straight, 1.0 / (outer - inner)) * min(size * size, 1.0)
+  lerp(smooth, straight, 1.0 / (outer - inner)) * (size * length) / (drawn_width * drawn_length)
 }
 
 // How well a dab meets the paper at a pixel.

@@ -36,6 +36,7 @@ pub fn Nib.distance_to(self, x: Int, y: Int) -> F64 {
   (across, down) = (F64(x) - @pen.x, F64(y) - @pen.y)
   along = across * @turn.cos() + down * @turn.sin()
   beside = down * @turn.cos() - across * @turn.sin()
-  reach = max(@brush.size, 1.0) / 2.0 + 0.5
-  max(along.abs() - reach * @brush.tilt_stretch, 0.0).hypot(beside) - reach
+  (width, length) = (max(@brush.size, 1.0), max(@brush.size * (1.0 + @brush.tilt_stretch), 1.0))
+  reach = width / 2.0 + 0.5
+  max(along.abs() - reach * (length / width - 1.0), 0.0).hypot(beside) - reach
 }

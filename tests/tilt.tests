@@ -1,5 +1,8 @@
+import math { tau }
+import random
 import ../brush { Brush, Canvas, Rect, Sample }
 import ./helpers { black_pixel, is_gray, paint, pixel, pixels, white, white_pixel }
+import ./nibs { leaning_pen }
 
 const nib = Brush { size: 20.0, hardness: 1.0, tilt_stretch: 3.0 }
 
@@ -96,4 +99,25 @@ test "one that's under a pixel long too is a pixel, and as faint as its area is 
   canvas = lettered([Sample(100.5, 100.5, pressure, tilt, 0.0)])
   expect marked(canvas) == Rect { left: 100, top: 100, right: 101, bottom: 101 }
   expect is_gray(canvas, 100, 100, gray)
+}
+
+test "any thin dab looks like one a pixel wide, of its own length and with its own ink" (
+  seed: u64,
+) {
+  var rng = random.new(seed)
+  (width, pressure) = ((-5.0 * rng.float()).exp2(), 0.01 + 0.99 * rng.float())
+  (tilt_stretch, lean) = ((9.0 * rng.float() - 2.0).exp2(), 1.0 + 88.0 * rng.float())
+  firm = leaning_pen(20.0 + rng.float(), 20.0 + rng.float(), lean, tau * rng.float())
+  brush = Brush { size: width / pressure, hardness: rng.float(), tilt_stretch }
+  var thin = Canvas.new(40, 40)
+  paint(edit thin, brush, [Sample(firm.x, firm.y, pressure, firm.tilt_x, firm.tilt_y)])
+
+  length = width * (1.0 + tilt_stretch * lean / 90.0)
+  drawn = max(length, 1.0)
+  (stretch, flow) = ((drawn - 1.0) * 90.0 / lean, width * (length / drawn))
+  var wide = Canvas.new(40, 40)
+  paint(edit wide, Brush { ..brush, size: 1.0, tilt_stretch: stretch, flow }, [firm])
+
+  expected = pixels(wide)
+  for i, byte in pixels(thin) { expect (Int(byte) - expected[i]).abs() <= 1 }
 }
