@@ -30,6 +30,7 @@
     canvas is given a patch that isn't.
 15. Later strokes treat written pixels exactly like loaded ones.
 16. A rectangle that reaches past any side of the canvas is refused alike, and changes nothing.
+17. A leaning nib's length follows my pressure, down to one pixel.
 
 Rules 1, 2, 3, 5, 6 and 13 hold with any mix of the eraser, the selection and the alpha lock.
 
@@ -41,7 +42,6 @@ Rules 1, 2, 3, 5, 6 and 13 hold with any mix of the eraser, the selection and th
 - Dabs are at least a quarter of a pixel apart, whatever the spacing.
 - A dab goes at the first place where it's due, even if the brush swells so fast that none is due
   at the next sample.
-- A dab that's less than a pixel wide is drawn a pixel wide, and fainter in proportion to its area.
 - Tilt stretches a dab's soft edge too, so even a hard nib has softer tips than sides.
 - A stroke's returned rectangle is the box around the call's dabs, cut to the canvas and then to the
   selection's rectangle. It can include pixels that stayed the same, even if they're protected.

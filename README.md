@@ -160,6 +160,9 @@ vector's length. A dab is stretched along the pen, evenly with the lean.
 If just one tilt is 90 or -90, the pen lies flat along that axis. If both are, it lies flat along
 the diagonal that their signs give. Each tilt changes steadily between samples.
 
+A dab that's less than a pixel wide is drawn a pixel wide, but keeps its true length, or one pixel
+if that's more. It's fainter by its true area over its drawn area, so a nib tapers to a point.
+
 ## Taps
 A nib lands lightly and slides, so dabs that are spaced by distance can miss a tap's pressure.
 `finish` stamps one more dab, at the first of the stroke's firmest samples, when all of these hold:
@@ -295,6 +298,7 @@ taps. The first five are also tested with each mix of the three:
 - A tap gets its extra dab at its firmest sample, unless it has its dot already. Lifting the pen
   drags no paint.
 - A nib lies the way that the pen leans, and one lean stretches it equally in every direction.
+- A dab that's less than a pixel wide keeps its length, down to one pixel, and is fainter to match.
 - On real threads, test/threads.sh compares wide strokes in random groups, and writes, with the
   plain engine, and test/sitting.sh checks a whole sitting.
 

@@ -15,7 +15,7 @@ pub const lanes = 16
 
 pub type Floats = [F32; lanes]
 
-// A smaller dab could fall between the pixels' centers, so it's drawn at this size, but fainter.
+// A thinner dab could fall between the pixels' centers, so it's drawn this wide, but fainter.
 pub const min_radius = 0.5
 
 // The direction in which a dab is stretched, as a unit vector, and how many times longer that
@@ -58,6 +58,15 @@ fn flat_side(tilt: F64) -> F64 {
 }
 
 pub fn hypot_is_wrong() -> never { panic("hypot didn't give a vector's length") }
+
+// Returns the lean that keeps a dab's length, if its true width is `ratio` of the one that's drawn.
+// It's never drawn shorter than it's wide.
+inline fn Lean.widened(self, ratio: F64) -> Lean {
+  proved require ratio <= 1.0
+
+  stretch = ratio * @stretch
+  if stretch > 1.0 { Lean { ..self, stretch } } else { upright }
+}
 
 // Takes a step on the canvas to coordinates in which the dab is round. No step gets longer.
 fn Lean.unstretch(self, across: F64, down: F64) -> (F64, F64) {
@@ -143,7 +152,11 @@ pub inline fn Dab.new(brush: Brush, pen: Sample, canvas: Area) -> Dab {
   true_radius = diameter(brush, pen.pressure) / 2.0
   radius = max(true_radius, min_radius)
   ratio = min(true_radius / min_radius, 1.0)
-  faintness = ratio * ratio
+  true_lean = Lean(brush, pen)
+  lean = true_lean.widened(ratio)
+
+  // This is its true area over its drawn area.
+  faintness = ratio * min(ratio * true_lean.stretch, 1.0)
 
   // Even the hardest dab fades over one pixel, which lets it sit between pixels.
   reach = radius + 0.5
@@ -151,7 +164,6 @@ pub inline fn Dab.new(brush: Brush, pen: Sample, canvas: Area) -> Dab {
   margin = margin_for(reach)
   proof margins_are_enough(radius, brush.hardness)
 
-  lean = Lean(brush, pen)
   (per_column, per_row) = lean.steps()
   (area, may_spill) = area_around(pen, lean, reach, canvas)
   dab = Dab {

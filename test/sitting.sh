@@ -1,7 +1,7 @@
 #!/bin/sh
 # Tests run parallel loops in order and vectors a lane at a time, so this paints a whole sitting with
 # the built code, on one core and on several. The checksum is that of the engine before it was tuned,
-# when that is given the same rule for tilts.
+# when that is given the same rules for tilts and thin dabs.
 set -eu
 
 folder=$(mktemp -d)
@@ -10,7 +10,7 @@ stet build bench/sitting.stet -o "$folder/sitting"
 
 for cores in 1 4; do
   answer=$(STET_CORES=$cores "$folder/sitting" 1)
-  if [ "$answer" != "checksum 11719239967570900616" ]; then
+  if [ "$answer" != "checksum 9590874878683943294" ]; then
     echo "on $cores cores, the sitting gave $answer"
     exit 1
   fi

@@ -10,15 +10,25 @@ import ./scenes { Limits }
 
 const depths: List<u8> = List.filled_by(256 * 256, i => paper.depth(i % 256, i / 256))
 
-data Dab { pen: Sample, lean_x: F64, lean_y: F64, stretch: F64, reach: F64, fade: F64 }
+data Dab { pen: Sample, lean_x: F64, lean_y: F64, stretch: F64, reach: F64, fade: F64, ink: F64 }
 
 fn Dab.new(brush: Brush, pen: Sample) -> Dab {
-  radius = max(diameter(brush, pen.pressure) / 2.0, 0.5)
+  width = diameter(brush, pen.pressure)
+  radius = max(width / 2.0, 0.5)
   tilts = [pen.tilt_x, pen.tilt_y]
   is_flat = tilts.any(tilt => tilt.abs() == 90.0)
   sides = tilts.map(tilt => if is_flat { (tilt / 90.0).trunc() } else { tilt.to_radians().tan() })
   length = sides[0].hypot(sides[1])
-  stretch = 1.0 + brush.tilt_stretch * if is_flat { 1.0 } else { length.atan().to_degrees() / 90.0 }
+  lean = if is_flat { 1.0 } else { length.atan().to_degrees() / 90.0 }
+  true_stretch = 1.0 + brush.tilt_stretch * lean
+  (stretch, ink) = if width >= 1.0 {
+    (true_stretch, 1.0)
+  } else if width * true_stretch >= 1.0 {
+    (width * true_stretch, width)
+  } else {
+    (1.0, width * (width * true_stretch))
+  }
+
   (lean_x, lean_y) = if stretch == 1.0 {
     (1.0, 0.0)
   } else {
@@ -26,7 +36,8 @@ fn Dab.new(brush: Brush, pen: Sample) -> Dab {
   }
 
   reach = radius + 0.5
-  Dab { pen, lean_x, lean_y, stretch, reach, fade: reach - max(brush.hardness * radius - 0.5, 0.0) }
+  fade = reach - max(brush.hardness * radius - 0.5, 0.0)
+  Dab { pen, lean_x, lean_y, stretch, reach, fade, ink }
 }
 
 fn floor(position: F64) -> Int {
@@ -110,8 +121,6 @@ fn PlainStroke.cut(self, changed: Rect) -> Rect {
 fn PlainStroke.stamp(edit self, pen: Sample) -> Rect {
   dab = Dab(@brush, pen)
   area = dab.area(@bounds)
-  true_radius = diameter(@brush, pen.pressure) / 2.0
-  ratio = true_radius / max(true_radius, 0.5)
   last = @last_pen else pen
   (across, down) = (floor(pen.x) - floor(last.x), floor(pen.y) - floor(last.y))
   @last_pen = pen
@@ -121,12 +130,12 @@ fn PlainStroke.stamp(edit self, pen: Sample) -> Rect {
   for y in area.top..area.bottom {
     for x in area.left..area.right {
       strength = dab.strength(@brush.grain, x, y)
-      added = share(strength, flow(@brush, pen.pressure) * (ratio * ratio))
+      added = share(strength, flow(@brush, pen.pressure) * dab.ink)
       here = y * @bounds.width() + x
       @coverage[here] = approach(@coverage[here], 32_767, added)
       if @brush.smudge == 0.0 { continue }
 
-      pulled = share(strength, smudge(@brush, pen.pressure) * (ratio * ratio))
+      pulled = share(strength, smudge(@brush, pen.pressure) * dab.ink)
       is_dragged = @bounds.has(x - across, y - down)
       from = if is_dragged { here - down * @bounds.width() - across } else { here }
       for channel in 0..4 {
