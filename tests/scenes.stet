@@ -3,6 +3,7 @@
 import math { tau }
 import random { Rng }
 import ../brush { Brush, Canvas, Color, Fraction, Rect, Sample }
+import ../engine/spacing { Spacer }
 
 // This is three tiles by two, and neither side is a whole number of blocks.
 pub const width = 141
@@ -79,6 +80,24 @@ pub fn Scene.mixed(seed: u64) -> Scene {
     brush,
     limits: any_limits(edit rng, Rect { left: 0, top: 0, right: width, bottom: height }),
   }
+}
+
+// The same scene, with the pen going on toward the middle until it's `past` its next dab.
+pub fn Scene.to_next_dab(self, past: F64) -> Scene {
+  end = @samples[@samples.size - 1]
+  heading = (F64(height) / 2.0 - end.y).atan2(F64(width) / 2.0 - end.x)
+  var spacer = Spacer.new(@brush)
+  for sample in @samples {
+    while spacer.step_toward(sample) is not none {}
+  }
+
+  due = spacer.step_toward(moved(end, heading, 1000.0)) else panic("no gap is that long")
+  Scene { ..self, samples: @samples + [moved(due, heading, past)] }
+}
+
+fn moved(pen: Sample, heading: F64, length: F64) -> Sample {
+  (x, y) = (pen.x + length * heading.cos(), pen.y + length * heading.sin())
+  Sample(x, y, pen.pressure, pen.tilt_x, pen.tilt_y)
 }
 
 // Returns the scene's canvas, with its stroke begun.
