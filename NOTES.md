@@ -31,6 +31,7 @@
 15. Later strokes treat written pixels exactly like loaded ones.
 16. A rectangle that reaches past any side of the canvas is refused alike, and changes nothing.
 17. A leaning nib's length follows my pressure, down to one pixel.
+18. A line that's a whole number of gaps long ends with a dot.
 
 Rules 1, 2, 3, 5, 6 and 13 hold with any mix of the eraser, the selection and the alpha lock.
 
@@ -40,6 +41,10 @@ Rules 1, 2, 3, 5, 6 and 13 hold with any mix of the eraser, the selection and th
 - While the pressure changes, the spacing follows the size of the dab that's about to be stamped. It
   ignores tilt.
 - Dabs are at least a quarter of a pixel apart, whatever the spacing.
+- A dab also counts as due where the path ends if it's within 0.00001 pixels, at the pressure that
+  the pen has there. Rounding adds up, so beyond 25,000 pixels of path that grows in proportion, to
+  at most 0.0005. Such a dab appears at `finish`, smudges like any other, and can be a tap's dot.
+  Pressing harder in place first doesn't lose it.
 - A dab goes at the first place where it's due, even if the brush swells so fast that none is due
   at the next sample.
 - Tilt stretches a dab's soft edge too, so even a hard nib has softer tips than sides.

@@ -132,7 +132,7 @@ where a stroke has been as it's painted, so keep a second canvas one stroke behi
 // Once, when the picture is opened.
 var behind = copy canvas
 
-// Add up the stroke's rectangles, and include finish's, since a tap gets a dab then.
+// Add up the stroke's rectangles, and include finish's, since it can stamp a last dab.
 var area = Rect.empty()
 canvas.begin(brush)
 for samples in frames { area = area.union(canvas.add(samples)) }
@@ -162,6 +162,12 @@ the diagonal that their signs give. Each tilt changes steadily between samples.
 
 A dab that's less than a pixel wide is drawn a pixel wide, but keeps its true length, or one pixel
 if that's more. It's fainter by its true area over its drawn area, so a nib tapers to a point.
+
+## Dotted lines
+A `spacing` above 1 draws separate dots, and a line that's a whole number of gaps long ends with one.
+If the path ends within a millionth of a pixel of where a dab is due, the finished stroke has that
+dab, just once. If it ends a thousandth of a pixel short, it doesn't. That dab may only appear at
+`finish`, so redraw the rectangle that it returns.
 
 ## Taps
 A nib lands lightly and slides, so dabs that are spaced by distance can miss a tap's pressure.
@@ -257,7 +263,11 @@ alpha lock. The rules that span several calls are stated in proved.stet.
 - **Spacing.** Dabs lie on the pen's path, have the pen's pressure there, and none is left out. Each
   is the spacing times its own diameter along the path from the last, or a quarter of a pixel if
   that's more. The first dab and a tap's extra one are the exceptions. Rounding may change a gap by
-  0.00001 pixels, plus 1e-11 of the gap at full pressure.
+  0.00001 pixels, plus 1e-11 of the gap at full pressure. The last dab has its own bound, below.
+- **A line's last dot.** For gaps of up to a million pixels, if the pen lifts at most a millionth of
+  a pixel short of a gap past the last dab, the engine plans one more. It plans none that's a
+  thousandth or more from its gap. The rest is only tested: that `finish` paints it, where it goes,
+  and that rounding doesn't add up to lose it along a whole line.
 - **Shortcuts.** If the brush doesn't smudge, the work that's skipped for speed changes no pixel.
   Each is as if every dab had been worked out for it alone.
 - **A smudging dab** changes nothing outside its box. What it does inside is only tested.
@@ -294,6 +304,8 @@ taps. The first five are also tested with each mix of the three:
 - A stroke treats written pixels exactly like loaded ones.
 - A smudge's shortcuts change no pixel, and nor does sharing it among the cores. Unless the alpha is
   locked, it only moves a byte toward the brush's color or something in the picture.
+- A stroke looks the same if it ends a millionth of a pixel short of a dab, or as far past it.
+  test/longest.sh checks the last dot of lines that are two million pixels long.
 - A slow pen and a fast one put dabs in the same places.
 - A tap gets its extra dab at its firmest sample, unless it has its dot already. Lifting the pen
   drags no paint.

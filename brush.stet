@@ -327,7 +327,7 @@ pub fn Canvas.add(edit self, samples: [Sample]) -> Rect fails StrokeError {
 }
 
 // Makes the stroke a part of the picture, and returns the area that changed. That's empty unless
-// the stroke was a tap, which gets its last dab now.
+// it gets a dab now, because it was a tap or it ended a hair short of one.
 pub fn Canvas.finish(edit self) -> Rect fails StrokeError {
   claim never panics except [hypot_is_wrong]
   claim terminates

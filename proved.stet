@@ -311,6 +311,7 @@ pub fn press(brush: Brush, samples: [Sample], firmest: Sample) -> F64 {
     }
   }
 
+  if spacer.last_dab() is some(dab) { most = max(most, dab.pressure) }
   if spacer.tap() is some(dab) { max(most, dab.pressure) } else { most }
 }
 

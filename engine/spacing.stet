@@ -14,6 +14,13 @@ import ./settings { Brush, Fraction, diameter, feels_pressure }
 // endlessly many.
 pub const min_gap = 0.25
 
+// How many pixels a path may end from a dab, and still get it. Each dab is measured from the last,
+// so their rounding adds up: by less than this for each pixel of the path, and to less than the
+// most on the longest straight line.
+const leeway_per_pixel = 4e-10
+const least_leeway = 1e-5
+const most_leeway = 5e-4
+
 // A tap already has its dot if a dab had this much of its firmest pressure.
 const nearly_full = 0.9
 
@@ -24,6 +31,8 @@ pub type Spacer {
   pen: Sample? = none,
   last_sample: Sample? = none,
   since_dab: F64 = 0.0,
+  // The sample at which the pen all but reached its next dab, if it's still there.
+  near_miss: Sample? = none,
   traveled: F64 = 0.0,
   // The sample with the most pressure, if that's more than the pen landed with.
   firmest: Sample? = none,
@@ -34,6 +43,14 @@ pub type Spacer {
   // No dab is ever overdue.
   claim 0.0 <= @since_dab <= 2e12
   claim if @pen is some(pen) { @since_dab < max(gap(@brush, pen), min_gap) }
+
+  // It has a near miss if the pen is very near a dab, and only if it's fairly near.
+  claim @traveled >= 0.0
+  claim if @pen is some(pen) and is_due_within(@brush, pen, @since_dab, least_leeway) {
+    @near_miss is not none
+  }
+
+  claim if @near_miss is some(dab) { is_due_within(@brush, dab, @since_dab, most_leeway) }
 
 pub fn Spacer.new(brush: Brush) -> Spacer { Spacer { brush } }
 
@@ -60,7 +77,7 @@ pub inline fn Spacer.step_toward(edit self, target: Sample) -> Sample? {
   claim if result is not none { @steps_left(target) < (old self).steps_left(target) }
 
   pen = @pen else {
-    (@pen, @since_dab, @most_pressure) = (target, 0.0, target.pressure)
+    (@pen, @since_dab, @near_miss, @most_pressure) = (target, 0.0, none, target.pressure)
     return target
   }
 
@@ -70,7 +87,8 @@ pub inline fn Spacer.step_toward(edit self, target: Sample) -> Sample? {
     proof splits_the_distance(pen, target, fraction)
     proof dab_fits(@brush, pen, target, @since_dab, fraction)
     dab = between(pen, target, fraction)
-    (@pen, @since_dab, @most_stamped) = (dab, 0.0, max(@most_stamped, dab.pressure))
+    (@pen, @since_dab, @near_miss) = (dab, 0.0, none)
+    @most_stamped = max(@most_stamped, dab.pressure)
     return dab
   }
 
@@ -79,7 +97,35 @@ pub inline fn Spacer.step_toward(edit self, target: Sample) -> Sample? {
   if @last_sample is some(last) { @traveled += distance(last, target) }
   @since_dab += length
   (@pen, @last_sample) = (target, target)
+
+  // Pressing harder in place widens the gap, but doesn't take back a dab that was already due.
+  leeway = (leeway_per_pixel * @traveled).clamp(least_leeway, most_leeway)
+  if not (@near_miss is some(earlier) and is_due_within(@brush, earlier, @since_dab, leeway)) {
+    @near_miss = if is_due_within(@brush, target, @since_dab, leeway) { target } else { none }
+  }
+
   none
+}
+
+inline fn is_due_within(brush: Brush, pen: Sample, since_dab: F64, leeway: F64) -> Bool {
+  (max(gap(brush, pen), min_gap) - since_dab).abs() <= leeway
+}
+
+// Rounding can leave the pen a hair short of a dab. If it goes on, it gets that dab as usual, and
+// if it lifts there, this returns it.
+pub fn Spacer.last_dab(self) -> Sample? {
+  spec is_ordinary = @brush.spacing * @brush.size <= 1e6
+  claim if is_ordinary and @pen is some(pen) and wanted_gap(@brush, pen) - @since_dab <= 1e-6 {
+    result is not none
+  }
+
+  claim if is_ordinary and result is some(dab) {
+    (wanted_gap(@brush, dab) - @since_dab).abs() < 1e-3
+  }
+
+  proof if @pen is some(pen) { gap_is_linear(@brush, pen, pen, 1.0) }
+  proof if @near_miss is some(dab) { gap_is_linear(@brush, dab, dab, 1.0) }
+  @near_miss
 }
 
 // The gap before a dab, as the README gives it.
@@ -129,7 +175,7 @@ pub spec fn Spacer.steps_left(self, target: Sample) -> Int {
 pub fn Spacer.tap(self) -> Sample? {
   firmest = try @firmest
   is_short = @traveled < max(diameter(@brush, firmest.pressure), 2.0 * min_radius)
-  lacks_dot = @most_stamped < nearly_full * firmest.pressure
+  lacks_dot = max(@most_stamped, @last_dab()?.pressure else 0.0) < nearly_full * firmest.pressure
   if is_short and lacks_dot and feels_pressure(@brush) { firmest } else { none }
 }
 

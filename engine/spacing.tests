@@ -71,6 +71,19 @@ test "each gap fits its dab's size, and no stretch is left without one" (
   }
 }
 
+test "a dab that the pen has all but reached waits for it to lift, and is dropped if it moves on" {
+  var spacer = Spacer.new(Brush { ..ten_apart, size: 80.0 })
+  nearly = Sample(9.999_999, 0.0, 0.5)
+  for sample in [Sample(0.0, 0.0, 0.5), nearly] {
+    while spacer.step_toward(sample) is some(dab) { expect dab.x == 0.0 }
+  }
+
+  expect spacer.last_dab() == nearly
+
+  // The brush swells faster than the pen moves, so no dab is due on the way.
+  expect spacer.step_toward(Sample(11.0, 0.0, 1.0)) is none and spacer.last_dab() is none
+}
+
 // Its gap starts under the least, and ends up longer than the path.
 test "a fast pen doesn't skip the dab that's due just before its brush swells" {
   brush = Brush { size: 100.0, spacing: 0.11 }

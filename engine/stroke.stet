@@ -14,7 +14,7 @@ import ./rows { alpha_beside, has_room, layout_of, skips_rows }
 import ./sample { Sample }
 import ./settings { Brush }
 import ./spacing { Spacer }
-import ./walk { Walk, all_dabs, keeps_what_is_protected, painted, step, tap_dab, walk }
+import ./walk { Walk, all_dabs, keeps_what_is_protected, lifting_dabs, painted, step, walk }
 import ./wet { Wet, stamps_in_turn }
 
 // A stroke that doesn't smudge needs far less memory, and is quicker to stamp.
@@ -148,8 +148,8 @@ pub spec fn Stroke.differs_only_in(self, other: Stroke, area: Area) -> Bool {
   @paint.has_changed(other.paint, area, @input.picture)
 }
 
-// Stamps the dab that's due as the pen lifts, if any, and makes the stroke a part of the picture.
-// Returns the area that the dab reaches.
+// Stamps any dabs that are due as the pen lifts, and makes the stroke a part of the picture.
+// Returns the area that those reach.
 pub fn Stroke.finish(take self, edit picture: Image) -> Area {
   proved require identical(@input.picture, picture)
 
@@ -166,10 +166,8 @@ pub fn Stroke.finish(take self, edit picture: Image) -> Area {
   }
 
   Stroke { spacer, paint: unlifted, area, input, stamped, .. } = take self
-  var paint = unlifted, changed = Rect.empty()
-  if tap_dab(spacer, picture.bounds()) is some(dab) {
-    changed = paint.stamp(picture, [dab], input, stamped)
-  }
+  var paint = unlifted
+  changed = paint.stamp(picture, lifting_dabs(spacer, picture.bounds()), input, stamped)
 
   spec dabs = all_dabs(input.brush, input.samples, picture.bounds())
 

@@ -3,7 +3,7 @@
 
 import ./blend { mix, scale, weight }
 import ./dab { Dab }
-import ./history { covered }
+import ./history { covered, keep_to_their_areas }
 import ./image { Channel, Image, channels }
 import ./ink { Ink }
 import ./protection { Protection }
@@ -38,15 +38,25 @@ pub fn step(spacer: Spacer, target: Sample, canvas: Area) -> (Spacer, Dab?)? {
   (next, Dab(spacer.brush, pen, canvas))
 }
 
-// Returns a finished stroke's dabs, which include a tap's last one.
+// Returns a finished stroke's dabs, which include those that it gets as the pen lifts.
 pub spec fn all_dabs(brush: Brush, samples: [Sample], canvas: Area) -> List<Dab> {
   path = walk(brush, samples, canvas)
-  if tap_dab(path.spacer, canvas) is some(dab) { path.dabs + [dab] } else { path.dabs }
+  path.dabs + lifting_dabs(path.spacer, canvas)
 }
 
-// The pen may have skidded on from there, so this dab doesn't smudge, or it would pull paint back.
-pub fn tap_dab(spacer: Spacer, canvas: Area) -> Dab? {
-  Dab(Brush { ..spacer.brush, smudge: 0.0 }, try spacer.tap(), canvas)
+// Returns the dab that's due where the path ends, and then a tap's, if there are such.
+pub fn lifting_dabs(spacer: Spacer, canvas: Area) -> List<Dab> {
+  claim keep_to_their_areas(result, canvas)
+
+  var dabs = List<Dab>()
+  if spacer.last_dab() is some(pen) { dabs.push(Dab(spacer.brush, pen, canvas)) }
+
+  // The pen may have skidded on from there, so this doesn't smudge, or it would pull paint back.
+  if spacer.tap() is some(pen) {
+    dabs.push(Dab(Brush { ..spacer.brush, smudge: 0.0 }, pen, canvas))
+  }
+
+  dabs
 }
 
 // Returns a channel of a pixel, once a brush's dabs have been stamped on a picture.

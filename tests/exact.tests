@@ -49,6 +49,12 @@ test "so is one on a canvas of any small size" (seed: u64, across: u8, down: u8,
   expect_plain_stroke(edit canvas, scene.brush, samples, limits)
 }
 
+test "so is one that ends a hair short of a dab" (seed: u64, is_opaque: Bool) {
+  scene = each_scene(seed).to_next_dab(-1e-6)
+  var canvas = noisy(width, height, is_opaque)
+  expect_plain_stroke(edit canvas, scene.brush, scene.samples, scene.limits)
+}
+
 // Whole pixels put the rim of nearly every dab on a line of pixel centers, so that it's trimmed.
 test "so is a mouse's" (seed: u64, is_opaque: Bool) {
   scene = each_scene(seed)

@@ -60,6 +60,9 @@ fn spaced_dabs(brush: Brush, samples: [Sample]) -> List<Pen> {
     since_dab += (1.0 - done) * length
   }
 
+  // The path may end a hair short of a dab.
+  end = pen_at(samples[samples.size - 1], samples[samples.size - 1], 0.0)
+  if is_due(brush, end, since_dab + 1e-5) { found.push(end) }
   found
 }
 
@@ -208,6 +211,10 @@ fn expect_as_painted(scene: Scene) {
 
 test "the engine paints what the plain painter does" (seed: u64) {
   expect_as_painted(each_scene(seed))
+}
+
+test "so it does if the path ends a hair short of a dab" {
+  expect_as_painted(each_scene(u64(each(0..20))).to_next_dab(-1e-6))
 }
 
 // A blue of 43 at an alpha of 181 is 30.52, which is rounded to 31. With a weight of 164.4 rounded

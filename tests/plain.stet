@@ -110,8 +110,10 @@ pub fn PlainStroke.add(edit self, samples: [Sample]) -> Rect {
 
 // A tap's dab drags nothing, like the first.
 pub fn PlainStroke.lift(edit self) -> Rect {
+  var changed = if @spacer.last_dab() is some(pen) { @stamp(pen) } else { Rect.empty() }
   @last_pen = none
-  if @spacer.tap() is some(pen) { @cut(@stamp(pen)) } else { Rect.empty() }
+  if @spacer.tap() is some(pen) { changed = changed.union(@stamp(pen)) }
+  @cut(changed)
 }
 
 fn PlainStroke.cut(self, changed: Rect) -> Rect {
