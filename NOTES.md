@@ -1,10 +1,7 @@
 # Notes
 
 ## Open questions about the spec
-- Should a write obey the selection and the alpha lock? The ticket for writes names neither, and
-  rule 9 says that what's protected never changes. Skipping those bytes would break rule 12, so a
-  write that would change one is refused whole. Undoing the last stroke still works, but to undo
-  one from before the selection or the lock changed, a program may have to lift them first.
+None.
 
 ## Rules that must always hold
 1. My stroke has the same pixels however its samples were grouped into calls.

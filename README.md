@@ -184,6 +184,14 @@ No rule can always tell a tap from a line, and this one goes by the length of th
 skids its dot's width or more, even by shaking in one place, counts as a line and can still leave a
 speck. A flick that's shorter than that counts as a tap, and can get a dot.
 
+## Limits
+- Each stroke is rounded to bytes, so repeated faint ones stop short. An eraser at 5% leaves white
+  at (9, 9, 9, 9), however often it's used.
+- Dabs build up at a line's edge, so a fine line's weight varies by up to a pixel with where it
+  falls between pixels. A lower flow evens it.
+- Pressing without moving stamps nothing, except in a tap.
+- A little grain hardly shows under a firm pen, since overlapping dabs fill the paper's hollows.
+
 ## Speed
 bench/sitting.stet paints 2,240 mixed strokes on a 4K picture, which is 13 minutes with the pen down,
 and redraws what changed 60 times for each second of that. These are the seconds that it takes on a
