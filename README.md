@@ -164,7 +164,7 @@ A dab that's less than a pixel wide is drawn a pixel wide, but keeps its true le
 if that's more. It's fainter by its true area over its drawn area, so a nib tapers to a point.
 
 ## Dotted lines
-A `spacing` above 1 draws separate dots, and a line that's a whole number of gaps long ends with one.
+A wide `spacing` draws separate dots, and a line that's a whole number of gaps long ends with one.
 If the path ends within a millionth of a pixel of where a dab is due, the finished stroke has that
 dab, just once. If it ends a thousandth of a pixel short, it doesn't. That dab may only appear at
 `finish`, so redraw the rectangle that it returns.

@@ -5,7 +5,7 @@ import ./brush {
 }
 import ./engine/image { Channel, channels }
 import ./engine/rows { byte_at, finds_by_pixel, finds_each_byte, layout_of, skips_rows }
-import ./engine/spacing { Spacer, path_length }
+import ./engine/spacing { Spacer, owes_a_dot, path_length }
 import ./engine/stroke { input_keeps_protection }
 import ./engine/walk { Ground, all_dabs, is_under_ceiling, keeps_under_the_ceiling }
 
@@ -311,6 +311,7 @@ pub fn press(brush: Brush, samples: [Sample], firmest: Sample) -> F64 {
     }
   }
 
+  proof owes_a_dot(spacer, samples, firmest, most)
   if spacer.last_dab() is some(dab) { most = max(most, dab.pressure) }
   if spacer.tap() is some(dab) { max(most, dab.pressure) } else { most }
 }

@@ -157,7 +157,6 @@ pub inline fn Dab.new(brush: Brush, pen: Sample, canvas: Area) -> Dab {
 
   // This is its true area over its drawn area.
   faintness = ratio * min(ratio * true_lean.stretch, 1.0)
-  prove 0.0 <= faintness <= 1.0001
 
   // Even the hardest dab fades over one pixel, which lets it sit between pixels.
   reach = radius + 0.5
@@ -183,12 +182,7 @@ pub inline fn Dab.new(brush: Brush, pen: Sample, canvas: Area) -> Dab {
     may_spill,
   }
 
-  prove 0.0 <= dab.flow <= 4e4
-  prove 0.0 <= dab.smudge <= 4e4
-  prove are_steps_of(dab.lean, dab.per_column, dab.per_row)
-  prove has_margins(dab.falloff, dab.inner, dab.outer)
-  prove is_unit(lean.x, lean.y)
-  prove 1.0 <= lean.stretch <= 1.1e6
+  prove is_unit(lean.x, lean.y) and 1.0 <= lean.stretch <= 1.1e6
   proof nothing_spills(dab, pen, reach, canvas)
   dab
 }

@@ -373,3 +373,17 @@ pub spec fn Spacer.has_followed(self, samples: [Sample], most: F64) -> Bool {
 pub spec fn Spacer.has_only_landed(self, first: Sample) -> Bool {
   @firmest is none and (@pen is none or @most_pressure == first.pressure)
 }
+
+// At the end of a short press, a dab has had nearly its firmest pressure, or one is still to come.
+pub proof fn owes_a_dot(spacer: Spacer, samples: [Sample], firmest: Sample, most: F64) {
+  require spacer.has_followed(samples, most), feels_pressure(spacer.brush)
+  require any sample in samples { sample.pressure == firmest.pressure }
+  require every sample in samples { sample.pressure <= firmest.pressure }
+  require path_length(samples) < max(diameter(spacer.brush, firmest.pressure), 1.0)
+
+  claim most >= 0.9 * firmest.pressure
+    or (spacer.last_dab() is some(last) and last.pressure >= 0.9 * firmest.pressure)
+    or (spacer.tap() is some(dot) and dot.pressure == firmest.pressure)
+
+  prove spacer.most_pressure == firmest.pressure
+}
