@@ -270,12 +270,12 @@ alpha lock. The rules that span several calls are stated in proved.stet.
   that it drags nothing, and that other strokes get none.
 - **Spacing.** Dabs lie on the pen's path, have the pen's pressure there, and none is left out. Each
   is the spacing times its own diameter along the path from the last, or a quarter of a pixel if
-  that's more. The first dab and a tap's extra one are the exceptions. Rounding may change a gap by
-  0.00001 pixels, plus 1e-11 of the gap at full pressure. The last dab has its own bound, below.
-- **A line's last dot.** For gaps of up to a million pixels, if the pen lifts at most a millionth of
-  a pixel short of a gap past the last dab, the engine plans one more. It plans none that's a
-  thousandth or more from its gap. The rest is only tested: that `finish` paints it, where it goes,
-  and that rounding doesn't add up to lose it along a whole line.
+  that's more. The first dab and those that `finish` stamps are the exceptions. Rounding may change
+  a gap by 0.00001 pixels, plus 1e-11 of the gap at full pressure.
+- **A line's last dot.** If the pen lifts a millionth of a pixel or less before its next dab is due,
+  the engine plans a last one, and that's never due a thousandth or more from there. This is for
+  brushes whose gap is at most a million pixels. The rest is only tested: that `finish` paints the
+  dab, where it goes, and that rounding doesn't add up to lose it along a whole line.
 - **Shortcuts.** If the brush doesn't smudge, the work that's skipped for speed changes no pixel.
   Each is as if every dab had been worked out for it alone.
 - **A smudging dab** changes nothing outside its box. What it does inside is only tested.
@@ -315,8 +315,8 @@ taps. The first five are also tested with each mix of the three:
 - A stroke looks the same if it ends a millionth of a pixel short of a dab, or as far past it.
   test/longest.sh checks the last dot of lines that are two million pixels long.
 - A slow pen and a fast one put dabs in the same places.
-- A tap gets its extra dab at its firmest sample, unless it has its dot already. Lifting the pen
-  drags no paint.
+- A tap gets its extra dab at its firmest sample, unless it has its dot already. That dab drags
+  no paint.
 - A nib lies the way that the pen leans, and one lean stretches it equally in every direction.
 - A dab that's less than a pixel wide keeps its length, down to one pixel, and is fainter to match.
 - On real threads, test/threads.sh compares wide strokes in random groups, and writes, with the
