@@ -144,7 +144,19 @@ test "a press within the width of its dot gets one of nearly its full weight" (s
       }
     }
 
+    if spacer.last_dab() is some(dab) and dab.pressure >= 0.9 * firmest { has_dot = true }
+
     // Lifting the pen adds the dot if it's missing, and never darkens one that's there.
     expect spacer.tap() == if has_dot { none } else { samples.max_by(sample => sample.pressure) }
   }
+}
+
+test "a press that ends a hair short of a firm dab has that as its dot, and no second one" {
+  var spacer = Spacer.new(Brush { size: 1.0, spacing: 0.002 })
+  firmest = Sample(0.499_991, 0.0, 0.7)
+  for sample in [Sample(0.0, 0.0, 0.0), firmest] {
+    while spacer.step_toward(sample) is some(dab) { expect dab.pressure < 0.4 }
+  }
+
+  expect spacer.last_dab() == firmest and spacer.tap() is none
 }

@@ -60,9 +60,11 @@ fn spaced_dabs(brush: Brush, samples: [Sample]) -> List<Pen> {
     since_dab += (1.0 - done) * length
   }
 
-  // The path may end a hair short of a dab.
-  end = pen_at(samples[samples.size - 1], samples[samples.size - 1], 0.0)
-  if is_due(brush, end, since_dab + 1e-5) { found.push(end) }
+  // The path may end a hair short of a dab, and the pen may then press in place.
+  end = samples[samples.size - 1]
+  arrival = samples.find_last_where(s => s.x != end.x or s.y != end.y).map(i => i + 1) else 0
+  pens = samples[arrival..].map(sample => pen_at(sample, sample, 0.0))
+  if pens.first_where(pen => is_due(brush, pen, since_dab + 1e-5)) is some(pen) { found.push(pen) }
   found
 }
 
@@ -214,7 +216,13 @@ test "the engine paints what the plain painter does" (seed: u64) {
 }
 
 test "so it does if the path ends a hair short of a dab" {
-  expect_as_painted(each_scene(u64(each(0..20))).to_next_dab(-1e-6))
+  var scene = each_scene(u64(each(0..20))).to_next_dab(-1e-6)
+  end = scene.samples[scene.samples.size - 1]
+  if each(false, true) {
+    scene.samples.push(Sample(end.x, end.y, 1.0, end.tilt_x, end.tilt_y))
+  }
+
+  expect_as_painted(scene)
 }
 
 // A blue of 43 at an alpha of 181 is 30.52, which is rounded to 31. With a weight of 164.4 rounded
