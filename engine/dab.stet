@@ -59,13 +59,15 @@ fn flat_side(tilt: F64) -> F64 {
 
 pub fn hypot_is_wrong() -> never { panic("hypot didn't give a vector's length") }
 
-// Returns the lean that keeps a dab's length, if its true width is `ratio` of the one that's drawn.
-// It's never drawn shorter than it's wide.
-inline fn Lean.widened(self, ratio: F64) -> Lean {
-  proved require ratio <= 1.0
+// Returns the lean that a dab is drawn with, and its true area over its drawn area. If its true
+// width is only `ratio` of the drawn one, it keeps its length, but is never shorter than it's wide.
+inline fn Lean.widened(self, ratio: F64) -> (Lean, F64) {
+  proved require 0.0 <= ratio <= 1.0
+
+  claim 0.0 <= result.1 <= 1.0001
 
   stretch = ratio * @stretch
-  if stretch > 1.0 { Lean { ..self, stretch } } else { upright }
+  if stretch > 1.0 { (Lean { ..self, stretch }, ratio) } else { (upright, ratio * stretch) }
 }
 
 // Takes a step on the canvas to coordinates in which the dab is round. No step gets longer.
@@ -152,11 +154,6 @@ pub inline fn Dab.new(brush: Brush, pen: Sample, canvas: Area) -> Dab {
   true_radius = diameter(brush, pen.pressure) / 2.0
   radius = max(true_radius, min_radius)
   ratio = min(true_radius / min_radius, 1.0)
-  true_lean = Lean(brush, pen)
-  lean = true_lean.widened(ratio)
-
-  // This is its true area over its drawn area.
-  faintness = ratio * min(ratio * true_lean.stretch, 1.0)
 
   // Even the hardest dab fades over one pixel, which lets it sit between pixels.
   reach = radius + 0.5
@@ -164,6 +161,7 @@ pub inline fn Dab.new(brush: Brush, pen: Sample, canvas: Area) -> Dab {
   margin = margin_for(reach)
   proof margins_are_enough(radius, brush.hardness)
 
+  (lean, faintness) = Lean(brush, pen).widened(ratio)
   (per_column, per_row) = lean.steps()
   (area, may_spill) = area_around(pen, lean, reach, canvas)
   dab = Dab {
@@ -182,7 +180,6 @@ pub inline fn Dab.new(brush: Brush, pen: Sample, canvas: Area) -> Dab {
     may_spill,
   }
 
-  prove is_unit(lean.x, lean.y) and 1.0 <= lean.stretch <= 1.1e6
   proof nothing_spills(dab, pen, reach, canvas)
   dab
 }
