@@ -1,66 +1,53 @@
 # Notes
 
-## Open questions about the spec
-None.
-
 ## Rules that must always hold
 1. My stroke has the same pixels however its samples were grouped into calls.
 2. However long I scrub, one stroke never goes past the opacity that I chose, scaled by the
-   selection. For an eraser, that's the most that it takes away.
-3. Canceling a stroke gives me back exactly the canvas that I had.
-4. Dabs are evenly spaced for the brush's current size, however fast or slowly I move the pen. A
-   tap's extra dab is the one exception.
-5. If I redraw only the rectangle that each call returns, my screen is never stale.
-6. A wide brush keeps up with my hand, and a stroke takes memory only where it has been.
-7. If I press and lift within the width of my dot, I get a dot for at least nine tenths of my
+   selection. For an eraser, that's the most that it takes away, and one that doesn't smudge never
+   raises a byte.
+3. I get back exactly the picture that I had if I cancel a stroke, or if I finish it and at once
+   write back what I read before it.
+4. Dabs are evenly spaced for the brush's current size, however fast or slowly I move the pen, and a
+   line that's a whole number of gaps long ends with a dot. A tap's extra dab is the one exception.
+5. If I press and lift within the width of my dot, I get a dot for at least nine tenths of my
    firmest pressure, however the pen skidded. That width is measured along the pen's path.
-8. My nib lies the way that my pen leans, and one lean stretches it equally in every direction.
-9. What I've protected never changes: no byte of an unselected pixel, and no alpha while it's
+6. My nib lies the way that my pen leans, and one lean stretches it equally in every direction. Its
+   length follows my pressure, down to one pixel.
+7. If I redraw only the rectangle that each call returns, my screen is never stale.
+8. What I've protected never changes: no byte of an unselected pixel, and no alpha while it's
    locked, whatever the brush or the patch that's written.
-10. An eraser that doesn't smudge never raises a byte.
-11. If no color byte of my picture is above its alpha, no stroke makes one so.
-12. A write is all or nothing. Either it's refused and changes nothing, or its rectangle then reads
-    as I gave it, and no other pixel changes.
-13. Straight after finishing a stroke, writing back what I read before it gives me exactly the
-    picture that I had.
-14. A write's time and memory follow the patch's size, apart from the one pause when an opaque
-    canvas is given a patch that isn't.
-15. Later strokes treat written pixels exactly like loaded ones.
-16. A rectangle that reaches past any side of the canvas is refused alike, and changes nothing.
-17. A leaning nib's length follows my pressure, down to one pixel.
-18. A line that's a whole number of gaps long ends with a dot.
-
-Rules 1, 2, 3, 5, 6 and 13 hold with any mix of the eraser, the selection and the alpha lock.
+9. If no color byte of my picture is above its alpha, no stroke makes one so.
+10. A write is all or nothing. Either it's refused and changes nothing, or its rectangle then reads
+    as I gave it, no other pixel changes, and later strokes treat its pixels like loaded ones.
+11. A rectangle that reaches past any side of the canvas is refused alike, and changes nothing.
+12. A wide brush keeps up with my hand, and a stroke takes memory only where it has been. A write's
+    time and memory follow its patch's size, apart from the one pause when an opaque canvas is given
+    a patch that isn't.
 
 ## Other rules
 - The path runs straight from each sample to the next, with no smoothing. The first sample always
   gets a dab. The last doesn't, unless one is due there or it's a tap's firmest.
-- While the pressure changes, the spacing follows the size of the dab that's about to be stamped. It
-  ignores tilt.
-- Dabs are at least a quarter of a pixel apart, whatever the spacing.
+- While the pressure changes, the spacing follows the size of the dab that's about to be stamped,
+  whatever its tilt. That dab goes at the first place where it's due, even if the brush swells so
+  fast that none is due at the next sample.
 - A dab also counts as due where the path ends if it's within 0.00001 pixels, at the pressure that
   the pen has there. Rounding adds up, so beyond 25,000 pixels of path that grows in proportion, to
-  at most 0.0005. Such a dab appears at `finish`, smudges like any other, and can be a tap's dot.
-  Pressing harder in place first doesn't lose it.
-- A dab goes at the first place where it's due, even if the brush swells so fast that none is due
-  at the next sample.
+  at most 0.0005. Such a dab smudges like any other, and can be a tap's dot. Pressing harder in
+  place first doesn't lose it.
+- The pen may leave the canvas and come back, and the spacing carries on while it's away. Even a
+  wild sample is walked dab by dab, so a fine brush takes about a second for the longest leap, or
+  two if its nib leans.
 - Tilt stretches a dab's soft edge too, so even a hard nib has softer tips than sides.
 - A stroke's returned rectangle is the box around the call's dabs, cut to the canvas and then to the
   selection's rectangle. It can include pixels that stayed the same, even if they're protected.
-- A write returns the rectangle that it was given, even if no pixel changed.
-- A write replaces a partly selected pixel whole, since the selection only scales strokes.
-- The pen may leave the canvas and come back, and the spacing carries on while it's away.
-- A wild sample is neither refused nor skipped. The path is walked dab by dab even off the canvas,
-  so a fine brush takes about a second for the longest leap, or two if its nib leans.
-- The opacity ceiling covers smudging: a smudge at half opacity moves a pixel at most halfway to
-  what was dragged onto it.
 - Paint builds up in 128ths of a byte's steps, so a flow below 0.008 can stop short of the opacity:
   by 1 step at 0.004, by 4 at 0.001 and by 43 at 0.0001. A flow of 0.00001 paints nothing.
-- Colors are mixed as they're stored, with no gamma correction. Loaded and written pixels are taken
-  to be premultiplied, and aren't checked.
+- Colors are mixed as they're stored, with no gamma correction. Loaded pixels aren't checked for
+  being premultiplied.
 - There's one paper. It's fixed to the canvas, repeats every 256 pixels, and affects smudging too.
 - Smudging moves paint by whole pixels, includes the stroke's own paint, drags transparency like any
-  color unless the alpha is locked, and brings nothing in from outside the canvas.
+  color unless the alpha is locked, and brings nothing in from outside the canvas. At half opacity,
+  it moves a pixel at most halfway to what was dragged onto it.
 - A smudge carries paint across unselected pixels as if it had changed them, so what it picks up on
   one side of a protected strip can come out on the other.
 - The selection scales how much of the stroke shows at a pixel, and rounds that to 255ths. So on a
