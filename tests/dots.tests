@@ -3,7 +3,7 @@
 import math { tau }
 import random
 import ../brush { Brush, Canvas, Sample }
-import ./helpers { each_scene, is_gray, paint, pixel, pixels, white, white_pixel }
+import ./helpers { black_pixel, each_scene, is_gray, paint, pixel, pixels, white, white_pixel }
 import ./scenes { Scene }
 
 // Its gap works out as 55.00000000000001.
@@ -82,4 +82,14 @@ test "pressing or lifting in place at the end of a line leaves its last dot as i
   paint(edit canvas, brush, moves.map(((x, pressure)) => Sample(x, 100.0, pressure)))
   expect is_gray(canvas, 130, 100, 153) and is_gray(canvas, 150, 100, 153)
   expect pixel(canvas, 160, 100) == white_pixel
+}
+
+test "the spacing carries on while the pen is off the canvas" {
+  var canvas = Canvas.new(200, 200, white)
+  corners = [(150.5, 50.5), (250.5, 50.5), (250.5, 160.5), (110.5, 160.5)]
+  brush = Brush { size: 10.0, spacing: 3.0, hardness: 1.0 }
+  paint(edit canvas, brush, corners.map(((x, y)) => Sample(x, y)))
+  for x in [150, 180] { expect pixel(canvas, x, 50) == black_pixel }
+  for x in [190, 160, 130] { expect pixel(canvas, x, 160) == black_pixel }
+  for x in [175, 145] { expect pixel(canvas, x, 160) == white_pixel }
 }

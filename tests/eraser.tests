@@ -73,3 +73,12 @@ test "a canvas that an eraser has given alphas paints as it did without them" (s
 
   expect pixels(grown) == pixels(small)
 }
+
+test "faint strokes stop short, however many there are, since each is rounded to bytes" {
+  var canvas = Canvas.new(200, 200, white)
+  for count in 1..=200 {
+    paint(edit canvas, Brush { ..eraser, opacity: 13 }, [Sample(100.5, 100.5)])
+    if count == 1 { expect pixel(canvas, 100, 100) == [242, 242, 242, 242] }
+    if count % 100 == 0 { expect pixel(canvas, 100, 100) == [9, 9, 9, 9] }
+  }
+}

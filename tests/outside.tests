@@ -33,3 +33,32 @@ test "the largest rectangle is refused before its bytes are counted, or room is 
   canvas.begin(hard)
   expect canvas.write(largest, []) fails :already_painting
 }
+
+fn write_refusal(take canvas: Canvas, area: Rect, bytes: [u8]) -> Text? {
+  _ = canvas.write(area, bytes) catch e { return "{e}" }
+  none
+}
+
+test "a write is refused for reaching outside, then for its count of bytes, then for the lock" {
+  var canvas = Canvas.new(200, 200, white)
+  canvas.set_alpha_lock(true)
+  expect write_refusal(canvas, rect(199, 0, 201, 1), [0, 0, 0])
+    == "the patch reaches outside the canvas"
+  expect write_refusal(canvas, rect(0, 0, 2, 1), [0, 0, 0])
+    == "the patch doesn't have four bytes for each pixel of its rectangle"
+  expect write_refusal(canvas, rect(0, 0, 2, 1), List.filled(8, 0))
+    == "the patch would change an unselected pixel or a locked alpha"
+}
+
+fn refresh_refusal(canvas: Canvas, area: Rect, take screen: List<u8>) -> Text? {
+  canvas.refresh(area, edit screen) catch e { return "{e}" }
+  none
+}
+
+test "a refresh is refused for reaching outside, and then for the size of its screen" {
+  canvas = Canvas.new(200, 200, white)
+  expect refresh_refusal(canvas, rect(199, 0, 201, 1), [0, 0, 0])
+    == "the area reaches outside the canvas"
+  expect refresh_refusal(canvas, rect(0, 0, 2, 1), [0, 0, 0])
+    == "the buffer doesn't have four bytes for each pixel of the canvas"
+}

@@ -90,6 +90,14 @@ test "a smudge drags paint in from outside the selection, and none out" {
   }
 }
 
+test "a smudge carries paint across what's unselected, and leaves none there" {
+  var canvas = in_columns(x => if x < 60 { black_pixel } else { white_pixel })
+  canvas.select(columns(140, 200), List.filled(60 * 200, 255))
+  paint(edit canvas, Brush { ..hard, flow: 0.0, smudge: 1.0 }, line())
+  expect pixel(canvas, 145, 100) == black_pixel
+  expect canvas.read(columns(60, 140)).all(byte => byte == 255)
+}
+
 test "a selection that doesn't fit is refused, and so is any change during a stroke" {
   var canvas = striped()
   square = Rect { left: 0, top: 0, right: 10, bottom: 10 }

@@ -1,5 +1,5 @@
 import ../brush { Brush, Canvas, Rect, Sample }
-import ./helpers { black_pixel, paint, pixel, pixels, red, white, white_pixel }
+import ./helpers { black_pixel, hard, is_gray, paint, pixel, pixels, red, white, white_pixel }
 
 const half_red = Brush { size: 20.0, color: red, opacity: 128 }
 
@@ -152,4 +152,40 @@ test "a canvas with no pixels can be painted on" {
   var canvas = Canvas.new(each(0, 5), 0)
   paint(edit canvas, half_red, [Sample(0.0, 0.0)])
   expect pixels(canvas) == []
+}
+
+test "a fine line is one black row on the pixels' centers, and two dark ones between them" {
+  var centered = Canvas.new(200, 200, white), between = Canvas.new(200, 200, white)
+  fine = Brush { ..hard, size: 1.0 }
+  paint(edit centered, fine, [Sample(20.0, 100.5), Sample(180.0, 100.5)])
+  expect pixel(centered, 100, 100) == black_pixel
+  expect pixel(centered, 100, 99) == white_pixel and pixel(centered, 100, 101) == white_pixel
+
+  paint(edit between, fine, [Sample(20.0, 100.0), Sample(180.0, 100.0)])
+  expect is_gray(between, 100, 99, 16) and is_gray(between, 100, 100, 16)
+  expect pixel(between, 100, 98) == white_pixel and pixel(between, 100, 101) == white_pixel
+}
+
+test "pressing in place at the end of a line stamps nothing, since that isn't a tap" {
+  var canvas = Canvas.new(200, 200, white)
+  press = [0.1, 1.0, 0.1].map(pressure => Sample(100.5, 100.5, pressure))
+  paint(edit canvas, hard, [Sample(20.5, 100.5, 0.1)] + press)
+  expect pixel(canvas, 90, 100) == black_pixel
+  changed_rows = pixels(canvas).chunks(200 * 4).map(row => row.any(byte => byte < 255))
+  expect changed_rows == List.filled_by(200, y => 98 <= y <= 102)
+}
+
+test "a canvas that's copied during a stroke carries on with it, though the original cancels" {
+  samples = [50.5, 100.5, 150.5].map(x => Sample(x, 100.5))
+  var original = Canvas.new(200, 200, white), fresh = Canvas.new(200, 200, white)
+  original.begin(hard)
+  _ = original.add(samples[..2])
+  var copied = copy original
+  _ = original.cancel()
+  expect pixels(original).all(byte => byte == 255)
+
+  _ = copied.add(samples[2..])
+  _ = copied.finish()
+  paint(edit fresh, hard, samples)
+  expect pixels(copied) == pixels(fresh)
 }
