@@ -4,8 +4,8 @@ import ./brush {
   Brush, Canvas, Extent, PixelError, Rect, Sample, SelectionError, WriteError, shows_its_stroke,
 }
 import ./engine/image { Channel, channels }
+import ./engine/planner { Planner, owes_a_dot, path_length }
 import ./engine/rows { byte_at, finds_by_pixel, finds_each_byte, layout_of, skips_rows }
-import ./engine/spacing { Spacer, owes_a_dot, path_length }
 import ./engine/stroke { input_keeps_protection }
 import ./engine/walk { Ground, all_dabs, is_under_ceiling, keeps_under_the_ceiling }
 
@@ -298,22 +298,22 @@ pub fn press(brush: Brush, samples: [Sample], firmest: Sample) -> F64 {
 
   claim result >= 0.9 * firmest.pressure
 
-  var spacer = Spacer.new(brush), most = 0.0
+  var planner = Planner.new(brush), most = 0.0
   for i, sample in samples {
-    invariant identical(spacer.brush, brush) and spacer.has_followed(samples[..i], most)
-    invariant i > 0 or identical(spacer, Spacer.new(brush))
+    invariant identical(planner.brush(), brush) and planner.has_followed(samples[..i], most)
+    invariant i > 0 or identical(planner, Planner.new(brush))
 
-    while spacer.step_toward(sample) is some(dab) {
-      invariant identical(spacer.brush, brush) and spacer.has_followed(samples[..i], most)
-      invariant i > 0 or spacer.has_only_landed(sample)
+    while planner.step_toward(sample) is some(dab) {
+      invariant identical(planner.brush(), brush) and planner.has_followed(samples[..i], most)
+      invariant i > 0 or planner.has_only_landed(sample)
 
       most = max(most, dab.pressure)
     }
   }
 
-  proof owes_a_dot(spacer, samples, firmest, most)
-  if spacer.last_dab() is some(dab) { most = max(most, dab.pressure) }
-  if spacer.tap() is some(dab) { max(most, dab.pressure) } else { most }
+  proof owes_a_dot(planner, samples, firmest, most)
+  if planner.owed_at_end() is some(dab) { most = max(most, dab.pressure) }
+  if planner.owed_to_tap() is some(dab) { max(most, dab.pressure) } else { most }
 }
 
 // What the laws are made of

@@ -8,12 +8,12 @@ import ./dab { Dab }
 import ./history { keep_to_their_areas }
 import ./image { Channel, Depth, Image, channels }
 import ./ink { Ink }
+import ./planner { Planner }
 import ./protection { Protection }
 import ./rect { Area, Extent, Rect }
 import ./rows { alpha_beside, has_room, layout_of, skips_rows }
 import ./sample { Sample }
 import ./settings { Brush }
-import ./spacing { Spacer }
 import ./walk { Walk, all_dabs, keeps_what_is_protected, lifting_dabs, painted, step, walk }
 import ./wet { Wet, stamps_in_turn }
 
@@ -24,7 +24,7 @@ type Paint = coat(Coat) | opaque_wet(Wet<3>) | wet(Wet<4>)
 const batch_size = 256
 
 pub type Stroke {
-  spacer: Spacer,
+  planner: Planner,
   paint: Paint,
   // The dabs that are waiting to be stamped. There are none between calls.
   waiting: List<Dab> = [],
@@ -34,7 +34,7 @@ pub type Stroke {
   stamped: ProofOnly<List<Dab>> = proof_only([]),
 }
   // It's where its samples lead, however they were grouped, and has stamped just their dabs.
-  claim identical(@spacer, @input.walk().spacer) and identical(@spacer.brush, @input.brush)
+  claim identical(@planner, @input.walk().planner) and identical(@planner.brush(), @input.brush)
   claim @waiting.is_empty()
     and identical(@stamped, @input.walk().dabs)
     and @paint.has(@input, @stamped)
@@ -82,7 +82,7 @@ pub fn Stroke.new(picture: Image, protection: Protection, brush: Brush) -> Strok
 
   spec input = Input { picture, protection, brush, samples: [] }
   proof starts_clear(paint, input)
-  Stroke { spacer: Spacer.new(brush), paint, area: Rect.empty(), input: proof_only(input) }
+  Stroke { planner: Planner.new(brush), paint, area: Rect.empty(), input: proof_only(input) }
 }
 
 // Stamps the dabs that the samples lead to, and returns the area that those reach.
@@ -96,10 +96,10 @@ pub simd fn Stroke.add(edit self, picture: Image, samples: [Sample]) -> Area {
   var changed = Rect.empty()
   for i, sample in samples {
     invariant identical(
-      Walk { spacer: @spacer, dabs: @stamped + @waiting },
+      Walk { planner: @planner, dabs: @stamped + @waiting },
       walk(@input.brush, @input.samples + samples[..i], canvas),
     )
-    invariant identical(@spacer.brush, @input.brush)
+    invariant identical(@planner.brush(), @input.brush)
       and keep_to_their_areas(@waiting, canvas)
       and @waiting.size < batch_size
     invariant @paint.has(@input, @stamped) and @paint.has_changed(old @paint, changed, picture)
@@ -108,23 +108,23 @@ pub simd fn Stroke.add(edit self, picture: Image, samples: [Sample]) -> Area {
     proof walks_on(@input.brush, @input.samples, samples, i, canvas)
     loop {
       invariant identical(
-        Walk { spacer: @spacer, dabs: @stamped + @waiting }.to(sample, canvas),
+        Walk { planner: @planner, dabs: @stamped + @waiting }.to(sample, canvas),
         next,
       )
-      invariant identical(@spacer.brush, @input.brush)
+      invariant identical(@planner.brush(), @input.brush)
         and keep_to_their_areas(@waiting, canvas)
         and @waiting.size < batch_size
       invariant @paint.has(@input, @stamped) and @paint.has_changed(old @paint, changed, picture)
-      decreases @spacer.steps_left(sample)
+      decreases @planner.steps_left(sample)
 
-      spec before = @spacer
-      pen = @spacer.step_toward(sample) else {
-        prove identical(step(before, sample, canvas), some((@spacer, none)))
+      spec before = @planner
+      pen = @planner.step_toward(sample) else {
+        prove identical(step(before, sample, canvas), some((@planner, none)))
         break
       }
 
-      dab = Dab(@spacer.brush, pen, canvas)
-      prove identical(step(before, sample, canvas), some((@spacer, some(dab))))
+      dab = Dab(@planner.brush(), pen, canvas)
+      prove identical(step(before, sample, canvas), some((@planner, some(dab))))
       prove identical(@stamped + @waiting + [dab], @stamped + (@waiting + [dab]))
       @waiting.push(dab)
       if @waiting.size == batch_size {
@@ -165,9 +165,9 @@ pub fn Stroke.finish(take self, edit picture: Image) -> Area {
     }
   }
 
-  Stroke { spacer, paint: unlifted, area, input, stamped, .. } = take self
+  Stroke { planner, paint: unlifted, area, input, stamped, .. } = take self
   var paint = unlifted
-  changed = paint.stamp(picture, lifting_dabs(spacer, picture.bounds()), input, stamped)
+  changed = paint.stamp(picture, lifting_dabs(planner, picture.bounds()), input, stamped)
 
   spec dabs = all_dabs(input.brush, input.samples, picture.bounds())
 

@@ -6,54 +6,54 @@ import ./dab { Dab }
 import ./history { covered, keep_to_their_areas }
 import ./image { Channel, Image, channels }
 import ./ink { Ink }
+import ./planner { Planner }
 import ./protection { Protection }
 import ./rect { Area, Extent }
 import ./sample { Sample }
 import ./settings { Brush }
-import ./spacing { Spacer }
 import ./wet { Wet, mixes_by_its_opacity }
 
-// Where the spacer has got to, and the dabs on the way.
-pub spec data Walk { spacer: Spacer, dabs: List<Dab> }
+// Where the planner has got to, and the dabs on the way.
+pub spec data Walk { planner: Planner, dabs: List<Dab> }
 
 pub spec fn walk(brush: Brush, samples: [Sample], canvas: Area) -> Walk {
-  last = samples.last() else return Walk { spacer: Spacer.new(brush), dabs: [] }
+  last = samples.last() else return Walk { planner: Planner.new(brush), dabs: [] }
   walk(brush, samples[..samples.size - 1], canvas).to(last, canvas)
 }
 
 pub spec fn Walk.to(self, target: Sample, canvas: Area) -> Walk {
-  decreases @spacer.steps_left(target)
+  decreases @planner.steps_left(target)
 
-  (spacer, found) = step(@spacer, target, canvas) else return self
-  dab = found else return Walk { spacer, dabs: @dabs }
-  Walk { spacer, dabs: @dabs + [dab] }.to(target, canvas)
+  (planner, found) = step(@planner, target, canvas) else return self
+  dab = found else return Walk { planner, dabs: @dabs }
+  Walk { planner, dabs: @dabs + [dab] }.to(target, canvas)
 }
 
 // A proof takes the answer to be none if the call would panic.
-pub fn step(spacer: Spacer, target: Sample, canvas: Area) -> (Spacer, Dab?)? {
-  claim if result is some((next, some(_))) { next.steps_left(target) < spacer.steps_left(target) }
+pub fn step(planner: Planner, target: Sample, canvas: Area) -> (Planner, Dab?)? {
+  claim if result is some((next, some(_))) { next.steps_left(target) < planner.steps_left(target) }
 
-  var next = spacer
+  var next = planner
   pen = next.step_toward(target) else return (next, none)
-  (next, Dab(spacer.brush, pen, canvas))
+  (next, Dab(planner.brush(), pen, canvas))
 }
 
 // Returns a finished stroke's dabs, which include those that it gets as the pen lifts.
 pub spec fn all_dabs(brush: Brush, samples: [Sample], canvas: Area) -> List<Dab> {
   path = walk(brush, samples, canvas)
-  path.dabs + lifting_dabs(path.spacer, canvas)
+  path.dabs + lifting_dabs(path.planner, canvas)
 }
 
 // Returns the dab that's due where the path ends, and then a tap's, if there are such.
-pub fn lifting_dabs(spacer: Spacer, canvas: Area) -> List<Dab> {
+pub fn lifting_dabs(planner: Planner, canvas: Area) -> List<Dab> {
   claim keep_to_their_areas(result, canvas)
 
   var dabs = List<Dab>()
-  if spacer.last_dab() is some(pen) { dabs.push(Dab(spacer.brush, pen, canvas)) }
+  if planner.owed_at_end() is some(pen) { dabs.push(Dab(planner.brush(), pen, canvas)) }
 
   // The pen may have skidded on from there, so this doesn't smudge, or it would pull paint back.
-  if spacer.tap() is some(pen) {
-    dabs.push(Dab(Brush { ..spacer.brush, smudge: 0.0 }, pen, canvas))
+  if planner.owed_to_tap() is some(pen) {
+    dabs.push(Dab(Brush { ..planner.brush(), smudge: 0.0 }, pen, canvas))
   }
 
   dabs

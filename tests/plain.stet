@@ -1,11 +1,11 @@
 // The engine as it was before it was tuned, a pixel at a time and with nothing skipped. The real
-// one has to give exactly these bytes and rectangles. It shares only the spacer, the brush's
+// one has to give exactly these bytes and rectangles. It shares only the planner, the brush's
 // response to pressure and the paper's texture with it.
 
 import ../brush { Brush, Rect, Sample }
 import ../engine/paper
+import ../engine/planner { Planner }
 import ../engine/settings { diameter, flow, smudge }
-import ../engine/spacing { Spacer }
 import ./scenes { Limits }
 
 const depths: List<u8> = List.filled_by(256 * 256, i => paper.depth(i % 256, i / 256))
@@ -88,20 +88,20 @@ pub type PlainStroke {
   brush: Brush,
   coverage: List<Int>,
   levels: List<Int>,
-  spacer: Spacer,
+  planner: Planner,
   last_pen: Sample? = none,
 }
 
 pub fn PlainStroke.new(picture: [u8], bounds: Rect, limits: Limits, brush: Brush) -> PlainStroke {
   coverage = List.filled(picture.size / 4, 0)
   levels = picture.map(byte => Int(byte) * 128)
-  PlainStroke { picture, bounds, limits, brush, coverage, levels, spacer: Spacer.new(brush) }
+  PlainStroke { picture, bounds, limits, brush, coverage, levels, planner: Planner.new(brush) }
 }
 
 pub fn PlainStroke.add(edit self, samples: [Sample]) -> Rect {
   var pens = List<Sample>(), changed = Rect.empty()
   for sample in samples {
-    while @spacer.step_toward(sample) is some(pen) { pens.push(pen) }
+    while @planner.step_toward(sample) is some(pen) { pens.push(pen) }
   }
 
   for pen in pens { changed = changed.union(@stamp(pen)) }
@@ -110,9 +110,9 @@ pub fn PlainStroke.add(edit self, samples: [Sample]) -> Rect {
 
 // A tap's dab drags nothing, like the first.
 pub fn PlainStroke.lift(edit self) -> Rect {
-  var changed = if @spacer.last_dab() is some(pen) { @stamp(pen) } else { Rect.empty() }
+  var changed = if @planner.owed_at_end() is some(pen) { @stamp(pen) } else { Rect.empty() }
   @last_pen = none
-  if @spacer.tap() is some(pen) { changed = changed.union(@stamp(pen)) }
+  if @planner.owed_to_tap() is some(pen) { changed = changed.union(@stamp(pen)) }
   @cut(changed)
 }
 

@@ -110,7 +110,7 @@ proof fn splits_the_distance(from: Sample, to: Sample, fraction: F64) {
   prove (distance(pen, to) - (1.0 - fraction) * distance(from, to)).abs() <= 2e-6
 }
 
-proof fn gap_is_linear(brush: Brush, from: Sample, to: Sample, fraction: F64) {
+pub proof fn gap_is_linear(brush: Brush, from: Sample, to: Sample, fraction: F64) {
   require 0.0 <= fraction <= 1.0
 
   spec full = brush.spacing * brush.size
@@ -346,44 +346,4 @@ proof fn in_time_while_swelling(
       stays_down(start, end, apart, part)
     }
   }
-}
-
-pub spec fn path_length(samples: [Sample]) -> F64 {
-  if samples.size < 2 { return 0.0 }
-  last = samples.size - 1
-  path_length(samples[..last]) + distance(samples[last - 1], samples[last])
-}
-
-// Whether it knows what a tap depends on, after some samples whose firmest dab had `most` pressure.
-pub spec fn Spacer.has_followed(self, samples: [Sample], most: F64) -> Bool {
-  identical(@last_sample, samples.last())
-    and identical(@traveled, path_length(samples))
-    and (samples.is_empty() or @pen is not none)
-    and (every sample in samples { sample.pressure <= @most_pressure })
-    and (samples.is_empty() or any sample in samples { sample.pressure == @most_pressure })
-    and 0.0 <= @most_stamped <= most
-    and if @firmest is some(firmest) {
-      firmest.pressure == @most_pressure
-    } else {
-      @most_pressure <= most
-    }
-}
-
-// Whether it has at most stamped the dab that the pen lands with.
-pub spec fn Spacer.has_only_landed(self, first: Sample) -> Bool {
-  @firmest is none and (@pen is none or @most_pressure == first.pressure)
-}
-
-// At the end of a short press, a dab has had nearly its firmest pressure, or one is still to come.
-pub proof fn owes_a_dot(spacer: Spacer, samples: [Sample], firmest: Sample, most: F64) {
-  require spacer.has_followed(samples, most), feels_pressure(spacer.brush)
-  require any sample in samples { sample.pressure == firmest.pressure }
-  require every sample in samples { sample.pressure <= firmest.pressure }
-  require path_length(samples) < max(diameter(spacer.brush, firmest.pressure), 1.0)
-
-  claim most >= 0.9 * firmest.pressure
-    or (spacer.last_dab() is some(last) and last.pressure >= 0.9 * firmest.pressure)
-    or (spacer.tap() is some(dot) and dot.pressure == firmest.pressure)
-
-  prove spacer.most_pressure == firmest.pressure
 }
