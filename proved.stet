@@ -5,9 +5,10 @@ import ./brush {
 }
 import ./engine/image { Channel, channels }
 import ./engine/planner { Planner, owes_a_dot, path_length }
+import ./engine/proofs/ceiling { Ground, is_under_ceiling, keeps_under_the_ceiling }
+import ./engine/proofs/walk { all_dabs }
 import ./engine/rows { byte_at, finds_by_pixel, finds_each_byte, layout_of, skips_rows }
 import ./engine/stroke { input_keeps_protection }
-import ./engine/walk { Ground, all_dabs, is_under_ceiling, keeps_under_the_ceiling }
 
 // Canceling gives back exactly the canvas that there was, whatever was painted meanwhile.
 pub fn paint_then_cancel(edit canvas: Canvas, brush: Brush, batches: [List<Sample>]) {

@@ -8,11 +8,11 @@ part proofs/coat
 import ./bands { pixels_for_threads }
 import ./blend { mix_pixels, weight }
 import ./dab { Dab }
-import ./history { History, covered, keep_to_their_areas }
 import ./image { Image, channels }
 import ./ink { Ink }
 import ./patch { Patch, Quarter, Strip, overlaps, strip_at, unreached, weights_of_row }
 import ./pixels { Pixels, group }
+import ./proofs/history { History, covered, keep_to_their_areas }
 import ./rect { Area, Extent, Rect, max_distance }
 import ./rows { alpha_beside, fetch, has_room, layout_of, offset, put, put_whole }
 import ./share { Share }

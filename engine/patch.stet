@@ -6,9 +6,9 @@ part proofs/patch
 import masks { Lane16, Lane64 }
 import ./blend { Weights, weight }
 import ./dab { Corner, Dab, Falloff, Floats, Footprint, lanes, share_of }
-import ./history { History, covered, keep_to_their_areas }
 import ./paper { Contact }
 import ./pixels { group }
+import ./proofs/history { History, covered, keep_to_their_areas }
 import ./rect { Area, Extent, max_distance }
 import ./share { Share, approach, whole }
 import ./tiles { band_height, column_of, patch_pixels, row_of, side }

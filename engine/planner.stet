@@ -3,7 +3,10 @@
 
 part proofs/planner
 
+import ./dab { Dab }
 import ./line_end { LineEnd }
+import ./proofs/history { keep_to_their_areas }
+import ./rect { Area }
 import ./sample { Sample, distance }
 import ./settings { Brush }
 import ./spacing { Spacer }
@@ -66,4 +69,19 @@ pub fn Planner.owed_to_tap(self) -> Sample? {
   var tap = @tap
   if @owed_at_end() is some(dab) { tap.note_dab(dab) }
   tap.owed(@brush(), @traveled)
+}
+
+// Returns the dabs that are owed as the pen lifts, in the order that they're stamped.
+pub fn Planner.lifting_dabs(self, canvas: Area) -> List<Dab> {
+  claim keep_to_their_areas(result, canvas)
+
+  var dabs = List<Dab>()
+  if @owed_at_end() is some(pen) { dabs.push(Dab(@brush(), pen, canvas)) }
+
+  // The pen may have skidded on from there, so this doesn't smudge, or it would pull paint back.
+  if @owed_to_tap() is some(pen) {
+    dabs.push(Dab(Brush { ..@brush(), smudge: 0.0 }, pen, canvas))
+  }
+
+  dabs
 }

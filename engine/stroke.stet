@@ -5,16 +5,16 @@ part proofs/stroke
 import ./bands { finds_the_band, is_small, part_at, rows_around, rows_per_pass }
 import ./coat { Coat, is_the_same_beside }
 import ./dab { Dab }
-import ./history { keep_to_their_areas }
 import ./image { Channel, Depth, Image, channels }
 import ./ink { Ink }
 import ./planner { Planner }
+import ./proofs/history { keep_to_their_areas }
+import ./proofs/walk { Walk, all_dabs, step, walk }
 import ./protection { Protection }
 import ./rect { Area, Extent, Rect }
 import ./rows { alpha_beside, has_room, layout_of, skips_rows }
 import ./sample { Sample }
 import ./settings { Brush }
-import ./walk { Walk, all_dabs, keeps_what_is_protected, lifting_dabs, painted, step, walk }
 import ./wet { Wet, stamps_in_turn }
 
 // A stroke that doesn't smudge needs far less memory, and is quicker to stamp.
@@ -39,33 +39,6 @@ pub type Stroke {
     and identical(@stamped, @input.walk().dabs)
     and @paint.has(@input, @stamped)
   claim @area.ends_in(@input.picture.bounds()) and @paint.is_within(@area, @input.picture)
-
-// All that a stroke has been given.
-pub spec data Input { picture: Image, protection: Protection, brush: Brush, samples: List<Sample> }
-
-pub spec fn Input.plus(self, more: [Sample]) -> Input { Input { ..self, samples: @samples + more } }
-
-pub spec fn Input.ink(self) -> Ink { Ink(@brush, @protection) }
-
-pub spec fn Input.walk(self) -> Walk { walk(@brush, @samples, @picture.bounds()) }
-
-// Return a channel of a pixel, as it should look during the stroke and once that's finished.
-
-pub spec fn Input.during(self, x: Extent, y: Extent, channel: Channel) -> u8 {
-  painted(@picture, @protection, @brush, @walk().dabs, x, y, channel)
-}
-
-pub spec fn Input.finished(self, x: Extent, y: Extent, channel: Channel) -> u8 {
-  painted(
-    @picture,
-    @protection,
-    @brush,
-    all_dabs(@brush, @samples, @picture.bounds()),
-    x,
-    y,
-    channel,
-  )
-}
 
 pub fn Stroke.new(picture: Image, protection: Protection, brush: Brush) -> Stroke {
   claim identical(result.input, Input { picture, protection, brush, samples: [] })
@@ -167,7 +140,7 @@ pub fn Stroke.finish(take self, edit picture: Image) -> Area {
 
   Stroke { planner, paint: unlifted, area, input, stamped, .. } = take self
   var paint = unlifted
-  changed = paint.stamp(picture, lifting_dabs(planner, picture.bounds()), input, stamped)
+  changed = paint.stamp(picture, planner.lifting_dabs(picture.bounds()), input, stamped)
 
   spec dabs = all_dabs(input.brush, input.samples, picture.bounds())
 

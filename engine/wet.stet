@@ -8,10 +8,10 @@ part proofs/wet
 import ./bands { pixels_for_threads }
 import ./blend { Weights, mix_pixels }
 import ./dab { Dab }
-import ./history { keep_to_their_areas }
 import ./image { Channel, Image, channels }
 import ./ink { Ink }
 import ./pixels { Pixels, group }
+import ./proofs/history { keep_to_their_areas }
 import ./rect { Area, Extent, Position }
 import ./rows { has_room, layout_of, mix_in, offset, put, put_whole }
 import ./share { Level }

@@ -3,10 +3,10 @@
 
 part of coat
 
-import ../history { out_of_reach }
 import ../image { Channel }
 import ../patch { has_the_weight, is_passed_by }
 import ../tiles { index_of }
+import ./history { out_of_reach }
 
 // How many of each the largest canvas has, down and across.
 const band_count = max_distance / band_height

@@ -2,9 +2,9 @@
 
 part of patch
 
-import ../history { out_of_reach }
-import ../tiles { index_of }
 import ../dab { block_limits_hold, no_strength_no_share }
+import ../tiles { index_of }
+import ./history { out_of_reach }
 
 spec fn are_depths_at(depths: [F32], left: Extent, top: Extent) -> Bool {
   depths.size == patch_pixels and every i in 0..patch_pixels {

@@ -3,6 +3,34 @@
 part of stroke
 
 import ../image { finds_a_pixel }
+import ./painted { keeps_what_is_protected, painted }
+
+// All that a stroke has been given.
+pub spec data Input { picture: Image, protection: Protection, brush: Brush, samples: List<Sample> }
+
+pub spec fn Input.plus(self, more: [Sample]) -> Input { Input { ..self, samples: @samples + more } }
+
+pub spec fn Input.ink(self) -> Ink { Ink(@brush, @protection) }
+
+pub spec fn Input.walk(self) -> Walk { walk(@brush, @samples, @picture.bounds()) }
+
+// Return a channel of a pixel, as it should look during the stroke and once that's finished.
+
+pub spec fn Input.during(self, x: Extent, y: Extent, channel: Channel) -> u8 {
+  painted(@picture, @protection, @brush, @walk().dabs, x, y, channel)
+}
+
+pub spec fn Input.finished(self, x: Extent, y: Extent, channel: Channel) -> u8 {
+  painted(
+    @picture,
+    @protection,
+    @brush,
+    all_dabs(@brush, @samples, @picture.bounds()),
+    x,
+    y,
+    channel,
+  )
+}
 
 // Whether it can be merged into a picture.
 spec fn Paint.is_for(self, canvas: Area, depth: Int) -> Bool {

@@ -1,8 +1,8 @@
 // What a coat's dabs add up to, for proofs. It takes each pixel alone, and every dab in turn.
 
-import ./dab { Dab }
-import ./rect { Area, Extent }
-import ./share { Share, approach, whole }
+import ../dab { Dab }
+import ../rect { Area, Extent }
+import ../share { Share, approach, whole }
 
 // The dabs that a coat has had. Coverage of `enough` shows as its full opacity.
 pub spec data History { canvas: Area, enough: Share, dabs: List<Dab> }
