@@ -1,6 +1,11 @@
 // Turns stylus samples into painted strokes, by stamping evenly spaced dabs along the pen's path.
+//
+// A call's `claim` lines say what's proved of it, and never run. The terms that they use are
+// defined in engine/proofs/brush.stet.
 
 pub module
+
+part engine/proofs/brush
 
 import ./engine/bands { finds_the_band, is_small, part_at, rows_around, rows_per_pass }
 import ./engine/dab { hypot_is_wrong }
@@ -11,7 +16,7 @@ import ./engine/rows { byte_at, has_room, layout_of, skips_rows }
 import ./engine/sample
 import ./engine/selection { Selection }
 import ./engine/settings
-import ./engine/stroke { Input, Stroke, shows_its_input, shows_only_the_selection }
+import ./engine/stroke { Stroke, shows_only_the_selection }
 
 pub type Brush = settings.Brush
 pub type Color = image.Color
@@ -25,55 +30,6 @@ pub type SampleError = sample.SampleError
 pub type Spacing = settings.Spacing
 pub type Span = rect.Span
 pub type Stretch = settings.Stretch
-
-// Why a buffer or an area was refused.
-pub type PixelError = wrong_buffer_size | outside_canvas
-
-PixelError is Shown {
-  fn text(self) -> Text {
-    match self {
-      :wrong_buffer_size => "the buffer doesn't have four bytes for each pixel of the canvas"
-      :outside_canvas => "the area reaches outside the canvas"
-    }
-  }
-}
-
-// A canvas has one stroke at a time, from `begin` until `finish` or `cancel`.
-pub type StrokeError = no_stroke | already_painting
-
-StrokeError is Shown {
-  fn text(self) -> Text {
-    match self {
-      :no_stroke => "no stroke has begun"
-      :already_painting => "the last stroke hasn't been finished or canceled"
-    }
-  }
-}
-
-// Why a selection doesn't fit.
-pub type SelectionError = wrong_byte_count | outside_canvas
-
-SelectionError is Shown {
-  fn text(self) -> Text {
-    match self {
-      :wrong_byte_count => "the selection doesn't have one byte for each pixel of its rectangle"
-      :outside_canvas => "the selection reaches outside the canvas"
-    }
-  }
-}
-
-// Why a patch of pixels can't be written.
-pub type WriteError = wrong_byte_count | outside_canvas | protected
-
-WriteError is Shown {
-  fn text(self) -> Text {
-    match self {
-      :wrong_byte_count => "the patch doesn't have four bytes for each pixel of its rectangle"
-      :outside_canvas => "the patch reaches outside the canvas"
-      :protected => "the patch would change an unselected pixel or a locked alpha"
-    }
-  }
-}
 
 // A picture to paint on. Its pixels go in and out as rows of premultiplied RGBA bytes.
 //
@@ -126,172 +82,7 @@ pub fn Canvas.is_painting(self) -> Bool { @stroke is not none }
 
 pub fn Canvas.is_alpha_locked(self) -> Bool { @protection.is_alpha_locked }
 
-// Whether two canvases are the same, apart from a stroke that's in progress.
-pub spec fn Canvas.has_picture_of(self, other: Canvas) -> Bool {
-  identical(@picture, other.picture) and @has_protection_of(other)
-}
-
-// Whether two canvases have the same selection, and the same setting of the lock.
-pub spec fn Canvas.has_protection_of(self, other: Canvas) -> Bool {
-  identical(@protection, other.protection)
-}
-
-// The selection's rectangle, if there's one.
-pub spec fn Canvas.selected(self) -> Rect? { @protection.selection?.area }
-
-pub spec fn Canvas.is_in_selection(self, area: Rect) -> Bool {
-  if @selected() is some(selected) { area.is_inside(selected) } else { true }
-}
-
-// Returns a pixel's byte in the selection, or 255 if there's no selection.
-pub spec fn Canvas.allowed(self, x: Int, y: Int) -> u8 { @protection.allowed(x, y) }
-
-// Returns a channel of a pixel, with the current stroke showing.
-pub spec fn Canvas.shown(self, x: Int, y: Int, channel: Int) -> u8 {
-  if @stroke is some(current) { current.shown(x, y, channel) } else { @picture.byte(x, y, channel) }
-}
-
-// The picture, its protection, the brush and all the samples of the current stroke.
-internal spec fn Canvas.input(self) -> Input? {
-  if @stroke is some(current) { current.input } else { none }
-}
-
-internal spec fn Canvas.new_input(self, brush: Brush) -> Input {
-  Input { picture: @picture, protection: @protection, brush, samples: [] }
-}
-
-// Whether it looks like another canvas, except in an area.
-pub spec fn Canvas.differs_only_in(self, other: Canvas, area: Rect) -> Bool {
-  @bounds() == other.bounds() and area.ends_in(@bounds()) and every x: Extent {
-    every y: Extent {
-      every channel: Channel {
-        if @bounds().has(x, y) and not area.has(x, y) {
-          @shown(x, y, channel) == other.shown(x, y, channel)
-        }
-      }
-    }
-  }
-}
-
-// Whether it shows what a stroke's samples lead to.
-internal spec fn Canvas.shows(self, input: Input) -> Bool {
-  @bounds() == input.picture.bounds() and every x: Extent {
-    every y: Extent {
-      every channel: Channel {
-        if @bounds().has(x, y) {
-          @shown(x, y, channel)
-            == if @is_painting() {
-              input.during(x, y, channel)
-            } else {
-              input.finished(x, y, channel)
-            }
-        }
-      }
-    }
-  }
-}
-
-// A stroke in progress shows its samples, and nothing outside its area.
-internal proof fn shows_its_stroke(canvas: Canvas) {
-  claim if canvas.stroke is some(current) {
-    canvas.shows(current.input)
-      and canvas.differs_only_in(Canvas { picture: canvas.picture }, current.area)
-  }
-
-  if canvas.stroke is some(current) {
-    prove every x: Extent {
-      every y: Extent {
-        every channel: Channel {
-          if canvas.bounds().has(x, y) {
-            current.shown(x, y, channel) == current.input.during(x, y, channel)
-              and (current.area.has(x, y)
-                or current.shown(x, y, channel) == canvas.picture.byte(x, y, channel))
-          }
-        }
-      }
-    } by {
-      shows_its_input(current, x, y, channel)
-    }
-  }
-}
-
-// Whether a buffer of the pixels of `frame` shows an area, and is otherwise as it was before.
-pub spec fn Canvas.has_drawn(self, area: Rect, out: [u8], before: [u8], frame: Rect) -> Bool {
-  layout = layout_of(frame, channels)
-  out.size == before.size and every i in 0..out.size {
-    out[i]
-      == if area.has(layout.x(i), layout.y(i)) {
-        @shown(layout.x(i), layout.y(i), i % channels)
-      } else {
-        before[i]
-      }
-  }
-}
-
-// Confines strokes to an area. `bytes` has one for each of its pixels, row by row, which scales a
-// stroke's opacity there: 255 leaves it whole, and 0 protects the pixel.
-pub fn Canvas.select(edit self, area: Rect, take bytes: List<u8>)
-    fails SelectionError | StrokeError {
-  claim never panics
-  claim terminates
-  claim succeeds
-    == (not (old self).is_painting()
-      and area.ends_in(@bounds())
-      and (old bytes).size == area.width() * area.height())
-  claim if not (old self).is_painting() and not area.ends_in(@bounds()) {
-    fails SelectionError.outside_canvas
-  }
-
-  claim if fails { identical(self, old self) }
-  claim @differs_only_in(old self, Rect.empty())
-    and @is_alpha_locked() == (old self).is_alpha_locked()
-  claim if succeeds {
-    @selected() == some(area) and every x: Extent {
-      every y: Extent {
-        @allowed(x, y)
-          == if area.has(x, y) {
-            (old bytes)[(y - area.top) * area.width() + x - area.left]
-          } else {
-            0
-          }
-      }
-    }
-  }
-
-  if @is_painting() { fail StrokeError.already_painting }
-  if @is_overrun_by(area) { fail SelectionError.outside_canvas }
-  if bytes.size != area.width() * area.height() { fail SelectionError.wrong_byte_count }
-  bytes.shrink_to_fit()  // The caller's list may once have held a larger selection.
-  @protection.selection = Selection { area, bytes: Frozen.of(bytes) }
-}
-
-// Lets strokes reach the whole canvas again.
-pub fn Canvas.clear_selection(edit self) fails StrokeError {
-  claim never panics
-  claim terminates
-  claim fails == (old self).is_painting()
-  claim if fails { identical(self, old self) }
-  claim @differs_only_in(old self, Rect.empty())
-    and @is_alpha_locked() == (old self).is_alpha_locked()
-  claim if succeeds { @selected() is none }
-
-  if @is_painting() { fail :already_painting }
-  @protection.selection = none
-}
-
-// While the lock is on, strokes change only colors, and every pixel keeps its alpha.
-pub fn Canvas.set_alpha_lock(edit self, is_on: Bool) fails StrokeError {
-  claim never panics
-  claim terminates
-  claim fails == (old self).is_painting()
-  claim if fails { identical(self, old self) }
-  claim @differs_only_in(old self, Rect.empty())
-    and identical(@protection.selection, old @protection.selection)
-  claim if succeeds { @is_alpha_locked() == is_on }
-
-  if @is_painting() { fail :already_painting }
-  @protection.is_alpha_locked = is_on
-}
+// Painting
 
 // Starts a stroke. Nothing is painted until its first sample is added.
 pub fn Canvas.begin(edit self, brush: Brush) fails StrokeError {
@@ -361,6 +152,8 @@ pub fn Canvas.cancel(edit self) -> Rect fails StrokeError {
   @protection.cut(current.area)
 }
 
+// Reading and writing
+
 // Returns the pixels of an area, row by row.
 pub fn Canvas.read(self, area: Rect) -> List<u8> fails PixelError {
   claim never panics
@@ -400,19 +193,6 @@ pub fn Canvas.refresh(self, area: Rect, edit screen: [u8]) fails PixelError {
   @draw(area, edit screen, @bounds())
 }
 
-// Whether a patch has the canvas's own byte for each one that's protected.
-pub spec fn Canvas.is_kept_by(self, area: Rect, bytes: [u8]) -> Bool {
-  every x: Extent {
-    every y: Extent {
-      every channel: Channel {
-        if area.has(x, y) and (@allowed(x, y) == 0 or @is_alpha_locked() and channel == 3) {
-          byte_at(bytes, area, x, y, channel) == @shown(x, y, channel)
-        }
-      }
-    }
-  }
-}
-
 // Replaces the pixels of an area with `bytes`, which are as `read` gives them, and returns the area
 // to redraw. The area may cover what's protected, so long as those bytes stay as they are.
 pub fn Canvas.write(edit self, area: Rect, bytes: [u8]) -> Rect fails WriteError | StrokeError {
@@ -446,6 +226,126 @@ pub fn Canvas.write(edit self, area: Rect, bytes: [u8]) -> Rect fails WriteError
   @picture.write(area, bytes)
   area
 }
+
+// Protecting
+
+// Confines strokes to an area. `bytes` has one for each of its pixels, row by row, which scales a
+// stroke's opacity there: 255 leaves it whole, and 0 protects the pixel.
+pub fn Canvas.select(edit self, area: Rect, take bytes: List<u8>)
+    fails SelectionError | StrokeError {
+  claim never panics
+  claim terminates
+  claim succeeds
+    == (not (old self).is_painting()
+      and area.ends_in(@bounds())
+      and (old bytes).size == area.width() * area.height())
+  claim if not (old self).is_painting() and not area.ends_in(@bounds()) {
+    fails SelectionError.outside_canvas
+  }
+
+  claim if fails { identical(self, old self) }
+  claim @differs_only_in(old self, Rect.empty())
+    and @is_alpha_locked() == (old self).is_alpha_locked()
+  claim if succeeds {
+    @selected() == some(area) and every x: Extent {
+      every y: Extent {
+        @allowed(x, y)
+          == if area.has(x, y) {
+            (old bytes)[(y - area.top) * area.width() + x - area.left]
+          } else {
+            0
+          }
+      }
+    }
+  }
+
+  if @is_painting() { fail StrokeError.already_painting }
+  if @is_overrun_by(area) { fail SelectionError.outside_canvas }
+  if bytes.size != area.width() * area.height() { fail SelectionError.wrong_byte_count }
+  bytes.shrink_to_fit()  // The caller's list may once have held a larger selection.
+  @protection.selection = Selection { area, bytes: Frozen.of(bytes) }
+}
+
+// Lets strokes reach the whole canvas again.
+pub fn Canvas.clear_selection(edit self) fails StrokeError {
+  claim never panics
+  claim terminates
+  claim fails == (old self).is_painting()
+  claim if fails { identical(self, old self) }
+  claim @differs_only_in(old self, Rect.empty())
+    and @is_alpha_locked() == (old self).is_alpha_locked()
+  claim if succeeds { @selected() is none }
+
+  if @is_painting() { fail :already_painting }
+  @protection.selection = none
+}
+
+// While the lock is on, strokes change only colors, and every pixel keeps its alpha.
+pub fn Canvas.set_alpha_lock(edit self, is_on: Bool) fails StrokeError {
+  claim never panics
+  claim terminates
+  claim fails == (old self).is_painting()
+  claim if fails { identical(self, old self) }
+  claim @differs_only_in(old self, Rect.empty())
+    and identical(@protection.selection, old @protection.selection)
+  claim if succeeds { @is_alpha_locked() == is_on }
+
+  if @is_painting() { fail :already_painting }
+  @protection.is_alpha_locked = is_on
+}
+
+// Why calls fail
+
+// Why a buffer or an area was refused.
+pub type PixelError = wrong_buffer_size | outside_canvas
+
+PixelError is Shown {
+  fn text(self) -> Text {
+    match self {
+      :wrong_buffer_size => "the buffer doesn't have four bytes for each pixel of the canvas"
+      :outside_canvas => "the area reaches outside the canvas"
+    }
+  }
+}
+
+// A canvas has one stroke at a time, from `begin` until `finish` or `cancel`.
+pub type StrokeError = no_stroke | already_painting
+
+StrokeError is Shown {
+  fn text(self) -> Text {
+    match self {
+      :no_stroke => "no stroke has begun"
+      :already_painting => "the last stroke hasn't been finished or canceled"
+    }
+  }
+}
+
+// Why a selection doesn't fit.
+pub type SelectionError = wrong_byte_count | outside_canvas
+
+SelectionError is Shown {
+  fn text(self) -> Text {
+    match self {
+      :wrong_byte_count => "the selection doesn't have one byte for each pixel of its rectangle"
+      :outside_canvas => "the selection reaches outside the canvas"
+    }
+  }
+}
+
+// Why a patch of pixels can't be written.
+pub type WriteError = wrong_byte_count | outside_canvas | protected
+
+WriteError is Shown {
+  fn text(self) -> Text {
+    match self {
+      :wrong_byte_count => "the patch doesn't have four bytes for each pixel of its rectangle"
+      :outside_canvas => "the patch reaches outside the canvas"
+      :protected => "the patch would change an unselected pixel or a locked alpha"
+    }
+  }
+}
+
+// What the calls are made of
 
 // Whether an area reaches past any side of the canvas, even if it's empty.
 fn Canvas.is_overrun_by(self, area: Rect) -> Bool {
