@@ -227,7 +227,7 @@ A call with enough to do shares it among the cores, and `STET_CORES` or your pro
 would fall asleep there, so expect frames of under 0.1 ms to take their time for one core.
 
 A canvas takes 4 bytes a pixel, or 3 if it starts out opaque. A stroke takes 2 more, but only in the
-patches of 64 by 16 pixels that it has reached. A smudge takes twice what the canvas does, in runs
+pieces of 64 by 16 pixels that it has reached. A smudge takes twice what the canvas does, in runs
 of 64 pixels. Each also has an index that spans the gaps between the places that it has been, at
 about 2% of what paint there would take.
 

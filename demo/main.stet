@@ -125,9 +125,9 @@ fn main() {
   window.canvas.clear_selection()
   window.paint(Brush { size: 30.0, is_eraser: true }, wave(40.0, 760.0))
 
-  // A soft shape on an erased patch, which is shaded with its alpha locked, so nothing spills.
-  patch = [Sample(590.0, 760.0), Sample(860.0, 760.0)]
-  window.paint(Brush { size: 170.0, hardness: 1.0, spacing: 0.02, is_eraser: true }, patch)
+  // A soft shape in an erased clearing, which is shaded with its alpha locked, so nothing spills.
+  clearing = [Sample(590.0, 760.0), Sample(860.0, 760.0)]
+  window.paint(Brush { size: 170.0, hardness: 1.0, spacing: 0.02, is_eraser: true }, clearing)
   window.paint(Brush { size: 60.0, color: gold, hardness: 0.7 }, wave(520.0, 760.0))
   window.canvas.set_alpha_lock(true)
   window.paint(airbrush, [Sample(590.0, 795.0), Sample(860.0, 795.0)])

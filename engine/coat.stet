@@ -1,16 +1,16 @@
 // The paint of a stroke in one color. For each pixel, it keeps how fully the dabs have covered it.
 //
-// It's cut into bands of rows, which different cores can stamp, and those into patches, which only
+// It's cut into bands of rows, which different cores can stamp, and those into bricks, which only
 // take memory once they're reached.
 
 part proofs/coat
 
 import ./bands { pixels_for_threads }
 import ./blend { mix_pixels, weight }
+import ./brick { Brick, Quarter, Strip, overlaps, strip_at, unreached, weights_of_row }
 import ./dab { Dab }
 import ./image { Image, channels }
 import ./ink { Ink }
-import ./patch { Patch, Quarter, Strip, overlaps, strip_at, unreached, weights_of_row }
 import ./pixels { Pixels, group }
 import ./proofs/history { History, covered, keep_to_their_areas }
 import ./rect { Area, Extent, Rect, max_distance }
@@ -19,7 +19,7 @@ import ./share { Share }
 import ./sparse { Sparse }
 import ./tiles { band_height, side }
 
-type Band = Sparse<Patch>
+type Band = Sparse<Brick>
 
 pub type Coat {
   pub readonly ink: Ink,
@@ -143,14 +143,7 @@ fn stamp_band(
   spec past = history.plus(dabs[..start])
   (first, last) = (left / side, right.ceil_div(side))
   band.include(first, last, unreached)
-  stamp_patches(
-    edit band.range(first, last),
-    first,
-    top,
-    dabs[start..end],
-    enough,
-    proof_only(past),
-  )
+  stamp_bricks(edit band.range(first, last), first, top, dabs[start..end], enough, proof_only(past))
   proof band_is_passed_by(band, past.plus(dabs[start..end]), dabs[end..], top)
 }
 
@@ -159,21 +152,21 @@ inline fn crosses(area: Area, top: Extent) -> Bool {
   area.bottom > top and area.top < top + band_height and area.left < area.right
 }
 
-inline fn stamp_patches(
-  edit patches: [Patch],
+inline fn stamp_bricks(
+  edit bricks: [Brick],
   first: Size,
   top: Extent,
   dabs: [Dab],
   enough: Share,
   history: ProofOnly<History>,
 ) {
-  proved require first + patches.size <= patch_count, enough == history.enough
+  proved require first + bricks.size <= brick_count, enough == history.enough
   proved require keep_to_their_areas(dabs, history.canvas)
-  proved require every k, patch in patches { patch.holds(history, (first + k) * side, top) }
+  proved require every k, brick in bricks { brick.holds(history, (first + k) * side, top) }
 
-  claim every k, patch in patches { patch.holds(history.plus(dabs), (first + k) * side, top) }
+  claim every k, brick in bricks { brick.holds(history.plus(dabs), (first + k) * side, top) }
 
-  for k, edit patch in patches { patch.stamp((first + k) * side, top, dabs, enough, history) }
+  for k, edit brick in bricks { brick.stamp((first + k) * side, top, dabs, enough, history) }
 }
 
 const no_band: Band = Sparse {}
@@ -250,8 +243,8 @@ inline fn Coat.draw_rows<depth>(
 
       var strip: Strip = [0; 4 * group], has_paint = false
       proof finds_the_strip(self, x, y)
-      if band.get(across / 4) is some(patch) and patch.has_strip(strip_at(x, y)) {
-        (strip, has_paint) = (patch.strip(strip_at(x, y), opacity), true)
+      if band.get(across / 4) is some(brick) and brick.has_strip(strip_at(x, y)) {
+        (strip, has_paint) = (brick.strip(strip_at(x, y), opacity), true)
       }
 
       prove @has_weights(strip, x, y)
@@ -352,18 +345,18 @@ pub simd fn Coat.merge<depth>(self, part: Area, edit rows: [u8], frame: Area) {
     band = @bands.get(y / band_height) else no_band
     proof is_bare_beyond(self, y)
     for number in band.first..band.first + band.items.size {
-      patch = band.at(number)
+      brick = band.at(number)
       for across in 0..side / group {
         invariant @has_merged(rows, old rows, part, frame, depth, number * side + across * group, y)
 
         x = number * side + across * group
         proof finds_the_strip(self, x, y)
-        if patch.has_strip(strip_at(x, y)) {
+        if brick.has_strip(strip_at(x, y)) {
           @merge_strip<depth>(
             x,
             y,
             paint,
-            patch.strip(strip_at(x, y), opacity),
+            brick.strip(strip_at(x, y), opacity),
             part,
             edit rows,
             frame,

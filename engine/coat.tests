@@ -20,14 +20,14 @@ fn stamped(brush: Brush, pens: [Sample]) -> Coat {
 // How fully a pixel is covered, from 0 to 1.
 fn Coat.at(self, x: Size, y: Size) -> F64 {
   band = @bands.get(y / band_height) else return 0.0
-  patch = band.get(x / side) else return 0.0
-  if patch.coverage.is_empty() { return 0.0 }
+  brick = band.get(x / side) else return 0.0
+  if brick.coverage.is_empty() { return 0.0 }
   block = y % band_height / 4 * 16 + x % side / 4
-  F64(patch.coverage[block * 16 + y % 4 * 4 + x % 4]) / F64(whole)
+  F64(brick.coverage[block * 16 + y % 4 * 4 + x % 4]) / F64(whole)
 }
 
-fn Coat.patch_count(self) -> Int {
-  @bands.items.sum(band => band.items.count(patch => not patch.coverage.is_empty()))
+fn Coat.brick_count(self) -> Int {
+  @bands.items.sum(band => band.items.count(brick => not brick.coverage.is_empty()))
 }
 
 // Returns the total paint around (64, 64), where four tiles meet, and its center of mass.
@@ -90,24 +90,24 @@ test "a leaning pen stretches the dab along itself, and not across" {
   expect diagonal.at(70, 70) > 0.99 and diagonal.at(72, 72) == 0.0
 }
 
-test "only the patches that were reached take memory" {
-  expect stamped(Brush { size: 8.0 }, [Sample(9.0, 9.0), Sample(99_000.0, 99_000.0)]).patch_count()
+test "only the bricks that were reached take memory" {
+  expect stamped(Brush { size: 8.0 }, [Sample(9.0, 9.0), Sample(99_000.0, 99_000.0)]).brick_count()
     == 2
-  expect stamped(Brush { size: 8.0 }, [Sample(-50.0, 9.0)]).patch_count() == 0
+  expect stamped(Brush { size: 8.0 }, [Sample(-50.0, 9.0)]).brick_count() == 0
 }
 
-// Its box has 4,096 patches. Each of the 128 bands has one on the diagonal, and at most one beside.
+// Its box has 4,096 bricks. Each of the 128 bands has one on the diagonal, and at most one beside.
 test "a thin nib that leans along a diagonal doesn't take its whole box" {
   brush = Brush { size: 4.0, tilt_stretch: 1e6 }
   area = Rect { ..canvas, right: 2048, bottom: 2048 }
   dab = Dab(brush, Sample(1024.0, 1024.0, 1.0, 90.0, 90.0), area)
   var coat = Coat.new(Ink(brush), area)
   coat.stamp([dab], dab.area)
-  expect 128 <= coat.patch_count() <= 256
+  expect 128 <= coat.brick_count() <= 256
 }
 
-// No pixel of a patch is more than 33 from its middle, and a dab may take a block that's near it.
-test "a dab of any shape only takes the patches that it comes near" (seed: u64) {
+// No pixel of a brick is more than 33 from its middle, and a dab may take a block that's near it.
+test "a dab of any shape only takes the bricks that it comes near" (seed: u64) {
   var rng = random.new(seed)
   nib = Nib(edit rng)
   area = Rect { ..canvas, right: extent, bottom: extent }
@@ -115,11 +115,11 @@ test "a dab of any shape only takes the patches that it comes near" (seed: u64) 
   var coat = Coat.new(Ink(nib.brush), area)
   coat.stamp([dab], dab.area)
 
-  expect coat.patch_count() > 0
+  expect coat.brick_count() > 0
   for down, band in coat.bands.items {
-    for across, patch in band.items {
+    for across, brick in band.items {
       (left, top) = ((band.first + across) * side, (coat.bands.first + down) * band_height)
-      expect patch.coverage.is_empty() or nib.distance_to(left + 32, top + 8) <= 33.0 + 8.0
+      expect brick.coverage.is_empty() or nib.distance_to(left + 32, top + 8) <= 33.0 + 8.0
     }
   }
 }

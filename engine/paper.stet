@@ -1,7 +1,7 @@
 // The paper's grain. It's fixed to the canvas, so going over a spot again finds the same hollows.
 
 import ./rect { Extent }
-import ./tiles { band_height, column_of, patch_pixels, row_of, side }
+import ./tiles { band_height, column_of, brick_pixels, row_of, side }
 
 // The texture repeats after this many pixels. It's a multiple of a tile's side, so that no tile
 // straddles a repeat.
@@ -11,27 +11,26 @@ pub const period = 256
 // saves converting them for every dab.
 type Depths {
   by_row: [F32; period * period],
-  // The same, in the order that a coat keeps its pixels: by patch, and then by block.
-  by_patch: [F32; period * period],
+  // The same, in the order that a coat keeps its pixels: by brick, and then by block.
+  by_brick: [F32; period * period],
 }
   claim every depth in @by_row { 0.0 <= depth <= 256.0 }
-  claim every i in 0..period * period { identical(@by_patch[i], @by_row[in_rows(i)]) }
+  claim every i in 0..period * period { identical(@by_brick[i], @by_row[in_rows(i)]) }
 
 type Place = Int where 0 <= it < period * period
 
-fn in_rows(in_patches: Place) -> Place {
-  (patch, block, pixel) =
-    (in_patches / patch_pixels, in_patches % patch_pixels / 16, in_patches % 16)
-  x = patch % 4 * side + block % 16 * 4 + pixel % 4
-  y = patch / 4 * band_height + block / 16 * 4 + pixel / 4
+fn in_rows(in_bricks: Place) -> Place {
+  (brick, block, pixel) = (in_bricks / brick_pixels, in_bricks % brick_pixels / 16, in_bricks % 16)
+  x = brick % 4 * side + block % 16 * 4 + pixel % 4
+  y = brick / 4 * band_height + block / 16 * 4 + pixel / 4
   y * period + x
 }
 
 fn Depths.new() -> Depths {
-  var by_row: [F32; period * period] = [0.0; period * period], by_patch = by_row
+  var by_row: [F32; period * period] = [0.0; period * period], by_brick = by_row
   for i in 0..by_row.size { by_row[i] = F32(depth(i % period, i / period)) }
-  for i in 0..by_patch.size { by_patch[i] = by_row[in_rows(i)] }
-  Depths { by_row, by_patch }
+  for i in 0..by_brick.size { by_brick[i] = by_row[in_rows(i)] }
+  Depths { by_row, by_brick }
 }
 
 const depths = Depths.new()
@@ -50,32 +49,32 @@ pub inline fn row_depths(y: Size) -> [F32] {
   depths.by_row[y % period * period..][..period]
 }
 
-// Returns the depths under the patch whose corner is at `x` and `y`.
+// Returns the depths under the brick whose corner is at `x` and `y`.
 pub inline fn block_depths(x: Extent, y: Extent) -> [F32] {
   proved require x % side == 0, y % band_height == 0
 
-  claim result.size == patch_pixels
-  claim every i in 0..patch_pixels {
+  claim result.size == brick_pixels
+  claim every i in 0..brick_pixels {
     identical(result[i], depth_at(x + column_of(i), y + row_of(i)))
   } by {
-    is_in_its_patch(x, y, i)
+    is_in_its_brick(x, y, i)
   }
 
-  depths.by_patch[patch_start(x, y)..][..patch_pixels]
+  depths.by_brick[brick_start(x, y)..][..brick_pixels]
 }
 
-inline fn patch_start(x: Extent, y: Extent) -> Size {
-  (y % period / band_height * 4 + x % period / side) * patch_pixels
+inline fn brick_start(x: Extent, y: Extent) -> Size {
+  (y % period / band_height * 4 + x % period / side) * brick_pixels
 }
 
-proof fn is_in_its_patch(x: Extent, y: Extent, i: Int) {
-  require x % side == 0, y % band_height == 0, 0 <= i < patch_pixels
+proof fn is_in_its_brick(x: Extent, y: Extent, i: Int) {
+  require x % side == 0, y % band_height == 0, 0 <= i < brick_pixels
 
-  claim identical(depths.by_patch[patch_start(x, y) + i], depth_at(x + column_of(i), y + row_of(i)))
+  claim identical(depths.by_brick[brick_start(x, y) + i], depth_at(x + column_of(i), y + row_of(i)))
 
-  spec at = patch_start(x, y) + i
-  prove at / patch_pixels == y % period / band_height * 4 + x % period / side
-    and at % patch_pixels == i
+  spec at = brick_start(x, y) + i
+  prove at / brick_pixels == y % period / band_height * 4 + x % period / side
+    and at % brick_pixels == i
     and at % 16 == i % 16
   prove (x + column_of(i)) % period == x % period + column_of(i)
   prove (y + row_of(i)) % period == y % period + row_of(i)

@@ -12,10 +12,10 @@ pub type TileNumber = Int where 0 <= it < max_distance / side
 // A coat cuts its tiles into bands of this many rows.
 pub const band_height = 16
 
-// A patch is the part of a tile that's in one band.
-pub const patch_pixels = side * band_height
+// A brick is the part of a tile that's in one band.
+pub const brick_pixels = side * band_height
 
-// A patch keeps its pixels in blocks of 4 by 4. These go between a place in it and an index.
+// A brick keeps its pixels in blocks of 4 by 4. These go between a place in it and an index.
 
 pub spec fn column_of(index: Int) -> Int { index / 16 % 16 * 4 + index % 4 }
 

@@ -1,19 +1,19 @@
-// Why a coat only has to stamp the bands and patches that its dabs cross, and why it
+// Why a coat only has to stamp the bands and bricks that its dabs cross, and why it
 // draws each pixel with the weight that they add up to.
 
 part of coat
 
+import ../brick { has_the_weight, is_passed_by }
 import ../image { Channel }
-import ../patch { has_the_weight, is_passed_by }
 import ../tiles { index_of }
 import ./history { out_of_reach }
 
 // How many of each the largest canvas has, down and across.
 const band_count = max_distance / band_height
-const patch_count = max_distance / side
+const brick_count = max_distance / side
 
 spec fn band_holds(band: Band, history: History, number: Int) -> Bool {
-  band.end() <= patch_count and every k in 0..patch_count {
+  band.end() <= brick_count and every k in 0..brick_count {
     band.item(k, unreached).holds(history, k * side, number * band_height)
   }
 }
@@ -29,7 +29,7 @@ proof fn band_is_passed_by(band: Band, history: History, dabs: [Dab], top: Exten
 
   claim band_holds(band, history.plus(dabs), top / band_height)
 
-  prove every k in 0..patch_count {
+  prove every k in 0..brick_count {
     band.item(k, unreached).holds(history.plus(dabs), k * side, top)
   } by {
     is_passed_by(band.item(k, unreached), history, dabs, k * side, top)
@@ -80,31 +80,31 @@ spec fn Coat.has_weights(self, strip: Strip, x: Int, y: Int) -> Bool {
   }
 }
 
-spec fn Coat.patch_at(self, x: Int, y: Int) -> Patch {
+spec fn Coat.brick_at(self, x: Int, y: Int) -> Brick {
   @bands.item(y / band_height, no_band).item(x / side, unreached)
 }
 
 proof fn pixel_has_its_weight(coat: Coat, x: Extent, y: Extent) {
   require x < max_distance, y < max_distance
 
-  claim coat.patch_at(x, y).is_full_only_from(coat.history.enough)
+  claim coat.brick_at(x, y).is_full_only_from(coat.history.enough)
   claim if coat.history.canvas.has(x, y) {
     coat.weight_at(x, y)
-      == weight(coat.patch_at(x, y).coverage_at(index_of(x, y)), coat.ink.opacity)
+      == weight(coat.brick_at(x, y).coverage_at(index_of(x, y)), coat.ink.opacity)
   }
 
-  has_the_weight(coat.patch_at(x, y), coat.history, coat.ink.opacity, x, y)
+  has_the_weight(coat.brick_at(x, y), coat.history, coat.ink.opacity, x, y)
 }
 
 proof fn finds_the_strip(coat: Coat, x: Extent, y: Extent) {
   require x < max_distance, y < max_distance, x % group == 0, y % 4 == 0
 
-  spec patch = coat.patch_at(x, y)
-  claim patch.is_full_only_from(coat.history.enough)
+  spec brick = coat.brick_at(x, y)
+  claim brick.is_full_only_from(coat.history.enough)
   claim every k in 0..4 * group {
     if coat.history.canvas.has(x + k / 16 * 4 + k % 4, y + k / 4 % 4) {
       coat.weight_at(x + k / 16 * 4 + k % 4, y + k / 4 % 4)
-        == weight(patch.coverage_at(strip_at(x, y) * 16 + k), coat.ink.opacity)
+        == weight(brick.coverage_at(strip_at(x, y) * 16 + k), coat.ink.opacity)
     }
   } by {
     pixel_has_its_weight(coat, x + k / 16 * 4 + k % 4, y + k / 4 % 4)
@@ -129,12 +129,12 @@ proof fn bare_is_unchanged(coat: Coat, under: u8, alpha: u8, x: Int, y: Int, cha
   claim if coat.weight_at(x, y) == 0 { coat.over(under, alpha, x, y, channel) == under }
 }
 
-// There's no paint beside a band's patches.
+// There's no paint beside a band's bricks.
 proof fn is_bare_beyond(coat: Coat, top: Extent) {
   require top < max_distance, top % 4 == 0
 
   spec band = coat.bands.item(top / band_height, no_band)
-  claim band.end() <= patch_count
+  claim band.end() <= brick_count
   claim every x: Int {
     every y in top..top + 4 {
       if x < band.first * side or x >= band.end() * side { coat.weight_at(x, y) == 0 }
@@ -147,7 +147,7 @@ proof fn is_bare_beyond(coat: Coat, top: Extent) {
 proof fn is_bare(coat: Coat, left: Extent, top: Extent) {
   require left < max_distance, top < max_distance, left % group == 0, top % 4 == 0
   require every k in 0..4 * group {
-    coat.patch_at(left, top).coverage_at(strip_at(left, top) * 16 + k) == 0
+    coat.brick_at(left, top).coverage_at(strip_at(left, top) * 16 + k) == 0
   }
 
   claim every x in left..left + group {

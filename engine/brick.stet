@@ -1,7 +1,7 @@
-// A piece of a coat that's 16 by 4 blocks, each of 4 by 4 pixels. A block fills a vector, and
-// wastes fewer lanes around a small dab than a row of 16 would.
+// A brick is a piece of a coat, of 64 by 16 pixels. It keeps them in blocks of 4 by 4. A block
+// fills a vector, and wastes fewer lanes around a small dab than a row of 16 would.
 
-part proofs/patch
+part proofs/brick
 
 import masks { Lane16, Lane64 }
 import ./blend { Weights, weight }
@@ -11,9 +11,9 @@ import ./pixels { group }
 import ./proofs/history { History, covered, keep_to_their_areas }
 import ./rect { Area, Extent, max_distance }
 import ./share { Share, approach, whole }
-import ./tiles { band_height, column_of, patch_pixels, row_of, side }
+import ./tiles { band_height, column_of, brick_pixels, row_of, side }
 
-// A set of a patch's blocks, with a bit for each, row by row.
+// A set of a brick's blocks, with a bit for each, row by row.
 type Blocks = u64
 
 const all_blocks: Blocks = ~u64(0)
@@ -21,25 +21,25 @@ const all_blocks: Blocks = ~u64(0)
 // The leftmost block of each row.
 const first_column: Blocks = 0x0001_0001_0001_0001
 
-pub type Patch {
+pub type Brick {
   // This is block by block, and empty until a dab reaches it.
   pub readonly coverage: List<Share> = [],
   reached: Blocks = 0,
   // Every pixel of these has the stroke's full opacity, so further dabs can't change how they look.
   full: Blocks = 0,
 }
-  claim @coverage.size == patch_pixels or @coverage.size == 0 and @reached == 0
+  claim @coverage.size == brick_pixels or @coverage.size == 0 and @reached == 0
   claim @full & ~@reached == 0
   claim every i in 0..@coverage.size { has_bit(@reached, i / lanes) or @coverage[i] == 0 }
 
-pub spec fn Patch.coverage_at(self, index: Int) -> Share { @coverage.get(index) else 0 }
+pub spec fn Brick.coverage_at(self, index: Int) -> Share { @coverage.get(index) else 0 }
 
 // Whether it has the coverage that the dabs add up to, as far as anyone could see, and only calls
 // a block full if it is.
-pub spec fn Patch.holds(self, history: History, left: Int, top: Int) -> Bool {
+pub spec fn Brick.holds(self, history: History, left: Int, top: Int) -> Bool {
   opaque
 
-  is_corner(left, top) and every i in 0..patch_pixels {
+  is_corner(left, top) and every i in 0..brick_pixels {
     (not has_bit(@full, i / lanes) or @coverage_at(i) >= history.enough)
       and is_right(@coverage_at(i), history, left + column_of(i), top + row_of(i))
   }
@@ -57,13 +57,13 @@ pub spec fn is_right(coverage: Share, history: History, x: Extent, y: Extent) ->
     or min(coverage, history.enough) == min(covered(history.dabs, x, y), history.enough)
 }
 
-pub const unreached = Patch {}
+pub const unreached = Brick {}
 
 // A dab that reaches less far has so few blocks that sorting them costs more than it saves.
 const reach_for_shortcuts = F32(8)
 
-// Stamps dabs on the patch at `left` and `top`. Coverage of `enough` shows as the full opacity.
-pub inline fn Patch.stamp(
+// Stamps dabs on the brick at `left` and `top`. Coverage of `enough` shows as the full opacity.
+pub inline fn Brick.stamp(
   edit self,
   left: Extent,
   top: Extent,
@@ -83,16 +83,16 @@ pub inline fn Patch.stamp(
 
   done = @stamp_in_place(left, top, dabs, enough, history)
   if done < dabs.size {
-    @coverage = List.filled(patch_pixels, Share(0))
+    @coverage = List.filled(brick_pixels, Share(0))
     _ = @stamp_in_place(left, top, dabs[done..], enough, proof_only(history.plus(dabs[..done])))
   }
 }
 
-// Returns the blocks of the patch at `left` and `top` that have some of an area, which overlaps it.
+// Returns the blocks of the brick at `left` and `top` that have some of an area, which overlaps it.
 inline fn blocks_in(area: Area, left: Extent, top: Extent) -> Blocks {
   proved require overlaps(area, left, top)
 
-  claim every i in 0..patch_pixels {
+  claim every i in 0..brick_pixels {
     if area.has(left + column_of(i), top + row_of(i)) { has_bit(result, i / lanes) }
   }
 
@@ -183,7 +183,7 @@ const lane_rows: List<F32> = List.filled_by(16 * lanes, i => F32(i / 4))
 
 // Returns how many of the dabs it stamped. It stops at one that needs the coverage to be allocated,
 // since a call here would push the vectors out of their registers.
-simd fn Patch.stamp_in_place(
+simd fn Brick.stamp_in_place(
   edit self,
   left: Extent,
   top: Extent,
@@ -208,7 +208,7 @@ simd fn Patch.stamp_in_place(
     spec before = self
     spec past = history.plus(dabs[..i])
     if not overlaps(dab.area, left, top) {
-      // It adds nothing to any of the patch's pixels.
+      // It adds nothing to any of the brick's pixels.
       proof is_passed_by(self, past, [dab], left, top)
       continue
     }
@@ -221,7 +221,7 @@ simd fn Patch.stamp_in_place(
       continue
     }
 
-    if @coverage.size != patch_pixels { return i }
+    if @coverage.size != brick_pixels { return i }
     @paint(dab, footprint, blocks, solid, left, top, depths, rows)
     proof takes_a_dab(before, self, past, dab, near, left, top)
     unchecked |= blocks
@@ -247,7 +247,7 @@ pub inline fn overlaps(area: Area, left: Extent, top: Extent) -> Bool {
     and area.top < top + band_height
 }
 
-// Returns each lane's row in its tile, for each row of blocks in the patch at `top`.
+// Returns each lane's row in its tile, for each row of blocks in the brick at `top`.
 inline fn rows_at(top: Extent) -> [F32] {
   claim if top % band_height == 0 { are_rows_at(result, top) }
   claim result.size == 4 * band_height
@@ -257,7 +257,7 @@ inline fn rows_at(top: Extent) -> [F32] {
 }
 
 // Lays a dab's paint on some blocks.
-inline fn Patch.paint(
+inline fn Brick.paint(
   edit self,
   dab: Dab,
   footprint: Footprint,
@@ -268,7 +268,7 @@ inline fn Patch.paint(
   depths: [F32],
   rows: [F32],
 ) {
-  require @coverage.size == patch_pixels
+  require @coverage.size == brick_pixels
   proved require is_corner(left, top), are_depths_at(depths, left, top), are_rows_at(rows, top)
   proved require identical(footprint, dab.footprint(Corner(left, top))),
     is_solid_in(dab, solid, left, top)
@@ -295,7 +295,7 @@ inline fn paint_solid(
   top: Extent,
   depths: [F32],
 ) {
-  require coverage.size == patch_pixels, depths.size == patch_pixels
+  require coverage.size == brick_pixels, depths.size == brick_pixels
   proved require is_corner(left, top),
     are_depths_at(depths, left, top),
     is_solid_in(dab, blocks, left, top)
@@ -330,7 +330,7 @@ inline fn paint_solid(
 }
 
 // Looks for full blocks among some that have been reached.
-inline fn Patch.mark_full(
+inline fn Brick.mark_full(
   edit self,
   blocks: Blocks,
   enough: Share,
@@ -349,10 +349,10 @@ inline fn Patch.mark_full(
 }
 
 inline fn full_among(coverage: [Share], blocks: Blocks, enough: Share) -> Blocks {
-  require coverage.size == patch_pixels
+  require coverage.size == brick_pixels
 
   claim result & ~blocks == 0
-  claim every i in 0..patch_pixels {
+  claim every i in 0..brick_pixels {
     if has_bit(result, i / lanes) { coverage[i] >= enough }
   }
 
@@ -391,7 +391,7 @@ inline fn paint_fading(
   depths: [F32],
   rows: [F32],
 ) {
-  require coverage.size == patch_pixels, depths.size == patch_pixels, rows.size == 4 * band_height
+  require coverage.size == brick_pixels, depths.size == brick_pixels, rows.size == 4 * band_height
   proved require is_corner(left, top), are_depths_at(depths, left, top), are_rows_at(rows, top)
   proved require identical(footprint, dab.footprint(Corner(left, top)))
   proved require is_round == (dab.is_round() and not dab.may_spill)
@@ -412,7 +412,7 @@ inline fn paint_fading(
     spec unpainted = rest
     proof takes_the_first(blocks, rest)
     rest &= rest - 1
-    next = rest.trailing_zeros() % (patch_pixels / lanes)  // After the last block, any will do.
+    next = rest.trailing_zeros() % (brick_pixels / lanes)  // After the last block, any will do.
     upcoming = distances_in(next, rows, footprint, is_round)
     var strengths: Floats = [0.0; lanes]
     for k in 0..lanes { strengths[k] = falloff.at(distances[k]) }
@@ -483,7 +483,7 @@ inline fn cover(
   depths: [F32],
   flow: F32,
 ) {
-  require coverage.size == patch_pixels, depths.size == patch_pixels
+  require coverage.size == brick_pixels, depths.size == brick_pixels
 
   claim is_covered(coverage, old coverage, block, old strengths, contact, depths, flow)
 
@@ -509,14 +509,14 @@ pub inline fn strip_at(x: Size, y: Size) -> StripStart {
 }
 
 // Whether the strip that starts with a block has any paint.
-pub inline fn Patch.has_strip(self, block: StripStart) -> Bool {
+pub inline fn Brick.has_strip(self, block: StripStart) -> Bool {
   claim result or every k in 0..4 * group { @coverage_at(block * lanes + k) == 0 }
-  claim if result { @coverage.size == patch_pixels }
+  claim if result { @coverage.size == brick_pixels }
 
   (@reached >> block) & 15 != 0
 }
 
-pub inline fn Patch.strip(self, block: StripStart, opacity: u8) -> Strip {
+pub inline fn Brick.strip(self, block: StripStart, opacity: u8) -> Strip {
   claim if @is_full_only_from(blend.full_coverage(opacity)) {
     every k in 0..result.size {
       result[k] == weight(@coverage_at(block * lanes + k), opacity)
@@ -535,8 +535,8 @@ pub inline fn Patch.strip(self, block: StripStart, opacity: u8) -> Strip {
   weights
 }
 
-pub spec fn Patch.is_full_only_from(self, enough: Share) -> Bool {
-  every i in 0..patch_pixels { not has_bit(@full, i / lanes) or @coverage_at(i) >= enough }
+pub spec fn Brick.is_full_only_from(self, enough: Share) -> Bool {
+  every i in 0..brick_pixels { not has_bit(@full, i / lanes) or @coverage_at(i) >= enough }
 }
 
 pub inline fn weights_of_row(strip: Strip, row: Quarter) -> Weights {

@@ -1,13 +1,13 @@
-// Why stamping a patch by blocks, and skipping some, gives each pixel the coverage that it's owed.
+// Why stamping a brick by blocks, and skipping some, gives each pixel the coverage that it's owed.
 
-part of patch
+part of brick
 
 import ../dab { block_limits_hold, no_strength_no_share }
 import ../tiles { index_of }
 import ./history { out_of_reach }
 
 spec fn are_depths_at(depths: [F32], left: Extent, top: Extent) -> Bool {
-  depths.size == patch_pixels and every i in 0..patch_pixels {
+  depths.size == brick_pixels and every i in 0..brick_pixels {
     identical(depths[i], paper.depth_at(left + column_of(i), top + row_of(i)))
   }
 }
@@ -31,13 +31,13 @@ spec fn square_to(footprint: Footprint, top: Extent, block: Lane64) -> F32 {
 }
 
 spec fn misses_the_rest(dab: Dab, blocks: Blocks, left: Extent, top: Extent) -> Bool {
-  is_corner(left, top) and every i in 0..patch_pixels {
+  is_corner(left, top) and every i in 0..brick_pixels {
     has_bit(blocks, i / lanes) or dab.share_at(left + column_of(i), top + row_of(i)) == 0
   }
 }
 
 spec fn is_solid_in(dab: Dab, blocks: Blocks, left: Extent, top: Extent) -> Bool {
-  is_corner(left, top) and every i in 0..patch_pixels {
+  is_corner(left, top) and every i in 0..brick_pixels {
     if has_bit(blocks, i / lanes) {
       not dab.may_spill
         and identical(dab.strength_at(left + column_of(i), top + row_of(i)), dab.falloff.core)
@@ -57,7 +57,7 @@ proof fn sorts_rightly(dab: Dab, left: Extent, top: Extent, near: Blocks, solid:
   claim misses_the_rest(dab, near, left, top)
   claim dab.may_spill or is_solid_in(dab, solid, left, top)
 
-  prove every i in 0..patch_pixels {
+  prove every i in 0..brick_pixels {
     (has_bit(near, i / lanes) or dab.misses(left + column_of(i), top + row_of(i)))
       and if has_bit(solid, i / lanes) {
         identical(dab.strength_at(left + column_of(i), top + row_of(i)), dab.falloff.core)
@@ -69,7 +69,7 @@ proof fn sorts_rightly(dab: Dab, left: Extent, top: Extent, near: Blocks, solid:
 }
 
 proof fn is_its_block(dab: Dab, left: Extent, top: Extent, i: Int) {
-  require is_corner(left, top), 0 <= i < patch_pixels
+  require is_corner(left, top), 0 <= i < brick_pixels
 
   spec x = left + column_of(i)
   spec y = top + row_of(i)
@@ -82,7 +82,7 @@ proof fn is_its_block(dab: Dab, left: Extent, top: Extent, i: Int) {
 }
 
 proof fn is_in_the_tile(left: Extent, top: Extent, i: Int) {
-  require is_corner(left, top), 0 <= i < patch_pixels
+  require is_corner(left, top), 0 <= i < brick_pixels
 
   spec x = left + column_of(i)
   spec y = top + row_of(i)
@@ -117,9 +117,9 @@ spec fn is_painted(
   top: Extent,
 ) -> Bool {
   is_corner(left, top)
-    and now.size == patch_pixels
-    and before.size == patch_pixels
-    and every i in 0..patch_pixels {
+    and now.size == brick_pixels
+    and before.size == brick_pixels
+    and every i in 0..brick_pixels {
       now[i]
         == if has_bit(blocks, i / lanes) {
           painted(before[i], dab, left + column_of(i), top + row_of(i))
@@ -138,10 +138,10 @@ spec fn is_covered(
   depths: [F32],
   flow: F32,
 ) -> Bool {
-  now.size == patch_pixels
-    and before.size == patch_pixels
-    and depths.size == patch_pixels
-    and every i in 0..patch_pixels {
+  now.size == brick_pixels
+    and before.size == brick_pixels
+    and depths.size == brick_pixels
+    and every i in 0..brick_pixels {
       now[i]
         == if i / lanes == block {
           approach(
@@ -186,7 +186,7 @@ proof fn paints_a_block(
   require rest != 0, rest & ~blocks == 0, is_corner(left, top), are_depths_at(depths, left, top)
   require is_painted(before, start, dab, blocks & ~rest, left, top)
   require is_covered(now, before, rest.trailing_zeros(), strengths, dab.contact, depths, dab.flow)
-  require every i in 0..patch_pixels {
+  require every i in 0..brick_pixels {
     if i / lanes == rest.trailing_zeros() {
       identical(strengths[i % lanes], strength_given(dab, left + column_of(i), top + row_of(i)))
     }
@@ -195,7 +195,7 @@ proof fn paints_a_block(
   claim is_painted(now, start, dab, blocks & ~(rest & (rest - 1)), left, top)
 
   takes_the_first(blocks, rest)
-  prove every i in 0..patch_pixels {
+  prove every i in 0..brick_pixels {
     if i / lanes == rest.trailing_zeros() {
       now[i] == painted(before[i], dab, left + column_of(i), top + row_of(i))
     }
@@ -252,7 +252,7 @@ proof fn finds_the_strengths(
   require are_distances_in(distances, block, rows, dab.footprint(Corner(left, top)), is_round)
   require every k in 0..lanes { identical(strengths[k], dab.falloff.at(distances[k])) }
 
-  claim every i in 0..patch_pixels {
+  claim every i in 0..brick_pixels {
     if i / lanes == block {
       identical(strengths[i % lanes], dab.strength_at(left + column_of(i), top + row_of(i)))
     }
@@ -262,7 +262,7 @@ proof fn finds_the_strengths(
 }
 
 proof fn finds_a_strength(dab: Dab, rows: [F32], left: Extent, top: Extent, i: Int) {
-  require is_corner(left, top), are_rows_at(rows, top), 0 <= i < patch_pixels
+  require is_corner(left, top), are_rows_at(rows, top), 0 <= i < brick_pixels
 
   spec column = lane_columns[i / lanes % 16 * lanes + i % lanes]
   spec row = rows[i / lanes / 16 * lanes + i % lanes]
@@ -277,8 +277,8 @@ proof fn finds_a_strength(dab: Dab, rows: [F32], left: Extent, top: Extent, i: I
 // Keeping up with the history
 
 proof fn takes_a_dab(
-  before: Patch,
-  now: Patch,
+  before: Brick,
+  now: Brick,
   history: History,
   dab: Dab,
   near: Blocks,
@@ -300,7 +300,7 @@ proof fn takes_a_dab(
     has_bit(blocks, k) == (has_bit(near, k) and not has_bit(before.full, k))
   }
 
-  prove every i in 0..patch_pixels {
+  prove every i in 0..brick_pixels {
     (not has_bit(now.full, i / lanes) or now.coverage_at(i) >= history.enough)
       and is_right(now.coverage_at(i), history.plus([dab]), left + column_of(i), top + row_of(i))
   } by {
@@ -322,33 +322,33 @@ proof fn pixel_takes_a_dab(coverage: Share, history: History, dab: Dab, x: Exten
   }
 }
 
-// Dabs that don't overlap a patch leave it as it should be.
-pub proof fn is_passed_by(patch: Patch, history: History, dabs: [Dab], left: Extent, top: Extent) {
-  require patch.holds(history, left, top),
+// Dabs that don't overlap a brick leave it as it should be.
+pub proof fn is_passed_by(brick: Brick, history: History, dabs: [Dab], left: Extent, top: Extent) {
+  require brick.holds(history, left, top),
     every dab in dabs { dab.area.is_empty() or not overlaps(dab.area, left, top) }
 
-  claim patch.holds(history.plus(dabs), left, top)
+  claim brick.holds(history.plus(dabs), left, top)
 
-  prove every i in 0..patch_pixels {
-    is_right(patch.coverage_at(i), history.plus(dabs), left + column_of(i), top + row_of(i))
+  prove every i in 0..brick_pixels {
+    is_right(brick.coverage_at(i), history.plus(dabs), left + column_of(i), top + row_of(i))
   } by {
     out_of_reach(history.dabs, dabs, left + column_of(i), top + row_of(i))
   }
 }
 
-proof fn stays_full(patch: Patch, history: History, dabs: [Dab], left: Extent, top: Extent) {
-  require patch.holds(history, left, top), patch.full == all_blocks
+proof fn stays_full(brick: Brick, history: History, dabs: [Dab], left: Extent, top: Extent) {
+  require brick.holds(history, left, top), brick.full == all_blocks
 
-  claim patch.holds(history.plus(dabs), left, top)
+  claim brick.holds(history.plus(dabs), left, top)
 
-  prove every i in 0..patch_pixels {
-    is_right(patch.coverage_at(i), history.plus(dabs), left + column_of(i), top + row_of(i))
+  prove every i in 0..brick_pixels {
+    is_right(brick.coverage_at(i), history.plus(dabs), left + column_of(i), top + row_of(i))
   } by {
     out_of_reach(history.dabs, dabs, left + column_of(i), top + row_of(i))
   }
 }
 
-// Reading a patch
+// Reading a brick
 
 proof fn reads_four_bits(blocks: Blocks, first: StripStart) {
   claim if (blocks >> first) & 15 == 0 {
@@ -360,16 +360,16 @@ proof fn reads_four_bits(blocks: Blocks, first: StripStart) {
   }
 }
 
-pub proof fn has_the_weight(patch: Patch, history: History, opacity: u8, x: Extent, y: Extent) {
-  require patch.holds(history, x - x % side, y - y % band_height),
+pub proof fn has_the_weight(brick: Brick, history: History, opacity: u8, x: Extent, y: Extent) {
+  require brick.holds(history, x - x % side, y - y % band_height),
     history.enough == blend.full_coverage(opacity)
 
-  claim patch.is_full_only_from(history.enough)
+  claim brick.is_full_only_from(history.enough)
   claim if history.canvas.has(x, y) {
-    weight(patch.coverage_at(index_of(x, y)), opacity)
+    weight(brick.coverage_at(index_of(x, y)), opacity)
       == weight(covered(history.dabs, x, y), opacity)
   }
 
   spec i = index_of(x, y)
-  prove is_right(patch.coverage_at(i), history, x, y)
+  prove is_right(brick.coverage_at(i), history, x, y)
 }
