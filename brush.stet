@@ -7,9 +7,9 @@ pub module
 
 part engine/proofs/brush
 
-import ./engine/bands { finds_the_band, is_small, part_at, rows_around, rows_per_pass }
 import ./engine/dab { hypot_is_wrong }
 import ./engine/image { Channel, Image, channels }
+import ./engine/passes { finds_the_pass, is_small, part_at, rows_around, rows_per_pass }
 import ./engine/protection { Protection }
 import ./engine/rect { Area }
 import ./engine/rows { byte_at, has_room, layout_of, skips_rows }
@@ -370,14 +370,14 @@ fn Canvas.draw(self, area: Area, edit out: [u8], frame: Area) {
   rows = rows_around(area, frame)
   proof skips_rows(frame, rows.top, channels)
   proof skips_rows(frame, rows.bottom, channels)
-  @draw_bands(
+  @draw_passes(
     area,
     edit out[(rows.top - frame.top) * stride..(rows.bottom - frame.top) * stride],
     rows,
   )
 }
 
-inline fn Canvas.draw_bands(self, area: Area, edit out: [u8], frame: Area) {
+inline fn Canvas.draw_passes(self, area: Area, edit out: [u8], frame: Area) {
   spec layout = layout_of(frame, channels)
   proved require not area.is_empty(), area.is_inside(frame), area.is_inside(@bounds())
   proved require frame.bottom == area.bottom, area.top < frame.top + rows_per_pass
@@ -386,7 +386,7 @@ inline fn Canvas.draw_bands(self, area: Area, edit out: [u8], frame: Area) {
   claim @has_drawn(area, out, old out, frame)
 
   stride = frame.width() * channels
-  out.parallel_chunks(rows_per_pass * stride, (at, edit band) => {
+  out.parallel_chunks(rows_per_pass * stride, (at, edit pass) => {
     invariant every i in 0..out.size {
       out[i]
         == if i < at and area.has(layout.x(i), layout.y(i)) {
@@ -396,11 +396,11 @@ inline fn Canvas.draw_bands(self, area: Area, edit out: [u8], frame: Area) {
         }
     }
 
-    proof finds_the_band(frame, channels, at)
+    proof finds_the_pass(frame, channels, at)
     top = frame.top + at / stride
     proof skips_rows(frame, top, channels)
     proof skips_rows(frame, min(top + rows_per_pass, frame.bottom), channels)
-    @draw_part(part_at(area, top), edit band, Rect { ..frame, top })
+    @draw_part(part_at(area, top), edit pass, Rect { ..frame, top })
   })
 }
 

@@ -5,12 +5,12 @@
 
 part proofs/coat
 
-import ./bands { pixels_for_threads }
 import ./blend { mix_pixels, weight }
 import ./brick { Brick, Quarter, Strip, overlaps, strip_at, unreached, weights_of_row }
 import ./dab { Dab }
 import ./image { Image, channels }
 import ./ink { Ink }
+import ./passes { pixels_for_threads }
 import ./pixels { Pixels, group }
 import ./proofs/history { History, covered, keep_to_their_areas }
 import ./rect { Area, Extent, Rect, max_distance }

@@ -100,7 +100,7 @@ pub type Falloff {
   claim @linear.abs() <= 4.0 and @square.abs() <= 4.0 and @cube.abs() <= 4.0
   claim identical(@core, eased(1.0, @linear, @square, @cube))
 
-// `fade` is the width of the band in which it fades.
+// `fade` is the width of the ring in which it fades.
 fn Falloff.new(reach: F64, fade: F64) -> Falloff {
   proved require 0.99 <= reach <= 5.1e5, 0.99 <= fade <= 5.2e5
 

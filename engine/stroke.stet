@@ -2,11 +2,11 @@
 
 part proofs/stroke
 
-import ./bands { finds_the_band, is_small, part_at, rows_around, rows_per_pass }
 import ./coat { Coat, is_the_same_beside }
 import ./dab { Dab }
 import ./image { Channel, Depth, Image, channels }
 import ./ink { Ink }
+import ./passes { finds_the_pass, is_small, part_at, rows_around, rows_per_pass }
 import ./planner { Planner }
 import ./proofs/history { keep_to_their_areas }
 import ./proofs/walk { Walk, all_dabs, step, walk }
@@ -273,7 +273,7 @@ fn Paint.merge(self, area: Area, edit picture: Image) {
   stride = frame.width() * depth
   proof skips_rows(canvas, frame.top, depth)
   proof skips_rows(canvas, frame.bottom, depth)
-  @merge_bands(
+  @merge_passes(
     area,
     edit picture.bytes[frame.top * stride..frame.bottom * stride],
     frame,
@@ -282,7 +282,7 @@ fn Paint.merge(self, area: Area, edit picture: Image) {
   )
 }
 
-inline fn Paint.merge_bands(
+inline fn Paint.merge_passes(
   self,
   area: Area,
   edit rows: [u8],
@@ -303,7 +303,7 @@ inline fn Paint.merge_bands(
   claim @has_merged(rows, old rows, area, frame, depth)
 
   stride = frame.width() * depth
-  rows.parallel_chunks(rows_per_pass * stride, (at, edit band) => {
+  rows.parallel_chunks(rows_per_pass * stride, (at, edit pass) => {
     invariant every i in 0..rows.size {
       rows[i]
         == if i < at and area.has(layout.x(i), layout.y(i)) {
@@ -319,11 +319,11 @@ inline fn Paint.merge_bands(
         }
     }
 
-    proof finds_the_band(frame, depth, at)
+    proof finds_the_pass(frame, depth, at)
     top = frame.top + at / stride
     proof skips_rows(frame, top, depth)
     proof skips_rows(frame, min(top + rows_per_pass, frame.bottom), depth)
-    @merge_part(part_at(area, top), edit band, Rect { ..frame, top }, depth, canvas)
+    @merge_part(part_at(area, top), edit pass, Rect { ..frame, top }, depth, canvas)
   })
 }
 

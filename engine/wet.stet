@@ -5,11 +5,11 @@
 
 part proofs/wet
 
-import ./bands { pixels_for_threads }
 import ./blend { Weights, mix_pixels }
 import ./dab { Dab }
 import ./image { Channel, Image, channels }
 import ./ink { Ink }
+import ./passes { pixels_for_threads }
 import ./pixels { Pixels, group }
 import ./proofs/history { keep_to_their_areas }
 import ./rect { Area, Extent, Position }

@@ -7,7 +7,7 @@ import ./scenes { Limits, Scene }
 const green = Brush { ..hard, color: Color { red: 0, green: 255, blue: 0 } }
 
 // A locked canvas that's transparent, then a thin blue from column 80, and then red from 120.
-fn banded() -> Canvas {
+fn locked_stripes() -> Canvas {
   var canvas = in_columns(x => {
     if x < 80 { clear_pixel } else if x < 120 { [0, 0, 100, 100] } else { [255, 0, 0, 255] }
   })
@@ -16,30 +16,32 @@ fn banded() -> Canvas {
   canvas
 }
 
-fn in_each_band(canvas: Canvas) -> List<List<u8>> { [60, 100, 140].map(x => pixel(canvas, x, 100)) }
+fn in_each_stripe(canvas: Canvas) -> List<List<u8>> {
+  [60, 100, 140].map(x => pixel(canvas, x, 100))
+}
 
 fn alphas(bytes: [u8]) -> List<u8> { bytes.chunks(4).map(rgba => rgba[3]) }
 
 test "paint changes only the color, as the stroke is painted and once it's finished" {
-  var canvas = banded()
+  var canvas = locked_stripes()
   canvas.begin(green)
   _ = canvas.add(line())
   if each(false, true) { _ = canvas.finish() }
-  expect in_each_band(canvas) == [[0, 0, 0, 0], [0, 100, 0, 100], [0, 255, 0, 255]]
+  expect in_each_stripe(canvas) == [[0, 0, 0, 0], [0, 100, 0, 100], [0, 255, 0, 255]]
 }
 
 test "the opacity and the selection limit it as usual" {
-  var canvas = banded()
+  var canvas = locked_stripes()
   is_selected = each(false, true)
   if is_selected { canvas.select(canvas.bounds(), List.filled(200 * 200, 102)) }
   paint(edit canvas, Brush { ..green, opacity: if is_selected { 255 } else { 102 } }, line())
-  expect in_each_band(canvas) == [[0, 0, 0, 0], [0, 40, 60, 100], [153, 102, 0, 255]]
+  expect in_each_stripe(canvas) == [[0, 0, 0, 0], [0, 40, 60, 100], [153, 102, 0, 255]]
 }
 
 test "an eraser takes nothing away" {
-  var canvas = banded()
+  var canvas = locked_stripes()
   paint(edit canvas, eraser, line())
-  expect pixels(canvas) == pixels(banded())
+  expect pixels(canvas) == pixels(locked_stripes())
 
   canvas = Canvas.new(200, 200, white)
   canvas.set_alpha_lock(true)
@@ -55,16 +57,16 @@ test "what's dragged changes only the color, by as much as it's opaque" {
     (100.5, 59.5, 60, [0, 0, 0, 0]),
   )
 
-  var canvas = banded()
+  var canvas = locked_stripes()
   finger = Brush { ..hard, flow: 0.0, smudge: 1.0, spacing: 1.0 }
   paint(edit canvas, finger, [Sample(from, 100.5), Sample(to, 100.5)])
   expect pixel(canvas, x, 100) == expected.map(byte => u8(byte))
-  expect alphas(pixels(canvas)) == alphas(pixels(banded()))
+  expect alphas(pixels(canvas)) == alphas(pixels(locked_stripes()))
 }
 
 test "the lock can't change during a stroke" {
   was_locked = each(false, true)
-  var canvas = banded()
+  var canvas = locked_stripes()
   canvas.set_alpha_lock(was_locked)
   canvas.select(columns(40, 120), List.filled(80 * 200, 255))
   canvas.begin(green)
@@ -76,7 +78,7 @@ test "the lock can't change during a stroke" {
 }
 
 test "the lock outlasts strokes and selections, until it's turned off" {
-  var canvas = banded()
+  var canvas = locked_stripes()
   canvas.begin(green)
   _ = if each(true, false) { canvas.finish() } else { canvas.cancel() }
   canvas.select(columns(0, 0), [])

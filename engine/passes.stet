@@ -1,4 +1,4 @@
-// Cuts an area into bands of rows, for the cores to share.
+// Cuts an area into passes of a few rows each, for the cores to share as they draw or merge it.
 
 import ./rect { Area, Extent, Rect }
 
@@ -9,19 +9,19 @@ pub const rows_per_pass = 8
 
 pub inline fn is_small(area: Area) -> Bool { area.width() * area.height() < pixels_for_threads }
 
-// Returns the rows of a frame that have an area's bands. Where it can, it keeps from cutting
+// Returns the rows of a frame that have an area's passes. Where it can, it keeps from cutting
 // through a coat's blocks.
 pub inline fn rows_around(area: Area, frame: Area) -> Area {
   Rect { ..frame, top: max(area.top.round_down(rows_per_pass), frame.top), bottom: area.bottom }
 }
 
-// Returns the part of an area that's in the band from row `top` on.
+// Returns the part of an area that's in the pass from row `top` on.
 pub inline fn part_at(area: Area, top: Extent) -> Area {
   Rect { ..area, top: max(top, area.top), bottom: min(top + rows_per_pass, area.bottom) }
 }
 
-// Says where the band that starts at byte `at` of a frame's rows is.
-pub proof fn finds_the_band(frame: Area, depth: Int, at: Int) {
+// Says where the pass that starts at byte `at` of a frame's rows is.
+pub proof fn finds_the_pass(frame: Area, depth: Int, at: Int) {
   spec stride = frame.width() * depth
   spec size = frame.height() * stride
 
