@@ -39,7 +39,7 @@ fn time_stroke(name: Str, brush: Brush, edit canvas: Canvas, edit screen: [u8]) 
   Console.print("{name.pad_end(28)}{times.map(time => milliseconds(time)).join("")}")
 }
 
-fn time_limits(brush: Brush, edit canvas: Canvas, edit screen: [u8]) {
+fn time_protection(brush: Brush, edit canvas: Canvas, edit screen: [u8]) {
   for is_selected in [false, true] {
     canvas.clear_selection()
     if is_selected {
@@ -72,7 +72,7 @@ fn main() {
   time_stroke("first eraser", Brush { ..wide, is_eraser: true }, edit canvas, edit screen)
   for smudge in [0.0, 0.8] {
     for is_eraser in [false, true] {
-      time_limits(Brush { ..wide, smudge, is_eraser }, edit canvas, edit screen)
+      time_protection(Brush { ..wide, smudge, is_eraser }, edit canvas, edit screen)
     }
   }
 }

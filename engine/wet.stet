@@ -22,7 +22,7 @@ import ./tiles { TileNumber, side }
 // Every dab moves its rows to the cores and back, so each is boxed to make that cheap.
 type Rows<planes> = Sparse<Box<Row<planes>>?>
 
-inline fn row_at<planes>(rows: Rows<planes>, y: Int) -> read Row<planes>? {
+inline fn stored_row<planes>(rows: Rows<planes>, y: Int) -> read Row<planes>? {
   if rows.get(y) is some(some(row)) { row.value } else { none }
 }
 
@@ -146,7 +146,7 @@ fn smear_in_turn<planes>(
   for place in 0..area.height() {
     y = row_number(area, smear.down, place)
     var line = take_line(edit rows, y)
-    source = row_at(rows, y - smear.down) else untouched
+    source = stored_row(rows, y - smear.down) else untouched
     smear.apply(picture, y, edit line.row.value, source, untouched, edit carried)
     put_back(edit rows, line)
   }
@@ -156,9 +156,9 @@ inline fn take_line<planes>(edit rows: Rows<planes>, y: Extent) -> Line<planes> 
   proved require rows.first <= y < rows.end()
 
   claim rows.first == (old rows).first and rows.end() == (old rows).end()
-  claim result.y == y and identical(result.row.value, row_of(old rows, y))
+  claim result.y == y and identical(result.row.value, row_or_blank(old rows, y))
   claim every other: Extent {
-    other == y or identical(row_of(rows, other), row_of(old rows, other))
+    other == y or identical(row_or_blank(rows, other), row_or_blank(old rows, other))
   }
 
   Line { y, row: rows.at(y).take() else Box.of(Row<planes>.new()) }
@@ -170,8 +170,8 @@ inline fn put_back<planes>(edit rows: Rows<planes>, take line: Line<planes>) {
   claim rows.first == (old rows).first and rows.end() == (old rows).end()
   claim every y: Extent {
     identical(
-      row_of(rows, y),
-      if y == (old line).y { (old line).row.value } else { row_of(old rows, y) },
+      row_or_blank(rows, y),
+      if y == (old line).y { (old line).row.value } else { row_or_blank(old rows, y) },
     )
   }
 
@@ -217,13 +217,15 @@ inline fn put_all_back<planes>(
       every line in job { goal.allows_line(line) }
     }
 
-  proved require every y: Extent { goal.allows(row_of(rows, y), y) or is_in_a_job(jobs, y) }
+  proved require every y: Extent {
+    goal.allows(row_or_blank(rows, y), y) or is_in_a_job(jobs, y)
+  }
 
-  claim every y: Extent { goal.allows(row_of(rows, y), y) }
+  claim every y: Extent { goal.allows(row_or_blank(rows, y), y) }
 
   for j, job in take jobs {
     invariant every y: Extent {
-      goal.allows(row_of(rows, y), y) or is_in_a_job((old jobs)[j..], y)
+      goal.allows(row_or_blank(rows, y), y) or is_in_a_job((old jobs)[j..], y)
     }
 
     put_job_back(edit rows, job, goal)
@@ -239,15 +241,19 @@ inline fn put_job_back<planes>(
 
   claim has_rows(rows, goal.area)
   claim every y: Extent {
-    if is_in(old job, y) or goal.allows(row_of(old rows, y), y) { goal.allows(row_of(rows, y), y) }
+    if is_in(old job, y) or goal.allows(row_or_blank(old rows, y), y) {
+      goal.allows(row_or_blank(rows, y), y)
+    }
   }
 
   for i, line in take job {
     invariant every y: Extent {
-      if goal.allows(row_of(old rows, y), y) { goal.allows(row_of(rows, y), y) }
+      if goal.allows(row_or_blank(old rows, y), y) { goal.allows(row_or_blank(rows, y), y) }
     }
 
-    invariant every k in 0..i { goal.allows(row_of(rows, (old job)[k].y), (old job)[k].y) }
+    invariant every k in 0..i {
+      goal.allows(row_or_blank(rows, (old job)[k].y), (old job)[k].y)
+    }
 
     put_back(edit rows, line)
   }
@@ -333,7 +339,7 @@ inline fn find_row<planes>(
 ) -> read Row<planes>? {
   if later.size > 0 and later[0].y == y { return later[0].row.value }
   if later.size > 1 and later[1].y == y { return later[1].row.value }
-  row_at(others, y)
+  stored_row(others, y)
 }
 
 // Returns how a channel of a pixel looks with the paint over it. It's mixed once, by the opacity,
@@ -346,7 +352,7 @@ pub spec fn Wet.over<planes>(self, under: u8, x: Int, y: Int, channel: Int) -> u
 }
 
 spec fn Wet.cell_at<planes>(self, number: Int, y: Int) -> Cell<planes>? {
-  if row_at(@rows, y) is some(row) { row.cell(number) } else { none }
+  if stored_row(@rows, y) is some(row) { row.cell(number) } else { none }
 }
 
 pub spec fn Wet.shown<planes>(self, picture: Image, x: Int, y: Int, channel: Int) -> u8 {
@@ -386,8 +392,8 @@ inline fn Wet.draw_rows<planes>(
   stride = frame.width() * channels
   untouched = Row<planes>.new()
   for y in part.top..part.bottom {
-    row = row_at(@rows, y) else untouched
-    upcoming = row_at(@rows, y + 1) else untouched
+    row = stored_row(@rows, y) else untouched
+    upcoming = stored_row(@rows, y + 1) else untouched
     for number in part.left / side..(part.right + side - 1) / side {
       x = number * side
       upcoming.prefetch(number)
@@ -466,8 +472,8 @@ pub simd fn Wet.merge<planes>(self, part: Area, edit rows: [u8], frame: Area) {
   weights: Weights = [@ink.opacity; 2 * group]
   untouched = Row<planes>.new()
   for y in part.top..part.bottom {
-    row = row_at(@rows, y) else untouched
-    upcoming = row_at(@rows, y + 1) else untouched
+    row = stored_row(@rows, y) else untouched
+    upcoming = stored_row(@rows, y + 1) else untouched
     for number in part.left / side..(part.right + side - 1) / side {
       // The cells before this one are done, and the rest are untouched, so none is mixed twice.
       invariant @has_merged(rows, old rows, part, frame, number * side, y)

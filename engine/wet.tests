@@ -10,7 +10,7 @@ test "only the cells that were reached take memory" {
   wet.stamp(picture, [10.0, 990.0].map(x => Dab(brush, Sample(x, 20.0), picture.bounds())))
   for y in 0..40 {
     for number in 0..16 {
-      has_cell = row_at(wet.rows, y) is some(row) and row.cell(number) is not none
+      has_cell = stored_row(wet.rows, y) is some(row) and row.cell(number) is not none
       expect has_cell == (16 <= y < 24 and (number == 0 or number == 15))
     }
   }
@@ -24,7 +24,7 @@ test "a dab of any shape only takes the cells that it reaches" (seed: u64) {
   var wet = Wet<3>.new(Ink(nib.brush))
   wet.stamp(picture, [Dab(nib.brush, nib.pen, picture.bounds())])
   for y in 0..extent {
-    row = row_at(wet.rows, y) else continue
+    row = stored_row(wet.rows, y) else continue
     for number in 0..extent / side {
       expect row.cell(number) is none or nib.distance_to(number * side + 32, y) <= 32.0 + 1.0
     }
@@ -84,7 +84,7 @@ test "cutting a dab into jobs doesn't copy the rest of the stroke" {
   jobs = take_jobs(edit wet.rows, smear)
   var copied = 0
   for y in 0..130 {
-    row = row_at(wet.rows, y) else continue
+    row = stored_row(wet.rows, y) else continue
     for number in 0..100 { copied += Int(row.cell(number) is not none) }
   }
 

@@ -4,7 +4,7 @@ import random { Rng }
 import ../brush { Brush, Canvas, Color, Sample }
 import ./helpers { each_scene, pixels }
 import ./plain { PlainStroke }
-import ./scenes { Limits, Scene, any_limits, any_picture, height, width }
+import ./scenes { Protection, Scene, any_picture, any_protection, height, width }
 
 const teal = Color { red: 10, green: 150, blue: 170 }
 
@@ -17,11 +17,11 @@ fn expect_plain_stroke(
   edit canvas: Canvas,
   brush: Brush,
   samples: [Sample],
-  limits: Limits = Limits {},
+  protection: Protection = Protection {},
 ) {
   var screen = pixels(canvas)
-  var plain = PlainStroke(screen, canvas.bounds(), limits, brush)
-  limits.set_on(edit canvas)
+  var plain = PlainStroke(screen, canvas.bounds(), protection, brush)
+  protection.set_on(edit canvas)
   canvas.begin(brush)
   for batch in samples.chunks(4) {
     changed = canvas.add(batch)
@@ -37,7 +37,7 @@ fn expect_plain_stroke(
 test "a random stroke is exactly the plain one" (seed: u64, is_opaque: Bool) {
   scene = each_scene(seed)
   var canvas = noisy(width, height, is_opaque)
-  expect_plain_stroke(edit canvas, scene.brush, scene.samples, scene.limits)
+  expect_plain_stroke(edit canvas, scene.brush, scene.samples, scene.protection)
 }
 
 test "so is one on a canvas of any small size" (seed: u64, across: u8, down: u8, is_opaque: Bool) {
@@ -45,14 +45,19 @@ test "so is one on a canvas of any small size" (seed: u64, across: u8, down: u8,
   var canvas = noisy(across % 70, down % 20, is_opaque)
   samples = scene.samples.map(s => Sample(s.x / 3.0, s.y / 4.0, s.pressure, s.tilt_x, s.tilt_y))
   var rng = random.new(seed)
-  limits = if scene.limits == Limits {} { Limits {} } else { any_limits(edit rng, canvas.bounds()) }
-  expect_plain_stroke(edit canvas, scene.brush, samples, limits)
+  protection = if scene.protection == Protection {} {
+    Protection {}
+  } else {
+    any_protection(edit rng, canvas.bounds())
+  }
+
+  expect_plain_stroke(edit canvas, scene.brush, samples, protection)
 }
 
 test "so is one that ends a hair short of a dab" (seed: u64, is_opaque: Bool) {
   scene = each_scene(seed).to_next_dab(-1e-6)
   var canvas = noisy(width, height, is_opaque)
-  expect_plain_stroke(edit canvas, scene.brush, scene.samples, scene.limits)
+  expect_plain_stroke(edit canvas, scene.brush, scene.samples, scene.protection)
 }
 
 // Whole pixels put the rim of nearly every dab on a line of pixel centers, so that it's trimmed.
@@ -62,7 +67,7 @@ test "so is a mouse's" (seed: u64, is_opaque: Bool) {
   brush = Brush { ..scene.brush, size, spacing: (scene.brush.spacing * size).ceil() / size }
   samples = scene.samples.map(s => Sample(s.x.round(), scene.samples[0].y.round()))
   var canvas = noisy(width, height, is_opaque)
-  expect_plain_stroke(edit canvas, brush, samples, scene.limits)
+  expect_plain_stroke(edit canvas, brush, samples, scene.protection)
 }
 
 // A curve that crosses itself, with changing pressure and tilt.

@@ -2,7 +2,7 @@ import ../brush { Brush, Canvas, Color, Sample }
 import ./helpers {
   clear_pixel, columns, eraser, hard, in_columns, line, paint, pixel, pixels, white,
 }
-import ./scenes { Limits, Scene }
+import ./scenes { Protection, Scene }
 
 const green = Brush { ..hard, color: Color { red: 0, green: 255, blue: 0 } }
 
@@ -95,7 +95,8 @@ test "the lock outlasts strokes and selections, until it's turned off" {
 
 test "no brush changes a locked alpha" (seed: u64) {
   scene = Scene.mixed(seed)
-  var canvas = Scene { ..scene, limits: Limits { ..scene.limits, is_locked: true } }.start()
+  var canvas =
+    Scene { ..scene, protection: Protection { ..scene.protection, is_locked: true } }.start()
   _ = canvas.add(scene.samples)
   expect alphas(pixels(canvas)) == alphas(scene.picture)
   _ = canvas.finish()

@@ -161,7 +161,7 @@ fn painted(scene: Scene) -> (List<F64>, List<Int>) {
         from = if is_dragged { from_y * width + from_x } else { here }
 
         touches[here] = max(touches[here], touches_before[from]) + if is_dragged { 2 } else { 1 }
-        alpha = if scene.limits.is_locked { before[here * 4 + 3] } else { none }
+        alpha = if scene.protection.is_locked { before[here * 4 + 3] } else { none }
         for channel in 0..4 {
           under = before[here * 4 + channel]
           dragged = target(before[from * 4 + channel], before[from * 4 + 3], under, alpha)
@@ -174,7 +174,7 @@ fn painted(scene: Scene) -> (List<F64>, List<Int>) {
   }
 
   for i, edit byte in wet {
-    allowed = F64(scene.limits.allowed(i / 4 % width, i / 4 / width)) / 255.0
+    allowed = F64(scene.protection.allowed(i / 4 % width, i / 4 / width)) / 255.0
     byte = lerp(F64(scene.picture[i]), byte, F64(brush.opacity) / 255.0 * allowed)
   }
 
@@ -195,9 +195,9 @@ fn near(center: F64, brush: Brush, count: Int) -> List<Int> {
 // was, and so does an unselected one. One that's partly selected is rounded once more, and so is
 // the color of locked paint that doesn't smudge.
 fn tolerance(scene: Scene, touches: Int, pixel: Int) -> F64 {
-  allowed = scene.limits.allowed(pixel % width, pixel / width)
+  allowed = scene.protection.allowed(pixel % width, pixel / width)
   if touches == 0 or allowed == 0 { return 0.0 }
-  is_tinted = scene.limits.is_locked and scene.brush.smudge == 0.0 and not scene.brush.is_eraser
+  is_tinted = scene.protection.is_locked and scene.brush.smudge == 0.0 and not scene.brush.is_eraser
   1.01 + F64(touches) / 128.0 + 0.5 * F64(Int(allowed < 255) + Int(is_tinted))
 }
 

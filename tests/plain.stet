@@ -6,7 +6,7 @@ import ../brush { Brush, Rect, Sample }
 import ../engine/paper
 import ../engine/planner { Planner }
 import ../engine/settings { diameter, flow, smudge }
-import ./scenes { Limits }
+import ./scenes { Protection }
 
 const depths: List<u8> = List.filled_by(256 * 256, i => paper.depth(i % 256, i / 256))
 
@@ -84,7 +84,7 @@ pub fn paint_of(brush: Brush) -> [u8; 4] {
 pub type PlainStroke {
   picture: List<u8>,
   bounds: Rect,
-  limits: Limits,
+  protection: Protection,
   brush: Brush,
   coverage: List<Int>,
   levels: List<Int>,
@@ -92,10 +92,15 @@ pub type PlainStroke {
   last_pen: Sample? = none,
 }
 
-pub fn PlainStroke.new(picture: [u8], bounds: Rect, limits: Limits, brush: Brush) -> PlainStroke {
+pub fn PlainStroke.new(
+  picture: [u8],
+  bounds: Rect,
+  protection: Protection,
+  brush: Brush,
+) -> PlainStroke {
   coverage = List.filled(picture.size / 4, 0)
   levels = picture.map(byte => Int(byte) * 128)
-  PlainStroke { picture, bounds, limits, brush, coverage, levels, planner: Planner.new(brush) }
+  PlainStroke { picture, bounds, protection, brush, coverage, levels, planner: Planner.new(brush) }
 }
 
 pub fn PlainStroke.add(edit self, samples: [Sample]) -> Rect {
@@ -117,7 +122,7 @@ pub fn PlainStroke.lift(edit self) -> Rect {
 }
 
 fn PlainStroke.cut(self, changed: Rect) -> Rect {
-  (@limits.area else @bounds).clip(changed.left, changed.top, changed.right, changed.bottom)
+  (@protection.area else @bounds).clip(changed.left, changed.top, changed.right, changed.bottom)
 }
 
 fn PlainStroke.stamp(edit self, pen: Sample) -> Rect {
@@ -156,7 +161,7 @@ fn PlainStroke.stamp(edit self, pen: Sample) -> Rect {
 
 // Returns what a byte or a level of a pixel moves toward, when another is laid on it.
 fn PlainStroke.target(self, laid: Int, laid_alpha: Int, under: Int, pixel: Int) -> Int {
-  if not @limits.is_locked { return laid }
+  if not @protection.is_locked { return laid }
   (laid * @picture[pixel * 4 + 3] + under * (255 - laid_alpha) + 127) / 255
 }
 
@@ -172,8 +177,9 @@ pub fn PlainStroke.pixels(self) -> List<u8> {
       )
     }
 
-    weight =
-      (unlimited * @limits.allowed(i / 4 % @bounds.width(), i / 4 / @bounds.width()) + 127) / 255
+    weight = (
+      unlimited * @protection.allowed(i / 4 % @bounds.width(), i / 4 / @bounds.width()) + 127
+    ) / 255
     u8((@picture[i] * (255 - weight) + paint * weight + 127) / 255)
   })
 }

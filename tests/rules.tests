@@ -20,7 +20,7 @@ test "a stroke has the same pixels however its samples are grouped" (seed: u64, 
 
   // The box around two calls' dabs can cross a part of a selection that neither's own box does.
   expect changed.union(all_changed) == all_changed
-  expect changed == all_changed or scene.limits.area is not none
+  expect changed == all_changed or scene.protection.area is not none
   var one = copy in_groups, other = copy at_once
   expect one.cancel() == other.cancel()
 
@@ -43,8 +43,8 @@ fn expect_under_ceiling(scene: Scene, shown: [u8]) {
     for at in channel..shown.size by 4 {
       under = Int(scene.picture[at])
       opacity =
-        (scene.limits.allowed(at / 4 % width, at / 4 / width) * scene.brush.opacity + 127) / 255
-      (low, high) = if scene.limits.is_locked {
+        (scene.protection.allowed(at / 4 % width, at / 4 / width) * scene.brush.opacity + 127) / 255
+      (low, high) = if scene.protection.is_locked {
         locked_paint(scene, at)
       } else {
         (darkest, lightest)

@@ -13,35 +13,35 @@ pub data Scene {
   picture: List<u8>,
   brush: Brush,
   samples: List<Sample>,
-  limits: Limits = Limits {},
+  protection: Protection = Protection {},
 }
 
 // What's protected. With no `area`, there's no selection.
-pub data Limits { area: Rect? = none, bytes: List<u8> = [], is_locked: Bool = false }
+pub data Protection { area: Rect? = none, bytes: List<u8> = [], is_locked: Bool = false }
 
-pub fn Limits.unselected(self) -> Limits { Limits { ..self, area: none, bytes: [] } }
+pub fn Protection.unselected(self) -> Protection { Protection { ..self, area: none, bytes: [] } }
 
-pub fn Limits.set_on(self, edit canvas: Canvas) {
+pub fn Protection.set_on(self, edit canvas: Canvas) {
   if @area is some(area) { canvas.select(area, @bytes) }
   canvas.set_alpha_lock(@is_locked)
 }
 
-pub fn Limits.allowed(self, x: Int, y: Int) -> Int {
+pub fn Protection.allowed(self, x: Int, y: Int) -> Int {
   area = @area else return 255
   if area.has(x, y) { @bytes[(y - area.top) * area.width() + x - area.left] } else { 0 }
 }
 
 // Whether it protects a byte of the patch that's for an area.
-pub fn Limits.keeps(self, area: Rect, at: Int) -> Bool {
+pub fn Protection.keeps(self, area: Rect, at: Int) -> Bool {
   @allowed(area.left + at / 4 % area.width(), area.top + at / 4 / area.width()) == 0
     or @is_locked and at % 4 == 3
 }
 
-pub fn any_limits(edit rng: Rng, canvas: Rect) -> Limits {
+pub fn any_protection(edit rng: Rng, canvas: Rect) -> Protection {
   is_locked = rng.below(2) == 0
-  if rng.below(3) == 0 { return Limits { is_locked } }
+  if rng.below(3) == 0 { return Protection { is_locked } }
   area = any_area(edit rng, canvas)
-  Limits {
+  Protection {
     area,
     bytes: List.filled_by(area.width() * area.height(), _ => any_byte(edit rng)),
     is_locked,
@@ -78,7 +78,7 @@ pub fn Scene.mixed(seed: u64) -> Scene {
   Scene {
     ..scene,
     brush,
-    limits: any_limits(edit rng, Rect { left: 0, top: 0, right: width, bottom: height }),
+    protection: any_protection(edit rng, Rect { left: 0, top: 0, right: width, bottom: height }),
   }
 }
 
@@ -103,7 +103,7 @@ fn moved(pen: Sample, heading: F64, length: F64) -> Sample {
 // Returns the scene's canvas, with its stroke begun.
 pub fn Scene.start(self) -> Canvas {
   var canvas = Canvas.from_premultiplied(width, height, @picture)
-  @limits.set_on(edit canvas)
+  @protection.set_on(edit canvas)
   canvas.begin(@brush)
   canvas
 }

@@ -15,8 +15,10 @@ test "the scenes have opaque pictures, slow strokes and taps that drift" {
 test "the mixed scenes have every mix of an eraser, a selection, the lock and a smudge" {
   var mixes = Set<(Bool, Bool, Bool, Bool)>()
   for seed in 0..100 {
-    Scene { brush, limits, .. } = Scene.mixed(u64(seed))
-    mixes.add((brush.is_eraser, limits.area is not none, limits.is_locked, brush.smudge > 0.0))
+    Scene { brush, protection, .. } = Scene.mixed(u64(seed))
+    mixes.add(
+      (brush.is_eraser, protection.area is not none, protection.is_locked, brush.smudge > 0.0)
+    )
   }
 
   expect mixes.size == 16

@@ -141,9 +141,9 @@ test "an unselected pixel never changes, and one at 255 is as it'd be with no se
   seed: u64,
 ) {
   scene = Scene.mixed(seed)
-  free = finished(Scene { ..scene, limits: scene.limits.unselected() })
+  free = finished(Scene { ..scene, protection: scene.protection.unselected() })
   for i, byte in finished(scene) {
-    allowed = scene.limits.allowed(i / 4 % width, i / 4 / width)
+    allowed = scene.protection.allowed(i / 4 % width, i / 4 / width)
     expect allowed > 0 or byte == scene.picture[i]
     expect allowed < 255 or byte == free[i]
   }

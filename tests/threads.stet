@@ -7,7 +7,7 @@
 import random { Rng }
 import ../brush { Brush, Canvas, Rect, Sample }
 import ./plain { PlainStroke, written }
-import ./scenes { Limits, Scene, any_area, any_limits, any_picture }
+import ./scenes { Protection, Scene, any_area, any_picture, any_protection }
 
 type Difference = rectangle | screen | picture | refusal | patch
 
@@ -22,11 +22,11 @@ fn compare(seed: u64, is_mixed: Bool) {
 
   var canvas = Canvas.from_premultiplied(width, height, picture), screen = copy picture
   groups = any_groups(edit rng, samples)
-  limits = if is_mixed { any_limits(edit rng, canvas.bounds()) } else { Limits {} }
-  limits.set_on(edit canvas)
+  protection = if is_mixed { any_protection(edit rng, canvas.bounds()) } else { Protection {} }
+  protection.set_on(edit canvas)
 
   // The plain engine goes first, since the threads would fall asleep while they waited for it.
-  var plain = PlainStroke(picture, canvas.bounds(), limits, wide)
+  var plain = PlainStroke(picture, canvas.bounds(), protection, wide)
   rectangles = groups.map(group => plain.add(group))
   canvas.begin(wide)
   for i, group in groups {
@@ -43,11 +43,11 @@ fn compare(seed: u64, is_mixed: Bool) {
   expected = if is_canceled { picture } else { plain.pixels() }
   if screen != expected { fail Difference.screen }
   if canvas.read(canvas.bounds()) != expected { fail Difference.picture }
-  for _ in 0..3 { compare_write(edit rng, edit canvas, limits) }
+  for _ in 0..3 { compare_write(edit rng, edit canvas, protection) }
 }
 
 // Writes a patch that flips one bit of an area, and then one that changes all that isn't protected.
-fn compare_write(edit rng: Rng, edit canvas: Canvas, limits: Limits) {
+fn compare_write(edit rng: Rng, edit canvas: Canvas, protection: Protection) {
   area = any_area(edit rng, canvas.bounds())
   if area.is_empty() { return }
   (picture, under) = (canvas.read(canvas.bounds()), canvas.read(area))
@@ -55,11 +55,11 @@ fn compare_write(edit rng: Rng, edit canvas: Canvas, limits: Limits) {
   flipped = rng.below(bytes.size)
   bytes[flipped] ^= 1
   is_written = (canvas.write(area, bytes) == area) catch _ { false }
-  if is_written == limits.keeps(area, flipped) { fail Difference.refusal }
+  if is_written == protection.keeps(area, flipped) { fail Difference.refusal }
 
   is_opaque = rng.below(2) == 0
   for at, byte in any_picture(edit rng, area.width() * area.height(), is_opaque) {
-    bytes[at] = if limits.keeps(area, at) { under[at] } else { byte }
+    bytes[at] = if protection.keeps(area, at) { under[at] } else { byte }
   }
 
   _ = canvas.write(area, bytes)

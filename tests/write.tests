@@ -92,7 +92,7 @@ test "any patch changes just its own pixels, which then paint like loaded ones" 
   expect pixels(canvas) == picture
 
   var loaded = Scene { ..scene, picture }.start()
-  scene.limits.set_on(edit canvas)
+  scene.protection.set_on(edit canvas)
   canvas.begin(scene.brush)
   expect canvas.add(scene.samples) == loaded.add(scene.samples)
   expect canvas.finish() == loaded.finish()
@@ -136,14 +136,14 @@ test "a write is refused just when it would change a protected byte" (seed: u64)
   area = any_area(edit rng, canvas.bounds())
   var bytes = any_picture(edit rng, area.width() * area.height(), is_opaque: seed % 2 == 0)
   for at, byte in canvas.read(area) {
-    if scene.limits.keeps(area, at) { bytes[at] = byte }
+    if scene.protection.keeps(area, at) { bytes[at] = byte }
   }
 
   var is_refused = false
   if not bytes.is_empty() {
     at = rng.below(bytes.size)
     bytes[at] ^= 1
-    is_refused = scene.limits.keeps(area, at)
+    is_refused = scene.protection.keeps(area, at)
   }
 
   if is_refused {

@@ -100,7 +100,7 @@ spec fn strength_given(dab: Dab, x: Extent, y: Extent) -> F32 {
   if dab.may_spill and not dab.area.has(x, y) { 0.0 } else { dab.strength_at(x, y) }
 }
 
-spec fn painted(coverage: Share, dab: Dab, x: Extent, y: Extent) -> Share {
+spec fn after_dab(coverage: Share, dab: Dab, x: Extent, y: Extent) -> Share {
   opaque
 
   claim result >= coverage
@@ -122,7 +122,7 @@ spec fn is_painted(
     and every i in 0..brick_pixels {
       now[i]
         == if has_bit(blocks, i / lanes) {
-          painted(before[i], dab, left + column_of(i), top + row_of(i))
+          after_dab(before[i], dab, left + column_of(i), top + row_of(i))
         } else {
           before[i]
         }
@@ -197,7 +197,7 @@ proof fn paints_a_block(
   takes_the_first(blocks, rest)
   prove every i in 0..brick_pixels {
     if i / lanes == rest.trailing_zeros() {
-      now[i] == painted(before[i], dab, left + column_of(i), top + row_of(i))
+      now[i] == after_dab(before[i], dab, left + column_of(i), top + row_of(i))
     }
   } by {
     paints_a_pixel(before[i], dab, left + column_of(i), top + row_of(i))
@@ -206,7 +206,7 @@ proof fn paints_a_block(
 
 proof fn paints_a_pixel(coverage: Share, dab: Dab, x: Extent, y: Extent) {
   spec strength = on_paper(strength_given(dab, x, y), dab.contact, paper.depth_at(x, y))
-  claim painted(coverage, dab, x, y) == approach(coverage, whole, share_of(strength, dab.flow))
+  claim after_dab(coverage, dab, x, y) == approach(coverage, whole, share_of(strength, dab.flow))
 }
 
 spec fn distance_to(footprint: Footprint, is_round: Bool, column: F32, row: F32) -> F32 {
@@ -311,7 +311,7 @@ proof fn takes_a_dab(
 proof fn pixel_takes_a_dab(coverage: Share, history: History, dab: Dab, x: Extent, y: Extent) {
   require is_right(coverage, history, x, y), dab.keeps_to_its_area(history.canvas)
 
-  claim is_right(painted(coverage, dab, x, y), history.plus([dab]), x, y)
+  claim is_right(after_dab(coverage, dab, x, y), history.plus([dab]), x, y)
   claim if coverage >= history.enough or dab.share_at(x, y) == 0 {
     is_right(coverage, history.plus([dab]), x, y)
   }

@@ -12,7 +12,7 @@ import ./history { covered }
 import ./painted { painted }
 
 // Whether a byte has gone at most the opacity's share of the way to some paint, and not past it.
-pub spec fn is_on_the_way(under: u8, shown: u8, paint: u8, opacity: u8) -> Bool {
+pub spec fn is_within_share(under: u8, shown: u8, paint: u8, opacity: u8) -> Bool {
   min(under, paint) <= shown <= max(under, paint)
     and 255 * (Int(shown) - under).abs() <= (Int(paint) - under).abs() * opacity + 127
 }
@@ -35,10 +35,10 @@ pub spec fn is_under_ceiling(ground: Ground, shown: u8, brush: Brush, channel: C
 
   (under, opacity) = (ground.byte, scale(brush.opacity, ground.allowed))
   if brush.smudge == 0.0 {
-    return is_on_the_way(under, shown, paint_for(ground, brush, channel), opacity)
+    return is_within_share(under, shown, paint_for(ground, brush, channel), opacity)
   }
 
-  is_on_the_way(under, shown, 0, opacity) or is_on_the_way(under, shown, 255, opacity)
+  is_within_share(under, shown, 0, opacity) or is_within_share(under, shown, 255, opacity)
 }
 
 // No number of dabs takes a pixel past the brush's opacity.
@@ -72,7 +72,7 @@ pub proof fn keeps_under_the_ceiling(
   spec share = weight(covered(dabs, x, y), brush.opacity)
   mix_stays_under(under, paint_for(ground, brush, channel), scale(share, allowed), opacity)
   prove every paint: u8 {
-    is_on_the_way(under, mix(under, paint, opacity), if paint < under { 0 } else { 255 }, opacity)
+    is_within_share(under, mix(under, paint, opacity), if paint < under { 0 } else { 255 }, opacity)
   }
 
   mixes_by_its_opacity(Wet<3>.new(ink), picture, dabs, under, x, y, channel)
@@ -83,6 +83,6 @@ proof fn mix_stays_under(under: u8, paint: u8, share: u8, opacity: u8) {
   require share <= opacity
 
   spec shown = mix(under, paint, share)
-  claim is_on_the_way(under, shown, paint, opacity)
-  claim is_on_the_way(under, shown, if paint < under { 0 } else { 255 }, opacity)
+  claim is_within_share(under, shown, paint, opacity)
+  claim is_within_share(under, shown, if paint < under { 0 } else { 255 }, opacity)
 }

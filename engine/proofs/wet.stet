@@ -5,7 +5,7 @@ part of wet
 
 import ../share { to_byte }
 
-spec fn row_of<planes>(rows: Rows<planes>, y: Int) -> Row<planes> {
+spec fn row_or_blank<planes>(rows: Rows<planes>, y: Int) -> Row<planes> {
   if rows.item(y, none) is some(row) { row.value } else { Row<planes>.new() }
 }
 
@@ -20,7 +20,7 @@ spec fn differ_only_in<planes>(
   area: Area,
 ) -> Bool {
   every y: Extent {
-    row_of(rows, y).differs_only_in(row_of(before, y), picture, y, area)
+    row_or_blank(rows, y).differs_only_in(row_or_blank(before, y), picture, y, area)
   }
 }
 
@@ -32,7 +32,8 @@ spec fn is_same_at<planes>(
   y: Int,
 ) -> Bool {
   x >= picture.width or every plane in 0..planes {
-    row_of(rows, y).level(picture, x, y, plane) == row_of(before, y).level(picture, x, y, plane)
+    row_or_blank(rows, y).level(picture, x, y, plane)
+      == row_or_blank(before, y).level(picture, x, y, plane)
   }
 }
 
@@ -98,7 +99,7 @@ spec data Goal<planes> { before: Rows<planes>, picture: Image, area: Area }
 spec fn Goal.allows<planes>(self, row: Row<planes>, y: Int) -> Bool {
   opaque
 
-  row.differs_only_in(row_of(@before, y), @picture, y, @area)
+  row.differs_only_in(row_or_blank(@before, y), @picture, y, @area)
 }
 
 spec fn Goal.allows_line<planes>(self, line: Line<planes>) -> Bool {
@@ -114,7 +115,7 @@ spec fn is_in_a_job<planes>(jobs: [Job<planes>], y: Int) -> Bool {
 }
 
 spec fn is_taken<planes>(line: Line<planes>, start: Rows<planes>, area: Area) -> Bool {
-  area.top <= line.y < area.bottom and identical(line.row.value, row_of(start, line.y))
+  area.top <= line.y < area.bottom and identical(line.row.value, row_or_blank(start, line.y))
 }
 
 // Each line is one of the area's rows as it was, and each row that isn't in place is in a job.
@@ -130,7 +131,9 @@ spec fn are_taken<planes>(
   })
     and (every line in job { is_taken(line, start, area) })
     and every y: Extent {
-      identical(row_of(rows, y), row_of(start, y)) or is_in_a_job(jobs, y) or is_in(job, y)
+      identical(row_or_blank(rows, y), row_or_blank(start, y))
+        or is_in_a_job(jobs, y)
+        or is_in(job, y)
     }
 }
 
@@ -147,8 +150,8 @@ spec fn are_untaken<planes>(
   step > 0 and every place in 0..area.height() {
     if place % step > chain or place % step == chain and place >= from {
       identical(
-        row_of(rows, row_number(area, down, place)),
-        row_of(start, row_number(area, down, place)),
+        row_or_blank(rows, row_number(area, down, place)),
+        row_or_blank(start, row_number(area, down, place)),
       )
     }
   }
@@ -182,5 +185,7 @@ proof fn are_all_smeared<planes>(
     every line in job { goal.allows_line(line) }
   }
 
-  claim every y: Extent { goal.allows(row_of(rows, y), y) or is_in_a_job(jobs, y) }
+  claim every y: Extent {
+    goal.allows(row_or_blank(rows, y), y) or is_in_a_job(jobs, y)
+  }
 }
