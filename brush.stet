@@ -11,7 +11,7 @@ import ./engine/dab { hypot_is_wrong }
 import ./engine/image { Channel, Image, channels }
 import ./engine/passes { finds_the_pass, is_small, part_at, rows_around, rows_per_pass }
 import ./engine/protection { Protection }
-import ./engine/rect { Area }
+import ./engine/rect { UnsignedRect }
 import ./engine/rows { byte_at, has_room, layout_of, skips_rows }
 import ./engine/sample
 import ./engine/selection { Selection }
@@ -353,7 +353,7 @@ fn Canvas.is_overrun_by(self, area: Rect) -> Bool {
 }
 
 // Writes an area's pixels into `out`, which holds the pixels of `frame`.
-fn Canvas.draw(self, area: Area, edit out: [u8], frame: Area) {
+fn Canvas.draw(self, area: UnsignedRect, edit out: [u8], frame: UnsignedRect) {
   proved require area.is_inside(frame),
     area.is_inside(@bounds()),
     out.size == frame.width() * frame.height() * channels
@@ -377,7 +377,7 @@ fn Canvas.draw(self, area: Area, edit out: [u8], frame: Area) {
   )
 }
 
-inline fn Canvas.draw_passes(self, area: Area, edit out: [u8], frame: Area) {
+inline fn Canvas.draw_passes(self, area: UnsignedRect, edit out: [u8], frame: UnsignedRect) {
   spec layout = layout_of(frame, channels)
   proved require not area.is_empty(), area.is_inside(frame), area.is_inside(@bounds())
   proved require frame.bottom == area.bottom, area.top < frame.top + rows_per_pass
@@ -404,7 +404,7 @@ inline fn Canvas.draw_passes(self, area: Area, edit out: [u8], frame: Area) {
   })
 }
 
-inline fn Canvas.draw_part(self, part: Area, edit out: [u8], frame: Area) {
+inline fn Canvas.draw_part(self, part: UnsignedRect, edit out: [u8], frame: UnsignedRect) {
   proved require has_room(out.size, part, frame, channels), part.is_inside(@bounds())
 
   claim @has_drawn(part, out, old out, frame)

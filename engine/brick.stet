@@ -9,9 +9,9 @@ import ./dab { Corner, Dab, Falloff, Floats, Footprint, lanes, share_of }
 import ./paper { Contact }
 import ./pixels { group }
 import ./proofs/history { History, covered, keep_to_their_areas }
-import ./rect { Area, Extent, max_distance }
+import ./rect { Extent, UnsignedRect, max_distance }
 import ./share { Share, approach, whole }
-import ./tiles { band_height, column_of, brick_pixels, row_of, side }
+import ./tiles { band_height, brick_pixels, column_of, row_of, side }
 
 // A set of a brick's blocks, with a bit for each, row by row.
 type Blocks = u64
@@ -89,7 +89,7 @@ pub inline fn Brick.stamp(
 }
 
 // Returns the blocks of the brick at `left` and `top` that have some of an area, which overlaps it.
-inline fn blocks_in(area: Area, left: Extent, top: Extent) -> Blocks {
+inline fn blocks_in(area: UnsignedRect, left: Extent, top: Extent) -> Blocks {
   proved require overlaps(area, left, top)
 
   claim every i in 0..brick_pixels {
@@ -240,7 +240,7 @@ simd fn Brick.stamp_in_place(
   dabs.size
 }
 
-pub inline fn overlaps(area: Area, left: Extent, top: Extent) -> Bool {
+pub inline fn overlaps(area: UnsignedRect, left: Extent, top: Extent) -> Bool {
   area.right > left
     and area.left < left + side
     and area.bottom > top
@@ -460,7 +460,7 @@ inline fn distances_in(block: Lane64, rows: [F32], footprint: Footprint, is_roun
 }
 
 // Clears the lanes of the block at `x` and `y` that are outside an area.
-inline fn trim(edit strengths: Floats, area: Area, x: Extent, y: Extent) {
+inline fn trim(edit strengths: Floats, area: UnsignedRect, x: Extent, y: Extent) {
   claim every k in 0..lanes {
     identical(strengths[k], if area.has(x + k % 4, y + k / 4) { (old strengths)[k] } else { 0.0 })
   }

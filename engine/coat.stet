@@ -13,7 +13,7 @@ import ./ink { Ink }
 import ./passes { pixels_for_threads }
 import ./pixels { Pixels, group }
 import ./proofs/history { History, covered, keep_to_their_areas }
-import ./rect { Area, Extent, Rect, max_distance }
+import ./rect { Extent, Rect, UnsignedRect, max_distance }
 import ./rows { alpha_beside, fetch, has_room, layout_of, offset, put, put_whole }
 import ./share { Share }
 import ./sparse { Sparse }
@@ -29,7 +29,7 @@ pub type Coat {
   // Every pixel has the coverage that its dabs add up to, or else both are enough.
   claim @history.enough == blend.full_coverage(@ink.opacity) and bands_hold(@bands, @history)
 
-pub fn Coat.new(ink: Ink, canvas: Area) -> Coat {
+pub fn Coat.new(ink: Ink, canvas: UnsignedRect) -> Coat {
   claim identical(result.ink, ink)
   claim result.history.canvas == canvas and result.history.dabs.is_empty()
 
@@ -38,7 +38,7 @@ pub fn Coat.new(ink: Ink, canvas: Area) -> Coat {
 }
 
 // Stamps dabs in order. `area` is the box around them.
-pub fn Coat.stamp(edit self, dabs: [Dab], area: Area) {
+pub fn Coat.stamp(edit self, dabs: [Dab], area: UnsignedRect) {
   proved require keep_to_their_areas(dabs, @history.canvas),
     every dab in dabs { dab.area.is_inside(area) }
 
@@ -52,7 +52,7 @@ pub fn Coat.stamp(edit self, dabs: [Dab], area: Area) {
 inline fn stamp_bands(
   edit bands: Sparse<Band>,
   dabs: [Dab],
-  area: Area,
+  area: UnsignedRect,
   enough: Share,
   history: ProofOnly<History>,
 ) {
@@ -148,7 +148,7 @@ fn stamp_band(
 }
 
 // Whether an area has any pixels in the band at `top`.
-inline fn crosses(area: Area, top: Extent) -> Bool {
+inline fn crosses(area: UnsignedRect, top: Extent) -> Bool {
   area.bottom > top and area.top < top + band_height and area.left < area.right
 }
 
@@ -196,7 +196,13 @@ pub spec fn Coat.weight_at(self, x: Int, y: Int) -> u8 {
 
 // Writes a part of the picture into `rows`, with the coat over it. `rows` holds the pixels of
 // `frame`. `depth` is the picture's.
-pub simd fn Coat.draw<depth>(self, picture: Image, part: Area, edit rows: [u8], frame: Area) {
+pub simd fn Coat.draw<depth>(
+  self,
+  picture: Image,
+  part: UnsignedRect,
+  edit rows: [u8],
+  frame: UnsignedRect,
+) {
   proved require depth == picture.depth, @history.canvas == picture.bounds()
   proved require has_room(rows.size, part, frame, channels), part.is_inside(picture.bounds())
 
@@ -214,9 +220,9 @@ inline fn Coat.draw_rows<depth>(
   self,
   protects: Bool,
   picture: Image,
-  part: Area,
+  part: UnsignedRect,
   edit rows: [u8],
-  frame: Area,
+  frame: UnsignedRect,
 ) {
   proved require depth == picture.depth, @history.canvas == picture.bounds()
   proved require has_room(rows.size, part, frame, channels), part.is_inside(picture.bounds())
@@ -262,9 +268,9 @@ inline fn Coat.draw_strip<depth>(
   paint: Pixels,
   strip: Strip,
   has_paint: Bool,
-  part: Area,
+  part: UnsignedRect,
   edit rows: [u8],
-  frame: Area,
+  frame: UnsignedRect,
 ) {
   proved require depth == picture.depth, @history.canvas == picture.bounds()
   proved require has_room(rows.size, part, frame, channels), part.is_inside(picture.bounds())
@@ -329,7 +335,7 @@ inline fn Coat.over_row(
 }
 
 // Lays the coat's paint in a part into `rows`, which holds the picture's pixels in `frame`.
-pub simd fn Coat.merge<depth>(self, part: Area, edit rows: [u8], frame: Area) {
+pub simd fn Coat.merge<depth>(self, part: UnsignedRect, edit rows: [u8], frame: UnsignedRect) {
   proved require part.is_inside(@history.canvas),
     frame.left == 0,
     has_room(rows.size, part, frame, depth)
@@ -375,9 +381,9 @@ inline fn Coat.merge_strip<depth>(
   y: Extent,
   paint: Pixels,
   strip: Strip,
-  part: Area,
+  part: UnsignedRect,
   edit rows: [u8],
-  frame: Area,
+  frame: UnsignedRect,
 ) {
   proved require part.is_inside(@history.canvas),
     frame.left == 0,
@@ -407,8 +413,8 @@ pub spec fn Coat.has_drawn(
   picture: Image,
   rows: [u8],
   before: [u8],
-  part: Area,
-  frame: Area,
+  part: UnsignedRect,
+  frame: UnsignedRect,
   x: Int,
   y: Int,
 ) -> Bool {
@@ -432,8 +438,8 @@ pub spec fn Coat.has_merged(
   self,
   rows: [u8],
   before: [u8],
-  part: Area,
-  frame: Area,
+  part: UnsignedRect,
+  frame: UnsignedRect,
   depth: Int,
   x: Int,
   y: Int,

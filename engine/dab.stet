@@ -4,7 +4,7 @@
 part proofs/dab
 
 import ./paper { Contact }
-import ./rect { Area, Extent, Position, Rect, max_distance }
+import ./rect { Extent, Position, Rect, UnsignedRect, max_distance }
 import ./sample { Sample, max_tilt }
 import ./settings { Brush, diameter, flow, smudge }
 import ./share { Share, whole }
@@ -140,7 +140,7 @@ pub type Dab {
   // How much of the paint there it replaces with what it drags along.
   pub readonly smudge: F32,
   // The pixels of the canvas that it can change.
-  pub readonly area: Area,
+  pub readonly area: UnsignedRect,
   // Whether its rim is so near a row or column of pixels that rounding could put paint outside its
   // area. That's rare unless the pen is on whole pixels, and other dabs needn't be trimmed.
   pub readonly may_spill: Bool,
@@ -148,7 +148,7 @@ pub type Dab {
   claim @x.abs() <= 1e6 and @y.abs() <= 1e6 and 0.0 <= @flow <= 4e4 and 0.0 <= @smudge <= 4e4
   claim are_steps_of(@lean, @per_column, @per_row) and has_margins(@falloff, @inner, @outer)
 
-pub inline fn Dab.new(brush: Brush, pen: Sample, canvas: Area) -> Dab {
+pub inline fn Dab.new(brush: Brush, pen: Sample, canvas: UnsignedRect) -> Dab {
   claim result.keeps_to_its_area(canvas) and result.area.is_inside(canvas)
 
   true_radius = diameter(brush, pen.pressure) / 2.0
@@ -200,7 +200,12 @@ inline fn Lean.steps(self) -> (Vector, Vector) {
 }
 
 // Returns a dab's area, and whether it may spill.
-inline fn area_around(pen: Sample, lean: Lean, reach: F64, canvas: Area) -> (Area, Bool) {
+inline fn area_around(
+  pen: Sample,
+  lean: Lean,
+  reach: F64,
+  canvas: UnsignedRect,
+) -> (UnsignedRect, Bool) {
   proved require 0.99 <= reach <= 5.1e5
 
   claim result.0.is_inside(canvas)
@@ -245,7 +250,7 @@ inline fn is_close_call(edges: Edges, margin: F64) -> Bool {
 }
 
 // No canvas reaches past `max_distance`, so clamping to that is a part of clipping.
-inline fn pixels_within(edges: Edges, canvas: Area) -> Area {
+inline fn pixels_within(edges: Edges, canvas: UnsignedRect) -> UnsignedRect {
   claim result
     == canvas.clip(edge_of(edges[0]), edge_of(edges[1]), -edge_of(edges[2]), -edge_of(edges[3]))
 
@@ -264,7 +269,7 @@ pub fn Dab.center_pixel(self) -> (Position, Position) { (edge_of(@x), edge_of(@y
 // The columns of row `y` that a dab may reach, and those in which it's certainly solid.
 pub data Chord { y: Extent, left: Extent, right: Extent, solid_left: Extent, solid_right: Extent }
 
-pub spec fn Chord.is_in(self, area: Area) -> Bool {
+pub spec fn Chord.is_in(self, area: UnsignedRect) -> Bool {
   (@left >= @right or area.left <= @left and @right <= area.right)
     and (@solid_left >= @solid_right or area.left <= @solid_left and @solid_right <= area.right)
 }
@@ -281,7 +286,7 @@ pub type Chords {
   columns_per_unit: F64,
   inner: F64,
   outer: F64,
-  pub readonly area: Area,
+  pub readonly area: UnsignedRect,
 }
 
 pub fn Dab.chords(self) -> Chords {
@@ -397,7 +402,7 @@ pub spec fn Dab.misses(self, x: Extent, y: Extent) -> Bool {
 
 // Whether it leaves the rest of the canvas alone without being trimmed, or else says that it may
 // not.
-pub spec fn Dab.keeps_to_its_area(self, canvas: Area) -> Bool {
+pub spec fn Dab.keeps_to_its_area(self, canvas: UnsignedRect) -> Bool {
   opaque
 
   @may_spill or every x: Extent {

@@ -1,7 +1,7 @@
 // Pixels in memory. Each is red, green and blue, premultiplied by a fourth byte, alpha.
 
 import ./pixels { Pixels, group }
-import ./rect { Area, Extent, Rect }
+import ./rect { Extent, Rect, UnsignedRect }
 import ./rows { byte_at, finds_a_byte, group_at, has_room, layout_of, offset, put }
 import ./tiles { side }
 
@@ -106,7 +106,9 @@ pub fn Image.add_alphas(edit self) {
   self = Image { width: @width, height: @height, depth: channels, bytes }
 }
 
-pub fn Image.bounds(self) -> Area { Rect { left: 0, top: 0, right: @width, bottom: @height } }
+pub fn Image.bounds(self) -> UnsignedRect {
+  Rect { left: 0, top: 0, right: @width, bottom: @height }
+}
 
 // Returns a channel of a pixel, or 0 if there's no such pixel.
 pub spec fn Image.byte(self, x: Int, y: Int, channel: Int) -> u8 {
@@ -208,7 +210,7 @@ pub inline fn Image.prefetch_tile_row<n>(self, x: Extent, y: AnyRow) {
 }
 
 // Writes a part of the picture into `rows`, which holds the pixels of `frame`.
-pub fn Image.draw(self, part: Area, edit rows: [u8], frame: Area) {
+pub fn Image.draw(self, part: UnsignedRect, edit rows: [u8], frame: UnsignedRect) {
   proved require has_room(rows.size, part, frame, channels), part.is_inside(@bounds())
 
   claim @has_drawn(rows, old rows, part, frame, 0, part.bottom)
@@ -225,8 +227,8 @@ pub spec fn Image.has_drawn(
   self,
   rows: [u8],
   before: [u8],
-  part: Area,
-  frame: Area,
+  part: UnsignedRect,
+  frame: UnsignedRect,
   x: Int,
   y: Int,
 ) -> Bool {
@@ -241,7 +243,7 @@ pub spec fn Image.has_drawn(
   }
 }
 
-simd fn Image.draw_at_depth<n>(self, part: Area, edit rows: [u8], frame: Area) {
+simd fn Image.draw_at_depth<n>(self, part: UnsignedRect, edit rows: [u8], frame: UnsignedRect) {
   proved require n == @depth, has_room(rows.size, part, frame, channels), part.is_inside(@bounds())
 
   claim @has_drawn(rows, old rows, part, frame, 0, part.bottom)
@@ -260,7 +262,7 @@ simd fn Image.draw_at_depth<n>(self, part: Area, edit rows: [u8], frame: Area) {
 }
 
 // Replaces an area's pixels with those in `rows`. An opaque picture only grows if they need it to.
-pub fn Image.write(edit self, area: Area, rows: [u8]) {
+pub fn Image.write(edit self, area: UnsignedRect, rows: [u8]) {
   proved require area.is_inside(@bounds()), rows.size == area.width() * area.height() * channels
 
   claim @is_written(old self, area, rows)
@@ -275,7 +277,7 @@ pub fn Image.write(edit self, area: Area, rows: [u8]) {
 }
 
 // Whether it has the pixels of `rows` in an area, and is otherwise as it was before.
-pub spec fn Image.is_written(self, before: Image, area: Area, rows: [u8]) -> Bool {
+pub spec fn Image.is_written(self, before: Image, area: UnsignedRect, rows: [u8]) -> Bool {
   @bounds() == before.bounds() and every x: Extent {
     every y: Extent {
       every channel: Channel {
@@ -292,7 +294,7 @@ pub spec fn Image.is_written(self, before: Image, area: Area, rows: [u8]) -> Boo
   }
 }
 
-simd fn Image.write_at_depth<n>(edit self, area: Area, rows: [u8]) {
+simd fn Image.write_at_depth<n>(edit self, area: UnsignedRect, rows: [u8]) {
   proved require n == @depth, not area.is_empty(), area.is_inside(@bounds())
   proved require rows.size == area.width() * area.height() * channels
   proved require n == channels or every x: Extent {

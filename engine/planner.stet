@@ -6,7 +6,7 @@ part proofs/planner
 import ./dab { Dab }
 import ./line_end { LineEnd }
 import ./proofs/history { keep_to_their_areas }
-import ./rect { Area }
+import ./rect { UnsignedRect }
 import ./sample { Sample, distance }
 import ./settings { Brush }
 import ./spacing { Spacer }
@@ -72,7 +72,7 @@ pub fn Planner.owed_to_tap(self) -> Sample? {
 }
 
 // Returns the dabs that are owed as the pen lifts, in the order that they're stamped.
-pub fn Planner.lifting_dabs(self, canvas: Area) -> List<Dab> {
+pub fn Planner.lifting_dabs(self, canvas: UnsignedRect) -> List<Dab> {
   claim keep_to_their_areas(result, canvas)
 
   var dabs = List<Dab>()

@@ -4,7 +4,7 @@
 import ./blend { Weights, mix, mix_pixels, scale, scale_weights }
 import ./image { Channel, Image, channels }
 import ./pixels { Pixels, group }
-import ./rect { Area, Extent }
+import ./rect { Extent, UnsignedRect }
 import ./rows { byte_at, group_at }
 import ./selection { Selection }
 
@@ -18,7 +18,7 @@ pub spec fn Protection.allowed(self, x: Int, y: Int) -> u8 {
 }
 
 // Returns the part of an area that's in the selection's rectangle.
-pub fn Protection.cut(self, area: Area) -> Area {
+pub fn Protection.cut(self, area: UnsignedRect) -> UnsignedRect {
   kept = @selection?.area else return area
   area.clip(kept.left, kept.top, kept.right, kept.bottom)
 }
@@ -72,7 +72,7 @@ pub spec fn Protection.keeps(self, x: Int, y: Int, channel: Int) -> Bool {
 pub spec fn Protection.is_kept_by(
   self,
   picture: Image,
-  area: Area,
+  area: UnsignedRect,
   rows: [u8],
   end_x: Int,
   end_y: Int,
@@ -89,7 +89,7 @@ pub spec fn Protection.is_kept_by(
 }
 
 // Whether writing `rows` over an area of a picture would leave all that's protected as it is.
-pub fn Protection.permits(self, picture: Image, area: Area, rows: [u8]) -> Bool {
+pub fn Protection.permits(self, picture: Image, area: UnsignedRect, rows: [u8]) -> Bool {
   proved require area.is_inside(picture.bounds()),
     rows.size == area.width() * area.height() * channels
 
@@ -103,7 +103,12 @@ pub fn Protection.permits(self, picture: Image, area: Area, rows: [u8]) -> Bool 
   }
 }
 
-simd fn Protection.permits_at_depth<n>(self, picture: Image, area: Area, rows: [u8]) -> Bool {
+simd fn Protection.permits_at_depth<n>(
+  self,
+  picture: Image,
+  area: UnsignedRect,
+  rows: [u8],
+) -> Bool {
   proved require n == picture.depth, area.is_inside(picture.bounds())
   proved require rows.size == area.width() * area.height() * channels
 

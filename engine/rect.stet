@@ -19,7 +19,7 @@ pub data Rect { left: Position, top: Position, right: Position, bottom: Position
 
 // A rectangle with no edge left of the canvas or above it. The engine only takes these, so its
 // loops needn't allow for negative columns and rows.
-pub type Area = Rect where it.left >= 0 and it.top >= 0
+pub type UnsignedRect = Rect where it.left >= 0 and it.top >= 0
 
 pub fn Rect.empty() -> Rect { Rect { left: 0, top: 0, right: 0, bottom: 0 } }
 

@@ -6,12 +6,12 @@ import ./blend { Weights }
 import ./image { Channel, channels }
 import ./pixels { Pixels, group, load, store, store_whole }
 import ./protection { Protection }
-import ./rect { Area, Extent, Rect }
+import ./rect { Extent, Rect, UnsignedRect }
 
 // Where on the canvas a buffer's bytes belong.
 pub spec data Layout { left: Int, top: Int, width: Int, depth: Int }
 
-pub spec fn layout_of(frame: Area, depth: Int) -> Layout {
+pub spec fn layout_of(frame: UnsignedRect, depth: Int) -> Layout {
   Layout { left: frame.left, top: frame.top, width: frame.width(), depth }
 }
 
@@ -36,7 +36,7 @@ pub spec fn row_at(index: Int, width: Int, depth: Int) -> Int {
 }
 
 // Whether a buffer of some size has room for a part.
-pub spec fn has_room(size: Int, part: Area, frame: Area, depth: Int) -> Bool {
+pub spec fn has_room(size: Int, part: UnsignedRect, frame: UnsignedRect, depth: Int) -> Bool {
   not part.is_empty()
     and part.is_inside(frame)
     and (part.bottom - frame.top) * frame.width() * depth <= size
@@ -44,17 +44,31 @@ pub spec fn has_room(size: Int, part: Area, frame: Area, depth: Int) -> Bool {
 
 // Whether a byte belongs to one of the part's pixels in the `count` columns from `x` on, in row
 // `y`.
-pub spec fn Layout.is_in_run(self, index: Int, part: Area, x: Int, y: Int, count: Int) -> Bool {
+pub spec fn Layout.is_in_run(
+  self,
+  index: Int,
+  part: UnsignedRect,
+  x: Int,
+  y: Int,
+  count: Int,
+) -> Bool {
   @y(index) == y and max(x, part.left) <= @x(index) < min(x + count, part.right)
 }
 
 // Whether a byte belongs to a pixel of the part that a loop has got past. It has finished the rows
 // above `y`, and the next `count` as far as `x`.
-pub spec fn Layout.is_done(self, index: Int, part: Area, x: Int, y: Int, count: Int) -> Bool {
+pub spec fn Layout.is_done(
+  self,
+  index: Int,
+  part: UnsignedRect,
+  x: Int,
+  y: Int,
+  count: Int,
+) -> Bool {
   part.has(@x(index), @y(index)) and (@y(index) < y or @y(index) < y + count and @x(index) < x)
 }
 
-pub inline fn offset<depth>(x: Extent, y: Extent, frame: Area) -> Int {
+pub inline fn offset<depth>(x: Extent, y: Extent, frame: UnsignedRect) -> Int {
   ((y - frame.top) * frame.width() + x - frame.left) * depth
 }
 
@@ -64,7 +78,13 @@ pub spec fn alpha_beside(rows: [u8], index: Int, depth: Int) -> u8 {
 }
 
 // Reads the group at `x` and `y`. Its pixels that aren't in the part mean nothing.
-pub inline fn fetch<depth>(rows: [u8], x: Extent, y: Extent, part: Area, frame: Area) -> Pixels {
+pub inline fn fetch<depth>(
+  rows: [u8],
+  x: Extent,
+  y: Extent,
+  part: UnsignedRect,
+  frame: UnsignedRect,
+) -> Pixels {
   spec layout = layout_of(frame, depth)
   proved require has_room(rows.size, part, frame, depth),
     part.top <= y < part.bottom,
@@ -82,14 +102,14 @@ pub inline fn fetch<depth>(rows: [u8], x: Extent, y: Extent, part: Area, frame: 
 }
 
 // Returns a channel of a pixel, from a buffer of RGBA bytes.
-pub spec fn byte_at(rows: [u8], frame: Area, x: Int, y: Int, channel: Int) -> u8 {
+pub spec fn byte_at(rows: [u8], frame: UnsignedRect, x: Int, y: Int, channel: Int) -> u8 {
   opaque
 
   rows.get(((y - frame.top) * frame.width() + x - frame.left) * channels + channel) else 0
 }
 
 // Finding a byte by its pixel, and a pixel by its byte, agree.
-pub proof fn finds_each_byte(rows: [u8], frame: Area) {
+pub proof fn finds_each_byte(rows: [u8], frame: UnsignedRect) {
   require rows.size == frame.width() * frame.height() * channels
 
   spec layout = layout_of(frame, channels)
@@ -99,7 +119,13 @@ pub proof fn finds_each_byte(rows: [u8], frame: Area) {
   }
 }
 
-pub proof fn finds_by_pixel(rows: [u8], frame: Area, x: Extent, y: Extent, channel: Channel) {
+pub proof fn finds_by_pixel(
+  rows: [u8],
+  frame: UnsignedRect,
+  x: Extent,
+  y: Extent,
+  channel: Channel,
+) {
   require rows.size == frame.width() * frame.height() * channels, frame.has(x, y)
 
   spec layout = layout_of(frame, channels)
@@ -111,7 +137,7 @@ pub proof fn finds_by_pixel(rows: [u8], frame: Area, x: Extent, y: Extent, chann
 }
 
 // Reads a group from such a buffer. Any pixels that are past the end of the row mean nothing.
-pub inline fn group_at(rows: [u8], frame: Area, x: Extent, y: Extent) -> Pixels {
+pub inline fn group_at(rows: [u8], frame: UnsignedRect, x: Extent, y: Extent) -> Pixels {
   proved require frame.has(x, y), rows.size == frame.width() * frame.height() * channels
 
   claim every k in 0..result.size {
@@ -129,8 +155,8 @@ pub inline fn put<depth>(
   x: Extent,
   y: Extent,
   pixels: Pixels,
-  part: Area,
-  frame: Area,
+  part: UnsignedRect,
+  frame: UnsignedRect,
 ) {
   spec layout = layout_of(frame, depth)
   proved require has_room(rows.size, part, frame, depth), part.top <= y < part.bottom
@@ -154,8 +180,8 @@ pub inline fn put_whole<depth>(
   x: Extent,
   y: Extent,
   pixels: Pixels,
-  part: Area,
-  frame: Area,
+  part: UnsignedRect,
+  frame: UnsignedRect,
 ) {
   spec layout = layout_of(frame, depth)
   proved require has_room(rows.size, part, frame, depth), part.top <= y < part.bottom
@@ -182,8 +208,8 @@ pub inline fn mix_in<depth>(
   paint: Pixels,
   weights: Weights,
   protection: Protection,
-  part: Area,
-  frame: Area,
+  part: UnsignedRect,
+  frame: UnsignedRect,
 ) {
   spec layout = layout_of(frame, depth)
   proved require has_room(rows.size, part, frame, depth),
@@ -210,7 +236,14 @@ pub inline fn mix_in<depth>(
   put<depth>(edit rows, x, y, protection.mix_pixels(under, paint, weights, x, y), part, frame)
 }
 
-proof fn finds_the_group(size: Int, x: Int, y: Int, part: Area, frame: Area, depth: Int) {
+proof fn finds_the_group(
+  size: Int,
+  x: Int,
+  y: Int,
+  part: UnsignedRect,
+  frame: UnsignedRect,
+  depth: Int,
+) {
   require depth == 3 or depth == channels,
     has_room(size, part, frame, depth),
     part.top <= y < part.bottom
@@ -241,7 +274,7 @@ pub proof fn finds_a_byte(index: Int, row: Int, width: Int, depth: Int) {
 }
 
 // A buffer that starts some rows further down has its bytes in the same places.
-pub proof fn skips_rows(frame: Area, top: Int, depth: Int) {
+pub proof fn skips_rows(frame: UnsignedRect, top: Int, depth: Int) {
   require frame.left < frame.right,
     frame.top <= top <= frame.bottom,
     depth == 3 or depth == channels

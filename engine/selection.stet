@@ -1,10 +1,10 @@
 // How much of a stroke each pixel allows, in 255ths. Outside its area, that's none.
 
 import ./pixels { group }
-import ./rect { Area, Extent }
+import ./rect { Extent, UnsignedRect }
 
 // The bytes go row by row. They're frozen so that a stroke can share them with its canvas.
-pub data Selection { area: Area, bytes: Frozen<List<u8>> }
+pub data Selection { area: UnsignedRect, bytes: Frozen<List<u8>> }
   where bytes.size == area.width() * area.height()
 
 pub spec fn Selection.at(self, x: Int, y: Int) -> u8 {

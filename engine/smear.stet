@@ -7,7 +7,7 @@ import ./image { AnyRow, Image, channels }
 import ./ink { Ink }
 import ./paper { Contact }
 import ./pixels { Pixels, group }
-import ./rect { Area, Extent, Rect, max_distance }
+import ./rect { Extent, Rect, UnsignedRect, max_distance }
 import ./share { Level, Share, approach, atop, to_byte, to_level }
 import ./sparse { Sparse }
 import ./tiles { TileNumber, side }
@@ -42,7 +42,7 @@ pub spec fn Row.differs_only_in<planes>(
   other: Row<planes>,
   picture: Image,
   y: Int,
-  area: Area,
+  area: UnsignedRect,
 ) -> Bool {
   every x in 0..picture.width {
     every plane in 0..planes {
@@ -138,7 +138,7 @@ pub type Smear {
   across: i32,
   pub readonly down: i32,
   // The part of the dab's area that paint is dragged onto. None comes from outside the canvas.
-  dragged: Area,
+  dragged: UnsignedRect,
 }
   claim @chords.area == @dab.area
   claim @dragged.top == @dragged.bottom
@@ -152,7 +152,7 @@ pub spec fn Smear.suits(self, picture: Image, planes: Int) -> Bool {
     and @dab.area.is_inside(picture.bounds())
 }
 
-pub fn Smear.new(dab: Dab, ink: Ink, across: i32, down: i32, canvas: Area) -> Smear {
+pub fn Smear.new(dab: Dab, ink: Ink, across: i32, down: i32, canvas: UnsignedRect) -> Smear {
   claim identical(result.dab, dab)
 
   dragged = if across == 0 and down == 0 {
@@ -272,7 +272,7 @@ simd fn Smear.put_down<planes, unlocked>(
   chord: Chord,
   carried: [Level],
   upcoming: Row<planes>,
-  canvas: ProofOnly<Area>,
+  canvas: ProofOnly<UnsignedRect>,
 ) {
   require carried.size == (cells.size + 1) * side * planes
   proved require @dab.keeps_to_its_area(canvas),
@@ -314,7 +314,7 @@ inline fn Smear.smear_cell<planes, unlocked>(
   from: Size,
   stride: Size,
   depths: [F32],
-  canvas: ProofOnly<Area>,
+  canvas: ProofOnly<UnsignedRect>,
 ) {
   proved require @dab.keeps_to_its_area(canvas),
     @dab.area.top <= chord.y < @dab.area.bottom,
@@ -344,7 +344,7 @@ inline fn Smear.strengths(
   x: Extent,
   column: RunStart,
   depths: [F32],
-  canvas: ProofOnly<Area>,
+  canvas: ProofOnly<UnsignedRect>,
 ) -> [F32; run] {
   proved require @dab.keeps_to_its_area(canvas),
     @dab.area.top <= chord.y < @dab.area.bottom,
@@ -537,7 +537,7 @@ inline fn shares(strengths: [F32; run], amount: F32) -> [Share; run] {
 }
 
 // Clears the strengths, of the pixels from `x` on, that are outside an area's columns.
-inline fn trim(edit strengths: [F32; run], x: Extent, area: Area) {
+inline fn trim(edit strengths: [F32; run], x: Extent, area: UnsignedRect) {
   claim every k in 0..run {
     identical(strengths[k], if area.left <= x + k < area.right { (old strengths)[k] } else { 0.0 })
   }

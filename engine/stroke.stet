@@ -11,7 +11,7 @@ import ./planner { Planner }
 import ./proofs/history { keep_to_their_areas }
 import ./proofs/walk { Walk, all_dabs, step, walk }
 import ./protection { Protection }
-import ./rect { Area, Extent, Rect }
+import ./rect { Extent, Rect, UnsignedRect }
 import ./rows { alpha_beside, has_room, layout_of, skips_rows }
 import ./sample { Sample }
 import ./settings { Brush }
@@ -29,7 +29,7 @@ pub type Stroke {
   // The dabs that are waiting to be stamped. There are none between calls.
   waiting: List<Dab> = [],
   // All that its dabs have reached.
-  pub readonly area: Area,
+  pub readonly area: UnsignedRect,
   pub readonly input: ProofOnly<Input>,
   stamped: ProofOnly<List<Dab>> = proof_only([]),
 }
@@ -59,7 +59,7 @@ pub fn Stroke.new(picture: Image, protection: Protection, brush: Brush) -> Strok
 }
 
 // Stamps the dabs that the samples lead to, and returns the area that those reach.
-pub simd fn Stroke.add(edit self, picture: Image, samples: [Sample]) -> Area {
+pub simd fn Stroke.add(edit self, picture: Image, samples: [Sample]) -> UnsignedRect {
   proved require identical(@input.picture, picture)
 
   claim identical(@input, (old @input).plus(samples))
@@ -117,13 +117,13 @@ pub simd fn Stroke.add(edit self, picture: Image, samples: [Sample]) -> Area {
 }
 
 // Whether it looks the same as another stroke outside an area.
-pub spec fn Stroke.differs_only_in(self, other: Stroke, area: Area) -> Bool {
+pub spec fn Stroke.differs_only_in(self, other: Stroke, area: UnsignedRect) -> Bool {
   @paint.has_changed(other.paint, area, @input.picture)
 }
 
 // Stamps any dabs that are due as the pen lifts, and makes the stroke a part of the picture.
 // Returns the area that those reach.
-pub fn Stroke.finish(take self, edit picture: Image) -> Area {
+pub fn Stroke.finish(take self, edit picture: Image) -> UnsignedRect {
   proved require identical(@input.picture, picture)
 
   claim picture.bounds() == (old picture).bounds() and result.ends_in(picture.bounds())
@@ -181,7 +181,7 @@ fn Paint.stamp(
   dabs: [Dab],
   input: ProofOnly<Input>,
   earlier: ProofOnly<List<Dab>>,
-) -> Area {
+) -> UnsignedRect {
   proved require identical(input.picture, picture),
     @has(input, earlier),
     keep_to_their_areas(dabs, picture.bounds())
@@ -204,7 +204,7 @@ fn Paint.stamp(
   area
 }
 
-inline fn box_around(dabs: [Dab], canvas: ProofOnly<Area>) -> Area {
+inline fn box_around(dabs: [Dab], canvas: ProofOnly<UnsignedRect>) -> UnsignedRect {
   claim if keep_to_their_areas(dabs, canvas) { result.ends_in(canvas) }
   claim every dab in dabs { dab.area.is_inside(result) }
 
@@ -233,7 +233,7 @@ spec fn Paint.over(self, under: u8, alpha: u8, x: Int, y: Int, channel: Int) -> 
 
 // Writes a part of the picture into `rows`, with the stroke over it. `rows` holds the pixels of
 // `frame`.
-pub fn Stroke.draw(self, picture: Image, part: Area, edit rows: [u8], frame: Area) {
+pub fn Stroke.draw(self, picture: Image, part: UnsignedRect, edit rows: [u8], frame: UnsignedRect) {
   spec layout = layout_of(frame, channels)
   proved require identical(@input.picture, picture)
   proved require has_room(rows.size, part, frame, channels), part.is_inside(picture.bounds())
@@ -256,7 +256,7 @@ pub fn Stroke.draw(self, picture: Image, part: Area, edit rows: [u8], frame: Are
 }
 
 // Lays the paint in an area into the picture.
-fn Paint.merge(self, area: Area, edit picture: Image) {
+fn Paint.merge(self, area: UnsignedRect, edit picture: Image) {
   proved require @is_for(picture.bounds(), picture.depth), area.is_inside(picture.bounds())
 
   claim picture.bounds() == (old picture).bounds() and picture.depth == (old picture).depth
@@ -284,11 +284,11 @@ fn Paint.merge(self, area: Area, edit picture: Image) {
 
 inline fn Paint.merge_passes(
   self,
-  area: Area,
+  area: UnsignedRect,
   edit rows: [u8],
-  frame: Area,
+  frame: UnsignedRect,
   depth: Depth,
-  canvas: ProofOnly<Area>,
+  canvas: ProofOnly<UnsignedRect>,
 ) {
   spec layout = layout_of(frame, depth)
   proved require @is_for(canvas, depth),
@@ -329,11 +329,11 @@ inline fn Paint.merge_passes(
 
 fn Paint.merge_part(
   self,
-  part: Area,
+  part: UnsignedRect,
   edit rows: [u8],
-  frame: Area,
+  frame: UnsignedRect,
   depth: Depth,
-  canvas: ProofOnly<Area>,
+  canvas: ProofOnly<UnsignedRect>,
 ) {
   proved require @is_for(canvas, depth), frame.left == 0
   proved require has_room(rows.size, part, frame, depth), part.is_inside(canvas)
@@ -354,8 +354,8 @@ spec fn Paint.has_merged(
   self,
   rows: [u8],
   before: [u8],
-  part: Area,
-  frame: Area,
+  part: UnsignedRect,
+  frame: UnsignedRect,
   depth: Depth,
 ) -> Bool {
   layout = layout_of(frame, depth)

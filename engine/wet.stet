@@ -12,7 +12,7 @@ import ./ink { Ink }
 import ./passes { pixels_for_threads }
 import ./pixels { Pixels, group }
 import ./proofs/history { keep_to_their_areas }
-import ./rect { Area, Extent, Position }
+import ./rect { Extent, Position, UnsignedRect }
 import ./rows { has_room, layout_of, mix_in, offset, put, put_whole }
 import ./share { Level }
 import ./smear { Cell, Row, Smear }
@@ -125,7 +125,7 @@ fn Wet.stamp_one<planes>(edit self, picture: Image, dab: Dab) {
 }
 
 // Returns an area's rows against the pen's direction, as `place` counts up.
-inline fn row_number(area: Area, down: Int, place: Extent) -> Int {
+inline fn row_number(area: UnsignedRect, down: Int, place: Extent) -> Int {
   if down > 0 { area.bottom - 1 - place } else { area.top + place }
 }
 
@@ -361,7 +361,13 @@ pub spec fn Wet.shown<planes>(self, picture: Image, x: Int, y: Int, channel: Int
 
 // Writes a part of the picture into `rows`, with the paint over it. `rows` holds the pixels of
 // `frame`.
-pub simd fn Wet.draw<planes>(self, picture: Image, part: Area, edit rows: [u8], frame: Area) {
+pub simd fn Wet.draw<planes>(
+  self,
+  picture: Image,
+  part: UnsignedRect,
+  edit rows: [u8],
+  frame: UnsignedRect,
+) {
   proved require planes >= picture.depth
   proved require has_room(rows.size, part, frame, channels), part.is_inside(picture.bounds())
 
@@ -379,9 +385,9 @@ inline fn Wet.draw_rows<planes>(
   self,
   protects: Bool,
   picture: Image,
-  part: Area,
+  part: UnsignedRect,
   edit rows: [u8],
-  frame: Area,
+  frame: UnsignedRect,
 ) {
   proved require planes >= picture.depth, protects or @ink.protection.is_off()
   proved require has_room(rows.size, part, frame, channels), part.is_inside(picture.bounds())
@@ -464,7 +470,7 @@ inline fn Wet.tile_row<planes>(
 }
 
 // Lays the paint in a part into `rows`, which holds the picture's pixels in `frame`.
-pub simd fn Wet.merge<planes>(self, part: Area, edit rows: [u8], frame: Area) {
+pub simd fn Wet.merge<planes>(self, part: UnsignedRect, edit rows: [u8], frame: UnsignedRect) {
   proved require frame.left == 0, has_room(rows.size, part, frame, planes)
 
   claim @has_merged(rows, old rows, part, frame, 0, part.bottom)
@@ -500,8 +506,8 @@ pub spec fn Wet.has_drawn<planes>(
   picture: Image,
   rows: [u8],
   before: [u8],
-  part: Area,
-  frame: Area,
+  part: UnsignedRect,
+  frame: UnsignedRect,
   x: Int,
   y: Int,
 ) -> Bool {
@@ -521,8 +527,8 @@ pub spec fn Wet.has_merged<planes>(
   self,
   rows: [u8],
   before: [u8],
-  part: Area,
-  frame: Area,
+  part: UnsignedRect,
+  frame: UnsignedRect,
   x: Int,
   y: Int,
 ) -> Bool {

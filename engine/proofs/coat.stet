@@ -42,7 +42,7 @@ proof fn other_bands_hold(
   now: Sparse<Band>,
   history: History,
   dabs: [Dab],
-  area: Area,
+  area: UnsignedRect,
   first: Int,
   end: Int,
 ) {
@@ -178,8 +178,8 @@ spec fn Coat.has_drawn_strip(
   picture: Image,
   rows: [u8],
   before: [u8],
-  part: Area,
-  frame: Area,
+  part: UnsignedRect,
+  frame: UnsignedRect,
   x: Int,
   y: Int,
   count: Int,
@@ -199,8 +199,8 @@ spec fn Coat.has_merged_strip(
   self,
   rows: [u8],
   before: [u8],
-  part: Area,
-  frame: Area,
+  part: UnsignedRect,
+  frame: UnsignedRect,
   depth: Int,
   x: Int,
   y: Int,
@@ -217,13 +217,19 @@ spec fn Coat.has_merged_strip(
   }
 }
 
-spec fn is_in_strip(x: Int, y: Int, part: Area, left: Int, top: Int, count: Int) -> Bool {
+spec fn is_in_strip(x: Int, y: Int, part: UnsignedRect, left: Int, top: Int, count: Int) -> Bool {
   part.has(x, y) and left <= x < left + group and top <= y < top + count
 }
 
 // How it looks
 
-pub proof fn is_the_same_beside(coat: Coat, before: Coat, dabs: [Dab], area: Area, picture: Image) {
+pub proof fn is_the_same_beside(
+  coat: Coat,
+  before: Coat,
+  dabs: [Dab],
+  area: UnsignedRect,
+  picture: Image,
+) {
   require identical(coat.history, before.history.plus(dabs)),
     before.history.canvas == picture.bounds()
   require identical(coat.ink, before.ink), every dab in dabs { dab.area.is_inside(area) }

@@ -383,8 +383,8 @@ proof fn short_step(lean: Lean, x: F64, y: F64) {
 // The area
 
 spec fn is_all_beyond(
-  canvas: Area,
-  area: Area,
+  canvas: UnsignedRect,
+  area: UnsignedRect,
   pen_x: F64,
   pen_y: F64,
   lean: Lean,
@@ -401,7 +401,7 @@ spec fn is_all_beyond(
   }
 }
 
-proof fn nothing_spills(dab: Dab, pen: Sample, reach: F64, canvas: Area) {
+proof fn nothing_spills(dab: Dab, pen: Sample, reach: F64, canvas: UnsignedRect) {
   require 0.99 <= reach <= 5.1e5, identical(dab.falloff.reach, F32(reach))
   require identical(dab.x, pen.x), identical(dab.y, pen.y)
   require dab.may_spill or is_all_beyond(canvas, dab.area, pen.x, pen.y, dab.lean, reach)
@@ -418,7 +418,14 @@ proof fn nothing_spills(dab: Dab, pen: Sample, reach: F64, canvas: Area) {
   }
 }
 
-proof fn box_is_enough(pen: Sample, lean: Lean, reach: F64, wide: F64, tall: F64, canvas: Area) {
+proof fn box_is_enough(
+  pen: Sample,
+  lean: Lean,
+  reach: F64,
+  wide: F64,
+  tall: F64,
+  canvas: UnsignedRect,
+) {
   require 0.99 <= reach <= 5.1e5
   require identical(
     (wide, tall),

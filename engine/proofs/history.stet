@@ -1,11 +1,11 @@
 // What a coat's dabs add up to, for proofs. It takes each pixel alone, and every dab in turn.
 
 import ../dab { Dab }
-import ../rect { Area, Extent }
+import ../rect { Extent, UnsignedRect }
 import ../share { Share, approach, whole }
 
 // The dabs that a coat has had. Coverage of `enough` shows as its full opacity.
-pub spec data History { canvas: Area, enough: Share, dabs: List<Dab> }
+pub spec data History { canvas: UnsignedRect, enough: Share, dabs: List<Dab> }
 
 pub spec fn History.plus(self, dabs: [Dab]) -> History { History { ..self, dabs: @dabs + dabs } }
 
@@ -15,7 +15,7 @@ pub spec fn covered(dabs: [Dab], x: Extent, y: Extent) -> Share {
   approach(covered(dabs[..dabs.size - 1], x, y), whole, last.share_at(x, y))
 }
 
-pub spec fn keep_to_their_areas(dabs: [Dab], canvas: Area) -> Bool {
+pub spec fn keep_to_their_areas(dabs: [Dab], canvas: UnsignedRect) -> Bool {
   every dab in dabs { dab.keeps_to_its_area(canvas) and dab.area.is_inside(canvas) }
 }
 

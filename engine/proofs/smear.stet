@@ -63,8 +63,8 @@ spec fn Cell.keeps_faint<planes>(
 spec fn Cell.keeps<planes>(
   self,
   before: Cell<planes>,
-  canvas: Area,
-  area: Area,
+  canvas: UnsignedRect,
+  area: UnsignedRect,
   number: Int,
   y: Int,
 ) -> Bool {
@@ -78,8 +78,8 @@ spec fn Cell.keeps<planes>(
 spec fn is_kept<planes>(
   now: Slot<planes>,
   before: Slot<planes>,
-  canvas: Area,
-  area: Area,
+  canvas: UnsignedRect,
+  area: UnsignedRect,
   number: Int,
   y: Int,
 ) -> Bool {

@@ -33,7 +33,7 @@ pub spec fn Input.finished(self, x: Extent, y: Extent, channel: Channel) -> u8 {
 }
 
 // Whether it can be merged into a picture.
-spec fn Paint.is_for(self, canvas: Area, depth: Int) -> Bool {
+spec fn Paint.is_for(self, canvas: UnsignedRect, depth: Int) -> Bool {
   match self {
     :coat(coat) => coat.history.canvas == canvas and (depth == channels or not coat.ink.erases())
     :opaque_wet(_) => depth == 3
@@ -56,7 +56,7 @@ spec fn Paint.has(self, input: Input, dabs: [Dab]) -> Bool {
 }
 
 // Whether it looks as it did before, except in an area of the picture.
-spec fn Paint.has_changed(self, before: Paint, area: Area, picture: Image) -> Bool {
+spec fn Paint.has_changed(self, before: Paint, area: UnsignedRect, picture: Image) -> Bool {
   area.ends_in(picture.bounds()) and every x: Extent {
     every y: Extent {
       every channel: Channel {
@@ -69,7 +69,7 @@ spec fn Paint.has_changed(self, before: Paint, area: Area, picture: Image) -> Bo
 }
 
 // Whether the picture shows through unchanged, except in an area.
-spec fn Paint.is_within(self, area: Area, picture: Image) -> Bool {
+spec fn Paint.is_within(self, area: UnsignedRect, picture: Image) -> Bool {
   every x: Extent {
     every y: Extent {
       every channel: Channel {
@@ -87,7 +87,13 @@ proof fn starts_clear(paint: Paint, input: Input) {
   claim paint.is_within(Rect.empty(), input.picture)
 }
 
-proof fn walks_on(brush: Brush, earlier: [Sample], samples: [Sample], i: Int, canvas: Area) {
+proof fn walks_on(
+  brush: Brush,
+  earlier: [Sample],
+  samples: [Sample],
+  i: Int,
+  canvas: UnsignedRect,
+) {
   require 0 <= i < samples.size
 
   claim identical(
@@ -114,7 +120,7 @@ proof fn is_merged_at(
   paint: Paint,
   before: Image,
   now: Image,
-  area: Area,
+  area: UnsignedRect,
   x: Extent,
   y: Extent,
   channel: Channel,

@@ -9,7 +9,7 @@ spec fn row_or_blank<planes>(rows: Rows<planes>, y: Int) -> Row<planes> {
   if rows.item(y, none) is some(row) { row.value } else { Row<planes>.new() }
 }
 
-spec fn has_rows<planes>(rows: Rows<planes>, area: Area) -> Bool {
+spec fn has_rows<planes>(rows: Rows<planes>, area: UnsignedRect) -> Bool {
   rows.first <= area.top and area.bottom <= rows.end()
 }
 
@@ -17,7 +17,7 @@ spec fn differ_only_in<planes>(
   rows: Rows<planes>,
   before: Rows<planes>,
   picture: Image,
-  area: Area,
+  area: UnsignedRect,
 ) -> Bool {
   every y: Extent {
     row_or_blank(rows, y).differs_only_in(row_or_blank(before, y), picture, y, area)
@@ -94,7 +94,7 @@ pub proof fn stamps_in_turn<planes>(wet: Wet<planes>, picture: Image, dabs: [Dab
 }
 
 // What the rows should be like once a dab has been stamped.
-spec data Goal<planes> { before: Rows<planes>, picture: Image, area: Area }
+spec data Goal<planes> { before: Rows<planes>, picture: Image, area: UnsignedRect }
 
 spec fn Goal.allows<planes>(self, row: Row<planes>, y: Int) -> Bool {
   opaque
@@ -114,7 +114,7 @@ spec fn is_in_a_job<planes>(jobs: [Job<planes>], y: Int) -> Bool {
   any job in jobs { is_in(job, y) }
 }
 
-spec fn is_taken<planes>(line: Line<planes>, start: Rows<planes>, area: Area) -> Bool {
+spec fn is_taken<planes>(line: Line<planes>, start: Rows<planes>, area: UnsignedRect) -> Bool {
   area.top <= line.y < area.bottom and identical(line.row.value, row_or_blank(start, line.y))
 }
 
@@ -124,7 +124,7 @@ spec fn are_taken<planes>(
   job: [Line<planes>],
   rows: Rows<planes>,
   start: Rows<planes>,
-  area: Area,
+  area: UnsignedRect,
 ) -> Bool {
   (every other in jobs {
     every line in other { is_taken(line, start, area) }
@@ -141,7 +141,7 @@ spec fn are_taken<planes>(
 spec fn are_untaken<planes>(
   rows: Rows<planes>,
   start: Rows<planes>,
-  area: Area,
+  area: UnsignedRect,
   down: Int,
   step: Int,
   chain: Int,
@@ -161,7 +161,7 @@ spec fn is_smeared<planes>(
   lines: [Line<planes>],
   before: [Line<planes>],
   picture: Image,
-  area: Area,
+  area: UnsignedRect,
 ) -> Bool {
   lines.size == before.size and every i in 0..lines.size {
     lines[i].y == before[i].y
@@ -175,7 +175,7 @@ proof fn are_all_smeared<planes>(
   rows: Rows<planes>,
   start: Rows<planes>,
   picture: Image,
-  area: Area,
+  area: UnsignedRect,
 ) {
   require are_taken(taken, [], rows, start, area), jobs.size == taken.size
   require every j in 0..jobs.size { is_smeared(jobs[j], taken[j], picture, area) }
