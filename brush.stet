@@ -105,10 +105,12 @@ pub fn Canvas.add(edit self, samples: [Sample]) -> Rect fails StrokeError {
   claim succeeds == (old self).is_painting()
   claim @is_painting() == (old self).is_painting() and @has_picture_of(old self)
   claim if (old self).input() is some(input) { identical(@input(), some(input.plus(samples))) }
-  claim if succeeds { result.left >= 0 and result.top >= 0 }
   claim if succeeds {
     @differs_only_in(old self, result) and @is_in_selection(result)
   }
+
+  // Callers' proofs need this, to use the result's edges and size as `Extent`s.
+  claim if succeeds { result.left >= 0 and result.top >= 0 }
 
   edit current = @stroke else fail :no_stroke
   proof shows_only_the_selection(current)
@@ -126,10 +128,12 @@ pub fn Canvas.finish(edit self) -> Rect fails StrokeError {
   claim @has_protection_of(old self)
   claim if fails { identical(self, old self) }
   claim if (old self).input() is some(input) { @shows(input) }
-  claim if succeeds { result.left >= 0 and result.top >= 0 }
   claim if succeeds {
     @differs_only_in(old self, result) and @is_in_selection(result)
   }
+
+  // Callers' proofs need this, to use the result's edges and size as `Extent`s.
+  claim if succeeds { result.left >= 0 and result.top >= 0 }
 
   current = @stroke.take() else fail :no_stroke
   proof shows_only_the_selection(current)
@@ -142,10 +146,12 @@ pub fn Canvas.cancel(edit self) -> Rect fails StrokeError {
   claim terminates
   claim succeeds == (old self).is_painting()
   claim not @is_painting() and @has_picture_of(old self)
-  claim if succeeds { result.left >= 0 and result.top >= 0 }
   claim if succeeds {
     @differs_only_in(old self, result) and @is_in_selection(result)
   }
+
+  // Callers' proofs need this, to use the result's edges and size as `Extent`s.
+  claim if succeeds { result.left >= 0 and result.top >= 0 }
 
   current = @stroke.take() else fail :no_stroke
   proof shows_only_the_selection(current)
@@ -347,7 +353,8 @@ WriteError is Shown {
 
 // What the calls are made of
 
-// Whether an area reaches past any side of the canvas, even if it's empty.
+// Whether an area reaches past any side of the canvas, even if it's empty. The claims check
+// this against `ends_in`.
 fn Canvas.is_overrun_by(self, area: Rect) -> Bool {
   area.left < 0 or area.top < 0 or area.right > @picture.width or area.bottom > @picture.height
 }

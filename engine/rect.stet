@@ -31,6 +31,8 @@ pub fn Rect.is_empty(self) -> Bool { @left == @right or @top == @bottom }
 
 pub fn Rect.has(self, x: Int, y: Int) -> Bool { @left <= x < @right and @top <= y < @bottom }
 
+// Whether all of its pixels are in another rectangle, as an empty one's always are. Use this to say
+// which pixels are read or changed.
 pub spec fn Rect.is_inside(self, other: Rect) -> Bool {
   @is_empty()
     or other.left <= @left
@@ -39,14 +41,18 @@ pub spec fn Rect.is_inside(self, other: Rect) -> Bool {
       and @bottom <= other.bottom
 }
 
-// Whether a canvas would let it be read, even if it's empty.
+// Whether all four of its edges are on a canvas, given that canvas's bounds. Use this to say that a
+// call accepts it. It differs from `is_inside` for an empty rectangle that's off the canvas, which
+// has no pixel outside but is still refused.
 pub spec fn Rect.ends_in(self, canvas: Rect) -> Bool {
   @left >= 0 and @top >= 0 and @right <= canvas.right and @bottom <= canvas.bottom
 }
 
 // Returns the smallest rectangle that has the pixels of both.
 pub fn Rect.union(self, other: Rect) -> Rect {
+  // Callers' proofs need this, to know that joining a stroke's rectangles makes no edge negative.
   claim result.left >= min(@left, other.left) and result.top >= min(@top, other.top)
+
   claim every x: Int {
     every y: Int {
       if @has(x, y) or other.has(x, y) { result.has(x, y) }
@@ -65,7 +71,9 @@ pub fn Rect.union(self, other: Rect) -> Rect {
 
 // Returns the part that's inside the given edges, which may be anywhere.
 pub fn Rect.clip(self, left: Int, top: Int, right: Int, bottom: Int) -> Rect {
+  // Callers' proofs need this, to know that a part of a canvas's bounds has no negative edge.
   claim result.left >= min(@left, 0) and result.top >= min(@top, 0)
+
   claim every x: Int {
     every y: Int {
       result.has(x, y) == (@has(x, y) and left <= x < right and top <= y < bottom)
