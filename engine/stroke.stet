@@ -101,16 +101,12 @@ pub simd fn Stroke.add(edit self, picture: Image, samples: [Sample]) -> Unsigned
       prove identical(@stamped + @waiting + [dab], @stamped + (@waiting + [dab]))
       @waiting.push(dab)
       if @waiting.size == batch_size {
-        changed = changed.union(@paint.stamp(picture, @waiting, @input, @stamped))
-        @stamped = proof_only(@stamped + @waiting)
-        @waiting.clear()
+        changed = changed.union(@paint.flush(picture, edit @waiting, @input, edit @stamped))
       }
     }
   }
 
-  changed = changed.union(@paint.stamp(picture, @waiting, @input, @stamped))
-  @stamped = proof_only(@stamped + @waiting)
-  @waiting.clear()
+  changed = changed.union(@paint.flush(picture, edit @waiting, @input, edit @stamped))
   @area = @area.union(changed)
   @input = proof_only(@input.plus(samples))
   changed
@@ -172,6 +168,27 @@ fn Paint.ink(self) -> read Ink {
     :opaque_wet(wet) => wet.ink
     :wet(wet) => wet.ink
   }
+}
+
+// Stamps the waiting dabs, which then count as stamped, and returns the area that they reach.
+inline fn Paint.flush(
+  edit self,
+  picture: Image,
+  edit waiting: List<Dab>,
+  input: ProofOnly<Input>,
+  edit stamped: ProofOnly<List<Dab>>,
+) -> UnsignedRect {
+  proved require identical(input.picture, picture),
+    @has(input, stamped),
+    keep_to_their_areas(waiting, picture.bounds())
+
+  claim waiting.is_empty() and identical(stamped, old stamped + old waiting)
+  claim @has(input, stamped) and @has_changed(old self, result, picture)
+
+  area = @stamp(picture, waiting, input, stamped)
+  stamped = proof_only(stamped + waiting)
+  waiting.clear()
+  area
 }
 
 // `earlier` is the dabs that it has had so far.
