@@ -59,8 +59,9 @@ fn flat_side(tilt: F64) -> F64 {
 
 pub fn hypot_is_wrong() -> never { panic("hypot didn't give a vector's length") }
 
-// Returns the lean that a dab is drawn with, and its true area over its drawn area. If its true
-// width is only `ratio` of the drawn one, it keeps its length, but is never shorter than it's wide.
+// Returns the lean that a dab is drawn with, and its density, which is its true area over its drawn
+// area. If its true width is only `ratio` of the drawn one, it keeps its length, but is never
+// shorter than it's wide.
 inline fn Lean.widened(self, ratio: F64) -> (Lean, F64) {
   proved require 0.0 <= ratio <= 1.0
 
@@ -161,7 +162,7 @@ pub inline fn Dab.new(brush: Brush, pen: Sample, canvas: UnsignedRect) -> Dab {
   margin = margin_for(reach)
   proof margins_are_enough(radius, brush.hardness)
 
-  (lean, faintness) = Lean(brush, pen).widened(ratio)
+  (lean, density) = Lean(brush, pen).widened(ratio)
   (per_column, per_row) = lean.steps()
   (area, may_spill) = area_around(pen, lean, reach, canvas)
   dab = Dab {
@@ -174,8 +175,8 @@ pub inline fn Dab.new(brush: Brush, pen: Sample, canvas: UnsignedRect) -> Dab {
     inner: F32(solid - margin),
     outer: F32(reach + margin),
     contact: Contact(brush.grain, pen.pressure),
-    flow: F32(flow(brush, pen.pressure) * faintness * F64(whole)),
-    smudge: F32(smudge(brush, pen.pressure) * faintness * F64(whole)),
+    flow: F32(flow(brush, pen.pressure) * density * F64(whole)),
+    smudge: F32(smudge(brush, pen.pressure) * density * F64(whole)),
     area,
     may_spill,
   }

@@ -161,8 +161,10 @@ pub fn Smear.new(dab: Dab, ink: Ink, across: i32, down: i32, canvas: UnsignedRec
     dab.area.clip(across, down, canvas.right + Int(across), canvas.bottom + Int(down))
   }
 
+  // Under the lock, an eraser takes nothing away, so all that it does is drag.
   is_alpha_locked = ink.protection.is_alpha_locked
-  lays_paint = dab.flow > 0.0 and (ink.color is not none or ink.erases())
+  is_locked_eraser = is_alpha_locked and ink.color is none
+  lays_paint = dab.flow > 0.0 and not is_locked_eraser
   Smear {
     dab,
     chords: dab.chords(),

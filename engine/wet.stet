@@ -54,6 +54,8 @@ pub fn Wet.stamp<planes>(edit self, picture: Image, dabs: [Dab]) {
     invariant identical(some(self), (old self).after(picture, dabs[..i]))
       and identical(@ink, old @ink)
 
+    // The proofs know a smudge only as `with_dab` for each dab in turn, so this has to call that,
+    // which takes the paint by value. Leaving a blank here moves it, where `self` would be copied.
     before = replace(edit self, Wet.new(@ink))
     self = before.with_dab(picture, dab) else never
   }
