@@ -7,7 +7,7 @@ import ./engine/image { Channel, channels }
 import ./engine/planner { Planner, owes_a_dot, path_length }
 import ./engine/proofs/ceiling { Ground, is_under_ceiling, keeps_under_the_ceiling }
 import ./engine/proofs/walk { all_dabs }
-import ./engine/rows { byte_at, finds_by_pixel, finds_each_byte, layout_of, skips_rows }
+import ./engine/rows { byte_at, finds_by_pixel, finds_each_byte, layout_of }
 import ./engine/stroke { input_keeps_protection }
 
 // Canceling gives back exactly the canvas that there was, whatever was painted meanwhile.

@@ -5,7 +5,7 @@ part proofs/brick
 
 import masks { Lane16, Lane64 }
 import ./blend { Weights, weight }
-import ./dab { Corner, Dab, Falloff, Floats, Footprint, lanes, share_of }
+import ./dab { Corner, Dab, Floats, Footprint, lanes, share_of }
 import ./paper { Contact }
 import ./pixels { group }
 import ./proofs/history { History, covered, keep_to_their_areas }
@@ -240,7 +240,7 @@ simd fn Brick.stamp_in_place(
   dabs.size
 }
 
-pub inline fn overlaps(area: UnsignedRect, left: Extent, top: Extent) -> Bool {
+inline fn overlaps(area: UnsignedRect, left: Extent, top: Extent) -> Bool {
   area.right > left
     and area.left < left + side
     and area.bottom > top

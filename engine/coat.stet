@@ -6,14 +6,14 @@
 part proofs/coat
 
 import ./blend { mix_pixels, weight }
-import ./brick { Brick, Quarter, Strip, overlaps, strip_at, unreached, weights_of_row }
+import ./brick { Brick, Quarter, Strip, strip_at, unreached, weights_of_row }
 import ./dab { Dab }
 import ./image { Image, channels }
 import ./ink { Ink }
 import ./passes { pixels_for_threads }
 import ./pixels { Pixels, group }
 import ./proofs/history { History, covered, keep_to_their_areas }
-import ./rect { Extent, Rect, UnsignedRect, max_distance }
+import ./rect { Extent, UnsignedRect, max_distance }
 import ./rows { alpha_beside, fetch, has_room, layout_of, offset, put, put_whole }
 import ./share { Share }
 import ./sparse { Sparse }

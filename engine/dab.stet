@@ -4,7 +4,7 @@
 part proofs/dab
 
 import ./paper { Contact }
-import ./rect { Extent, Position, Rect, UnsignedRect, max_distance }
+import ./rect { Extent, Position, UnsignedRect, max_distance }
 import ./sample { Sample, max_tilt }
 import ./settings { Brush, diameter, flow, smudge }
 import ./share { Share, whole }

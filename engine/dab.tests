@@ -1,6 +1,7 @@
 import math { tau }
 import random { Rng }
 import ../tests/nibs { leaning_pen, nearly_flat }
+import ./rect { Rect }
 
 const canvas = Rect { left: 0, top: 0, right: max_distance, bottom: max_distance }
 

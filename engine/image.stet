@@ -2,7 +2,7 @@
 
 import ./pixels { Pixels, group }
 import ./rect { Extent, Rect, UnsignedRect }
-import ./rows { byte_at, finds_a_byte, group_at, has_room, layout_of, offset, put }
+import ./rows { byte_at, group_at, has_room, layout_of, offset, put }
 import ./tiles { side }
 
 pub const channels = 4

@@ -9,7 +9,7 @@ import ./proofs/history { keep_to_their_areas }
 import ./rect { UnsignedRect }
 import ./sample { Sample, distance }
 import ./settings { Brush }
-import ./spacing { Spacer }
+import ./spacing { Spacer, gap_is_linear }
 import ./tap { Tap }
 
 // This is all that's carried from one sample to the next, so it can't matter where a call ends.

@@ -6,7 +6,7 @@
 
 part proofs/spacing
 
-import ./sample { Sample, between, distance, taxi_distance }
+import ./sample { Sample, between, distance }
 import ./settings { Brush, Fraction, diameter }
 
 // Dabs are never closer than this many pixels, or a brush that shrinks to nothing would need

@@ -1,10 +1,10 @@
 // Compares the engine with the plain one, byte for byte.
 
-import random { Rng }
+import random
 import ../brush { Brush, Canvas, Color, Sample }
 import ./helpers { each_scene, pixels }
 import ./plain { PlainStroke }
-import ./scenes { Protection, Scene, any_picture, any_protection, height, width }
+import ./scenes { Protection, any_picture, any_protection, height, width }
 
 const teal = Color { red: 10, green: 150, blue: 170 }
 

@@ -1,9 +1,9 @@
-import ../brush { Brush, Canvas, Rect, Sample }
+import ../brush { Brush, Canvas, Rect }
 import ./helpers {
   black_pixel, clear_pixel, columns, eraser, hard, in_columns, line, paint, pixel, pixels, tap,
   white, white_pixel,
 }
-import ./scenes { Scene, height, width }
+import ./scenes { Scene, width }
 
 // A white canvas whose columns from 80 are selected at 255, from 100 at 128, and from 110 at 0.
 fn striped() -> Canvas {

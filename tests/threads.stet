@@ -5,7 +5,7 @@
 // Its argument is the number of scenes. It prints what differs in the first one that's wrong.
 
 import random { Rng }
-import ../brush { Brush, Canvas, Rect, Sample }
+import ../brush { Brush, Canvas, Sample }
 import ./plain { PlainStroke, written }
 import ./scenes { Protection, Scene, any_area, any_picture, any_protection }
 

@@ -3,10 +3,7 @@
 
 part of dab
 
-import ./lengths {
-  about_length, cauchy, is_length, length_at_least, length_at_most, length_of, moves_little,
-  triangle,
-}
+import ./lengths { about_length, cauchy, length_of, moves_little, triangle }
 
 // The distance of a step from a dab's center, once the dab is round.
 spec fn Lean.distance(self, across: F64, down: F64) -> F64 {

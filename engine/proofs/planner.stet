@@ -3,7 +3,6 @@
 part of planner
 
 import ../settings { diameter, feels_pressure }
-import ../spacing { gap_is_linear }
 
 // Takes a step with a copy of a spacer, so that a claim can say what one does.
 fn spacer_step(spacer: Spacer, target: Sample) -> (Spacer, Sample?) {

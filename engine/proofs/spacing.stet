@@ -2,6 +2,7 @@
 
 part of spacing
 
+import ../sample { taxi_distance }
 import ./lengths { length_scales }
 
 const most_eighths = 100_000_000

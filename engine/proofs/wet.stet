@@ -3,8 +3,6 @@
 
 part of wet
 
-import ../share { to_byte }
-
 spec fn row_or_blank<planes>(rows: Rows<planes>, y: Int) -> Row<planes> {
   if rows.item(y, none) is some(row) { row.value } else { Row<planes>.new() }
 }
