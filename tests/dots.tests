@@ -60,12 +60,12 @@ test "any line that's a whole number of gaps long ends with one dot" (seed: u64)
 // So that dab smudges like any other, and counts as a tap's dot if it's firm enough.
 test "any stroke looks the same if it ends just short of a dab, or just past it" (seed: u64) {
   scene = each_scene(seed)
-  (short, past) = (finished(scene.to_next_dab(-1e-6)), finished(scene.to_next_dab(1e-6)))
+  (short, past) = (redrawn(scene.to_next_dab(-1e-6)), redrawn(scene.to_next_dab(1e-6)))
   for i, byte in short { expect (Int(byte) - past[i]).abs() <= 1 }
 }
 
 // Returns what a screen shows of a stroke, if it only redraws the rectangles that are returned.
-fn finished(scene: Scene) -> List<u8> {
+fn redrawn(scene: Scene) -> List<u8> {
   var canvas = scene.start(), screen = copy scene.picture
   changed = canvas.add(scene.samples)
   canvas.refresh(changed, edit screen)

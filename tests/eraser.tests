@@ -1,6 +1,7 @@
 import ../brush { Brush, Canvas, Sample }
 import ./helpers {
-  clear_pixel, eraser, hard, line, paint, pixel, pixels, red, tap, white, white_pixel,
+  clear_pixel, during_and_after, eraser, hard, line, paint, pixel, pixels, red, tap, white,
+  white_pixel,
 }
 import ./scenes { Scene, height, width }
 
@@ -56,11 +57,8 @@ test "an eraser that smudges drags first and then erases" {
 test "an eraser that doesn't smudge never raises a byte" (seed: u64) {
   scene = Scene.mixed(seed)
   brush = Brush { ..scene.brush, is_eraser: true, smudge: 0.0 }
-  var canvas = Scene { ..scene, brush }.start()
-  _ = canvas.add(scene.samples)
-  during = pixels(canvas)
-  _ = canvas.finish()
-  for i, byte in pixels(canvas) { expect byte <= during[i] <= scene.picture[i] }
+  (during, after) = during_and_after(Scene { ..scene, brush })
+  for i, byte in after { expect byte <= during[i] <= scene.picture[i] }
 }
 
 test "a canvas that an eraser has given alphas paints as it did without them" (seed: u64) {

@@ -45,6 +45,8 @@ pub fn pixel(canvas: Canvas, x: Int, y: Int) -> List<u8> {
   canvas.read(canvas.bounds().clip(x, y, x + 1, y + 1))
 }
 
+pub fn alphas(bytes: [u8]) -> List<u8> { bytes.chunks(4).map(rgba => rgba[3]) }
+
 // Whether a pixel's red byte is within 1 of a gray.
 pub fn is_gray(canvas: Canvas, x: Int, y: Int, gray: Int) -> Bool {
   (pixel(canvas, x, y)[0] - gray).abs() <= 1
@@ -54,4 +56,25 @@ pub fn paint(edit canvas: Canvas, brush: Brush, samples: [Sample]) {
   canvas.begin(brush)
   _ = canvas.add(samples)
   _ = canvas.finish()
+}
+
+// Returns a scene's canvas, with its samples added and the pen still down.
+pub fn unfinished(scene: Scene) -> Canvas {
+  var canvas = scene.start()
+  _ = canvas.add(scene.samples)
+  canvas
+}
+
+pub fn finished(scene: Scene) -> Canvas {
+  var canvas = unfinished(scene)
+  _ = canvas.finish()
+  canvas
+}
+
+// Returns a scene's pixels just before its stroke is finished, and just after.
+pub fn during_and_after(scene: Scene) -> (List<u8>, List<u8>) {
+  var canvas = unfinished(scene)
+  during = pixels(canvas)
+  _ = canvas.finish()
+  (during, pixels(canvas))
 }

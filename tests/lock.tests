@@ -1,6 +1,7 @@
 import ../brush { Brush, Canvas, Color, Sample }
 import ./helpers {
-  clear_pixel, columns, eraser, hard, in_columns, line, paint, pixel, pixels, white,
+  alphas, clear_pixel, columns, during_and_after, eraser, hard, in_columns, line, paint, pixel,
+  pixels, white,
 }
 import ./scenes { Protection, Scene }
 
@@ -19,8 +20,6 @@ fn locked_stripes() -> Canvas {
 fn in_each_stripe(canvas: Canvas) -> List<List<u8>> {
   [60, 100, 140].map(x => pixel(canvas, x, 100))
 }
-
-fn alphas(bytes: [u8]) -> List<u8> { bytes.chunks(4).map(rgba => rgba[3]) }
 
 test "paint changes only the color, as the stroke is painted and once it's finished" {
   var canvas = locked_stripes()
@@ -95,12 +94,10 @@ test "the lock outlasts strokes and selections, until it's turned off" {
 
 test "no brush changes a locked alpha" (seed: u64) {
   scene = Scene.mixed(seed)
-  var canvas =
-    Scene { ..scene, protection: Protection { ..scene.protection, is_locked: true } }.start()
-  _ = canvas.add(scene.samples)
-  expect alphas(pixels(canvas)) == alphas(scene.picture)
-  _ = canvas.finish()
-  expect alphas(pixels(canvas)) == alphas(scene.picture)
+  protection = Protection { ..scene.protection, is_locked: true }
+  (during, after) = during_and_after(Scene { ..scene, protection })
+  expect alphas(during) == alphas(scene.picture)
+  expect alphas(after) == alphas(scene.picture)
 }
 
 // Loaded pixels aren't checked, and the lock's formula takes these past 255.

@@ -3,7 +3,7 @@
 
 import ../brush { Brush, Sample }
 import ../engine/paper
-import ./helpers { each_scene, pixels }
+import ./helpers { each_scene, finished, pixels }
 import ./scenes { Scene, height, width }
 
 data Pen { x: F64, y: F64, pressure: F64, tilt_x: F64, tilt_y: F64 }
@@ -202,11 +202,8 @@ fn tolerance(scene: Scene, touches: Int, pixel: Int) -> F64 {
 }
 
 fn expect_as_painted(scene: Scene) {
-  var canvas = scene.start()
-  _ = canvas.add(scene.samples)
-  _ = canvas.finish()
   (expected, touches) = painted(scene)
-  for i, byte in pixels(canvas) {
+  for i, byte in pixels(finished(scene)) {
     expect F64(byte).is_near(expected[i], tolerance(scene, touches[i / 4], i / 4))
   }
 }

@@ -1,6 +1,6 @@
-// The engine as it was before it was tuned, a pixel at a time and with nothing skipped. The real
-// one has to give exactly these bytes and rectangles. It shares only the planner, the brush's
-// response to pressure and the paper's texture with it.
+// A plain engine, which paints, erases, protects and writes a pixel at a time and skips nothing.
+// The real one has to give exactly these bytes and rectangles. It shares only the planner, the
+// brush's response to pressure and the paper's texture with it.
 
 import ../brush { Brush, Rect, Sample }
 import ../engine/paper

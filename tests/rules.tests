@@ -2,7 +2,7 @@
 
 import random
 import ../brush { Rect }
-import ./helpers { each_scene, pixels }
+import ./helpers { during_and_after, each_scene, pixels, unfinished }
 import ./plain { paint_of }
 import ./scenes { Scene, width }
 
@@ -68,17 +68,14 @@ fn locked_paint(scene: Scene, at: Int) -> (Int, Int) {
 
 test "scrubbing only moves a pixel toward the paint, and never past the opacity" (seed: u64) {
   scene = each_scene(seed)
-  var canvas = scene.start()
-  _ = canvas.add(scene.samples.repeat(4))
-  expect_under_ceiling(scene, pixels(canvas))
-  _ = canvas.finish()
-  expect_under_ceiling(scene, pixels(canvas))
+  (during, after) = during_and_after(Scene { ..scene, samples: scene.samples.repeat(4) })
+  expect_under_ceiling(scene, during)
+  expect_under_ceiling(scene, after)
 }
 
 test "canceling restores the canvas, and leaves nothing behind for the next stroke" (seed: u64) {
   scene = each_scene(seed)
-  var canvas = scene.start()
-  _ = canvas.add(scene.samples)
+  var canvas = unfinished(scene)
   first_time = pixels(canvas)
   _ = canvas.cancel()
   expect pixels(canvas) == scene.picture
@@ -104,8 +101,8 @@ test "a screen that redraws only what's returned is never stale" (seed: u64, is_
 
 test "any area reads the same as that part of the whole" (seed: u64) {
   scene = each_scene(seed)
-  var canvas = scene.start(), rng = random.new(seed)
-  _ = canvas.add(scene.samples)
+  canvas = unfinished(scene)
+  var rng = random.new(seed)
   (left, top) = (rng.below(130), rng.below(70))
   area = canvas.bounds().clip(left, top, left + 1 + rng.below(100), top + 1 + rng.below(70))
 
@@ -120,9 +117,6 @@ test "any area reads the same as that part of the whole" (seed: u64) {
 
 test "pixels stay premultiplied" (seed: u64) {
   scene = each_scene(seed)
-  var canvas = scene.start()
-  _ = canvas.add(scene.samples)
-  during = pixels(canvas)
-  _ = canvas.finish()
-  for pixel in (during + pixels(canvas)).chunks(4) { expect pixel.max() == pixel[3] }
+  (during, after) = during_and_after(scene)
+  for pixel in (during + after).chunks(4) { expect pixel.max() == pixel[3] }
 }

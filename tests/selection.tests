@@ -1,7 +1,7 @@
 import ../brush { Brush, Canvas, Rect }
 import ./helpers {
-  black_pixel, clear_pixel, columns, eraser, hard, in_columns, line, paint, pixel, pixels, tap,
-  white, white_pixel,
+  black_pixel, clear_pixel, columns, eraser, finished, hard, in_columns, line, paint, pixel, pixels,
+  tap, white, white_pixel,
 }
 import ./scenes { Scene, width }
 
@@ -130,19 +130,12 @@ test "an empty selection protects the whole picture" {
   expect changed.is_empty() and pixels(canvas).all(byte => byte == 255)
 }
 
-fn finished(scene: Scene) -> List<u8> {
-  var canvas = scene.start()
-  _ = canvas.add(scene.samples)
-  _ = canvas.finish()
-  pixels(canvas)
-}
-
 test "an unselected pixel never changes, and one at 255 is as it'd be with no selection" (
   seed: u64,
 ) {
   scene = Scene.mixed(seed)
-  free = finished(Scene { ..scene, protection: scene.protection.unselected() })
-  for i, byte in finished(scene) {
+  free = pixels(finished(Scene { ..scene, protection: scene.protection.unselected() }))
+  for i, byte in pixels(finished(scene)) {
     allowed = scene.protection.allowed(i / 4 % width, i / 4 / width)
     expect allowed > 0 or byte == scene.picture[i]
     expect allowed < 255 or byte == free[i]

@@ -1,5 +1,5 @@
 import ../brush { Brush, Canvas, Color, Sample }
-import ./helpers { paint, pixel, pixels, red, white }
+import ./helpers { during_and_after, paint, pixel, pixels, red, white }
 import ./scenes { Scene }
 
 const finger = Brush { size: 20.0, flow: 0.0, smudge: 1.0 }
@@ -59,9 +59,7 @@ test "paint that's dragged over transparency gets thinner, and not darker" {
 
 test "lifting a dry finger moves no paint" (seed: u64) {
   scene = Scene(seed)
-  var canvas = Scene { ..scene, brush: Brush { ..scene.brush, flow: 0.0, smudge: 1.0 } }.start()
-  _ = canvas.add(scene.samples)
-  shown = pixels(canvas)
-  _ = canvas.finish()
-  expect pixels(canvas) == shown
+  brush = Brush { ..scene.brush, flow: 0.0, smudge: 1.0 }
+  (during, after) = during_and_after(Scene { ..scene, brush })
+  expect after == during
 }

@@ -1,5 +1,7 @@
 import ../brush { Brush, Canvas, Rect }
-import ./helpers { black_pixel, each_scene, eraser, hard, line, paint, pixel, pixels, red, white }
+import ./helpers {
+  black_pixel, each_scene, eraser, finished, hard, line, paint, pixel, pixels, red, white,
+}
 import ./scenes { height, width }
 
 const box = Rect { left: 30, top: 80, right: 171, bottom: 121 }
@@ -46,9 +48,7 @@ test "any stroke is undone and redone by the rectangles that it returned" (seed:
 
 test "any stroke is undone by the whole picture, though that covers what's protected" (seed: u64) {
   scene = each_scene(seed)
-  var canvas = scene.start()
-  _ = canvas.add(scene.samples)
-  _ = canvas.finish()
+  var canvas = finished(scene)
   _ = canvas.write(canvas.bounds(), scene.picture)
   expect pixels(canvas) == scene.picture
 }
