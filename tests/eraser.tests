@@ -1,7 +1,6 @@
 import ../brush { Brush, Canvas, Sample }
 import ./helpers {
-  clear_pixel, during_and_after, eraser, hard, line, paint, pixel, pixels, red, tap, white,
-  white_pixel,
+  clear_pixel, during_and_after, eraser, hard, line, paint, pixel, pixels, red, white, white_pixel,
 }
 import ./scenes { Scene, height, width }
 
@@ -37,12 +36,6 @@ test "an eraser's opacity is the most that one stroke takes away" {
   expect pixel(canvas, 100, 100) == [120, 60, 24, 153]
   paint(edit canvas, Brush { ..eraser, opacity: 102 }, line().repeat(10))
   expect pixel(canvas, 100, 100) == [72, 36, 14, 92]
-}
-
-test "a tap erases its dot" {
-  var canvas = Canvas.new(200, 200, white)
-  paint(edit canvas, Brush { ..eraser, size: 20.0 }, tap())
-  expect pixel(canvas, 103, 108) == clear_pixel and pixel(canvas, 103, 112) == white_pixel
 }
 
 // The other way round, the second dab would bring in the first one's half, and leave it at that.

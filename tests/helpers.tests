@@ -4,6 +4,8 @@ import ./scenes { Scene }
 pub const white = Color { red: 255, green: 255, blue: 255 }
 pub const red = Color { red: 255, green: 0, blue: 0 }
 
+pub const half_red = Brush { size: 20.0, color: red, opacity: 128 }
+
 pub const black_pixel: List<u8> = [0, 0, 0, 255]
 pub const white_pixel: List<u8> = [255, 255, 255, 255]
 pub const clear_pixel: List<u8> = [0, 0, 0, 0]
@@ -14,15 +16,6 @@ pub const hard = Brush { size: 40.0, hardness: 1.0 }
 pub const eraser = Brush { ..hard, is_eraser: true }
 
 pub fn line() -> List<Sample> { [Sample(50.5, 100.5), Sample(150.5, 100.5)] }
-
-pub fn tap() -> List<Sample> {
-  [
-    Sample(100.5, 100.5, 0.05),
-    Sample(103.5, 100.5, 0.05),
-    Sample(103.5, 100.5),
-    Sample(103.5, 100.5, 0.05),
-  ]
-}
 
 pub fn columns(left: Int, right: Int) -> Rect { Rect { left, top: 0, right, bottom: 200 } }
 

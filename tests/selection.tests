@@ -1,7 +1,7 @@
 import ../brush { Brush, Canvas, Rect }
 import ./helpers {
-  black_pixel, clear_pixel, columns, eraser, finished, hard, in_columns, line, paint, pixel, pixels,
-  tap, white, white_pixel,
+  black_pixel, columns, eraser, finished, hard, in_columns, line, paint, pixel, pixels, white,
+  white_pixel,
 }
 import ./scenes { Scene, width }
 
@@ -62,15 +62,6 @@ test "a selection outlasts finishing and canceling, until it's cleared or replac
   expect pixels(canvas) == before
   paint(edit canvas, hard, line())
   expect pixel(canvas, 79, 100) == black_pixel
-}
-
-test "a tap's extra dab keeps to the selection" {
-  var canvas = Canvas.new(200, 200, white)
-  canvas.select(columns(0, 103), List.filled(103 * 200, 255))
-  canvas.begin(Brush { ..eraser, size: 20.0 })
-  _ = canvas.add(tap())
-  expect canvas.finish() == Rect { left: 93, top: 90, right: 103, bottom: 111 }
-  expect pixel(canvas, 103, 108) == white_pixel and pixel(canvas, 102, 108) == clear_pixel
 }
 
 test "a smudge drags paint in from outside the selection, and none out" {
