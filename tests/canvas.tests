@@ -31,13 +31,6 @@ test "a buffer of the wrong size is refused" {
   expect numbered().refresh(right_column, edit short) fails :wrong_buffer_size
 }
 
-test "an area outside the canvas is refused" {
-  area = each(Rect { ..right_column, right: 4 }, Rect { ..right_column, bottom: 3 })
-  var screen = List.filled(24, u8(0))
-  expect numbered().read(area) fails :outside_canvas
-  expect numbered().refresh(area, edit screen) fails :outside_canvas
-}
-
 // An opaque picture is kept without its alphas, which mustn't show.
 test "a picture reads back as it was given, if it's opaque or one pixel short of that" {
   (count, is_opaque) = (each(1..70), each(true, false))

@@ -5,12 +5,26 @@ import ./helpers { black_pixel, columns, hard, line, paint, pixel, pixels, white
 
 fn rect(left: Int, top: Int, right: Int, bottom: Int) -> Rect { Rect { left, top, right, bottom } }
 
-test "a rectangle past the left or the top is refused, and changes nothing" {
-  area = each(rect(-1, 0, 1, 1), rect(0, -1, 1, 1), rect(-5, 5, -5, 5))
+// The last two have no pixels at all.
+test "a rectangle past any side is refused, and changes nothing" {
+  area = each(
+    rect(-1, 0, 1, 1),
+    rect(0, -1, 1, 1),
+    rect(199, 20, 201, 22),
+    rect(10, 199, 12, 201),
+    columns(195, 205),
+    rect(0, 191, 10, 201),
+    rect(-5, 5, -5, 5),
+    columns(201, 201),
+  )
+
   count = area.width() * area.height()
   var canvas = Canvas.new(200, 200, white)
   var screen = pixels(canvas)
-  canvas.select(columns(100, 200), List.filled(100 * 200, 255))
+  is_selected = each(false, true)
+  if is_selected {
+    canvas.select(columns(100, 200), List.filled(100 * 200, 255))
+  }
 
   expect canvas.write(area, black_pixel.repeat(count)) fails :outside_canvas
   expect canvas.select(area, List.filled(count, 255)) fails :outside_canvas
@@ -18,8 +32,18 @@ test "a rectangle past the left or the top is refused, and changes nothing" {
   expect canvas.refresh(area, edit screen) fails :outside_canvas
   expect pixels(canvas).all(byte => byte == 255) and screen.all(byte => byte == 255)
 
+  // The selection is as it was too.
   paint(edit canvas, hard, line())
-  expect pixel(canvas, 99, 100) == white_pixel and pixel(canvas, 100, 100) == black_pixel
+  expect pixel(canvas, 99, 100) == if is_selected { white_pixel } else { black_pixel }
+  expect pixel(canvas, 100, 100) == black_pixel
+}
+
+test "the right and the bottom each have their own limit, on a canvas that isn't square" {
+  canvas = Canvas.new(3, 2)
+  area = each(rect(2, 0, 4, 2), rect(2, 0, 3, 3))
+  var screen = pixels(canvas)
+  expect canvas.read(area) fails :outside_canvas
+  expect canvas.refresh(area, edit screen) fails :outside_canvas
 }
 
 test "the largest rectangle is refused before its bytes are counted, or room is made for them" {

@@ -89,17 +89,11 @@ test "a smudge carries paint across what's unselected, and leaves none there" {
   expect canvas.read(columns(60, 140)).all(byte => byte == 255)
 }
 
-test "a selection that doesn't fit is refused, and so is any change during a stroke" {
+test "a selection with too few or too many bytes is refused, and so is any change during a stroke" {
   var canvas = striped()
   square = Rect { left: 0, top: 0, right: 10, bottom: 10 }
   expect canvas.select(square, List.filled(99, 255)) fails :wrong_byte_count
   expect canvas.select(square, List.filled(101, 255)) fails :wrong_byte_count
-  expect canvas.select(columns(195, 205), List.filled(2000, 255)) fails :outside_canvas
-  expect canvas.select(
-    Rect { ..square, top: 191, bottom: 201 },
-    List.filled(100, 255),
-  ) fails :outside_canvas
-  expect canvas.select(columns(201, 201), []) fails :outside_canvas
 
   canvas.begin(hard)
   _ = canvas.add(line())

@@ -50,14 +50,11 @@ test "a smudge drags written pixels like loaded ones, and canceling it leaves th
   expect pixels(canvas) == pixels(loaded)
 }
 
-test "a patch that doesn't fit its rectangle or the canvas is refused, and changes nothing" {
+test "a patch that doesn't fit its rectangle is refused, and changes nothing" {
   var canvas = Canvas.new(200, 200, white)
   expect canvas.write(square, patch[..15]) fails :wrong_byte_count
   expect canvas.write(square, patch + [0]) fails :wrong_byte_count
   expect canvas.write(Rect.empty(), patch) fails :wrong_byte_count
-  expect canvas.write(Rect { ..square, left: 199, right: 201 }, patch) fails :outside_canvas
-  expect canvas.write(Rect { ..square, top: 199, bottom: 201 }, patch) fails :outside_canvas
-  expect canvas.write(columns(201, 201), []) fails :outside_canvas
   expect pixels(canvas).all(byte => byte == 255)
 }
 
