@@ -1,4 +1,7 @@
+import random
 import ../brush { Canvas, Color, Rect }
+import ./helpers { each_scene, pixels, unfinished }
+import ./scenes { width }
 
 // Three pixels by two, whose bytes count up from 0.
 fn numbered() -> Canvas {
@@ -38,4 +41,20 @@ test "a picture reads back as it was given, if it's opaque or one pixel short of
   if not is_opaque { bytes[bytes.size - 1] = 254 }
   canvas = Canvas.from_premultiplied(count, 1, bytes)
   expect canvas.read(canvas.bounds()) == bytes
+}
+
+test "any area reads the same as that part of the whole" (seed: u64) {
+  scene = each_scene(seed)
+  canvas = unfinished(scene)
+  var rng = random.new(seed)
+  (left, top) = (rng.below(130), rng.below(70))
+  area = canvas.bounds().clip(left, top, left + 1 + rng.below(100), top + 1 + rng.below(70))
+
+  whole = pixels(canvas)
+  var expected = List<u8>()
+  for y in area.top..area.bottom {
+    expected.extend(whole[(y * width + area.left) * 4..(y * width + area.right) * 4])
+  }
+
+  expect canvas.read(area) == expected
 }

@@ -1,4 +1,4 @@
-// Paths that end where a dab is due, where rounding decides which side of it they're on.
+// Dotted lines. Most end where a dab is due, so that rounding decides which side of it they're on.
 
 import math { tau }
 import random

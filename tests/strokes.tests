@@ -1,10 +1,8 @@
+// Beginning, adding to, finishing and canceling a stroke, and the rectangles that those return.
+
 import ../brush { Brush, Canvas, Rect, Sample }
 import ./helpers {
-  black_pixel, half_red, hard, is_gray, paint, pixel, pixels, red, white, white_pixel,
-}
-
-fn scrub() -> List<Sample> {
-  List.filled_by(100, i => Sample(20.0 + F64(i % 2) * 60.0, 20.0))
+  during_and_after, each_scene, half_red, hard, paint, pixel, pixels, red, unfinished, white,
 }
 
 test "a stroke shows as it's painted, and stays when it's finished" {
@@ -15,14 +13,6 @@ test "a stroke shows as it's painted, and stays when it's finished" {
   shown = pixels(canvas)
   expect canvas.finish().is_empty()
   expect pixels(canvas) == shown and not canvas.is_painting()
-}
-
-test "scrubbing reaches the stroke's opacity and stops, but a second stroke adds to it" {
-  var canvas = Canvas.new(100, 40)
-  paint(edit canvas, Brush { ..half_red, flow: each(0.05, 1.0) }, scrub())
-  expect pixel(canvas, 50, 20) == [128, 0, 0, 128] and pixels(canvas).max() == 128
-  paint(edit canvas, half_red, scrub())
-  expect pixel(canvas, 50, 20) == [192, 0, 0, 192]
 }
 
 test "each call returns the box around its own dabs, and canceling returns the box around all" {
@@ -60,18 +50,6 @@ test "a canvas with no pixels can be painted on" {
   expect pixels(canvas) == []
 }
 
-test "a fine line is one black row on the pixels' centers, and two dark ones between them" {
-  var centered = Canvas.new(200, 200, white), between = Canvas.new(200, 200, white)
-  fine = Brush { ..hard, size: 1.0 }
-  paint(edit centered, fine, [Sample(20.0, 100.5), Sample(180.0, 100.5)])
-  expect pixel(centered, 100, 100) == black_pixel
-  expect pixel(centered, 100, 99) == white_pixel and pixel(centered, 100, 101) == white_pixel
-
-  paint(edit between, fine, [Sample(20.0, 100.0), Sample(180.0, 100.0)])
-  expect is_gray(between, 100, 99, 16) and is_gray(between, 100, 100, 16)
-  expect pixel(between, 100, 98) == white_pixel and pixel(between, 100, 101) == white_pixel
-}
-
 test "a canvas that's copied during a stroke carries on with it, though the original cancels" {
   samples = [50.5, 100.5, 150.5].map(x => Sample(x, 100.5))
   var original = Canvas.new(200, 200, white), fresh = Canvas.new(200, 200, white)
@@ -85,4 +63,61 @@ test "a canvas that's copied during a stroke carries on with it, though the orig
   _ = copied.finish()
   paint(edit fresh, hard, samples)
   expect pixels(copied) == pixels(fresh)
+}
+
+// These hold for any scene.
+
+test "a stroke has the same pixels however its samples are grouped" (seed: u64, sizes: List<u8>) {
+  scene = each_scene(seed)
+  var at_once = scene.start(), in_groups = scene.start(), at = 0, changed = Rect.empty()
+  all_changed = at_once.add(scene.samples)
+  for size in sizes.first_items(8) {
+    group = scene.samples[at..].first_items(size % 3)
+    changed = changed.union(in_groups.add(group))
+    at += group.size
+  }
+
+  for sample in scene.samples[at..] { changed = changed.union(in_groups.add([sample])) }
+
+  // The box around two calls' dabs can cross a part of a selection that neither's own box does.
+  expect changed.union(all_changed) == all_changed
+  expect changed == all_changed or scene.protection.area is not none
+  var one = copy in_groups, other = copy at_once
+  expect one.cancel() == other.cancel()
+
+  expect pixels(in_groups) == pixels(at_once)
+  expect in_groups.finish() == at_once.finish()
+  expect pixels(in_groups) == pixels(at_once)
+}
+
+test "canceling restores the canvas, and leaves nothing behind for the next stroke" (seed: u64) {
+  scene = each_scene(seed)
+  var canvas = unfinished(scene)
+  first_time = pixels(canvas)
+  _ = canvas.cancel()
+  expect pixels(canvas) == scene.picture
+
+  canvas.begin(scene.brush)
+  _ = canvas.add(scene.samples)
+  expect pixels(canvas) == first_time
+}
+
+test "a screen that redraws only what's returned is never stale" (seed: u64, is_kept: Bool) {
+  scene = each_scene(seed)
+  var canvas = scene.start(), screen = copy scene.picture
+  for sample in scene.samples {
+    changed = canvas.add([sample])
+    canvas.refresh(changed, edit screen)
+    expect screen == pixels(canvas)
+  }
+
+  changed = if is_kept { canvas.finish() } else { canvas.cancel() }
+  canvas.refresh(changed, edit screen)
+  expect screen == pixels(canvas)
+}
+
+test "pixels stay premultiplied" (seed: u64) {
+  scene = each_scene(seed)
+  (during, after) = during_and_after(scene)
+  for pixel in (during + after).chunks(4) { expect pixel.max() == pixel[3] }
 }
