@@ -306,7 +306,7 @@ pub fn press(brush: Brush, samples: [Sample], firmest: Sample) -> F64 {
 
     while planner.step_toward(sample) is some(dab) {
       invariant identical(planner.brush(), brush) and planner.has_followed(samples[..i], most)
-      invariant i > 0 or planner.has_only_landed(sample)
+      invariant i > 0 or identical(planner, Planner.new(brush)) or most >= sample.pressure
 
       most = max(most, dab.pressure)
     }

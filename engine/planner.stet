@@ -35,17 +35,21 @@ pub inline fn Planner.step_toward(edit self, target: Sample) -> Sample? {
   claim identical(@brush(), (old self).brush())
   claim if result is not none { @steps_left(target) < (old self).steps_left(target) }
 
-  is_landing = @spacer.pen is none
   if @spacer.step_toward(target) is some(dab) {
     @line_end.note_dab()
-    if is_landing { @tap.note_landing(dab) } else { @tap.note_dab(dab) }
+    @tap.note_dab(dab)
     return dab
   }
 
-  if @reached is some(previous) { @traveled += distance(previous, target) }
+  if @reached is some(previous) {
+    @traveled += distance(previous, target)
+    @tap.note_sample(target)
+  } else {
+    @tap.note_landing(target)
+  }
+
   @reached = target
   @line_end.note_sample(target, @spacer, @traveled)
-  @tap.note_sample(target)
   none
 }
 

@@ -19,10 +19,13 @@ pub type Tap {
 
 pub fn Tap.new() -> Tap { Tap {} }
 
-pub inline fn Tap.note_landing(edit self, pen: Sample) { @most_pressure = pen.pressure }
+// Notes the first sample, and forgets the dab that it got.
+pub inline fn Tap.note_landing(edit self, sample: Sample) {
+  self = Tap { most_pressure: sample.pressure }
+}
 
 pub inline fn Tap.note_dab(edit self, dab: Sample) {
-  @most_stamped = max(@most_stamped, dab.pressure)
+  if dab.pressure > @most_stamped { @most_stamped = dab.pressure }
 }
 
 pub inline fn Tap.note_sample(edit self, sample: Sample) {

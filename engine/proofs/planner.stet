@@ -23,7 +23,6 @@ pub spec fn path_length(samples: [Sample]) -> F64 {
 pub spec fn Planner.has_followed(self, samples: [Sample], most: F64) -> Bool {
   identical(@reached, samples.last())
     and identical(@traveled, path_length(samples))
-    and (samples.is_empty() or @spacer.pen is not none)
     and (every sample in samples { sample.pressure <= @tap.most_pressure })
     and (samples.is_empty() or any sample in samples { sample.pressure == @tap.most_pressure })
     and 0.0 <= @tap.most_stamped <= most
@@ -32,11 +31,6 @@ pub spec fn Planner.has_followed(self, samples: [Sample], most: F64) -> Bool {
     } else {
       @tap.most_pressure <= most
     }
-}
-
-// Whether it has at most stamped the dab that the pen lands with.
-pub spec fn Planner.has_only_landed(self, first: Sample) -> Bool {
-  @tap.firmest is none and (@spacer.pen is none or @tap.most_pressure == first.pressure)
 }
 
 // At the end of a short press, a dab has had nearly its firmest pressure, or one is still to come.
