@@ -1,14 +1,19 @@
 # brush
 
-A Stet package that turns stylus samples into painted strokes. It stamps soft dabs along the pen's
-path, spaced by distance and placed between pixels, with pressure, tilt, paper grain, smudging and a
-ceiling on each stroke's opacity. Any brush can erase, and a selection and an alpha lock protect
-parts of the picture. Any part can be read and written back, to undo or to paste.
+This Stet package is the brush engine for a painting program. You give it a stylus's samples as they
+arrive, and it paints the stroke and tells you which rectangle to redraw.
 
-Add it to your program with `stet add PATH_TO_THIS_FOLDER paint/brush`, and then:
+It paints by stamping a small soft shape, called a dab, many times along the pen's path. Dabs follow
+the pen's pressure and tilt, and can show the paper's grain or smudge what's under them. Any brush
+can erase, a selection and an alpha lock protect parts of the picture, and you can read and write
+pixels to undo or to paste.
+
+## Painting a stroke
+Add the package to your program with `stet add PATH_TO_THIS_FOLDER paint/brush`. Then put this in
+src/main.stet, and run it with `stet run src/main.stet`.
 
 ```stet
-import paint/brush { Brush, Canvas, Color, Sample }
+import paint/brush { Brush, Canvas, Color, Rect, Sample }
 
 fn main() {
   var canvas = Canvas.new(640, 480, Color { red: 255, green: 255, blue: 255 })
@@ -22,18 +27,28 @@ fn main() {
   canvas.refresh(changed, edit screen)
   Console.print("redrew {changed.width()} by {changed.height()} pixels")
 
-  // The pen lifts. To throw the stroke away instead, call cancel.
+  // The pen lifts, which can stamp a last dab. To throw the stroke away instead, call cancel.
   last = canvas.finish()
   canvas.refresh(last, edit screen)
+
+  middle = canvas.read(Rect { left: 140, top: 110, right: 141, bottom: 111 })
+  Console.print("the middle of the stroke is {middle.map(byte => Int(byte))}")
 }
 ```
 
-demo/main.stet paints a sheet of ink, airbrush, chalk, marker and smudge strokes, with a selection,
-an eraser and the alpha lock in its last row. It's a good place to start.
-`stet build demo/main.stet -o tmp/demo && tmp/demo` writes it to strokes.bmp.
+It prints:
+
+```text
+redrew 93 by 34 pixels
+the middle of the stroke is [216, 103, 103, 255]
+```
+
+For more, read demo/main.stet, which paints a sheet of ink, airbrush, chalk, marker, smudge and
+eraser strokes. `stet build demo/main.stet -o tmp/demo && tmp/demo` writes it to strokes.bmp.
 
 ## Calls
-Pixels go in and out as rows of RGBA bytes, from the top down, with premultiplied alpha.
+Pixels go in and out as rows of RGBA bytes, from the top down, with premultiplied alpha. A call that
+fails changes nothing.
 
 | Call | What it does |
 |-|-|
@@ -45,16 +60,21 @@ Pixels go in and out as rows of RGBA bytes, from the top down, with premultiplie
 | `finish()`, `cancel()` | Keep it or throw it away, and return the rectangle that changed. |
 | `read(area)` | Returns an area's pixels, with the current stroke showing. |
 | `refresh(area, edit screen)` | Writes them into your own buffer of the canvas's size. |
-| `write(area, bytes)` | Replaces an area's pixels, and returns the rectangle to redraw. |
+| `write(area, bytes)` | Replaces an area's pixels, and returns that area to redraw. |
 | `select(area, bytes)`, `clear_selection()` | Confine strokes to a selection, or free them. |
 | `set_alpha_lock(is_on)`, `is_alpha_locked()` | Keep every pixel's alpha as it is, or ask whether that's on. |
 
-| Brush setting | Default | Meaning |
+An area is a `Rect`. A call fails with `outside_canvas` if its area reaches past any side of the
+canvas, even if it's empty. To use the part that's inside, take
+`canvas.bounds().clip(left, top, right, bottom)`, and cut your bytes to match.
+
+## Brushes
+| Setting | Default | Meaning |
 |-|-|-|
 | `size` | | A dab's diameter in pixels, at full pressure |
 | `color` | black | The paint |
 | `opacity` | 255 | The ceiling for the whole stroke, from 0 to 255 |
-| `spacing` | 0.1 | The distance between dabs, in diameters at the current pressure |
+| `spacing` | 0.1 | The distance between dabs, in diameters at the current pressure. It's never less than a quarter of a pixel |
 | `hardness` | 0.5 | How much of a dab's radius is solid, from 0 to 1 like the next five |
 | `flow` | 1 | How much paint one dab lays down |
 | `grain` | 0 | How much the paper shows. Pressing harder fills its hollows |
@@ -64,265 +84,205 @@ Pixels go in and out as rows of RGBA bytes, from the top down, with premultiplie
 | `tilt_stretch` | 0 | How many diameters longer a dab gets as the pen leans from upright to flat |
 | `is_eraser` | false | Whether its paint is transparency, in place of its color |
 
-A setting that's out of range panics, so check a user's input first, with `Fraction.of(x)`,
-`Diameter.of(x)`, `Spacing.of(x)` or `Stretch.of(x)`. Positions and sizes go up to a million pixels.
+Tilts mean what a browser's `tiltX` and `tiltY` do, so you can pass those on. A dab is stretched the
+way that the pen leans.
 
-A `Rect`'s edges may be anywhere from minus a million to a million, which `Position.of(n)` checks.
-Making one panics if they're further out, or the wrong way round. `read`, `refresh`, `write` and
-`select` fail with `outside_canvas` if it reaches past any side of the canvas, even if it's empty.
-To use the part that's inside, take `canvas.bounds().clip(left, top, right, bottom)`, and cut its
-bytes to match. A canvas's width and height go from 0 to a million, which `Extent.of(n)` checks.
+A wide `spacing` draws separate dots, and a line that's a whole number of gaps long ends with one.
+
+A tap is a stroke whose path is shorter than the brush is wide at its firmest sample. A pen lands
+lightly, so a tap's dabs can all miss that pressure, and `finish` then stamps a dot there.
 
 ## Erasing and protecting
-These three work together, and with every brush setting.
+An eraser, a selection and the alpha lock work together, and with every brush setting.
 
 ```stet
-// Erase at most half, with a soft edge.
-canvas.begin(Brush { size: 40.0, is_eraser: true, opacity: 128 })
-_ = canvas.add(samples)
-_ = canvas.finish()
+import paint/brush { Brush, Canvas, Color, Rect, Sample }
 
-// From now on, paint only in this square, and only where there's paint already.
-square = Rect { left: 100, top: 100, right: 200, bottom: 200 }
-canvas.select(square, List.filled(square.width() * square.height(), 255))
-canvas.set_alpha_lock(true)
+fn main() {
+  var canvas = Canvas.new(200, 200, Color { red: 255, green: 255, blue: 255 })
+  line = [Sample(20.0, 100.0), Sample(180.0, 100.0)]
+
+  // Erase at most half.
+  canvas.begin(Brush { size: 40.0, is_eraser: true, opacity: 128 })
+  _ = canvas.add(line)
+  _ = canvas.finish()
+
+  // From now on, paint only in the right half, and keep every pixel's alpha.
+  half = Rect { left: 100, top: 0, right: 200, bottom: 200 }
+  canvas.select(half, List.filled(half.width() * half.height(), 255))
+  canvas.set_alpha_lock(true)
+
+  canvas.begin(Brush { size: 40.0, color: Color { red: 255, green: 0, blue: 0 } })
+  _ = canvas.add(line)
+  _ = canvas.finish()
+
+  for x in [50, 150] {
+    pixel = canvas.read(Rect { left: x, top: 100, right: x + 1, bottom: 101 })
+    Console.print("column {x} is {pixel.map(byte => Int(byte))}")
+  }
+}
 ```
 
-**An eraser** paints (0, 0, 0, 0), and its opacity is the most that one stroke takes away. If it
-smudges, each dab drags first and then erases. It works on opaque canvases too.
+It prints:
+
+```text
+column 50 is [127, 127, 127, 127]
+column 150 is [127, 0, 0, 127]
+```
+
+**An eraser** paints (0, 0, 0, 0), even on an opaque canvas. Its opacity is the most that one stroke
+takes away.
 
 **A selection** is a rectangle, with a byte for each of its pixels, row by row. That byte scales the
 stroke's opacity there: 255 paints as with no selection, 128 allows about half, and 0 protects the
 pixel. Everything outside the rectangle counts as 0, so an empty one protects the whole picture.
-The stroke is otherwise worked out as if there were no selection, and a smudge can drag paint in
-from outside. A stroke's rectangles are cut to the selection's. `select` fails with a
-`SelectionError` if the rectangle reaches outside the canvas or the count of bytes is wrong.
+`select` fails with `wrong_byte_count` if there isn't one byte for each pixel.
 
-**The alpha lock** makes paint, and whatever is dragged, change only a pixel's color. With alphas as
-fractions, each color byte moves toward this, with the dab's usual strength:
+**The alpha lock** lets paint and smudges change only a pixel's color. So transparent pixels stay
+transparent, and an eraser takes nothing away.
 
-    laid byte × pixel's alpha + pixel's byte × (1 − laid alpha)
-
-So transparent pixels stay transparent, dragging transparency changes nothing, and an eraser takes
-nothing away.
-
-A new canvas has no selection, and its lock is off. Both last until you change them. During a stroke
-that fails with `StrokeError.already_painting`, and a call that fails changes nothing.
+A new canvas has no selection, and its lock is off. Both last until you change them, which fails
+with `already_painting` during a stroke.
 
 ## Writing and undoing
-`write` takes a rectangle and its pixels, as `read` gives them. They replace what was there, alphas
-included, with no blending, and aren't checked for being premultiplied. It returns the rectangle
-that it was given. A write is all or nothing, and these are all the reasons for refusing one, in the
-order that they're tested:
+`write` takes a rectangle and a patch of pixels, as `read` gives them. They replace what was there,
+alphas included, with no blending, even where a pixel is only partly selected. The patch may cover
+what's protected, so long as it leaves those bytes as they are. These are all the reasons for
+refusing a write, in the order that they're tested:
 
 | Reason | When |
 |-|-|
 | `StrokeError.already_painting` | A stroke is in progress. |
-| `WriteError.outside_canvas` | The rectangle reaches outside the canvas, even if it's empty. |
+| `WriteError.outside_canvas` | The rectangle reaches outside the canvas. |
 | `WriteError.wrong_byte_count` | There aren't exactly four bytes for each of its pixels. |
 | `WriteError.protected` | It would change a byte of an unselected pixel, or an alpha while that's locked. |
 
-A patch may cover what's protected, so long as it leaves those bytes as they are. A partly selected
-pixel is replaced whole.
-
 The canvas keeps no history. To undo a stroke, write back what was there before it. You only learn
-where a stroke has been as it's painted, so keep a second canvas one stroke behind, and read that:
+where a stroke has been as it's painted, so keep a second canvas one stroke behind, and read that.
 
 ```stet
-// Once, when the picture is opened.
-var behind = copy canvas
+import paint/brush { Brush, Canvas, Color, Rect, Sample }
 
-// Add up the stroke's rectangles, and include finish's, since it can stamp a last dab.
-var area = Rect.empty()
-canvas.begin(brush)
-for samples in frames { area = area.union(canvas.add(samples)) }
-area = area.union(canvas.finish())
+fn main() {
+  var canvas = Canvas.new(200, 200, Color { red: 255, green: 255, blue: 255 })
+  var behind = copy canvas
 
-// Keep these two in your history, with the area.
-(before, after) = (behind.read(area), canvas.read(area))
-_ = behind.write(area, after)
+  // Add up the stroke's rectangles, and include finish's, since it can stamp a last dab.
+  var area = Rect.empty()
+  canvas.begin(Brush { size: 40.0 })
+  for x in [50.0, 100.0, 150.0] { area = area.union(canvas.add([Sample(x, 100.0)])) }
+  area = area.union(canvas.finish())
 
-// Undo. To redo, do the same with `after`.
-changed = canvas.write(area, before)
-canvas.refresh(changed, edit screen)
-_ = behind.write(area, before)
+  // Keep these two in your history, with the area.
+  (before, after) = (behind.read(area), canvas.read(area))
+  _ = behind.write(area, after)
+
+  middle = Rect { left: 100, top: 100, right: 101, bottom: 101 }
+  Console.print("once it's painted, the middle's red is {canvas.read(middle)[0]}")
+
+  // Undo, and redraw the rectangle that's returned. To redo, do the same with `after`.
+  _ = canvas.write(area, before)
+  _ = behind.write(area, before)
+  Console.print("once it's undone, it's {canvas.read(middle)[0]}")
+}
 ```
 
-Make the copy before you select or lock anything, and give it each patch that you write. Undoing a
-stroke is never refused under the selection and the lock that it was painted with. If they've
-changed since, it may be, so clear them for the write and then set them again.
+It prints:
 
-## Tilt
-Tilts mean what a browser's `tiltX` and `tiltY` do, so you can pass those on. Seen from above, the
-pen points along (tan `tilt_x`, tan `tilt_y`), and its lean from upright is the arctangent of that
-vector's length. A dab is stretched along the pen, evenly with the lean.
+```text
+once it's painted, the middle's red is 0
+once it's undone, it's 255
+```
 
-If just one tilt is 90 or -90, the pen lies flat along that axis. If both are, it lies flat along
-the diagonal that their signs give. Each tilt changes steadily between samples.
-
-A dab that's less than a pixel wide is drawn a pixel wide, but keeps its true length, or one pixel
-if that's more. It's fainter by its true area over its drawn area, so a nib tapers to a point.
-
-## Dotted lines
-A wide `spacing` draws separate dots, and a line that's a whole number of gaps long ends with one.
-If the path ends within a millionth of a pixel of where a dab is due, the finished stroke has that
-dab, just once. If it ends a thousandth of a pixel short, it doesn't. That dab may only appear at
-`finish`, so redraw the rectangle that it returns.
-
-## Taps
-A nib lands lightly and slides, so dabs that are spaced by distance can miss a tap's pressure.
-`finish` stamps one more dab, at the first of the stroke's firmest samples, when all of these hold:
-- The whole path is shorter than the brush's diameter at that sample, or than one pixel if that's
-  more.
-- That sample is firmer than the first, and the brush doesn't ignore pressure: its `pressure_size`,
-  `pressure_flow` or `grain` is above 0.
-- No dab after the stroke's first had at least nine tenths of that sample's pressure.
-
-That dab lays paint like any other, but drags nothing.
-
-No rule can always tell a tap from a line, and this one goes by the length of the path. A tap that
-skids its dot's width or more, even by shaking in one place, counts as a line and can still leave a
-speck. A flick that's shorter than that counts as a tap, and can get a dot.
+Make the copy before you select or lock anything, and give it each patch that you write. An undo may
+be refused if the selection or the lock has changed since its stroke, so clear them for the write
+and then set them again.
 
 ## Limits
+- Positions and sizes go up to a million pixels. A canvas's width and height go from 0 to a million,
+  and a `Rect`'s edges from minus a million to a million.
+- A brush setting, a canvas size or a `Rect` that's out of range panics, and so does a `Rect` whose
+  edges are the wrong way round. Check a user's input first, with `Fraction.of(x)`,
+  `Diameter.of(x)`, `Spacing.of(x)`, `Stretch.of(x)`, `Extent.of(n)` or `Position.of(n)`.
 - Each stroke is rounded to bytes, so repeated faint ones stop short. An eraser at 5% leaves white
   at (9, 9, 9, 9), however often it's used.
 - Dabs build up at a line's edge, so a fine line's weight varies by up to a pixel with where it
   falls between pixels. A lower flow evens it.
 - Pressing without moving stamps nothing, except in a tap.
+- A tap that skids its dot's width or more, even by shaking in one place, counts as a line and can
+  leave only a speck. A flick that's shorter than that counts as a tap, and can get a dot.
 - A little grain hardly shows under a firm pen, since overlapping dabs fill the paper's hollows.
 
-## Speed
-bench/sitting.stet paints 2,240 mixed strokes on a 4K picture, which is 13 minutes with the pen down,
-and redraws what changed 60 times for each second of that. These are the seconds that it takes on a
-Xeon server with AVX-512. With AVX2 they're about a fifth more.
+## Speed and memory
+On a Xeon server, a frame of a 2,000-pixel brush on a 4K canvas takes about 0.7 ms with four cores,
+or 1.3 if it smudges, of the 16.7 that there are at 60 Hz. With an eraser, a selection or the lock,
+the worst frame takes about 5 ms, or 12 on one core. Finishing such a smudge takes about 13 ms. A
+long, thin nib costs more: one of 2 by 2,000 pixels takes about 10 ms a frame, and falls behind if
+it smudges. Writing a whole 4K picture takes 5 to 9 ms.
 
-| Strokes | Width in pixels | Four cores | One core |
-|-|-|-|-|
-| 2,000 lines | 2 to 24 | 0.7 | 0.7 |
-| 200 broad strokes | 60 to 300 | 0.6 | 1.1 |
-| 20 washes | 1,000 to 2,000 | 0.6 | 2.3 |
-| 20 smudges | 100 to 2,000 | 1.2 | 3.4 |
-| All | | 3.2 | 7.6 |
+Large calls are shared among the cores, which `STET_CORES` or your program's `cores.at_most` limits.
+To time your own machine, build and run bench/main.stet or bench/sitting.stet.
 
-bench/main.stet times single frames. With a 2,000-pixel brush on four cores, one averages 0.7 ms, or
-1.3 if it smudges, of the 16.7 that there are at 60 Hz. Finishing such a smudge takes about 13 ms.
-Dabs are spaced by their width, so a long, thin nib costs more. One of 2 by 2,000 pixels takes about
-10 ms a frame, and falls behind if it smudges.
+A canvas takes 4 bytes a pixel, or 3 while it's opaque. A stroke takes 2 more where it has been, or
+up to 8 if it smudges, and a selection takes 1 for each pixel of its rectangle. An opaque canvas
+grows to 4 when it's first erased with the lock off, or given a patch that isn't opaque. That call
+pauses for 10 to 40 ms at 4K, and holds both copies while it does.
 
-It also times the 2,000-pixel brush with each mix of the three, on a canvas that has alphas and is
-all selected. These are the milliseconds for an average frame. Erasing costs no more than painting,
-and the worst frame of any mix takes about 5 ms on four cores, or 12 on one. When the server is
-busy, all of these are up to two thirds more.
-
-| | Four cores | Smudging | One core | Smudging |
-|-|-|-|-|-|
-| Nothing protected | 0.4 | 1.1 | 1.7 | 3.2 |
-| A selection | 0.5 | 1.4 | 2.1 | 3.9 |
-| The alpha lock | 0.5 | 1.5 | 1.8 | 5.2 |
-| Both | 0.6 | 1.6 | 2.1 | 5.2 |
-
-A call with enough to do shares it among the cores, and `STET_CORES` or your program's
-`cores.at_most` limits those. The benchmarks don't wait between frames. A real program's threads
-would fall asleep there, so expect frames of under 0.1 ms to take their time for one core.
-
-A canvas takes 4 bytes a pixel, or 3 if it starts out opaque. A stroke takes 2 more, but only in the
-pieces of 64 by 16 pixels that it has reached. A smudge takes twice what the canvas does, in runs
-of 64 pixels. Each also has an index that spans the gaps between the places that it has been, at
-about 2% of what paint there would take.
-
-An opaque canvas grows to 4 bytes a pixel when an eraser's stroke is first finished on it, unless
-its alpha is locked. That `finish` pauses for 10 to 40 ms at 4K, and holds both copies while it
-does. An eraser that smudges takes 8 bytes a pixel where it has been, even before then.
-
-A write's time follows its patch, and it takes no memory. One of 16 by 16 pixels takes under a
-microsecond, and a whole 4K picture about 5 ms, or 9 with a selection or the lock, on one core. The
-first patch that isn't all opaque makes an opaque canvas grow, with the same pause as an eraser.
-
-A selection takes a byte for each pixel of its rectangle. `select` copies it once, and strokes share
-that copy. It doesn't make a stroke cheaper, since dabs are stamped outside it too. The lock takes
-no memory.
-
-## What's proved and what's tested
-These are proved for any brush, picture and samples, with any mix of an eraser, a selection and the
-alpha lock. The rules that span several calls are stated in proved.stet.
+## What's proved
+These hold for any picture and samples, and with any mix of an eraser, a selection and the alpha
+lock. They're stated in the claims of brush.stet, engine/ and proved.stet.
 - **Grouping.** A stroke has the same pixels however its samples are grouped into calls, both while
   it's being painted and once it's finished.
-- **The ceiling.** However long a stroke is, a byte only moves toward the brush's color, and at most
-  the opacity's share of the way there, rounded to the nearest byte. The selection scales that
-  opacity. An eraser's color is transparency, and under the lock, a color is scaled by the pixel's
-  alpha. For a brush that smudges, it's only proved that a byte moves at most that share of the way
-  to 0 or to 255.
+- **The ceiling.** However long a stroke is, it moves a byte at most its opacity's share of the way
+  to 0 or to 255, rounded to the nearest byte. The selection scales that share. If the brush doesn't
+  smudge, the byte only moves toward the paint, by at most that share of the way there.
 - **Protection.** No stroke or write changes a byte of an unselected pixel, or an alpha while it's
-  locked.
-- **An eraser that doesn't smudge** never raises a byte, and changes none while the alpha is locked.
-- **Canceling** leaves exactly the canvas that there was.
-- **Writing.** Either a write is refused and changes nothing, or its rectangle reads as it was given
-  and no other pixel changes.
-- **Undoing.** What was read just before a stroke can always be written back just after it. If that
-  covers all the rectangles that the stroke returned, the whole picture is then as it was.
-- **Rectangles.** A screen that redraws only the returned rectangles is never stale. A write returns
-  the one that it was given, and a stroke's stay inside the selection's. That a stroke's are no
-  larger than the box around its dabs is only tested.
-- **Taps.** If the brush doesn't ignore pressure, and the path is shorter than its diameter at the
-  firmest sample or than one pixel, the engine plans a dab with at least nine tenths of that
-  sample's pressure. The rest is only tested: that `finish` paints the extra dab, where it goes,
-  that it drags nothing, and that other strokes get none.
-- **Spacing.** Dabs lie on the pen's path, have the pen's pressure there, and none is left out. Each
-  is the spacing times its own diameter along the path from the last, or a quarter of a pixel if
-  that's more. The first dab and those that `finish` stamps are the exceptions. Rounding may change
-  a gap by 0.00001 pixels, plus 1e-11 of the gap at full pressure.
-- **A line's last dot.** If the pen lifts a millionth of a pixel or less before its next dab is due,
-  the engine plans a last one, and that's never due a thousandth or more from there. This is for
-  brushes whose gap is at most a million pixels. The rest is only tested: that `finish` paints the
-  dab, where it goes, and that rounding doesn't add up to lose it along a whole line.
-- **Shortcuts.** If the brush doesn't smudge, the work that's skipped for speed changes no pixel.
-  Each is as if every dab had been worked out for it alone.
-- **A smudging dab** changes nothing outside its box. What it does inside is only tested.
+  locked. Selecting and locking set what they're given and change no pixel, and no stroke or write
+  changes what they set.
+- **Erasing.** An eraser that doesn't smudge never raises a byte, and changes none under the lock.
+- **Canceling.** A canceled stroke leaves exactly the canvas that there was.
 - **Reading.** `read` and `refresh` give an area's pixels, and `refresh` leaves the rest of the
   screen alone. A loaded picture reads back as it was given.
-- **Selecting and locking** set what they're given and change no pixel. No stroke or write changes
-  what they set.
+- **Writing.** Either a write is refused and changes nothing, or its rectangle reads as it was given
+  and no other pixel changes.
+- **Undoing.** What was read just before a stroke can be written back just after it. If that covers
+  all the rectangles that the stroke returned, the whole picture is then as it was.
+- **Redrawing.** A screen that redraws only the returned rectangles is never stale. A write returns
+  the one that it was given, and a stroke's stay inside the selection's.
+- **Spacing.** Until the pen lifts, each dab after the first is on the pen's path, one gap from the
+  one before, to within rounding. It has the pen's pressure there, and none is left out.
+- **Dots.** The engine plans a dab with at least nine tenths of a tap's firmest pressure, if the
+  brush responds to pressure. For gaps of up to a million pixels, it plans a line's last dot if the
+  pen lifts within a millionth of a pixel of it, and never one that's due a thousandth away.
+- **Shortcuts.** If a brush doesn't smudge, the work that's skipped for speed changes no pixel. A
+  dab that smudges changes nothing outside its box.
 - **Refusals.** `begin`, `add`, `finish` and `cancel` fail just when they're called out of order.
-  `write`, `select`, `clear_selection` and `set_alpha_lock` fail just when this page says, and then
-  change nothing. Between strokes, `write`, `select`, `read` and `refresh` all refuse a rectangle
-  that's past any side as outside the canvas. Their other reasons are only tested.
-- **No panics or endless loops.** Painting, reading, writing, selecting and locking always end. They
-  can't panic, and nor can making a canvas, apart from the check on leaning dabs below. Memory can
-  still run out, and a brush setting, a `Rect` or a canvas size that's out of range panics before
-  the call starts. `stet add` counts some run-time checks as unproved, since it doesn't use these
-  proofs.
+  Writing, selecting and locking fail just when this page says, and then change nothing. Between
+  strokes, an area that's past any side is always refused as outside the canvas.
+- **No panics or endless loops.** Painting, reading, writing, selecting and locking always end.
+  Given enough memory, the only panic in those or in making a canvas is the check on leaning dabs
+  below. `stet add` counts some other checks as unproved, since it doesn't use these proofs.
 
-The proofs stop at three places:
-- They don't say that a dab looks right. They take its place, shape, tilt, color, flow and grain
-  from the engine's own formulas, so they'd hold for a dab that painted the wrong thing, or nothing.
-  The same goes for the distance between two samples, and for the box of a dab whose rim lies on a
-  line of pixel centers, as a mouse's often do.
-- They can't follow `tan`, `hypot` or `atan`. So each leaning dab's direction and stretch are
-  checked as it's made, and `add` or `finish` would panic if they were out of range.
-- They assume that threads and vector instructions give a plain loop's results.
-
-Only tested, on random brushes, on opaque and transparent pictures, and on leaps, slow strokes and
-taps. The first five are also tested with each mix of the three:
-- The pixels match those of a plain floating-point painter, apart from rounding.
-- They're exactly those of a plain engine that skips nothing (tests/plain.stet), and so are the
-  rectangles.
-- A pixel that's selected at 255 is as it would be with no selection.
-- If no color byte is above its alpha, no stroke makes one so.
-- A stroke treats written pixels exactly like loaded ones.
-- A smudge's shortcuts change no pixel, and nor does sharing it among the cores. Unless the alpha is
-  locked, it only moves a byte toward the brush's color or something in the picture.
-- A stroke looks the same if it ends a millionth of a pixel short of a dab, or as far past it.
-  test/longest.sh checks the last dot of lines that are two million pixels long.
-- A slow pen and a fast one put dabs in the same places.
-- A tap gets its extra dab at its firmest sample, unless it has its dot already. That dab drags
-  no paint.
-- A nib lies the way that the pen leans, and one lean stretches it equally in every direction.
-- A dab that's less than a pixel wide keeps its length, down to one pixel, and is fainter to match.
-- On real threads, test/threads.sh compares wide strokes in random groups, and writes, with the
-  plain engine, and test/sitting.sh checks a whole sitting.
-
-It's only tested that a stroke takes memory just where it has been, on single dabs of any shape, and
-that writing opaque pixels doesn't grow an opaque canvas. test/pace.sh checks that neither a long
-stroke nor a large selection slows the brush down, and that 10,000 small writes on a 4K canvas take
-under a second. Speed is otherwise only measured.
+## What's only tested
+- **How a dab looks.** The proofs take distances, and a dab's place, shape, box, tilt, color, flow
+  and grain, from the engine's own formulas. So they'd hold for a dab that painted the wrong thing.
+  Random strokes are compared with a floating-point painter, and byte for byte with a plain engine
+  that skips nothing.
+- **Leaning pens.** It's tested that a nib lies the way that the pen leans, is stretched equally in
+  every direction, and keeps its length when it's thin. The proofs can't follow trigonometry, so
+  each leaning dab's direction and stretch are checked as it's made, and `add` or `finish` would
+  panic if they were out of range.
+- **Smudging.** What a smudge does inside its box is tested, and so is that it only moves a byte
+  toward the brush's color or something in the picture, unless the alpha is locked.
+- **Dots.** It's tested that `finish` paints the dots that were planned, in the right places, that a
+  tap's drags no paint, and that other strokes get none. So is that rounding doesn't add up along a
+  line, to lose its last dot or to give a slow pen other dabs than a fast one.
+- **Pixels.** It's tested that they stay premultiplied, that one that's selected at 255 is painted
+  as with no selection, and that written ones are painted like loaded ones.
+- **Rectangles and errors.** It's tested that a stroke's rectangles are no larger than the box
+  around its dabs, and which error a call gives when that isn't `outside_canvas`.
+- **Threads.** The proofs assume that threads and vector instructions give a plain loop's results.
+  The built engine is compared with the plain one on one core and on several.
+- **Memory and speed.** It's tested that a dab takes memory only where it reaches, that an opaque
+  canvas grows only when it has to, that neither a long stroke nor a large selection slows the
+  brush, and that small writes are quick. The times above are only measured.
