@@ -78,6 +78,8 @@ pub simd fn Stroke.add(edit self, picture: Image, samples: [Sample]) -> Unsigned
     invariant @paint.has(@input, @stamped) and @paint.has_changed(old @paint, changed, picture)
 
     spec next = walk(@input.brush, @input.samples + samples[..i + 1], canvas)
+
+    // The walk of one more sample is the walk so far, taken on to that sample.
     proof walks_on(@input.brush, @input.samples, samples, i, canvas)
     loop {
       invariant identical(
